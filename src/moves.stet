@@ -1,0 +1,58 @@
+// Moves, as devices make them, and their ids.
+import codec
+import json { Json }
+import sha256
+import ./people { Name, Person }
+
+pub const max_moves_in_case = 500
+
+pub type MoveId = Text where is_id(it), "must be 64 lower-case hex digits"
+
+const hex_digits = ascii_set("0123456789abcdef")
+
+fn is_id(text: Str) -> Bool { text.size == 64 and text.skip(0, hex_digits) == 64 }
+
+// The limit keeps a whole case's total exact in any JSON reader.
+pub type Kwacha = Int where 0 <= it <= 1_000_000_000_000
+
+// JSON writers disagree about how to escape control characters, which would change a move's id.
+pub type Note = Text where is_note(it), "must be 1 to 2,000 bytes, with no control but newline"
+
+fn is_note(text: Str) -> Bool {
+  1 <= text.size <= 2_000 and text.bytes.all(b => b == '\n' or (b >= ' ' and b != 0x7f))
+}
+
+pub type UnixSeconds = Int where 0 <= it <= 253_402_300_799  // to the end of the year 9999
+pub type SeenIds = List<MoveId> where it.size <= max_moves_in_case
+
+pub type Equipment = pump | refrigerator | solar_panel
+pub data Request { equipment: Equipment, note: Note }
+pub data Estimate { amount: Kwacha, note: Note }
+
+pub type Act = request(Request) | estimate(Estimate)
+pub Act is Json { tag = :member("type") }
+
+// A request opens a case, and its id is the case's id. Every other move names that in `case`.
+// `seen` has moves of the same case, and stands for all that their authors had seen too.
+// `signed_at` comes from a device's clock, so it's only there for people to read.
+pub data Move {
+  author: Name,
+  case: MoveId? = none,
+  seen: SeenIds,
+  signed_at: UnixSeconds,
+  act: Act,
+} where (act is :request(_)) == (case is none), "every move but a request names its case"
+
+pub Move is Json { null_is_none = false }
+
+// A move's id is the hash of its canonical JSON (RFC 8785), so a device can work it out offline.
+// No two moves compete for an id, and nobody can swap an estimate for another once it's been seen.
+// Devices depend on this, so a field that's added to Move later has to be left out when it's unset.
+pub fn Move.id(self) -> MoveId {
+  canonical = json.sort_keys(json.encode(self)) else panic("a move's own JSON is valid")
+  codec.hex(sha256.sha256(canonical))
+}
+
+// A move, with its author's post.
+pub data Signed { move: Move, by: Person }
+  where by.name == move.author and (move.act is not :request(_) or by.role is :clinic)
