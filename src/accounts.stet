@@ -20,7 +20,7 @@ pub fn add_routes(edit router: http.Router<Text>) {
   })
 }
 
-fn show_me(caller: SignedIn<Text>) -> Person { access.person(database.state(), caller) }
+fn show_me(caller: SignedIn<Text>) -> Person { access.person(database.state(), caller.id) }
 
 // server/members limits the rate of these itself.
 fn log_in(_: Anyone<NoLimit>, request: Request) -> Response {

@@ -1,9 +1,11 @@
 // These tests run the real server on a simulated network, disk and clock.
 import json
+import tasks
 import server/access_test { Customer }
 import server/request_search
-import server/scenarios { Reply, TestClient, anonymous, as_user, kill, start }
-import ./people { Person, Role }
+import server/scenarios { Reply, TestClient, anonymous, as_user, kill, start, wait }
+import ./moves { Act, Estimate, Kwacha, Move, MoveId, Request }
+import ./people { Name, Person, Role }
 
 const admin_settings: List<Text> = ["ADMIN_NAME=admin", "ADMIN_PASSWORD=admin password"]
 
@@ -58,12 +60,112 @@ test "a post has to make sense" with scenarios {
   })
 }
 
+fn request_by(author: Name) -> Move {
+  act: Act = :request(Request { equipment: :pump, note: "No water for {author}" })
+  Move { author, seen: [], signed_at: 0, act }
+}
+
+// A move by someone whose device had seen `earlier`.
+fn after(earlier: [Move], author: Name, act: Act) -> Move {
+  Move {
+    author,
+    case: earlier[0].case_id(),
+    seen: earlier.map(move => move.id()),
+    signed_at: 0,
+    act,
+  }
+}
+
+fn estimate(amount: Kwacha) -> Act { :estimate(Estimate { amount, note: "A new seal" }) }
+
+fn upload(client: TestClient, batch: [Move]) -> Reply {
+  client.post("/moves", json.object().put("moves", copy batch).finish())
+}
+
+fn move_count(client: TestClient, case: MoveId) -> Int {
+  client.get("/cases/{case}/moves").int_at("moves.size")
+}
+
+test "a move is stored once, however often it's sent" with scenarios {
+  with_server(() => {
+    mercy = hire("mercy", :clinic)
+    request = request_by("mercy")
+    first = upload(mercy, [request, request])
+    expect first.text_at("moves.0.id") == request.id()
+    expect first.json_at("moves.0.is_new") == "true" and first.json_at("moves.1.is_new") == "false"
+
+    wait(24h * 10)
+    expect upload(mercy, [request]).json_at("moves.0.is_new") == "false"
+    expect move_count(mercy, request.id()) == 1
+    expect mercy.get("/cases/{request.id()}/moves").json_at("moves.0.move") == json.encode(request)
+  })
+}
+
+test "a batch with a move that its sender can't sign saves nothing" with scenarios {
+  with_server(() => {
+    thoko = hire("thoko", :technician)
+    request = request_by("mercy")
+    own = after([request], "thoko", estimate(100))
+    expect upload(thoko, [own, request]).text_at("error") == "not_author"
+    expect upload(thoko, [own, request_by("thoko")]).text_at("error") == "not_a_clinic"
+    expect upload(log_in("admin"), [request_by("admin")]).text_at("error") == "no_post"
+    expect thoko.get("/cases/{request.id()}/moves").status() == 404
+  })
+}
+
+test "another district can't read or add to a case" with scenarios {
+  with_server(() => {
+    (mercy, stranger) = (hire("mercy", :clinic), hire("stranger", :technician, "zomba"))
+    request = request_by("mercy")
+    expect upload(mercy, [request]).status() == 200
+    expect stranger.get("/cases/{request.id()}/moves").status() == 404
+    expect upload(stranger, [after([request], "stranger", estimate(100))]).status() == 200
+    expect move_count(mercy, request.id()) == 1
+  })
+}
+
+test "one person can't fill a case, and a repeat still works at the limit" with scenarios {
+  with_server(() => {
+    (thoko, mercy) = (hire("thoko", :technician), hire("mercy", :clinic))
+    request = request_by("mercy")
+    quotes = List.filled_by(101, amount => after([request], "thoko", estimate(amount)))
+    expect upload(thoko, quotes[..100]).status() == 200
+    expect upload(thoko, quotes[100..]).text_at("error") == "too_many_moves"
+    expect upload(thoko, quotes[..100]).status() == 200
+    expect upload(mercy, [request]).status() == 200
+  })
+}
+
+test "whatever fails, an acknowledged move is kept and a retry doesn't save it twice"
+    with scenarios {
+  with_server(() => {
+    thoko = hire("thoko", :technician)
+    request = request_by("mercy")
+    quotes = [100, 100, 200].map(amount => after([request], "thoko", estimate(amount)))
+    replies = simulate(() => tasks.map_index(3, i => upload(thoko, [quotes[i]])))
+
+    saved = thoko.get("/cases/{request.id()}/moves")
+    for i, reply in replies {
+      if reply.end is :status(200) { expect saved.contains(quotes[i].id()) }
+    }
+
+    expect upload(thoko, quotes).status() == 200
+    expect move_count(thoko, request.id()) == 2
+  })
+}
+
 // Each district is a customer. The next two tests find every route by themselves.
 fn set_up_district(district: Str) -> Customer {
   chief = hire("{district}-chief", :district_officer, district)
   spare = log_in("{district}-chief")
+  nurse = hire("{district}-nurse", :clinic, district)
+  technician = hire("{district}-technician", :technician, district)
+  request = request_by("{district}-nurse")
+  quote = after([request], "{district}-technician", estimate(100))
+  expect upload(nurse, [request]).status() == 200
+  expect upload(technician, [quote]).status() == 200
   Customer {
-    people: [chief],
+    people: [chief, nurse, technician],
     staff: [log_in("admin")],
     staff_only: ["/people/*"],
     leavers: [(spare, spare.new_request("POST", "/logout", ""))],

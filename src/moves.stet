@@ -53,6 +53,8 @@ pub fn Move.id(self) -> MoveId {
   codec.hex(sha256.sha256(canonical))
 }
 
+pub fn Move.case_id(self) -> MoveId { @case else @id() }
+
 // A move, with its author's post.
 pub data Signed { move: Move, by: Person }
   where by.name == move.author and (move.act is not :request(_) or by.role is :clinic)

@@ -1,14 +1,35 @@
 // The stored data, and the rules that it follows. Rows are kept in memory, and each change is
 // synced to a log on disk before its response is sent.
+import server/private_rows { Private }
 import server/saved_state { Tx }
 import server/store
+import ./moves { Signed }
 import ./people { Person }
 
 // The members' role that may manage accounts. It gives no say in any case.
 pub const admin_role = 1
 
+// A district, a case and a move's id. Nothing records when a move arrived.
+pub type MoveKey = (Text, Text, Text)
+
+pub fn key_of(signed: Signed) -> MoveKey {
+  (signed.by.district, signed.move.case_id(), signed.move.id())
+}
+
+pub data MoveIndexes { author: store.Index<Text>, author_in_case: store.Index<(Text, Text)> }
+
+MoveIndexes is store.Indexes<MoveKey, Private<Signed>> {
+  fn add_keys(edit self, key: MoveKey, stored: Private<Signed>) {
+    author = stored.read_for_index(@author).move.author
+    @author.add(author)
+    @author_in_case.add((author, key.1))
+  }
+}
+
+// Only moves are stored, and cases are rebuilt from them. A move's owner is its district.
 pub type State {
   pub people: store.Table<Text, Person> = store.Table(),  // by member id
+  pub moves: store.Table<MoveKey, Private<Signed>, store.InMemory, MoveIndexes> = store.Table(),
 }
 
 pub State is store.Tables
@@ -21,12 +42,24 @@ pub State is saved_state.Stored {
   // This runs after every change. If a rule is broken, nothing is saved.
   fn rules(before: State, after: State, edit tx: Tx) {
     // A new table won't compile until it's listed here.
-    State { people } = after
+    State { people, moves } = after
 
     posts_are_fixed = people.all_old_rows(before.people, _ => false)
     tx.guard_rule("a post is never changed or removed", posts_are_fixed)
 
     by_admin = people.all_changes(before.people, (_, _, _) => tx.role >= admin_role)
     tx.guard_rule("only an admin gives someone a post", by_admin)
+
+    moves_are_fixed = moves.all_old_rows(before.moves, _ => false)
+    tx.guard_rule("a move is never changed or removed", moves_are_fixed)
+
+    by_signer = moves.all_changes(before.moves, (key, _, row) => {
+      row is some(stored)
+        and stored.read(private_rows.read_as(key.0)) is some(signed)
+        and people.get(tx.user_id) == signed.by
+        and key == key_of(signed)
+    })
+
+    tx.guard_rule("a move is saved by its author, under their district and its own id", by_signer)
   }
 }

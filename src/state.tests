@@ -1,12 +1,26 @@
 // These tests break each rule in `State.rules` on purpose. The routes never do, so nothing else
 // would notice if a rule were weakened or removed.
+import ./moves { Act, Move, Note, Request }
 
 const grace = Person { name: "grace", district: "dedza", role: :officer }
+
+const mercy = Person { name: "mercy", district: "dedza", role: :clinic, clinic: "mua" }
+
+fn request(note: Note) -> Signed {
+  act: Act = :request(Request { equipment: :pump, note })
+  Signed { move: Move { author: "mercy", seen: [], signed_at: 0, act }, by: mercy }
+}
+
+fn put(edit state: State, signed: Signed) {
+  state.moves.put(key_of(signed), Private(signed.by.district, signed))
+}
 
 // Returns the name of the rule that `user_id` would break by this edit.
 fn broken_rule(user_id: Str, make_edit: fn(edit State)) -> Text? {
   var before = State {}
   before.people.put("grace-id", grace)
+  before.people.put("mercy-id", mercy)
+  put(edit before, request("No water"))
   var after = copy before, tx = saved_state.fake_tx(user_id, Moment.epoch())
   make_edit(edit after)
   saved_state.run_rules(before, after, edit tx)
@@ -23,4 +37,24 @@ test "a post is never changed or removed" {
 test "only an admin gives someone a post" {
   expect broken_rule("grace-id", state => state.people.put("other-id", grace))
     == "only an admin gives someone a post"
+}
+
+test "a move is never changed or removed" {
+  rule = "a move is never changed or removed"
+  key = key_of(request("No water"))
+  reworded = Private("dedza", request("Some water"))
+  expect broken_rule("mercy-id", state => state.moves.remove(key)) == rule
+  expect broken_rule("mercy-id", state => state.moves.put(key, reworded)) == rule
+}
+
+test "a move is saved by its author, under their district and its own id" {
+  rule = "a move is saved by its author, under their district and its own id"
+  leak = request("A leak")
+  expect broken_rule("mercy-id", state => put(edit state, leak)) is none
+  expect broken_rule("grace-id", state => put(edit state, leak)) == rule
+
+  abroad = Signed { ..leak, by: Person { ..mercy, district: "zomba" } }
+  expect broken_rule("mercy-id", state => put(edit state, abroad)) == rule
+  (key, owner) = each((key_of(request("A crack")), "dedza"), (key_of(leak), "zomba"))
+  expect broken_rule("mercy-id", state => state.moves.put(key, Private(owner, leak))) == rule
 }

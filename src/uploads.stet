@@ -1,0 +1,92 @@
+// The routes by which devices send their moves, and fetch other people's.
+import error
+import json { Json }
+import server/http { Request, SignedIn }
+import server/private_rows { Private }
+import server/verbs { Verbs }
+import ./access
+import ./moves { max_moves_in_case, Move, MoveId, Signed }
+import ./people { Person }
+import ./state { database, key_of, State }
+
+const max_moves_in_batch = 200
+const max_moves_by_author = 20_000
+const max_moves_by_author_in_case = 100
+
+pub fn add_routes(edit router: http.Router<Text>) {
+  router.with(http.Options { max_body: 2_000_000 }, group => group.write("POST /moves", upload))
+  router.read("GET /cases/:id/moves", download)
+}
+
+type BatchOfMoves = List<Move> where it.size <= max_moves_in_batch
+data Batch is Json { moves: BatchOfMoves }
+data Receipt { id: MoveId, case: MoveId, is_new: Bool }
+data Receipts is Json { moves: List<Receipt> }
+
+// A batch is saved whole or not at all. It needs no idempotency key, since each move has its id.
+fn upload(caller: SignedIn<Text>, batch: Batch) -> Receipts {
+  receipts = database.change(caller, (state, tx) => {
+    by = access.person(state, tx.user_id)
+    var saved = List<Receipt>()
+    for move in batch.moves {
+      is_new = save(edit state, sign(move, by))
+      saved.push(Receipt { id: move.id(), case: move.case_id(), is_new })
+    }
+
+    saved
+  })
+
+  Receipts { moves: receipts }
+}
+
+// Nothing else about a move is judged as it arrives. Later moves may name it, so a move that its
+// author had no right to make is kept too, and has no effect.
+fn sign(move: Move, by: Person) -> Signed {
+  if move.author != by.name {
+    fail error.forbidden("You can only upload your own moves.", code: "not_author")
+  }
+
+  if move.act is :request(_) and by.role is not :clinic {
+    fail error.forbidden("Only a clinic can request a repair.", code: "not_a_clinic")
+  }
+
+  Signed { move, by }
+}
+
+// Returns false if the move was already there.
+fn save(edit state: State, signed: Signed) -> Bool {
+  key = key_of(signed)
+  if state.moves.has(key) { return false }
+  check_room(state, signed.by, case: key.1)
+  state.moves.insert(key, Private(signed.by.district, signed))
+  true
+}
+
+fn check_room(state: State, by: Person, case: Text) {
+  if state.moves.count_under((by.district, case)) >= max_moves_in_case {
+    fail error.conflict("A case can't have more than {max_moves_in_case} moves.", code: "case_full")
+  }
+
+  in_case = state.moves.count_by(it => it.author_in_case, (by.name, case))
+  in_all = state.moves.count_by(it => it.author, by.name)
+  if in_case >= max_moves_by_author_in_case or in_all >= max_moves_by_author {
+    fail error.conflict("You have made as many moves as one person may.", code: "too_many_moves")
+  }
+}
+
+data StoredMove { id: MoveId, move: Move, by: Person }
+data StoredMoves is Json { moves: List<StoredMove> }
+
+fn download(caller: SignedIn<Text>, request: Request, id: MoveId) -> StoredMoves {
+  database.read(request, state => {
+    stored = access.viewer_for(state, caller).moves_of(state, id)
+    if stored.is_empty() { fail error.not_found() }
+    StoredMoves {
+      moves: stored.map(((move_id, signed)) => StoredMove {
+        id: move_id,
+        move: signed.move,
+        by: signed.by,
+      }),
+    }
+  })
+}
