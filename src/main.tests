@@ -4,8 +4,9 @@ import tasks
 import server/access_test { Customer }
 import server/request_search
 import server/scenarios { Reply, TestClient, anonymous, as_user, kill, start, wait }
-import ./moves { Act, Estimate, Kwacha, Move, MoveId, Request }
+import ./moves { Act, Move, MoveId, Request }
 import ./people { Name, Person, Role }
+import ./story { estimate }
 
 const admin_settings: List<Text> = ["ADMIN_NAME=admin", "ADMIN_PASSWORD=admin password"]
 
@@ -76,8 +77,6 @@ fn after(earlier: [Move], author: Name, act: Act) -> Move {
   }
 }
 
-fn estimate(amount: Kwacha) -> Act { :estimate(Estimate { amount, note: "A new seal" }) }
-
 fn upload(client: TestClient, batch: [Move]) -> Reply {
   client.post("/moves", json.object().put("moves", copy batch).finish())
 }
@@ -98,6 +97,17 @@ test "a move is stored once, however often it's sent" with scenarios {
     expect upload(mercy, [request]).json_at("moves.0.is_new") == "false"
     expect move_count(mercy, request.id()) == 1
     expect mercy.get("/cases/{request.id()}/moves").json_at("moves.0.move") == json.encode(request)
+  })
+}
+
+test "a receipt says whether a move is held" with scenarios {
+  with_server(() => {
+    (mercy, thoko) = (hire("mercy", :clinic), hire("thoko", :technician))
+    request = request_by("mercy")
+    quote = after([request], "thoko", estimate(100))
+    expect upload(thoko, [quote]).json_at("moves.0.is_held") == "true"
+    expect upload(mercy, [request]).json_at("moves.0.is_held") == "false"
+    expect upload(thoko, [quote]).json_at("moves.0.is_held") == "false"
   })
 }
 

@@ -5,6 +5,7 @@ import server/http { Request, SignedIn }
 import server/private_rows { Private }
 import server/verbs { Verbs }
 import ./access
+import ./history { History }
 import ./moves { max_moves_in_case, Move, MoveId, Signed }
 import ./people { Person }
 import ./state { database, key_of, State }
@@ -20,23 +21,39 @@ pub fn add_routes(edit router: http.Router<Text>) {
 
 type BatchOfMoves = List<Move> where it.size <= max_moves_in_batch
 data Batch is Json { moves: BatchOfMoves }
-data Receipt { id: MoveId, case: MoveId, is_new: Bool }
+data Receipt { id: MoveId, case: MoveId, is_new: Bool, is_held: Bool }
 data Receipts is Json { moves: List<Receipt> }
 
 // A batch is saved whole or not at all. It needs no idempotency key, since each move has its id.
-fn upload(caller: SignedIn<Text>, batch: Batch) -> Receipts {
-  receipts = database.change(caller, (state, tx) => {
+fn upload(caller: SignedIn<Text>, request: Request, batch: Batch) -> Receipts {
+  are_new = database.change(caller, (state, tx) => {
     by = access.person(state, tx.user_id)
-    var saved = List<Receipt>()
-    for move in batch.moves {
-      is_new = save(edit state, sign(move, by))
-      saved.push(Receipt { id: move.id(), case: move.case_id(), is_new })
-    }
-
+    var saved = List<Bool>()
+    for move in batch.moves { saved.push(save(edit state, sign(move, by))) }
     saved
   })
 
-  Receipts { moves: receipts }
+  // This is worked out after the change, so that other writers don't wait for it.
+  database.read(request, state => {
+    viewer = access.viewer_for(state, caller)
+    var held = Set<MoveId>()
+    for case in Set.of(batch.moves.map(move => move.case_id())) {
+      for (id, _) in History(viewer.moves_of(state, case)).held { held.add(id) }
+    }
+
+    var receipts = List<Receipt>()
+    for index, move in batch.moves {
+      id = move.id()
+      receipts.push(Receipt {
+        id,
+        case: move.case_id(),
+        is_new: are_new[index],
+        is_held: held.has(id),
+      })
+    }
+
+    Receipts { moves: receipts }
+  })
 }
 
 // Nothing else about a move is judged as it arrives. Later moves may name it, so a move that its

@@ -1,0 +1,89 @@
+// Puts a case's moves in an order where each follows all that its author had seen, and holds back
+// those that can't be placed yet.
+import ./moves { Move, MoveId, Signed }
+
+// A move's place in a history. `seen` has a flag for each move that was placed before it.
+pub type Place { pub readonly id: MoveId, seen: List<Bool> }
+
+// A place is copied into everything that's worked out from its move, so it's shared.
+pub type Mark = Frozen<Place>
+
+pub fn Place.position(self) -> Size { @seen.size }
+
+// Whether this move's author had seen the other, directly or through the moves that they name.
+pub fn Place.saw(self, other: Place) -> Bool {
+  other.position() < @position() and @seen[other.position()]
+}
+
+// Whether neither author knew of the other's move.
+pub fn Place.crossed(self, other: Place) -> Bool {
+  @position() != other.position() and not @saw(other) and not other.saw(self)
+}
+
+pub data Entry { mark: Mark, signed: Signed }
+
+// `missing` has the moves that held ones name, and that nobody has uploaded.
+pub data History { entries: List<Entry>, held: List<(MoveId, Signed)>, missing: List<MoveId> }
+
+// Whoever names a case has seen its request.
+fn predecessors(move: Move) -> List<MoveId> {
+  if move.case is some(request) { move.seen + [request] } else { move.seen }
+}
+
+// `stored` has each of a case's moves once. Given in the order of their ids, as the store keeps
+// them, the same moves always make the same history.
+pub fn History.new(stored: [(MoveId, Signed)]) -> History {
+  var entries = List<Entry>(), placed = Map<MoveId, Mark>()
+  for index in placing_order(stored) {
+    (id, signed) = stored[index]
+    mark = mark_after(id, predecessors(signed.move), placed, position: entries.size)
+    placed[id] = mark
+    entries.push(Entry { mark, signed })
+  }
+
+  held = stored.filter(((id, _)) => not placed.has(id))
+  var missing = Set.of(held.flat_map(((_, signed)) => predecessors(signed.move)))
+  for (id, _) in stored { missing.swap_remove(id) }
+  History { entries, held, missing: missing.keys().sorted() }
+}
+
+// Returns the indexes of the moves that can be placed, each after its predecessors (Kahn's sort).
+fn placing_order(stored: [(MoveId, Signed)]) -> List<Int> {
+  var followers = Map<MoveId, List<Int>>(), awaited = List<Int>(), order = List<Int>()
+  for index, (_, signed) in stored {
+    earlier = predecessors(signed.move)
+    for id in earlier { followers.get_or_insert(id, []).push(index) }
+    awaited.push(earlier.size)
+    if earlier.is_empty() { order.push(index) }
+  }
+
+  var done = 0
+  while done < order.size {
+    for follower in followers.swap_remove(stored[order[done]].0) else [] {
+      awaited[follower] -= 1
+      if awaited[follower] == 0 { order.push(follower) }
+    }
+
+    done += 1
+  }
+
+  order
+}
+
+fn mark_after(id: MoveId, earlier: [MoveId], placed: Map<MoveId, Mark>, position: Size) -> Mark {
+  var seen = List.filled(position, false)
+  for earlier_id in earlier {
+    other = placed.get(earlier_id) else panic("a move is placed after its predecessors")
+    seen[other.position()] = true
+    for at, was_seen in other.seen { seen[at] = seen[at] or was_seen }
+  }
+
+  Frozen.of(Place { id, seen })
+}
+
+// The moves that nobody has seen yet. Naming these says that a device has seen the whole history.
+pub fn History.latest(self) -> List<MoveId> {
+  @entries
+    .filter(entry => not @entries.any(other => other.mark.saw(entry.mark)))
+    .map(entry => entry.mark.id)
+}

@@ -1,0 +1,28 @@
+// Helpers for writing a case as a story, in which each move names those that its author had seen.
+import ./moves { Act, Equipment, Estimate, Kwacha, Move, MoveId, Request, Signed }
+import ./people { Person }
+
+pub const nurse = Person { name: "mercy", district: "dedza", role: :clinic, clinic: "mua" }
+pub const technician = Person { name: "thoko", district: "dedza", role: :technician }
+
+pub fn estimate(amount: Kwacha) -> Act { :estimate(Estimate { amount, note: "A new seal" }) }
+
+// `case` is the id of the request that begins the story.
+pub data Story { case: MoveId, moves: List<(MoveId, Signed)> }
+
+pub fn Story.new() -> Story {
+  act: Act = :request(Request { equipment: :pump, note: "No water" })
+  move = Move { author: nurse.name, seen: [], signed_at: 0, act }
+  Story { case: move.id(), moves: [(move.id(), Signed { move, by: nurse })] }
+}
+
+pub fn Story.add(edit self, by: Person, act: Act, seen: List<MoveId>) -> ignorable MoveId {
+  move = Move { author: by.name, case: @case, seen, signed_at: @moves.size, act }
+  @moves.push((move.id(), Signed { move, by }))
+  move.id()
+}
+
+// The moves as the store has them, when all but `late` have been uploaded.
+pub fn Story.stored(self, late: List<MoveId> = []) -> List<(MoveId, Signed)> {
+  @moves.filter(((id, _)) => not late.has(id)).sorted_by(((id, _)) => id)
+}
