@@ -2,25 +2,23 @@
 // those that can't be placed yet.
 import ./moves { Move, MoveId, Signed }
 
-// A move's place in a history. `seen` has a flag for each move that was placed before it.
-pub type Place { pub readonly id: MoveId, seen: List<Bool> }
+// A move in its place in a history. `seen` has a flag for each move that was placed before it.
+pub type Placed { pub readonly id: MoveId, pub readonly signed: Signed, seen: List<Bool> }
 
-// A place is copied into everything that's worked out from its move, so it's shared.
-pub type Mark = Frozen<Place>
+// Everything that's worked out from a move holds on to it, so it's shared.
+pub type Entry = Frozen<Placed>
 
-pub fn Place.position(self) -> Size { @seen.size }
+pub fn Placed.position(self) -> Size { @seen.size }
 
 // Whether this move's author had seen the other, directly or through the moves that they name.
-pub fn Place.saw(self, other: Place) -> Bool {
+pub fn Placed.saw(self, other: Placed) -> Bool {
   other.position() < @position() and @seen[other.position()]
 }
 
 // Whether neither author knew of the other's move.
-pub fn Place.crossed(self, other: Place) -> Bool {
+pub fn Placed.crossed(self, other: Placed) -> Bool {
   @position() != other.position() and not @saw(other) and not other.saw(self)
 }
-
-pub data Entry { mark: Mark, signed: Signed }
 
 // `missing` has the moves that held ones name, and that nobody has uploaded.
 pub data History { entries: List<Entry>, held: List<(MoveId, Signed)>, missing: List<MoveId> }
@@ -33,12 +31,12 @@ fn predecessors(move: Move) -> List<MoveId> {
 // `stored` has each of a case's moves once. Given in the order of their ids, as the store keeps
 // them, the same moves always make the same history.
 pub fn History.new(stored: [(MoveId, Signed)]) -> History {
-  var entries = List<Entry>(), placed = Map<MoveId, Mark>()
+  var entries = List<Entry>(), placed = Map<MoveId, Entry>()
   for index in placing_order(stored) {
     (id, signed) = stored[index]
-    mark = mark_after(id, predecessors(signed.move), placed, position: entries.size)
-    placed[id] = mark
-    entries.push(Entry { mark, signed })
+    entry = place(id, signed, placed, position: entries.size)
+    placed[id] = entry
+    entries.push(entry)
   }
 
   held = stored.filter(((id, _)) => not placed.has(id))
@@ -70,20 +68,18 @@ fn placing_order(stored: [(MoveId, Signed)]) -> List<Int> {
   order
 }
 
-fn mark_after(id: MoveId, earlier: [MoveId], placed: Map<MoveId, Mark>, position: Size) -> Mark {
+fn place(id: MoveId, signed: Signed, placed: Map<MoveId, Entry>, position: Size) -> Entry {
   var seen = List.filled(position, false)
-  for earlier_id in earlier {
+  for earlier_id in predecessors(signed.move) {
     other = placed.get(earlier_id) else panic("a move is placed after its predecessors")
     seen[other.position()] = true
     for at, was_seen in other.seen { seen[at] = seen[at] or was_seen }
   }
 
-  Frozen.of(Place { id, seen })
+  Frozen.of(Placed { id, signed, seen })
 }
 
 // The moves that nobody has seen yet. Naming these says that a device has seen the whole history.
 pub fn History.latest(self) -> List<MoveId> {
-  @entries
-    .filter(entry => not @entries.any(other => other.mark.saw(entry.mark)))
-    .map(entry => entry.mark.id)
+  @entries.filter(entry => not @entries.any(other => other.saw(entry))).map(entry => entry.id)
 }

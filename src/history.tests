@@ -1,7 +1,7 @@
 import ./story { estimate, Story, technician }
 
-fn History.mark(self, id: MoveId) -> Mark {
-  @entries.first_where(entry => entry.mark.id == id)?.mark else panic("it isn't placed")
+fn History.entry(self, id: MoveId) -> Entry {
+  @entries.first_where(entry => entry.id == id) else panic("it isn't placed")
 }
 
 test "seeing a move is seeing all that its author had seen" {
@@ -12,11 +12,11 @@ test "seeing a move is seeing all that its author had seen" {
   beside = story.add(technician, estimate(4), [first])
 
   history = History(story.stored())
-  expect history.mark(third).saw(history.mark(first))
-  expect history.mark(first).saw(history.mark(story.case))
-  expect history.mark(third).crossed(history.mark(beside))
-  expect not history.mark(first).crossed(history.mark(third))
-  expect not history.mark(first).crossed(history.mark(first))
+  expect history.entry(third).saw(history.entry(first))
+  expect history.entry(first).saw(history.entry(story.case))
+  expect history.entry(third).crossed(history.entry(beside))
+  expect not history.entry(first).crossed(history.entry(third))
+  expect not history.entry(first).crossed(history.entry(first))
   expect history.latest().sorted() == [third, beside].sorted()
 }
 
@@ -28,7 +28,7 @@ test "a move is held while any move behind it is missing" {
   beside = story.add(technician, estimate(4), [])
 
   history = History(story.stored(late: [first]))
-  expect history.entries.map(entry => entry.mark.id) == [story.case, beside]
+  expect history.entries.map(entry => entry.id) == [story.case, beside]
   expect history.held.map(((id, _)) => id) == [second, third].sorted()
   expect history.missing == [first]
 

@@ -28,8 +28,16 @@ pub type SeenIds = List<MoveId> where it.size <= max_moves_in_case
 pub type Equipment = pump | refrigerator | solar_panel
 pub data Request { equipment: Equipment, note: Note }
 pub data Estimate { amount: Kwacha, note: Note }
+pub data Approval { estimate: MoveId }
+pub data Reason { note: Note }
 
-pub type Act = request(Request) | estimate(Estimate)
+pub type Act =
+  | request(Request)
+  | estimate(Estimate)
+  | approve(Approval)
+  | reject(Reason)
+  | cancel(Reason)
+
 pub Act is Json { tag = :member("type") }
 
 // A request opens a case, and its id is the case's id. Every other move names that in `case`.
@@ -41,7 +49,9 @@ pub data Move {
   seen: SeenIds,
   signed_at: UnixSeconds,
   act: Act,
-} where (act is :request(_)) == (case is none), "every move but a request names its case"
+}
+  where (act is :request(_)) == (case is none), "every move but a request names its case",
+    case is not none or seen.is_empty(), "a request comes first, so it has seen nothing"
 
 pub Move is Json { null_is_none = false }
 

@@ -22,7 +22,9 @@ test "different moves have different ids" (a: Act, b: Act, signed_at: UnixSecond
   second = Move { ..first, case: case_for(b), act: b }
   expect (first.id() == second.id()) == (a == b)
   expect first.id() != Move { ..first, author: "bo" }.id()
-  expect first.id() != Move { ..first, seen: [request_id] }.id()
+  if a is not :request(_) {
+    expect first.id() != Move { ..first, seen: [request_id] }.id()
+  }
 }
 
 fn case_for(act: Act) -> MoveId? {
@@ -33,6 +35,7 @@ test "a malformed move is refused" {
   (good, bad) = each(
     (`"seen":[]`, `"seen":["abc"]`),
     (`"seen":[]`, "\"seen\":[],\"case\":\"{request_id}\""),
+    (`"seen":[]`, "\"seen\":[\"{request_id}\"]"),
     (`"seen":[]`, `"seen":[],"case":null`),
     (`"request","equipment":"pump"`, `"estimate","amount":5`),
     ("pump", "lorry"),

@@ -1,0 +1,41 @@
+// Where a case's decisions leave it. A decision replaces those that its signer had seen, so more
+// than one stands only if they were made apart. If those disagree, there's a clash.
+import ./history { Entry }
+import ./moves { Kwacha }
+
+// An estimate that a technician gave.
+pub data Quote { entry: Entry, amount: Kwacha }
+
+pub type Outcome = approved(Quote) | rejected | cancelled
+
+// A rejection and a cancellation both stop the repair, so they don't clash.
+pub fn Outcome.agrees_with(self, other: Outcome) -> Bool {
+  match (self, other) {
+    (:approved(ours), :approved(theirs)) => ours.entry.id == theirs.entry.id
+    (:approved(_), _) | (_, :approved(_)) => false
+    _ => true
+  }
+}
+
+// A decision that's made in sight of a clash takes a side in it, and replaces nothing.
+pub type Force = replaces | takes_side
+
+pub data Decision { entry: Entry, outcome: Outcome, force: Force }
+
+fn Decision.replaces(self, other: Decision) -> Bool {
+  @force is not :takes_side and @entry.saw(other.entry)
+}
+
+pub fn standing(decisions: [Decision]) -> List<Decision> {
+  decisions.filter(decision => not decisions.any(other => other.replaces(decision)))
+}
+
+pub type Verdict = undecided | approved(Quote) | rejected | cancelled | clash
+
+pub fn verdict(decisions: [Decision]) -> Verdict {
+  current = standing(decisions)
+  first = current.first() else return :undecided
+  if not current.all(other => other.outcome.agrees_with(first.outcome)) { return :clash }
+  if first.outcome is :approved(quote) { return :approved(quote) }
+  if current.any(other => other.outcome is :cancelled) { :cancelled } else { :rejected }
+}

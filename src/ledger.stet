@@ -1,0 +1,72 @@
+// Rebuilds a case. Each move is judged by what its author had seen, and by nothing else, so a move
+// that arrives later can't turn a valid one void, or a void one valid.
+import ./decisions { Decision, Force, Outcome, Quote, verdict }
+import ./history { Entry }
+import ./moves { Act, MoveId }
+import ./people { Person, Role }
+
+// Why a move has no effect.
+pub type Flaw = not_allowed | estimate_not_seen | already_cancelled
+
+pub data Void { entry: Entry, flaw: Flaw }
+
+pub type Ledger {
+  pub readonly request: Entry? = none,
+  pub readonly quotes: List<Quote> = [],
+  pub readonly decisions: List<Decision> = [],
+  pub readonly voids: List<Void> = [],
+}
+
+pub fn Ledger.new(entries: [Entry]) -> Ledger {
+  var ledger = Ledger {}
+  for entry in entries {
+    ledger.record(entry) catch flaw { ledger.voids.push(Void { entry, flaw }) }
+  }
+
+  ledger
+}
+
+table may_make(role: Role, act: Act) -> Bool {
+  :clinic                       | :request(_) or :cancel(_)               => true
+  :technician                   | :estimate(_)                            => true
+  :officer or :district_officer | :approve(_) or :reject(_) or :cancel(_) => true
+  _                             | _                                       => false
+}
+
+// A clinic has a say only in its own cases.
+fn Ledger.allows(self, by: Person, act: Act) -> Bool {
+  is_other_clinic =
+    by.role is :clinic and @request is some(request) and request.signed.by.clinic != by.clinic
+  may_make(by.role, act) and not is_other_clinic
+}
+
+fn Ledger.record(edit self, entry: Entry) {
+  act = entry.signed.move.act
+  if not @allows(entry.signed.by, act) { fail Flaw.not_allowed }
+  match act {
+    :request(_) => @request = entry
+    :estimate(estimate) => @quotes.push(Quote { entry, amount: estimate.amount })
+    :approve(approval) => @decide(entry, :approved(@quote_seen_by(entry, approval.estimate)))
+    :reject(_) => @decide(entry, :rejected)
+    :cancel(_) => @decide(entry, :cancelled)
+  }
+}
+
+fn Ledger.quote_seen_by(self, entry: Entry, id: MoveId) -> Quote {
+  @quotes.first_where(quote => quote.entry.id == id and entry.saw(quote.entry))
+    else fail Flaw.estimate_not_seen
+}
+
+fn Ledger.decisions_seen_by(self, entry: Entry) -> List<Decision> {
+  @decisions.filter(decision => entry.saw(decision.entry))
+}
+
+fn Ledger.decide(edit self, entry: Entry, take outcome: Outcome) {
+  force: Force = match verdict(@decisions_seen_by(entry)) {
+    :undecided | :approved(_) | :rejected => :replaces
+    :clash => :takes_side
+    :cancelled => fail Flaw.already_cancelled
+  }
+
+  @decisions.push(Decision { entry, outcome, force })
+}

@@ -1,0 +1,97 @@
+import ./decisions { standing, Verdict }
+import ./history { History }
+import ./story {
+  approve, cancel, estimate, nurse, officer, other_officer, reject, Story, technician,
+}
+
+fn Story.ledger(self) -> Ledger { Ledger(History(@stored()).entries) }
+
+fn Story.verdict(self) -> Verdict { verdict(@ledger().decisions) }
+
+fn Story.approved_amount(self) -> Int? {
+  if @verdict() is :approved(quote) { quote.amount } else { none }
+}
+
+fn Story.flaw(self, id: MoveId) -> Flaw? {
+  @ledger().voids.first_where(void => void.entry.id == id)?.flaw
+}
+
+test "an approval doesn't stretch to an estimate that its signer hadn't seen" {
+  var story = Story()
+  first = story.add(technician, estimate(100), [])
+  revised = story.add(technician, estimate(900), [first])
+  approval = story.add(officer, approve(first), [first])
+  expect story.approved_amount() == 100
+
+  blind = story.add(officer, approve(revised), [approval])
+  expect story.flaw(blind) == :estimate_not_seen and story.approved_amount() == 100
+
+  story.add(officer, approve(revised), [blind, revised])
+  expect story.approved_amount() == 900
+}
+
+test "a cancellation alongside an approval is a clash, and one that follows it isn't" {
+  var story = Story()
+  quote = story.add(technician, estimate(100), [])
+  approval = story.add(officer, approve(quote), [quote])
+  var in_turn = copy story
+  in_turn.add(nurse, cancel, [approval])
+  expect in_turn.verdict() is :cancelled
+
+  story.add(nurse, cancel, [quote])
+  expect story.verdict() is :clash
+}
+
+test "decisions that cross clash only if they disagree" {
+  var story = Story()
+  (cheap, dear) = (story.add(technician, estimate(1), []), story.add(technician, estimate(2), []))
+  (ours, theirs, is_clash) = each(
+    (approve(cheap), approve(cheap), false),
+    (approve(cheap), approve(dear), true),
+    (approve(cheap), reject, true),
+    (cancel, reject, false),
+  )
+  story.add(officer, ours, [cheap, dear])
+  story.add(other_officer, theirs, [cheap, dear])
+  expect (story.verdict() is :clash) == is_clash
+  if ours == cancel { expect story.verdict() is :cancelled }
+}
+
+test "an officer who sees a clash can take a side, but can't end it" {
+  var story = Story()
+  quote = story.add(technician, estimate(100), [])
+  sides = [story.add(officer, approve(quote), [quote]), story.add(nurse, cancel, [])]
+  story.add(other_officer, each(approve(quote), reject, cancel), copy sides)
+  expect story.verdict() is :clash and standing(story.ledger().decisions).size == 3
+}
+
+test "a rejection can be reconsidered, but a cancellation is final" {
+  var story = Story()
+  quote = story.add(technician, estimate(100), [])
+  rejection = story.add(officer, reject, [quote])
+  expect story.verdict() is :rejected
+  approval = story.add(officer, approve(quote), [rejection])
+  expect story.approved_amount() == 100
+
+  cancellation = story.add(nurse, cancel, [approval])
+  too_late = story.add(officer, approve(quote), [cancellation])
+  expect story.flaw(too_late) == :already_cancelled and story.verdict() is :cancelled
+}
+
+test "a move outside its author's post has no effect, and holds nothing up" {
+  var story = Story()
+  quote = story.add(technician, estimate(100), [])
+  (by, act) = each(
+    (technician, approve(quote)),
+    (technician, cancel),
+    (nurse, approve(quote)),
+    (nurse, reject),
+    (Person { ..nurse, name: "other", clinic: "mtakataka" }, cancel),
+    (officer, estimate(5)),
+  )
+  void = story.add(by, act, [quote])
+  expect story.flaw(void) == :not_allowed and story.verdict() is :undecided
+
+  story.add(officer, approve(quote), [void])
+  expect story.approved_amount() == 100
+}
