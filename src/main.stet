@@ -12,6 +12,7 @@ import server/private_rows
 import server/saved_state
 import ./access
 import ./accounts
+import ./cases
 import ./state { admin_role, database }
 import ./uploads
 
@@ -20,6 +21,7 @@ claim never uses private_rows.read_as except [access.viewer_for, state.State.rul
 
 fn add_routes(edit router: http.Router<Text>) {
   accounts.add_routes(edit router)
+  cases.add_routes(edit router)
   uploads.add_routes(edit router)
   router.health("/healthz", () => true)
 }

@@ -6,7 +6,7 @@ import server/request_search
 import server/scenarios { Reply, TestClient, anonymous, as_user, kill, start, wait }
 import ./moves { Act, Move, MoveId, Request }
 import ./people { Name, Person, Role }
-import ./story { estimate }
+import ./story { approve, cancel, estimate }
 
 const admin_settings: List<Text> = ["ADMIN_NAME=admin", "ADMIN_PASSWORD=admin password"]
 
@@ -111,6 +111,36 @@ test "a receipt says whether a move is held" with scenarios {
   })
 }
 
+test "an approval that arrives first is held until the estimate that it saw is in" with scenarios {
+  with_server(() => {
+    (mercy, thoko, grace) =
+      (hire("mercy", :clinic), hire("thoko", :technician), hire("grace", :officer))
+    request = request_by("mercy")
+    quote = after([request], "thoko", estimate(100))
+    approval = after([quote], "grace", approve(quote.id()))
+    path = "/cases/{request.id()}"
+
+    expect upload(grace, [approval]).status() == 200
+    expect grace.get(path).text_at("status") == "awaiting_request"
+
+    expect upload(mercy, [request]).status() == 200
+    waiting = grace.get(path)
+    expect waiting.text_at("status") == "undecided" and waiting.text_at("clinic") == "mua"
+    expect waiting.text_at("held.0.id") == approval.id()
+    expect waiting.json_at("missing") == json.encode([quote.id()])
+
+    expect upload(thoko, [quote]).status() == 200
+    approved = grace.get(path)
+    expect approved.text_at("status") == "approved" and approved.int_at("approved.amount") == 100
+    expect approved.int_at("held.size") == 0 and approved.text_at("latest.0") == approval.id()
+
+    expect upload(mercy, [after([quote], "mercy", cancel)]).status() == 200
+    clash = grace.get(path)
+    expect clash.text_at("status") == "clash" and clash.json_at("approved") == "null"
+    expect clash.int_at("decisions.size") == 2
+  })
+}
+
 test "a batch with a move that its sender can't sign saves nothing" with scenarios {
   with_server(() => {
     thoko = hire("thoko", :technician)
@@ -129,6 +159,7 @@ test "another district can't read or add to a case" with scenarios {
     request = request_by("mercy")
     expect upload(mercy, [request]).status() == 200
     expect stranger.get("/cases/{request.id()}/moves").status() == 404
+    expect stranger.get("/cases/{request.id()}").status() == 404
     expect upload(stranger, [after([request], "stranger", estimate(100))]).status() == 200
     expect move_count(mercy, request.id()) == 1
   })
