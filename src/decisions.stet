@@ -17,8 +17,9 @@ pub fn Outcome.agrees_with(self, other: Outcome) -> Bool {
   }
 }
 
-// A decision that's made in sight of a clash takes a side in it, and replaces nothing.
-pub type Force = replaces | takes_side
+// A decision that's made in sight of a clash takes a side in it, and replaces nothing, unless
+// it's a district officer's resolution.
+pub type Force = replaces | takes_side | resolves
 
 pub data Decision { entry: Entry, outcome: Outcome, force: Force }
 

@@ -1,12 +1,12 @@
 // Rebuilds a case. Each move is judged by what its author had seen, and by nothing else, so a move
 // that arrives later can't turn a valid one void, or a void one valid.
-import ./decisions { Decision, Force, Outcome, Quote, verdict }
+import ./decisions { Decision, Force, Outcome, Quote, standing, verdict }
 import ./history { Entry }
 import ./moves { Act, MoveId }
 import ./people { Person, Role }
 
 // Why a move has no effect.
-pub type Flaw = not_allowed | estimate_not_seen | already_cancelled
+pub type Flaw = not_allowed | estimate_not_seen | already_cancelled | no_clash_seen | not_a_side
 
 pub data Void { entry: Entry, flaw: Flaw }
 
@@ -30,6 +30,7 @@ table may_make(role: Role, act: Act) -> Bool {
   :clinic                       | :request(_) or :cancel(_)               => true
   :technician                   | :estimate(_)                            => true
   :officer or :district_officer | :approve(_) or :reject(_) or :cancel(_) => true
+  :district_officer             | :resolve(_)                             => true
   _                             | _                                       => false
 }
 
@@ -49,6 +50,7 @@ fn Ledger.record(edit self, entry: Entry) {
     :approve(approval) => @decide(entry, :approved(@quote_seen_by(entry, approval.estimate)))
     :reject(_) => @decide(entry, :rejected)
     :cancel(_) => @decide(entry, :cancelled)
+    :resolve(resolution) => @resolve(entry, resolution.uphold)
   }
 }
 
@@ -69,4 +71,13 @@ fn Ledger.decide(edit self, entry: Entry, take outcome: Outcome) {
   }
 
   @decisions.push(Decision { entry, outcome, force })
+}
+
+// A resolution upholds one side of the clash that its signer had seen.
+fn Ledger.resolve(edit self, entry: Entry, uphold: MoveId) {
+  seen = @decisions_seen_by(entry)
+  if verdict(seen) is not :clash { fail Flaw.no_clash_seen }
+  sides = standing(seen)
+  upheld = sides.first_where(side => side.entry.id == uphold) else fail Flaw.not_a_side
+  @decisions.push(Decision { entry, outcome: upheld.outcome, force: :resolves })
 }

@@ -1,7 +1,8 @@
 import ./decisions { standing, Verdict }
 import ./history { History }
 import ./story {
-  approve, cancel, estimate, nurse, officer, other_officer, reject, Story, technician,
+  approve, cancel, chief, estimate, nurse, officer, other_officer, reject, resolve, Story,
+  technician,
 }
 
 fn Story.ledger(self) -> Ledger { Ledger(History(@stored()).entries) }
@@ -94,4 +95,47 @@ test "a move outside its author's post has no effect, and holds nothing up" {
 
   story.add(officer, approve(quote), [void])
   expect story.approved_amount() == 100
+}
+
+// Adds an approval and a cancellation that crossed, and returns their ids.
+fn Story.add_clash(edit self) -> (MoveId, MoveId) {
+  quote = @add(technician, estimate(100), [])
+  (@add(officer, approve(quote), [quote]), @add(nurse, cancel, [quote]))
+}
+
+test "a district officer ends a clash by upholding either side" {
+  var story = Story()
+  (approval, cancellation) = story.add_clash()
+  upheld = each(approval, cancellation)
+  story.add(chief, resolve(upheld), [approval, cancellation])
+  expect if upheld == approval {
+    story.approved_amount() == 100
+  } else {
+    story.verdict() is :cancelled
+  }
+}
+
+test "a resolution needs a district officer who saw the clash, and one of its sides" {
+  var story = Story()
+  (approval, cancellation) = story.add_clash()
+  by_officer = story.add(officer, resolve(approval), [approval, cancellation])
+  half_seen = story.add(chief, resolve(approval), [approval])
+  beside_the_point = story.add(chief, resolve(story.case), [approval, cancellation])
+  expect story.flaw(by_officer) == :not_allowed
+  expect story.flaw(half_seen) == :no_clash_seen
+  expect story.flaw(beside_the_point) == :not_a_side
+  expect story.verdict() is :clash
+}
+
+test "a resolution doesn't settle what its signer hadn't seen" {
+  var story = Story()
+  (approval, cancellation) = story.add_clash()
+  first = story.add(chief, resolve(approval), [approval, cancellation])
+  (by, act, seen) =
+    each((other_officer, cancel, approval), (chief, resolve(cancellation), cancellation))
+  late = story.add(by, act, [approval, seen])
+  expect story.verdict() is :clash
+
+  story.add(chief, resolve(late), [first, late])
+  expect story.verdict() is :cancelled
 }

@@ -30,6 +30,7 @@ pub data Request { equipment: Equipment, note: Note }
 pub data Estimate { amount: Kwacha, note: Note }
 pub data Approval { estimate: MoveId }
 pub data Reason { note: Note }
+pub data Resolution { uphold: MoveId, note: Note }
 
 pub type Act =
   | request(Request)
@@ -37,6 +38,7 @@ pub type Act =
   | approve(Approval)
   | reject(Reason)
   | cancel(Reason)
+  | resolve(Resolution)
 
 pub Act is Json { tag = :member("type") }
 

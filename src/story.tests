@@ -1,11 +1,14 @@
 // Helpers for writing a case as a story, in which each move names those that its author had seen.
-import ./moves { Act, Approval, Estimate, Kwacha, Move, MoveId, Reason, Request, Signed }
+import ./moves {
+  Act, Approval, Estimate, Kwacha, Move, MoveId, Reason, Request, Resolution, Signed,
+}
 import ./people { Person }
 
 pub const nurse = Person { name: "mercy", district: "dedza", role: :clinic, clinic: "mua" }
 pub const technician = Person { name: "thoko", district: "dedza", role: :technician }
 pub const officer = Person { name: "grace", district: "dedza", role: :officer }
 pub const other_officer = Person { name: "blessings", district: "dedza", role: :officer }
+pub const chief = Person { name: "chifundo", district: "dedza", role: :district_officer }
 
 pub const reject: Act = :reject(Reason { note: "Too dear" })
 pub const cancel: Act = :cancel(Reason { note: "It works again" })
@@ -13,6 +16,8 @@ pub const cancel: Act = :cancel(Reason { note: "It works again" })
 pub fn estimate(amount: Kwacha) -> Act { :estimate(Estimate { amount, note: "A new seal" }) }
 
 pub fn approve(quote: MoveId) -> Act { :approve(Approval { estimate: quote }) }
+
+pub fn resolve(uphold: MoveId) -> Act { :resolve(Resolution { uphold, note: "I rang them" }) }
 
 // `case` is the id of the request that begins the story.
 pub data Story { case: MoveId, moves: List<(MoveId, Signed)> }
