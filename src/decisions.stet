@@ -21,7 +21,12 @@ pub fn Outcome.agrees_with(self, other: Outcome) -> Bool {
 // it's a district officer's resolution.
 pub type Force = replaces | takes_side | resolves
 
-pub data Decision { entry: Entry, outcome: Outcome, force: Force }
+// `builds_on` has the positions of the decisions that this one took over from without overruling.
+pub data Decision { entry: Entry, outcome: Outcome, force: Force, builds_on: List<Size> }
+
+pub fn Decision.approves(self, quote: Quote) -> Bool {
+  @outcome is :approved(approved) and approved.entry.id == quote.entry.id
+}
 
 fn Decision.replaces(self, other: Decision) -> Bool {
   @force is not :takes_side and @entry.saw(other.entry)
@@ -29,6 +34,17 @@ fn Decision.replaces(self, other: Decision) -> Bool {
 
 pub fn standing(decisions: [Decision]) -> List<Decision> {
   decisions.filter(decision => not decisions.any(other => other.replaces(decision)))
+}
+
+// The decisions that stand, and those that led up to them. The rest were overruled in a resolution,
+// and count as if they had never been made.
+pub fn prevailing(decisions: [Decision]) -> List<Decision> {
+  var positions = Set.of(standing(decisions).map(decision => decision.entry.position()))
+  for decision in reverse decisions {
+    if positions.has(decision.entry.position()) { positions.extend(decision.builds_on) }
+  }
+
+  decisions.filter(decision => positions.has(decision.entry.position()))
 }
 
 pub type Verdict = undecided | approved(Quote) | rejected | cancelled | clash

@@ -1,9 +1,10 @@
 // Rebuilds a case. Each move is judged by what its author had seen, and by nothing else, so a move
 // that arrives later can't turn a valid one void, or a void one valid.
-import ./decisions { Decision, Force, Outcome, Quote, standing, verdict }
+import ./decisions { Decision, Outcome, Quote, standing, verdict }
 import ./history { Entry }
-import ./moves { Act, MoveId }
+import ./moves { Act, MoveId, WorkDone }
 import ./people { Person, Role }
+import ./spending { assess, Assessed, basis_of, Work }
 
 // Why a move has no effect.
 pub type Flaw = not_allowed | estimate_not_seen | already_cancelled | no_clash_seen | not_a_side
@@ -14,6 +15,7 @@ pub type Ledger {
   pub readonly request: Entry? = none,
   pub readonly quotes: List<Quote> = [],
   pub readonly decisions: List<Decision> = [],
+  pub readonly work: List<Work> = [],
   pub readonly voids: List<Void> = [],
 }
 
@@ -28,7 +30,7 @@ pub fn Ledger.new(entries: [Entry]) -> Ledger {
 
 table may_make(role: Role, act: Act) -> Bool {
   :clinic                       | :request(_) or :cancel(_)               => true
-  :technician                   | :estimate(_)                            => true
+  :technician                   | :estimate(_) or :work(_)                => true
   :officer or :district_officer | :approve(_) or :reject(_) or :cancel(_) => true
   :district_officer             | :resolve(_)                             => true
   _                             | _                                       => false
@@ -51,6 +53,7 @@ fn Ledger.record(edit self, entry: Entry) {
     :reject(_) => @decide(entry, :rejected)
     :cancel(_) => @decide(entry, :cancelled)
     :resolve(resolution) => @resolve(entry, resolution.uphold)
+    :work(done) => @add_work(entry, done)
   }
 }
 
@@ -64,13 +67,17 @@ fn Ledger.decisions_seen_by(self, entry: Entry) -> List<Decision> {
 }
 
 fn Ledger.decide(edit self, entry: Entry, take outcome: Outcome) {
-  force: Force = match verdict(@decisions_seen_by(entry)) {
-    :undecided | :approved(_) | :rejected => :replaces
-    :clash => :takes_side
+  seen = @decisions_seen_by(entry)
+  @decisions.push(match verdict(seen) {
+    :undecided | :approved(_) | :rejected => Decision {
+      entry,
+      outcome,
+      force: :replaces,
+      builds_on: positions(standing(seen)),
+    }
+    :clash => Decision { entry, outcome, force: :takes_side, builds_on: [] }
     :cancelled => fail Flaw.already_cancelled
-  }
-
-  @decisions.push(Decision { entry, outcome, force })
+  })
 }
 
 // A resolution upholds one side of the clash that its signer had seen.
@@ -79,5 +86,19 @@ fn Ledger.resolve(edit self, entry: Entry, uphold: MoveId) {
   if verdict(seen) is not :clash { fail Flaw.no_clash_seen }
   sides = standing(seen)
   upheld = sides.first_where(side => side.entry.id == uphold) else fail Flaw.not_a_side
-  @decisions.push(Decision { entry, outcome: upheld.outcome, force: :resolves })
+  builds_on = positions(sides.filter(side => side.outcome.agrees_with(upheld.outcome)))
+  @decisions.push(Decision { entry, outcome: upheld.outcome, force: :resolves, builds_on })
 }
+
+fn positions(decisions: [Decision]) -> List<Size> {
+  decisions.map(decision => decision.entry.position())
+}
+
+// This can't fail, since work that has been done is recorded whatever was decided.
+fn Ledger.add_work(edit self, entry: Entry, done: WorkDone) {
+  earlier = @work.filter(work => entry.saw(work.entry))
+  basis = basis_of(done, verdict(@decisions_seen_by(entry)), earlier)
+  @work.push(Work { entry, spent: done.spent, is_finished: done.is_finished, basis })
+}
+
+pub fn Ledger.assessed(self) -> List<Assessed> { assess(@work, @decisions) }

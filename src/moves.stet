@@ -32,6 +32,9 @@ pub data Approval { estimate: MoveId }
 pub data Reason { note: Note }
 pub data Resolution { uphold: MoveId, note: Note }
 
+// `spent` is this record's own cost, and not a running total. Urgent work may have no estimate.
+pub data WorkDone { estimate: MoveId? = none, spent: Kwacha, is_finished: Bool, note: Note }
+
 pub type Act =
   | request(Request)
   | estimate(Estimate)
@@ -39,6 +42,7 @@ pub type Act =
   | reject(Reason)
   | cancel(Reason)
   | resolve(Resolution)
+  | work(WorkDone)
 
 pub Act is Json { tag = :member("type") }
 

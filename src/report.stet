@@ -5,12 +5,23 @@ import ./history { Entry, History }
 import ./ledger { Flaw, Ledger }
 import ./moves { Act, Kwacha, MoveId, Signed, UnixSeconds }
 import ./people { Name }
+import ./spending { Assessed, Cover }
 
 pub type Status = awaiting_request | undecided | approved | rejected | cancelled | clash
 
 pub data MoveView { id: MoveId, author: Name, signed_at: UnixSeconds, act: Act }
 pub data ApprovedView { estimate: MoveId, amount: Kwacha }
 pub data VoidView { move: MoveView, reason: Flaw }
+pub data WorkView { move: MoveView, standing: Text, reason: Text? }
+
+// `recorded` is the sum of the parts that follow it. `held` is spending in moves that are held.
+pub data Totals {
+  recorded: Int,
+  covered: Int,
+  needs_ratification: Int,
+  unauthorized: Int,
+  held: Int,
+}
 
 pub data Report {
   id: MoveId,
@@ -20,6 +31,9 @@ pub data Report {
   estimates: List<MoveView>,
   approved: ApprovedView?,
   decisions: List<MoveView>,  // those that stand, which in a clash are its sides
+  work: List<WorkView>,
+  is_finished: Bool,
+  spending: Totals,
   void: List<VoidView>,
   held: List<MoveView>,
   missing: List<MoveId>,
@@ -32,6 +46,7 @@ pub fn Report.new(id: MoveId, stored: [(MoveId, Signed)]) -> Report {
   history = History(stored)
   ledger = Ledger(history.entries)
   decided = verdict(ledger.decisions)
+  assessed = ledger.assessed()
   Report {
     id,
     status: if ledger.request is none { :awaiting_request } else { status_of(decided) },
@@ -40,6 +55,9 @@ pub fn Report.new(id: MoveId, stored: [(MoveId, Signed)]) -> Report {
     estimates: ledger.quotes.map(quote => entry_view(quote.entry)),
     approved: if decided is :approved(quote) { approved_view(quote) } else { none },
     decisions: standing(ledger.decisions).map(decision => entry_view(decision.entry)),
+    work: assessed.map(work_view),
+    is_finished: ledger.work.any(work => work.is_finished),
+    spending: totals(assessed, history.held),
     void: ledger.voids.map(void => VoidView { move: entry_view(void.entry), reason: void.flaw }),
     held: history.held.map(((held_id, signed)) => move_view(held_id, signed)),
     missing: history.missing,
@@ -57,6 +75,35 @@ table status_of(decided: Verdict) -> Status {
 
 fn approved_view(quote: Quote) -> ApprovedView {
   ApprovedView { estimate: quote.entry.id, amount: quote.amount }
+}
+
+fn work_view(item: Assessed) -> WorkView {
+  move = entry_view(item.work.entry)
+  match item.cover {
+    :covered => WorkView { move, standing: "covered", reason: none }
+    :needs_ratification(doubt) => WorkView {
+      move,
+      standing: "needs_ratification",
+      reason: doubt.name,
+    }
+    :unauthorized(lapse) => WorkView { move, standing: "unauthorized", reason: lapse.name }
+  }
+}
+
+fn totals(assessed: [Assessed], held: [(MoveId, Signed)]) -> Totals {
+  Totals {
+    recorded: assessed.sum(item => item.work.spent),
+    covered: spent_where(assessed, cover => cover is :covered),
+    needs_ratification: spent_where(assessed, cover => cover is :needs_ratification(_)),
+    unauthorized: spent_where(assessed, cover => cover is :unauthorized(_)),
+    held: held.sum(((_, signed)) => {
+      if signed.move.act is :work(done) and signed.by.role is :technician { done.spent } else { 0 }
+    }),
+  }
+}
+
+fn spent_where(assessed: [Assessed], counts: fn(Cover) -> Bool) -> Int {
+  assessed.sum(item => if counts(item.cover) { item.work.spent } else { 0 })
 }
 
 fn entry_view(entry: Entry) -> MoveView { move_view(entry.id, entry.signed) }

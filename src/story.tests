@@ -1,11 +1,12 @@
 // Helpers for writing a case as a story, in which each move names those that its author had seen.
 import ./moves {
-  Act, Approval, Estimate, Kwacha, Move, MoveId, Reason, Request, Resolution, Signed,
+  Act, Approval, Estimate, Kwacha, Move, MoveId, Reason, Request, Resolution, Signed, WorkDone,
 }
 import ./people { Person }
 
 pub const nurse = Person { name: "mercy", district: "dedza", role: :clinic, clinic: "mua" }
 pub const technician = Person { name: "thoko", district: "dedza", role: :technician }
+pub const other_technician = Person { name: "yamikani", district: "dedza", role: :technician }
 pub const officer = Person { name: "grace", district: "dedza", role: :officer }
 pub const other_officer = Person { name: "blessings", district: "dedza", role: :officer }
 pub const chief = Person { name: "chifundo", district: "dedza", role: :district_officer }
@@ -18,6 +19,10 @@ pub fn estimate(amount: Kwacha) -> Act { :estimate(Estimate { amount, note: "A n
 pub fn approve(quote: MoveId) -> Act { :approve(Approval { estimate: quote }) }
 
 pub fn resolve(uphold: MoveId) -> Act { :resolve(Resolution { uphold, note: "I rang them" }) }
+
+pub fn work_on(quote: MoveId?, spent: Kwacha) -> Act {
+  :work(WorkDone { estimate: quote, spent, is_finished: true, note: "Fitted it" })
+}
 
 // `case` is the id of the request that begins the story.
 pub data Story { case: MoveId, moves: List<(MoveId, Signed)> }

@@ -1,0 +1,75 @@
+// Work and its cost. Whether it was done in good faith depends on what its author had seen. Whether
+// an approval covers it also depends on what they hadn't.
+import ./decisions { Decision, prevailing, Quote, Verdict }
+import ./history { Entry }
+import ./moves { Kwacha, WorkDone }
+
+// What an author could see was wrong with their work.
+pub type Lapse =
+  | no_approval_seen
+  | other_estimate
+  | saw_rejection
+  | saw_cancellation
+  | saw_clash
+  | over_estimate
+
+pub type Basis = good_faith(Quote) | unauthorized(Lapse)
+pub data Work { entry: Entry, spent: Kwacha, is_finished: Bool, basis: Basis }
+
+// `decided` and `earlier` are the case as the work's author had seen it.
+pub fn basis_of(done: WorkDone, decided: Verdict, earlier: [Work]) -> Basis {
+  match decided {
+    :undecided => :unauthorized(:no_approval_seen)
+    :rejected => :unauthorized(:saw_rejection)
+    :cancelled => :unauthorized(:saw_cancellation)
+    :clash => :unauthorized(:saw_clash)
+    :approved(quote) if done.estimate != quote.entry.id => :unauthorized(:other_estimate)
+    :approved(quote) if overspends(done.spent, earlier.sum(work => work.spent), quote) =>
+      :unauthorized(:over_estimate)
+    :approved(quote) => :good_faith(quote)
+  }
+}
+
+// An estimate prices the whole repair, so all other spending on the case counts against it.
+fn overspends(spent: Kwacha, by_others: Int, quote: Quote) -> Bool {
+  spent > 0 and by_others + spent > quote.amount
+}
+
+// Why work that was done in good faith isn't covered.
+pub type Doubt = crossed_a_decision | approval_overruled | crossed_other_spending
+
+pub type Cover = covered | needs_ratification(Doubt) | unauthorized(Lapse)
+pub data Assessed { work: Work, cover: Cover }
+
+pub fn assess(all_work: [Work], decisions: [Decision]) -> List<Assessed> {
+  in_force = prevailing(decisions)
+  all_work.map(work => Assessed { work, cover: cover_of(work, all_work, in_force) })
+}
+
+fn cover_of(work: Work, charged: [Work], in_force: [Decision]) -> Cover {
+  match work.basis {
+    :unauthorized(lapse) => :unauthorized(lapse)
+    :good_faith(quote) => if doubt_about(work, quote, charged, in_force) is some(doubt) {
+      :needs_ratification(doubt)
+    } else {
+      :covered
+    }
+  }
+}
+
+fn doubt_about(work: Work, quote: Quote, charged: [Work], in_force: [Decision]) -> Doubt? {
+  if in_force.any(decision => decision.entry.crossed(work.entry) and not decision.approves(quote)) {
+    return :crossed_a_decision
+  }
+
+  if not in_force.any(decision => work.entry.saw(decision.entry) and decision.approves(quote)) {
+    return :approval_overruled
+  }
+
+  // Records that crossed each count against the other, since neither came first.
+  by_others = charged.sum(other => {
+    if work.entry.saw(other.entry) or work.entry.crossed(other.entry) { other.spent } else { 0 }
+  })
+
+  if overspends(work.spent, by_others, quote) { :crossed_other_spending } else { none }
+}

@@ -1,0 +1,100 @@
+import ./history { History }
+import ./ledger { Ledger }
+import ./moves { MoveId }
+import ./story {
+  approve, cancel, chief, estimate, nurse, officer, other_officer, other_technician, reject,
+  resolve, Story, technician, work_on,
+}
+
+fn Story.cover(self, id: MoveId) -> Cover {
+  assessed = Ledger(History(@stored()).entries).assessed()
+  assessed.first_where(item => item.work.entry.id == id)?.cover else panic("the work is gone")
+}
+
+// Adds an estimate of 100 and its approval, and returns their ids.
+fn Story.add_approval(edit self) -> (MoveId, MoveId) {
+  quote = @add(technician, estimate(100), [])
+  (quote, @add(officer, approve(quote), [quote]))
+}
+
+test "work is covered up to the approved amount, and no further" {
+  var story = Story()
+  (quote, approval) = story.add_approval()
+  parts = story.add(technician, work_on(quote, 60), [approval])
+  labour = story.add(technician, work_on(quote, 40), [parts])
+  extra = story.add(technician, work_on(quote, 1), [labour])
+  free = story.add(technician, work_on(quote, 0), [extra])
+  expect [parts, labour, free].all(id => story.cover(id) is :covered)
+  expect story.cover(extra) is :unauthorized(:over_estimate)
+}
+
+test "work on a revised estimate isn't covered by the first one's approval" {
+  var story = Story()
+  (_, approval) = story.add_approval()
+  revised = story.add(technician, estimate(90), [approval])
+  done = story.add(technician, work_on(each(some(revised), none), 50), [revised])
+  expect story.cover(done) is :unauthorized(:other_estimate)
+}
+
+test "a late cancellation sends work to ratification, unless its signer had seen that work" {
+  var story = Story()
+  (quote, approval) = story.add_approval()
+  known = story.add(technician, work_on(quote, 30), [approval])
+  unknown = story.add(technician, work_on(quote, 30), [known])
+  story.add(officer, each(cancel, reject), [known])
+  expect story.cover(known) is :covered
+  expect story.cover(unknown) is :needs_ratification(:crossed_a_decision)
+}
+
+test "work that crossed a clash is covered again only if the approval is upheld" {
+  var story = Story()
+  (quote, approval) = story.add_approval()
+  cancellation = story.add(nurse, cancel, [quote])
+  done = story.add(technician, work_on(quote, 100), [approval])
+  expect story.cover(done) is :needs_ratification(:crossed_a_decision)
+
+  upheld = each(approval, cancellation)
+  story.add(chief, resolve(upheld), [each(done, approval), cancellation])
+  expect story.cover(done)
+    == if upheld == approval { :covered } else { :needs_ratification(:crossed_a_decision) }
+}
+
+test "an approval that was overruled covers nothing" {
+  var story = Story()
+  (quote, approval) = story.add_approval()
+  rival = story.add(other_technician, estimate(80), [])
+  rival_approval = story.add(other_officer, approve(rival), [rival])
+  done = story.add(technician, work_on(quote, 100), [approval])
+  cancellation = story.add(nurse, cancel, [done, rival_approval])
+  story.add(chief, resolve(cancellation), [cancellation])
+  expect story.cover(done) is :needs_ratification(:approval_overruled)
+}
+
+test "two records that overspend only together both go to ratification" {
+  var story = Story()
+  (quote, approval) = story.add_approval()
+  spent = each(50, 51)
+  ours = story.add(technician, work_on(quote, 50), [approval])
+  theirs = story.add(other_technician, work_on(quote, spent), [approval])
+  expected: Cover = if spent == 50 {
+    :covered
+  } else {
+    :needs_ratification(:crossed_other_spending)
+  }
+
+  expect story.cover(ours) == expected and story.cover(theirs) == expected
+}
+
+test "work whose author knew better is kept, and isn't in good faith" {
+  var story = Story()
+  (quote, approval) = story.add_approval()
+  crossing = story.add(nurse, cancel, [])
+  (seen, lapse) = each(
+    (quote, Lapse.no_approval_seen),
+    (story.add(officer, reject, [approval]), Lapse.saw_rejection),
+    (story.add(nurse, cancel, [approval]), Lapse.saw_cancellation),
+    (story.add(technician, estimate(5), [approval, crossing]), Lapse.saw_clash),
+  )
+  done = story.add(technician, work_on(quote, 10), [seen])
+  expect story.cover(done) == :unauthorized(lapse)
+}
