@@ -4,10 +4,17 @@ import ./decisions { Decision, Outcome, Quote, standing, verdict }
 import ./history { Entry }
 import ./moves { Act, MoveId, WorkDone }
 import ./people { Person, Role }
-import ./spending { assess, Assessed, basis_of, Work }
+import ./spending { assess, Assessed, basis_of, charged_work, Ruling, Work }
 
 // Why a move has no effect.
-pub type Flaw = not_allowed | estimate_not_seen | already_cancelled | no_clash_seen | not_a_side
+pub type Flaw =
+  | not_allowed
+  | estimate_not_seen
+  | already_cancelled
+  | no_clash_seen
+  | not_a_side
+  | work_not_seen
+  | already_covered
 
 pub data Void { entry: Entry, flaw: Flaw }
 
@@ -16,6 +23,7 @@ pub type Ledger {
   pub readonly quotes: List<Quote> = [],
   pub readonly decisions: List<Decision> = [],
   pub readonly work: List<Work> = [],
+  pub readonly rulings: List<Ruling> = [],
   pub readonly voids: List<Void> = [],
 }
 
@@ -29,11 +37,11 @@ pub fn Ledger.new(entries: [Entry]) -> Ledger {
 }
 
 table may_make(role: Role, act: Act) -> Bool {
-  :clinic                       | :request(_) or :cancel(_)               => true
-  :technician                   | :estimate(_) or :work(_)                => true
-  :officer or :district_officer | :approve(_) or :reject(_) or :cancel(_) => true
-  :district_officer             | :resolve(_)                             => true
-  _                             | _                                       => false
+  :clinic                       | :request(_) or :cancel(_)                => true
+  :technician                   | :estimate(_) or :work(_)                 => true
+  :officer or :district_officer | :approve(_) or :reject(_) or :cancel(_)  => true
+  :district_officer             | :resolve(_) or :ratify(_) or :decline(_) => true
+  _                             | _                                        => false
 }
 
 // A clinic has a say only in its own cases.
@@ -54,6 +62,8 @@ fn Ledger.record(edit self, entry: Entry) {
     :cancel(_) => @decide(entry, :cancelled)
     :resolve(resolution) => @resolve(entry, resolution.uphold)
     :work(done) => @add_work(entry, done)
+    :ratify(review) => @add_ruling(entry, review.work, is_ratified: true)
+    :decline(review) => @add_ruling(entry, review.work, is_ratified: false)
   }
 }
 
@@ -64,6 +74,14 @@ fn Ledger.quote_seen_by(self, entry: Entry, id: MoveId) -> Quote {
 
 fn Ledger.decisions_seen_by(self, entry: Entry) -> List<Decision> {
   @decisions.filter(decision => entry.saw(decision.entry))
+}
+
+fn Ledger.work_seen_by(self, entry: Entry) -> List<Work> {
+  @work.filter(work => entry.saw(work.entry))
+}
+
+fn Ledger.rulings_seen_by(self, entry: Entry) -> List<Ruling> {
+  @rulings.filter(ruling => entry.saw(ruling.entry))
 }
 
 fn Ledger.decide(edit self, entry: Entry, take outcome: Outcome) {
@@ -96,9 +114,17 @@ fn positions(decisions: [Decision]) -> List<Size> {
 
 // This can't fail, since work that has been done is recorded whatever was decided.
 fn Ledger.add_work(edit self, entry: Entry, done: WorkDone) {
-  earlier = @work.filter(work => entry.saw(work.entry))
-  basis = basis_of(done, verdict(@decisions_seen_by(entry)), earlier)
+  charged = charged_work(@work_seen_by(entry), @rulings_seen_by(entry))
+  basis = basis_of(done, verdict(@decisions_seen_by(entry)), charged)
   @work.push(Work { entry, spent: done.spent, is_finished: done.is_finished, basis })
 }
 
-pub fn Ledger.assessed(self) -> List<Assessed> { assess(@work, @decisions) }
+// Nobody can decline work that they could see was covered.
+fn Ledger.add_ruling(edit self, entry: Entry, work_id: MoveId, is_ratified: Bool) {
+  seen = assess(@work_seen_by(entry), @decisions_seen_by(entry), @rulings_seen_by(entry))
+  item = seen.first_where(other => other.work.entry.id == work_id) else fail Flaw.work_not_seen
+  if item.cover is :covered { fail Flaw.already_covered }
+  @rulings.push(Ruling { entry, work: item.work.entry, is_ratified })
+}
+
+pub fn Ledger.assessed(self) -> List<Assessed> { assess(@work, @decisions, @rulings) }

@@ -1,8 +1,8 @@
 import ./decisions { standing, Verdict }
 import ./history { History }
 import ./story {
-  approve, cancel, chief, estimate, nurse, officer, other_officer, reject, resolve, Story,
-  technician,
+  approve, cancel, chief, decline, ratify, work_on, estimate, nurse, officer, other_officer, reject,
+  resolve, Story, technician,
 }
 
 fn Story.ledger(self) -> Ledger { Ledger(History(@stored()).entries) }
@@ -138,4 +138,20 @@ test "a resolution doesn't settle what its signer hadn't seen" {
 
   story.add(chief, resolve(late), [first, late])
   expect story.verdict() is :cancelled
+}
+
+test "a ruling needs a district officer who saw work that wasn't covered" {
+  var story = Story()
+  quote = story.add(technician, estimate(100), [])
+  approval = story.add(officer, approve(quote), [quote])
+  covered = story.add(technician, work_on(quote, 100), [approval])
+  extra = story.add(technician, work_on(quote, 5), [covered])
+  (by, act, seen, flaw) = each(
+    (officer, ratify(extra), extra, Flaw.not_allowed),
+    (technician, ratify(extra), extra, Flaw.not_allowed),
+    (chief, ratify(extra), covered, Flaw.work_not_seen),
+    (chief, decline(covered), extra, Flaw.already_covered),
+  )
+  ruling = story.add(by, act, [seen])
+  expect story.flaw(ruling) == flaw
 }

@@ -35,6 +35,8 @@ pub data Resolution { uphold: MoveId, note: Note }
 // `spent` is this record's own cost, and not a running total. Urgent work may have no estimate.
 pub data WorkDone { estimate: MoveId? = none, spent: Kwacha, is_finished: Bool, note: Note }
 
+pub data WorkReview { work: MoveId, note: Note }
+
 pub type Act =
   | request(Request)
   | estimate(Estimate)
@@ -43,6 +45,8 @@ pub type Act =
   | cancel(Reason)
   | resolve(Resolution)
   | work(WorkDone)
+  | ratify(WorkReview)
+  | decline(WorkReview)
 
 pub Act is Json { tag = :member("type") }
 

@@ -14,12 +14,15 @@ pub data ApprovedView { estimate: MoveId, amount: Kwacha }
 pub data VoidView { move: MoveView, reason: Flaw }
 pub data WorkView { move: MoveView, standing: Text, reason: Text? }
 
-// `recorded` is the sum of the parts that follow it. `held` is spending in moves that are held.
+// `recorded` is the sum of the six standings. `held` is further spending, in moves that are held.
 pub data Totals {
   recorded: Int,
   covered: Int,
   needs_ratification: Int,
   unauthorized: Int,
+  ratified: Int,
+  declined: Int,
+  disputed: Int,
   held: Int,
 }
 
@@ -32,6 +35,7 @@ pub data Report {
   approved: ApprovedView?,
   decisions: List<MoveView>,  // those that stand, which in a clash are its sides
   work: List<WorkView>,
+  rulings: List<MoveView>,
   is_finished: Bool,
   spending: Totals,
   void: List<VoidView>,
@@ -56,6 +60,7 @@ pub fn Report.new(id: MoveId, stored: [(MoveId, Signed)]) -> Report {
     approved: if decided is :approved(quote) { approved_view(quote) } else { none },
     decisions: standing(ledger.decisions).map(decision => entry_view(decision.entry)),
     work: assessed.map(work_view),
+    rulings: ledger.rulings.map(ruling => entry_view(ruling.entry)),
     is_finished: ledger.work.any(work => work.is_finished),
     spending: totals(assessed, history.held),
     void: ledger.voids.map(void => VoidView { move: entry_view(void.entry), reason: void.flaw }),
@@ -87,6 +92,9 @@ fn work_view(item: Assessed) -> WorkView {
       reason: doubt.name,
     }
     :unauthorized(lapse) => WorkView { move, standing: "unauthorized", reason: lapse.name }
+    :ratified => WorkView { move, standing: "ratified", reason: none }
+    :declined => WorkView { move, standing: "declined", reason: none }
+    :disputed => WorkView { move, standing: "disputed", reason: none }
   }
 }
 
@@ -96,6 +104,9 @@ fn totals(assessed: [Assessed], held: [(MoveId, Signed)]) -> Totals {
     covered: spent_where(assessed, cover => cover is :covered),
     needs_ratification: spent_where(assessed, cover => cover is :needs_ratification(_)),
     unauthorized: spent_where(assessed, cover => cover is :unauthorized(_)),
+    ratified: spent_where(assessed, cover => cover is :ratified),
+    declined: spent_where(assessed, cover => cover is :declined),
+    disputed: spent_where(assessed, cover => cover is :disputed),
     held: held.sum(((_, signed)) => {
       if signed.move.act is :work(done) and signed.by.role is :technician { done.spent } else { 0 }
     }),

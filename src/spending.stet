@@ -16,15 +16,15 @@ pub type Lapse =
 pub type Basis = good_faith(Quote) | unauthorized(Lapse)
 pub data Work { entry: Entry, spent: Kwacha, is_finished: Bool, basis: Basis }
 
-// `decided` and `earlier` are the case as the work's author had seen it.
-pub fn basis_of(done: WorkDone, decided: Verdict, earlier: [Work]) -> Basis {
+// `decided` and `charged` are the case as the work's author had seen it.
+pub fn basis_of(done: WorkDone, decided: Verdict, charged: [Work]) -> Basis {
   match decided {
     :undecided => :unauthorized(:no_approval_seen)
     :rejected => :unauthorized(:saw_rejection)
     :cancelled => :unauthorized(:saw_cancellation)
     :clash => :unauthorized(:saw_clash)
     :approved(quote) if done.estimate != quote.entry.id => :unauthorized(:other_estimate)
-    :approved(quote) if overspends(done.spent, earlier.sum(work => work.spent), quote) =>
+    :approved(quote) if overspends(done.spent, charged.sum(work => work.spent), quote) =>
       :unauthorized(:over_estimate)
     :approved(quote) => :good_faith(quote)
   }
@@ -38,12 +38,40 @@ fn overspends(spent: Kwacha, by_others: Int, quote: Quote) -> Bool {
 // Why work that was done in good faith isn't covered.
 pub type Doubt = crossed_a_decision | approval_overruled | crossed_other_spending
 
-pub type Cover = covered | needs_ratification(Doubt) | unauthorized(Lapse)
+// Work is `disputed` when rulings on it crossed and disagree.
+pub type Cover =
+  | covered
+  | needs_ratification(Doubt)
+  | unauthorized(Lapse)
+  | ratified
+  | declined
+  | disputed
+
 pub data Assessed { work: Work, cover: Cover }
 
-pub fn assess(all_work: [Work], decisions: [Decision]) -> List<Assessed> {
+// A district officer's answer to work that wasn't covered.
+pub data Ruling { entry: Entry, work: Entry, is_ratified: Bool }
+
+pub fn assess(all_work: [Work], decisions: [Decision], rulings: [Ruling]) -> List<Assessed> {
   in_force = prevailing(decisions)
-  all_work.map(work => Assessed { work, cover: cover_of(work, all_work, in_force) })
+  charged = charged_work(all_work, rulings)
+  all_work.map(work => {
+    Assessed { work, cover: ruled_cover(work, rulings) else cover_of(work, charged, in_force) }
+  })
+}
+
+// Declined spending isn't paid from the estimate, so a mistaken record can't use it up.
+pub fn charged_work(all_work: [Work], rulings: [Ruling]) -> List<Work> {
+  all_work.filter(work => ruled_cover(work, rulings) != :declined)
+}
+
+// Like a decision, a ruling replaces those that its signer had seen.
+fn ruled_cover(work: Work, rulings: [Ruling]) -> Cover? {
+  on_work = rulings.filter(ruling => ruling.work.position() == work.entry.position())
+  current = on_work.filter(ruling => not on_work.any(other => other.entry.saw(ruling.entry)))
+  first = try current.first()
+  if current.any(other => other.is_ratified != first.is_ratified) { return :disputed }
+  if first.is_ratified { :ratified } else { :declined }
 }
 
 fn cover_of(work: Work, charged: [Work], in_force: [Decision]) -> Cover {

@@ -2,8 +2,8 @@ import ./history { History }
 import ./ledger { Ledger }
 import ./moves { MoveId }
 import ./story {
-  approve, cancel, chief, estimate, nurse, officer, other_officer, other_technician, reject,
-  resolve, Story, technician, work_on,
+  approve, cancel, chief, decline, ratify, estimate, nurse, officer, other_officer,
+  other_technician, reject, resolve, Story, technician, work_on,
 }
 
 fn Story.cover(self, id: MoveId) -> Cover {
@@ -97,4 +97,32 @@ test "work whose author knew better is kept, and isn't in good faith" {
   )
   done = story.add(technician, work_on(quote, 10), [seen])
   expect story.cover(done) == :unauthorized(lapse)
+}
+
+test "a district officer ratifies or declines work, and rulings that cross can be disputed" {
+  var story = Story()
+  done = story.add(technician, work_on(none, 70), [])
+  ratified = story.add(chief, ratify(done), [done])
+  expect story.cover(done) is :ratified
+  declined = story.add(chief, decline(done), [done])
+  expect story.cover(done) is :disputed
+  story.add(chief, decline(done), [ratified, declined])
+  expect story.cover(done) is :declined
+}
+
+test "a late cancellation doesn't undo a ratification" {
+  var story = Story()
+  done = story.add(technician, work_on(none, 70), [])
+  story.add(chief, ratify(done), [done])
+  story.add(nurse, cancel, [])
+  expect story.cover(done) is :ratified
+}
+
+test "declined spending doesn't use up the estimate" {
+  var story = Story()
+  (quote, approval) = story.add_approval()
+  mistyped = story.add(technician, work_on(quote, 1000), [approval])
+  declined = story.add(chief, decline(mistyped), [mistyped])
+  corrected = story.add(technician, work_on(quote, 100), [declined])
+  expect story.cover(corrected) is :covered
 }

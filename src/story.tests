@@ -1,6 +1,7 @@
 // Helpers for writing a case as a story, in which each move names those that its author had seen.
 import ./moves {
   Act, Approval, Estimate, Kwacha, Move, MoveId, Reason, Request, Resolution, Signed, WorkDone,
+  WorkReview,
 }
 import ./people { Person }
 
@@ -23,6 +24,10 @@ pub fn resolve(uphold: MoveId) -> Act { :resolve(Resolution { uphold, note: "I r
 pub fn work_on(quote: MoveId?, spent: Kwacha) -> Act {
   :work(WorkDone { estimate: quote, spent, is_finished: true, note: "Fitted it" })
 }
+
+pub fn ratify(work: MoveId) -> Act { :ratify(WorkReview { work, note: "It was needed" }) }
+
+pub fn decline(work: MoveId) -> Act { :decline(WorkReview { work, note: "No receipt" }) }
 
 // `case` is the id of the request that begins the story.
 pub data Story { case: MoveId, moves: List<(MoveId, Signed)> }
