@@ -30,3 +30,9 @@ pub fn Viewer.moves_of(self, state: State, case: Str) -> List<(MoveId, Signed)> 
     (row.key().2, signed)
   })
 }
+
+// Returns the district's next case, in the order of their ids. The first comes after "".
+pub fn Viewer.case_after(self, state: State, case: Str) -> Text? {
+  keys = state.moves.all().under(@reader.owner).after((@reader.owner, case)).limit(1).keys()
+  keys.first()?.1
+}

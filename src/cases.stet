@@ -1,13 +1,18 @@
 // The routes that show cases.
 import error
+import json { Json }
 import server/http { Request, SignedIn }
 import server/verbs { Verbs }
-import ./access
+import ./access { Viewer }
 import ./moves { MoveId }
-import ./report { Report }
-import ./state { database }
+import ./people { Name }
+import ./report { MoveView, Need, Report, Status, Totals }
+import ./state { database, State }
 
-pub fn add_routes(edit router: http.Router<Text>) { router.read("GET /cases/:id", show) }
+pub fn add_routes(edit router: http.Router<Text>) {
+  router.read("GET /cases", list)
+  router.read("GET /cases/:id", show)
+}
 
 fn show(caller: SignedIn<Text>, request: Request, id: MoveId) -> Report {
   database.read(request, state => {
@@ -15,4 +20,65 @@ fn show(caller: SignedIn<Text>, request: Request, id: MoveId) -> Report {
     if stored.is_empty() { fail error.not_found() }
     Report(id, stored)
   })
+}
+
+type PageSize = Int where 1 <= it <= 200
+
+data Wanted is http.Query {
+  status: Status?,
+  needs: Need?,
+  clinic: Name?,
+  after: MoveId?,
+  limit: PageSize = 50,
+}
+
+fn Wanted.matches(self, report: Report) -> Bool {
+  (@status is none or @status == report.status)
+    and (@clinic is none or @clinic == report.clinic)
+    and (if @needs is some(need) { report.needs.has(need) } else { true })
+}
+
+data Summary {
+  id: MoveId,
+  status: Status,
+  needs: List<Need>,
+  clinic: Name?,
+  request: MoveView?,
+  is_finished: Bool,
+  spending: Totals,
+  latest: List<MoveId>,
+}
+
+data Page { cases: List<Summary>, next: MoveId? }
+Page is Json { writes_null = true }
+
+// Each case is rebuilt to see if it matches, so a page ends early once it has read this many moves.
+const moves_read_per_page = 10_000
+
+fn list(caller: SignedIn<Text>, request: Request, wanted: Wanted) -> Page {
+  database.read(request, state => {
+    page_of_cases(state, access.viewer_for(state, caller), wanted)
+  })
+}
+
+fn page_of_cases(state: State, viewer: Viewer, wanted: Wanted) -> Page {
+  var cases = List<Summary>(), last = wanted.after, moves_read = 0
+  while viewer.case_after(state, last else "") is some(id) {
+    if cases.size == wanted.limit or moves_read >= moves_read_per_page {
+      return Page { cases, next: last }
+    }
+
+    stored = viewer.moves_of(state, id)
+    report = Report(id, stored)
+    if wanted.matches(report) { cases.push(summary_of(report)) }
+    moves_read += stored.size
+    last = id
+  }
+
+  Page { cases, next: none }
+}
+
+fn summary_of(report: Report) -> Summary {
+  Report { id, status, needs, clinic, request, is_finished, spending, latest, .. } = report
+  Summary { id, status, needs, clinic, request, is_finished, spending, latest }
 }

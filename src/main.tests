@@ -6,7 +6,7 @@ import server/request_search
 import server/scenarios { Reply, TestClient, anonymous, as_user, kill, start, wait }
 import ./moves { Act, Move, MoveId, Request }
 import ./people { Name, Person, Role }
-import ./story { approve, cancel, estimate }
+import ./story { approve, cancel, estimate, ratify, resolve, work_on }
 
 const admin_settings: List<Text> = ["ADMIN_NAME=admin", "ADMIN_PASSWORD=admin password"]
 
@@ -141,6 +141,59 @@ test "an approval that arrives first is held until the estimate that it saw is i
   })
 }
 
+test "a district officer finds a clash, resolves it and ratifies the work" with scenarios {
+  with_server(() => {
+    (mercy, thoko) = (hire("mercy", :clinic), hire("thoko", :technician))
+    (grace, chief) = (hire("grace", :officer), hire("chief", :district_officer))
+    request = request_by("mercy")
+    quote = after([request], "thoko", estimate(100))
+    approval = after([quote], "grace", approve(quote.id()))
+    work = after([approval], "thoko", work_on(quote.id(), 80))
+    cancellation = after([quote], "mercy", cancel)
+    path = "/cases/{request.id()}"
+
+    expect upload(mercy, [request, Move { ..request, signed_at: 1 }]).status() == 200
+    expect upload(thoko, [work, quote]).status() == 200
+    expect chief.get("/cases?needs=missing_moves").int_at("cases.0.spending.held") == 80
+    expect upload(grace, [approval]).status() == 200
+    expect chief.get(path).int_at("spending.covered") == 80
+    expect chief.get(path).json_at("needs") == "[]"
+
+    expect upload(mercy, [cancellation]).status() == 200
+    clashes = chief.get("/cases?needs=resolution")
+    expect clashes.int_at("cases.size") == 1 and clashes.text_at("cases.0.id") == request.id()
+
+    resolution = after([work, cancellation], "chief", resolve(cancellation.id()))
+    expect upload(chief, [resolution]).status() == 200
+    cancelled = chief.get(path)
+    expect cancelled.text_at("status") == "cancelled"
+    expect cancelled.json_at("needs") == `["ratification"]`
+    expect cancelled.text_at("work.0.standing") == "needs_ratification"
+    expect cancelled.int_at("spending.needs_ratification") == 80
+
+    expect upload(chief, [after([resolution], "chief", ratify(work.id()))]).status() == 200
+    expect chief.get("/cases?needs=ratification").int_at("cases.size") == 0
+    expect chief.get("/cases?status=cancelled&clinic=mua").int_at("cases.0.spending.ratified") == 80
+    expect chief.get("/cases?clinic=mtakataka").int_at("cases.size") == 0
+  })
+}
+
+test "pages show each case once" with scenarios {
+  with_server(() => {
+    (mercy, thoko) = (hire("mercy", :clinic), hire("thoko", :technician))
+    requests = List.filled_by(3, signed_at => Move { ..request_by("mercy"), signed_at })
+    expect upload(mercy, requests).status() == 200
+    expect upload(thoko, requests.map(request => after([request], "thoko", estimate(1)))).status()
+      == 200
+
+    first = mercy.get("/cases?limit=2")
+    second = mercy.get("/cases?limit=2&after={first.text_at("next")}")
+    shown = [first.text_at("cases.0.id"), first.text_at("cases.1.id"), second.text_at("cases.0.id")]
+    expect shown == requests.map(request => request.id()).sorted()
+    expect second.int_at("cases.size") == 1 and second.json_at("next") == "null"
+  })
+}
+
 test "a batch with a move that its sender can't sign saves nothing" with scenarios {
   with_server(() => {
     thoko = hire("thoko", :technician)
@@ -160,6 +213,7 @@ test "another district can't read or add to a case" with scenarios {
     expect upload(mercy, [request]).status() == 200
     expect stranger.get("/cases/{request.id()}/moves").status() == 404
     expect stranger.get("/cases/{request.id()}").status() == 404
+    expect stranger.get("/cases").int_at("cases.size") == 0
     expect upload(stranger, [after([request], "stranger", estimate(100))]).status() == 200
     expect move_count(mercy, request.id()) == 1
   })

@@ -9,6 +9,9 @@ import ./spending { Assessed, Cover }
 
 pub type Status = awaiting_request | undecided | approved | rejected | cancelled | clash
 
+// What a case is waiting for: a district officer's word, or moves that haven't arrived.
+pub type Need = resolution | ratification | missing_moves
+
 pub data MoveView { id: MoveId, author: Name, signed_at: UnixSeconds, act: Act }
 pub data ApprovedView { estimate: MoveId, amount: Kwacha }
 pub data VoidView { move: MoveView, reason: Flaw }
@@ -29,6 +32,7 @@ pub data Totals {
 pub data Report {
   id: MoveId,
   status: Status,
+  needs: List<Need>,
   clinic: Name?,
   request: MoveView?,
   estimates: List<MoveView>,
@@ -54,6 +58,7 @@ pub fn Report.new(id: MoveId, stored: [(MoveId, Signed)]) -> Report {
   Report {
     id,
     status: if ledger.request is none { :awaiting_request } else { status_of(decided) },
+    needs: Need.all.filter(need => has_need(need, decided, assessed, history)),
     clinic: ledger.request?.signed.by.clinic,
     request: ledger.request.map(request => entry_view(request)),
     estimates: ledger.quotes.map(quote => entry_view(quote.entry)),
@@ -76,6 +81,14 @@ table status_of(decided: Verdict) -> Status {
   :rejected    => :rejected
   :cancelled   => :cancelled
   :clash       => :clash
+}
+
+fn has_need(need: Need, decided: Verdict, assessed: [Assessed], history: History) -> Bool {
+  match need {
+    :resolution => decided is :clash
+    :ratification => assessed.any(item => item.cover is not (:covered | :ratified | :declined))
+    :missing_moves => not history.held.is_empty()
+  }
 }
 
 fn approved_view(quote: Quote) -> ApprovedView {
