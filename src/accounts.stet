@@ -1,19 +1,25 @@
 // Accounts. Nobody joins by themselves: an admin gives each person an account and a post.
+import error
 import json { Json }
+import server/account { Password }
 import server/http { Anyone, Created, NoLimit, Reply, Request, Response, SignedIn, Staff }
 import server/members
+import server/saved_state { Tx }
 import server/verbs { Verbs }
 import ./access
-import ./people { Person }
+import ./people { Name, Person }
 import ./state { database }
 
 pub fn add_routes(edit router: http.Router<Text>) {
   router.read("GET /me", show_me)
   router.write("POST /logout", log_out)
+  router.write("PUT /people/:name/access", set_access)
 
   // These hash a password, so they get a longer time limit.
   router.with(members.slow, group => {
     group.write("POST /login", log_in)
+    group.write("PUT /me/password", change_password)
+    group.write("PUT /people/:name/password", reset_password)
 
     // allow(mass-assignment): An admin is meant to set every part of a post.
     group.write("POST /people", add_person)
@@ -31,6 +37,19 @@ fn log_out(caller: SignedIn<Text>, request: Request) -> Response {
   members.log_out(request, caller, database)
 }
 
+data PasswordChange is Json { old_password: Password, password: Password }
+
+fn change_password(caller: SignedIn<Text>, request: Request, change: PasswordChange) -> Response {
+  members.new_password(
+    request,
+    caller,
+    change.old_password,
+    change.password,
+    database,
+    (_, member) => { member.to_response() },
+  )
+}
+
 data NewPerson is Json { person: Person, password: Text }
 
 fn add_person(admin: Staff<Text>, request: Request, new: NewPerson) -> Response {
@@ -41,3 +60,32 @@ fn add_person(admin: Staff<Text>, request: Request, new: NewPerson) -> Response 
     Created(new.person).respond()
   })
 }
+
+data NewPassword is Json { password: Text }
+
+// Only its own account can upload a device's moves, so a forgotten password needs a cure.
+fn reset_password(admin: Staff<Text>, request: Request, name: Name, new: NewPassword) -> Response {
+  password = members.hash_password(new.password, database)
+  database.write(request, admin, (_, tx) => {
+    members.set_password(edit tx, member_id(tx, name), password, members.as_staff(admin), database)
+    http.empty(204)
+  })
+}
+
+data Access is Json { is_allowed: Bool }
+
+// Accounts are shut out and never removed, so a name on a move always means the same person.
+fn set_access(admin: Staff<Text>, request: Request, name: Name, wanted: Access) -> Response {
+  database.write(request, admin, (_, tx) => {
+    id = member_id(tx, name)
+    if wanted.is_allowed {
+      members.enable(edit tx, id, members.as_staff(admin), database)
+    } else {
+      members.disable(edit tx, id, members.as_staff(admin), database)
+    }
+
+    http.empty(204)
+  })
+}
+
+fn member_id(tx: Tx, name: Name) -> Text { error.found(tx.members.by_name(name)).id }

@@ -61,6 +61,38 @@ test "a post has to make sense" with scenarios {
   })
 }
 
+test "people change their own passwords, and an admin resets a forgotten one" with scenarios {
+  with_server(() => {
+    grace = hire("grace", :officer)
+    wrong = `{"old_password":"a wild guess","password":"a new password"}`
+    expect grace.put("/me/password", wrong).status() == 403
+    expect grace.put("/me/password", wrong.replace("a wild guess", "grace password")).status()
+      == 200
+    expect try_log_in("grace", "grace password").status() == 401
+    renewed = as_user("grace").with_login(try_log_in("grace", "a new password"))
+
+    reset = `{"password":"grace password"}`
+    expect renewed.put("/people/grace/password", reset).status() == 403
+    expect log_in("admin").put("/people/grace/password", reset).status() == 204
+    expect renewed.get("/me").status() == 401 and log_in("grace").get("/me").status() == 200
+  })
+}
+
+test "someone who is shut out can't upload, and their earlier moves stand" with scenarios {
+  with_server(() => {
+    (mercy, grace, admin) = (hire("mercy", :clinic), hire("grace", :officer), log_in("admin"))
+    request = request_by("mercy")
+    expect upload(mercy, [request]).status() == 200
+    expect admin.put("/people/mercy/access", `{"is_allowed":false}`).status() == 204
+    expect upload(mercy, [after([request], "mercy", cancel)]).status() == 401
+    expect try_log_in("mercy", "mercy password").status() == 403
+    expect grace.get("/cases/{request.id()}").text_at("status") == "undecided"
+
+    expect admin.put("/people/mercy/access", `{"is_allowed":true}`).status() == 204
+    expect upload(log_in("mercy"), [after([request], "mercy", cancel)]).status() == 200
+  })
+}
+
 fn request_by(author: Name) -> Move {
   act: Act = :request(Request { equipment: :pump, note: "No water for {author}" })
   Move { author, seen: [], signed_at: 0, act }
@@ -252,7 +284,8 @@ test "whatever fails, an acknowledged move is kept and a retry doesn't save it t
 // Each district is a customer. The next two tests find every route by themselves.
 fn set_up_district(district: Str) -> Customer {
   chief = hire("{district}-chief", :district_officer, district)
-  spare = log_in("{district}-chief")
+  (admin, spare) = (log_in("admin"), hire("{district}-spare", :district_officer, district))
+  expect admin.put("/people/{district}-spare/access", `{"is_allowed":true}`).status() == 204
   nurse = hire("{district}-nurse", :clinic, district)
   technician = hire("{district}-technician", :technician, district)
   request = request_by("{district}-nurse")
@@ -261,9 +294,11 @@ fn set_up_district(district: Str) -> Customer {
   expect upload(technician, [quote]).status() == 200
   Customer {
     people: [chief, nurse, technician],
-    staff: [log_in("admin")],
+    staff: [admin],
     staff_only: ["/people/*"],
-    leavers: [(spare, spare.new_request("POST", "/logout", ""))],
+    leavers: [
+      (spare, admin.new_request("PUT", "/people/{district}-spare/access", `{"is_allowed":false}`)),
+    ],
   }
 }
 
