@@ -1,12 +1,14 @@
 // These tests run the real server on a simulated network, disk and clock.
 import json
+import random
 import tasks
 import server/access_test { Customer }
 import server/request_search
 import server/scenarios { Reply, TestClient, anonymous, as_user, kill, start, wait }
 import ./moves { Act, Move, MoveId, Request }
 import ./people { Name, Person, Role }
-import ./story { approve, cancel, estimate, ratify, resolve, work_on }
+import ./report { Report }
+import ./story { approve, cancel, cast, estimate, random_story, ratify, resolve, work_on }
 
 const admin_settings: List<Text> = ["ADMIN_NAME=admin", "ADMIN_PASSWORD=admin password"]
 
@@ -278,6 +280,33 @@ test "whatever fails, an acknowledged move is kept and a retry doesn't save it t
 
     expect upload(thoko, quotes).status() == 200
     expect move_count(thoko, request.id()) == 2
+  })
+}
+
+test "the same moves give the same case, in any order, with repeats and a restart" (seed: u32)
+    with scenarios {
+  var rng = random.new(seed)
+  story = random_story(edit rng, length: 12)
+  var arrivals = story.moves + rng.sample(story.moves, 4)
+  rng.shuffle(edit arrivals)
+  with_server(() => {
+    admin = log_in("admin")
+    for person in cast { expect add_person(admin, person).status() == 201 }
+    clients = Map.of(cast, person => (person.name, log_in(person.name)))
+
+    // Devices come into signal four at a time.
+    for wave in arrivals.chunks(4) {
+      statuses = tasks.map_index(
+        wave.size,
+        i => upload(clients[wave[i].1.by.name], [wave[i].1.move]).status(),
+      )
+      expect statuses.all(status => status == 200)
+    }
+
+    kill()
+    start([])
+    shown = clients["grace"].get("/cases/{story.case}").body
+    expect shown == json.encode(Report(story.case, story.stored()))
   })
 }
 

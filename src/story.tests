@@ -1,4 +1,5 @@
 // Helpers for writing a case as a story, in which each move names those that its author had seen.
+import random
 import ./moves {
   Act, Approval, Estimate, Kwacha, Move, MoveId, Reason, Request, Resolution, Signed, WorkDone,
   WorkReview,
@@ -47,4 +48,59 @@ pub fn Story.add(edit self, by: Person, act: Act, seen: List<MoveId>) -> ignorab
 // The moves as the store has them, when all but `late` have been uploaded.
 pub fn Story.stored(self, late: List<MoveId> = []) -> List<(MoveId, Signed)> {
   @moves.filter(((id, _)) => not late.has(id)).sorted_by(((id, _)) => id)
+}
+
+pub const other_nurse = Person {
+  name: "tadala",
+  district: "dedza",
+  role: :clinic,
+  clinic: "golomoti",
+}
+
+pub const cast: List<Person> = [
+  nurse,
+  other_nurse,
+  technician,
+  other_technician,
+  officer,
+  other_officer,
+  chief,
+]
+
+// Makes up a case. Most moves are sensible and made in sight of recent ones, so that stories get as
+// far as resolutions and rulings.
+pub fn random_story(edit rng: random.Rng, length: Int) -> Story {
+  var story = Story()
+  for _ in 0..length {
+    quote = story.recent(edit rng, act => act is :estimate(_))
+    side = story.recent(edit rng, act => act is :approve(_) | :reject(_) | :cancel(_) | :resolve(_))
+    done = story.recent(edit rng, act => act is :work(_))
+    (usual_author, act) = match rng.below(20) {
+      _ if story.moves.size == 1 => (technician, estimate(100))
+      0 => (other_technician, estimate(50 * rng.below(4)))
+      1..=5 => (officer, approve(quote))
+      6 => (other_officer, reject)
+      7 => (nurse, cancel)
+      8..=11 => (chief, resolve(side))
+      12..=17 => (technician, work_on(quote, 20 * rng.below(5)))
+      18 => (chief, ratify(done))
+      else => (chief, decline(done))
+    }
+
+    by = if rng.chance(0.1) { cast[rng.below(cast.size)] } else { usual_author }
+    var seen = List<MoveId>()
+    for (id, _) in story.moves.last_items(4) {
+      if rng.chance(0.55) { seen.push(id) }
+    }
+
+    story.add(by, act, seen)
+  }
+
+  story
+}
+
+// One of the last two moves of some kind, or the request if there are none.
+fn Story.recent(self, edit rng: random.Rng, is_wanted: fn(Act) -> Bool) -> MoveId {
+  wanted = @moves.filter(((_, signed)) => is_wanted(signed.move.act))
+  rng.choice(wanted.last_items(2))?.0 else @case
 }

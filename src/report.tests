@@ -1,0 +1,84 @@
+import random
+import ./model { Digest }
+import ./spending { Doubt, Lapse }
+import ./story { random_story }
+
+fn Report.digest(self) -> Digest {
+  Digest {
+    status: @approved?.estimate else @status.name,
+    decisions: Set.of(@decisions.map(move => move.id)),
+    void: Set.of(@void.map(void => void.move.id)),
+    held: Set.of(@held.map(move => move.id)),
+    work: Map.of(@work, work => (work.move.id, work.standing)),
+  }
+}
+
+test "cases agree with a plain model, and the stories reach every kind of ending" {
+  var rng = random.new(1), reached = Set<Text>()
+  for round in 0..1500 {
+    story = random_story(edit rng, length: 3 + round % 22)
+    late = if rng.chance(0.2) { rng.sample(story.moves, 1).map(((id, _)) => id) } else { [] }
+    report = Report(story.case, story.stored(late))
+    expect report.digest() == model.digest(story.moves.filter(((id, _)) => not late.has(id)))
+
+    reached.add(report.status.name)
+    for void in report.void { reached.add(void.reason.name) }
+    for work in report.work { reached.add(work.reason else work.standing) }
+  }
+
+  endings = Status.all.map(status => status.name)
+    + Flaw.all.map(flaw => flaw.name)
+    + Lapse.all.map(lapse => lapse.name)
+    + Doubt.all.map(doubt => doubt.name)
+    + ["covered", "ratified", "declined", "disputed"]
+  expect endings.filter(ending => not reached.has(ending)).is_empty()
+}
+
+test "as moves arrive in any order, no work is erased and no money is lost" (seed: u32) {
+  var rng = random.new(seed)
+  story = random_story(edit rng, length: 20)
+  var late = story.moves.map(((id, _)) => id), before = Report(story.case, [])
+  rng.shuffle(edit late)
+  while late.pop() is not none {
+    after = Report(story.case, story.stored(late))
+    expect before.work.all(work => after.work.any(kept => kept.move == work.move))
+    expect before.void.all(void => after.void.has(void))
+    expect after.spending.recorded + after.spending.held == spent_in(story.stored(late))
+
+    Totals {
+      recorded,
+      covered,
+      needs_ratification,
+      unauthorized,
+      ratified,
+      declined,
+      disputed,
+      held: _,
+    } = after.spending
+
+    expect recorded == covered + needs_ratification + unauthorized + ratified + declined + disputed
+    expect covered <= largest_approved(story.stored(late))
+    before = after
+  }
+
+  expect before.held.is_empty() and before.missing.is_empty()
+}
+
+fn spent_in(stored: [(MoveId, Signed)]) -> Int {
+  by_technicians = stored.filter(((_, signed)) => signed.by.role is :technician)
+  by_technicians.sum(((_, signed)) => if signed.move.act is :work(done) { done.spent } else { 0 })
+}
+
+fn largest_approved(stored: [(MoveId, Signed)]) -> Int {
+  var largest = 0
+  for (id, signed) in stored {
+    :estimate(estimate) = signed.move.act else continue
+    if stored.any(
+      ((_, other)) => other.move.act is :approve(approval) and approval.estimate == id
+    ) {
+      largest = max(largest, estimate.amount)
+    }
+  }
+
+  largest
+}
