@@ -45,13 +45,16 @@ pub State is saved_state.Stored {
     State { people, moves } = after
 
     posts_are_fixed = people.all_old_rows(before.people, _ => false)
-    tx.guard_rule("a post is never changed or removed", posts_are_fixed)
+    kept_posts_are_fixed = tx.keeps_rule("a post is never changed or removed", posts_are_fixed)
+    proved require kept_posts_are_fixed
 
     by_admin = people.all_changes(before.people, (_, _, _) => tx.role >= admin_role)
-    tx.guard_rule("only an admin gives someone a post", by_admin)
+    kept_by_admin = tx.keeps_rule("only an admin gives someone a post", by_admin)
+    proved require kept_by_admin
 
     moves_are_fixed = moves.all_old_rows(before.moves, _ => false)
-    tx.guard_rule("a move is never changed or removed", moves_are_fixed)
+    kept_moves_are_fixed = tx.keeps_rule("a move is never changed or removed", moves_are_fixed)
+    proved require kept_moves_are_fixed
 
     by_signer = moves.all_changes(before.moves, (key, _, row) => {
       row is some(stored)

@@ -72,6 +72,18 @@ fn sign(move: Move, by: Person) -> Signed {
 
 // Returns false if the move was already there.
 fn save(edit state: State, signed: Signed) -> Bool {
+  // A repeat is always accepted, and changes nothing.
+  claim if (old state).moves.row(key_of(signed)) is not none {
+    succeeds and not result and identical(state, old state)
+  }
+
+  // What's saved, and where, depends on the move alone, and not on what came before it.
+  claim if succeeds and (old state).moves.row(key_of(signed)) is none {
+    result and state.moves.row(key_of(signed)) == Private(signed.by.district, signed)
+  }
+
+  claim state.moves.differs_only_at(old state.moves, key_of(signed))
+
   key = key_of(signed)
   if state.moves.has(key) { return false }
   check_room(state, signed.by, case: key.1)
