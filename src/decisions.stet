@@ -47,9 +47,42 @@ pub fn prevailing(decisions: [Decision]) -> List<Decision> {
   decisions.filter(decision => positions.has(decision.entry.position()))
 }
 
+pub spec fn is_replaced(decision: Decision, decisions: [Decision]) -> Bool {
+  any other in decisions {
+    other.force is not :takes_side and other.entry.saw(decision.entry)
+  }
+}
+
 pub type Verdict = undecided | approved(Quote) | rejected | cancelled | clash
 
 pub fn verdict(decisions: [Decision]) -> Verdict {
+  // A case is approved only if every decision that nobody has replaced approves that one estimate.
+  claim if result is :approved(quote) {
+    (any decision in decisions { decision.outcome == :approved(quote) })
+      and every decision in decisions {
+        is_replaced(decision, decisions) or decision.approves(quote)
+      }
+  }
+
+  // An approval and a cancellation that both stand are a clash.
+  claim every approval in decisions {
+    every cancellation in decisions {
+      if approval.outcome is :approved(_)
+          and cancellation.outcome is :cancelled
+          and not is_replaced(approval, decisions)
+          and not is_replaced(cancellation, decisions) {
+        result is :clash
+      }
+    }
+  }
+
+  // A cancellation that stands is never passed over.
+  claim every decision in decisions {
+    if decision.outcome is :cancelled and not is_replaced(decision, decisions) {
+      result is :cancelled | :clash
+    }
+  }
+
   current = standing(decisions)
   first = current.first() else return :undecided
   if not current.all(other => other.outcome.agrees_with(first.outcome)) { return :clash }

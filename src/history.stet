@@ -31,8 +31,21 @@ fn predecessors(move: Move) -> List<MoveId> {
 // `stored` has each of a case's moves once. Given in the order of their ids, as the store keeps
 // them, the same moves always make the same history.
 pub fn History.new(stored: [(MoveId, Signed)]) -> History {
+  claim every at, entry in result.entries { entry.position() == at }
+
+  // A move is placed only after every move that it names, and has then seen them.
+  claim every entry in result.entries { follows_predecessors(entry, result.entries) }
+
+  // No move is dropped.
+  claim every (id, signed) in stored {
+    result.held.has((id, signed)) or any entry in result.entries { entry.id == id }
+  }
+
   var entries = List<Entry>(), placed = Map<MoveId, Entry>()
   for index in placing_order(stored) {
+    invariant every key, entry in placed { entry.id == key and entries.has(entry) }
+    invariant every entry in entries { follows_predecessors(entry, entries) }
+
     (id, signed) = stored[index]
     entry = place(id, signed, placed, position: entries.size)
     placed[id] = entry
@@ -43,6 +56,15 @@ pub fn History.new(stored: [(MoveId, Signed)]) -> History {
   var missing = Set.of(held.flat_map(((_, signed)) => predecessors(signed.move)))
   for (id, _) in stored { missing.swap_remove(id) }
   History { entries, held, missing: missing.keys().sorted() }
+}
+
+spec fn follows_predecessors(entry: Entry, entries: [Entry]) -> Bool {
+  (every id in entry.signed.move.seen { has_seen(entry, id, entries) })
+    and if entry.signed.move.case is some(request) { has_seen(entry, request, entries) }
+}
+
+spec fn has_seen(entry: Entry, id: MoveId, entries: [Entry]) -> Bool {
+  any earlier in entries { earlier.id == id and entry.saw(earlier) }
 }
 
 // Returns the indexes of the moves that can be placed, each after its predecessors (Kahn's sort).
@@ -69,6 +91,11 @@ fn placing_order(stored: [(MoveId, Signed)]) -> List<Int> {
 }
 
 fn place(id: MoveId, signed: Signed, placed: Map<MoveId, Entry>, position: Size) -> Entry {
+  claim result.id == id and result.signed == signed and result.position() == position
+  claim every earlier_id in predecessors(signed.move) {
+    placed.get(earlier_id) is some(other) and result.saw(other)
+  }
+
   var seen = List.filled(position, false)
   for earlier_id in predecessors(signed.move) {
     other = placed.get(earlier_id) else panic("a move is placed after its predecessors")

@@ -1,6 +1,6 @@
 // Rebuilds a case. Each move is judged by what its author had seen, and by nothing else, so a move
 // that arrives later can't turn a valid one void, or a void one valid.
-import ./decisions { Decision, Outcome, Quote, standing, verdict }
+import ./decisions { Decision, is_replaced, Outcome, Quote, standing, verdict }
 import ./history { Entry }
 import ./moves { Act, MoveId, WorkDone }
 import ./people { Person, Role }
@@ -26,10 +26,68 @@ pub type Ledger {
   pub readonly rulings: List<Ruling> = [],
   pub readonly voids: List<Void> = [],
 }
+  claim every quote in @quotes { is_as_quoted(quote) }
+
+  // Whatever is approved, even by a resolution, an officer approved that estimate having seen it.
+  claim every decision in @decisions {
+    if decision.outcome is :approved(quote) {
+      is_as_quoted(quote) and any origin in @decisions { is_approval_of(origin.entry, quote) }
+    }
+  }
+
+  claim every decision in @decisions {
+    if decision.force is :resolves { decision.entry.signed.by.role is :district_officer }
+  }
+
+  // Only a resolution that had seen a cancellation can put it aside.
+  claim every decision in @decisions {
+    if decision.outcome is :cancelled and is_replaced(decision, @decisions) {
+      any other in @decisions { other.force is :resolves and other.entry.saw(decision.entry) }
+    }
+  }
+
+  // Work is in good faith only on the estimate that it names.
+  claim every work in @work {
+    work.entry.signed.move.act is :work(done)
+      and work.spent == done.spent
+      and if work.basis is :good_faith(quote) {
+        done.estimate == quote.entry.id and is_as_quoted(quote)
+      }
+  }
+
+  claim every ruling in @rulings {
+    ruling.entry.signed.by.role is :district_officer and ruling.entry.saw(ruling.work)
+  }
+
+spec fn is_as_quoted(quote: Quote) -> Bool {
+  quote.entry.signed.move.act is :estimate(estimate) and estimate.amount == quote.amount
+}
+
+spec fn is_approval_of(entry: Entry, quote: Quote) -> Bool {
+  entry.signed.by.role is :officer | :district_officer
+    and entry.signed.move.act is :approve(approval)
+    and approval.estimate == quote.entry.id
+    and entry.saw(quote.entry)
+}
+
+spec fn Ledger.precedes(self, position: Int) -> Bool {
+  every decision in @decisions { decision.entry.position() < position }
+}
+
+spec fn is_work(entry: Entry) -> Bool {
+  entry.signed.by.role is :technician and entry.signed.move.act is :work(_)
+}
 
 pub fn Ledger.new(entries: [Entry]) -> Ledger {
+  proved require every at, entry in entries { entry.position() == at }
+
+  // No decision, however late, takes away any work.
+  claim result.work.map(work => work.entry) == entries.filter(entry => is_work(entry))
+
   var ledger = Ledger {}
-  for entry in entries {
+  for at, entry in entries {
+    invariant ledger.precedes(at)
+
     ledger.record(entry) catch flaw { ledger.voids.push(Void { entry, flaw }) }
   }
 
@@ -52,6 +110,8 @@ fn Ledger.allows(self, by: Person, act: Act) -> Bool {
 }
 
 fn Ledger.record(edit self, entry: Entry) {
+  proved require @precedes(entry.position())
+
   act = entry.signed.move.act
   if not @allows(entry.signed.by, act) { fail Flaw.not_allowed }
   match act {
@@ -85,6 +145,11 @@ fn Ledger.rulings_seen_by(self, entry: Entry) -> List<Ruling> {
 }
 
 fn Ledger.decide(edit self, entry: Entry, take outcome: Outcome) {
+  proved require @precedes(entry.position())
+  proved require if outcome is :approved(quote) {
+    is_as_quoted(quote) and is_approval_of(entry, quote)
+  }
+
   seen = @decisions_seen_by(entry)
   @decisions.push(match verdict(seen) {
     :undecided | :approved(_) | :rejected => Decision {
@@ -100,6 +165,8 @@ fn Ledger.decide(edit self, entry: Entry, take outcome: Outcome) {
 
 // A resolution upholds one side of the clash that its signer had seen.
 fn Ledger.resolve(edit self, entry: Entry, uphold: MoveId) {
+  proved require @precedes(entry.position()) and entry.signed.by.role is :district_officer
+
   seen = @decisions_seen_by(entry)
   if verdict(seen) is not :clash { fail Flaw.no_clash_seen }
   sides = standing(seen)
@@ -114,6 +181,8 @@ fn positions(decisions: [Decision]) -> List<Size> {
 
 // This can't fail, since work that has been done is recorded whatever was decided.
 fn Ledger.add_work(edit self, entry: Entry, done: WorkDone) {
+  proved require entry.signed.move.act == :work(done)
+
   charged = charged_work(@work_seen_by(entry), @rulings_seen_by(entry))
   basis = basis_of(done, verdict(@decisions_seen_by(entry)), charged)
   @work.push(Work { entry, spent: done.spent, is_finished: done.is_finished, basis })
@@ -121,6 +190,8 @@ fn Ledger.add_work(edit self, entry: Entry, done: WorkDone) {
 
 // Nobody can decline work that they could see was covered.
 fn Ledger.add_ruling(edit self, entry: Entry, work_id: MoveId, is_ratified: Bool) {
+  proved require entry.signed.by.role is :district_officer
+
   seen = assess(@work_seen_by(entry), @decisions_seen_by(entry), @rulings_seen_by(entry))
   item = seen.first_where(other => other.work.entry.id == work_id) else fail Flaw.work_not_seen
   if item.cover is :covered { fail Flaw.already_covered }

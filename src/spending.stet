@@ -53,6 +53,8 @@ pub data Assessed { work: Work, cover: Cover }
 pub data Ruling { entry: Entry, work: Entry, is_ratified: Bool }
 
 pub fn assess(all_work: [Work], decisions: [Decision], rulings: [Ruling]) -> List<Assessed> {
+  claim result.map(item => item.work) == all_work
+
   in_force = prevailing(decisions)
   charged = charged_work(all_work, rulings)
   all_work.map(work => {
