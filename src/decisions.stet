@@ -39,8 +39,15 @@ pub fn standing(decisions: [Decision]) -> List<Decision> {
 // The decisions that stand, and those that led up to them. The rest were overruled in a resolution,
 // and count as if they had never been made.
 pub fn prevailing(decisions: [Decision]) -> List<Decision> {
+  claim every decision in result { decisions.has(decision) }
+  claim every decision in decisions { is_replaced(decision, decisions) or result.has(decision) }
+
   var positions = Set.of(standing(decisions).map(decision => decision.entry.position()))
   for decision in reverse decisions {
+    invariant every other in decisions {
+      is_replaced(other, decisions) or positions.has(other.entry.position())
+    }
+
     if positions.has(decision.entry.position()) { positions.extend(decision.builds_on) }
   }
 

@@ -36,7 +36,8 @@ pub fn History.new(stored: [(MoveId, Signed)]) -> History {
   // A move is placed only after every move that it names, and has then seen them.
   claim every entry in result.entries { follows_predecessors(entry, result.entries) }
 
-  // No move is dropped.
+  // No move is dropped, and none is made up.
+  claim every entry in result.entries { stored.has((entry.id, entry.signed)) }
   claim every (id, signed) in stored {
     result.held.has((id, signed)) or any entry in result.entries { entry.id == id }
   }

@@ -55,6 +55,12 @@ pub type Ledger {
       }
   }
 
+  claim every work in @work {
+    if work.basis is :good_faith(quote) {
+      any origin in @decisions { is_approval_of(origin.entry, quote) }
+    }
+  }
+
   claim every ruling in @rulings {
     ruling.entry.signed.by.role is :district_officer and ruling.entry.saw(ruling.work)
   }

@@ -51,6 +51,16 @@ pub data Report {
 pub Report is Json { writes_null = true }
 
 pub fn Report.new(id: MoveId, stored: [(MoveId, Signed)]) -> Report {
+  // Every record of work by a technician is shown as it was made, under `work` or `held`.
+  claim if stored.all_distinct(((move_id, _)) => move_id) {
+    every (move_id, signed) in stored {
+      if signed.by.role is :technician and signed.move.act is :work(_) {
+        (any work in result.work { work.move.id == move_id and work.move.act == signed.move.act })
+          or any held in result.held { held.id == move_id and held.act == signed.move.act }
+      }
+    }
+  }
+
   history = History(stored)
   ledger = Ledger(history.entries)
   decided = verdict(ledger.decisions)
@@ -112,6 +122,14 @@ fn work_view(item: Assessed) -> WorkView {
 }
 
 fn totals(assessed: [Assessed], held: [(MoveId, Signed)]) -> Totals {
+  claim result.recorded
+    == result.covered
+      + result.needs_ratification
+      + result.unauthorized
+      + result.ratified
+      + result.declined
+      + result.disputed
+
   Totals {
     recorded: assessed.sum(item => item.work.spent),
     covered: spent_where(assessed, cover => cover is :covered),

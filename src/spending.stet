@@ -1,6 +1,6 @@
 // Work and its cost. Whether it was done in good faith depends on what its author had seen. Whether
 // an approval covers it also depends on what they hadn't.
-import ./decisions { Decision, prevailing, Quote, Verdict }
+import ./decisions { Decision, is_replaced, prevailing, Quote, Verdict }
 import ./history { Entry }
 import ./moves { Kwacha, WorkDone }
 
@@ -24,15 +24,17 @@ pub fn basis_of(done: WorkDone, decided: Verdict, charged: [Work]) -> Basis {
     :cancelled => :unauthorized(:saw_cancellation)
     :clash => :unauthorized(:saw_clash)
     :approved(quote) if done.estimate != quote.entry.id => :unauthorized(:other_estimate)
-    :approved(quote) if overspends(done.spent, charged.sum(work => work.spent), quote) =>
-      :unauthorized(:over_estimate)
+    :approved(quote)
+      if overspends(done.spent, done.spent + charged.sum(work => work.spent), quote) =>
+        :unauthorized(:over_estimate)
     :approved(quote) => :good_faith(quote)
   }
 }
 
-// An estimate prices the whole repair, so all other spending on the case counts against it.
-fn overspends(spent: Kwacha, by_others: Int, quote: Quote) -> Bool {
-  spent > 0 and by_others + spent > quote.amount
+// An estimate prices the whole repair, so all spending on the case counts against it. A record that
+// cost nothing takes nothing from it.
+fn overspends(spent: Kwacha, total: Int, quote: Quote) -> Bool {
+  spent > 0 and total > quote.amount
 }
 
 // Why work that was done in good faith isn't covered.
@@ -54,12 +56,86 @@ pub data Ruling { entry: Entry, work: Entry, is_ratified: Bool }
 
 pub fn assess(all_work: [Work], decisions: [Decision], rulings: [Ruling]) -> List<Assessed> {
   claim result.map(item => item.work) == all_work
+  claim every item in result {
+    if item.cover is :covered { is_backed(item.work, decisions) }
+  }
+
+  // Until a district officer rules on it, work in good faith is covered or goes to ratification.
+  claim every item in result {
+    if not rulings.any(ruling => ruling.work.position() == item.work.entry.position()) {
+      if item.work.basis is :good_faith(_) {
+        item.cover is :covered | :needs_ratification(_)
+      } else {
+        item.cover is :unauthorized(_)
+      }
+    }
+  }
+
+  claim is_within_an_estimate(result)
 
   in_force = prevailing(decisions)
   charged = charged_work(all_work, rulings)
-  all_work.map(work => {
+  assessed = all_work.map(work => {
     Assessed { work, cover: ruled_cover(work, rulings) else cover_of(work, charged, in_force) }
   })
+
+  // No covered spending came after the last of it, so that record was tested against all the rest.
+  prove every item in assessed {
+    assessed.sum(other => covered_unless_later(other, item.work))
+      <= charged.sum(other => spent_unless_later(other, item.work))
+  }
+
+  proof last_record_bounds_total(assessed)
+  assessed
+}
+
+// Its author had seen an approval of its estimate, and no decision that stands went against that
+// without knowing of the work.
+spec fn is_backed(work: Work, decisions: [Decision]) -> Bool {
+  work.basis is :good_faith(quote)
+    and (any decision in decisions { work.entry.saw(decision.entry) and decision.approves(quote) })
+    and every decision in decisions {
+      is_replaced(decision, decisions)
+        or not decision.entry.crossed(work.entry)
+        or decision.approves(quote)
+    }
+}
+
+// However records crossed, no more is covered in all than one approved estimate named.
+spec fn is_within_an_estimate(assessed: [Assessed]) -> Bool {
+  total = assessed.sum(item => covered_amount(item))
+  total == 0 or any item in assessed {
+    item.work.basis is :good_faith(quote) and total <= quote.amount
+  }
+}
+
+spec fn covered_unless_later(item: Assessed, work: Work) -> Int {
+  if item.work.entry.saw(work.entry) { 0 } else { covered_amount(item) }
+}
+
+proof fn last_record_bounds_total(assessed: [Assessed]) {
+  require every item in assessed {
+    if covered_amount(item) > 0 {
+      item.work.basis is :good_faith(quote)
+        and assessed.sum(other => covered_unless_later(other, item.work)) <= quote.amount
+    }
+  }
+
+  claim is_within_an_estimate(assessed)
+
+  if assessed.filter(item => covered_amount(item) > 0).max_by(item => item.work.entry.position())
+      is some(last) {
+    prove every item in assessed {
+      covered_unless_later(item, last.work) == covered_amount(item)
+    }
+
+    prove assessed.sum(item => covered_unless_later(item, last.work))
+      == assessed.sum(item => covered_amount(item))
+  }
+}
+
+spec fn covered_amount(item: Assessed) -> Int {
+  if item.cover is :covered { item.work.spent } else { 0 }
 }
 
 // Declined spending isn't paid from the estimate, so a mistaken record can't use it up.
@@ -97,9 +173,10 @@ fn doubt_about(work: Work, quote: Quote, charged: [Work], in_force: [Decision]) 
   }
 
   // Records that crossed each count against the other, since neither came first.
-  by_others = charged.sum(other => {
-    if work.entry.saw(other.entry) or work.entry.crossed(other.entry) { other.spent } else { 0 }
-  })
+  total = charged.sum(other => spent_unless_later(other, work))
+  if overspends(work.spent, total, quote) { :crossed_other_spending } else { none }
+}
 
-  if overspends(work.spent, by_others, quote) { :crossed_other_spending } else { none }
+fn spent_unless_later(other: Work, work: Work) -> Int {
+  if other.entry.saw(work.entry) { 0 } else { other.spent }
 }
