@@ -1,0 +1,144 @@
+#!/usr/bin/env python3
+"""Drives the built server as devices would, at its largest sizes, and across a kill."""
+import hashlib, json, os, subprocess, time, urllib.error, urllib.request
+
+tokens = {}
+
+
+def start():
+    settings = dict(os.environ, ADMIN_NAME="admin", ADMIN_PASSWORD="admin password")
+    server = subprocess.Popen([os.environ["PROGRAM"]], env=settings, stdout=subprocess.PIPE)
+    assert server.stdout.readline(), "the server didn't start"
+    return server
+
+
+def call(name, path, body=None, status=200):
+    headers = {"content-type": "application/json"}
+    if name:
+        headers["authorization"] = "Bearer " + tokens[name]
+    sent = None if body is None else json.dumps(body).encode()
+    try:
+        reply = urllib.request.urlopen(urllib.request.Request(os.environ["URL"] + path, sent, headers))
+    except urllib.error.HTTPError as refusal:
+        reply = refusal
+    answer = json.load(reply)
+    assert reply.status == status, (path, reply.status, answer)
+    return answer
+
+
+def log_in(name):
+    tokens[name] = call(None, "/login", {"name": name, "password": name + " password"})["token"]
+
+
+def hire(name, role, **rest):
+    person = dict(name=name, district="dedza", role=role, **rest)
+    call("admin", "/people", {"person": person, "password": name + " password"}, 201)
+    log_in(name)
+
+
+def id_of(move):
+    canonical = json.dumps(move, sort_keys=True, separators=(",", ":"), ensure_ascii=False)
+    return hashlib.sha256(canonical.encode()).hexdigest()
+
+
+def upload(moves, batch_size):
+    for author in {move["author"] for move in moves}:
+        own = [move for move in moves if move["author"] == author]
+        for at in range(0, len(own), batch_size):
+            batch = own[at:at + batch_size]
+            receipts = call(author, "/moves", {"moves": batch})["moves"]
+            assert [receipt["id"] for receipt in receipts] == [id_of(move) for move in batch]
+
+
+def request(author, number):
+    act = {"type": "request", "equipment": "refrigerator", "note": 'Ŵarm: 12°C\n"urgent" \\ 🔧'}
+    return {"author": author, "seen": [], "signed_at": number, "act": act}
+
+
+def full_case(number):
+    """500 moves with the longest notes, each naming every earlier one that it had seen."""
+    moves = [request("mercy", number)]
+    ids = [id_of(moves[0])]
+
+    def add(author, seen, **act):
+        moves.append(dict(author=author, case=ids[0], seen=seen, signed_at=len(ids), act=act))
+        ids.append(id_of(moves[-1]))
+        return ids[-1]
+
+    note = "n" * 2000
+    quote = add("technician-0", [], type="estimate", amount=10**12, note=note)
+    for i in range(148):
+        add(f"officer-{i % 2}", [quote], type="approve", estimate=quote)
+    work = [
+        add(f"technician-{i % 2}", ids[:], type="work", estimate=quote, spent=10**12, is_finished=True, note=note)
+        for i in range(170)
+    ]
+    for i in range(180):
+        add(f"chief-{i % 2}", ids[:], type="ratify", work=work[1 + i % 169], note=note)
+    return moves
+
+
+def timed(what, action):
+    began = time.monotonic()
+    result = action()
+    print(f"{what}: {time.monotonic() - began:.2f} s")
+    return result
+
+
+def check_full_case():
+    moves = full_case(0)
+    timed("uploading a full case backward", lambda: upload(moves[::-1], 50))
+    path = "/cases/" + id_of(moves[0])
+    case = timed("showing it", lambda: call("mercy", path))
+    assert case["status"] == "approved" and case["needs"] == []
+    assert (case["spending"]["covered"], case["spending"]["ratified"]) == (10**12, 169 * 10**12)
+    assert len(timed("fetching its moves", lambda: call("mercy", path + "/moves"))["moves"]) == 500
+
+    one_more = dict(moves[-1], signed_at=0)
+    assert call(one_more["author"], "/moves", {"moves": [one_more]}, 409)["error"] == "case_full"
+    return path, case
+
+
+def check_many_cases():
+    timed("uploading 20,000 requests", lambda: upload([request("tadala", n) for n in range(20_000)], 200))
+    refusal = call("tadala", "/moves", {"moves": [request("tadala", 20_000)]}, 409)
+    assert refusal["error"] == "too_many_moves"
+    call("mercy", "/moves", {"moves": [request("mercy", n) for n in range(201)]}, 400)
+
+    # Only one case matches, so pages end early, and have to be followed to the end.
+    pages = [timed("the first page of a search", lambda: call("chief-0", "/cases?status=approved"))]
+    while pages[-1]["next"]:
+        pages.append(call("chief-0", "/cases?status=approved&after=" + pages[-1]["next"]))
+    assert len(pages) > 1 and sum(len(page["cases"]) for page in pages) == 1
+
+
+def hire_everyone():
+    log_in("admin")
+    hire("mercy", "clinic", clinic="mua")
+    hire("tadala", "clinic", clinic="golomoti")
+    for i in range(2):
+        hire(f"technician-{i}", "technician")
+        hire(f"officer-{i}", "officer")
+        hire(f"chief-{i}", "district_officer")
+
+
+def main():
+    server = start()
+    try:
+        hire_everyone()
+        path, case = check_full_case()
+        check_many_cases()
+
+        server.kill()
+        server.wait()
+        server = timed("restarting", start)
+        assert call("mercy", path) == case, "the case changed across a kill"
+
+        server.terminate()
+        assert server.wait(20) == 0, "the server didn't stop cleanly"
+    finally:
+        server.kill()
+
+
+if __name__ == "__main__":
+    main()
