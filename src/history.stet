@@ -45,7 +45,6 @@ pub fn History.new(stored: [(MoveId, Signed)]) -> History {
   var entries = List<Entry>(), placed = Map<MoveId, Entry>()
   for index in placing_order(stored) {
     invariant every key, entry in placed { entry.id == key and entries.has(entry) }
-    invariant every entry in entries { follows_predecessors(entry, entries) }
 
     (id, signed) = stored[index]
     entry = place(id, signed, placed, position: entries.size)

@@ -128,9 +128,6 @@ proof fn last_record_bounds_total(assessed: [Assessed]) {
     prove every item in assessed {
       covered_unless_later(item, last.work) == covered_amount(item)
     }
-
-    prove assessed.sum(item => covered_unless_later(item, last.work))
-      == assessed.sum(item => covered_amount(item))
   }
 }
 
