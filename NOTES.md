@@ -23,3 +23,47 @@
    can overrule the cancellation.
 6. A move counts for nothing until every move that its author had seen has arrived.
 7. Nobody can make a move in my name, or read or touch another district's cases.
+
+## Other rules
+
+Moves
+- A move that its author had no right to make is kept and shown as void, so that it holds up
+  nothing. Only a move in another's name, or a request that isn't a clinic's, is refused (403).
+- Naming an estimate, a decision or work in `act` doesn't count as having seen it. `seen` has to
+  lead to it.
+- A move that names a move of another case or district is held for ever.
+
+Decisions
+- A decision replaces those that its signer had seen. A rejection can be reconsidered, and an
+  approval or a resolution can be followed by another decision. A decision made in sight of a
+  cancelled case is void.
+- Decisions that crossed clash if one approves an estimate and the other does anything else. A
+  rejection and a cancellation agree, and the case is cancelled.
+- An ordinary decision made in sight of a clash becomes one of its sides.
+- A resolution settles only what its signer had seen, so a later arrival can reopen the clash.
+- A new estimate withdraws nothing. An earlier approval stands, for the earlier estimate.
+
+Work
+- Work is in good faith if, as far as its author could see, its estimate was the approved one and
+  had room for the cost. An approval that they hadn't seen doesn't cover it.
+- Such work needs ratification if a rejection, a cancellation or another estimate's approval crossed
+  it and wasn't overruled, or if its own approval was overruled. Otherwise, a decision whose signer
+  had seen the work leaves it covered.
+- An estimate prices the whole repair. All spending on the case counts against it, unless it was
+  declined. If records that crossed overspend together, each needs ratification, in full.
+- A ruling on work that its signer could see was covered is void. Any other holds whatever arrives
+  later, until a ruling that has seen it replaces it. Rulings that cross and disagree leave the
+  work disputed.
+- A case `needs` ratification while any work is `needs_ratification`, `unauthorized` or `disputed`.
+
+People
+- A post never changes, and an account is never removed. Someone who changes job gets a new account.
+- Someone who is shut out can't upload, and the moves that they had uploaded stand.
+- An admin has no post, but sets passwords, and so could sign in as anyone.
+- Names of people, districts and clinics have 1 to 64 lower-case letters, digits or hyphens.
+
+Sizes
+- A batch has at most 200 moves and 2 MB. A note has 1 to 2,000 bytes, with no control characters
+  but newlines. An amount is at most 10^12 kwacha.
+- A case has at most 500 moves, and a person at most 100 in one case and 20,000 in all. Past that, a
+  new move gets 409, so at these limits the order of arrival does decide which moves get in.
