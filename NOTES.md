@@ -32,6 +32,8 @@ Moves
 - Naming an estimate, a decision or work in `act` doesn't count as having seen it. `seen` has to
   lead to it.
 - A move that names a move of another case or district is held for ever.
+- A void move's `reason` is the first that applies of `not_allowed`, `estimate_not_seen`,
+  `already_cancelled`, `no_clash_seen`, `not_a_side`, `work_not_seen` and `already_covered`.
 
 Decisions
 - A decision replaces those that its signer had seen. A rejection can be reconsidered, and an
@@ -55,6 +57,11 @@ Work
   later, until a ruling that has seen it replaces it. Rulings that cross and disagree leave the
   work disputed.
 - A case `needs` ratification while any work is `needs_ratification`, `unauthorized` or `disputed`.
+- Unauthorized work's `reason` is what its author saw (`no_approval_seen`, `saw_rejection`,
+  `saw_cancellation` or `saw_clash`), or else `other_estimate`, or else `over_estimate`. For work that
+  needs ratification, it's the first that applies of `crossed_a_decision`, `approval_overruled` and
+  `crossed_other_spending`.
+- A case `is_finished` once any of its `work` says so, whatever that work's standing.
 
 People
 - A post never changes, and an account is never removed. Someone who changes job gets a new account.

@@ -1,57 +1,115 @@
 // A slow, plain reading of the rules, which calls none of the code that it checks. It takes moves
 // in the order that they were made, and keeps what each author had seen as a set of ids.
+import ./ledger { Flaw }
 import ./moves { Act, MoveId, Signed }
 import ./people { Person }
-
-// What a case comes to. `status` is an estimate's id if that estimate is approved.
-pub data Digest {
-  status: Text,
-  decisions: Set<Text>,
-  void: Set<Text>,
-  held: Set<Text>,
-  work: Map<Text, Text>,
-}
+import ./report { ApprovedView, MoveView, Need, Report, Status, Totals, VoidView, WorkView }
 
 data Fact {
-  id: Text,
+  id: MoveId,
   act: Act,
+  signed: Signed,
   past: Set<Text>,
-  is_void: Bool = false,
-  choice: Text = "",            // of a decision: an estimate's id, "rejected" or "cancelled"
-  replaced: List<Text> = [],    // the decisions that stood until this one
-  kept: List<Text> = [],        // those of them that it didn't overrule
-  in_good_faith: Bool = false,  // of work
+  flaw: Flaw? = none,         // of a void move
+  choice: Text = "",          // of a decision: an estimate's id, "rejected" or "cancelled"
+  replaced: List<Text> = [],  // the decisions that stood until this one
+  kept: List<Text> = [],      // those of them that it didn't overrule
+  lapse: Text? = none,        // of work that wasn't done in good faith
 }
 
-pub fn digest(made: [(MoveId, Signed)]) -> Digest {
-  var facts = List<Fact>(), held = Set<Text>()
-  for (id, signed) in made {
-    var named = Set<Text>.of(signed.move.seen)
-    if signed.move.case is some(request) { named.add(request) }
-    if not named.all(name => facts.any(fact => fact.id == name)) {
-      held.add(id)
-      continue
-    }
+// The whole report, so that a field can't be added to it without being modelled. Each of its lists
+// of moves is in the order of their ids.
+pub fn report_of(case: MoveId, made: [(MoveId, Signed)]) -> Report {
+  facts = facts_of(made).sorted_by(fact => fact.id)
+  valid = facts.filter(fact => fact.flaw is none)
+  held = made.filter(((id, _)) => not facts.any(fact => fact.id == id)).sorted_by(((id, _)) => id)
+  request = facts.first_where(fact => fact.id == case)
+  decided = if request is none { "awaiting_request" } else { status(valid) }
+  work = valid.filter(fact => fact.act is :work(_)).map(fact => fate(fact, valid))
 
-    var past = copy named
+  var needs = List<Need>()
+  if decided == "clash" { needs.push(:resolution) }
+  if work.any(item => ["needs_ratification", "unauthorized", "disputed"].has(item.standing)) {
+    needs.push(:ratification)
+  }
+
+  if not held.is_empty() { needs.push(:missing_moves) }
+
+  var missing = Set<MoveId>()
+  for (_, signed) in made {
+    missing.extend(named_by(signed).filter(name => not made.any(((id, _)) => id == name)))
+  }
+
+  Report {
+    id: case,
+    status: Status.from_name(decided) else :approved,
+    needs,
+    clinic: request?.signed.by.clinic,
+    request: request.map(fact => fact.view()),
+    estimates: valid.filter(fact => fact.act is :estimate(_)).map(fact => fact.view()),
+    approved: price(decided, valid).map(amount => ApprovedView { estimate: decided, amount }),
+    decisions: open_decisions(valid).map(fact => fact.view()),
+    work,
+    rulings: valid.filter(fact => fact.act is :ratify(_) | :decline(_)).map(fact => fact.view()),
+    is_finished: valid.any(fact => fact.act is :work(done) and done.is_finished),
+    spending: totals(work, held),
+    void: facts.filter_map(fact => fact.flaw.map(reason => VoidView { move: fact.view(), reason })),
+    held: held.map(((id, signed)) => view(id, signed)),
+    missing: missing.keys().sorted(),
+    latest: facts.map(fact => fact.id).filter(id => not facts.any(fact => fact.past.has(id))),
+  }
+}
+
+fn view(id: MoveId, signed: Signed) -> MoveView {
+  MoveView { id, author: signed.by.name, signed_at: signed.move.signed_at, act: signed.move.act }
+}
+
+fn Fact.view(self) -> MoveView { view(@id, @signed) }
+
+fn totals(work: [WorkView], held: [(MoveId, Signed)]) -> Totals {
+  var by_standing = Map<Text, Int>()
+  for item in work { by_standing.get_or_insert(item.standing, 0) += cost(item.move.act) }
+  held_work = held.filter(((_, signed)) => is_entitled(signed.by, signed.move.act))
+  Totals {
+    recorded: by_standing.values().sum(),
+    covered: by_standing.get("covered") else 0,
+    needs_ratification: by_standing.get("needs_ratification") else 0,
+    unauthorized: by_standing.get("unauthorized") else 0,
+    ratified: by_standing.get("ratified") else 0,
+    declined: by_standing.get("declined") else 0,
+    disputed: by_standing.get("disputed") else 0,
+    held: held_work.sum(((_, signed)) => cost(signed.move.act)),
+  }
+}
+
+fn cost(act: Act) -> Int {
+  if act is :work(done) { done.spent } else { 0 }
+}
+
+fn named_by(signed: Signed) -> List<MoveId> {
+  var named: List<MoveId> = copy signed.move.seen
+  if signed.move.case is some(request) { named.push(request) }
+  named
+}
+
+// Leaves out the moves that are held.
+fn facts_of(made: [(MoveId, Signed)]) -> List<Fact> {
+  var facts = List<Fact>()
+  for (id, signed) in made {
+    named = named_by(signed)
+    if not named.all(name => facts.any(fact => fact.id == name)) { continue }
+
+    var past = Set<Text>.of(named)
     for fact in facts {
       if named.has(fact.id) { past.add_all(fact.past) }
     }
 
-    fact = Fact { id, act: signed.move.act, past }
-    known = facts.filter(other => past.has(other.id) and not other.is_void)
-    judged = if is_entitled(signed.by, fact.act) { judge(fact, known) } else { none }
-    facts.push(judged else Fact { ..fact, is_void: true })
+    fact = Fact { id, act: signed.move.act, signed, past }
+    known = facts.filter(other => past.has(other.id) and other.flaw is none)
+    facts.push(judge(fact, known) catch flaw { Fact { ..fact, flaw } })
   }
 
-  valid = facts.filter(fact => not fact.is_void)
-  Digest {
-    status: if facts.is_empty() { "awaiting_request" } else { status(valid) },
-    decisions: Set.of(open_decisions(valid).map(fact => fact.id)),
-    void: Set.of(facts.filter(fact => fact.is_void).map(fact => fact.id)),
-    held,
-    work: Map.of(valid.filter(fact => fact.act is :work(_)), work => (work.id, fate(work, valid))),
-  }
+  facts
 }
 
 // Every story is about the clinic at Mua.
@@ -66,36 +124,48 @@ fn is_entitled(by: Person, act: Act) -> Bool {
   }
 }
 
-// Returns none for a void move.
-fn judge(fact: Fact, known: [Fact]) -> Fact? {
+// Fails for a void move.
+fn judge(fact: Fact, known: [Fact]) -> Fact {
+  if not is_entitled(fact.signed.by, fact.act) { fail Flaw.not_allowed }
   match fact.act {
     :request(_) | :estimate(_) => fact
     :approve(approval) => {
-      _ = try price(approval.estimate, known)
+      if price(approval.estimate, known) is none { fail Flaw.estimate_not_seen }
       decision(fact, approval.estimate, known)
     }
     :reject(_) => decision(fact, "rejected", known)
     :cancel(_) => decision(fact, "cancelled", known)
     :resolve(resolution) => {
-      if status(known) != "clash" { return none }
+      if status(known) != "clash" { fail Flaw.no_clash_seen }
       sides = open_decisions(known)
-      choice = try sides.first_where(side => side.id == resolution.uphold)?.choice
-      kept = sides.filter(side => camp(side.choice) == camp(choice)).map(side => side.id)
+      choice = sides.first_where(side => side.id == resolution.uphold)?.choice else fail Flaw.not_a_side
+      kept: List<Text> = sides.filter(side => camp(side.choice) == camp(choice)).map(side => side.id)
       Fact { ..fact, choice, replaced: sides.map(side => side.id), kept }
     }
-    :work(done) => {
-      is_approved = done.estimate == status(known)
-      Fact { ..fact, in_good_faith: is_approved and is_affordable(fact, known + [fact]) }
-    }
+    :work(done) => Fact { ..fact, lapse: lapse_in(fact, done.estimate, known) }
     :ratify(review) | :decline(review) => {
-      work = try known.first_where(other => other.id == review.work and other.act is :work(_))
-      if fate(work, known) == "covered" { none } else { fact }
+      work = known.first_where(other => other.id == review.work and other.act is :work(_))
+        else fail Flaw.work_not_seen
+      if fate(work, known).standing == "covered" { fail Flaw.already_covered }
+      fact
     }
   }
 }
 
-fn decision(fact: Fact, choice: Text, known: [Fact]) -> Fact? {
-  if status(known) == "cancelled" { return none }
+fn lapse_in(work: Fact, estimate: MoveId?, known: [Fact]) -> Text? {
+  match status(known) {
+    "undecided" => "no_approval_seen"
+    "rejected" => "saw_rejection"
+    "cancelled" => "saw_cancellation"
+    "clash" => "saw_clash"
+    _ if estimate != status(known) => "other_estimate"
+    _ if not is_affordable(work, known + [work]) => "over_estimate"
+    else => none
+  }
+}
+
+fn decision(fact: Fact, choice: Text, known: [Fact]) -> Fact {
+  if status(known) == "cancelled" { fail Flaw.already_cancelled }
   if status(known) == "clash" { return Fact { ..fact, choice } }
   replaced = open_decisions(known).map(other => other.id)
   Fact { ..fact, choice, replaced, kept: replaced }
@@ -114,6 +184,7 @@ fn open_decisions(facts: [Fact]) -> List<Fact> {
   facts.filter(fact => fact.choice != "" and not facts.any(other => other.replaced.has(fact.id)))
 }
 
+// This is an estimate's id if that estimate is approved.
 fn status(facts: [Fact]) -> Text {
   choices = open_decisions(facts).map(fact => fact.choice)
   if choices.is_empty() { return "undecided" }
@@ -152,9 +223,15 @@ fn is_affordable(work: Fact, facts: [Fact]) -> Bool {
   done.spent == 0 or left >= 0
 }
 
-fn fate(work: Fact, facts: [Fact]) -> Text {
-  if ruling_on(work, facts) is some(ruling) { return ruling }
-  if not work.in_good_faith { return "unauthorized" }
+fn fate(work: Fact, facts: [Fact]) -> WorkView {
+  move = work.view()
+  if ruling_on(work, facts) is some(standing) { return WorkView { move, standing, reason: none } }
+  if work.lapse is some(reason) { return WorkView { move, standing: "unauthorized", reason } }
+  reason = doubt_about(work, facts)
+  WorkView { move, standing: if reason is none { "covered" } else { "needs_ratification" }, reason }
+}
+
+fn doubt_about(work: Fact, facts: [Fact]) -> Text? {
   :work(done) = work.act else panic("it isn't work")
   decisions = facts.filter(fact => fact.choice != "" and prevails(fact.id, facts))
   is_backed = decisions.any(fact => work.past.has(fact.id) and done.estimate == fact.choice)
@@ -162,9 +239,7 @@ fn fate(work: Fact, facts: [Fact]) -> Text {
     done.estimate == fact.choice or work.past.has(fact.id) or fact.past.has(work.id)
   })
 
-  if is_backed and is_unopposed and is_affordable(work, facts) {
-    "covered"
-  } else {
-    "needs_ratification"
-  }
+  if not is_unopposed { return "crossed_a_decision" }
+  if not is_backed { return "approval_overruled" }
+  if is_affordable(work, facts) { none } else { "crossed_other_spending" }
 }

@@ -1,16 +1,27 @@
 import random
-import ./model { Digest }
+import ./model
 import ./spending { Doubt, Lapse }
-import ./story { random_story }
+import ./story { random_story, Story }
 
-fn Report.digest(self) -> Digest {
-  Digest {
-    status: @approved?.estimate else @status.name,
-    decisions: Set.of(@decisions.map(move => move.id)),
-    void: Set.of(@void.map(void => void.move.id)),
-    held: Set.of(@held.map(move => move.id)),
-    work: Map.of(@work, work => (work.move.id, work.standing)),
+// The model has no opinion on the order of moves that crossed.
+fn Report.in_id_order(self) -> Report {
+  Report {
+    ..self,
+    estimates: @estimates.sorted_by(move => move.id),
+    decisions: @decisions.sorted_by(move => move.id),
+    work: @work.sorted_by(work => work.move.id),
+    rulings: @rulings.sorted_by(move => move.id),
+    void: @void.sorted_by(void => void.move.id),
+    latest: @latest.sorted(),
   }
+}
+
+// Returns the story's report when all but `late` have arrived, once the model has agreed with it.
+fn checked_report(story: Story, late: List<MoveId>) -> Report {
+  report = Report(story.case, story.stored(late))
+  arrived = story.moves.filter(((id, _)) => not late.has(id))
+  expect report.in_id_order() == model.report_of(story.case, arrived)
+  report
 }
 
 test "cases agree with a plain model, and the stories reach every kind of ending" {
@@ -18,15 +29,15 @@ test "cases agree with a plain model, and the stories reach every kind of ending
   for round in 0..1500 {
     story = random_story(edit rng, length: 3 + round % 22)
     late = if rng.chance(0.2) { rng.sample(story.moves, 1).map(((id, _)) => id) } else { [] }
-    report = Report(story.case, story.stored(late))
-    expect report.digest() == model.digest(story.moves.filter(((id, _)) => not late.has(id)))
-
+    report = checked_report(story, late)
     reached.add(report.status.name)
+    for need in report.needs { reached.add(need.name) }
     for void in report.void { reached.add(void.reason.name) }
     for work in report.work { reached.add(work.reason else work.standing) }
   }
 
   endings = Status.all.map(status => status.name)
+    + Need.all.map(need => need.name)
     + Flaw.all.map(flaw => flaw.name)
     + Lapse.all.map(lapse => lapse.name)
     + Doubt.all.map(doubt => doubt.name)
@@ -40,7 +51,7 @@ test "as moves arrive in any order, no work is erased and no money is lost" (see
   var late = story.moves.map(((id, _)) => id), before = Report(story.case, [])
   rng.shuffle(edit late)
   while late.pop() is not none {
-    after = Report(story.case, story.stored(late))
+    after = checked_report(story, late)
     expect before.work.all(work => after.work.any(kept => kept.move == work.move))
     expect before.void.all(void => after.void.has(void))
     expect after.spending.recorded + after.spending.held == spent_in(story.stored(late))

@@ -22,8 +22,8 @@ pub fn approve(quote: MoveId) -> Act { :approve(Approval { estimate: quote }) }
 
 pub fn resolve(uphold: MoveId) -> Act { :resolve(Resolution { uphold, note: "I rang them" }) }
 
-pub fn work_on(quote: MoveId?, spent: Kwacha) -> Act {
-  :work(WorkDone { estimate: quote, spent, is_finished: true, note: "Fitted it" })
+pub fn work_on(quote: MoveId?, spent: Kwacha, is_finished: Bool = true) -> Act {
+  :work(WorkDone { estimate: quote, spent, is_finished, note: "Fitted it" })
 }
 
 pub fn ratify(work: MoveId) -> Act { :ratify(WorkReview { work, note: "It was needed" }) }
@@ -82,7 +82,10 @@ pub fn random_story(edit rng: random.Rng, length: Int) -> Story {
       6 => (other_officer, reject)
       7 => (nurse, cancel)
       8..=11 => (chief, resolve(side))
-      12..=17 => (technician, work_on(quote, 20 * rng.below(5)))
+      12..=17 => {
+        named: MoveId? = if rng.chance(0.05) { none } else { quote }
+        (technician, work_on(named, 20 * rng.below(5), is_finished: rng.chance(0.3)))
+      }
       18 => (chief, ratify(done))
       else => (chief, decline(done))
     }
