@@ -1,7 +1,8 @@
 // Who is asking, and what they may see.
 import error
 import server/http
-import server/private_rows { Reader }
+import server/private_rows { Private, Reader }
+import ./history { has_distinct_ids }
 import ./moves { MoveId, Signed }
 import ./people { Person }
 import ./state { State }
@@ -25,9 +26,24 @@ pub fn viewer_for(state: State, caller: http.SignedIn<Text>) -> Viewer {
 
 // Returns a case's moves in the order of their ids. Another district's case has none.
 pub fn Viewer.moves_of(self, state: State, case: Str) -> List<(MoveId, Signed)> {
-  state.moves.all().under((@reader.owner, case)).map(row => {
-    signed = row.value().read(@reader) else panic("a move is stored under its own district")
-    (row.key().2, signed)
+  claim has_distinct_ids(result)
+  claim every (id, signed) in result {
+    state.moves.row((@reader.owner, case, id)) == Private(@reader.owner, signed)
+  }
+
+  claim every id: Text {
+    if state.moves.row((@reader.owner, case, id)) is not none {
+      any row in result { row.0 == id }
+    }
+  }
+
+  claim every j in 0..result.size {
+    every i in 0..j { result[i].0 < result[j].0 }
+  }
+
+  state.moves.all().under((@reader.owner, case)).to_list().map(((key, row)) => {
+    signed = row.read(@reader) else panic("a move is stored under its own district")
+    (key.2, signed)
   })
 }
 

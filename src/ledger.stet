@@ -204,4 +204,8 @@ fn Ledger.add_ruling(edit self, entry: Entry, work_id: MoveId, is_ratified: Bool
   @rulings.push(Ruling { entry, work: item.work.entry, is_ratified })
 }
 
-pub fn Ledger.assessed(self) -> List<Assessed> { assess(@work, @decisions, @rulings) }
+pub fn Ledger.assessed(self) -> List<Assessed> {
+  claim result.map(item => item.work) == @work
+
+  assess(@work, @decisions, @rulings)
+}

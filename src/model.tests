@@ -68,7 +68,10 @@ fn Fact.view(self) -> MoveView { view(@id, @signed) }
 
 fn totals(work: [WorkView], held: [(MoveId, Signed)]) -> Totals {
   var by_standing = Map<Text, Int>()
-  for item in work { by_standing.get_or_insert(item.standing, 0) += cost(item.move.act) }
+  for item in work {
+    by_standing.get_or_insert(item.standing, 0) += cost(item.move.act)
+  }
+
   held_work = held.filter(((_, signed)) => is_entitled(signed.by, signed.move.act))
   Totals {
     recorded: by_standing.values().sum(),
@@ -138,8 +141,10 @@ fn judge(fact: Fact, known: [Fact]) -> Fact {
     :resolve(resolution) => {
       if status(known) != "clash" { fail Flaw.no_clash_seen }
       sides = open_decisions(known)
-      choice = sides.first_where(side => side.id == resolution.uphold)?.choice else fail Flaw.not_a_side
-      kept: List<Text> = sides.filter(side => camp(side.choice) == camp(choice)).map(side => side.id)
+      choice =
+        sides.first_where(side => side.id == resolution.uphold)?.choice else fail Flaw.not_a_side
+      kept: List<Text> =
+        sides.filter(side => camp(side.choice) == camp(choice)).map(side => side.id)
       Fact { ..fact, choice, replaced: sides.map(side => side.id), kept }
     }
     :work(done) => Fact { ..fact, lapse: lapse_in(fact, done.estimate, known) }

@@ -1,7 +1,7 @@
 // A case as callers see it. It's made from the case's moves alone.
 import json { Json }
 import ./decisions { Quote, standing, verdict, Verdict }
-import ./history { Entry, History }
+import ./history { Entry, has_distinct_ids, History }
 import ./ledger { Flaw, Ledger }
 import ./moves { Act, Kwacha, MoveId, Signed, UnixSeconds }
 import ./people { Name }
@@ -51,13 +51,13 @@ pub data Report {
 pub Report is Json { writes_null = true }
 
 pub fn Report.new(id: MoveId, stored: [(MoveId, Signed)]) -> Report {
+  proved require has_distinct_ids(stored)
+
   // Every record of work by a technician is shown as it was made, under `work` or `held`.
-  claim if stored.all_distinct(((move_id, _)) => move_id) {
-    every (move_id, signed) in stored {
-      if signed.by.role is :technician and signed.move.act is :work(_) {
-        (any work in result.work { work.move.id == move_id and work.move.act == signed.move.act })
-          or any held in result.held { held.id == move_id and held.act == signed.move.act }
-      }
+  claim every (move_id, signed) in stored {
+    if signed.by.role is :technician and signed.move.act is :work(_) {
+      (any work in result.work { work.move.id == move_id and work.move.act == signed.move.act })
+        or any held in result.held { held.id == move_id and held.act == signed.move.act }
     }
   }
 
@@ -65,6 +65,18 @@ pub fn Report.new(id: MoveId, stored: [(MoveId, Signed)]) -> Report {
   ledger = Ledger(history.entries)
   decided = verdict(ledger.decisions)
   assessed = ledger.assessed()
+  prove every entry in history.entries {
+    if entry.signed.by.role is :technician and entry.signed.move.act is :work(_) {
+      any item in assessed { item.work.entry == entry }
+    }
+  }
+
+  prove every entry in history.entries {
+    every (move_id, signed) in stored {
+      if move_id == entry.id { entry.signed == signed }
+    }
+  }
+
   Report {
     id,
     status: if ledger.request is none { :awaiting_request } else { status_of(decided) },
