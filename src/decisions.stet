@@ -23,6 +23,7 @@ pub type Force = replaces | takes_side | resolves
 
 // `builds_on` has the positions of the decisions that this one took over from without overruling.
 pub data Decision { entry: Entry, outcome: Outcome, force: Force, builds_on: List<Size> }
+  where builds_on.all(position => position < entry.position())
 
 pub fn Decision.approves(self, quote: Quote) -> Bool {
   @outcome is :approved(approved) and approved.entry.id == quote.entry.id
@@ -41,6 +42,7 @@ pub fn standing(decisions: [Decision]) -> List<Decision> {
 pub fn prevailing(decisions: [Decision]) -> List<Decision> {
   claim every decision in result { decisions.has(decision) }
   claim every decision in decisions { is_replaced(decision, decisions) or result.has(decision) }
+  claim every decision in result { prevails(decision.entry.position(), decisions) }
 
   var positions = Set.of(standing(decisions).map(decision => decision.entry.position()))
   for decision in reverse decisions {
@@ -48,10 +50,26 @@ pub fn prevailing(decisions: [Decision]) -> List<Decision> {
       is_replaced(other, decisions) or positions.has(other.entry.position())
     }
 
+    invariant every position in positions { prevails(position, decisions) }
+
     if positions.has(decision.entry.position()) { positions.extend(decision.builds_on) }
   }
 
   decisions.filter(decision => positions.has(decision.entry.position()))
+}
+
+// Whether the decision at this position stands, or a later one that prevails builds on it.
+pub spec fn prevails(position: Size, decisions: [Decision]) -> Bool {
+  decreases (1 << 56) - position
+
+  (any decision in decisions {
+    decision.entry.position() == position and not is_replaced(decision, decisions)
+  })
+    or any later in decisions {
+      position < later.entry.position()
+        and later.builds_on.has(position)
+        and prevails(later.entry.position(), decisions)
+    }
 }
 
 pub spec fn is_replaced(decision: Decision, decisions: [Decision]) -> Bool {

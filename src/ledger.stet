@@ -39,6 +39,17 @@ pub type Ledger {
     if decision.force is :resolves { decision.entry.signed.by.role is :district_officer }
   }
 
+  // A resolution overrules the sides that disagree with it, so it builds on none of them.
+  claim every decision in @decisions {
+    if decision.force is :resolves {
+      every position in decision.builds_on {
+        any side in @decisions {
+          side.entry.position() == position and side.outcome.agrees_with(decision.outcome)
+        }
+      }
+    }
+  }
+
   // Only a resolution that had seen a cancellation can put it aside.
   claim every decision in @decisions {
     if decision.outcome is :cancelled and is_replaced(decision, @decisions) {

@@ -1,6 +1,8 @@
 // Work and its cost. Whether it was done in good faith depends on what its author had seen. Whether
 // an approval covers it also depends on what they hadn't.
-import ./decisions { Decision, is_replaced, prevailing, Quote, Verdict }
+part proofs/spending
+
+import ./decisions { Decision, is_replaced, prevailing, prevails, Quote, Verdict }
 import ./history { Entry }
 import ./moves { Kwacha, WorkDone }
 
@@ -71,6 +73,7 @@ pub fn assess(all_work: [Work], decisions: [Decision], rulings: [Ruling]) -> Lis
     }
   }
 
+  claim is_within_each_estimate(result)
   claim is_within_an_estimate(result)
 
   in_force = prevailing(decisions)
@@ -79,21 +82,31 @@ pub fn assess(all_work: [Work], decisions: [Decision], rulings: [Ruling]) -> Lis
     Assessed { work, cover: ruled_cover(work, rulings) else cover_of(work, charged, in_force) }
   })
 
-  // No covered spending came after the last of it, so that record was tested against all the rest.
+  // Each covered record was tested against all the spending that didn't come after it.
   prove every item in assessed {
     assessed.sum(other => covered_unless_later(other, item.work))
       <= charged.sum(other => spent_unless_later(other, item.work))
+  }
+
+  prove every item in assessed {
+    if item.work.basis is :good_faith(quote) { covered_on(quote, assessed) <= quote.amount }
+  } by {
+    if item.work.basis is :good_faith(quote) { last_record_bounds_estimate(assessed, quote) }
   }
 
   proof last_record_bounds_total(assessed)
   assessed
 }
 
-// Its author had seen an approval of its estimate, and no decision that stands went against that
-// without knowing of the work.
-spec fn is_backed(work: Work, decisions: [Decision]) -> Bool {
+// Its author had seen an approval of its estimate that wasn't overruled, and no decision that
+// stands went against that without knowing of the work.
+pub spec fn is_backed(work: Work, decisions: [Decision]) -> Bool {
   work.basis is :good_faith(quote)
-    and (any decision in decisions { work.entry.saw(decision.entry) and decision.approves(quote) })
+    and (any decision in decisions {
+      work.entry.saw(decision.entry)
+        and decision.approves(quote)
+        and prevails(decision.entry.position(), decisions)
+    })
     and every decision in decisions {
       is_replaced(decision, decisions)
         or not decision.entry.crossed(work.entry)
@@ -101,37 +114,26 @@ spec fn is_backed(work: Work, decisions: [Decision]) -> Bool {
     }
 }
 
-// However records crossed, no more is covered in all than one approved estimate named.
-spec fn is_within_an_estimate(assessed: [Assessed]) -> Bool {
+// However records crossed, no more is covered under an estimate than it named.
+pub spec fn is_within_each_estimate(assessed: [Assessed]) -> Bool {
+  every item in assessed {
+    if item.work.basis is :good_faith(quote) { covered_on(quote, assessed) <= quote.amount }
+  }
+}
+
+pub spec fn covered_on(quote: Quote, assessed: [Assessed]) -> Int {
+  assessed.sum(item => if item.work.basis == :good_faith(quote) { covered_amount(item) } else { 0 })
+}
+
+// Nor do estimates add up. All that's covered fits the estimate of one record that's covered.
+pub spec fn is_within_an_estimate(assessed: [Assessed]) -> Bool {
   total = assessed.sum(item => covered_amount(item))
   total == 0 or any item in assessed {
-    item.work.basis is :good_faith(quote) and total <= quote.amount
+    item.cover is :covered and item.work.basis is :good_faith(quote) and total <= quote.amount
   }
 }
 
-spec fn covered_unless_later(item: Assessed, work: Work) -> Int {
-  if item.work.entry.saw(work.entry) { 0 } else { covered_amount(item) }
-}
-
-proof fn last_record_bounds_total(assessed: [Assessed]) {
-  require every item in assessed {
-    if covered_amount(item) > 0 {
-      item.work.basis is :good_faith(quote)
-        and assessed.sum(other => covered_unless_later(other, item.work)) <= quote.amount
-    }
-  }
-
-  claim is_within_an_estimate(assessed)
-
-  if assessed.filter(item => covered_amount(item) > 0).max_by(item => item.work.entry.position())
-      is some(last) {
-    prove every item in assessed {
-      covered_unless_later(item, last.work) == covered_amount(item)
-    }
-  }
-}
-
-spec fn covered_amount(item: Assessed) -> Int {
+pub spec fn covered_amount(item: Assessed) -> Int {
   if item.cover is :covered { item.work.spent } else { 0 }
 }
 

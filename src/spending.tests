@@ -36,6 +36,18 @@ test "work on a revised estimate isn't covered by the first one's approval" {
   expect story.cover(done) is :unauthorized(:other_estimate)
 }
 
+test "a larger estimate that's approved later doesn't cover overspending on the first" {
+  var story = Story()
+  (quote, approval) = story.add_approval()
+  ours = story.add(technician, work_on(quote, 60), [approval])
+  theirs = story.add(other_technician, work_on(quote, 60), [approval])
+  revised = story.add(technician, estimate(900), [ours, theirs])
+  second_approval = story.add(officer, approve(revised), [revised])
+  more = story.add(technician, work_on(revised, 200), [second_approval])
+  expect story.cover(more) is :covered
+  expect story.cover(each(ours, theirs)) is :needs_ratification(:crossed_other_spending)
+}
+
 test "a late cancellation sends work to ratification, unless its signer had seen that work" {
   var story = Story()
   (quote, approval) = story.add_approval()
