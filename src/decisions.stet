@@ -80,6 +80,19 @@ pub spec fn is_replaced(decision: Decision, decisions: [Decision]) -> Bool {
 
 pub type Verdict = undecided | approved(Quote) | rejected | cancelled | clash
 
+pub spec fn is_verdict_on(decided: Verdict, sides: [Decision]) -> Bool {
+  match decided {
+    :undecided => sides.is_empty()
+    :approved(quote) => not sides.is_empty() and every side in sides { side.approves(quote) }
+    :rejected => not sides.is_empty() and every side in sides { side.outcome is :rejected }
+    :cancelled => (any side in sides { side.outcome is :cancelled })
+      and every side in sides { side.outcome is not :approved(_) }
+    :clash => any side in sides {
+      side.outcome is :approved(quote) and any other in sides { not other.approves(quote) }
+    }
+  }
+}
+
 pub fn verdict(decisions: [Decision]) -> Verdict {
   // A case is approved only if every decision that nobody has replaced approves that one estimate.
   claim if result is :approved(quote) {
@@ -107,6 +120,8 @@ pub fn verdict(decisions: [Decision]) -> Verdict {
       result is :cancelled | :clash
     }
   }
+
+  claim is_verdict_on(result, standing(decisions))
 
   current = standing(decisions)
   first = current.first() else return :undecided

@@ -41,6 +41,8 @@ pub fn History.new(stored: [(MoveId, Signed)]) -> History {
   // A move is placed only after every move that it names, and has then seen them.
   claim every entry in result.entries { follows_predecessors(entry, result.entries) }
 
+  claim if result.entries.first() is some(first) { first.signed.move.act is :request(_) }
+
   // An author had seen the moves that they name, what those moves' authors had seen, and no more.
   claim every entry in result.entries { saw_just_what_it_names(entry, result.entries) }
 

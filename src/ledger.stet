@@ -28,10 +28,14 @@ pub type Ledger {
 }
   claim every quote in @quotes { is_as_quoted(quote) }
 
+  claim every decision in @decisions { is_as_decided(decision, @decisions) }
+
   // Whatever is approved, even by a resolution, an officer approved that estimate having seen it.
   claim every decision in @decisions {
     if decision.outcome is :approved(quote) {
-      is_as_quoted(quote) and any origin in @decisions { is_approval_of(origin.entry, quote) }
+      is_as_quoted(quote)
+        and @quotes.has(quote)
+        and any origin in @decisions { is_approval_of(origin.entry, quote) }
     }
   }
 
@@ -77,7 +81,48 @@ pub type Ledger {
   }
 
 spec fn is_as_quoted(quote: Quote) -> Bool {
-  quote.entry.signed.move.act is :estimate(estimate) and estimate.amount == quote.amount
+  quote.entry.signed.by.role is :technician
+    and quote.entry.signed.move.act is :estimate(estimate)
+    and estimate.amount == quote.amount
+}
+
+// A decision's outcome is what its move says, or that of the side which it upholds.
+spec fn is_as_decided(decision: Decision, decisions: [Decision]) -> Bool {
+  if decision.entry.signed.move.act is :resolve(resolution) {
+    decision.force is :resolves and any side in decisions {
+      side.entry.id == resolution.uphold
+        and decision.entry.saw(side.entry)
+        and side.outcome == decision.outcome
+    }
+  } else {
+    decision.force is not :resolves and is_outcome_of(decision.entry, decision.outcome)
+  }
+}
+
+spec fn is_outcome_of(entry: Entry, outcome: Outcome) -> Bool {
+  match outcome {
+    :approved(quote) => is_as_quoted(quote) and is_approval_of(entry, quote)
+    :rejected => entry.signed.move.act is :reject(_)
+    :cancelled => entry.signed.move.act is :cancel(_)
+  }
+}
+
+pub spec fn Ledger.is_record_of(self, entries: [Entry]) -> Bool {
+  @draws_on(entries) and @has_request_of(entries)
+}
+
+// The ledger makes up no move.
+spec fn Ledger.draws_on(self, entries: [Entry]) -> Bool {
+  (every quote in @quotes { entries.has(quote.entry) })
+    and every decision in @decisions { entries.has(decision.entry) }
+}
+
+spec fn Ledger.has_request_of(self, entries: [Entry]) -> Bool {
+  if entries.first() is some(first) {
+    @request is some(request) and request.signed.by.clinic == first.signed.by.clinic
+  } else {
+    @request is none
+  }
 }
 
 spec fn is_approval_of(entry: Entry, quote: Quote) -> Bool {
@@ -97,13 +142,18 @@ spec fn is_work(entry: Entry) -> Bool {
 
 pub fn Ledger.new(entries: [Entry]) -> Ledger {
   proved require every at, entry in entries { entry.position() == at }
+  proved require if entries.first() is some(first) { first.signed.move.act is :request(_) }
 
   // No decision, however late, takes away any work.
   claim result.work.map(work => work.entry) == entries.filter(entry => is_work(entry))
+  claim result.is_record_of(entries)
 
   var ledger = Ledger {}
   for at, entry in entries {
     invariant ledger.precedes(at)
+    invariant ledger.work.map(work => work.entry) == entries[..at].filter(other => is_work(other))
+    invariant ledger.draws_on(entries[..at])
+    invariant ledger.has_request_of(entries[..at])
 
     ledger.record(entry) catch flaw { ledger.voids.push(Void { entry, flaw }) }
   }
@@ -128,6 +178,17 @@ fn Ledger.allows(self, by: Person, act: Act) -> Bool {
 
 fn Ledger.record(edit self, entry: Entry) {
   proved require @precedes(entry.position())
+  claim @voids == old @voids
+  claim if fails { identical(self, old self) }
+  claim @work.map(work => work.entry)
+    == (old @work).map(work => work.entry) + if is_work(entry) { [entry] } else { [] }
+  claim every quote in @quotes { (old @quotes).has(quote) or quote.entry == entry }
+  claim every decision in @decisions { (old @decisions).has(decision) or decision.entry == entry }
+  claim if old @request is some(was) {
+    @request is some(now) and now.signed.by.clinic == was.signed.by.clinic
+  } else if entry.signed.move.act is :request(_) {
+    @request == entry
+  }
 
   act = entry.signed.move.act
   if not @allows(entry.signed.by, act) { fail Flaw.not_allowed }
@@ -163,9 +224,8 @@ fn Ledger.rulings_seen_by(self, entry: Entry) -> List<Ruling> {
 
 fn Ledger.decide(edit self, entry: Entry, take outcome: Outcome) {
   proved require @precedes(entry.position())
-  proved require if outcome is :approved(quote) {
-    is_as_quoted(quote) and is_approval_of(entry, quote)
-  }
+  proved require is_outcome_of(entry, outcome)
+  proved require if outcome is :approved(quote) { @quotes.has(quote) }
 
   seen = @decisions_seen_by(entry)
   @decisions.push(match verdict(seen) {
@@ -183,6 +243,7 @@ fn Ledger.decide(edit self, entry: Entry, take outcome: Outcome) {
 // A resolution upholds one side of the clash that its signer had seen.
 fn Ledger.resolve(edit self, entry: Entry, uphold: MoveId) {
   proved require @precedes(entry.position()) and entry.signed.by.role is :district_officer
+  proved require entry.signed.move.act is :resolve(resolution) and resolution.uphold == uphold
 
   seen = @decisions_seen_by(entry)
   if verdict(seen) is not :clash { fail Flaw.no_clash_seen }

@@ -1,10 +1,15 @@
 // A case as callers see it. It's made from the case's moves alone.
+part proofs/report
+
 import json { Json }
-import ./decisions { Quote, standing, verdict, Verdict }
+import ./decisions { Decision, is_verdict_on, Quote, standing, verdict, Verdict }
 import ./history { Entry, has_distinct_ids, History }
 import ./ledger { Flaw, Ledger }
 import ./moves { Act, Kwacha, MoveId, Signed, UnixSeconds }
 import ./people { Name }
+import ./promises {
+  choice_of, is_choice_to_approve, is_listed, listed, status_fits_decisions, was_approved,
+}
 import ./spending { Assessed, Cover }
 
 pub type Status = awaiting_request | undecided | approved | rejected | cancelled | clash
@@ -61,7 +66,17 @@ pub fn Report.new(id: MoveId, stored: [(MoveId, Signed)]) -> Report {
     }
   }
 
+  // What's shown as approved is an estimate that an officer had seen, at the amount that it named.
+  claim (result.approved is not none) == (result.status is :approved)
+  claim if result.approved is some(approved) {
+    was_approved(approved.estimate, approved.amount, History(stored).entries)
+  }
+
+  // Among other things, an approval and a cancellation that both stand are shown as a clash.
+  claim status_fits_decisions(result, History(stored).entries)
+
   history = History(stored)
+  spec entries = history.entries
   ledger = Ledger(history.entries)
   decided = verdict(ledger.decisions)
   assessed = ledger.assessed()
@@ -77,7 +92,7 @@ pub fn Report.new(id: MoveId, stored: [(MoveId, Signed)]) -> Report {
     }
   }
 
-  Report {
+  report = Report {
     id,
     status: if ledger.request is none { :awaiting_request } else { status_of(decided) },
     needs: Need.all.filter(need => has_need(need, decided, assessed, history)),
@@ -95,6 +110,10 @@ pub fn Report.new(id: MoveId, stored: [(MoveId, Signed)]) -> Report {
     missing: history.missing,
     latest: history.latest(),
   }
+
+  proof if decided is :approved(quote) { approved_quote_was_approved(quote, ledger, entries) }
+  proof status_is_as_decided(report, ledger, entries)
+  report
 }
 
 table status_of(decided: Verdict) -> Status {

@@ -1,0 +1,84 @@
+// Lemmas that carry what's proved of a ledger over to the report that shows it.
+part of report
+
+spec fn is_made_from(ledger: Ledger, entries: [Entry]) -> Bool {
+  entries.all_distinct(entry => entry.id) and ledger.is_record_of(entries)
+}
+
+spec fn is_choice_of(decision: Decision, entries: [Entry]) -> Bool {
+  match decision.outcome {
+    :approved(quote) => is_choice_to_approve(decision.entry, quote.entry.id, entries)
+    :rejected => choice_of(decision.entry, entries) is :reject(_)
+    :cancelled => choice_of(decision.entry, entries) is :cancel(_)
+  }
+}
+
+proof fn outcome_is_choice(decision: Decision, ledger: Ledger, entries: [Entry]) {
+  require is_made_from(ledger, entries), ledger.decisions.has(decision)
+  decreases decision.entry.position()
+  claim is_choice_of(decision, entries)
+
+  prove every side in ledger.decisions {
+    if side.entry.position() < decision.entry.position() { is_choice_of(side, entries) }
+  } by {
+    outcome_is_choice(side, ledger, entries)
+  }
+}
+
+proof fn status_is_as_decided(report: Report, ledger: Ledger, entries: [Entry]) {
+  require is_made_from(ledger, entries)
+  require report.decisions == standing(ledger.decisions).map(decision => entry_view(decision.entry))
+  require report.status
+    == if ledger.request is none { :awaiting_request } else { status_of(verdict(ledger.decisions)) }
+  require if verdict(ledger.decisions) is :approved(quote) {
+    report.approved == approved_view(quote)
+  }
+
+  claim status_fits_decisions(report, entries)
+
+  prove every decision in ledger.decisions { is_choice_of(decision, entries) } by {
+    outcome_is_choice(decision, ledger, entries)
+  }
+
+  listing_finds_decisions(report.decisions, standing(ledger.decisions), entries)
+  sides_give_status(report, verdict(ledger.decisions), standing(ledger.decisions), entries)
+}
+
+proof fn sides_give_status(
+  report: Report,
+  decided: Verdict,
+  current: [Decision],
+  entries: [Entry],
+) {
+  require is_verdict_on(decided, current)
+  require every decision in current { is_choice_of(decision, entries) }
+  require every side in listed(report.decisions, entries) {
+    any decision in current { decision.entry == side }
+  }
+
+  require every decision in current { listed(report.decisions, entries).has(decision.entry) }
+  require report.status == if entries.is_empty() { :awaiting_request } else { status_of(decided) }
+  require if decided is :approved(quote) { report.approved == approved_view(quote) }
+  claim status_fits_decisions(report, entries) by { cases decided }
+}
+
+proof fn listing_finds_decisions(views: [MoveView], current: [Decision], entries: [Entry]) {
+  require entries.all_distinct(entry => entry.id), views.size == current.size
+  require every at, decision in current {
+    entries.has(decision.entry) and views[at].id == decision.entry.id
+  }
+
+  claim every side in listed(views, entries) {
+    any decision in current { decision.entry == side }
+  }
+
+  claim every decision in current { listed(views, entries).has(decision.entry) }
+}
+
+proof fn approved_quote_was_approved(quote: Quote, ledger: Ledger, entries: [Entry]) {
+  require ledger.is_record_of(entries)
+  require any decision in ledger.decisions { decision.outcome == :approved(quote) }
+  claim was_approved(quote.entry.id, quote.amount, entries)
+
+  prove entries.has(quote.entry)
+}
