@@ -1,9 +1,12 @@
 // Rebuilds a case. Each move is judged by what its author had seen, and by nothing else, so a move
 // that arrives later can't turn a valid one void, or a void one valid.
+part proofs/ledger
+
 import ./decisions { Decision, is_replaced, Outcome, Quote, standing, verdict }
 import ./history { Entry }
 import ./moves { Act, MoveId, WorkDone }
 import ./people { Person, Role }
+import ./promises { is_entitled_decision, is_estimate, is_sound_decision }
 import ./spending { assess, Assessed, basis_of, charged_work, Ruling, Work }
 
 // Why a move has no effect.
@@ -108,13 +111,39 @@ spec fn is_outcome_of(entry: Entry, outcome: Outcome) -> Bool {
 }
 
 pub spec fn Ledger.is_record_of(self, entries: [Entry]) -> Bool {
-  @draws_on(entries) and @has_request_of(entries)
+  @draws_on(entries)
+    and @has_request_of(entries)
+    and every entry in entries { @accounts_for(entry, entries) }
+}
+
+pub spec fn Ledger.has_void(self, entry: Entry) -> Bool {
+  any void in @voids { void.entry == entry }
+}
+
+pub spec fn Ledger.has_decision(self, entry: Entry) -> Bool {
+  any decision in @decisions { decision.entry == entry }
+}
+
+spec fn Ledger.has_cancellation_seen_by(self, entry: Entry) -> Bool {
+  any decision in @decisions { entry.saw(decision.entry) and decision.outcome is :cancelled }
+}
+
+// The ledger drops no estimate or decision, unless it's void.
+spec fn Ledger.accounts_for(self, entry: Entry, entries: [Entry]) -> Bool {
+  (if is_estimate(entry) {
+    any quote in @quotes { quote.entry == entry }
+  })
+    and @has_decision(entry) == (is_entitled_decision(entry, entries) and not @has_void(entry))
+    and if is_sound_decision(entry, entries) and @has_void(entry) {
+      @has_cancellation_seen_by(entry)
+    }
 }
 
 // The ledger makes up no move.
 spec fn Ledger.draws_on(self, entries: [Entry]) -> Bool {
   (every quote in @quotes { entries.has(quote.entry) })
-    and every decision in @decisions { entries.has(decision.entry) }
+    and (every decision in @decisions { entries.has(decision.entry) })
+    and every void in @voids { entries.has(void.entry) }
 }
 
 spec fn Ledger.has_request_of(self, entries: [Entry]) -> Bool {
@@ -154,8 +183,11 @@ pub fn Ledger.new(entries: [Entry]) -> Ledger {
     invariant ledger.work.map(work => work.entry) == entries[..at].filter(other => is_work(other))
     invariant ledger.draws_on(entries[..at])
     invariant ledger.has_request_of(entries[..at])
+    invariant every i in 0..at { ledger.accounts_for(entries[i], entries) }
 
+    spec before = ledger
     ledger.record(entry) catch flaw { ledger.voids.push(Void { entry, flaw }) }
+    proof accounts_for_one_more(before, ledger, entries, at)
   }
 
   ledger
@@ -182,8 +214,9 @@ fn Ledger.record(edit self, entry: Entry) {
   claim if fails { identical(self, old self) }
   claim @work.map(work => work.entry)
     == (old @work).map(work => work.entry) + if is_work(entry) { [entry] } else { [] }
-  claim every quote in @quotes { (old @quotes).has(quote) or quote.entry == entry }
-  claim every decision in @decisions { (old @decisions).has(decision) or decision.entry == entry }
+  claim @follows(old self, entry)
+  claim @has_decision(entry) == (succeeds and (old self).may_decide(entry))
+  claim if fails and (old self).is_sound(entry) { @has_cancellation_seen_by(entry) }
   claim if old @request is some(was) {
     @request is some(now) and now.signed.by.clinic == was.signed.by.clinic
   } else if entry.signed.move.act is :request(_) {

@@ -62,3 +62,78 @@ pub spec fn status_fits_decisions(report: Report, entries: [Entry]) -> Bool {
     }
   }
 }
+
+// The view shows this move as it was made.
+pub spec fn shows(view: MoveView, entry: Entry) -> Bool {
+  view.id == entry.id
+    and view.author == entry.signed.move.author
+    and view.act == entry.signed.move.act
+}
+
+pub spec fn is_shown_void(entry: Entry, report: Report) -> Bool {
+  any void in report.void { void.move.id == entry.id }
+}
+
+// Whether this is a decision of a kind that its author may make. The first entry is the request.
+pub spec fn is_entitled_decision(entry: Entry, entries: [Entry]) -> Bool {
+  by = entry.signed.by
+  match entry.signed.move.act {
+    :approve(_) | :reject(_) => by.role is :officer | :district_officer
+    :cancel(_) => by.role is :officer | :district_officer
+      or (by.role is :clinic and by.clinic == entries.first()?.signed.by.clinic)
+    :resolve(_) => by.role is :district_officer
+    :request(_) | :estimate(_) | :work(_) | :ratify(_) | :decline(_) => false
+  }
+}
+
+pub spec fn counts_as_decision(entry: Entry, report: Report, entries: [Entry]) -> Bool {
+  is_entitled_decision(entry, entries) and not is_shown_void(entry, report)
+}
+
+// Only decisions that count are shown as standing. One is left out only if the signer of another
+// had seen it, and a cancellation only if that was a district officer's resolution.
+pub spec fn shows_standing_decisions(report: Report, entries: [Entry]) -> Bool {
+  (every view in report.decisions {
+    any entry in entries {
+      shows(view, entry) and counts_as_decision(entry, report, entries)
+    }
+  })
+    and every entry in entries {
+      if counts_as_decision(entry, report, entries) and not is_listed(entry, report.decisions) {
+        any later in entries {
+          counts_as_decision(later, report, entries)
+            and later.saw(entry)
+            and if choice_of(entry, entries) is :cancel(_) { later.signed.move.act is :resolve(_) }
+        }
+      }
+    }
+}
+
+// Whether this is a rejection, a cancellation or the approval of an estimate that its signer had
+// seen, by someone who may make it.
+pub spec fn is_sound_decision(entry: Entry, entries: [Entry]) -> Bool {
+  is_entitled_decision(entry, entries) and match entry.signed.move.act {
+    :approve(approval) => any quote in entries {
+      quote.id == approval.estimate and is_estimate(quote) and entry.saw(quote)
+    }
+    :resolve(_) => false
+    else => true
+  }
+}
+
+pub spec fn is_estimate(entry: Entry) -> Bool {
+  entry.signed.by.role is :technician and entry.signed.move.act is :estimate(_)
+}
+
+// A sound decision is void only if its signer had seen a cancellation.
+pub spec fn voids_no_sound_decision(report: Report, entries: [Entry]) -> Bool {
+  every entry in entries {
+    if is_sound_decision(entry, entries) and is_shown_void(entry, report) {
+      any earlier in entries {
+        counts_as_decision(earlier, report, entries)
+          and entry.saw(earlier)
+          and choice_of(earlier, entries) is :cancel(_)
+      }
+    }
+  }
+}

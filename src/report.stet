@@ -2,13 +2,14 @@
 part proofs/report
 
 import json { Json }
-import ./decisions { Decision, is_verdict_on, Quote, standing, verdict, Verdict }
+import ./decisions { Decision, is_replaced, is_verdict_on, Quote, standing, verdict, Verdict }
 import ./history { Entry, has_distinct_ids, History }
 import ./ledger { Flaw, Ledger }
 import ./moves { Act, Kwacha, MoveId, Signed, UnixSeconds }
 import ./people { Name }
 import ./promises {
-  choice_of, is_choice_to_approve, is_listed, listed, status_fits_decisions, was_approved,
+  choice_of, counts_as_decision, is_choice_to_approve, is_listed, is_shown_void, listed, shows,
+  shows_standing_decisions, status_fits_decisions, voids_no_sound_decision, was_approved,
 }
 import ./spending { Assessed, Cover }
 
@@ -75,6 +76,10 @@ pub fn Report.new(id: MoveId, stored: [(MoveId, Signed)]) -> Report {
   // Among other things, an approval and a cancellation that both stand are shown as a clash.
   claim status_fits_decisions(result, History(stored).entries)
 
+  // No decision is passed over, and only a district officer can overrule a cancellation.
+  claim shows_standing_decisions(result, History(stored).entries)
+  claim voids_no_sound_decision(result, History(stored).entries)
+
   history = History(stored)
   spec entries = history.entries
   ledger = Ledger(history.entries)
@@ -112,6 +117,8 @@ pub fn Report.new(id: MoveId, stored: [(MoveId, Signed)]) -> Report {
   }
 
   proof if decided is :approved(quote) { approved_quote_was_approved(quote, ledger, entries) }
+  proof decisions_are_shown(report, ledger, entries)
+  proof sound_decisions_count(report, ledger, entries)
   proof status_is_as_decided(report, ledger, entries)
   report
 }

@@ -82,3 +82,53 @@ proof fn approved_quote_was_approved(quote: Quote, ledger: Ledger, entries: [Ent
 
   prove entries.has(quote.entry)
 }
+
+spec fn shows_voids(report: Report, ledger: Ledger) -> Bool {
+  report.void.size == ledger.voids.size
+    and every at, void in ledger.voids { report.void[at].move.id == void.entry.id }
+}
+
+proof fn decisions_are_those_that_count(report: Report, ledger: Ledger, entries: [Entry]) {
+  require is_made_from(ledger, entries), shows_voids(report, ledger)
+  claim every entry in entries { is_shown_void(entry, report) == ledger.has_void(entry) }
+  claim every entry in entries {
+    counts_as_decision(entry, report, entries) == ledger.has_decision(entry)
+  }
+}
+
+proof fn decisions_are_shown(report: Report, ledger: Ledger, entries: [Entry]) {
+  require is_made_from(ledger, entries), shows_voids(report, ledger)
+  require report.decisions == standing(ledger.decisions).map(decision => entry_view(decision.entry))
+  claim shows_standing_decisions(report, entries)
+
+  decisions_are_those_that_count(report, ledger, entries)
+  prove every decision in ledger.decisions { is_choice_of(decision, entries) } by {
+    outcome_is_choice(decision, ledger, entries)
+  }
+
+  prove every decision in ledger.decisions {
+    entries.has(decision.entry) and counts_as_decision(decision.entry, report, entries)
+  }
+
+  prove every view in report.decisions {
+    any decision in ledger.decisions { shows(view, decision.entry) }
+  }
+
+  prove every decision in ledger.decisions {
+    is_replaced(decision, ledger.decisions) or is_listed(decision.entry, report.decisions)
+  }
+}
+
+proof fn sound_decisions_count(report: Report, ledger: Ledger, entries: [Entry]) {
+  require is_made_from(ledger, entries), shows_voids(report, ledger)
+  claim voids_no_sound_decision(report, entries)
+
+  decisions_are_those_that_count(report, ledger, entries)
+  prove every decision in ledger.decisions { is_choice_of(decision, entries) } by {
+    outcome_is_choice(decision, ledger, entries)
+  }
+
+  prove every decision in ledger.decisions {
+    entries.has(decision.entry) and counts_as_decision(decision.entry, report, entries)
+  }
+}
