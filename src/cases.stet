@@ -79,6 +79,9 @@ fn page_of_cases(state: State, viewer: Viewer, wanted: Wanted) -> Page {
 }
 
 fn summary_of(report: Report) -> Summary {
+  claim result.id == report.id and result.status == report.status
+  claim result.needs == report.needs and result.spending == report.spending
+
   Report { id, status, needs, clinic, request, is_finished, spending, latest, .. } = report
   Summary { id, status, needs, clinic, request, is_finished, spending, latest }
 }

@@ -3,7 +3,7 @@
 // them.
 import ./history { Entry }
 import ./moves { Act, MoveId }
-import ./report { MoveView, Report }
+import ./report { MoveView, Report, WorkView }
 
 // What a decision comes to. A resolution comes to the same as the side that it upholds.
 pub spec fn choice_of(entry: Entry, entries: [Entry]) -> Act {
@@ -136,4 +136,35 @@ pub spec fn voids_no_sound_decision(report: Report, entries: [Entry]) -> Bool {
       }
     }
   }
+}
+
+// A case needs just what the rest of its report shows it to.
+pub spec fn needs_fit(report: Report) -> Bool {
+  report.needs.has(:resolution) == (report.status is :clash)
+    and report.needs.has(:missing_moves) == not report.held.is_empty()
+    and report.needs.has(:ratification) == any work in report.work {
+      work.standing == "needs_ratification"
+        or work.standing == "unauthorized"
+        or work.standing == "disputed"
+    }
+}
+
+pub spec fn cost_of(work: WorkView) -> Int {
+  if work.move.act is :work(done) { done.spent } else { 0 }
+}
+
+pub spec fn total_of(standing: Str, records: [WorkView]) -> Int {
+  records.sum(work => if work.standing == standing { cost_of(work) } else { 0 })
+}
+
+// Each total is that of the records which are shown with that standing.
+pub spec fn totals_fit(report: Report) -> Bool {
+  spending = report.spending
+  spending.recorded == report.work.sum(work => cost_of(work))
+    and spending.covered == total_of("covered", report.work)
+    and spending.needs_ratification == total_of("needs_ratification", report.work)
+    and spending.unauthorized == total_of("unauthorized", report.work)
+    and spending.ratified == total_of("ratified", report.work)
+    and spending.declined == total_of("declined", report.work)
+    and spending.disputed == total_of("disputed", report.work)
 }

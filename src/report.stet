@@ -8,8 +8,9 @@ import ./ledger { Flaw, Ledger }
 import ./moves { Act, Kwacha, MoveId, Signed, UnixSeconds }
 import ./people { Name }
 import ./promises {
-  choice_of, counts_as_decision, is_choice_to_approve, is_listed, is_shown_void, listed, shows,
-  shows_standing_decisions, status_fits_decisions, voids_no_sound_decision, was_approved,
+  choice_of, cost_of, needs_fit, total_of, totals_fit, counts_as_decision, is_choice_to_approve,
+  is_listed, is_shown_void, listed, shows, shows_standing_decisions, status_fits_decisions,
+  voids_no_sound_decision, was_approved,
 }
 import ./spending { Assessed, Cover }
 
@@ -80,6 +81,9 @@ pub fn Report.new(id: MoveId, stored: [(MoveId, Signed)]) -> Report {
   claim shows_standing_decisions(result, History(stored).entries)
   claim voids_no_sound_decision(result, History(stored).entries)
 
+  claim needs_fit(result)
+  claim totals_fit(result)
+
   history = History(stored)
   spec entries = history.entries
   ledger = Ledger(history.entries)
@@ -116,6 +120,8 @@ pub fn Report.new(id: MoveId, stored: [(MoveId, Signed)]) -> Report {
     latest: history.latest(),
   }
 
+  prove are_views_of(report.work, assessed)
+  proof totals_are_as_shown(report.work, assessed)
   proof if decided is :approved(quote) { approved_quote_was_approved(quote, ledger, entries) }
   proof decisions_are_shown(report, ledger, entries)
   proof sound_decisions_count(report, ledger, entries)
@@ -144,6 +150,10 @@ fn approved_view(quote: Quote) -> ApprovedView {
 }
 
 fn work_view(item: Assessed) -> WorkView {
+  claim if item.work.entry.signed.move.act is :work(done) and done.spent == item.work.spent {
+    is_view_of(result, item)
+  }
+
   move = entry_view(item.work.entry)
   match item.cover {
     :covered => WorkView { move, standing: "covered", reason: none }

@@ -132,3 +132,35 @@ proof fn sound_decisions_count(report: Report, ledger: Ledger, entries: [Entry])
     entries.has(decision.entry) and counts_as_decision(decision.entry, report, entries)
   }
 }
+
+spec fn is_view_of(view: WorkView, item: Assessed) -> Bool {
+  shows(view.move, item.work.entry)
+    and cost_of(view) == item.work.spent
+    and (view.standing == "covered") == (item.cover is :covered)
+    and (view.standing == "needs_ratification") == (item.cover is :needs_ratification(_))
+    and (view.standing == "unauthorized") == (item.cover is :unauthorized(_))
+    and (view.standing == "ratified") == (item.cover is :ratified)
+    and (view.standing == "declined") == (item.cover is :declined)
+    and (view.standing == "disputed") == (item.cover is :disputed)
+}
+
+spec fn are_views_of(views: [WorkView], assessed: [Assessed]) -> Bool {
+  views.size == assessed.size and every at, item in assessed { is_view_of(views[at], item) }
+}
+
+proof fn totals_are_as_shown(views: [WorkView], assessed: [Assessed]) {
+  require are_views_of(views, assessed)
+  claim views.sum(work => cost_of(work)) == assessed.sum(item => item.work.spent)
+  claim total_of("covered", views)
+    == assessed.sum(item => if item.cover is :covered { item.work.spent } else { 0 })
+  claim total_of("needs_ratification", views)
+    == assessed.sum(item => if item.cover is :needs_ratification(_) { item.work.spent } else { 0 })
+  claim total_of("unauthorized", views)
+    == assessed.sum(item => if item.cover is :unauthorized(_) { item.work.spent } else { 0 })
+  claim total_of("ratified", views)
+    == assessed.sum(item => if item.cover is :ratified { item.work.spent } else { 0 })
+  claim total_of("declined", views)
+    == assessed.sum(item => if item.cover is :declined { item.work.spent } else { 0 })
+  claim total_of("disputed", views)
+    == assessed.sum(item => if item.cover is :disputed { item.work.spent } else { 0 })
+}
