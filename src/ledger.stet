@@ -6,7 +6,7 @@ import ./decisions { Decision, is_replaced, Outcome, Quote, standing, verdict }
 import ./history { Entry }
 import ./moves { Act, MoveId, WorkDone }
 import ./people { Person, Role }
-import ./promises { is_entitled_decision, is_estimate, is_sound_decision }
+import ./promises { is_entitled_decision, is_estimate, is_sound_decision, is_work }
 import ./spending { assess, Assessed, basis_of, charged_work, Ruling, Work }
 
 // Why a move has no effect.
@@ -75,7 +75,7 @@ pub type Ledger {
 
   claim every work in @work {
     if work.basis is :good_faith(quote) {
-      any origin in @decisions { is_approval_of(origin.entry, quote) }
+      @quotes.has(quote) and any origin in @decisions { is_approval_of(origin.entry, quote) }
     }
   }
 
@@ -163,10 +163,6 @@ spec fn is_approval_of(entry: Entry, quote: Quote) -> Bool {
 
 spec fn Ledger.precedes(self, position: Int) -> Bool {
   every decision in @decisions { decision.entry.position() < position }
-}
-
-spec fn is_work(entry: Entry) -> Bool {
-  entry.signed.by.role is :technician and entry.signed.move.act is :work(_)
 }
 
 pub fn Ledger.new(entries: [Entry]) -> Ledger {

@@ -168,3 +168,78 @@ pub spec fn totals_fit(report: Report) -> Bool {
     and spending.declined == total_of("declined", report.work)
     and spending.disputed == total_of("disputed", report.work)
 }
+
+pub spec fn is_work(entry: Entry) -> Bool {
+  entry.signed.by.role is :technician and entry.signed.move.act is :work(_)
+}
+
+// Each record that isn't held is shown once, and no other is.
+pub spec fn shows_each_record_once(report: Report, entries: [Entry]) -> Bool {
+  records = entries.filter(entry => is_work(entry))
+  report.work.size == records.size
+    and every at, entry in records { shows(report.work[at].move, entry) }
+}
+
+pub spec fn estimate_of(work: WorkView) -> MoveId? {
+  if work.move.act is :work(done) { done.estimate } else { none }
+}
+
+// The author of covered work had seen an approval of the estimate that it names. Any standing
+// decision that crossed the work approves that estimate too.
+pub spec fn covers_only_approved_work(report: Report, entries: [Entry]) -> Bool {
+  every work in report.work {
+    if work.standing == "covered" {
+      estimate_of(work) is some(estimate) and any entry in entries {
+        shows(work.move, entry) and has_backing(entry, estimate, report, entries)
+      }
+    }
+  }
+}
+
+pub spec fn has_backing(work: Entry, estimate: MoveId, report: Report, entries: [Entry]) -> Bool {
+  (any entry in entries {
+    counts_as_decision(entry, report, entries)
+      and work.saw(entry)
+      and is_choice_to_approve(entry, estimate, entries)
+  })
+    and every side in listed(report.decisions, entries) {
+      side.id == work.id
+        or work.saw(side)
+        or side.saw(work)
+        or is_choice_to_approve(side, estimate, entries)
+    }
+}
+
+// An officer approved this estimate having seen it, and it named at least this much.
+pub spec fn has_room(id: MoveId, total: Int, entries: [Entry]) -> Bool {
+  any quote in entries {
+    quote.id == id
+      and quote.signed.move.act is :estimate(estimate)
+      and total <= estimate.amount
+      and was_approved(id, estimate.amount, entries)
+  }
+}
+
+pub spec fn covered_under(estimate: MoveId, records: [WorkView]) -> Int {
+  records.sum(work => if work.standing == "covered" and estimate_of(work) == estimate {
+    cost_of(work)
+  } else {
+    0
+  })
+}
+
+// The covered records that name an estimate stay within it, together. Estimates don't add up, so
+// all that's covered also fits one of them.
+pub spec fn covers_no_more_than_approved(report: Report, entries: [Entry]) -> Bool {
+  (every work in report.work {
+    if work.standing == "covered" {
+      estimate_of(work) is some(estimate)
+        and has_room(estimate, covered_under(estimate, report.work), entries)
+    }
+  })
+    and (report.spending.covered == 0 or any work in report.work {
+      work.standing == "covered"
+        and estimate_of(work) is some(estimate)
+        and has_room(estimate, report.spending.covered, entries)
+    })
+}

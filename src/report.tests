@@ -70,7 +70,7 @@ test "as moves arrive in any order, no work is erased and no money is lost" (see
     expect recorded == covered + needs_ratification + unauthorized + ratified + declined + disputed
     expect covered <= largest_approved(story.stored(late))
     for quote in after.estimates {
-      expect quote.act is :estimate(estimate) and covered_under(quote.id, after) <= estimate.amount
+      expect quote.act is :estimate(estimate) and spent_under(quote.id, after) <= estimate.amount
     }
 
     before = after
@@ -84,7 +84,7 @@ fn spent_in(stored: [(MoveId, Signed)]) -> Int {
   by_technicians.sum(((_, signed)) => if signed.move.act is :work(done) { done.spent } else { 0 })
 }
 
-fn covered_under(estimate: MoveId, report: Report) -> Int {
+fn spent_under(estimate: MoveId, report: Report) -> Int {
   report.work.filter(work => work.standing == "covered").sum(work => {
     if work.move.act is :work(done) and done.estimate == estimate { done.spent } else { 0 }
   })

@@ -164,3 +164,118 @@ proof fn totals_are_as_shown(views: [WorkView], assessed: [Assessed]) {
   claim total_of("disputed", views)
     == assessed.sum(item => if item.cover is :disputed { item.work.spent } else { 0 })
 }
+
+proof fn covered_work_has_backing(
+  report: Report,
+  item: Assessed,
+  quote: Quote,
+  ledger: Ledger,
+  entries: [Entry],
+) {
+  require is_made_from(ledger, entries), shows_voids(report, ledger)
+  require every at, entry in entries { entry.position() == at }
+  require report.decisions == standing(ledger.decisions).map(decision => entry_view(decision.entry))
+  require entries.has(item.work.entry),
+    item.work.basis == :good_faith(quote),
+    is_backed(item.work, ledger.decisions)
+  claim has_backing(item.work.entry, quote.entry.id, report, entries)
+
+  decisions_are_those_that_count(report, ledger, entries)
+  prove every decision in ledger.decisions { is_choice_of(decision, entries) } by {
+    outcome_is_choice(decision, ledger, entries)
+  }
+
+  prove every decision in ledger.decisions {
+    entries.has(decision.entry) and counts_as_decision(decision.entry, report, entries)
+  }
+
+  listing_finds_decisions(report.decisions, standing(ledger.decisions), entries)
+}
+
+proof fn covered_work_is_approved(
+  report: Report,
+  assessed: [Assessed],
+  ledger: Ledger,
+  entries: [Entry],
+) {
+  require is_made_from(ledger, entries), shows_voids(report, ledger)
+  require every at, entry in entries { entry.position() == at }
+  require report.decisions == standing(ledger.decisions).map(decision => entry_view(decision.entry))
+  require are_views_of(report.work, assessed)
+  require every item in assessed { ledger.work.has(item.work) and entries.has(item.work.entry) }
+  require every item in assessed {
+    if item.cover is :covered { is_backed(item.work, ledger.decisions) }
+  }
+
+  claim covers_only_approved_work(report, entries)
+
+  prove every at, item in assessed {
+    if item.cover is :covered {
+      item.work.basis is :good_faith(quote)
+        and estimate_of(report.work[at]) == quote.entry.id
+        and has_backing(item.work.entry, quote.entry.id, report, entries)
+    }
+  } by {
+    if item.work.basis is :good_faith(quote) {
+      covered_work_has_backing(report, item, quote, ledger, entries)
+    }
+  }
+}
+
+// Covered work is in good faith, on the approved estimate that its view names.
+spec fn is_on_approved_quote(view: WorkView, item: Assessed, entries: [Entry]) -> Bool {
+  item.work.basis is :good_faith(quote)
+    and estimate_of(view) == quote.entry.id
+    and entries.has(quote.entry)
+    and quote.entry.signed.move.act is :estimate(estimate)
+    and estimate.amount == quote.amount
+    and was_approved(quote.entry.id, quote.amount, entries)
+}
+
+proof fn covered_work_fits(report: Report, assessed: [Assessed], ledger: Ledger, entries: [Entry]) {
+  require is_made_from(ledger, entries), are_views_of(report.work, assessed)
+  require every item in assessed {
+    ledger.work.has(item.work) and if item.cover is :covered { item.work.basis is :good_faith(_) }
+  }
+
+  require is_within_each_estimate(assessed), is_within_an_estimate(assessed)
+  require report.spending.covered == assessed.sum(item => covered_amount(item))
+  claim covers_no_more_than_approved(report, entries)
+
+  prove every at, item in assessed {
+    if item.cover is :covered { is_on_approved_quote(report.work[at], item, entries) }
+  } by {
+    if item.work.basis is :good_faith(quote) {
+      prove ledger.quotes.has(quote) and entries.has(quote.entry)
+      prove was_approved(quote.entry.id, quote.amount, entries)
+    }
+  }
+
+  prove every item in assessed {
+    if item.cover is :covered and item.work.basis is :good_faith(quote) {
+      has_room(quote.entry.id, covered_under(quote.entry.id, report.work), entries)
+    }
+  } by {
+    if item.work.basis is :good_faith(quote) {
+      prove every i, other in assessed {
+        if other.cover is :covered {
+          (estimate_of(report.work[i]) == quote.entry.id)
+            == (other.work.basis == :good_faith(quote))
+        }
+      }
+
+      covered_under_is_covered_on(quote, report.work, assessed)
+    }
+  }
+}
+
+proof fn covered_under_is_covered_on(quote: Quote, views: [WorkView], assessed: [Assessed]) {
+  require are_views_of(views, assessed)
+  require every at, item in assessed {
+    if item.cover is :covered {
+      (estimate_of(views[at]) == quote.entry.id) == (item.work.basis == :good_faith(quote))
+    }
+  }
+
+  claim covered_under(quote.entry.id, views) == covered_on(quote, assessed)
+}
