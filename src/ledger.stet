@@ -6,7 +6,7 @@ import ./decisions { Decision, is_replaced, Outcome, Quote, standing, verdict }
 import ./history { Entry }
 import ./moves { Act, MoveId, WorkDone }
 import ./people { Person, Role }
-import ./promises { is_entitled_decision, is_estimate, is_sound_decision, is_work }
+import ./promises { is_entitled_decision, is_estimate, is_ruling_on, is_sound_decision, is_work }
 import ./spending { assess, Assessed, basis_of, charged_work, Ruling, Work }
 
 // Why a move has no effect.
@@ -80,7 +80,8 @@ pub type Ledger {
   }
 
   claim every ruling in @rulings {
-    ruling.entry.signed.by.role is :district_officer and ruling.entry.saw(ruling.work)
+    is_ruling_on(ruling.entry, ruling.work, ruling.is_ratified)
+      and any work in @work { work.entry == ruling.work }
   }
 
 spec fn is_as_quoted(quote: Quote) -> Bool {
@@ -143,6 +144,7 @@ spec fn Ledger.accounts_for(self, entry: Entry, entries: [Entry]) -> Bool {
 spec fn Ledger.draws_on(self, entries: [Entry]) -> Bool {
   (every quote in @quotes { entries.has(quote.entry) })
     and (every decision in @decisions { entries.has(decision.entry) })
+    and (every ruling in @rulings { entries.has(ruling.entry) and entries.has(ruling.work) })
     and every void in @voids { entries.has(void.entry) }
 }
 
@@ -211,6 +213,7 @@ fn Ledger.record(edit self, entry: Entry) {
   claim @work.map(work => work.entry)
     == (old @work).map(work => work.entry) + if is_work(entry) { [entry] } else { [] }
   claim @follows(old self, entry)
+  claim every ruling in @rulings { (old @rulings).has(ruling) or ruling.entry == entry }
   claim @has_decision(entry) == (succeeds and (old self).may_decide(entry))
   claim if fails and (old self).is_sound(entry) { @has_cancellation_seen_by(entry) }
   claim if old @request is some(was) {
@@ -298,6 +301,9 @@ fn Ledger.add_work(edit self, entry: Entry, done: WorkDone) {
 // Nobody can decline work that they could see was covered.
 fn Ledger.add_ruling(edit self, entry: Entry, work_id: MoveId, is_ratified: Bool) {
   proved require entry.signed.by.role is :district_officer
+  proved require entry.signed.move.act is :ratify(review) | :decline(review)
+    and review.work == work_id
+  proved require is_ratified == (entry.signed.move.act is :ratify(_))
 
   seen = assess(@work_seen_by(entry), @decisions_seen_by(entry), @rulings_seen_by(entry))
   item = seen.first_where(other => other.work.entry.id == work_id) else fail Flaw.work_not_seen

@@ -243,3 +243,29 @@ pub spec fn covers_no_more_than_approved(report: Report, entries: [Entry]) -> Bo
         and has_room(estimate, report.spending.covered, entries)
     })
 }
+
+// Only a district officer who had seen a record can ratify or decline it.
+pub spec fn shows_only_real_rulings(report: Report, entries: [Entry]) -> Bool {
+  every work in report.work {
+    (if work.standing == "ratified" or work.standing == "disputed" {
+      has_ruling(work.move.id, entries, is_ratified: true)
+    })
+      and if work.standing == "declined" or work.standing == "disputed" {
+        has_ruling(work.move.id, entries, is_ratified: false)
+      }
+  }
+}
+
+pub spec fn has_ruling(id: MoveId, entries: [Entry], is_ratified: Bool) -> Bool {
+  any work in entries {
+    work.id == id and any entry in entries { is_ruling_on(entry, work, is_ratified) }
+  }
+}
+
+pub spec fn is_ruling_on(entry: Entry, work: Entry, is_ratified: Bool) -> Bool {
+  entry.signed.by.role is :district_officer and entry.saw(work) and match entry.signed.move.act {
+    :ratify(review) => is_ratified and review.work == work.id
+    :decline(review) => not is_ratified and review.work == work.id
+    else => false
+  }
+}

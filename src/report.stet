@@ -8,13 +8,14 @@ import ./ledger { Flaw, Ledger }
 import ./moves { Act, Kwacha, MoveId, Signed, UnixSeconds }
 import ./people { Name }
 import ./promises {
-  choice_of, covered_under, covers_no_more_than_approved, covers_only_approved_work, estimate_of,
-  has_backing, has_room, shows_each_record_once, cost_of, needs_fit, total_of, totals_fit,
-  counts_as_decision, is_choice_to_approve, is_listed, is_shown_void, listed, shows,
-  shows_standing_decisions, status_fits_decisions, voids_no_sound_decision, was_approved,
+  choice_of, has_ruling, shows_only_real_rulings, covered_under, covers_no_more_than_approved,
+  covers_only_approved_work, estimate_of, has_backing, has_room, shows_each_record_once, cost_of,
+  needs_fit, total_of, totals_fit, counts_as_decision, is_choice_to_approve, is_listed,
+  is_shown_void, listed, shows, shows_standing_decisions, status_fits_decisions,
+  voids_no_sound_decision, was_approved,
 }
 import ./spending {
-  Assessed, Cover, covered_amount, covered_on, is_backed, is_within_an_estimate,
+  Assessed, Cover, covered_amount, covered_on, fits_rulings, is_backed, is_within_an_estimate,
   is_within_each_estimate,
 }
 
@@ -91,6 +92,7 @@ pub fn Report.new(id: MoveId, stored: [(MoveId, Signed)]) -> Report {
 
   claim shows_each_record_once(result, History(stored).entries)
   claim are_views_of(result.work, Ledger(History(stored).entries).assessed())
+  claim shows_only_real_rulings(result, History(stored).entries)
   claim needs_fit(result)
   claim totals_fit(result)
 
@@ -135,6 +137,7 @@ pub fn Report.new(id: MoveId, stored: [(MoveId, Signed)]) -> Report {
   prove every item in assessed { ledger.work.has(item.work) and entries.has(item.work.entry) }
   proof covered_work_is_approved(report, assessed, ledger, entries)
   proof covered_work_fits(report, assessed, ledger, entries)
+  proof rulings_are_real(report, assessed, ledger, entries)
   proof if decided is :approved(quote) { approved_quote_was_approved(quote, ledger, entries) }
   proof decisions_are_shown(report, ledger, entries)
   proof sound_decisions_count(report, ledger, entries)

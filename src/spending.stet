@@ -73,6 +73,7 @@ pub fn assess(all_work: [Work], decisions: [Decision], rulings: [Ruling]) -> Lis
     }
   }
 
+  claim every item in result { fits_rulings(item.cover, item.work, rulings) }
   claim is_within_each_estimate(result)
   claim is_within_an_estimate(result)
 
@@ -114,6 +115,19 @@ pub spec fn is_backed(work: Work, decisions: [Decision]) -> Bool {
     }
 }
 
+pub spec fn fits_rulings(cover: Cover, work: Work, rulings: [Ruling]) -> Bool {
+  (if cover is :ratified | :disputed {
+    any ruling in rulings {
+      ruling.work.position() == work.entry.position() and ruling.is_ratified
+    }
+  })
+    and if cover is :declined | :disputed {
+      any ruling in rulings {
+        ruling.work.position() == work.entry.position() and not ruling.is_ratified
+      }
+    }
+}
+
 // However records crossed, no more is covered under an estimate than it named.
 pub spec fn is_within_each_estimate(assessed: [Assessed]) -> Bool {
   every item in assessed {
@@ -144,6 +158,10 @@ pub fn charged_work(all_work: [Work], rulings: [Ruling]) -> List<Work> {
 
 // Like a decision, a ruling replaces those that its signer had seen.
 fn ruled_cover(work: Work, rulings: [Ruling]) -> Cover? {
+  claim if result is some(cover) {
+    cover is :ratified | :declined | :disputed and fits_rulings(cover, work, rulings)
+  }
+
   on_work = rulings.filter(ruling => ruling.work.position() == work.entry.position())
   current = on_work.filter(ruling => not on_work.any(other => other.entry.saw(ruling.entry)))
   first = try current.first()

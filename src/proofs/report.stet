@@ -279,3 +279,21 @@ proof fn covered_under_is_covered_on(quote: Quote, views: [WorkView], assessed: 
 
   claim covered_under(quote.entry.id, views) == covered_on(quote, assessed)
 }
+
+proof fn rulings_are_real(report: Report, assessed: [Assessed], ledger: Ledger, entries: [Entry]) {
+  require ledger.is_record_of(entries), are_views_of(report.work, assessed)
+  require every at, entry in entries { entry.position() == at }
+  require every item in assessed {
+    entries.has(item.work.entry) and fits_rulings(item.cover, item.work, ledger.rulings)
+  }
+
+  claim shows_only_real_rulings(report, entries)
+
+  prove every item in assessed {
+    every ruling in ledger.rulings {
+      if ruling.work.position() == item.work.entry.position() {
+        has_ruling(item.work.entry.id, entries, ruling.is_ratified)
+      }
+    }
+  }
+}
