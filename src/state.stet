@@ -58,11 +58,19 @@ pub State is saved_state.Stored {
 
     by_signer = moves.all_changes(before.moves, (key, _, row) => {
       row is some(stored)
-        and stored.read(private_rows.read_as(key.0)) is some(signed)
-        and people.get(tx.user_id) == signed.by
-        and key == key_of(signed)
+        and people.get(tx.user_id) is some(author)
+        and is_move_by(author, key, stored)
     })
 
-    tx.guard_rule("a move is saved by its author, under their district and its own id", by_signer)
+    kept_by_signer =
+      tx.keeps_rule("a move is saved by its author, under their district and its own id", by_signer)
+    proved require kept_by_signer
   }
+}
+
+// Whether this row holds a move of this author's, under their district and its own id.
+pub fn is_move_by(author: Person, key: MoveKey, stored: Private<Signed>) -> Bool {
+  stored.read(private_rows.read_as(key.0)) is some(signed)
+    and signed.by == author
+    and key == key_of(signed)
 }

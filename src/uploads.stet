@@ -8,7 +8,7 @@ import ./access
 import ./history { History }
 import ./moves { max_moves_in_case, Move, MoveId, Signed }
 import ./people { Person }
-import ./state { database, key_of, State }
+import ./state { database, is_move_by, key_of, MoveKey, State }
 
 const max_moves_in_batch = 200
 const max_moves_by_author = 20_000
@@ -26,12 +26,7 @@ data Receipts is Json { moves: List<Receipt> }
 
 // A batch is saved whole or not at all. It needs no idempotency key, since each move has its id.
 fn upload(caller: SignedIn<Text>, request: Request, batch: Batch) -> Receipts {
-  are_new = database.change(caller, (state, tx) => {
-    by = access.person(state, tx.user_id)
-    var saved = List<Bool>()
-    for move in batch.moves { saved.push(save(edit state, sign(move, by))) }
-    saved
-  })
+  are_new = database.change(caller, (state, tx) => accept(edit state, tx.user_id, batch.moves))
 
   // This is worked out after the change, so that other writers don't wait for it.
   database.read(request, state => {
@@ -56,6 +51,23 @@ fn upload(caller: SignedIn<Text>, request: Request, batch: Batch) -> Receipts {
   })
 }
 
+// Returns whether each move is new.
+fn accept(edit state: State, member_id: Str, batch: [Move]) -> List<Bool> {
+  claim identical(state.people, old state.people)
+  claim every key: MoveKey {
+    identical(state.moves.row(key), (old state).moves.row(key))
+      or ((old state).moves.row(key) is none
+        and state.moves.row(key) is some(stored)
+        and state.people.row(member_id) is some(author)
+        and is_move_by(author, key, stored))
+  }
+
+  by = access.person(state, member_id)
+  signed_moves = batch.map(move => sign(move, by))
+  prove every signed in signed_moves { signed.by == by }
+  save_all(edit state, signed_moves)
+}
+
 // Nothing else about a move is judged as it arrives. Later moves may name it, so a move that its
 // author had no right to make is kept too, and has no effect.
 fn sign(move: Move, by: Person) -> Signed {
@@ -68,6 +80,36 @@ fn sign(move: Move, by: Person) -> Signed {
   }
 
   Signed { move, by }
+}
+
+fn save_all(edit state: State, arrivals: [Signed]) -> List<Bool> {
+  claim identical(state.people, old state.people)
+  claim only_adds(old state, state, arrivals)
+  claim if succeeds {
+    every signed in arrivals { state.moves.row(key_of(signed)) is not none }
+  }
+
+  var are_new = List<Bool>()
+  for at, signed in arrivals {
+    invariant only_adds(old state, state, arrivals)
+    invariant every i in 0..at { state.moves.row(key_of(arrivals[i])) is not none }
+
+    are_new.push(save(edit state, signed))
+  }
+
+  are_new
+}
+
+// Each row is as it was, or is new and holds one of the arrivals under its own key.
+spec fn only_adds(before: State, after: State, arrivals: [Signed]) -> Bool {
+  every key: MoveKey {
+    identical(after.moves.row(key), before.moves.row(key))
+      or (before.moves.row(key) is none and any signed in arrivals {
+        key_of(signed) returns _
+          and key == key_of(signed)
+          and identical(after.moves.row(key), some(Private(signed.by.district, signed)))
+      })
+  }
 }
 
 // Returns false if the move was already there.
