@@ -16,6 +16,8 @@ pub fn person(state: State, member_id: Str) -> Person {
 // The field is private, so that handlers can only read moves through this module.
 pub check Viewer { reader: Reader }
 
+pub spec fn Viewer.district(self) -> Text { @reader.owner }
+
 pub fn viewer_for(state: State, caller: http.SignedIn<Text>) -> Viewer {
   claim if succeeds {
     state.people.row(caller.id) is some(holder) and holder.district == result.reader.owner
@@ -45,6 +47,19 @@ pub fn Viewer.moves_of(self, state: State, case: Str) -> List<(MoveId, Signed)> 
     signed = row.read(@reader) else panic("a move is stored under its own district")
     (key.2, signed)
   })
+}
+
+// What's read depends on the district's moves, and on nothing else.
+pub proof fn Viewer.reads_alike(self, first: State, second: State, case: Str) {
+  require first.has_same_moves(second, @district())
+  require @moves_of(first, case) returns _, @moves_of(second, case) returns _
+  claim identical(@moves_of(first, case), @moves_of(second, case))
+
+  spec ours = @moves_of(first, case)
+  spec theirs = @moves_of(second, case)
+  prove every row in ours { theirs.has(row) }
+  prove every row in theirs { ours.has(row) }
+  same_members_sorted(ours, theirs, (a, b) => a.0 < b.0)
 }
 
 // Returns the district's next case, in the order of their ids. The first comes after "".

@@ -15,11 +15,13 @@ pub fn add_routes(edit router: http.Router<Text>) {
 }
 
 fn show(caller: SignedIn<Text>, request: Request, id: MoveId) -> Report {
-  database.read(request, state => {
-    stored = access.viewer_for(state, caller).moves_of(state, id)
-    if stored.is_empty() { fail error.not_found() }
-    Report(id, stored)
-  })
+  database.read(request, state => report_for(state, access.viewer_for(state, caller), id))
+}
+
+pub fn report_for(state: State, viewer: Viewer, id: MoveId) -> Report {
+  stored = viewer.moves_of(state, id)
+  if stored.is_empty() { fail error.not_found() }
+  Report(id, stored)
 }
 
 type PageSize = Int where 1 <= it <= 200

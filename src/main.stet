@@ -12,6 +12,7 @@ import server/private_rows
 import server/saved_state
 import ./access
 import ./accounts
+import ./arrival_order
 import ./cases
 import ./state { admin_role, database }
 import ./uploads

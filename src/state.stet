@@ -34,6 +34,12 @@ pub type State {
 
 pub State is store.Tables
 
+pub spec fn State.has_same_moves(self, other: State, district: Str) -> Bool {
+  every key: MoveKey {
+    if key.0 == district { identical(@moves.row(key), other.moves.row(key)) }
+  }
+}
+
 pub const database = saved_state.Database<State>.new()
 
 pub State is saved_state.Stored {

@@ -82,7 +82,7 @@ fn sign(move: Move, by: Person) -> Signed {
   Signed { move, by }
 }
 
-fn save_all(edit state: State, arrivals: [Signed]) -> List<Bool> {
+pub fn save_all(edit state: State, arrivals: [Signed]) -> List<Bool> {
   claim identical(state.people, old state.people)
   claim only_adds(old state, state, arrivals)
   claim if succeeds {
@@ -122,6 +122,16 @@ fn save(edit state: State, signed: Signed) -> Bool {
   // What's saved, and where, depends on the move alone, and not on what came before it.
   claim if succeeds and (old state).moves.row(key_of(signed)) is none {
     result and state.moves.row(key_of(signed)) == Private(signed.by.district, signed)
+  }
+
+  // A move is refused only at one of the limits that NOTES.md gives.
+  claim if fails {
+    (old state).moves.count_in(:under((signed.by.district, key_of(signed).1))) >= 500
+      or (old state).moves
+          .rows_with(it => it.author_in_case, (signed.by.name, key_of(signed).1))
+          .size()
+        >= 100
+      or (old state).moves.rows_with(it => it.author, signed.by.name).size() >= 20_000
   }
 
   claim state.moves.differs_only_at(old state.moves, key_of(signed))
