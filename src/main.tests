@@ -5,6 +5,7 @@ import tasks
 import server/access_test { Customer }
 import server/request_search
 import server/scenarios { Reply, TestClient, anonymous, as_user, kill, start, wait }
+import server/two_worlds
 import ./moves { Act, Move, MoveId, Request }
 import ./people { Name, Person, Role }
 import ./report { Report }
@@ -249,6 +250,60 @@ test "another district can't read or add to a case" with scenarios {
     expect stranger.get("/cases/{request.id()}").status() == 404
     expect stranger.get("/cases").int_at("cases.size") == 0
     expect upload(stranger, [after([request], "stranger", estimate(100))]).status() == 200
+    expect move_count(mercy, request.id()) == 1
+  })
+}
+
+test "no reply, receipt or refusal shows what another district has uploaded" with scenarios {
+  two_worlds.run(with_server, worlds => {
+    (mercy, thoko) = (hire("mercy", :clinic), hire("thoko", :technician))
+    (nurse, stranger) = (hire("nurse", :clinic, "zomba"), hire("stranger", :technician, "zomba"))
+    request = request_by("mercy")
+    quote = after([request], "thoko", estimate(100))
+    _ = worlds.secretly(
+      owner: mercy,
+      outsiders: [nurse, stranger, log_in("admin"), anonymous()],
+      () => {
+        expect upload(thoko, [quote]).status() == 200
+        upload(mercy, [request])
+      },
+    )
+
+    // Ids can be guessed, so the outsiders send the secret moves, and moves that name them.
+    own = request_by("nurse")
+    expect upload(nurse, [own]).status() == 200
+    expect upload(nurse, [request]).status() == 403
+    expect upload(stranger, [quote]).status() == 403
+    probes = [
+      after([request], "stranger", estimate(100)),
+      after([quote], "stranger", work_on(quote.id(), 5)),
+      after([own, request, quote], "stranger", estimate(100)),
+    ]
+    expect upload(stranger, probes).status() == 200
+    worlds.also_get([
+      "/cases/{request.id()}",
+      "/cases/{request.id()}/moves",
+      "/cases?limit=1",
+      "/cases?clinic=mua",
+      "/cases?needs=missing_moves",
+      "/cases?after={request.id()}",
+    ])
+  })
+}
+
+test "one district can't fill another's case, even under the same id" with scenarios {
+  with_server(() => {
+    (mercy, request) = (hire("mercy", :clinic), request_by("mercy"))
+    for number in 0..5 {
+      name: Name = "stranger-{number}"
+      quotes = List.filled_by(100, amount => after([request], name, estimate(amount)))
+      expect upload(hire(name, :technician, "zomba"), quotes).status() == 200
+    }
+
+    one_more = after([request], "latecomer", estimate(1))
+    expect upload(hire("latecomer", :technician, "zomba"), [one_more]).text_at("error")
+      == "case_full"
+    expect upload(mercy, [request]).json_at("moves.0.is_new") == "true"
     expect move_count(mercy, request.id()) == 1
   })
 }
