@@ -67,3 +67,10 @@ pub fn Viewer.case_after(self, state: State, case: Str) -> Text? {
   keys = state.moves.all().under(@reader.owner).after((@reader.owner, case)).limit(1).keys()
   keys.first()?.1
 }
+
+// So does which case comes next.
+pub proof fn Viewer.steps_alike(self, first: State, second: State, case: Str) {
+  require first.has_same_moves(second, @district())
+  require @case_after(first, case) returns _, @case_after(second, case) returns _
+  claim @case_after(first, case) == @case_after(second, case)
+}

@@ -1,4 +1,6 @@
 // The routes that show cases.
+part proofs/cases
+
 import error
 import json { Json }
 import server/http { Request, SignedIn }
@@ -24,9 +26,9 @@ pub fn report_for(state: State, viewer: Viewer, id: MoveId) -> Report {
   Report(id, stored)
 }
 
-type PageSize = Int where 1 <= it <= 200
+pub type PageSize = Int where 1 <= it <= 200
 
-data Wanted is http.Query {
+pub data Wanted is http.Query {
   status: Status?,
   needs: Need?,
   clinic: Name?,
@@ -40,7 +42,7 @@ fn Wanted.matches(self, report: Report) -> Bool {
     and (if @needs is some(need) { report.needs.has(need) } else { true })
 }
 
-data Summary {
+pub data Summary {
   id: MoveId,
   status: Status,
   needs: List<Need>,
@@ -51,7 +53,7 @@ data Summary {
   latest: List<MoveId>,
 }
 
-data Page { cases: List<Summary>, next: MoveId? }
+pub data Page { cases: List<Summary>, next: MoveId? }
 Page is Json { writes_null = true }
 
 // Each case is rebuilt to see if it matches, so a page ends early once it has read this many moves.
@@ -63,7 +65,7 @@ fn list(caller: SignedIn<Text>, request: Request, wanted: Wanted) -> Page {
   })
 }
 
-fn page_of_cases(state: State, viewer: Viewer, wanted: Wanted) -> Page {
+pub fn page_of_cases(state: State, viewer: Viewer, wanted: Wanted) -> Page {
   var cases = List<Summary>(), last = wanted.after, moves_read = 0
   while viewer.case_after(state, last else "") is some(id) {
     if cases.size == wanted.limit or moves_read >= moves_read_per_page {

@@ -14,6 +14,7 @@ import ./access
 import ./accounts
 import ./arrival_order
 import ./cases
+import ./privacy
 import ./state { admin_role, database }
 import ./uploads
 

@@ -4,7 +4,7 @@ import json { Json }
 import server/http { Request, SignedIn }
 import server/private_rows { Private }
 import server/verbs { Verbs }
-import ./access
+import ./access { Viewer }
 import ./history { History }
 import ./moves { max_moves_in_case, Move, MoveId, Signed }
 import ./people { Person }
@@ -21,8 +21,8 @@ pub fn add_routes(edit router: http.Router<Text>) {
 
 type BatchOfMoves = List<Move> where it.size <= max_moves_in_batch
 data Batch is Json { moves: BatchOfMoves }
-data Receipt { id: MoveId, case: MoveId, is_new: Bool, is_held: Bool }
-data Receipts is Json { moves: List<Receipt> }
+pub data Receipt { id: MoveId, case: MoveId, is_new: Bool, is_held: Bool }
+pub data Receipts is Json { moves: List<Receipt> }
 
 // A batch is saved whole or not at all. It needs no idempotency key, since each move has its id.
 fn upload(caller: SignedIn<Text>, request: Request, batch: Batch) -> Receipts {
@@ -155,19 +155,21 @@ fn check_room(state: State, by: Person, case: Text) {
   }
 }
 
-data StoredMove { id: MoveId, move: Move, by: Person }
-data StoredMoves is Json { moves: List<StoredMove> }
+pub data StoredMove { id: MoveId, move: Move, by: Person }
+pub data StoredMoves is Json { moves: List<StoredMove> }
 
 fn download(caller: SignedIn<Text>, request: Request, id: MoveId) -> StoredMoves {
-  database.read(request, state => {
-    stored = access.viewer_for(state, caller).moves_of(state, id)
-    if stored.is_empty() { fail error.not_found() }
-    StoredMoves {
-      moves: stored.map(((move_id, signed)) => StoredMove {
-        id: move_id,
-        move: signed.move,
-        by: signed.by,
-      }),
-    }
-  })
+  database.read(request, state => moves_for(state, access.viewer_for(state, caller), id))
+}
+
+pub fn moves_for(state: State, viewer: Viewer, id: MoveId) -> StoredMoves {
+  stored = viewer.moves_of(state, id)
+  if stored.is_empty() { fail error.not_found() }
+  StoredMoves {
+    moves: stored.map(((move_id, signed)) => StoredMove {
+      id: move_id,
+      move: signed.move,
+      by: signed.by,
+    }),
+  }
 }
