@@ -16,13 +16,17 @@ pub fn key_of(signed: Signed) -> MoveKey {
   (signed.by.district, signed.move.case_id(), signed.move.id())
 }
 
-pub data MoveIndexes { author: store.Index<Text>, author_in_case: store.Index<(Text, Text)> }
+// Each key begins with the district, so that no quota can count another district's moves.
+pub data MoveIndexes {
+  author: store.Index<(Text, Text)>,
+  author_in_case: store.Index<(Text, Text, Text)>,
+}
 
 MoveIndexes is store.Indexes<MoveKey, Private<Signed>> {
   fn add_keys(edit self, key: MoveKey, stored: Private<Signed>) {
     author = stored.read_for_index(@author).move.author
-    @author.add(author)
-    @author_in_case.add((author, key.1))
+    @author.add((key.0, author))
+    @author_in_case.add((key.0, author, key.1))
   }
 }
 
@@ -37,6 +41,13 @@ pub State is store.Tables
 pub spec fn State.has_same_moves(self, other: State, district: Str) -> Bool {
   every key: MoveKey {
     if key.0 == district { identical(@moves.row(key), other.moves.row(key)) }
+  }
+}
+
+// The second half follows from the first, but the prover only follows a count through edits.
+pub spec fn State.looks_like(self, other: State, district: Str) -> Bool {
+  @has_same_moves(other, district) and every case: Text {
+    @moves.count_in(:under((district, case))) == other.moves.count_in(:under((district, case)))
   }
 }
 

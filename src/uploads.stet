@@ -1,4 +1,6 @@
 // The routes by which devices send their moves, and fetch other people's.
+part proofs/uploads
+
 import error
 import json { Json }
 import server/http { Request, SignedIn }
@@ -8,6 +10,7 @@ import ./access { Viewer }
 import ./history { History }
 import ./moves { max_moves_in_case, Move, MoveId, Signed }
 import ./people { Person }
+import ./privacy { Accepted, after_upload, end_alike, Outcome }
 import ./state { database, is_move_by, key_of, MoveKey, State }
 
 const max_moves_in_batch = 200
@@ -30,29 +33,38 @@ fn upload(caller: SignedIn<Text>, request: Request, batch: Batch) -> Receipts {
 
   // This is worked out after the change, so that other writers don't wait for it.
   database.read(request, state => {
-    viewer = access.viewer_for(state, caller)
-    var held = Set<MoveId>()
-    for case in Set.of(batch.moves.map(move => move.case_id())) {
-      for (id, _) in History(viewer.moves_of(state, case)).held { held.add(id) }
-    }
-
-    var receipts = List<Receipt>()
-    for index, move in batch.moves {
-      id = move.id()
-      receipts.push(Receipt {
-        id,
-        case: move.case_id(),
-        is_new: are_new[index],
-        is_held: held.has(id),
-      })
-    }
-
-    Receipts { moves: receipts }
+    receipts_for(state, access.viewer_for(state, caller), batch.moves, are_new)
   })
 }
 
+pub fn receipts_for(state: State, viewer: Viewer, batch: [Move], are_new: [Bool]) -> Receipts {
+  held = cases_of(batch).map(case => held_ids(state, viewer, case))
+  list_receipts(batch, are_new, held: Set.of(held.flat_map(ids => ids)))
+}
+
+fn cases_of(batch: [Move]) -> List<MoveId> { Set.of(batch.map(move => move.case_id())).keys() }
+
+fn held_ids(state: State, viewer: Viewer, case: MoveId) -> List<MoveId> {
+  History(viewer.moves_of(state, case)).held.map(((id, _)) => id)
+}
+
+fn list_receipts(batch: [Move], are_new: [Bool], held: Set<MoveId>) -> Receipts {
+  var receipts = List<Receipt>()
+  for index, move in batch {
+    id = move.id()
+    receipts.push(Receipt {
+      id,
+      case: move.case_id(),
+      is_new: are_new[index],
+      is_held: held.has(id),
+    })
+  }
+
+  Receipts { moves: receipts }
+}
+
 // Returns whether each move is new.
-fn accept(edit state: State, member_id: Str, batch: [Move]) -> List<Bool> {
+pub fn accept(edit state: State, member_id: Str, batch: [Move]) -> List<Bool> {
   claim identical(state.people, old state.people)
   claim every key: MoveKey {
     identical(state.moves.row(key), (old state).moves.row(key))
@@ -62,10 +74,21 @@ fn accept(edit state: State, member_id: Str, batch: [Move]) -> List<Bool> {
         and is_move_by(author, key, stored))
   }
 
+  // It changes nothing for any other district.
+  claim every district: Text {
+    if state.people.row(member_id)?.district != district { state.looks_like(old state, district) }
+  }
+
   by = access.person(state, member_id)
-  signed_moves = batch.map(move => sign(move, by))
-  prove every signed in signed_moves { signed.by == by }
-  save_all(edit state, signed_moves)
+  save_all(edit state, sign_all(batch, by))
+}
+
+fn sign_all(batch: [Move], by: Person) -> List<Signed> {
+  claim if succeeds {
+    result.map(signed => signed.move) == batch and every signed in result { signed.by == by }
+  }
+
+  batch.map(move => sign(move, by))
 }
 
 // Nothing else about a move is judged as it arrives. Later moves may name it, so a move that its
@@ -89,8 +112,11 @@ pub fn save_all(edit state: State, arrivals: [Signed]) -> List<Bool> {
     every signed in arrivals { state.moves.row(key_of(signed)) is not none }
   }
 
+  claim keeps_other_districts(old state, state, arrivals)
+
   var are_new = List<Bool>()
   for at, signed in arrivals {
+    invariant keeps_other_districts(old state, state, arrivals)
     invariant only_adds(old state, state, arrivals)
     invariant every i in 0..at { state.moves.row(key_of(arrivals[i])) is not none }
 
@@ -112,6 +138,14 @@ spec fn only_adds(before: State, after: State, arrivals: [Signed]) -> Bool {
   }
 }
 
+spec fn keeps_other_districts(before: State, after: State, arrivals: [Signed]) -> Bool {
+  every district: Text {
+    if every signed in arrivals { signed.by.district != district } {
+      after.looks_like(before, district)
+    }
+  }
+}
+
 // Returns false if the move was already there.
 fn save(edit state: State, signed: Signed) -> Bool {
   // A repeat is always accepted, and changes nothing.
@@ -126,12 +160,9 @@ fn save(edit state: State, signed: Signed) -> Bool {
 
   // A move is refused only at one of the limits that NOTES.md gives.
   claim if fails {
-    (old state).moves.count_in(:under((signed.by.district, key_of(signed).1))) >= 500
-      or (old state).moves
-          .rows_with(it => it.author_in_case, (signed.by.name, key_of(signed).1))
-          .size()
-        >= 100
-      or (old state).moves.rows_with(it => it.author, signed.by.name).size() >= 20_000
+    case_size(old state, signed.by, key_of(signed).1) >= 500
+      or own_rows_in_case(old state, signed.by, key_of(signed).1).size() >= 100
+      or own_rows(old state, signed.by).size() >= 20_000
   }
 
   claim state.moves.differs_only_at(old state.moves, key_of(signed))
@@ -143,13 +174,29 @@ fn save(edit state: State, signed: Signed) -> Bool {
   true
 }
 
+spec fn case_size(state: State, by: Person, case: Text) -> Int {
+  state.moves.count_in(:under((by.district, case)))
+}
+
+spec fn own_rows_in_case(
+  state: State,
+  by: Person,
+  case: Text,
+) -> SpecMap<MoveKey, Private<Signed>> {
+  state.moves.rows_with(it => it.author_in_case, (by.district, by.name, case))
+}
+
+spec fn own_rows(state: State, by: Person) -> SpecMap<MoveKey, Private<Signed>> {
+  state.moves.rows_with(it => it.author, (by.district, by.name))
+}
+
 fn check_room(state: State, by: Person, case: Text) {
   if state.moves.count_under((by.district, case)) >= max_moves_in_case {
     fail error.conflict("A case can't have more than {max_moves_in_case} moves.", code: "case_full")
   }
 
-  in_case = state.moves.count_by(it => it.author_in_case, (by.name, case))
-  in_all = state.moves.count_by(it => it.author, by.name)
+  in_case = state.moves.count_by(it => it.author_in_case, (by.district, by.name, case))
+  in_all = state.moves.count_by(it => it.author, (by.district, by.name))
   if in_case >= max_moves_by_author_in_case or in_all >= max_moves_by_author {
     fail error.conflict("You have made as many moves as one person may.", code: "too_many_moves")
   }

@@ -1,0 +1,133 @@
+// Shows that two servers with the same moves for a district answer its uploads alike.
+part of uploads
+
+proof fn same_size(
+  ours: SpecMap<MoveKey, Private<Signed>>,
+  theirs: SpecMap<MoveKey, Private<Signed>>,
+) {
+  require every key: MoveKey { ours.has(key) == theirs.has(key) }
+  claim ours.size() == theirs.size()
+}
+
+// The quotas on one person count the same on both.
+proof fn same_own_counts(first: State, second: State, by: Person, case: Text) {
+  require first.has_same_moves(second, by.district)
+  claim own_rows(first, by).size() == own_rows(second, by).size()
+  claim own_rows_in_case(first, by, case).size() == own_rows_in_case(second, by, case).size()
+
+  same_size(own_rows(first, by), own_rows(second, by))
+  same_size(own_rows_in_case(first, by, case), own_rows_in_case(second, by, case))
+}
+
+fn refusal_of(state: State, signed: Signed) -> error.Error? {
+  key = key_of(signed)
+  if not state.moves.has(key) {
+    check_room(state, signed.by, case: key.1) catch refusal { return refusal }
+  }
+
+  none
+}
+
+proof fn same_refusal(first: State, second: State, signed: Signed) {
+  require first.looks_like(second, signed.by.district), key_of(signed) returns _
+  claim if refusal_of(first, signed) returns ours {
+    if refusal_of(second, signed) returns theirs { identical(ours, theirs) }
+  }
+
+  same_own_counts(first, second, signed.by, key_of(signed).1)
+}
+
+// After `n` moves of a batch, both have given the same answers, and still look alike.
+proof fn same_saves(first: State, second: State, arrivals: [Signed], by: Person, n: Int) {
+  require first.looks_like(second, by.district), n >= 0
+  require every signed in arrivals { signed.by == by }
+  require save_all.given(first, arrivals).reaches(n), save_all.given(second, arrivals).reaches(n)
+  decreases n
+  claim save_all.given(first, arrivals)
+    .after(n).state
+    .looks_like(save_all.given(second, arrivals).after(n).state, by.district)
+  claim save_all.given(first, arrivals).after(n).are_new
+    == save_all.given(second, arrivals).after(n).are_new
+
+  if n > 0 { same_saves(first, second, arrivals, by, n - 1) }
+}
+
+fn after_batch(before: State, arrivals: [Signed]) -> Outcome<Accepted> {
+  var state = copy before
+  are_new = save_all(edit state, arrivals) catch refusal { return :refused(refusal) }
+  :replied(Accepted { state, are_new })
+}
+
+// So they agree on the move at which either stops.
+proof fn same_batch(first: State, second: State, arrivals: [Signed], by: Person) {
+  require first.looks_like(second, by.district)
+  require every signed in arrivals { signed.by == by }
+  require after_batch(first, arrivals) returns _, after_batch(second, arrivals) returns _
+  claim end_alike(after_batch(first, arrivals), after_batch(second, arrivals), by.district)
+
+  spec n = min(save_all.given(first, arrivals).passes(), save_all.given(second, arrivals).passes())
+  same_saves(first, second, arrivals, by, n)
+  spec ours = save_all.given(first, arrivals).after(n).state
+  spec theirs = save_all.given(second, arrivals).after(n).state
+  if n < arrivals.size {
+    same_refusal(ours, theirs, arrivals[n])
+    prove if save_all.given(first, arrivals).passes() == n {
+      refusal_of(ours, arrivals[n]) is not none
+    }
+
+    prove if save_all.given(second, arrivals).passes() == n {
+      refusal_of(theirs, arrivals[n]) is not none
+    }
+
+    prove after_batch(first, arrivals) is :refused(refusal)
+      and identical(refusal_of(ours, arrivals[n]), some(refusal))
+    prove after_batch(second, arrivals) is :refused(refusal)
+      and identical(refusal_of(theirs, arrivals[n]), some(refusal))
+  }
+}
+
+pub proof fn same_uploads(first: State, second: State, member_id: Str, by: Person, batch: [Move]) {
+  require first.people.row(member_id) == by, second.people.row(member_id) == by
+  require first.looks_like(second, by.district)
+  require after_upload(first, member_id, batch) returns _,
+    after_upload(second, member_id, batch) returns _
+  claim end_alike(
+    after_upload(first, member_id, batch),
+    after_upload(second, member_id, batch),
+    by.district,
+  )
+
+  if sign_all(batch, by) returns arrivals {
+    prove after_batch(first, arrivals) returns _
+      and identical(after_upload(first, member_id, batch), after_batch(first, arrivals))
+    prove after_batch(second, arrivals) returns _
+      and identical(after_upload(second, member_id, batch), after_batch(second, arrivals))
+    same_batch(first, second, arrivals, by)
+  }
+}
+
+pub proof fn same_receipts(
+  first: State,
+  second: State,
+  viewer: Viewer,
+  batch: [Move],
+  are_new: [Bool],
+) {
+  require first.has_same_moves(second, viewer.district())
+  require receipts_for(first, viewer, batch, are_new) returns _,
+    receipts_for(second, viewer, batch, are_new) returns _
+  claim identical(
+    receipts_for(first, viewer, batch, are_new),
+    receipts_for(second, viewer, batch, are_new),
+  )
+
+  prove every case in cases_of(batch) {
+    if held_ids(first, viewer, case) returns ours {
+      if held_ids(second, viewer, case) returns theirs { identical(ours, theirs) }
+    }
+  } by {
+    if viewer.moves_of(first, case) returns _ {
+      if viewer.moves_of(second, case) returns _ { viewer.reads_alike(first, second, case) }
+    }
+  }
+}
