@@ -5,7 +5,7 @@ import server/private_rows { Private, Reader }
 import ./history { has_distinct_ids }
 import ./moves { MoveId, Signed }
 import ./people { Person }
-import ./state { State }
+import ./state { MoveKey, State }
 
 // An admin has no post, and so has no part in any case.
 pub fn person(state: State, member_id: Str) -> Person {
@@ -43,10 +43,21 @@ pub fn Viewer.moves_of(self, state: State, case: Str) -> List<(MoveId, Signed)> 
     every i in 0..j { result[i].0 < result[j].0 }
   }
 
-  state.moves.all().under((@reader.owner, case)).to_list().map(((key, row)) => {
-    signed = row.read(@reader) else panic("a move is stored under its own district")
-    (key.2, signed)
-  })
+  keys = state.moves.all().under((@reader.owner, case)).keys()
+  prove every key in keys { key.0 == @district() and key.1 == case }
+  prove every j in 0..keys.size {
+    every i in 0..j { keys[i].2 < keys[j].2 }
+  }
+
+  keys.map(key => (key.2, @move_at(state, key)))
+}
+
+fn Viewer.move_at(self, state: State, key: MoveKey) -> Signed {
+  claim state.moves.row(key) == Private(@district(), result)
+
+  state.moves.read(key, row => {
+    copy row.read(@reader) else panic("a move is stored under its own district")
+  }) else panic("the key was just listed")
 }
 
 // What's read depends on the district's moves, and on nothing else.
