@@ -24,7 +24,10 @@ pub fn order_changes_no_case(
 
   _ = save_all(edit first, ours) catch _ { return proof_only(true) }
   _ = save_all(edit second, theirs) catch _ { return proof_only(true) }
+
+  // Each has gained a row for each move, and no other.
   prove first.has_same_moves(second, viewer.district())
+
   shown_first = shown(first, viewer, id)
   shown_second = shown(second, viewer, id)
   proof viewer.reads_alike(first, second, id)

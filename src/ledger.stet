@@ -177,11 +177,8 @@ pub fn Ledger.new(entries: [Entry]) -> Ledger {
 
   var ledger = Ledger {}
   for at, entry in entries {
-    invariant ledger.precedes(at)
     invariant ledger.work.map(work => work.entry) == entries[..at].filter(other => is_work(other))
     invariant ledger.draws_on(entries[..at])
-    invariant ledger.has_request_of(entries[..at])
-    invariant every i in 0..at { ledger.accounts_for(entries[i], entries) }
 
     spec before = ledger
     ledger.record(entry) catch flaw { ledger.voids.push(Void { entry, flaw }) }

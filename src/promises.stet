@@ -2,7 +2,7 @@
 // who had seen what. They use none of the code that judges moves, so a slip there can't change
 // them.
 import ./history { Entry }
-import ./moves { Act, MoveId }
+import ./moves { Act, MoveId, Signed }
 import ./report { MoveView, Report, WorkView }
 
 // What a decision comes to. A resolution comes to the same as the side that it upholds.
@@ -171,6 +171,15 @@ pub spec fn totals_fit(report: Report) -> Bool {
 
 pub spec fn is_work(entry: Entry) -> Bool {
   entry.signed.by.role is :technician and entry.signed.move.act is :work(_)
+}
+
+pub spec fn shows_all_work(report: Report, stored: [(MoveId, Signed)]) -> Bool {
+  every (id, signed) in stored {
+    if signed.by.role is :technician and signed.move.act is :work(_) {
+      (any work in report.work { work.move.id == id and work.move.act == signed.move.act })
+        or any held in report.held { held.id == id and held.act == signed.move.act }
+    }
+  }
 }
 
 // Each record that isn't held is shown once, and no other is.

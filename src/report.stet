@@ -2,22 +2,17 @@
 part proofs/report
 
 import json { Json }
-import ./decisions { Decision, is_replaced, is_verdict_on, Quote, standing, verdict, Verdict }
+import ./decisions { Quote, standing, verdict, Verdict }
 import ./history { Entry, has_distinct_ids, History }
 import ./ledger { Flaw, Ledger }
 import ./moves { Act, Kwacha, MoveId, Signed, UnixSeconds }
 import ./people { Name }
 import ./promises {
-  choice_of, has_ruling, shows_only_real_rulings, covered_under, covers_no_more_than_approved,
-  covers_only_approved_work, estimate_of, has_backing, has_room, shows_each_record_once, cost_of,
-  needs_fit, total_of, totals_fit, counts_as_decision, is_choice_to_approve, is_listed,
-  is_shown_void, listed, shows, shows_standing_decisions, status_fits_decisions,
-  voids_no_sound_decision, was_approved,
+  covers_no_more_than_approved, covers_only_approved_work, needs_fit, shows_all_work,
+  shows_each_record_once, shows_only_real_rulings, shows_standing_decisions, status_fits_decisions,
+  totals_fit, voids_no_sound_decision, was_approved,
 }
-import ./spending {
-  Assessed, Cover, covered_amount, covered_on, fits_rulings, is_backed, is_within_an_estimate,
-  is_within_each_estimate,
-}
+import ./spending { Assessed, Cover }
 
 pub type Status = awaiting_request | undecided | approved | rejected | cancelled | clash
 
@@ -66,12 +61,7 @@ pub fn Report.new(id: MoveId, stored: [(MoveId, Signed)]) -> Report {
   proved require has_distinct_ids(stored)
 
   // Every record of work by a technician is shown as it was made, under `work` or `held`.
-  claim every (move_id, signed) in stored {
-    if signed.by.role is :technician and signed.move.act is :work(_) {
-      (any work in result.work { work.move.id == move_id and work.move.act == signed.move.act })
-        or any held in result.held { held.id == move_id and held.act == signed.move.act }
-    }
-  }
+  claim shows_all_work(result, stored)
 
   // What's shown as approved is an estimate that an officer had seen, at the amount that it named.
   claim (result.approved is not none) == (result.status is :approved)
@@ -98,21 +88,10 @@ pub fn Report.new(id: MoveId, stored: [(MoveId, Signed)]) -> Report {
 
   history = History(stored)
   spec entries = history.entries
+  spec held = history.held
   ledger = Ledger(history.entries)
   decided = verdict(ledger.decisions)
   assessed = ledger.assessed()
-  prove every entry in history.entries {
-    if entry.signed.by.role is :technician and entry.signed.move.act is :work(_) {
-      any item in assessed { item.work.entry == entry }
-    }
-  }
-
-  prove every entry in history.entries {
-    every (move_id, signed) in stored {
-      if move_id == entry.id { entry.signed == signed }
-    }
-  }
-
   report = Report {
     id,
     status: if ledger.request is none { :awaiting_request } else { status_of(decided) },
@@ -135,6 +114,7 @@ pub fn Report.new(id: MoveId, stored: [(MoveId, Signed)]) -> Report {
   prove are_views_of(report.work, assessed)
   proof totals_are_as_shown(report.work, assessed)
   prove every item in assessed { ledger.work.has(item.work) and entries.has(item.work.entry) }
+  proof all_work_is_shown(report, stored, entries, held)
   proof covered_work_is_approved(report, assessed, ledger, entries)
   proof covered_work_fits(report, assessed, ledger, entries)
   proof rulings_are_real(report, assessed, ledger, entries)

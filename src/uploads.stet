@@ -10,7 +10,6 @@ import ./access { Viewer }
 import ./history { History }
 import ./moves { max_moves_in_case, Move, MoveId, Signed }
 import ./people { Person }
-import ./privacy { Accepted, after_upload, end_alike, Outcome }
 import ./state { database, is_move_by, key_of, MoveKey, State }
 
 const max_moves_in_batch = 200
@@ -115,10 +114,8 @@ pub fn save_all(edit state: State, arrivals: [Signed]) -> List<Bool> {
   claim keeps_other_districts(old state, state, arrivals)
 
   var are_new = List<Bool>()
-  for at, signed in arrivals {
+  for signed in arrivals {
     invariant keeps_other_districts(old state, state, arrivals)
-    invariant only_adds(old state, state, arrivals)
-    invariant every i in 0..at { state.moves.row(key_of(arrivals[i])) is not none }
 
     are_new.push(save(edit state, signed))
   }

@@ -42,12 +42,4 @@ proof fn accounts_for_one_more(before: Ledger, after: Ledger, entries: [Entry], 
   }
 
   claim every i in 0..=at { after.accounts_for(entries[i], entries) }
-
-  prove every i in 0..at { after.accounts_for(entries[i], entries) } by {
-    prove after.has_void(entries[i]) == before.has_void(entries[i])
-    prove after.has_decision(entries[i]) == before.has_decision(entries[i])
-  }
-
-  prove before.may_decide(entries[at]) == is_entitled_decision(entries[at], entries)
-  prove if is_sound_decision(entries[at], entries) { before.is_sound(entries[at]) }
 }

@@ -1,6 +1,16 @@
 // Lemmas that carry what's proved of a ledger over to the report that shows it.
 part of report
 
+import ../decisions { Decision, is_replaced, is_verdict_on }
+import ../promises {
+  choice_of, cost_of, counts_as_decision, covered_under, estimate_of, has_backing, has_room,
+  is_choice_to_approve, is_listed, is_shown_void, listed, shows, total_of,
+}
+import ../spending {
+  covered_amount, covered_on, fits_rulings, is_backed, is_within_an_estimate,
+  is_within_each_estimate,
+}
+
 spec fn is_made_from(ledger: Ledger, entries: [Entry]) -> Bool {
   entries.all_distinct(entry => entry.id) and ledger.is_record_of(entries)
 }
@@ -59,7 +69,7 @@ proof fn sides_give_status(
   require every decision in current { listed(report.decisions, entries).has(decision.entry) }
   require report.status == if entries.is_empty() { :awaiting_request } else { status_of(decided) }
   require if decided is :approved(quote) { report.approved == approved_view(quote) }
-  claim status_fits_decisions(report, entries) by { cases decided }
+  claim status_fits_decisions(report, entries)
 }
 
 proof fn listing_finds_decisions(views: [MoveView], current: [Decision], entries: [Entry]) {
@@ -79,8 +89,6 @@ proof fn approved_quote_was_approved(quote: Quote, ledger: Ledger, entries: [Ent
   require ledger.is_record_of(entries)
   require any decision in ledger.decisions { decision.outcome == :approved(quote) }
   claim was_approved(quote.entry.id, quote.amount, entries)
-
-  prove entries.has(quote.entry)
 }
 
 spec fn shows_voids(report: Report, ledger: Ledger) -> Bool {
@@ -126,10 +134,6 @@ proof fn sound_decisions_count(report: Report, ledger: Ledger, entries: [Entry])
   decisions_are_those_that_count(report, ledger, entries)
   prove every decision in ledger.decisions { is_choice_of(decision, entries) } by {
     outcome_is_choice(decision, ledger, entries)
-  }
-
-  prove every decision in ledger.decisions {
-    entries.has(decision.entry) and counts_as_decision(decision.entry, report, entries)
   }
 }
 
@@ -257,13 +261,6 @@ proof fn covered_work_fits(report: Report, assessed: [Assessed], ledger: Ledger,
     }
   } by {
     if item.work.basis is :good_faith(quote) {
-      prove every i, other in assessed {
-        if other.cover is :covered {
-          (estimate_of(report.work[i]) == quote.entry.id)
-            == (other.work.basis == :good_faith(quote))
-        }
-      }
-
       covered_under_is_covered_on(quote, report.work, assessed)
     }
   }
@@ -288,12 +285,32 @@ proof fn rulings_are_real(report: Report, assessed: [Assessed], ledger: Ledger, 
   }
 
   claim shows_only_real_rulings(report, entries)
+}
 
-  prove every item in assessed {
-    every ruling in ledger.rulings {
-      if ruling.work.position() == item.work.entry.position() {
-        has_ruling(item.work.entry.id, entries, ruling.is_ratified)
-      }
+proof fn all_work_is_shown(
+  report: Report,
+  stored: [(MoveId, Signed)],
+  entries: [Entry],
+  held: [(MoveId, Signed)],
+) {
+  require has_distinct_ids(stored), every entry in entries { stored.has((entry.id, entry.signed)) }
+  require every (id, signed) in stored {
+    held.has((id, signed)) or any entry in entries { entry.id == id }
+  }
+
+  require shows_each_record_once(report, entries)
+  require report.held == held.map(((id, signed)) => move_view(id, signed))
+  claim shows_all_work(report, stored)
+
+  prove every entry in entries {
+    every (id, signed) in stored {
+      if id == entry.id { entry.signed == signed }
+    }
+  }
+
+  prove every entry in entries {
+    if promises.is_work(entry) {
+      any work in report.work { shows(work.move, entry) }
     }
   }
 }

@@ -27,8 +27,6 @@ proof fn last_record_bounds_estimate(assessed: [Assessed], quote: Quote) {
         covered_unless_later(item, last.work) == covered_amount(item)
       }
     }
-
-    prove covered_on(quote, assessed) <= assessed.sum(item => covered_unless_later(item, last.work))
   }
 }
 

@@ -1,6 +1,8 @@
 // Shows that two servers with the same moves for a district answer its uploads alike.
 part of uploads
 
+import ../privacy { Accepted, after_upload, end_alike, Outcome }
+
 proof fn same_size(
   ours: SpecMap<MoveKey, Private<Signed>>,
   theirs: SpecMap<MoveKey, Private<Signed>>,
@@ -97,13 +99,7 @@ pub proof fn same_uploads(first: State, second: State, member_id: Str, by: Perso
     by.district,
   )
 
-  if sign_all(batch, by) returns arrivals {
-    prove after_batch(first, arrivals) returns _
-      and identical(after_upload(first, member_id, batch), after_batch(first, arrivals))
-    prove after_batch(second, arrivals) returns _
-      and identical(after_upload(second, member_id, batch), after_batch(second, arrivals))
-    same_batch(first, second, arrivals, by)
-  }
+  if sign_all(batch, by) returns arrivals { same_batch(first, second, arrivals, by) }
 }
 
 pub proof fn same_receipts(
