@@ -80,9 +80,11 @@ pub fn Report.new(id: MoveId, stored: [(MoveId, Signed)]) -> Report {
   claim covers_only_approved_work(result, History(stored).entries)
   claim covers_no_more_than_approved(result, History(stored).entries)
 
+  // The rest of what's shown agrees with the moves, and with how they were judged.
   claim shows_each_record_once(result, History(stored).entries)
   claim are_views_of(result.work, Ledger(History(stored).entries).assessed())
   claim shows_only_real_rulings(result, History(stored).entries)
+  claim result.held.map(view => view.id) == History(stored).held.map(((held_id, _)) => held_id)
   claim needs_fit(result)
   claim totals_fit(result)
 

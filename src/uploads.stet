@@ -64,6 +64,7 @@ fn list_receipts(batch: [Move], are_new: [Bool], held: Set<MoveId>) -> Receipts 
 
 // Returns whether each move is new.
 pub fn accept(edit state: State, member_id: Str, batch: [Move]) -> List<Bool> {
+  // It only adds moves, and only the caller's own.
   claim identical(state.people, old state.people)
   claim every key: MoveKey {
     identical(state.moves.row(key), (old state).moves.row(key))
@@ -71,6 +72,13 @@ pub fn accept(edit state: State, member_id: Str, batch: [Move]) -> List<Bool> {
         and state.moves.row(key) is some(stored)
         and state.people.row(member_id) is some(author)
         and is_move_by(author, key, stored))
+  }
+
+  // A batch that's accepted is all there.
+  claim if succeeds {
+    state.people.row(member_id) is some(author)
+      and sign_all(batch, author) returns arrivals
+      and every signed in arrivals { state.moves.row(key_of(signed)) is not none }
   }
 
   // It changes nothing for any other district.
