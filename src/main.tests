@@ -260,12 +260,15 @@ test "no reply, receipt or refusal shows what another district has uploaded" wit
     (nurse, stranger) = (hire("nurse", :clinic, "zomba"), hire("stranger", :technician, "zomba"))
     request = request_by("mercy")
     quote = after([request], "thoko", estimate(100))
+
+    // A move that names a case gives the outsiders a case of that id, so they never name this one.
+    unnamed = Move { ..request, signed_at: 1 }
     _ = worlds.secretly(
       owner: mercy,
       outsiders: [nurse, stranger, log_in("admin"), anonymous()],
       () => {
         expect upload(thoko, [quote]).status() == 200
-        upload(mercy, [request])
+        upload(mercy, [request, unnamed])
       },
     )
 
@@ -283,6 +286,8 @@ test "no reply, receipt or refusal shows what another district has uploaded" wit
     worlds.also_get([
       "/cases/{request.id()}",
       "/cases/{request.id()}/moves",
+      "/cases/{unnamed.id()}",
+      "/cases/{unnamed.id()}/moves",
       "/cases?limit=1",
       "/cases?clinic=mua",
       "/cases?needs=missing_moves",
