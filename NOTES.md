@@ -29,6 +29,7 @@
 Moves
 - A move that its author had no right to make is kept and shown as void, so that it holds up
   nothing. Only a move in another's name, or a request that isn't a clinic's, is refused (403).
+  That comes before a 409 for any move in the same batch.
 - Naming an estimate, a decision or work in `act` doesn't count as having seen it. `seen` has to
   lead to it.
 - A move that names a move of another case or district is held for ever.
@@ -58,9 +59,9 @@ Work
   work disputed.
 - A case `needs` ratification while any work is `needs_ratification`, `unauthorized` or `disputed`.
 - Unauthorized work's `reason` is what its author saw (`no_approval_seen`, `saw_rejection`,
-  `saw_cancellation` or `saw_clash`), or else `other_estimate`, or else `over_estimate`. For work that
-  needs ratification, it's the first that applies of `crossed_a_decision`, `approval_overruled` and
-  `crossed_other_spending`.
+  `saw_cancellation` or `saw_clash`), or else `other_estimate`, or else `over_estimate`. For work
+  that needs ratification, it's the first that applies of `crossed_a_decision`, `approval_overruled`
+  and `crossed_other_spending`.
 - A case `is_finished` once any of its `work` says so, whatever that work's standing.
 
 People

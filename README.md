@@ -85,29 +85,60 @@ again, send exactly the same values. Amounts are whole kwacha.
 ## How it's checked
 
 **Proved**
-- No route changes or removes a saved move or a post. Saving a move again changes nothing, and
-  saving a new one touches no other.
-- A case is approved only for an estimate that an officer approved having seen it, and only if
-  every standing decision approves that estimate.
-- An approval and a cancellation that both stand are a clash. A cancellation stops standing only if
-  a district officer's resolution had seen it.
-- Work is covered only if its author had seen an approval of the estimate that it names, and no
-  standing decision that crossed the work goes against it. All of a case's covered spending fits
-  within one estimate that an officer approved.
-- Given a case's moves, its report shows every record of work by a technician, as work or as held.
+
+Arrival (src/arrival_order.stet, src/uploads.stet and src/state.stet)
+- The same moves give the same case, in any order and with any repeats. That's so if every one is
+  accepted, and no two share a SHA-256 id. Saving a move is refused only at the limits in NOTES.md.
+- An accepted batch is all saved, and saving a move again changes nothing.
+- No route changes or removes a saved move or a post. None saves a move except for its author, under
+  their district and its own id, or gives out a post except for an admin.
+
+What was seen (src/history.stet)
+- An author had seen the moves that they name, the request, what those moves' authors had seen, and
+  nothing else.
+- A move is held just while a move that it names is missing or held. A held move is shown as held,
+  and is behind no status, approval or standing.
+
+What a case shows (the claims on `Report.new`, worded in src/promises.stet)
+- `approved` is an estimate that an officer approved having seen it, at the amount that it named.
+- `status` follows from the standing `decisions`, where a resolution counts as the side that it
+  upholds. So an approval and a cancellation that both stand are a `clash`.
+- A decision counts only if its signer may make it, and it isn't void. Such a signer's cancellation,
+  rejection or approval of a seen estimate is void only if they had seen a cancellation, or a
+  resolution that upheld one.
+- A decision that counts stands until the signer of another has seen it. For a cancellation, that
+  other has to be a district officer's resolution.
+- Work is `covered` only if its author had seen an approval of the estimate that it names, and no
+  standing decision that crossed the work goes against it.
+- The covered records that name an estimate total no more than it named. All of a case's covered
+  spending also fits within the estimate of one covered record.
+- Work is `ratified`, `declined` or `disputed` only by rulings of district officers who had seen it.
   Until it's ruled on, work that was judged to be in good faith is covered or needs ratification.
+- Every record of work by a technician is shown, as work or as held. `needs`, the `recorded` total
+  and the total for each standing agree with what's shown.
+
+Districts (src/privacy.stet)
+- Another district's moves make no difference to a case, a list, a download, a receipt or a refusal
+  of any of those, and an upload changes nothing for another district.
 - Moves are read only for someone with a post in their district, or by the store's own rules.
 
-The proofs trust the store and sign-in, and take "had seen" from the case's rebuilt history.
+**Where the proofs stop**
+- They trust the store, sign-in, and the library's JSON and hashes.
+- Those on order, cases and districts are about the functions that the handlers call. That a handler
+  passes them the real caller and the right case, and sends back their answer, is only tested.
+- They're about calls that return, and say nothing of time or memory. Districts share a server, so
+  one can slow another down.
 
 **Checked at run time**
-- A move is placed in a history only after every move that it names.
-- A move is saved only by its author, under their district and its own id.
+- The store's rules are also checked on every write.
 
 **Only tested**
-- That the same moves give the same case in any order, with repeats, simultaneous uploads and
-  restarts. By design only moves are stored, by their hashes, with nothing about their arrival.
-- Exactly what each author had seen, which moves are void, what counts as good faith, what rulings
-  do, and that sound work does get covered. Random cases are compared with a plain model.
-- That a case's `status`, `needs` and each work's `standing` are written out as they were decided.
-- Ids, lists, accounts, crashes and disk faults, and the largest sizes on the built server.
+- What counts as good faith, that sound work does get covered, which approvals a resolution
+  overrules, which resolutions and rulings are void, and which ruling holds.
+- The `reason` for work or a void move, `is_finished`, `missing`, `latest`, `spending.held` and the
+  rest of a report. Every field of it is compared with a plain model on random cases, as are the
+  rules in the line above.
+- Simultaneous uploads, restarts, crashes and disk faults.
+- That an outsider is sent the same bytes whether or not another district has uploaded a case.
+- Ids, a receipt's `is_held`, which cases a list shows, accounts, and the largest sizes on the built
+  server.
