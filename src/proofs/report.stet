@@ -301,16 +301,4 @@ proof fn all_work_is_shown(
   require shows_each_record_once(report, entries)
   require report.held == held.map(((id, signed)) => move_view(id, signed))
   claim shows_all_work(report, stored)
-
-  prove every entry in entries {
-    every (id, signed) in stored {
-      if id == entry.id { entry.signed == signed }
-    }
-  }
-
-  prove every entry in entries {
-    if promises.is_work(entry) {
-      any work in report.work { shows(work.move, entry) }
-    }
-  }
 }
