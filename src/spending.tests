@@ -82,6 +82,63 @@ test "an approval that was overruled covers nothing" {
   expect story.cover(done) is :needs_ratification(:approval_overruled)
 }
 
+test "upholding an approval doesn't overrule another of the same estimate" {
+  var story = Story()
+  (quote, approval) = story.add_approval()
+  twin = story.add(other_officer, approve(quote), [quote])
+  done = story.add(technician, work_on(quote, 80), [approval])
+  cancellation = story.add(nurse, cancel, [done])
+  story.add(chief, resolve(twin), [twin, cancellation])
+  expect story.cover(done) is :covered
+}
+
+test "a clash that began after the work leaves it covered, whichever side is upheld" {
+  var story = Story()
+  (quote, approval) = story.add_approval()
+  done = story.add(technician, work_on(quote, 80), [approval])
+  revised = story.add(technician, estimate(200), [done])
+  second_approval = story.add(officer, approve(revised), [revised])
+  rejection = story.add(other_officer, reject, [revised])
+  dearer = story.add(technician, estimate(300), [second_approval, rejection])
+  third_approval = story.add(officer, approve(dearer), [dearer])
+  story.add(chief, resolve(each(second_approval, rejection, third_approval)), [third_approval])
+  expect story.cover(done) is :covered
+}
+
+test "upholding a cancellation doesn't cover work that crossed a rejection" {
+  var story = Story()
+  (quote, approval) = story.add_approval()
+  done = story.add(technician, work_on(quote, 100), [approval])
+  rejection = story.add(other_officer, reject, [approval])
+  cheaper = story.add(other_technician, estimate(80), [rejection])
+  second_approval = story.add(other_officer, approve(cheaper), [cheaper])
+  cancellation = story.add(nurse, cancel, [done])
+  story.add(chief, resolve(cancellation), [cancellation, second_approval])
+  expect story.cover(done) is :needs_ratification(:crossed_a_decision)
+}
+
+test "an overruled rejection stays overruled when its signer turns out to have reconsidered" {
+  var story = Story()
+  (quote, approval) = story.add_approval()
+  done = story.add(technician, work_on(quote, 80), [approval])
+  rejection = story.add(other_officer, reject, [quote])
+  story.add(chief, resolve(approval), [done, rejection])
+  story.add(other_officer, approve(quote), [rejection])
+  expect story.cover(done) is :covered
+}
+
+test "a late rejection doesn't bring back an approval that was overruled" {
+  var story = Story()
+  (quote, approval) = story.add_approval()
+  rival = story.add(other_technician, estimate(80), [])
+  rival_approval = story.add(other_officer, approve(rival), [rival])
+  done = story.add(technician, work_on(quote, 100), [approval])
+  cancellation = story.add(nurse, cancel, [done, rival_approval])
+  story.add(chief, resolve(cancellation), [cancellation])
+  story.add(officer, reject, [done])
+  expect story.cover(done) is :needs_ratification(:approval_overruled)
+}
+
 test "two records that overspend only together both go to ratification" {
   var story = Story()
   (quote, approval) = story.add_approval()
