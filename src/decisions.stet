@@ -42,6 +42,10 @@ pub fn standing(decisions: [Decision]) -> List<Decision> {
 pub fn prevailing(decisions: [Decision]) -> List<Decision> {
   claim every decision in result { decisions.has(decision) }
   claim every decision in decisions { is_replaced(decision, decisions) or result.has(decision) }
+  claim every decision in decisions {
+    result.has(decision) or is_resolved_against(decision, decisions)
+  }
+
   claim every decision in result { prevails(decision.entry.position(), decisions) }
 
   var positions = Set.of(standing(decisions).map(decision => decision.entry.position()))
@@ -70,6 +74,15 @@ pub spec fn prevails(position: Size, decisions: [Decision]) -> Bool {
         and later.builds_on.has(position)
         and prevails(later.entry.position(), decisions)
     }
+}
+
+// Whether a district officer who had seen this decision upheld a side that disagrees with it.
+pub spec fn is_resolved_against(decision: Decision, decisions: [Decision]) -> Bool {
+  any other in decisions {
+    other.force is :resolves
+      and other.entry.saw(decision.entry)
+      and not other.outcome.agrees_with(decision.outcome)
+  }
 }
 
 pub spec fn is_replaced(decision: Decision, decisions: [Decision]) -> Bool {

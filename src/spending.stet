@@ -2,7 +2,7 @@
 // an approval covers it also depends on what they hadn't.
 part proofs/spending
 
-import ./decisions { Decision, is_replaced, prevailing, prevails, Quote, Verdict }
+import ./decisions { Decision, is_replaced, is_resolved_against, prevailing, prevails, Quote, Verdict }
 import ./history { Entry }
 import ./moves { Kwacha, WorkDone }
 
@@ -62,6 +62,13 @@ pub fn assess(all_work: [Work], decisions: [Decision], rulings: [Ruling]) -> Lis
     if item.cover is :covered { is_backed(item.work, decisions) }
   }
 
+  // Work in good faith is never questioned for a decision unless there's one to blame.
+  claim every item in result {
+    if item.cover is :needs_ratification(:crossed_a_decision | :approval_overruled) {
+      is_opposed(item.work, decisions)
+    }
+  }
+
   // Until a district officer rules on it, work in good faith is covered or goes to ratification.
   claim every item in result {
     if not rulings.any(ruling => ruling.work.position() == item.work.entry.position()) {
@@ -99,8 +106,8 @@ pub fn assess(all_work: [Work], decisions: [Decision], rulings: [Ruling]) -> Lis
   assessed
 }
 
-// Its author had seen an approval of its estimate that wasn't overruled, and no decision that
-// stands went against that without knowing of the work.
+// Its author had seen an approval of its estimate that wasn't overruled. Any decision that went
+// against that without knowing of the work lost in a resolution.
 pub spec fn is_backed(work: Work, decisions: [Decision]) -> Bool {
   work.basis is :good_faith(quote)
     and (any decision in decisions {
@@ -109,9 +116,21 @@ pub spec fn is_backed(work: Work, decisions: [Decision]) -> Bool {
         and prevails(decision.entry.position(), decisions)
     })
     and every decision in decisions {
-      is_replaced(decision, decisions)
+      (is_replaced(decision, decisions) and is_resolved_against(decision, decisions))
         or not decision.entry.crossed(work.entry)
         or decision.approves(quote)
+    }
+}
+
+// A decision went against the work without knowing of it, or each approval that its author had
+// seen lost in a resolution.
+spec fn is_opposed(work: Work, decisions: [Decision]) -> Bool {
+  :good_faith(quote) = work.basis else return false
+  (any decision in decisions { decision.entry.crossed(work.entry) and not decision.approves(quote) })
+    or every decision in decisions {
+      if work.entry.saw(decision.entry) and decision.approves(quote) {
+        is_resolved_against(decision, decisions)
+      }
     }
 }
 
