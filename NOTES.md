@@ -44,6 +44,10 @@ Decisions
   rejection and a cancellation agree, and the case is cancelled.
 - An ordinary decision made in sight of a clash becomes one of its sides.
 - A resolution settles only what its signer had seen, so a later arrival can reopen the clash.
+- A resolution overrules the decisions that its signer had seen and that disagree with it. It spares
+  those from before the clash: any that every side had seen, or that a side it agrees with replaced.
+- An overruled decision counts as never made, so overruling a resolution undoes its own overruling.
+  If resolutions crossed, a decision isn't overruled while one of them upholds it.
 - A new estimate withdraws nothing. An earlier approval stands, for the earlier estimate.
 
 Work

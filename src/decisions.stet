@@ -21,9 +21,8 @@ pub fn Outcome.agrees_with(self, other: Outcome) -> Bool {
 // it's a district officer's resolution.
 pub type Force = replaces | takes_side | resolves
 
-// `builds_on` has the positions of the decisions that this one took over from without overruling.
-pub data Decision { entry: Entry, outcome: Outcome, force: Force, builds_on: List<Size> }
-  where builds_on.all(position => position < entry.position())
+// A resolution's `settled` has the positions of the decisions that were no part of its clash.
+pub data Decision { entry: Entry, outcome: Outcome, force: Force, settled: Set<Size> = Set() }
 
 pub fn Decision.approves(self, quote: Quote) -> Bool {
   @outcome is :approved(approved) and approved.entry.id == quote.entry.id
@@ -33,46 +32,78 @@ fn Decision.replaces(self, other: Decision) -> Bool {
   @force is not :takes_side and @entry.saw(other.entry)
 }
 
+// Whether this is the resolution of a clash that the other decision was part of. It upholds that
+// one if they agree, and otherwise overrules it.
+fn Decision.judges(self, other: Decision) -> Bool {
+  @force is :resolves and @entry.saw(other.entry) and not @settled.has(other.entry.position())
+}
+
+// A decision was settled before a clash if every side had seen it, or if a side that's upheld had
+// replaced it.
+pub fn settled_positions(seen: [Decision], sides: [Decision], upheld: Outcome) -> Set<Size> {
+  proved require sides == standing(seen)
+  claim every position in result {
+    any decision in seen {
+      decision.entry.position() == position and is_replaced(decision, seen)
+    }
+  }
+
+  settled = seen.filter(decision => {
+    sides.all(side => side.entry.saw(decision.entry))
+      or sides.any(side => side.outcome.agrees_with(upheld) and side.replaces(decision))
+  })
+
+  Set.of(settled.map(decision => decision.entry.position()))
+}
+
 pub fn standing(decisions: [Decision]) -> List<Decision> {
   decisions.filter(decision => not decisions.any(other => other.replaces(decision)))
 }
 
-// The decisions that stand, and those that led up to them. The rest were overruled in a resolution,
-// and count as if they had never been made.
+// The decisions that weren't overruled, latest first. The rest count as if they had never been
+// made, so a resolution that was overruled judges nothing. If resolutions crossed, one that upholds
+// a decision is enough to keep it.
 pub fn prevailing(decisions: [Decision]) -> List<Decision> {
+  proved require are_in_order(decisions)
   claim every decision in result { decisions.has(decision) }
   claim every decision in decisions { is_replaced(decision, decisions) or result.has(decision) }
   claim every decision in decisions {
     result.has(decision) or is_resolved_against(decision, decisions)
   }
 
-  claim every decision in result { prevails(decision.entry.position(), decisions) }
+  claim every decision in result { prevails(decision, decisions) }
 
-  var positions = Set.of(standing(decisions).map(decision => decision.entry.position()))
-  for decision in reverse decisions {
-    invariant every other in decisions {
-      is_replaced(other, decisions) or positions.has(other.entry.position())
-    }
+  var kept = List<Decision>()
+  for at, decision in reverse decisions {
+    invariant every other in kept { decisions[at..].has(other) and prevails(other, decisions) }
+    invariant every other in decisions[at..] { kept.has(other) or not prevails(other, decisions) }
 
-    invariant every position in positions { prevails(position, decisions) }
-
-    if positions.has(decision.entry.position()) { positions.extend(decision.builds_on) }
+    is_judged = kept.any(later => later.judges(decision))
+    is_upheld =
+      kept.any(later => later.judges(decision) and later.outcome.agrees_with(decision.outcome))
+    if is_upheld or not is_judged { kept.push(decision) }
   }
 
-  decisions.filter(decision => positions.has(decision.entry.position()))
+  kept
 }
 
-// Whether the decision at this position stands, or a later one that prevails builds on it.
-pub spec fn prevails(position: Size, decisions: [Decision]) -> Bool {
-  decreases (1 << 56) - position
+pub spec fn are_in_order(decisions: [Decision]) -> Bool {
+  every j in 0..decisions.size {
+    every i in 0..j {
+      decisions[i].entry.position() < decisions[j].entry.position()
+    }
+  }
+}
 
-  (any decision in decisions {
-    decision.entry.position() == position and not is_replaced(decision, decisions)
-  })
+// Whether no resolution that prevails has judged this decision, or one of them upheld it.
+pub spec fn prevails(decision: Decision, decisions: [Decision]) -> Bool {
+  decreases (1 << 56) - decision.entry.position()
+
+  (every later in decisions { not (later.judges(decision) and prevails(later, decisions)) })
     or any later in decisions {
-      position < later.entry.position()
-        and later.builds_on.has(position)
-        and prevails(later.entry.position(), decisions)
+      later.judges(decision)
+        and prevails(later, decisions)
+        and later.outcome.agrees_with(decision.outcome)
     }
 }
 

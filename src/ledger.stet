@@ -2,7 +2,9 @@
 // that arrives later can't turn a valid one void, or a void one valid.
 part proofs/ledger
 
-import ./decisions { Decision, is_replaced, Outcome, Quote, standing, verdict }
+import ./decisions {
+  are_in_order, Decision, Force, is_replaced, Outcome, Quote, settled_positions, standing, verdict,
+}
 import ./history { Entry }
 import ./moves { Act, MoveId, WorkDone }
 import ./people { Person, Role }
@@ -31,6 +33,8 @@ pub type Ledger {
 }
   claim every quote in @quotes { is_as_quoted(quote) }
 
+  claim are_in_order(@decisions)
+
   claim every decision in @decisions { is_as_decided(decision, @decisions) }
 
   // Whatever is approved, even by a resolution, an officer approved that estimate having seen it.
@@ -46,15 +50,9 @@ pub type Ledger {
     if decision.force is :resolves { decision.entry.signed.by.role is :district_officer }
   }
 
-  // A resolution overrules the sides that disagree with it, so it builds on none of them.
+  // A resolution judges every side of its clash, so it overrules those that disagree with it.
   claim every decision in @decisions {
-    if decision.force is :resolves {
-      every position in decision.builds_on {
-        any side in @decisions {
-          side.entry.position() == position and side.outcome.agrees_with(decision.outcome)
-        }
-      }
-    }
+    every position in decision.settled { was_replaced(position, decision.entry, @decisions) }
   }
 
   // Only a resolution that had seen a cancellation can put it aside.
@@ -100,6 +98,15 @@ spec fn is_as_decided(decision: Decision, decisions: [Decision]) -> Bool {
     }
   } else {
     decision.force is not :resolves and is_outcome_of(decision.entry, decision.outcome)
+  }
+}
+
+// Whether the decision at this position had been replaced, as far as the entry's author could see.
+spec fn was_replaced(position: Size, entry: Entry, decisions: [Decision]) -> Bool {
+  any earlier in decisions {
+    earlier.entry.position() == position and any later in decisions {
+      entry.saw(later.entry) and later.force is not :takes_side and later.entry.saw(earlier.entry)
+    }
   }
 }
 
@@ -256,17 +263,13 @@ fn Ledger.decide(edit self, entry: Entry, take outcome: Outcome) {
   proved require is_outcome_of(entry, outcome)
   proved require if outcome is :approved(quote) { @quotes.has(quote) }
 
-  seen = @decisions_seen_by(entry)
-  @decisions.push(match verdict(seen) {
-    :undecided | :approved(_) | :rejected => Decision {
-      entry,
-      outcome,
-      force: :replaces,
-      builds_on: positions(standing(seen)),
-    }
-    :clash => Decision { entry, outcome, force: :takes_side, builds_on: [] }
+  force: Force = match verdict(@decisions_seen_by(entry)) {
+    :undecided | :approved(_) | :rejected => :replaces
+    :clash => :takes_side
     :cancelled => fail Flaw.already_cancelled
-  })
+  }
+
+  @decisions.push(Decision { entry, outcome, force })
 }
 
 // A resolution upholds one side of the clash that its signer had seen.
@@ -278,12 +281,9 @@ fn Ledger.resolve(edit self, entry: Entry, uphold: MoveId) {
   if verdict(seen) is not :clash { fail Flaw.no_clash_seen }
   sides = standing(seen)
   upheld = sides.first_where(side => side.entry.id == uphold) else fail Flaw.not_a_side
-  builds_on = positions(sides.filter(side => side.outcome.agrees_with(upheld.outcome)))
-  @decisions.push(Decision { entry, outcome: upheld.outcome, force: :resolves, builds_on })
-}
-
-fn positions(decisions: [Decision]) -> List<Size> {
-  decisions.map(decision => decision.entry.position())
+  settled = settled_positions(seen, sides, upheld.outcome)
+  prove every position in settled { was_replaced(position, entry, @decisions) }
+  @decisions.push(Decision { entry, outcome: upheld.outcome, force: :resolves, settled })
 }
 
 // This can't fail, since work that has been done is recorded whatever was decided.

@@ -13,7 +13,6 @@ data Fact {
   flaw: Flaw? = none,         // of a void move
   choice: Text = "",          // of a decision: an estimate's id, "rejected" or "cancelled"
   replaced: List<Text> = [],  // the decisions that stood until this one
-  kept: List<Text> = [],      // those of them that it didn't overrule
   lapse: Text? = none,        // of work that wasn't done in good faith
 }
 
@@ -143,9 +142,7 @@ fn judge(fact: Fact, known: [Fact]) -> Fact {
       sides = open_decisions(known)
       choice =
         sides.first_where(side => side.id == resolution.uphold)?.choice else fail Flaw.not_a_side
-      kept: List<Text> =
-        sides.filter(side => camp(side.choice) == camp(choice)).map(side => side.id)
-      Fact { ..fact, choice, replaced: sides.map(side => side.id), kept }
+      Fact { ..fact, choice, replaced: sides.map(side => side.id) }
     }
     :work(done) => Fact { ..fact, lapse: lapse_in(fact, done.estimate, known) }
     :ratify(review) | :decline(review) => {
@@ -172,8 +169,7 @@ fn lapse_in(work: Fact, estimate: MoveId?, known: [Fact]) -> Text? {
 fn decision(fact: Fact, choice: Text, known: [Fact]) -> Fact {
   if status(known) == "cancelled" { fail Flaw.already_cancelled }
   if status(known) == "clash" { return Fact { ..fact, choice } }
-  replaced = open_decisions(known).map(other => other.id)
-  Fact { ..fact, choice, replaced, kept: replaced }
+  Fact { ..fact, choice, replaced: open_decisions(known).map(other => other.id) }
 }
 
 fn price(id: Str, facts: [Fact]) -> Int? {
@@ -197,9 +193,23 @@ fn status(facts: [Fact]) -> Text {
   if choices.has("cancelled") { "cancelled" } else { choices[0] }
 }
 
-fn prevails(id: Text, facts: [Fact]) -> Bool {
-  open_decisions(facts).any(fact => fact.id == id)
-    or facts.any(later => later.kept.has(id) and prevails(later.id, facts))
+fn is_overruled(fact: Fact, facts: [Fact]) -> Bool {
+  resolutions = facts.filter(later => {
+    later.act is :resolve(_) and was_at_stake(fact, later, facts) and not is_overruled(later, facts)
+  })
+
+  not resolutions.is_empty() and resolutions.all(later => camp(later.choice) != camp(fact.choice))
+}
+
+// A side that was taken in sight of the clash has replaced nothing.
+fn was_at_stake(fact: Fact, resolution: Fact, facts: [Fact]) -> Bool {
+  sides = facts.filter(side => resolution.replaced.has(side.id))
+  winners = sides.filter(
+    side => camp(side.choice) == camp(resolution.choice) and not side.replaced.is_empty()
+  )
+  resolution.past.has(fact.id)
+    and sides.any(side => not side.past.has(fact.id))
+    and winners.all(side => not side.past.has(fact.id))
 }
 
 fn ruling_on(work: Fact, facts: [Fact]) -> Text? {
@@ -238,7 +248,7 @@ fn fate(work: Fact, facts: [Fact]) -> WorkView {
 
 fn doubt_about(work: Fact, facts: [Fact]) -> Text? {
   :work(done) = work.act else panic("it isn't work")
-  decisions = facts.filter(fact => fact.choice != "" and prevails(fact.id, facts))
+  decisions = facts.filter(fact => fact.choice != "" and not is_overruled(fact, facts))
   is_backed = decisions.any(fact => work.past.has(fact.id) and done.estimate == fact.choice)
   is_unopposed = decisions.all(fact => {
     done.estimate == fact.choice or work.past.has(fact.id) or fact.past.has(work.id)

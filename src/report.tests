@@ -1,7 +1,7 @@
 import random
 import ./model
 import ./spending { Doubt, Lapse }
-import ./story { random_story, Story }
+import ./story { random_story, Story, story_of_clashes }
 
 // The model has no opinion on the order of moves that crossed.
 fn Report.in_id_order(self) -> Report {
@@ -26,8 +26,13 @@ fn checked_report(story: Story, late: List<MoveId>) -> Report {
 
 test "cases agree with a plain model, and the stories reach every kind of ending" {
   var rng = random.new(1), reached = Set<Text>()
-  for round in 0..1500 {
-    story = random_story(edit rng, length: 3 + round % 22)
+  for round in 0..2000 {
+    story = if round < 1500 {
+      random_story(edit rng, length: 3 + round % 22)
+    } else {
+      story_of_clashes(edit rng, decisions: round % 12)
+    }
+
     late = if rng.chance(0.2) { rng.sample(story.moves, 1).map(((id, _)) => id) } else { [] }
     report = checked_report(story, late)
     reached.add(report.status.name)

@@ -2,7 +2,9 @@
 // an approval covers it also depends on what they hadn't.
 part proofs/spending
 
-import ./decisions { Decision, is_replaced, is_resolved_against, prevailing, prevails, Quote, Verdict }
+import ./decisions {
+  are_in_order, Decision, is_replaced, is_resolved_against, prevailing, prevails, Quote, Verdict,
+}
 import ./history { Entry }
 import ./moves { Kwacha, WorkDone }
 
@@ -57,6 +59,7 @@ pub data Assessed { work: Work, cover: Cover }
 pub data Ruling { entry: Entry, work: Entry, is_ratified: Bool }
 
 pub fn assess(all_work: [Work], decisions: [Decision], rulings: [Ruling]) -> List<Assessed> {
+  proved require are_in_order(decisions)
   claim result.map(item => item.work) == all_work
   claim every item in result {
     if item.cover is :covered { is_backed(item.work, decisions) }
@@ -111,9 +114,7 @@ pub fn assess(all_work: [Work], decisions: [Decision], rulings: [Ruling]) -> Lis
 pub spec fn is_backed(work: Work, decisions: [Decision]) -> Bool {
   work.basis is :good_faith(quote)
     and (any decision in decisions {
-      work.entry.saw(decision.entry)
-        and decision.approves(quote)
-        and prevails(decision.entry.position(), decisions)
+      work.entry.saw(decision.entry) and decision.approves(quote) and prevails(decision, decisions)
     })
     and every decision in decisions {
       (is_replaced(decision, decisions) and is_resolved_against(decision, decisions))
@@ -126,7 +127,9 @@ pub spec fn is_backed(work: Work, decisions: [Decision]) -> Bool {
 // seen lost in a resolution.
 spec fn is_opposed(work: Work, decisions: [Decision]) -> Bool {
   :good_faith(quote) = work.basis else return false
-  (any decision in decisions { decision.entry.crossed(work.entry) and not decision.approves(quote) })
+  (any decision in decisions {
+    decision.entry.crossed(work.entry) and not decision.approves(quote)
+  })
     or every decision in decisions {
       if work.entry.saw(decision.entry) and decision.approves(quote) {
         is_resolved_against(decision, decisions)

@@ -5,6 +5,7 @@ import ./moves {
   WorkReview,
 }
 import ./people { Person }
+import ./report { Report }
 
 pub const nurse = Person { name: "mercy", district: "dedza", role: :clinic, clinic: "mua" }
 pub const technician = Person { name: "thoko", district: "dedza", role: :technician }
@@ -106,4 +107,45 @@ pub fn random_story(edit rng: random.Rng, length: Int) -> Story {
 fn Story.recent(self, edit rng: random.Rng, is_wanted: fn(Act) -> Bool) -> MoveId {
   wanted = @moves.filter(((_, signed)) => is_wanted(signed.move.act))
   rng.choice(wanted.last_items(2))?.0 else @case
+}
+
+pub fn Story.report(self) -> Report { Report(@case, @stored()) }
+
+// Makes up a case with three estimates, a few decisions that each lead to work, and then this many
+// more decisions.
+pub fn story_of_clashes(edit rng: random.Rng, decisions: Int) -> Story {
+  var story = Story()
+  quotes = List.filled_by(3, _ => story.add(technician, estimate(100), []))
+  first = story.add(chief, approve(quotes[0]), quotes)
+  story.add(technician, work_on(quotes[0], 10), [first])
+  for _ in 0..rng.below(4) {
+    decision = story.add_decision(edit rng, known: quotes)
+    story.add(technician, work_on(quotes[rng.below(2)], 10), [decision])
+  }
+
+  for _ in 0..decisions { story.add_decision(edit rng, known: quotes) }
+  story
+}
+
+// Its signer had seen `known`, and either the whole case or one more move. Half of those who see a
+// clash in the whole case resolve it, and so do a few who don't see it all.
+pub fn Story.add_decision(
+  edit self,
+  edit rng: random.Rng,
+  known: List<MoveId>,
+) -> ignorable MoveId {
+  shown = @report()
+  sees_all = rng.chance(0.5)
+  seen = known + if sees_all { shown.latest } else { [@moves[rng.below(@moves.size)].0] }
+  act = if shown.status is :clash and rng.chance(if sees_all { 0.5 } else { 0.1 }) {
+    resolve(shown.decisions[rng.below(shown.decisions.size)].id)
+  } else {
+    match rng.below(8) {
+      0..=4 => approve(shown.estimates[rng.below(3)].id)
+      5 | 6 => reject
+      else => cancel
+    }
+  }
+
+  @add(chief, act, seen)
 }
