@@ -193,8 +193,9 @@ pub spec fn estimate_of(work: WorkView) -> MoveId? {
   if work.move.act is :work(done) { done.estimate } else { none }
 }
 
-// The author of covered work had seen an approval of the estimate that it names. Any standing
-// decision that crossed the work approves that estimate too.
+// The author of covered work had seen an approval of the estimate that it names. Any other
+// decision that crossed the work approves that estimate too, or lost in a resolution and no longer
+// stands.
 pub spec fn covers_only_approved_work(report: Report, entries: [Entry]) -> Bool {
   every work in report.work {
     if work.standing == "covered" {
@@ -217,6 +218,26 @@ pub spec fn has_backing(work: Entry, estimate: MoveId, report: Report, entries: 
         or side.saw(work)
         or is_choice_to_approve(side, estimate, entries)
     }
+    and every entry in entries {
+      if counts_as_decision(entry, report, entries) and entry.crossed(work) {
+        is_choice_to_approve(entry, estimate, entries) or has_lost(entry, report, entries)
+      }
+    }
+}
+
+// A district officer who had seen this decision upheld a side that disagrees with it.
+pub spec fn has_lost(entry: Entry, report: Report, entries: [Entry]) -> Bool {
+  any later in entries {
+    counts_as_decision(later, report, entries)
+      and later.signed.move.act is :resolve(_)
+      and later.saw(entry)
+      and estimate_chosen(later, entries) != estimate_chosen(entry, entries)
+  }
+}
+
+// A rejection and a cancellation agree, since neither chooses an estimate.
+pub spec fn estimate_chosen(entry: Entry, entries: [Entry]) -> MoveId? {
+  if choice_of(entry, entries) is :approve(approval) { approval.estimate } else { none }
 }
 
 // An officer approved this estimate having seen it, and it named at least this much.

@@ -1,10 +1,10 @@
 // Lemmas that carry what's proved of a ledger over to the report that shows it.
 part of report
 
-import ../decisions { Decision, is_replaced, is_verdict_on }
+import ../decisions { Decision, is_replaced, is_resolved_against, is_verdict_on }
 import ../promises {
-  choice_of, cost_of, counts_as_decision, covered_under, estimate_of, has_backing, has_room,
-  is_choice_to_approve, is_listed, is_shown_void, listed, shows, total_of,
+  choice_of, cost_of, counts_as_decision, covered_under, estimate_of, has_backing, has_lost,
+  has_room, is_choice_to_approve, is_listed, is_shown_void, listed, shows, total_of,
 }
 import ../spending {
   covered_amount, covered_on, fits_rulings, is_backed, is_within_an_estimate,
@@ -169,6 +169,17 @@ proof fn totals_are_as_shown(views: [WorkView], assessed: [Assessed]) {
     == assessed.sum(item => if item.cover is :disputed { item.work.spent } else { 0 })
 }
 
+proof fn loser_has_lost(decision: Decision, report: Report, ledger: Ledger, entries: [Entry]) {
+  require ledger.decisions.has(decision), is_resolved_against(decision, ledger.decisions)
+  require every other in ledger.decisions {
+    entries.has(other.entry)
+      and counts_as_decision(other.entry, report, entries)
+      and is_choice_of(other, entries)
+  }
+
+  claim has_lost(decision.entry, report, entries)
+}
+
 proof fn covered_work_has_backing(
   report: Report,
   item: Assessed,
@@ -191,6 +202,12 @@ proof fn covered_work_has_backing(
 
   prove every decision in ledger.decisions {
     entries.has(decision.entry) and counts_as_decision(decision.entry, report, entries)
+  }
+
+  prove every decision in ledger.decisions {
+    if is_resolved_against(decision, ledger.decisions) { has_lost(decision.entry, report, entries) }
+  } by {
+    loser_has_lost(decision, report, ledger, entries)
   }
 
   listing_finds_decisions(report.decisions, standing(ledger.decisions), entries)
