@@ -45,3 +45,11 @@ test "a malformed move is refused" {
   )
   expect json.try_decode<Move>(request_json.replace(good, bad)) is none
 }
+
+test "work with no estimate leaves that field out, since a null would change its id" {
+  act = `{"type":"work","spent":5,"is_finished":false,"note":"Urgent"}`
+  sent =
+    "\{\"author\":\"thoko\",\"case\":\"{request_id}\",\"seen\":[],\"signed_at\":0,\"act\":{act}}"
+  expect json.try_decode<Move>(sent) is not none
+  expect json.try_decode<Move>(sent.replace(`"spent"`, `"estimate":null,"spent"`)) is none
+}
