@@ -53,3 +53,33 @@ test "work with no estimate leaves that field out, since a null would change its
   expect json.try_decode<Move>(sent) is not none
   expect json.try_decode<Move>(sent.replace(`"spent"`, `"estimate":null,"spent"`)) is none
 }
+
+// A default or a null that's read in any field would be hashed as something that wasn't sent.
+test "with any field null or left out, a move is refused or has the id of what was sent" (
+  act: Act,
+) {
+  move = Move { author: "ann", case: case_for(act), seen: [], signed_at: 0, act }
+  whole = json.decode<json.Tree>(json.encode(move))
+  for path in member_paths(whole) {
+    var with_null = copy whole, without = copy whole
+    names: List<Str> = path.map(name => name[..])
+    expect with_null.put_at(names, :null) and without.remove_at(names) is not none
+    for sent in [with_null.json(), without.json()] {
+      if json.try_decode<Move>(sent) is some(accepted) {
+        canonical = json.sort_keys(sent) else panic("it was just read")
+        expect accepted.id() == codec.hex(sha256.sha256(canonical))
+      }
+    }
+  }
+}
+
+fn member_paths(tree: json.Tree) -> List<List<Text>> {
+  :object(fields) = tree else return []
+  var paths = List<List<Text>>()
+  for at, name in fields.names {
+    paths.push([name])
+    for inner in member_paths(fields.values[at]) { paths.push([name] + inner) }
+  }
+
+  paths
+}
