@@ -49,8 +49,8 @@ case's id. `seen` lists moves of the same case. Naming a move also stands for al
 had seen, so a case's `latest` is enough. `signed_at` is in Unix seconds, and decides nothing.
 
 A move's id is the SHA-256 of its canonical JSON (RFC 8785) in lower-case hex, with unset fields
-left out. So a device can work it out offline, as `jq -cjS . | sha256sum` does. To send a move
-again, send exactly the same values. Amounts are whole kwacha.
+left out. A null is refused. So a device can work it out offline, as `jq -cjS . | sha256sum` does.
+To send a move again, send exactly the same values. Amounts are whole kwacha.
 
 | `act.type` | Other fields | Made by |
 |-|-|-|

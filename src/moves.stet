@@ -34,6 +34,7 @@ pub data Resolution { uphold: MoveId, note: Note }
 
 // `spent` is this record's own cost, and not a running total. Urgent work may have no estimate.
 pub data WorkDone { estimate: MoveId? = none, spent: Kwacha, is_finished: Bool, note: Note }
+pub WorkDone is Json { null_is_none = false }
 
 pub data WorkReview { work: MoveId, note: Note }
 
@@ -68,6 +69,7 @@ pub Move is Json { null_is_none = false }
 // A move's id is the hash of its canonical JSON (RFC 8785), so a device can work it out offline.
 // No two moves compete for an id, and nobody can swap an estimate for another once it's been seen.
 // Devices depend on this, so a field that's added to Move later has to be left out when it's unset.
+// Its record also has to refuse a null, or the device would hash a field that this leaves out.
 pub fn Move.id(self) -> MoveId {
   canonical = json.sort_keys(json.encode(self)) else panic("a move's own JSON is valid")
   codec.hex(sha256.sha256(canonical))
