@@ -8,11 +8,29 @@
    can't carry another person's moves. If a device is lost, or its account is shut out, moves that
    name its unsent moves stay held. They're shown with the case, and their authors can make them
    again without the lost move. If it does turn up, spending that was recorded again appears twice.
+   Nobody can dismiss a held move, so anyone in the district can leave a case needing
+   `missing_moves` for good. A district officer could be given a move that writes one off.
 3. **Can a signer be believed about what they had seen?** They can't claim to have seen a move
    that didn't exist yet, but they can leave one out. Leaving out a cancellation passes for good
-   faith. That work goes to ratification, and is never covered.
+   faith. That work goes to ratification, and is covered only if the cancellation is overruled. An
+   officer whose approval crossed a rejection can end that clash without a district officer, by
+   approving again and naming only the rejection. A move could be required to name its author's
+   last, but then one lost device would hold up the rest.
 4. **Who may do what?** The spec names only clinics, officers and a district officer. Technicians
    were added, to give estimates and record work. Everyone in a district can read all of its cases.
+5. **Does upholding a rejection set aside a cancellation in the same clash?** Here it does. The case
+   is `rejected`, so any officer can approve it again, though the clinic had cancelled it. Since the
+   two agree, the case could be `cancelled` instead, which is final.
+6. **Should a resolution bind the officers?** Here any officer who has seen one can decide the other
+   way, unless it upheld a cancellation. That could be left to a district officer alone.
+7. **What should happen when a case is full?** Here it takes no more moves, not even a resolution or
+   a record of work, and a batch with one such move saves nothing. Void and held moves count, so
+   five accounts of another clinic can freeze a clash. Room could be kept for district officers.
+8. **How much may one person store?** Their 20,000 moves can take about 700 MB, if each names 500
+   others. Moves are kept in memory and never removed, so on a small server one account can get
+   every district's uploads refused (507). The cures are a quota in bytes, or moves on disk.
+9. **Is a repair finished if the only record that says so was declined?** Here it is, since
+   declining is about the money. It could instead count only work that wasn't declined.
 
 ## Rules that must always hold
 1. The same moves give the same case, whatever order they arrive in.

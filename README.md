@@ -88,7 +88,8 @@ To send a move again, send exactly the same values. Amounts are whole kwacha.
 
 Arrival (src/arrival_order.stet, src/uploads.stet and src/state.stet)
 - The same moves give the same case, in any order and with any repeats. That's so if every one is
-  accepted, and no two share a SHA-256 id. Saving a move is refused only at the limits in NOTES.md.
+  accepted, and no two share a SHA-256 id. Saving a move is refused only at the limits in NOTES.md,
+  unless the store is full or fails.
 - An accepted batch is all saved, and saving a move again changes nothing.
 - No route changes or removes a saved move or a post. None saves a move except for its author, under
   their district and its own id, or gives out a post except for an admin.
@@ -107,15 +108,21 @@ What a case shows (the claims on `Report.new`, worded in src/promises.stet)
   rejection or approval of a seen estimate is void only if they had seen a cancellation, or a
   resolution that upheld one.
 - A decision that counts stands until the signer of another has seen it. For a cancellation, that
-  other has to be a district officer's resolution.
-- Work is `covered` only if its author had seen an approval of the estimate that it names, and no
-  standing decision that crossed the work goes against it.
+  other has to be a district officer's resolution, whichever side it upholds.
+- Work is `covered` only if its author had seen an approval of the estimate that it names. Any
+  decision that crossed the work and goes against it no longer stands, and has *lost*: a district
+  officer who had seen it upheld a side that disagrees with it.
 - The covered records that name an estimate total no more than it named. All of a case's covered
   spending also fits within the estimate of one covered record.
 - Work is `ratified`, `declined` or `disputed` only by rulings of district officers who had seen it.
   Until it's ruled on, work that was judged to be in good faith is covered or needs ratification.
 - Every record of work by a technician is shown, as work or as held. `needs`, the `recorded` total
   and the total for each standing agree with what's shown.
+
+What a resolution does (src/decisions.stet and src/spending.stet)
+- A decision is overruled only if it has lost.
+- Work is marked `crossed_a_decision` or `approval_overruled` only if a decision against it crossed
+  it, or every approval of its estimate that its author had seen has lost.
 
 Districts (src/privacy.stet)
 - Another district's moves make no difference to a case, a list, a download, a receipt or a refusal
@@ -127,17 +134,19 @@ Districts (src/privacy.stet)
 - Those on order, cases and districts are about the functions that the handlers call. That a handler
   passes them the real caller and the right case, and sends back their answer, is only tested.
 - They're about calls that return, and say nothing of time or memory. Districts share a server, so
-  one can slow another down.
+  one can slow another down, or fill its memory so that nobody can upload.
 
 **Checked at run time**
 - The store's rules are also checked on every write.
 
 **Only tested**
-- What counts as good faith, that sound work does get covered, which approvals a resolution
-  overrules, which resolutions and rulings are void, and which ruling holds.
-- The `reason` for work or a void move, `is_finished`, `missing`, `latest`, `spending.held` and the
-  rest of a report. Every field of it is compared with a plain model on random cases, as are the
-  rules in the line above.
+- What counts as good faith, that work which fits its estimate does get covered, which resolutions
+  and rulings are void, and which ruling holds.
+- That a resolution spares decisions from before its clash, and that only a resolution changes
+  what's overruled.
+- Which `reason` work or a void move gets, `is_finished`, `missing`, `latest`, `spending.held` and
+  the rest of a report. Every field of it is compared with a plain model on random cases, as are the
+  rules in the lines above.
 - Simultaneous uploads, restarts, crashes and disk faults.
 - That an outsider is sent the same bytes whether or not another district has uploaded a case.
 - Ids, a receipt's `is_held`, which cases a list shows, accounts, and the largest sizes on the built
