@@ -169,17 +169,6 @@ proof fn totals_are_as_shown(views: [WorkView], assessed: [Assessed]) {
     == assessed.sum(item => if item.cover is :disputed { item.work.spent } else { 0 })
 }
 
-proof fn loser_has_lost(decision: Decision, report: Report, ledger: Ledger, entries: [Entry]) {
-  require ledger.decisions.has(decision), is_resolved_against(decision, ledger.decisions)
-  require every other in ledger.decisions {
-    entries.has(other.entry)
-      and counts_as_decision(other.entry, report, entries)
-      and is_choice_of(other, entries)
-  }
-
-  claim has_lost(decision.entry, report, entries)
-}
-
 proof fn covered_work_has_backing(
   report: Report,
   item: Assessed,
@@ -206,8 +195,6 @@ proof fn covered_work_has_backing(
 
   prove every decision in ledger.decisions {
     if is_resolved_against(decision, ledger.decisions) { has_lost(decision.entry, report, entries) }
-  } by {
-    loser_has_lost(decision, report, ledger, entries)
   }
 
   listing_finds_decisions(report.decisions, standing(ledger.decisions), entries)
