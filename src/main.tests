@@ -9,7 +9,10 @@ import server/two_worlds
 import ./moves { Act, Move, MoveId, Request }
 import ./people { Name, Person, Role }
 import ./report { Report }
-import ./story { approve, cancel, cast, estimate, random_story, ratify, resolve, work_on }
+import ./story {
+  approve, cancel, cancellation_of_size, cast, estimate, other_nurse, random_story, ratify, resolve,
+  work_on,
+}
 
 const admin_settings: List<Text> = ["ADMIN_NAME=admin", "ADMIN_PASSWORD=admin password"]
 
@@ -30,9 +33,12 @@ fn add_person(client: TestClient, person: Person) -> Reply {
 
 // Gives someone an account, and logs them in.
 fn hire(name: Str, role: Role, district: Str = "dedza") -> TestClient {
-  person = Person { name, district, role, clinic: if role is :clinic { "mua" } else { none } }
+  admit(Person { name, district, role, clinic: if role is :clinic { "mua" } else { none } })
+}
+
+fn admit(person: Person) -> TestClient {
   expect add_person(log_in("admin"), person).status() == 201
-  log_in(name)
+  log_in(person.name)
 }
 
 test "only an admin adds people, and their accounts survive a crash" with scenarios {
@@ -322,6 +328,39 @@ test "one person can't fill a case, and a repeat still works at the limit" with 
     expect upload(thoko, quotes[100..]).text_at("error") == "too_many_moves"
     expect upload(thoko, quotes[..100]).status() == 200
     expect upload(mercy, [request]).status() == 200
+  })
+}
+
+fn refusal(reply: Reply) -> Text {
+  expect reply.status() == 409
+  reply.text_at("error")
+}
+
+test "one person can save 10,000,000 bytes and no more, and others can still upload"
+    with scenarios {
+  set_time_limit(120s)
+  with_server(() => {
+    (mercy, tadala) = (hire("mercy", :clinic), admit(other_nurse))
+    requests = List.filled_by(6, signed_at => Move { ..request_by("mercy"), signed_at })
+    expect upload(mercy, requests).status() == 200
+    large =
+      List.filled_by(298, i => cancellation_of_size(33_660, "tadala", requests[i / 50].id(), i))
+    for batch in large[..297].chunks(50) { expect upload(tadala, batch).status() == 200 }
+    expect refusal(upload(tadala, large[297..])) == "too_many_bytes"
+
+    case = requests[5].id()
+    pair = List.filled_by(2, i => cancellation_of_size(1_500, "tadala", case, i))
+    expect refusal(upload(tadala, pair)) == "too_many_bytes" and move_count(mercy, case) == 48
+    expect upload(tadala, [cancellation_of_size(2_980, "tadala", case, 0)]).status() == 200
+    expect refusal(upload(tadala, [request_by("tadala")])) == "too_many_bytes"
+
+    kill()
+    start([])
+    expect refusal(upload(tadala, [request_by("tadala")])) == "too_many_bytes"
+    expect upload(tadala, large[..1]).json_at("moves.0.is_new") == "false"
+    expect upload(mercy, [request_by("mercy"), after(requests[..1], "mercy", cancel)]).status()
+      == 200
+    expect upload(hire("nurse", :clinic, "zomba"), [request_by("nurse")]).status() == 200
   })
 }
 

@@ -1,10 +1,11 @@
 // Helpers for writing a case as a story, in which each move names those that its author had seen.
+import json
 import random
 import ./moves {
-  Act, Approval, Estimate, Kwacha, Move, MoveId, Reason, Request, Resolution, Signed, WorkDone,
-  WorkReview,
+  Act, Approval, Estimate, Kwacha, Move, MoveId, Reason, Request, Resolution, Signed, UnixSeconds,
+  WorkDone, WorkReview,
 }
-import ./people { Person }
+import ./people { Name, Person }
 import ./report { Report }
 
 pub const nurse = Person { name: "mercy", district: "dedza", role: :clinic, clinic: "mua" }
@@ -30,6 +31,19 @@ pub fn work_on(quote: MoveId?, spent: Kwacha, is_finished: Bool = true) -> Act {
 pub fn ratify(work: MoveId) -> Act { :ratify(WorkReview { work, note: "It was needed" }) }
 
 pub fn decline(work: MoveId) -> Act { :decline(WorkReview { work, note: "No receipt" }) }
+
+// A move with just this many bytes of JSON. It names its case over and over, and its note has the
+// rest.
+pub fn cancellation_of_size(
+  bytes: Int,
+  author: Name,
+  case: MoveId,
+  signed_at: UnixSeconds,
+) -> Move {
+  seen = List.filled(min((bytes - 300) / 67, 500), case)
+  short = Move { author, case, seen, signed_at, act: :cancel(Reason { note: "x" }) }
+  Move { ..short, act: :cancel(Reason { note: "x".repeat(1 + bytes - json.encode(short).size) }) }
+}
 
 // `case` is the id of the request that begins the story.
 pub data Story { case: MoveId, moves: List<(MoveId, Signed)> }
