@@ -70,9 +70,13 @@ pub Move is Json { null_is_none = false }
 // No two moves compete for an id, and nobody can swap an estimate for another once it's been seen.
 // Devices depend on this, so a field that's added to Move later has to be left out when it's unset.
 // Its record also has to refuse a null, or the device would hash a field that this leaves out.
-pub fn Move.id(self) -> MoveId {
-  canonical = json.sort_keys(json.encode(self)) else panic("a move's own JSON is valid")
-  codec.hex(sha256.sha256(canonical))
+pub fn Move.id(self) -> MoveId { codec.hex(sha256.sha256(@canonical_json())) }
+
+// What a move takes of its author's quota, however it was spelled when it was sent.
+pub fn Move.byte_count(self) -> Size { @canonical_json().size }
+
+fn Move.canonical_json(self) -> Text {
+  json.sort_keys(json.encode(self)) else panic("a move's own JSON is valid")
 }
 
 pub fn Move.case_id(self) -> MoveId { @case else @id() }

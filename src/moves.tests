@@ -5,16 +5,17 @@ const request_json = `
    "act":{"type":"request","equipment":"pump","note":"No water"}}
   `
 
-// The ids in these tests were worked out by Python's json and hashlib.
+// The ids and sizes in these tests were worked out by Python's json and hashlib.
 test "an id is the hash of the move's canonical JSON" {
   expect json.decode<Move>(request_json).id() == request_id
 }
 
-test "an id doesn't depend on how text was escaped" {
+test "neither an id nor a size depends on how text was escaped" {
   note = json.decode<Text>(`"2\" pipe\\valve\n<\u0174> a/b \u2028 \u0085 \ud83d\udd27"`)
   act: Act = :estimate(Estimate { amount: 1_000_000_000_000, note })
   move = Move { author: "thoko", case: request_id, seen: [request_id], signed_at: 0, act }
   expect move.id() == "01db0a166f9772982cb4a7866e3374a887d2db6ef1ac9cb9ecbbd2cc1b13214b"
+  expect move.byte_count() == 278
 }
 
 test "different moves have different ids" (a: Act, b: Act, signed_at: UnixSeconds) {

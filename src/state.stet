@@ -9,6 +9,9 @@ import ./people { Person }
 // The members' role that may manage accounts. It gives no say in any case.
 pub const admin_role = 1
 
+// Moves are kept in memory and never removed, so this bounds what one account can take of it.
+pub const max_bytes_by_author = 10_000_000
+
 // A district, a case and a move's id. Nothing records when a move arrived.
 pub type MoveKey = (Text, Text, Text)
 
@@ -24,9 +27,9 @@ pub data MoveIndexes {
 
 MoveIndexes is store.Indexes<MoveKey, Private<Signed>> {
   fn add_keys(edit self, key: MoveKey, stored: Private<Signed>) {
-    author = stored.read_for_index(@author).move.author
-    @author.add((key.0, author))
-    @author_in_case.add((key.0, author, key.1))
+    move = stored.read_for_index(@author).move
+    @author.add_amount((key.0, move.author), move.byte_count())
+    @author_in_case.add((key.0, move.author, key.1))
   }
 }
 
@@ -37,6 +40,11 @@ pub type State {
 }
 
 pub State is store.Tables
+
+// The total for all of this person's moves, including those that are void or held.
+pub fn State.bytes_saved_by(self, author: Person) -> Size {
+  @moves.sum_by(it => it.author, (author.district, author.name))
+}
 
 pub spec fn State.has_same_moves(self, other: State, district: Str) -> Bool {
   every key: MoveKey {
@@ -82,6 +90,14 @@ pub State is saved_state.Stored {
     kept_by_signer =
       tx.keeps_rule("a move is saved by its author, under their district and its own id", by_signer)
     proved require kept_by_signer
+
+    // This is only checked, since the prover can't follow an index's total. It looks at new moves
+    // alone, because older data may be past the quota.
+    within_quota = moves.all_changes(before.moves, (_, _, _) => {
+      people.get(tx.user_id) is some(author) and after.bytes_saved_by(author) <= max_bytes_by_author
+    })
+
+    tx.guard_rule("no move takes its author past their quota of bytes", within_quota)
   }
 }
 

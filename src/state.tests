@@ -1,6 +1,8 @@
 // These tests break each rule in `State.rules` on purpose. The routes never do, so nothing else
 // would notice if a rule were weakened or removed.
+import json
 import ./moves { Act, Move, Note, Request }
+import ./story { cancellation_of_size }
 
 const grace = Person { name: "grace", district: "dedza", role: :officer }
 
@@ -57,4 +59,34 @@ test "a move is saved by its author, under their district and its own id" {
   expect broken_rule("mercy-id", state => put(edit state, abroad)) == rule
   (key, owner) = each((key_of(request("A crack")), "dedza"), (key_of(leak), "zomba"))
   expect broken_rule("mercy-id", state => state.moves.put(key, Private(owner, leak))) == rule
+}
+
+test "no move takes its author past their quota of bytes" {
+  first = request("No water").move
+  excess = each(0, 1)
+  broken = broken_rule("mercy-id", state => {
+    sizes = List.filled(299, 33_400) + [13_400 - first.byte_count() + excess]
+    for signed_at, size in sizes {
+      move = cancellation_of_size(size, "mercy", first.id(), signed_at)
+      put(edit state, Signed { move, by: mercy })
+    }
+  })
+
+  expect broken
+    == if excess == 0 { none } else { some("no move takes its author past their quota of bytes") }
+}
+
+// The proofs take the store's word for this.
+test "a person's total is that of their own moves, and of no other district's" (
+  notes: List<(Note, u8)>,
+) {
+  authors = [mercy, Person { ..mercy, name: "mercy-2" }, Person { ..mercy, district: "zomba" }]
+  var state = State {}, totals = [0, 0, 0]
+  for signed_at, (note, drawn) in notes {
+    which = Int(drawn) % 3
+    move = Move { ..request(note).move, author: authors[which].name, signed_at }
+    put(edit state, Signed { move, by: authors[which] })
+    totals[which] += json.encode(move).size
+    for at, author in authors { expect state.bytes_saved_by(author) == totals[at] }
+  }
 }

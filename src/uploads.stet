@@ -170,6 +170,9 @@ fn save(edit state: State, signed: Signed) -> Bool {
       or own_rows(old state, signed.by).size() >= 20_000
   }
 
+  // Nobody can take more than their share of the server's memory.
+  claim if succeeds and result { bytes_with(old state, signed) <= 10_000_000 }
+
   claim state.moves.differs_only_at(old state.moves, key_of(signed))
 
   key = key_of(signed)
@@ -193,6 +196,10 @@ spec fn own_rows_in_case(
 
 spec fn own_rows(state: State, by: Person) -> SpecMap<MoveKey, Private<Signed>> {
   state.moves.rows_with(it => it.author, (by.district, by.name))
+}
+
+spec fn bytes_with(state: State, signed: Signed) -> Int {
+  state.bytes_saved_by(signed.by) + signed.move.byte_count()
 }
 
 fn check_room(state: State, by: Person, case: Text) {
