@@ -26,10 +26,7 @@
 7. **What should happen when a case is full?** Here it takes no more moves, not even a resolution or
    a record of work, and a batch with one such move saves nothing. Void and held moves count, so
    five accounts of another clinic can freeze a clash. Room could be kept for district officers.
-8. **How much may one person store?** Their 20,000 moves can take about 700 MB, if each names 500
-   others. Moves are kept in memory and never removed, so on a small server one account can get
-   every district's uploads refused (507). The cures are a quota in bytes, or moves on disk.
-9. **Is a repair finished if the only record that says so was declined?** Here it is, since
+8. **Is a repair finished if the only record that says so was declined?** Here it is, since
    declining is about the money. It could instead count only work that wasn't declined.
 
 ## Rules that must always hold
@@ -97,3 +94,8 @@ Sizes
   but newlines. An amount is at most 10^12 kwacha.
 - A case has at most 500 moves, and a person at most 100 in one case and 20,000 in all. Past that, a
   new move gets 409, so at these limits the order of arrival does decide which moves get in.
+- A person's saved moves total at most 10,000,000 bytes of canonical JSON, void and held ones
+  included. A new move that would pass that gets 409 `too_many_bytes`.
+- A batch is refused for its first move that doesn't fit, counting the moves before it. That move
+  gets the first that applies of `case_full`, `too_many_moves` and `too_many_bytes`.
+- A repeat is always accepted, and uses no room. Data that's already past a limit is all kept.

@@ -42,6 +42,11 @@ paid=$(move chifundo $settled '{"type":"ratify","work":'$work',"note":"Done in g
 show  # ["cancelled",[],"ratified"]
 ```
 
+Moves are kept in memory, and never removed. An account that fills its quota takes up to about 35
+MB, and the store should stay under half of the server's memory. So **allow 70 MB for each
+account**, in `STET_MEMORY` or the container's limit. One that passed the quota before there was one
+needs four times the size of its moves' JSON. When memory is full, every upload gets 507.
+
 ## Moves
 
 A move is `{author, case, seen, signed_at, act}`. A request has no `case`, and its id becomes the
@@ -90,6 +95,7 @@ Arrival (src/arrival_order.stet, src/uploads.stet and src/state.stet)
 - The same moves give the same case, in any order and with any repeats. That's so if every one is
   accepted, and no two share a SHA-256 id. Saving a move is refused only at the limits in NOTES.md,
   unless the store is full or fails.
+- A new move is saved only if its bytes, with the store's total for its author, are within 10,000,000.
 - An accepted batch is all saved, and saving a move again changes nothing.
 - No route changes or removes a saved move or a post. None saves a move except for its author, under
   their district and its own id, or gives out a post except for an admin.
@@ -131,13 +137,16 @@ Districts (src/privacy.stet)
 
 **Where the proofs stop**
 - They trust the store, sign-in, and the library's JSON and hashes.
+- They can't see how the store totals a person's bytes. That this total is the size of that person's
+  moves, and depends on no other district's, is assumed and only tested.
 - Those on order, cases and districts are about the functions that the handlers call. That a handler
   passes them the real caller and the right case, and sends back their answer, is only tested.
 - They're about calls that return, and say nothing of time or memory. Districts share a server, so
-  one can slow another down, or fill its memory so that nobody can upload.
+  one can slow another down, and enough accounts together can fill one with too little memory.
 
 **Checked at run time**
-- The store's rules are also checked on every write.
+- The store's rules are also checked on every write. One more, that no route saves a move past its
+  author's quota of bytes, is only checked.
 
 **Only tested**
 - What counts as good faith, that work which fits its estimate does get covered, which resolutions

@@ -59,6 +59,17 @@ pub spec fn State.looks_like(self, other: State, district: Str) -> Bool {
   }
 }
 
+// The prover can't see into an index's totals, so a proof that needs this takes the store's word.
+pub spec fn total_follows_rows(author: Person) -> Bool {
+  every first: State {
+    every second: State {
+      if first.has_same_moves(second, author.district) {
+        first.bytes_saved_by(author) == second.bytes_saved_by(author)
+      }
+    }
+  }
+}
+
 pub const database = saved_state.Database<State>.new()
 
 pub State is saved_state.Stored {

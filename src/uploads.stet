@@ -10,7 +10,7 @@ import ./access { Viewer }
 import ./history { History }
 import ./moves { max_moves_in_case, Move, MoveId, Signed }
 import ./people { Person }
-import ./state { database, is_move_by, key_of, MoveKey, State }
+import ./state { database, is_move_by, key_of, max_bytes_by_author, MoveKey, State }
 
 const max_moves_in_batch = 200
 const max_moves_by_author = 20_000
@@ -168,6 +168,7 @@ fn save(edit state: State, signed: Signed) -> Bool {
     case_size(old state, signed.by, key_of(signed).1) >= 500
       or own_rows_in_case(old state, signed.by, key_of(signed).1).size() >= 100
       or own_rows(old state, signed.by).size() >= 20_000
+      or bytes_with(old state, signed) > 10_000_000
   }
 
   // Nobody can take more than their share of the server's memory.
@@ -177,7 +178,7 @@ fn save(edit state: State, signed: Signed) -> Bool {
 
   key = key_of(signed)
   if state.moves.has(key) { return false }
-  check_room(state, signed.by, case: key.1)
+  check_room(state, signed, case: key.1)
   state.moves.insert(key, Private(signed.by.district, signed))
   true
 }
@@ -202,7 +203,8 @@ spec fn bytes_with(state: State, signed: Signed) -> Int {
   state.bytes_saved_by(signed.by) + signed.move.byte_count()
 }
 
-fn check_room(state: State, by: Person, case: Text) {
+fn check_room(state: State, signed: Signed, case: Text) {
+  by = signed.by
   if state.moves.count_under((by.district, case)) >= max_moves_in_case {
     fail error.conflict("A case can't have more than {max_moves_in_case} moves.", code: "case_full")
   }
@@ -211,6 +213,13 @@ fn check_room(state: State, by: Person, case: Text) {
   in_all = state.moves.count_by(it => it.author, (by.district, by.name))
   if in_case >= max_moves_by_author_in_case or in_all >= max_moves_by_author {
     fail error.conflict("You have made as many moves as one person may.", code: "too_many_moves")
+  }
+
+  if signed.move.byte_count() > max_bytes_by_author - state.bytes_saved_by(by) {
+    fail error.conflict(
+      "Your moves would take more room than one person may.",
+      code: "too_many_bytes",
+    )
   }
 }
 

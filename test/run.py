@@ -6,7 +6,7 @@ tokens = {}
 
 
 def start():
-    settings = dict(os.environ, ADMIN_NAME="admin", ADMIN_PASSWORD="admin password")
+    settings = dict(os.environ, ADMIN_NAME="admin", ADMIN_PASSWORD="admin password", STET_MEMORY="512M")
     server = subprocess.Popen([os.environ["PROGRAM"]], env=settings, stdout=subprocess.PIPE)
     assert server.stdout.readline(), "the server didn't start"
     return server
@@ -30,15 +30,18 @@ def log_in(name):
     tokens[name] = call(None, "/login", {"name": name, "password": name + " password"})["token"]
 
 
-def hire(name, role, **rest):
-    person = dict(name=name, district="dedza", role=role, **rest)
+def hire(name, role, district="dedza", **rest):
+    person = dict(name=name, district=district, role=role, **rest)
     call("admin", "/people", {"person": person, "password": name + " password"}, 201)
     log_in(name)
 
 
+def canonical(move):
+    return json.dumps(move, sort_keys=True, separators=(",", ":"), ensure_ascii=False).encode()
+
+
 def id_of(move):
-    canonical = json.dumps(move, sort_keys=True, separators=(",", ":"), ensure_ascii=False)
-    return hashlib.sha256(canonical.encode()).hexdigest()
+    return hashlib.sha256(canonical(move)).hexdigest()
 
 
 def upload(moves, batch_size):
@@ -112,6 +115,21 @@ def check_many_cases():
     assert len(pages) > 1 and sum(len(page["cases"]) for page in pages) == 1
 
 
+def check_flood():
+    """One account sends the largest moves until it's refused. Returns the move that was."""
+    hire("flooder", "clinic", "ntcheu", clinic="biriwiri")
+    seen = [f"{n:064x}" for n in range(500)]
+    act = {"type": "cancel", "note": "ŵ" * 1000}
+    moves = [dict(author="flooder", case=case, seen=seen, signed_at=0, act=act) for case in seen]
+    room = 10_000_000 // len(canonical(moves[0]))
+    timed("uploading 10 MB", lambda: upload(moves[:room], 40))
+    assert call("flooder", "/moves", {"moves": [moves[room]]}, 409)["error"] == "too_many_bytes"
+
+    hire("nurse", "clinic", "zomba", clinic="matawale")
+    upload([request("nurse", 0)], 1)
+    return moves[room]
+
+
 def hire_everyone():
     log_in("admin")
     hire("mercy", "clinic", clinic="mua")
@@ -128,11 +146,13 @@ def main():
         hire_everyone()
         path, case = check_full_case()
         check_many_cases()
+        refused = check_flood()
 
         server.kill()
         server.wait()
         server = timed("restarting", start)
         assert call("mercy", path) == case, "the case changed across a kill"
+        assert call("flooder", "/moves", {"moves": [refused]}, 409)["error"] == "too_many_bytes"
 
         server.terminate()
         assert server.wait(20) == 0, "the server didn't stop cleanly"

@@ -2,6 +2,7 @@
 part of uploads
 
 import ../privacy { Accepted, after_upload, end_alike, Outcome }
+import ../state { total_follows_rows }
 
 proof fn same_size(
   ours: SpecMap<MoveKey, Private<Signed>>,
@@ -24,7 +25,7 @@ proof fn same_own_counts(first: State, second: State, by: Person, case: Text) {
 fn refusal_of(state: State, signed: Signed) -> error.Error? {
   key = key_of(signed)
   if not state.moves.has(key) {
-    check_room(state, signed.by, case: key.1) catch refusal { return refusal }
+    check_room(state, signed, case: key.1) catch refusal { return refusal }
   }
 
   none
@@ -32,6 +33,7 @@ fn refusal_of(state: State, signed: Signed) -> error.Error? {
 
 proof fn same_refusal(first: State, second: State, signed: Signed) {
   require first.looks_like(second, signed.by.district), key_of(signed) returns _
+  require total_follows_rows(signed.by)
   claim if refusal_of(first, signed) returns ours {
     if refusal_of(second, signed) returns theirs { identical(ours, theirs) }
   }
@@ -64,6 +66,7 @@ fn after_batch(before: State, arrivals: [Signed]) -> Outcome<Accepted> {
 proof fn same_batch(first: State, second: State, arrivals: [Signed], by: Person) {
   require first.looks_like(second, by.district)
   require every signed in arrivals { signed.by == by }
+  require total_follows_rows(by)
   require after_batch(first, arrivals) returns _, after_batch(second, arrivals) returns _
   claim end_alike(after_batch(first, arrivals), after_batch(second, arrivals), by.district)
 
@@ -91,6 +94,7 @@ proof fn same_batch(first: State, second: State, arrivals: [Signed], by: Person)
 pub proof fn same_uploads(first: State, second: State, member_id: Str, by: Person, batch: [Move]) {
   require first.people.row(member_id) == by, second.people.row(member_id) == by
   require first.looks_like(second, by.district)
+  require total_follows_rows(by)
   require after_upload(first, member_id, batch) returns _,
     after_upload(second, member_id, batch) returns _
   claim end_alike(
