@@ -364,6 +364,41 @@ test "one person can save 10,000,000 bytes and no more, and others can still upl
   })
 }
 
+test "a case that others have filled can still be resolved, and its work recorded" with scenarios {
+  with_server(() => {
+    (mercy, thoko) = (hire("mercy", :clinic), hire("thoko", :technician))
+    (grace, chief) = (hire("grace", :officer), hire("chifundo", :district_officer))
+    request = request_by("mercy")
+    quote = after([request], "thoko", estimate(90_000))
+    approval = after([quote], "grace", approve(quote.id()))
+    cancellation = after([quote], "mercy", cancel)
+    expect upload(mercy, [request, cancellation]).status() == 200
+    expect upload(thoko, [quote]).status() == 200 and upload(grace, [approval]).status() == 200
+    for number, count in [100, 100, 100, 100, 96] {
+      name: Name = "meddler-{number}"
+      void = after([cancellation], name, cancel)
+      voids = List.filled_by(count, signed_at => Move { ..void, signed_at })
+      expect upload(admit(Person { ..other_nurse, name }), voids).status() == 200
+    }
+
+    resolution = after([approval, cancellation], "chifundo", resolve(approval.id()))
+    expect upload(chief, [resolution]).status() == 200
+    expect mercy.get("/cases/{request.id()}").text_at("status") == "approved"
+
+    work = after([resolution], "thoko", work_on(quote.id(), 1_000))
+    records = List.filled_by(10, signed_at => Move { ..work, signed_at })
+    expect refusal(upload(thoko, records)) == "case_full" and move_count(mercy, request.id()) == 501
+    expect upload(thoko, records[..9]).status() == 200
+    expect mercy.get("/cases/{request.id()}").int_at("spending.covered") == 9_000
+    expect mercy.get("/cases").int_at("cases.0.spending.covered") == 9_000
+
+    expect refusal(upload(thoko, records[9..])) == "case_full"
+    expect refusal(upload(log_in("meddler-4"), [after([quote], "meddler-4", cancel)]))
+      == "case_full"
+    expect upload(thoko, records[..9]).status() == 200 and move_count(mercy, request.id()) == 510
+  })
+}
+
 test "whatever fails, an acknowledged move is kept and a retry doesn't save it twice"
     with scenarios {
   with_server(() => {
