@@ -171,6 +171,13 @@ fn save(edit state: State, signed: Signed) -> Bool {
       or bytes_with(old state, signed) > 10_000_000
   }
 
+  // Whatever others have uploaded, only my own quotas can refuse my first ten moves on a case.
+  claim if own_rows_in_case(old state, signed.by, key_of(signed).1).size() < 10
+      and own_rows(old state, signed.by).size() < 20_000
+      and bytes_with(old state, signed) <= 10_000_000 {
+    succeeds
+  }
+
   // Nobody can take more than their share of the server's memory.
   claim if succeeds and result { bytes_with(old state, signed) <= 10_000_000 }
 
