@@ -23,10 +23,7 @@
    two agree, the case could be `cancelled` instead, which is final.
 6. **Should a resolution bind the officers?** Here any officer who has seen one can decide the other
    way, unless it upheld a cancellation. That could be left to a district officer alone.
-7. **What should happen when a case is full?** Here it takes no more moves, not even a resolution or
-   a record of work, and a batch with one such move saves nothing. Void and held moves count, so
-   five accounts of another clinic can freeze a clash. Room could be kept for district officers.
-8. **Is a repair finished if the only record that says so was declined?** Here it is, since
+7. **Is a repair finished if the only record that says so was declined?** Here it is, since
    declining is about the money. It could instead count only work that wasn't declined.
 
 ## Rules that must always hold
@@ -38,6 +35,8 @@
    can overrule the cancellation.
 6. A move counts for nothing until every move that its author had seen has arrived.
 7. Nobody can make a move in my name, or read or touch another district's cases.
+8. Short of a full or failing store, nobody else's uploads can get my first ten moves on a case
+   refused.
 
 ## Other rules
 
@@ -92,10 +91,12 @@ People
 Sizes
 - A batch has at most 200 moves and 2 MB. A note has 1 to 2,000 bytes, with no control characters
   but newlines. An amount is at most 10^12 kwacha.
-- A case has at most 500 moves, and a person at most 100 in one case and 20,000 in all. Past that, a
-  new move gets 409, so at these limits the order of arrival does decide which moves get in.
+- A case with 500 moves or more is full. It refuses a new move, with 409 `case_full`, only if its
+  author already has ten or more in it. Void and held moves count.
+- A person has at most 100 moves in one case and 20,000 in all, and then gets 409 `too_many_moves`.
 - A person's saved moves total at most 10,000,000 bytes of canonical JSON, void and held ones
   included. A new move that would pass that gets 409 `too_many_bytes`.
 - A batch is refused for its first move that doesn't fit, counting the moves before it. That move
   gets the first that applies of `case_full`, `too_many_moves` and `too_many_bytes`.
+- At these limits, the order of arrival does decide which moves get in.
 - A repeat is always accepted, and uses no room. Data that's already past a limit is all kept.

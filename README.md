@@ -53,6 +53,12 @@ A move is `{author, case, seen, signed_at, act}`. A request has no `case`, and i
 case's id. `seen` lists moves of the same case. Naming a move also stands for all that its author
 had seen, so a case's `latest` is enough. `signed_at` is in Unix seconds, and decides nothing.
 
+`seen` takes at most 500 ids, and a crowded case's `latest` can have more. A device then names the
+case's `decisions` and the estimate or work that its act is about, then its `work` and `rulings`, and
+as much of `latest` as still fits. It loses nothing by leaving out void moves. Any other move that
+`seen` doesn't lead to counts as unseen. So if those that matter don't fit either, the next move
+names this one and the rest, as when a district officer settles a very large clash in two steps.
+
 A move's id is the SHA-256 of its canonical JSON (RFC 8785) in lower-case hex, with unset fields
 left out. A null is refused. So a device can work it out offline, as `jq -cjS . | sha256sum` does.
 To send a move again, send exactly the same values. Amounts are whole kwacha.
@@ -93,8 +99,10 @@ To send a move again, send exactly the same values. Amounts are whole kwacha.
 
 Arrival (src/arrival_order.stet, src/uploads.stet and src/state.stet)
 - The same moves give the same case, in any order and with any repeats. That's so if every one is
-  accepted, and no two share a SHA-256 id. Saving a move is refused only at the limits in NOTES.md,
+  accepted, and no two share a SHA-256 id. A new move is refused just at the limits in NOTES.md,
   unless the store is full or fails.
+- Whatever others have uploaded, only a person's own quotas can refuse to save their first ten moves
+  on a case.
 - A new move is saved only if its bytes, with the store's total for its author, are within 10,000,000.
 - An accepted batch is all saved, and saving a move again changes nothing.
 - No route changes or removes a saved move or a post. None saves a move except for its author, under

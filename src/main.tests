@@ -311,11 +311,13 @@ test "one district can't fill another's case, even under the same id" with scena
       expect upload(hire(name, :technician, "zomba"), quotes).status() == 200
     }
 
-    one_more = after([request], "latecomer", estimate(1))
-    expect upload(hire("latecomer", :technician, "zomba"), [one_more]).text_at("error")
-      == "case_full"
+    eleven = List.filled_by(11, amount => after([request], "latecomer", estimate(amount)))
+    expect refusal(upload(hire("latecomer", :technician, "zomba"), eleven)) == "case_full"
     expect upload(mercy, [request]).json_at("moves.0.is_new") == "true"
     expect move_count(mercy, request.id()) == 1
+
+    quotes = List.filled_by(11, amount => after([request], "thoko", estimate(amount)))
+    expect upload(hire("thoko", :technician), quotes).status() == 200
   })
 }
 
@@ -396,6 +398,27 @@ test "a case that others have filled can still be resolved, and its work recorde
     expect refusal(upload(log_in("meddler-4"), [after([quote], "meddler-4", cancel)]))
       == "case_full"
     expect upload(thoko, records[..9]).status() == 200 and move_count(mercy, request.id()) == 510
+  })
+}
+
+test "devices that race for someone's last places in a full case don't get more" with scenarios {
+  with_server(() => {
+    request = request_by("mercy")
+    for number in 0..5 {
+      name: Name = "crowd-{number}"
+      quotes = List.filled_by(100, amount => after([request], name, estimate(amount)))
+      expect upload(hire(name, :technician), quotes).status() == 200
+    }
+
+    names: List<Name> = ["thoko", "yamikani"]
+    clients = names.map(name => hire(name, :technician))
+    statuses = tasks.map_index(8, i => {
+      batch = List.filled_by(5, amount => after([request], names[i % 2], estimate(5 * i + amount)))
+      upload(clients[i % 2], batch).status()
+    })
+
+    expect statuses.sorted() == [200, 200, 200, 200, 409, 409, 409, 409]
+    expect move_count(clients[0], request.id()) == 520
   })
 }
 

@@ -4,8 +4,6 @@ import json { Json }
 import sha256
 import ./people { Name, Person }
 
-pub const max_moves_in_case = 500
-
 pub type MoveId = Text where is_id(it), "must be 64 lower-case hex digits"
 
 const hex_digits = ascii_set("0123456789abcdef")
@@ -23,7 +21,7 @@ fn is_note(text: Str) -> Bool {
 }
 
 pub type UnixSeconds = Int where 0 <= it <= 253_402_300_799  // to the end of the year 9999
-pub type SeenIds = List<MoveId> where it.size <= max_moves_in_case
+pub type SeenIds = List<MoveId> where it.size <= 500
 
 pub type Equipment = pump | refrigerator | solar_panel
 pub data Request { equipment: Equipment, note: Note }

@@ -8,13 +8,17 @@ import server/private_rows { Private }
 import server/verbs { Verbs }
 import ./access { Viewer }
 import ./history { History }
-import ./moves { max_moves_in_case, Move, MoveId, Signed }
+import ./moves { Move, MoveId, Signed }
 import ./people { Person }
 import ./state { database, is_move_by, key_of, max_bytes_by_author, MoveKey, State }
 
 const max_moves_in_batch = 200
 const max_moves_by_author = 20_000
 const max_moves_by_author_in_case = 100
+
+// A full case still takes each person's first few moves, so that others can't freeze it.
+const moves_in_full_case = 500
+const moves_reserved_for_author = 10
 
 pub fn add_routes(edit router: http.Router<Text>) {
   router.with(http.Options { max_body: 2_000_000 }, group => group.write("POST /moves", upload))
@@ -163,12 +167,14 @@ fn save(edit state: State, signed: Signed) -> Bool {
     result and state.moves.row(key_of(signed)) == Private(signed.by.district, signed)
   }
 
-  // A move is refused only at one of the limits that NOTES.md gives.
-  claim if fails {
-    case_size(old state, signed.by, key_of(signed).1) >= 500
-      or own_rows_in_case(old state, signed.by, key_of(signed).1).size() >= 100
-      or own_rows(old state, signed.by).size() >= 20_000
-      or bytes_with(old state, signed) > 10_000_000
+  // A new move is refused just at the limits that NOTES.md gives.
+  claim if (old state).moves.row(key_of(signed)) is none {
+    fails
+      == ((case_size(old state, signed.by, key_of(signed).1) >= 500
+          and own_rows_in_case(old state, signed.by, key_of(signed).1).size() >= 10)
+        or own_rows_in_case(old state, signed.by, key_of(signed).1).size() >= 100
+        or own_rows(old state, signed.by).size() >= 20_000
+        or bytes_with(old state, signed) > 10_000_000)
   }
 
   // Whatever others have uploaded, only my own quotas can refuse my first ten moves on a case.
@@ -212,11 +218,12 @@ spec fn bytes_with(state: State, signed: Signed) -> Int {
 
 fn check_room(state: State, signed: Signed, case: Text) {
   by = signed.by
-  if state.moves.count_under((by.district, case)) >= max_moves_in_case {
-    fail error.conflict("A case can't have more than {max_moves_in_case} moves.", code: "case_full")
+  in_case = state.moves.count_by(it => it.author_in_case, (by.district, by.name, case))
+  is_full = state.moves.count_under((by.district, case)) >= moves_in_full_case
+  if is_full and in_case >= moves_reserved_for_author {
+    fail error.conflict("This case is full, and you have had your share of it.", code: "case_full")
   }
 
-  in_case = state.moves.count_by(it => it.author_in_case, (by.district, by.name, case))
   in_all = state.moves.count_by(it => it.author, (by.district, by.name))
   if in_case >= max_moves_by_author_in_case or in_all >= max_moves_by_author {
     fail error.conflict("You have made as many moves as one person may.", code: "too_many_moves")

@@ -1,6 +1,6 @@
 import random
 import ./people { Name }
-import ./story { cancel, other_nurse, Story }
+import ./story { cancel, cancellation_of_size, other_nurse, Story }
 
 // Returns the code of the batch's refusal, if there's one. The store would then discard its edits.
 fn try_upload(edit state: State, name: Name, batch: [Move]) -> Text? {
@@ -32,4 +32,31 @@ test "however others crowd a case, everyone's first ten moves on it get in" (see
     if made[who] + count <= 10 { expect refused is none }
     if refused is none { made[who] += count }
   }
+}
+
+// Saves moves whatever the limits, as an older release might have.
+fn put_moves(edit state: State, name: Name, case: MoveId, count: Int, bytes: Int) {
+  for signed_at in 0..count {
+    move = cancellation_of_size(bytes, name, case, signed_at)
+    signed = Signed { move, by: Person { ..other_nurse, name } }
+    state.moves.insert(key_of(signed), Private(signed.by.district, signed))
+  }
+}
+
+test "someone who is past their bytes gets the first limit that applies, and can still repeat" {
+  (own, others, code) = each(
+    (9, 600, "too_many_bytes"),
+    (10, 489, "too_many_bytes"),
+    (10, 490, "case_full"),
+    (100, 399, "too_many_moves"),
+    (100, 400, "case_full"),
+  )
+  var state = State {}
+  case = Story().case
+  elsewhere: MoveId = "0".repeat(64)
+  put_moves(edit state, "tadala", elsewhere, count: 300, bytes: 35_000)
+  put_moves(edit state, "tadala", case, count: own, bytes: 300)
+  put_moves(edit state, "others", case, count: others, bytes: 300)
+  expect try_upload(edit state, "tadala", [cancellation_of_size(301, "tadala", case, 0)]) == code
+  expect try_upload(edit state, "tadala", [cancellation_of_size(300, "tadala", case, 0)]) is none
 }
