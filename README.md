@@ -47,6 +47,10 @@ MB, and the store should stay under half of the server's memory. So **allow 70 M
 account**, in `STET_MEMORY` or the container's limit. One that passed the quota before there was one
 needs four times the size of its moves' JSON. When memory is full, every upload gets 507.
 
+A full case still takes ten moves from each account in its district, and is rebuilt on each read.
+With 2,500 moves, that took under a second if most were void, and up to five if most were decisions,
+work or rulings. The worst case grows with the cube of their number, and a request has 30 seconds.
+
 ## Moves
 
 A move is `{author, case, seen, signed_at, act}`. A request has no `case`, and its id becomes the
@@ -167,4 +171,4 @@ Districts (src/privacy.stet)
 - Simultaneous uploads, restarts, crashes and disk faults.
 - That an outsider is sent the same bytes whether or not another district has uploaded a case.
 - Ids, a receipt's `is_held`, which cases a list shows, accounts, and the largest sizes on the built
-  server.
+  server. slow/crowd.py, which the gate doesn't run, takes a case to 2,500 of the largest moves.

@@ -22,7 +22,12 @@ pub fn Outcome.agrees_with(self, other: Outcome) -> Bool {
 pub type Force = replaces | takes_side | resolves
 
 // A resolution's `settled` has the positions of the decisions that were no part of its clash.
-pub data Decision { entry: Entry, outcome: Outcome, force: Force, settled: Set<Size> = Set() }
+pub data Decision {
+  entry: Entry,
+  outcome: Outcome,
+  force: Force,
+  settled: Frozen<Set<Size>> = Frozen.of(Set()),
+}
 
 pub fn Decision.approves(self, quote: Quote) -> Bool {
   @outcome is :approved(approved) and approved.entry.id == quote.entry.id
@@ -57,7 +62,9 @@ pub fn settled_positions(seen: [Decision], sides: [Decision], upheld: Outcome) -
 }
 
 pub fn standing(decisions: [Decision]) -> List<Decision> {
-  decisions.filter(decision => not decisions.any(other => other.replaces(decision)))
+  // This runs for nearly every move, and the latest decision has usually replaced all the rest.
+  replacers = decisions.filter(decision => decision.force is not :takes_side)
+  decisions.filter(decision => replacers.find_last_where(other => other.replaces(decision)) is none)
 }
 
 // The decisions that weren't overruled, latest first. The rest count as if they had never been

@@ -283,7 +283,12 @@ fn Ledger.resolve(edit self, entry: Entry, uphold: MoveId) {
   upheld = sides.first_where(side => side.entry.id == uphold) else fail Flaw.not_a_side
   settled = settled_positions(seen, sides, upheld.outcome)
   prove every position in settled { was_replaced(position, entry, @decisions) }
-  @decisions.push(Decision { entry, outcome: upheld.outcome, force: :resolves, settled })
+  @decisions.push(Decision {
+    entry,
+    outcome: upheld.outcome,
+    force: :resolves,
+    settled: Frozen.of(settled),
+  })
 }
 
 // This can't fail, since work that has been done is recorded whatever was decided.

@@ -23,8 +23,14 @@ claim never uses private_rows.read_as except [access.viewer_for, state.State.rul
 
 fn add_routes(edit router: http.Router<Text>) {
   accounts.add_routes(edit router)
-  cases.add_routes(edit router)
-  uploads.add_routes(edit router)
+
+  // These read whole cases. A case grows with its district's accounts, and so does the memory that
+  // the server is given, so a fixed limit here would let a crowd shut everyone out of a case.
+  router.with(http.Options { memory: system.no_limit }, group => {
+    cases.add_routes(edit group)
+    uploads.add_routes(edit group)
+  })
+
   router.health("/healthz", () => true)
 }
 

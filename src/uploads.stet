@@ -3,7 +3,7 @@ part proofs/uploads
 
 import error
 import json { Json }
-import server/http { Request, SignedIn }
+import server/http { Request, Response, SignedIn }
 import server/private_rows { Private }
 import server/verbs { Verbs }
 import ./access { Viewer }
@@ -240,8 +240,11 @@ fn check_room(state: State, signed: Signed, case: Text) {
 pub data StoredMove { id: MoveId, move: Move, by: Person }
 pub data StoredMoves is Json { moves: List<StoredMove> }
 
-fn download(caller: SignedIn<Text>, request: Request, id: MoveId) -> StoredMoves {
-  database.read(request, state => moves_for(state, access.viewer_for(state, caller), id))
+// The JSON is written inside the read, where a very large case can go past the limit on CPU time.
+fn download(caller: SignedIn<Text>, request: Request, id: MoveId) -> Response {
+  database.read(request, state => {
+    http.json_of(200, moves_for(state, access.viewer_for(state, caller), id))
+  })
 }
 
 pub fn moves_for(state: State, viewer: Viewer, id: MoveId) -> StoredMoves {

@@ -5,8 +5,8 @@ import hashlib, json, os, subprocess, time, urllib.error, urllib.request
 tokens = {}
 
 
-def start():
-    settings = dict(os.environ, ADMIN_NAME="admin", ADMIN_PASSWORD="admin password", STET_MEMORY="512M")
+def start(memory="512M"):
+    settings = dict(os.environ, ADMIN_NAME="admin", ADMIN_PASSWORD="admin password", STET_MEMORY=memory)
     server = subprocess.Popen([os.environ["PROGRAM"]], env=settings, stdout=subprocess.PIPE)
     assert server.stdout.readline(), "the server didn't start"
     return server
