@@ -1,46 +1,34 @@
 # Notes
 
 ## Open questions about the spec
-1. **What becomes of work that wasn't done in good faith?** The spec speaks only of good faith.
-   Such work is kept, counted and marked `unauthorized`. A district officer can still ratify or
-   decline it, since the money has been spent.
-2. **Is a move "signed" by a key?** Here the signer is the account that uploads it, so one device
-   can't carry another person's moves. If a device is lost, or its account is shut out, moves that
-   name its unsent moves stay held. They're shown with the case, and their authors can make them
-   again without the lost move. If it does turn up, spending that was recorded again appears twice.
-   Nobody can dismiss a held move, so anyone in the district can leave a case needing
-   `missing_moves` for good. A district officer could be given a move that writes one off.
-3. **Can a signer be believed about what they had seen?** They can't claim to have seen a move
-   that didn't exist yet, but they can leave one out. Leaving out a cancellation passes for good
-   faith. That work goes to ratification, and is covered only if the cancellation is overruled. An
-   officer whose approval crossed a rejection can end that clash without a district officer, by
-   approving again and naming only the rejection. A move could be required to name its author's
-   last, but then one lost device would hold up the rest.
-4. **Who may do what?** The spec names only clinics, officers and a district officer. Technicians
-   were added, to give estimates and record work. Everyone in a district can read all of its cases.
-5. **Does upholding a rejection set aside a cancellation in the same clash?** Here it does. The case
-   is `rejected`, so any officer can approve it again, though the clinic had cancelled it. Since the
-   two agree, the case could be `cancelled` instead, which is final.
-6. **Should a resolution bind the officers?** Here any officer who has seen one can decide the other
-   way, unless it upheld a cancellation. That could be left to a district officer alone.
-7. **Is a repair finished if the only record that says so was declined?** Here it is, since
-   declining is about the money. It could instead count only work that wasn't declined.
+1. **Does a district officer's approval still free an estimate once it has been overruled?** It has
+   to be "a move that counts", which here means one that isn't void. So it does, unless the
+   resolution that overruled it also went against that estimate. That's only not so if the approval
+   had been replaced before the clash was resolved.
 
 ## Rules that must always hold
 1. The same moves give the same case, whatever order they arrive in.
 2. Sending a move again changes nothing.
 3. My approval covers only the estimate that I had seen, and no more money than it named.
 4. Work and spending that I recorded are never erased, however late a cancellation comes.
-5. A cancellation and an approval that crossed are shown as a clash, and only a district officer
-   can overrule the cancellation.
+5. A cancellation and an approval that crossed are shown as a clash. A cancellation is set aside
+   only when a district officer upholds an approval over it.
 6. A move counts for nothing until every move that its author had seen has arrived.
 7. Nobody can make a move in my name, or read or touch another district's cases.
 8. Short of a full or failing store, nobody else's uploads can get my first ten moves on a case
    refused.
+9. Once a resolution has gone against an estimate, the case isn't approved on it until a district
+   officer who knew of that approves or upholds it.
 
 ## Other rules
 
 Moves
+- A move's signer is the account that uploads it, so one device can't carry another person's moves.
+- A move that names a lost move stays held, and nobody can dismiss it. Its author can make it again
+  without the lost one. If that does turn up, spending that was recorded again appears twice.
+- A signer is believed about what they had seen, and needn't name their own last move. So leaving
+  out a cancellation passes for good faith, and an officer can end a clash with a rejection by
+  approving again and naming only the rejection.
 - A move that its author had no right to make is kept and shown as void, so that it holds up
   nothing. Only a move in another's name, or a request that isn't a clinic's, is refused (403).
   That comes before a 409 for any move in the same batch.
@@ -48,7 +36,9 @@ Moves
   lead to it.
 - A move that names a move of another case or district is held for ever.
 - A void move's `reason` is the first that applies of `not_allowed`, `estimate_not_seen`,
-  `already_cancelled`, `no_clash_seen`, `not_a_side`, `work_not_seen` and `already_covered`.
+  `already_cancelled`, `estimate_overruled`, `no_clash_seen`, `not_a_side`, `work_not_seen` and
+  `already_covered`.
+- Stored cases are judged by today's rules, whenever their moves were made.
 
 Decisions
 - A decision replaces those that its signer had seen. A rejection can be reconsidered, and an
@@ -58,10 +48,19 @@ Decisions
   rejection and a cancellation agree, and the case is cancelled.
 - An ordinary decision made in sight of a clash becomes one of its sides.
 - A resolution settles only what its signer had seen, so a later arrival can reopen the clash.
+- A resolution that upholds a rejection counts as upholding a cancellation if any side of its clash
+  was a cancellation, or a resolution that counts as one.
+- A resolution goes against an estimate if a side of its clash approved or upheld that estimate, and
+  the resolution upheld something that disagrees.
+- An `officer`'s approval is void, as `estimate_overruled`, if they had seen a resolution go against
+  that estimate. It isn't if, for each such resolution, they had also seen a district officer who
+  knew of it approve or uphold that estimate, by a move that isn't void. A district officer may
+  always approve it, and a new estimate of the same amount is another estimate.
 - A resolution overrules the decisions that its signer had seen and that disagree with it. It spares
   those from before the clash: any that every side had seen, or that a side it agrees with replaced.
-- An overruled decision counts as never made, so overruling a resolution undoes its own overruling.
-  If resolutions crossed, a decision isn't overruled while one of them upholds it.
+- For work, an overruled decision counts as never made, so overruling a resolution undoes its own
+  overruling. It has still gone against its estimates. If resolutions crossed, a decision isn't
+  overruled while one of them upholds it.
 - A new estimate withdraws nothing. An earlier approval stands, for the earlier estimate.
 
 Work
@@ -70,6 +69,8 @@ Work
 - Such work needs ratification if a rejection, a cancellation or another estimate's approval crossed
   it and wasn't overruled, or if its own approval was overruled. Otherwise, a decision whose signer
   had seen the work leaves it covered.
+- Work that isn't in good faith is kept, counted and marked `unauthorized`. A district officer can
+  still ratify or decline it.
 - An estimate prices the whole repair. All spending on the case counts against it, unless it was
   declined. If records that crossed overspend together, each needs ratification, in full.
 - A ruling on work that its signer could see was covered is void. Any other holds whatever arrives
@@ -80,9 +81,10 @@ Work
   `saw_cancellation` or `saw_clash`), or else `other_estimate`, or else `over_estimate`. For work
   that needs ratification, it's the first that applies of `crossed_a_decision`, `approval_overruled`
   and `crossed_other_spending`.
-- A case `is_finished` once any of its `work` says so, whatever that work's standing.
+- A case `is_finished` only if a record that says so has a standing other than `declined`.
 
 People
+- Technicians give estimates and record work. Everyone in a district can read all of its cases.
 - A post never changes, and an account is never removed. Someone who changes job gets a new account.
 - Someone who is shut out can't upload, and the moves that they had uploaded stand.
 - An admin has no post, but sets passwords, and so could sign in as anyone.
