@@ -134,8 +134,8 @@ What a case shows (the claims on `Report.new`, worded in src/promises.stet)
   spending also fits within the estimate of one covered record.
 - Work is `ratified`, `declined` or `disputed` only by rulings of district officers who had seen it.
   Until it's ruled on, work that was judged to be in good faith is covered or needs ratification.
-- Every record of work by a technician is shown, as work or as held. `needs`, the `recorded` total
-  and the total for each standing agree with what's shown.
+- Every record of work by a technician is shown, as work or as held. `needs`, `is_finished`, the
+  `recorded` total and the total for each standing agree with what's shown.
 
 What a resolution does (src/decisions.stet and src/spending.stet)
 - A decision is overruled only if it has lost.
@@ -165,9 +165,9 @@ Districts (src/privacy.stet)
   and rulings are void, and which ruling holds.
 - That a resolution spares decisions from before its clash, and that only a resolution changes
   what's overruled.
-- Which `reason` work or a void move gets, `is_finished`, `missing`, `latest`, `spending.held` and
-  the rest of a report. Every field of it is compared with a plain model on random cases, as are the
-  rules in the lines above.
+- Which `reason` work or a void move gets, `missing`, `latest`, `spending.held` and the rest of a
+  report. Every field of it is compared with a plain model on random cases, as are the rules in the
+  lines above.
 - Simultaneous uploads, restarts, crashes and disk faults.
 - That an outsider is sent the same bytes whether or not another district has uploaded a case.
 - Ids, a receipt's `is_held`, which cases a list shows, accounts, and the largest sizes on the built

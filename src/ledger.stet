@@ -66,6 +66,7 @@ pub type Ledger {
   claim every work in @work {
     work.entry.signed.move.act is :work(done)
       and work.spent == done.spent
+      and work.is_finished == done.is_finished
       and if work.basis is :good_faith(quote) {
         done.estimate == quote.entry.id and is_as_quoted(quote)
       }

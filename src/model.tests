@@ -50,7 +50,9 @@ pub fn report_of(case: MoveId, made: [(MoveId, Signed)]) -> Report {
     decisions: open_decisions(valid).map(fact => fact.view()),
     work,
     rulings: valid.filter(fact => fact.act is :ratify(_) | :decline(_)).map(fact => fact.view()),
-    is_finished: valid.any(fact => fact.act is :work(done) and done.is_finished),
+    is_finished: work
+      .filter(item => item.standing != "declined")
+      .any(item => item.move.act is :work(done) and done.is_finished),
     spending: totals(work, held),
     void: facts.filter_map(fact => fact.flaw.map(reason => VoidView { move: fact.view(), reason })),
     held: held.map(((id, signed)) => view(id, signed)),

@@ -149,6 +149,13 @@ pub spec fn needs_fit(report: Report) -> Bool {
     }
 }
 
+// A repair is finished just when a record that wasn't declined says so.
+pub spec fn is_finished_fits(report: Report) -> Bool {
+  report.is_finished == any work in report.work {
+    work.move.act is :work(done) and done.is_finished and work.standing != "declined"
+  }
+}
+
 pub spec fn cost_of(work: WorkView) -> Int {
   if work.move.act is :work(done) { done.spent } else { 0 }
 }

@@ -8,9 +8,9 @@ import ./ledger { Flaw, Ledger }
 import ./moves { Act, Kwacha, MoveId, Signed, UnixSeconds }
 import ./people { Name }
 import ./promises {
-  covers_no_more_than_approved, covers_only_approved_work, needs_fit, shows_all_work,
-  shows_each_record_once, shows_only_real_rulings, shows_standing_decisions, status_fits_decisions,
-  totals_fit, voids_no_sound_decision, was_approved,
+  covers_no_more_than_approved, covers_only_approved_work, is_finished_fits, needs_fit,
+  shows_all_work, shows_each_record_once, shows_only_real_rulings, shows_standing_decisions,
+  status_fits_decisions, totals_fit, voids_no_sound_decision, was_approved,
 }
 import ./spending { Assessed, Cover }
 
@@ -87,6 +87,7 @@ pub fn Report.new(id: MoveId, stored: [(MoveId, Signed)]) -> Report {
   claim result.held.map(view => view.id) == History(stored).held.map(((held_id, _)) => held_id)
   claim needs_fit(result)
   claim totals_fit(result)
+  claim is_finished_fits(result)
 
   history = History(stored)
   spec entries = history.entries
@@ -105,7 +106,7 @@ pub fn Report.new(id: MoveId, stored: [(MoveId, Signed)]) -> Report {
     decisions: standing(ledger.decisions).map(decision => entry_view(decision.entry)),
     work: assessed.map(work_view),
     rulings: ledger.rulings.map(ruling => entry_view(ruling.entry)),
-    is_finished: ledger.work.any(work => work.is_finished),
+    is_finished: assessed.any(item => item.work.is_finished and item.cover is not :declined),
     spending: totals(assessed, history.held),
     void: ledger.voids.map(void => VoidView { move: entry_view(void.entry), reason: void.flaw }),
     held: history.held.map(((held_id, signed)) => move_view(held_id, signed)),

@@ -1,7 +1,9 @@
 import random
 import ./model
 import ./spending { Doubt, Lapse }
-import ./story { random_story, Story, story_of_clashes }
+import ./story {
+  chief, decline, random_story, ratify, Story, story_of_clashes, technician, work_on,
+}
 
 // The model has no opinion on the order of moves that crossed.
 fn Report.in_id_order(self) -> Report {
@@ -22,6 +24,24 @@ fn checked_report(story: Story, late: List<MoveId>) -> Report {
   arrived = story.moves.filter(((id, _)) => not late.has(id))
   expect report.in_id_order() == model.report_of(story.case, arrived)
   report
+}
+
+test "declined work doesn't finish a repair" {
+  var story = Story()
+  (quote, _) = story.add_approved_estimate()
+  done = story.then(technician, work_on(quote, 850_000, is_finished: true))
+  expect story.report().work[0].standing == "unauthorized" and story.report().is_finished
+
+  story.then(chief, decline(done))
+  expect not story.report().is_finished and story.report().spending.recorded == 850_000
+
+  // A ratification that crossed the decline leaves the work disputed.
+  var disputed = copy story
+  disputed.add(chief, ratify(done), [done])
+  expect disputed.report().work[0].standing == "disputed" and disputed.report().is_finished
+
+  story.then(chief, ratify(done))
+  expect story.report().is_finished
 }
 
 test "cases agree with a plain model, and the stories reach every kind of ending" {

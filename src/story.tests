@@ -60,6 +60,17 @@ pub fn Story.add(edit self, by: Person, act: Act, seen: List<MoveId>) -> ignorab
   move.id()
 }
 
+// Adds a move whose author had seen all the earlier ones.
+pub fn Story.then(edit self, by: Person, act: Act) -> ignorable MoveId {
+  @add(by, act, @moves.map(((id, _)) => id))
+}
+
+// Adds an estimate of 90,000 and Grace's approval of it, and returns their ids.
+pub fn Story.add_approved_estimate(edit self) -> (MoveId, MoveId) {
+  quote = @then(technician, estimate(90_000))
+  (quote, @then(officer, approve(quote)))
+}
+
 // The moves as the store has them, when all but `late` have been uploaded.
 pub fn Story.stored(self, late: List<MoveId> = []) -> List<(MoveId, Signed)> {
   @moves.filter(((id, _)) => not late.has(id)).sorted_by(((id, _)) => id)
