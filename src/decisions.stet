@@ -43,6 +43,15 @@ fn Decision.judges(self, other: Decision) -> Bool {
   @force is :resolves and @entry.saw(other.entry) and not @settled.has(other.entry.position())
 }
 
+// Whoever stops a repair doesn't thereby undo a cancellation that was another side of the clash.
+pub fn outcome_of_resolution(sides: [Decision], upheld: Outcome) -> Outcome {
+  if upheld is :rejected and sides.any(side => side.outcome is :cancelled) {
+    :cancelled
+  } else {
+    upheld
+  }
+}
+
 // A decision was settled before a clash if every side had seen it, or if a side that's upheld had
 // replaced it.
 pub fn settled_positions(seen: [Decision], sides: [Decision], upheld: Outcome) -> Set<Size> {

@@ -1,8 +1,9 @@
-// What a decision may do to work, on cases that are full of clashes. These tests don't use the
-// model, which could share a mistake about what's overruled.
+// What a decision may do to work and to other decisions, on cases that are full of clashes. These
+// tests don't use the model, which could share a mistake about what's overruled.
 import random
 import ./history { History }
-import ./story { story_of_clashes }
+import ./moves { MoveId }
+import ./story { Story, story_of_clashes }
 
 test "once everyone has seen a case with no clash, no later decision changes its work" (seed: u32) {
   var rng = random.new(seed), story = story_of_clashes(edit rng, decisions: 0)
@@ -31,5 +32,38 @@ test "a decision that resolves nothing only affects work that it crossed and opp
         expect work.move.act is :work(done) and done.estimate != approval.estimate
       }
     }
+  }
+}
+
+test "a cancellation holds until a district officer upholds an approval" (seed: u32) {
+  var rng = random.new(seed), story = story_of_clashes(edit rng, decisions: 0)
+  for _ in 0..16 {
+    story.add_decision(edit rng, known: story.report().estimates.map(quote => quote.id))
+    shown = story.report()
+    if shown.status is :cancelled | :clash { continue }
+
+    counted = counted_moves(story)
+    for cancellation in counted.filter(entry => entry.signed.move.act is :cancel(_)) {
+      expect counted.any(later => {
+        later.signed.move.act is :resolve(_)
+          and later.saw(cancellation)
+          and estimate_backed(later, counted) is not none
+      })
+    }
+  }
+}
+
+fn counted_moves(story: Story) -> List<Entry> {
+  void = story.report().void.map(item => item.move.id)
+  History(story.stored()).entries.filter(entry => not void.has(entry.id))
+}
+
+// The estimate that this move approves or upholds.
+fn estimate_backed(entry: Entry, counted: [Entry]) -> MoveId? {
+  match entry.signed.move.act {
+    :approve(approval) => approval.estimate
+    :resolve(resolution) =>
+      estimate_backed(try counted.first_where(side => side.id == resolution.uphold), counted)
+    else => none
   }
 }

@@ -3,7 +3,8 @@
 part proofs/ledger
 
 import ./decisions {
-  are_in_order, Decision, Force, is_replaced, Outcome, Quote, settled_positions, standing, verdict,
+  are_in_order, Decision, Force, is_replaced, Outcome, outcome_of_resolution, Quote,
+  settled_positions, standing, verdict,
 }
 import ./history { Entry }
 import ./moves { Act, MoveId, WorkDone }
@@ -286,7 +287,7 @@ fn Ledger.resolve(edit self, entry: Entry, uphold: MoveId) {
   prove every position in settled { was_replaced(position, entry, @decisions) }
   @decisions.push(Decision {
     entry,
-    outcome: upheld.outcome,
+    outcome: outcome_of_resolution(sides, upheld.outcome),
     force: :resolves,
     settled: Frozen.of(settled),
   })

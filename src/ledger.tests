@@ -155,3 +155,40 @@ test "a ruling needs a district officer who saw work that wasn't covered" {
   ruling = story.add(by, act, [seen])
   expect story.flaw(ruling) == flaw
 }
+
+test "upholding a rejection leaves a case cancelled, whether or not its signer saw the cancellation" {
+  var story = Story()
+  (quote, approval) = story.add_approved_estimate()
+  rejection = story.add(other_officer, reject, [quote])
+  cancellation = story.add(nurse, cancel, [quote])
+  story.add(chief, resolve(rejection), [approval, rejection, each(cancellation, quote)])
+  expect story.verdict() is :cancelled
+
+  again = story.then(each(officer, chief), approve(quote))
+  expect story.flaw(again) == :already_cancelled and story.verdict() is :cancelled
+}
+
+test "a cancellation survives a second resolution for a rejection, but not one for an approval" {
+  var story = Story()
+  (quote, approval) = story.add_approved_estimate()
+  rejection = story.add(other_officer, reject, [quote])
+  story.add(nurse, cancel, [quote])
+  story.then(chief, resolve(rejection))
+  late_approval = story.add(officer, approve(quote), [approval])
+  late_rejection = story.add(other_officer, reject, [rejection])
+  var approved = copy story
+  story.then(chief, resolve(late_rejection))
+  expect story.verdict() is :cancelled
+
+  approved.then(chief, resolve(late_approval))
+  expect approved.approved_amount() == 90_000
+}
+
+test "a cancellation that was set aside doesn't come back when a later rejection is upheld" {
+  var story = Story()
+  (approval, _) = story.add_clash()
+  first = story.then(chief, resolve(approval))
+  rejection = story.add(other_officer, reject, [approval])
+  story.add(chief, resolve(rejection), [first, rejection])
+  expect story.verdict() is :rejected
+}

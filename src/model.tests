@@ -142,8 +142,10 @@ fn judge(fact: Fact, known: [Fact]) -> Fact {
     :resolve(resolution) => {
       if status(known) != "clash" { fail Flaw.no_clash_seen }
       sides = open_decisions(known)
-      choice =
+      upheld =
         sides.first_where(side => side.id == resolution.uphold)?.choice else fail Flaw.not_a_side
+      was_cancelled = sides.any(side => side.choice == "cancelled")
+      choice: Text = if upheld == "rejected" and was_cancelled { "cancelled" } else { upheld }
       Fact { ..fact, choice, replaced: sides.map(side => side.id) }
     }
     :work(done) => Fact { ..fact, lapse: lapse_in(fact, done.estimate, known) }
