@@ -1,7 +1,7 @@
 // Where a case's decisions leave it. A decision replaces those that its signer had seen, so more
 // than one stands only if they were made apart. If those disagree, there's a clash.
 import ./history { Entry }
-import ./moves { Kwacha }
+import ./moves { Kwacha, MoveId }
 
 // An estimate that a technician gave.
 pub data Quote { entry: Entry, amount: Kwacha }
@@ -21,12 +21,14 @@ pub fn Outcome.agrees_with(self, other: Outcome) -> Bool {
 // it's a district officer's resolution.
 pub type Force = replaces | takes_side | resolves
 
-// A resolution's `settled` has the positions of the decisions that were no part of its clash.
+// A resolution's `settled` has the positions of the decisions that were no part of its clash, and
+// `against` has the estimates that it went against.
 pub data Decision {
   entry: Entry,
   outcome: Outcome,
   force: Force,
   settled: Frozen<Set<Size>> = Frozen.of(Set()),
+  against: Frozen<Set<MoveId>> = Frozen.of(Set()),
 }
 
 pub fn Decision.approves(self, quote: Quote) -> Bool {
@@ -50,6 +52,28 @@ pub fn outcome_of_resolution(sides: [Decision], upheld: Outcome) -> Outcome {
   } else {
     upheld
   }
+}
+
+// The estimates that a clash's losing sides had approved or upheld.
+pub fn losing_estimates(sides: [Decision], upheld: Outcome) -> Set<MoveId> {
+  losers = sides.filter(side => not side.outcome.agrees_with(upheld))
+  Set.of(losers.filter_map(side => if side.outcome is :approved(quote) {
+    quote.entry.id
+  } else {
+    none
+  }))
+}
+
+// Whether a resolution went against this estimate, and no district officer who knew of that has
+// approved or upheld it since.
+pub fn is_estimate_overruled(quote: Quote, decisions: [Decision]) -> Bool {
+  backing = decisions.filter(
+    decision => decision.entry.signed.by.role is :district_officer and decision.approves(quote)
+  )
+  decisions.any(resolution => {
+    resolution.against.has(quote.entry.id)
+      and backing.find_last_where(later => later.entry.saw(resolution.entry)) is none
+  })
 }
 
 // A decision was settled before a clash if every side had seen it, or if a side that's upheld had

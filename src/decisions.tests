@@ -3,6 +3,7 @@
 import random
 import ./history { History }
 import ./moves { MoveId }
+import ./report { Report }
 import ./story { Story, story_of_clashes }
 
 test "once everyone has seen a case with no clash, no later decision changes its work" (seed: u32) {
@@ -48,6 +49,33 @@ test "a cancellation holds until a district officer upholds an approval" (seed: 
         later.signed.move.act is :resolve(_)
           and later.saw(cancellation)
           and estimate_backed(later, counted) is not none
+      })
+    }
+  }
+}
+
+test "an estimate that lost a clash is approved again only with a district officer" (seed: u32) {
+  var rng = random.new(seed), story = story_of_clashes(edit rng, decisions: 0)
+  var losses = List<(MoveId, MoveId)>()
+  for _ in 0..16 {
+    id = story.add_decision(edit rng, known: story.report().estimates.map(quote => quote.id))
+    counted = counted_moves(story)
+    if counted.first_where(entry => entry.id == id) is some(added)
+        and added.signed.move.act is :resolve(_) {
+      unseen = History(story.stored()).entries.filter(entry => not added.saw(entry))
+      sides = Report(story.case, story.stored(late: unseen.map(entry => entry.id))).decisions
+      for side in counted.filter(entry => sides.any(view => view.id == entry.id)) {
+        quote = estimate_backed(side, counted) else continue
+        if quote != estimate_backed(added, counted) { losses.push((id, quote)) }
+      }
+    }
+
+    approved = story.report().approved?.estimate
+    for (resolution, _) in losses.filter(((_, quote)) => quote == approved) {
+      expect counted.any(later => {
+        later.signed.by.role is :district_officer
+          and estimate_backed(later, counted) == approved
+          and counted.any(entry => entry.id == resolution and later.saw(entry))
       })
     }
   }

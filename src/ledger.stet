@@ -3,8 +3,8 @@
 part proofs/ledger
 
 import ./decisions {
-  are_in_order, Decision, Force, is_replaced, Outcome, outcome_of_resolution, Quote,
-  settled_positions, standing, verdict,
+  are_in_order, Decision, Force, is_estimate_overruled, is_replaced, losing_estimates, Outcome,
+  outcome_of_resolution, Quote, settled_positions, standing, verdict,
 }
 import ./history { Entry }
 import ./moves { Act, MoveId, WorkDone }
@@ -17,6 +17,7 @@ pub type Flaw =
   | not_allowed
   | estimate_not_seen
   | already_cancelled
+  | estimate_overruled
   | no_clash_seen
   | not_a_side
   | work_not_seen
@@ -265,10 +266,17 @@ fn Ledger.decide(edit self, entry: Entry, take outcome: Outcome) {
   proved require is_outcome_of(entry, outcome)
   proved require if outcome is :approved(quote) { @quotes.has(quote) }
 
-  force: Force = match verdict(@decisions_seen_by(entry)) {
+  seen = @decisions_seen_by(entry)
+  force: Force = match verdict(seen) {
     :undecided | :approved(_) | :rejected => :replaces
     :clash => :takes_side
     :cancelled => fail Flaw.already_cancelled
+  }
+
+  if entry.signed.by.role is :officer
+      and outcome is :approved(quote)
+      and is_estimate_overruled(quote, seen) {
+    fail Flaw.estimate_overruled
   }
 
   @decisions.push(Decision { entry, outcome, force })
@@ -290,6 +298,7 @@ fn Ledger.resolve(edit self, entry: Entry, uphold: MoveId) {
     outcome: outcome_of_resolution(sides, upheld.outcome),
     force: :resolves,
     settled: Frozen.of(settled),
+    against: Frozen.of(losing_estimates(sides, upheld.outcome)),
   })
 }
 

@@ -192,3 +192,93 @@ test "a cancellation that was set aside doesn't come back when a later rejection
   story.add(chief, resolve(rejection), [first, rejection])
   expect story.verdict() is :rejected
 }
+
+// Adds an approval, a rejection that crossed it, and a resolution that upholds the rejection.
+// Returns the ids of the estimate, the approval and the resolution.
+fn Story.add_lost_approval(edit self) -> (MoveId, MoveId, MoveId) {
+  (quote, approval) = @add_approved_estimate()
+  rejection = @add(other_officer, reject, [quote])
+  (quote, approval, @then(chief, resolve(rejection)))
+}
+
+test "an officer who lost a clash can't approve that estimate again, or get work covered by it" {
+  var story = Story()
+  (quote, _, _) = story.add_lost_approval()
+  again = story.then(each(officer, other_officer), approve(quote))
+  expect story.flaw(again) == :estimate_overruled and story.verdict() is :rejected
+
+  story.then(technician, work_on(quote, 85_000))
+  shown = story.report()
+  expect shown.work[0].standing == "unauthorized" and shown.work[0].reason == "saw_rejection"
+  expect shown.needs == [:ratification]
+}
+
+test "once a district officer approves an overruled estimate, officers may too" {
+  var story = Story()
+  (quote, _, _) = story.add_lost_approval()
+  story.then(chief, approve(quote))
+  expect story.approved_amount() == 90_000
+  story.then(other_officer, reject)
+  expect story.verdict() is :rejected
+  story.then(officer, approve(quote))
+  expect story.ledger().voids.is_empty() and story.approved_amount() == 90_000
+}
+
+test "a resolution between two estimates binds officers, but not for a new estimate" {
+  var story = Story()
+  (quote, _) = story.add_approved_estimate()
+  cheaper = story.add(technician, estimate(70_000), [quote])
+  rival = story.add(other_officer, approve(cheaper), [cheaper])
+  story.then(chief, resolve(rival))
+  again = story.then(officer, approve(quote))
+  expect story.flaw(again) == :estimate_overruled and story.approved_amount() == 70_000
+
+  renewed = story.then(technician, estimate(90_000))
+  story.then(officer, approve(renewed))
+  expect story.approved_amount() == 90_000
+}
+
+test "an approval that crossed a resolution is a clash, and upholding it frees the estimate" {
+  var story = Story()
+  (quote, approval, _) = story.add_lost_approval()
+  unaware = story.add(officer, approve(quote), [approval])
+  expect story.ledger().voids.is_empty() and story.verdict() is :clash
+
+  taking_sides = story.then(other_officer, approve(quote))
+  expect story.flaw(taking_sides) == :estimate_overruled
+
+  story.then(chief, resolve(unaware))
+  expect story.flaw(story.then(officer, approve(quote))) is none
+  expect story.approved_amount() == 90_000
+}
+
+test "a district officer frees an estimate only knowingly, by a move that counts and is seen" {
+  var story = Story()
+  (quote, approval, resolution) = story.add_lost_approval()
+  unaware = story.add(chief, approve(quote), [approval])
+  void = story.add(chief, resolve(approval), [resolution])
+  story.add(chief, approve(quote), [resolution])
+  again = story.add(officer, approve(quote), [resolution, each(unaware, void, resolution)])
+  expect story.flaw(again) == :estimate_overruled
+}
+
+test "each resolution against an estimate has to be answered" {
+  var story = Story()
+  (quote, _, first) = story.add_lost_approval()
+  story.then(chief, approve(quote))
+  rejection = story.add(other_officer, reject, [first])
+  story.then(chief, resolve(rejection))
+  again = story.then(officer, approve(quote))
+  expect story.flaw(again) == :estimate_overruled
+}
+
+test "a resolution doesn't go against an estimate whose approval was no side of its clash" {
+  var story = Story()
+  (quote, approval) = story.add_approved_estimate()
+  dearer = story.then(technician, estimate(95_000))
+  story.then(officer, approve(dearer))
+  rejection = story.add(other_officer, reject, [approval])
+  story.then(chief, resolve(rejection))
+  story.then(officer, approve(quote))
+  expect story.approved_amount() == 90_000
+}

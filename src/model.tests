@@ -135,7 +135,12 @@ fn judge(fact: Fact, known: [Fact]) -> Fact {
     :request(_) | :estimate(_) => fact
     :approve(approval) => {
       if price(approval.estimate, known) is none { fail Flaw.estimate_not_seen }
-      decision(fact, approval.estimate, known)
+      approved = decision(fact, approval.estimate, known)
+      if fact.signed.by.role is :officer and not may_approve(approval.estimate, known) {
+        fail Flaw.estimate_overruled
+      }
+
+      approved
     }
     :reject(_) => decision(fact, "rejected", known)
     :cancel(_) => decision(fact, "cancelled", known)
@@ -174,6 +179,21 @@ fn decision(fact: Fact, choice: Text, known: [Fact]) -> Fact {
   if status(known) == "cancelled" { fail Flaw.already_cancelled }
   if status(known) == "clash" { return Fact { ..fact, choice } }
   Fact { ..fact, choice, replaced: open_decisions(known).map(other => other.id) }
+}
+
+// Whether an officer who knows these facts is free to approve the estimate.
+fn may_approve(estimate: MoveId, known: [Fact]) -> Bool {
+  for resolution in known.filter(fact => fact.act is :resolve(_) and fact.choice != estimate) {
+    sides = known.filter(side => resolution.replaced.has(side.id))
+    if sides.all(side => side.choice != estimate) { continue }
+
+    informed = known.filter(
+      fact => fact.signed.by.role is :district_officer and fact.past.has(resolution.id)
+    )
+    if informed.all(fact => fact.choice != estimate) { return false }
+  }
+
+  true
 }
 
 fn price(id: Str, facts: [Fact]) -> Int? {

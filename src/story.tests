@@ -172,5 +172,5 @@ pub fn Story.add_decision(
     }
   }
 
-  @add(chief, act, seen)
+  @add(if act is :resolve(_) or rng.chance(0.4) { chief } else { officer }, act, seen)
 }
