@@ -94,6 +94,8 @@ To send a move again, send exactly the same values. Amounts are whole kwacha.
 
 - A case's `status` is `awaiting_request`, `undecided`, `approved`, `rejected`, `cancelled` or `clash`.
 - It `needs` any of `resolution`, `ratification` and `missing_moves`.
+- A resolution binds the officers. Their approval of an estimate that lost is void, with the `reason`
+  `estimate_overruled`, until a district officer approves or upholds it.
 - Work's `standing` is `covered`, `needs_ratification`, `unauthorized`, `ratified`, `declined` or
   `disputed`. The second and third come with a `reason`.
 
@@ -121,12 +123,18 @@ What was seen (src/history.stet)
 What a case shows (the claims on `Report.new`, worded in src/promises.stet)
 - `approved` is an estimate that an officer approved having seen it, at the amount that it named.
 - `status` follows from the standing `decisions`, where a resolution counts as the side that it
-  upholds. So an approval and a cancellation that both stand are a `clash`.
+  upholds, or as a cancellation only if its signer had seen one. So an approval and a cancellation
+  that both stand are a `clash`.
 - A decision counts only if its signer may make it, and it isn't void. Such a signer's cancellation,
-  rejection or approval of a seen estimate is void only if they had seen a cancellation, or a
-  resolution that upheld one.
+  rejection or approval of a seen estimate is void only if they had seen a cancellation. An
+  `officer`'s approval may also be, if they had seen a resolution choose something over an approval
+  of that estimate, and no district officer choose the estimate since.
 - A decision that counts stands until the signer of another has seen it. For a cancellation, that
-  other has to be a district officer's resolution, whichever side it upholds.
+  other has to be a district officer's resolution.
+- A case with a cancellation that counts is `cancelled` or a `clash`, unless a district officer who
+  had seen that cancellation upheld an approval.
+- Once a resolution has gone against an estimate, the case is approved on it only if a district
+  officer who had seen that resolution approved or upheld it.
 - Work is `covered` only if its author had seen an approval of the estimate that it names. Any
   decision that crossed the work and goes against it no longer stands, and has *lost*: a district
   officer who had seen it upheld a side that disagrees with it.
@@ -137,7 +145,10 @@ What a case shows (the claims on `Report.new`, worded in src/promises.stet)
 - Every record of work by a technician is shown, as work or as held. `needs`, `is_finished`, the
   `recorded` total and the total for each standing agree with what's shown.
 
-What a resolution does (src/decisions.stet and src/spending.stet)
+What a resolution does (src/ledger.stet, src/decisions.stet and src/spending.stet)
+- One that upholds a rejection counts as a cancellation just when a side of its clash does.
+- An `officer`'s approval never counts if they had seen a resolution go against its estimate, and no
+  district officer who knew of that approve or uphold it.
 - A decision is overruled only if it has lost.
 - Work is marked `crossed_a_decision` or `approval_overruled` only if a decision against it crossed
   it, or every approval of its estimate that its author had seen has lost.
@@ -163,6 +174,8 @@ Districts (src/privacy.stet)
 **Only tested**
 - What counts as good faith, that work which fits its estimate does get covered, which resolutions
   and rulings are void, and which ruling holds.
+- That a decision made in sight of a clash replaces none of its sides. The proofs about a
+  resolution's sides take that from the code.
 - That a resolution spares decisions from before its clash, and that only a resolution changes
   what's overruled.
 - Which `reason` work or a void move gets, `missing`, `latest`, `spending.held` and the rest of a

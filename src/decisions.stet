@@ -56,6 +56,12 @@ pub fn outcome_of_resolution(sides: [Decision], upheld: Outcome) -> Outcome {
 
 // The estimates that a clash's losing sides had approved or upheld.
 pub fn losing_estimates(sides: [Decision], upheld: Outcome) -> Set<MoveId> {
+  claim every id: MoveId {
+    result.has(id) == any side in sides {
+      side.approves_id(id) and not side.outcome.agrees_with(upheld)
+    }
+  }
+
   losers = sides.filter(side => not side.outcome.agrees_with(upheld))
   Set.of(losers.filter_map(side => if side.outcome is :approved(quote) {
     quote.entry.id
@@ -67,6 +73,11 @@ pub fn losing_estimates(sides: [Decision], upheld: Outcome) -> Set<MoveId> {
 // Whether a resolution went against this estimate, and no district officer who knew of that has
 // approved or upheld it since.
 pub fn is_estimate_overruled(quote: Quote, decisions: [Decision]) -> Bool {
+  claim result == any resolution in decisions {
+    resolution.against.has(quote.entry.id)
+      and every later in decisions { not later.restores(quote.entry.id, resolution) }
+  }
+
   backing = decisions.filter(
     decision => decision.entry.signed.by.role is :district_officer and decision.approves(quote)
   )
@@ -95,6 +106,9 @@ pub fn settled_positions(seen: [Decision], sides: [Decision], upheld: Outcome) -
 }
 
 pub fn standing(decisions: [Decision]) -> List<Decision> {
+  claim every decision in result { decisions.has(decision) }
+  claim every decision in decisions { result.has(decision) == not is_replaced(decision, decisions) }
+
   // This runs for nearly every move, and the latest decision has usually replaced all the rest.
   replacers = decisions.filter(decision => decision.force is not :takes_side)
   decisions.filter(decision => replacers.find_last_where(other => other.replaces(decision)) is none)
@@ -121,6 +135,11 @@ pub fn prevailing(decisions: [Decision]) -> List<Decision> {
     is_judged = kept.any(later => later.judges(decision))
     is_upheld =
       kept.any(later => later.judges(decision) and later.outcome.agrees_with(decision.outcome))
+    prove every later in decisions {
+      if later.judges(decision) { kept.has(later) == prevails(later, decisions) }
+    }
+
+    prove prevails(decision, decisions) == (is_upheld or not is_judged)
     if is_upheld or not is_judged { kept.push(decision) }
   }
 
@@ -159,6 +178,24 @@ pub spec fn is_resolved_against(decision: Decision, decisions: [Decision]) -> Bo
 pub spec fn is_replaced(decision: Decision, decisions: [Decision]) -> Bool {
   any other in decisions {
     other.force is not :takes_side and other.entry.saw(decision.entry)
+  }
+}
+
+pub spec fn Decision.approves_id(self, estimate: MoveId) -> Bool {
+  @outcome is :approved(quote) and quote.entry.id == estimate
+}
+
+// Whether this is a district officer's word for the estimate, given in sight of the resolution.
+pub spec fn Decision.restores(self, estimate: MoveId, resolution: Decision) -> Bool {
+  @entry.signed.by.role is :district_officer
+    and @approves_id(estimate)
+    and @entry.saw(resolution.entry)
+}
+
+// Whether this decision stood, as far as the entry's author could see.
+pub spec fn Decision.stood_for(self, entry: Entry, decisions: [Decision]) -> Bool {
+  entry.saw(@entry) and every other in decisions {
+    not (entry.saw(other.entry) and other.force is not :takes_side and other.entry.saw(@entry))
   }
 }
 

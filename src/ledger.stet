@@ -57,10 +57,24 @@ pub type Ledger {
     every position in decision.settled { was_replaced(position, decision.entry, @decisions) }
   }
 
-  // Only a resolution that had seen a cancellation can put it aside.
+  // A resolution goes against the estimates of the sides that lost, and nothing else does.
+  claim every decision in @decisions {
+    every id: MoveId {
+      decision.against.has(id) == goes_against(decision, id, @decisions)
+    }
+  }
+
+  // No officer's approval counts if they knew that its estimate was overruled.
+  claim every decision in @decisions { not is_bound(decision.entry, @decisions) }
+
+  // Only a resolution that had seen a cancellation can replace it, and never with a rejection.
   claim every decision in @decisions {
     if decision.outcome is :cancelled and is_replaced(decision, @decisions) {
-      any other in @decisions { other.force is :resolves and other.entry.saw(decision.entry) }
+      any other in @decisions {
+        other.force is :resolves
+          and other.entry.saw(decision.entry)
+          and other.outcome is not :rejected
+      }
     }
   }
 
@@ -91,17 +105,49 @@ spec fn is_as_quoted(quote: Quote) -> Bool {
     and estimate.amount == quote.amount
 }
 
-// A decision's outcome is what its move says, or that of the side which it upholds.
+// A decision's outcome is what its move says, or that of the side which it upholds. But a rejection
+// that's upheld in a clash with a cancellation comes to a cancellation.
 spec fn is_as_decided(decision: Decision, decisions: [Decision]) -> Bool {
   if decision.entry.signed.move.act is :resolve(resolution) {
     decision.force is :resolves and any side in decisions {
       side.entry.id == resolution.uphold
         and decision.entry.saw(side.entry)
-        and side.outcome == decision.outcome
+        and if side.outcome is :rejected and has_cancelled_side(decision.entry, decisions) {
+          decision.outcome is :cancelled
+        } else {
+          side.outcome == decision.outcome
+        }
     }
   } else {
     decision.force is not :resolves and is_outcome_of(decision.entry, decision.outcome)
   }
+}
+
+spec fn has_cancelled_side(resolution: Entry, decisions: [Decision]) -> Bool {
+  any side in decisions {
+    side.outcome is :cancelled and side.stood_for(resolution, decisions)
+  }
+}
+
+// Whether a side of this resolution's clash approved or upheld the estimate, and lost.
+pub spec fn goes_against(resolution: Decision, estimate: MoveId, decisions: [Decision]) -> Bool {
+  resolution.force is :resolves and not resolution.approves_id(estimate) and any side in decisions {
+    side.approves_id(estimate) and side.stood_for(resolution.entry, decisions)
+  }
+}
+
+// Whether this is an officer's approval, made in sight of a resolution against its estimate, and of
+// no district officer's answer to that.
+pub spec fn is_bound(entry: Entry, decisions: [Decision]) -> Bool {
+  entry.signed.by.role is :officer
+    and entry.signed.move.act is :approve(approval)
+    and any resolution in decisions {
+      entry.saw(resolution.entry)
+        and resolution.against.has(approval.estimate)
+        and every later in decisions {
+          not (entry.saw(later.entry) and later.restores(approval.estimate, resolution))
+        }
+    }
 }
 
 // Whether the decision at this position had been replaced, as far as the entry's author could see.
@@ -135,8 +181,10 @@ pub spec fn Ledger.has_decision(self, entry: Entry) -> Bool {
   any decision in @decisions { decision.entry == entry }
 }
 
-spec fn Ledger.has_cancellation_seen_by(self, entry: Entry) -> Bool {
-  any decision in @decisions { entry.saw(decision.entry) and decision.outcome is :cancelled }
+// Whether this move's author had seen a cancellation, or was bound by a resolution.
+spec fn Ledger.bars(self, entry: Entry) -> Bool {
+  is_bound(entry, @decisions)
+    or any decision in @decisions { entry.saw(decision.entry) and decision.outcome is :cancelled }
 }
 
 // The ledger drops no estimate or decision, unless it's void.
@@ -145,9 +193,7 @@ spec fn Ledger.accounts_for(self, entry: Entry, entries: [Entry]) -> Bool {
     any quote in @quotes { quote.entry == entry }
   })
     and @has_decision(entry) == (is_entitled_decision(entry, entries) and not @has_void(entry))
-    and if is_sound_decision(entry, entries) and @has_void(entry) {
-      @has_cancellation_seen_by(entry)
-    }
+    and if is_sound_decision(entry, entries) and @has_void(entry) { @bars(entry) }
 }
 
 // The ledger makes up no move.
@@ -222,7 +268,7 @@ fn Ledger.record(edit self, entry: Entry) {
   claim @follows(old self, entry)
   claim every ruling in @rulings { (old @rulings).has(ruling) or ruling.entry == entry }
   claim @has_decision(entry) == (succeeds and (old self).may_decide(entry))
-  claim if fails and (old self).is_sound(entry) { @has_cancellation_seen_by(entry) }
+  claim if fails and (old self).is_sound(entry) { @bars(entry) }
   claim if old @request is some(was) {
     @request is some(now) and now.signed.by.clinic == was.signed.by.clinic
   } else if entry.signed.move.act is :request(_) {
@@ -279,7 +325,10 @@ fn Ledger.decide(edit self, entry: Entry, take outcome: Outcome) {
     fail Flaw.estimate_overruled
   }
 
+  prove not is_bound(entry, @decisions)
+  spec before = @decisions
   @decisions.push(Decision { entry, outcome, force })
+  proof past_is_fixed(before, @decisions)
 }
 
 // A resolution upholds one side of the clash that its signer had seen.
@@ -293,13 +342,24 @@ fn Ledger.resolve(edit self, entry: Entry, uphold: MoveId) {
   upheld = sides.first_where(side => side.entry.id == uphold) else fail Flaw.not_a_side
   settled = settled_positions(seen, sides, upheld.outcome)
   prove every position in settled { was_replaced(position, entry, @decisions) }
-  @decisions.push(Decision {
+  proof sides_stood(entry, @decisions, seen, sides)
+  prove has_cancelled_side(entry, @decisions) == sides.any(side => side.outcome is :cancelled)
+  resolution = Decision {
     entry,
     outcome: outcome_of_resolution(sides, upheld.outcome),
     force: :resolves,
     settled: Frozen.of(settled),
     against: Frozen.of(losing_estimates(sides, upheld.outcome)),
-  })
+  }
+
+  prove is_as_decided(resolution, @decisions)
+  prove every id: MoveId {
+    resolution.against.has(id) == goes_against(resolution, id, @decisions)
+  }
+
+  spec before = @decisions
+  @decisions.push(resolution)
+  proof past_is_fixed(before, @decisions)
 }
 
 // This can't fail, since work that has been done is recorded whatever was decided.

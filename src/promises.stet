@@ -5,7 +5,7 @@ import ./history { Entry }
 import ./moves { Act, MoveId, Signed }
 import ./report { MoveView, Report, WorkView }
 
-// What a decision comes to. A resolution comes to the same as the side that it upholds.
+// What a decision chooses. A resolution chooses the same as the side that it upholds.
 pub spec fn choice_of(entry: Entry, entries: [Entry]) -> Act {
   decreases entry.position()
 
@@ -54,12 +54,36 @@ pub spec fn status_fits_decisions(report: Report, entries: [Entry]) -> Bool {
       and every side in sides { is_choice_to_approve(side, approved.estimate, entries) }
     :rejected => not sides.is_empty()
       and every side in sides { choice_of(side, entries) is :reject(_) }
-    :cancelled => (any side in sides { choice_of(side, entries) is :cancel(_) })
+    :cancelled => (any side in sides { may_cancel(side, report, entries) })
       and every side in sides { choice_of(side, entries) is :cancel(_) | :reject(_) }
     :clash => any side in sides {
       choice_of(side, entries) is :approve(approval)
         and any other in sides { not is_choice_to_approve(other, approval.estimate, entries) }
     }
+  }
+}
+
+// A resolution that upholds a rejection can cancel a case only in sight of a cancellation.
+pub spec fn may_cancel(entry: Entry, report: Report, entries: [Entry]) -> Bool {
+  choice_of(entry, entries) is :cancel(_)
+    or (entry.signed.move.act is :resolve(_) and saw_cancellation(entry, report, entries))
+}
+
+pub spec fn saw_cancellation(entry: Entry, report: Report, entries: [Entry]) -> Bool {
+  any earlier in entries {
+    is_cancellation(earlier, report, entries) and entry.saw(earlier)
+  }
+}
+
+pub spec fn is_cancellation(entry: Entry, report: Report, entries: [Entry]) -> Bool {
+  entry.signed.move.act is :cancel(_) and counts_as_decision(entry, report, entries)
+}
+
+// A case with a cancellation is cancelled or a clash, unless a district officer who had seen that
+// cancellation upheld an approval.
+pub spec fn keeps_cancellations(report: Report, entries: [Entry]) -> Bool {
+  report.status is :cancelled | :clash or every entry in entries {
+    if is_cancellation(entry, report, entries) { has_lost(entry, report, entries) }
   }
 }
 
@@ -125,17 +149,59 @@ pub spec fn is_estimate(entry: Entry) -> Bool {
   entry.signed.by.role is :technician and entry.signed.move.act is :estimate(_)
 }
 
-// A sound decision is void only if its signer had seen a cancellation.
+// A sound decision is void only if its signer had seen a cancellation, or if it defies a
+// resolution.
 pub spec fn voids_no_sound_decision(report: Report, entries: [Entry]) -> Bool {
   every entry in entries {
     if is_sound_decision(entry, entries) and is_shown_void(entry, report) {
-      any earlier in entries {
-        counts_as_decision(earlier, report, entries)
-          and entry.saw(earlier)
-          and choice_of(earlier, entries) is :cancel(_)
-      }
+      saw_cancellation(entry, report, entries) or defies_resolution(entry, report, entries)
     }
   }
+}
+
+// Whether this is an officer's approval, whose signer had seen a resolution choose something over
+// an approval of that estimate, and no district officer choose the estimate since.
+pub spec fn defies_resolution(entry: Entry, report: Report, entries: [Entry]) -> Bool {
+  entry.signed.by.role is :officer
+    and entry.signed.move.act is :approve(approval)
+    and any resolution in entries {
+      entry.saw(resolution)
+        and chose_against(resolution, approval.estimate, report, entries)
+        and every later in entries {
+          not (entry.saw(later) and answers(later, resolution, approval.estimate, report, entries))
+        }
+    }
+}
+
+pub spec fn chose_against(
+  resolution: Entry,
+  estimate: MoveId,
+  report: Report,
+  entries: [Entry],
+) -> Bool {
+  resolution.signed.move.act is :resolve(_)
+    and counts_as_decision(resolution, report, entries)
+    and not is_choice_to_approve(resolution, estimate, entries)
+    and any side in entries {
+      resolution.saw(side)
+        and counts_as_decision(side, report, entries)
+        and is_choice_to_approve(side, estimate, entries)
+    }
+}
+
+// Whether a district officer who knew of the resolution approved or upheld the estimate by this
+// move.
+pub spec fn answers(
+  entry: Entry,
+  resolution: Entry,
+  estimate: MoveId,
+  report: Report,
+  entries: [Entry],
+) -> Bool {
+  entry.signed.by.role is :district_officer
+    and counts_as_decision(entry, report, entries)
+    and entry.saw(resolution)
+    and is_choice_to_approve(entry, estimate, entries)
 }
 
 // A case needs just what the rest of its report shows it to.

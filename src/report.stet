@@ -4,13 +4,14 @@ part proofs/report
 import json { Json }
 import ./decisions { Quote, standing, verdict, Verdict }
 import ./history { Entry, has_distinct_ids, History }
-import ./ledger { Flaw, Ledger }
+import ./ledger { Flaw, goes_against, Ledger }
 import ./moves { Act, Kwacha, MoveId, Signed, UnixSeconds }
 import ./people { Name }
 import ./promises {
-  covers_no_more_than_approved, covers_only_approved_work, is_finished_fits, needs_fit,
-  shows_all_work, shows_each_record_once, shows_only_real_rulings, shows_standing_decisions,
-  status_fits_decisions, totals_fit, voids_no_sound_decision, was_approved,
+  answers, covers_no_more_than_approved, covers_only_approved_work, is_finished_fits,
+  keeps_cancellations, needs_fit, shows_all_work, shows_each_record_once, shows_only_real_rulings,
+  shows_standing_decisions, status_fits_decisions, totals_fit, voids_no_sound_decision,
+  was_approved,
 }
 import ./spending { Assessed, Cover }
 
@@ -75,6 +76,14 @@ pub fn Report.new(id: MoveId, stored: [(MoveId, Signed)]) -> Report {
   // No decision is passed over, and only a district officer can overrule a cancellation.
   claim shows_standing_decisions(result, History(stored).entries)
   claim voids_no_sound_decision(result, History(stored).entries)
+  claim keeps_cancellations(result, History(stored).entries)
+
+  // Only a district officer can bring back an estimate that a resolution went against.
+  claim keeps_resolutions(
+    result,
+    Ledger(History(stored).entries).decisions,
+    History(stored).entries,
+  )
 
   // An approval covers only the estimate that its signer had seen, and no more than that named.
   claim covers_only_approved_work(result, History(stored).entries)
@@ -114,6 +123,7 @@ pub fn Report.new(id: MoveId, stored: [(MoveId, Signed)]) -> Report {
     latest: history.latest(),
   }
 
+  proof seeing_is_transitive(entries)
   prove are_views_of(report.work, assessed)
   proof totals_are_as_shown(report.work, assessed)
   prove every item in assessed { ledger.work.has(item.work) and entries.has(item.work.entry) }
@@ -125,7 +135,22 @@ pub fn Report.new(id: MoveId, stored: [(MoveId, Signed)]) -> Report {
   proof decisions_are_shown(report, ledger, entries)
   proof sound_decisions_count(report, ledger, entries)
   proof status_is_as_decided(report, ledger, entries)
+  proof cancellations_are_kept(report, ledger, entries)
+  proof resolutions_are_kept(report, ledger, entries)
   report
+}
+
+// This takes a clash's sides from the ledger, since they can't be told without judging the moves.
+spec fn keeps_resolutions(report: Report, decisions: [Decision], entries: [Entry]) -> Bool {
+  if report.approved is some(approved) {
+    every resolution in decisions {
+      if goes_against(resolution, approved.estimate, decisions) {
+        any entry in entries {
+          answers(entry, resolution.entry, approved.estimate, report, entries)
+        }
+      }
+    }
+  }
 }
 
 table status_of(decided: Verdict) -> Status {

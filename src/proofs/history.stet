@@ -35,6 +35,49 @@ proof fn placing_frees(ids: [MoveId], placed: [Int], index: Int, stored: [(MoveI
       + if is_among(stored[index].0, placed, stored) { 0 } else { ids.count_of(stored[index].0) }
 }
 
+// Having seen a move is having seen all that its author had.
+pub spec fn is_transitive(entries: [Entry]) -> Bool {
+  every late in entries {
+    every middle in entries {
+      every early in entries {
+        if late.saw(middle) and middle.saw(early) { late.saw(early) }
+      }
+    }
+  }
+}
+
+pub proof fn seeing_is_transitive(entries: [Entry]) {
+  require every at, entry in entries { entry.position() == at }
+  require every entry in entries { saw_just_what_it_names(entry, entries) }
+  claim is_transitive(entries)
+
+  prove every late in entries {
+    every middle in entries {
+      every early in entries {
+        if late.saw(middle) and middle.saw(early) { late.saw(early) }
+      }
+    }
+  } by {
+    sees_through(late, middle, early, entries)
+  }
+}
+
+proof fn sees_through(late: Entry, middle: Entry, early: Entry, entries: [Entry]) {
+  require every at, entry in entries { entry.position() == at }
+  require every entry in entries { saw_just_what_it_names(entry, entries) }
+  require entries.has(late), entries.has(middle), entries.has(early)
+  decreases late.position()
+  claim if late.saw(middle) and middle.saw(early) { late.saw(early) }
+
+  prove every named in entries {
+    if named.position() < late.position() and named.saw(middle) and middle.saw(early) {
+      named.saw(early)
+    }
+  } by {
+    sees_through(named, middle, early, entries)
+  }
+}
+
 // Whether naming this move is having seen the one at `position`.
 spec fn leads_to(placed: Map<MoveId, Entry>, id: MoveId, position: Int) -> Bool {
   placed.get(id) is some(entry)

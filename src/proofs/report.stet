@@ -2,9 +2,12 @@
 part of report
 
 import ../decisions { Decision, is_replaced, is_resolved_against, is_verdict_on }
+import ../history { is_transitive, seeing_is_transitive }
+import ../ledger { is_bound }
 import ../promises {
-  choice_of, cost_of, counts_as_decision, covered_under, estimate_of, has_backing, has_lost,
-  has_room, is_choice_to_approve, is_listed, is_shown_void, listed, shows, total_of,
+  chose_against, defies_resolution, is_cancellation, may_cancel, saw_cancellation, choice_of,
+  cost_of, counts_as_decision, covered_under, estimate_of, has_backing, has_lost, has_room,
+  is_choice_to_approve, is_listed, is_shown_void, listed, shows, total_of,
 }
 import ../spending {
   covered_amount, covered_on, fits_rulings, is_backed, is_within_an_estimate,
@@ -19,7 +22,7 @@ spec fn is_choice_of(decision: Decision, entries: [Entry]) -> Bool {
   match decision.outcome {
     :approved(quote) => is_choice_to_approve(decision.entry, quote.entry.id, entries)
     :rejected => choice_of(decision.entry, entries) is :reject(_)
-    :cancelled => choice_of(decision.entry, entries) is :cancel(_)
+    :cancelled => choice_of(decision.entry, entries) is :cancel(_) | :reject(_)
   }
 }
 
@@ -35,8 +38,130 @@ proof fn outcome_is_choice(decision: Decision, ledger: Ledger, entries: [Entry])
   }
 }
 
+// A resolution that cancels a case had seen someone's cancellation.
+proof fn cancelling_has_origin(
+  decision: Decision,
+  report: Report,
+  ledger: Ledger,
+  entries: [Entry],
+) {
+  require is_made_from(ledger, entries), shows_voids(report, ledger), is_transitive(entries)
+  require ledger.decisions.has(decision)
+  decreases decision.entry.position()
+  claim has_origin(decision, report, entries)
+
+  decisions_are_those_that_count(report, ledger, entries)
+  prove every side in ledger.decisions {
+    if side.entry.position() < decision.entry.position() { has_origin(side, report, entries) }
+  } by {
+    cancelling_has_origin(side, report, ledger, entries)
+  }
+}
+
+spec fn has_origin(decision: Decision, report: Report, entries: [Entry]) -> Bool {
+  if decision.outcome is :cancelled {
+    is_cancellation(decision.entry, report, entries)
+      or (decision.entry.signed.move.act is :resolve(_)
+        and saw_cancellation(decision.entry, report, entries))
+  }
+}
+
+// Some resolution that had seen this cancellation approves, or else a cancellation still stands.
+proof fn cancelling_lasts(decision: Decision, ledger: Ledger, entries: [Entry]) {
+  require ledger.is_record_of(entries), is_transitive(entries)
+  require ledger.decisions.has(decision), decision.outcome is :cancelled
+  require every other in ledger.decisions {
+    if other.outcome is :cancelled { is_replaced(other, ledger.decisions) }
+  }
+
+  decreases (1 << 56) - decision.entry.position()
+  claim is_resolved_against(decision, ledger.decisions)
+
+  prove every later in ledger.decisions {
+    if later.entry.saw(decision.entry) and later.outcome is :cancelled {
+      is_resolved_against(later, ledger.decisions)
+    }
+  } by {
+    cancelling_lasts(later, ledger, entries)
+  }
+}
+
+proof fn cancellations_are_kept(report: Report, ledger: Ledger, entries: [Entry]) {
+  require is_made_from(ledger, entries), shows_voids(report, ledger), is_transitive(entries)
+  require report.status
+    == if ledger.request is none { :awaiting_request } else { status_of(verdict(ledger.decisions)) }
+  claim keeps_cancellations(report, entries)
+
+  decisions_are_those_that_count(report, ledger, entries)
+  losers_have_lost(report, ledger, entries)
+  if report.status is not (:cancelled | :clash) {
+    prove every decision in ledger.decisions {
+      if decision.outcome is :cancelled { is_resolved_against(decision, ledger.decisions) }
+    } by {
+      cancelling_lasts(decision, ledger, entries)
+    }
+  }
+}
+
+proof fn losers_have_lost(report: Report, ledger: Ledger, entries: [Entry]) {
+  require is_made_from(ledger, entries), shows_voids(report, ledger)
+  claim every decision in ledger.decisions {
+    if is_resolved_against(decision, ledger.decisions) { has_lost(decision.entry, report, entries) }
+  }
+
+  decisions_are_those_that_count(report, ledger, entries)
+  prove every decision in ledger.decisions { is_choice_of(decision, entries) } by {
+    outcome_is_choice(decision, ledger, entries)
+  }
+
+  prove every decision in ledger.decisions {
+    entries.has(decision.entry) and counts_as_decision(decision.entry, report, entries)
+  }
+}
+
+// Whatever is replaced was seen by a decision that stands.
+proof fn is_seen_by_standing(decision: Decision, ledger: Ledger, entries: [Entry]) {
+  require ledger.is_record_of(entries), is_transitive(entries), ledger.decisions.has(decision)
+  decreases (1 << 56) - decision.entry.position()
+  claim stands_or_is_seen(decision, ledger.decisions)
+
+  prove every later in ledger.decisions {
+    if later.entry.saw(decision.entry) { stands_or_is_seen(later, ledger.decisions) }
+  } by {
+    is_seen_by_standing(later, ledger, entries)
+  }
+}
+
+spec fn stands_or_is_seen(decision: Decision, decisions: [Decision]) -> Bool {
+  not is_replaced(decision, decisions) or any last in decisions {
+    last.entry.saw(decision.entry) and not is_replaced(last, decisions)
+  }
+}
+
+proof fn resolutions_are_kept(report: Report, ledger: Ledger, entries: [Entry]) {
+  require is_made_from(ledger, entries), shows_voids(report, ledger), is_transitive(entries)
+  require report.approved
+    == if verdict(ledger.decisions) is :approved(quote) { some(approved_view(quote)) } else { none }
+  claim keeps_resolutions(report, ledger.decisions, entries)
+
+  decisions_are_those_that_count(report, ledger, entries)
+  prove every decision in ledger.decisions { is_choice_of(decision, entries) } by {
+    outcome_is_choice(decision, ledger, entries)
+  }
+
+  if verdict(ledger.decisions) is :approved(quote) {
+    prove every resolution in ledger.decisions {
+      if goes_against(resolution, quote.entry.id, ledger.decisions) {
+        any later in ledger.decisions { later.restores(quote.entry.id, resolution) }
+      }
+    } by {
+      is_seen_by_standing(resolution, ledger, entries)
+    }
+  }
+}
+
 proof fn status_is_as_decided(report: Report, ledger: Ledger, entries: [Entry]) {
-  require is_made_from(ledger, entries)
+  require is_made_from(ledger, entries), shows_voids(report, ledger), is_transitive(entries)
   require report.decisions == standing(ledger.decisions).map(decision => entry_view(decision.entry))
   require report.status
     == if ledger.request is none { :awaiting_request } else { status_of(verdict(ledger.decisions)) }
@@ -50,6 +175,10 @@ proof fn status_is_as_decided(report: Report, ledger: Ledger, entries: [Entry]) 
     outcome_is_choice(decision, ledger, entries)
   }
 
+  prove every decision in ledger.decisions { has_origin(decision, report, entries) } by {
+    cancelling_has_origin(decision, report, ledger, entries)
+  }
+
   listing_finds_decisions(report.decisions, standing(ledger.decisions), entries)
   sides_give_status(report, verdict(ledger.decisions), standing(ledger.decisions), entries)
 }
@@ -61,7 +190,10 @@ proof fn sides_give_status(
   entries: [Entry],
 ) {
   require is_verdict_on(decided, current)
-  require every decision in current { is_choice_of(decision, entries) }
+  require every decision in current {
+    is_choice_of(decision, entries) and has_origin(decision, report, entries)
+  }
+
   require every side in listed(report.decisions, entries) {
     any decision in current { decision.entry == side }
   }
@@ -128,8 +260,27 @@ proof fn decisions_are_shown(report: Report, ledger: Ledger, entries: [Entry]) {
 }
 
 proof fn sound_decisions_count(report: Report, ledger: Ledger, entries: [Entry]) {
-  require is_made_from(ledger, entries), shows_voids(report, ledger)
+  require is_made_from(ledger, entries), shows_voids(report, ledger), is_transitive(entries)
   claim voids_no_sound_decision(report, entries)
+
+  prove every decision in ledger.decisions { has_origin(decision, report, entries) } by {
+    cancelling_has_origin(decision, report, ledger, entries)
+  }
+
+  prove every entry in entries {
+    if is_bound(entry, ledger.decisions) { defies_resolution(entry, report, entries) }
+  } by {
+    bound_defies(entry, report, ledger, entries)
+  }
+
+  decisions_are_those_that_count(report, ledger, entries)
+}
+
+proof fn bound_defies(entry: Entry, report: Report, ledger: Ledger, entries: [Entry]) {
+  require is_made_from(ledger, entries),
+    shows_voids(report, ledger),
+    is_bound(entry, ledger.decisions)
+  claim defies_resolution(entry, report, entries)
 
   decisions_are_those_that_count(report, ledger, entries)
   prove every decision in ledger.decisions { is_choice_of(decision, entries) } by {
@@ -193,10 +344,7 @@ proof fn covered_work_has_backing(
     entries.has(decision.entry) and counts_as_decision(decision.entry, report, entries)
   }
 
-  prove every decision in ledger.decisions {
-    if is_resolved_against(decision, ledger.decisions) { has_lost(decision.entry, report, entries) }
-  }
-
+  losers_have_lost(report, ledger, entries)
   listing_finds_decisions(report.decisions, standing(ledger.decisions), entries)
 }
 
