@@ -109,7 +109,6 @@ proof fn losers_have_lost(report: Report, ledger: Ledger, entries: [Entry]) {
     if is_resolved_against(decision, ledger.decisions) { has_lost(decision.entry, report, entries) }
   }
 
-  decisions_are_those_that_count(report, ledger, entries)
   prove every decision in ledger.decisions { is_choice_of(decision, entries) } by {
     outcome_is_choice(decision, ledger, entries)
   }
@@ -272,8 +271,6 @@ proof fn sound_decisions_count(report: Report, ledger: Ledger, entries: [Entry])
   } by {
     bound_defies(entry, report, ledger, entries)
   }
-
-  decisions_are_those_that_count(report, ledger, entries)
 }
 
 proof fn bound_defies(entry: Entry, report: Report, ledger: Ledger, entries: [Entry]) {
