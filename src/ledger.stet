@@ -311,6 +311,7 @@ fn Ledger.decide(edit self, entry: Entry, take outcome: Outcome) {
   proved require @precedes(entry.position())
   proved require is_outcome_of(entry, outcome)
   proved require if outcome is :approved(quote) { @quotes.has(quote) }
+  claim if fails { @bars(entry) }
 
   seen = @decisions_seen_by(entry)
   force: Force = match verdict(seen) {

@@ -168,14 +168,7 @@ fn save(edit state: State, signed: Signed) -> Bool {
   }
 
   // A new move is refused just at the limits that NOTES.md gives.
-  claim if (old state).moves.row(key_of(signed)) is none {
-    fails
-      == ((case_size(old state, signed.by, key_of(signed).1) >= 500
-          and own_rows_in_case(old state, signed.by, key_of(signed).1).size() >= 10)
-        or own_rows_in_case(old state, signed.by, key_of(signed).1).size() >= 100
-        or own_rows(old state, signed.by).size() >= 20_000
-        or bytes_with(old state, signed) > 10_000_000)
-  }
+  claim if (old state).moves.row(key_of(signed)) is none { fails == is_at_limit(old state, signed) }
 
   // Whatever others have uploaded, only my own quotas can refuse my first ten moves on a case.
   claim if own_rows_in_case(old state, signed.by, key_of(signed).1).size() < 10
@@ -194,6 +187,15 @@ fn save(edit state: State, signed: Signed) -> Bool {
   check_room(state, signed, case: key.1)
   state.moves.insert(key, Private(signed.by.district, signed))
   true
+}
+
+spec fn is_at_limit(state: State, signed: Signed) -> Bool {
+  case = key_of(signed).1
+  own_in_case = own_rows_in_case(state, signed.by, case).size()
+  (case_size(state, signed.by, case) >= 500 and own_in_case >= 10)
+    or own_in_case >= 100
+    or own_rows(state, signed.by).size() >= 20_000
+    or bytes_with(state, signed) > 10_000_000
 }
 
 spec fn case_size(state: State, by: Person, case: Text) -> Int {

@@ -23,6 +23,9 @@ proof fn same_own_counts(first: State, second: State, by: Person, case: Text) {
 }
 
 fn refusal_of(state: State, signed: Signed) -> error.Error? {
+  claim (result is not none)
+    == (state.moves.row(key_of(signed)) is none and is_at_limit(state, signed))
+
   key = key_of(signed)
   if not state.moves.has(key) {
     check_room(state, signed, case: key.1) catch refusal { return refusal }
