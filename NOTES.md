@@ -2,8 +2,8 @@
 
 ## Open questions about the spec
 1. **Does a district officer's approval still free an estimate once it has been overruled?** It has
-   to be "a move that counts", which here means one that isn't void. So it does. That only matters if
-   the resolution that overruled it didn't go against the same estimate, as when an approval of
+   to be "a move that counts", which here means one that isn't void. So it does. That only matters
+   if the resolution that overruled it didn't go against the same estimate, as when an approval of
    another estimate had replaced it, and lost in its place.
 
 ## Rules that must always hold

@@ -45,7 +45,7 @@ show  # ["cancelled",[],"ratified"]
 Moves are kept in memory, and never removed. An account that fills its quota takes up to about 35
 MB, and the store should stay under half of the server's memory. So **allow 70 MB for each
 account**, in `STET_MEMORY` or the container's limit. One that passed the quota before there was one
-needs four times the size of its moves' JSON. When memory is full, every upload gets 507.
+needs up to seven times the size of its moves' JSON. When memory is full, new moves get 507.
 
 A full case still takes ten moves from each account in its district, and is rebuilt on each read.
 With 2,500 moves, that took under a second if most were void, and up to five if most were decisions,
@@ -58,10 +58,10 @@ case's id. `seen` lists moves of the same case. Naming a move also stands for al
 had seen, so a case's `latest` is enough. `signed_at` is in Unix seconds, and decides nothing.
 
 `seen` takes at most 500 ids, and a crowded case's `latest` can have more. A device then names the
-case's `decisions` and the estimate or work that its act is about, then its `work` and `rulings`, and
-as much of `latest` as still fits. It loses nothing by leaving out void moves. Any other move that
-`seen` doesn't lead to counts as unseen. So if those that matter don't fit either, the next move
-names this one and the rest, as when a district officer settles a very large clash in two steps.
+case's `decisions` and the estimate or work that its act is about, then its `work` and `rulings`,
+and as much of `latest` as still fits. After those, it loses nothing by leaving out void moves. A
+move that `seen` doesn't lead to counts as unseen. So if those that matter don't fit either, the
+next move names this one and the rest, as when a very large clash is resolved in two steps.
 
 A move's id is the SHA-256 of its canonical JSON (RFC 8785) in lower-case hex, with unset fields
 left out. A null is refused. So a device can work it out offline, as `jq -cjS . | sha256sum` does.
@@ -94,8 +94,9 @@ To send a move again, send exactly the same values. Amounts are whole kwacha.
 
 - A case's `status` is `awaiting_request`, `undecided`, `approved`, `rejected`, `cancelled` or `clash`.
 - It `needs` any of `resolution`, `ratification` and `missing_moves`.
-- A resolution binds the officers. Their approval of an estimate that lost is void, with the `reason`
-  `estimate_overruled`, until a district officer approves or upholds it.
+- A resolution binds the officers. Their approval of an estimate that lost is void, as
+  `estimate_overruled`, if they had seen it lose, and no district officer approve or uphold it
+  since.
 - Work's `standing` is `covered`, `needs_ratification`, `unauthorized`, `ratified`, `declined` or
   `disputed`. The second and third come with a `reason`.
 
@@ -109,7 +110,7 @@ Arrival (src/arrival_order.stet, src/uploads.stet and src/state.stet)
   unless the store is full or fails.
 - Whatever others have uploaded, only a person's own quotas can refuse to save their first ten moves
   on a case.
-- A new move is saved only if its bytes, with the store's total for its author, are within 10,000,000.
+- A new move is saved only if it and the store's total for its author fit in 10,000,000 bytes.
 - An accepted batch is all saved, and saving a move again changes nothing.
 - No route changes or removes a saved move or a post. None saves a move except for its author, under
   their district and its own id, or gives out a post except for an admin.
@@ -183,5 +184,7 @@ Districts (src/privacy.stet)
   lines above.
 - Simultaneous uploads, restarts, crashes and disk faults.
 - That an outsider is sent the same bytes whether or not another district has uploaded a case.
-- Ids, a receipt's `is_held`, which cases a list shows, accounts, and the largest sizes on the built
-  server. slow/crowd.py, which the gate doesn't run, takes a case to 2,500 of the largest moves.
+- A move's id and its size in bytes, which 409 it gets, a receipt's `is_held`, which cases a list
+  shows, and accounts.
+- The largest sizes, on the built server. slow/crowd.py, which the gate doesn't run, takes a case to
+  2,500 of the largest moves.

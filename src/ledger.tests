@@ -156,7 +156,7 @@ test "a ruling needs a district officer who saw work that wasn't covered" {
   expect story.flaw(ruling) == flaw
 }
 
-test "upholding a rejection leaves a case cancelled, whether or not its signer saw the cancellation" {
+test "upholding a rejection keeps a cancellation, whether or not its signer had seen that" {
   var story = Story()
   (quote, approval) = story.add_approved_estimate()
   rejection = story.add(other_officer, reject, [quote])
