@@ -1,10 +1,16 @@
 # Notes
 
 ## Open questions about the spec
-1. **Does a district officer's approval still free an estimate once it has been overruled?** It has
-   to be "a move that counts", which here means one that isn't void. So it does. That only matters
-   if the resolution that overruled it didn't go against the same estimate, as when an approval of
-   another estimate had replaced it, and lost in its place.
+1. **Which records "put it over", when `over_estimate` may be lifted?** Here they're the record
+   itself, and those that its author saw counting against the estimate for more than 0. One that was
+   declined only afterwards is still among them, or a case with no corrections would change. One
+   that they saw declined or at 0 isn't, even if it counts again later.
+2. **Is `over_estimate` lifted from a record that's corrected to 0 and finished, if the others are
+   over the estimate without it?** Here it isn't, since those records don't fit. A record that said
+   0 from the start is still never over the estimate.
+3. **May a withdrawn record be ruled on?** Here it may, since only a ruling on covered work is void.
+   The ruling is about 0. So if the record is then corrected upward, a ratification leaves it
+   disputed, and a decline leaves it declined.
 
 ## Rules that must always hold
 1. The same moves give the same case, whatever order they arrive in.
@@ -19,13 +25,18 @@
    refused.
 9. Once a resolution has gone against an estimate, the case isn't approved on it until a district
    officer who knew of that approves or upholds it.
+10. A record never counts for more than it first said, and is never ratified for more than a
+    district officer saw when ratifying it.
+11. Only I or a district officer can correct my record, and what I first recorded is always shown
+    and counted in `recorded`.
 
 ## Other rules
 
 Moves
 - A move's signer is the account that uploads it, so one device can't carry another person's moves.
 - A move that names a lost move stays held, and nobody can dismiss it. Its author can make it again
-  without the lost one. If that does turn up, spending that was recorded again appears twice.
+  without the lost one. If that does turn up, spending that was recorded again appears twice, until
+  one of the records is withdrawn.
 - A signer is believed about what they had seen, and needn't name their own last move. So leaving
   out a cancellation passes for good faith, and an officer can end a clash with a rejection by
   approving again and naming only the rejection.
@@ -36,8 +47,8 @@ Moves
   lead to it.
 - A move that names a move of another case or district is held for ever.
 - A void move's `reason` is the first that applies of `not_allowed`, `estimate_not_seen`,
-  `already_cancelled`, `estimate_overruled`, `no_clash_seen`, `not_a_side`, `work_not_seen` and
-  `already_covered`.
+  `already_cancelled`, `estimate_overruled`, `no_clash_seen`, `not_a_side`, `work_not_seen`,
+  `already_covered`, `not_own_work` and `above_record`.
 - Stored cases are judged by today's rules, whenever their moves were made.
 
 Decisions
@@ -54,8 +65,9 @@ Decisions
   the resolution upheld something that disagrees.
 - An `officer`'s approval is void, as `estimate_overruled`, if they had seen a resolution go against
   that estimate. It isn't if, for each such resolution, they had also seen a district officer who
-  knew of it approve or uphold that estimate, by a move that isn't void. A district officer may
-  always approve it, and a new estimate of the same amount is another estimate.
+  knew of it approve or uphold that estimate, by a move that isn't void. That frees the estimate
+  even if it's later overruled. A district officer may always approve it, and a new estimate of the
+  same amount is another estimate.
 - A resolution overrules the decisions that its signer had seen and that disagree with it. It spares
   those from before the clash: any that every side had seen, or that a side it agrees with replaced.
 - For work, an overruled decision counts as never made, so overruling a resolution undoes its own
@@ -65,23 +77,45 @@ Decisions
 
 Work
 - Work is in good faith if, as far as its author could see, its estimate was the approved one and
-  had room for the cost. An approval that they hadn't seen doesn't cover it.
+  had room for the cost that they first gave. The corrections that they had seen count, and what a
+  corrector had seen doesn't. An approval that they hadn't seen doesn't cover it.
+- `over_estimate` is lifted while the records that put it over, itself included, fit at their
+  present amounts. The work is then in good faith.
 - Such work needs ratification if a rejection, a cancellation or another estimate's approval crossed
   it and wasn't overruled, or if its own approval was overruled. Otherwise, a decision whose signer
   had seen the work leaves it covered.
 - Work that isn't in good faith is kept, counted and marked `unauthorized`. A district officer can
   still ratify or decline it.
-- An estimate prices the whole repair. All spending on the case counts against it, unless it was
-  declined. If records that crossed overspend together, each needs ratification, in full.
-- A ruling on work that its signer could see was covered is void. Any other holds whatever arrives
+- An estimate prices the whole repair. All spending on the case counts against it at present
+  amounts, unless it's declined. If records that crossed overspend together, each needs
+  ratification, in full. So does work in good faith that no longer fits after a correction.
+- A ruling on work that its signer could see was covered is void. Any other stands whatever arrives
   later, until a ruling that has seen it replaces it. Rulings that cross and disagree leave the
-  work disputed.
+  work disputed, with no `reason`.
+- A ruling is about the amount that its signer could see. Ratified work is `disputed`, as
+  `amount_changed`, while its present amount is above what every standing ratification's signer
+  could see. So is declined work, while it's below what every standing decline's signer could see.
 - A case `needs` ratification while any work is `needs_ratification`, `unauthorized` or `disputed`.
 - Unauthorized work's `reason` is what its author saw (`no_approval_seen`, `saw_rejection`,
   `saw_cancellation` or `saw_clash`), or else `other_estimate`, or else `over_estimate`. For work
   that needs ratification, it's the first that applies of `crossed_a_decision`, `approval_overruled`
   and `crossed_other_spending`.
-- A case `is_finished` only if a record that says so has a standing other than `declined`.
+- A case `is_finished` only if a record that's finished at present has a standing other than
+  `declined`.
+
+Corrections
+- A correction is void unless its signer is a technician or a district officer (`not_allowed`), had
+  seen the record (`work_not_seen`), is its author if they're a technician (`not_own_work`), and
+  gives no more than it first said (`above_record`). The case's status makes no difference.
+- A correction replaces those of the same record that its signer had seen, but a technician's never
+  replaces a district officer's.
+- A record's present amount is the lowest among the corrections that stand, and it's finished only
+  if they all say so. With none, it keeps its own figures.
+- A record whose corrections leave it at 0 and not finished is `withdrawn`, whatever else applies.
+  It has no `reason`, and needs no ratification. A later correction can bring it back.
+- A correction is no decision, and a decision that crossed only the correction changes nothing.
+- `spending.recorded` and `spending.held` total what records first said. The totals by standing use
+  present amounts, and with `corrected` they add up to `recorded`.
 
 People
 - Technicians give estimates and record work. Everyone in a district can read all of its cases.
