@@ -2,12 +2,13 @@
 // that arrives later can't turn a valid one void, or a void one valid.
 part proofs/ledger
 
+import ./corrections { Correction }
 import ./decisions {
   are_in_order, Decision, Force, is_estimate_overruled, is_replaced, losing_estimates, Outcome,
   outcome_of_resolution, Quote, settled_positions, standing, verdict,
 }
 import ./history { Entry }
-import ./moves { Act, MoveId, WorkDone }
+import ./moves { Act, MoveId, WorkCorrection, WorkDone }
 import ./people { Person, Role }
 import ./promises { is_entitled_decision, is_estimate, is_ruling_on, is_sound_decision, is_work }
 import ./spending { assess, Assessed, basis_of, charged_work, Ruling, Work }
@@ -22,6 +23,8 @@ pub type Flaw =
   | not_a_side
   | work_not_seen
   | already_covered
+  | not_own_work
+  | above_record
 
 pub data Void { entry: Entry, flaw: Flaw }
 
@@ -31,6 +34,7 @@ pub type Ledger {
   pub readonly decisions: List<Decision> = [],
   pub readonly work: List<Work> = [],
   pub readonly rulings: List<Ruling> = [],
+  pub readonly corrections: List<Correction> = [],
   pub readonly voids: List<Void> = [],
 }
   claim every quote in @quotes { is_as_quoted(quote) }
@@ -245,11 +249,12 @@ pub fn Ledger.new(entries: [Entry]) -> Ledger {
 }
 
 table may_make(role: Role, act: Act) -> Bool {
-  :clinic                       | :request(_) or :cancel(_)                => true
-  :technician                   | :estimate(_) or :work(_)                 => true
-  :officer or :district_officer | :approve(_) or :reject(_) or :cancel(_)  => true
-  :district_officer             | :resolve(_) or :ratify(_) or :decline(_) => true
-  _                             | _                                        => false
+  :clinic                          | :request(_) or :cancel(_)                => true
+  :technician                      | :estimate(_) or :work(_)                 => true
+  :officer or :district_officer    | :approve(_) or :reject(_) or :cancel(_)  => true
+  :district_officer                | :resolve(_) or :ratify(_) or :decline(_) => true
+  :technician or :district_officer | :correct(_)                              => true
+  _                                | _                                        => false
 }
 
 // A clinic has a say only in its own cases.
@@ -287,6 +292,7 @@ fn Ledger.record(edit self, entry: Entry) {
     :work(done) => @add_work(entry, done)
     :ratify(review) => @add_ruling(entry, review.work, is_ratified: true)
     :decline(review) => @add_ruling(entry, review.work, is_ratified: false)
+    :correct(figures) => @add_correction(entry, figures)
   }
 }
 
@@ -383,6 +389,21 @@ fn Ledger.add_ruling(edit self, entry: Entry, work_id: MoveId, is_ratified: Bool
   item = seen.first_where(other => other.work.entry.id == work_id) else fail Flaw.work_not_seen
   if item.cover is :covered { fail Flaw.already_covered }
   @rulings.push(Ruling { entry, work: item.work.entry, is_ratified })
+}
+
+// Further spending is new work, so a correction can't go above what the record first said.
+fn Ledger.add_correction(edit self, entry: Entry, figures: WorkCorrection) {
+  work = @work.first_where(other => other.entry.id == figures.work and entry.saw(other.entry))
+    else fail Flaw.work_not_seen
+  by = entry.signed.by
+  if by.role is :technician and by.name != work.entry.signed.by.name { fail Flaw.not_own_work }
+  if figures.spent > work.spent { fail Flaw.above_record }
+  @corrections.push(Correction {
+    entry,
+    work: work.entry,
+    spent: figures.spent,
+    is_finished: figures.is_finished,
+  })
 }
 
 pub fn Ledger.assessed(self) -> List<Assessed> {

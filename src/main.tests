@@ -6,12 +6,13 @@ import server/access_test { Customer }
 import server/request_search
 import server/scenarios { Reply, TestClient, anonymous, as_user, kill, start, wait }
 import server/two_worlds
-import ./moves { Act, Move, MoveId, Request }
+import ./moves { Act, Move, MoveId, Request, Signed }
 import ./people { Name, Person, Role }
 import ./report { Report }
+import ./story as stories
 import ./story {
-  approve, cancel, cancellation_of_size, cast, estimate, other_nurse, random_story, ratify, resolve,
-  work_on,
+  approve, cancel, cancellation_of_size, cast, correct, estimate, other_nurse, random_story, ratify,
+  resolve, Story, work_on,
 }
 
 const admin_settings: List<Text> = ["ADMIN_NAME=admin", "ADMIN_PASSWORD=admin password"]
@@ -217,6 +218,37 @@ test "a district officer finds a clash, resolves it and ratifies the work" with 
     expect chief.get("/cases?status=cancelled&clinic=mua").int_at("cases.0.spending.ratified") == 80
     expect chief.get("/cases?clinic=mtakataka").int_at("cases.size") == 0
   })
+}
+
+test "a correction that's void is accepted, and changes no record" with scenarios {
+  with_server(() => {
+    var story = Story()
+    (quote, approval) = story.add_approved_estimate()
+    done = story.then(stories.technician, work_on(quote, 85_000, is_finished: false))
+    story.then(stories.officer, correct(done, 8_500))
+    story.add(stories.chief, correct(done, 8_500), [approval])
+    story.then(stories.other_technician, correct(done, 90_000))
+    story.then(stories.technician, correct(done, 85_001))
+
+    clients = admit_cast()
+    upload_each(clients, story.moves)
+    shown = clients["mercy"].get("/cases/{story.case}")
+    expect List.filled_by(4, i => shown.text_at("void.{i}.reason")).sorted()
+      == ["above_record", "not_allowed", "not_own_work", "work_not_seen"]
+    expect shown.int_at("spending.covered") == 85_000 and shown.json_at("corrections") == "[]"
+  })
+}
+
+fn admit_cast() -> Map<Name, TestClient> {
+  admin = log_in("admin")
+  for person in cast { expect add_person(admin, person).status() == 201 }
+  Map.of(cast, person => (person.name, log_in(person.name)))
+}
+
+fn upload_each(clients: Map<Name, TestClient>, arrivals: [(MoveId, Signed)]) {
+  for (_, signed) in arrivals {
+    expect upload(clients[signed.by.name], [signed.move]).status() == 200
+  }
 }
 
 test "pages show each case once" with scenarios {
@@ -447,9 +479,7 @@ test "the same moves give the same case, in any order, with repeats and a restar
   var arrivals = story.moves + rng.sample(story.moves, 4)
   rng.shuffle(edit arrivals)
   with_server(() => {
-    admin = log_in("admin")
-    for person in cast { expect add_person(admin, person).status() == 201 }
-    clients = Map.of(cast, person => (person.name, log_in(person.name)))
+    clients = admit_cast()
 
     // Devices come into signal four at a time.
     for wave in arrivals.chunks(4) {

@@ -50,6 +50,7 @@ pub fn report_of(case: MoveId, made: [(MoveId, Signed)]) -> Report {
     decisions: open_decisions(valid).map(fact => fact.view()),
     work,
     rulings: valid.filter(fact => fact.act is :ratify(_) | :decline(_)).map(fact => fact.view()),
+    corrections: valid.filter(fact => fact.act is :correct(_)).map(fact => fact.view()),
     is_finished: work
       .filter(item => item.standing != "declined")
       .any(item => item.move.act is :work(done) and done.is_finished),
@@ -125,6 +126,7 @@ fn is_entitled(by: Person, act: Act) -> Bool {
     :approve(_) | :reject(_) => is_officer
     :cancel(_) => is_officer or by.clinic == "mua"
     :resolve(_) | :ratify(_) | :decline(_) => by.role is :district_officer
+    :correct(_) => by.role is :technician | :district_officer
   }
 }
 
@@ -155,13 +157,24 @@ fn judge(fact: Fact, known: [Fact]) -> Fact {
     }
     :work(done) => Fact { ..fact, lapse: lapse_in(fact, done.estimate, known) }
     :ratify(review) | :decline(review) => {
-      work = known.first_where(other => other.id == review.work and other.act is :work(_))
-        else fail Flaw.work_not_seen
+      work = record_named(review.work, known)
       if fate(work, known).standing == "covered" { fail Flaw.already_covered }
+      fact
+    }
+    :correct(figures) => {
+      work = record_named(figures.work, known)
+      if not fact.is_by_chief() and fact.signed.by != work.signed.by { fail Flaw.not_own_work }
+      if figures.spent > cost(work.act) { fail Flaw.above_record }
       fact
     }
   }
 }
+
+fn record_named(id: MoveId, known: [Fact]) -> Fact {
+  known.first_where(fact => fact.id == id and fact.act is :work(_)) else fail Flaw.work_not_seen
+}
+
+fn Fact.is_by_chief(self) -> Bool { @signed.by.role is :district_officer }
 
 fn lapse_in(work: Fact, estimate: MoveId?, known: [Fact]) -> Text? {
   match status(known) {

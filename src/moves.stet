@@ -36,6 +36,9 @@ pub WorkDone is Json { null_is_none = false }
 
 pub data WorkReview { work: MoveId, note: Note }
 
+// A record's true figures.
+pub data WorkCorrection { work: MoveId, spent: Kwacha, is_finished: Bool, note: Note }
+
 pub type Act =
   | request(Request)
   | estimate(Estimate)
@@ -46,6 +49,7 @@ pub type Act =
   | work(WorkDone)
   | ratify(WorkReview)
   | decline(WorkReview)
+  | correct(WorkCorrection)
 
 pub Act is Json { tag = :member("type") }
 

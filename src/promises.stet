@@ -106,7 +106,7 @@ pub spec fn is_entitled_decision(entry: Entry, entries: [Entry]) -> Bool {
     :cancel(_) => by.role is :officer | :district_officer
       or (by.role is :clinic and by.clinic == entries.first()?.signed.by.clinic)
     :resolve(_) => by.role is :district_officer
-    :request(_) | :estimate(_) | :work(_) | :ratify(_) | :decline(_) => false
+    :request(_) | :estimate(_) | :work(_) | :ratify(_) | :decline(_) | :correct(_) => false
   }
 }
 

@@ -48,6 +48,7 @@ pub data Report {
   decisions: List<MoveView>,  // those that stand, which in a clash are its sides
   work: List<WorkView>,
   rulings: List<MoveView>,
+  corrections: List<MoveView>,  // including those that were replaced
   is_finished: Bool,
   spending: Totals,
   void: List<VoidView>,
@@ -115,6 +116,7 @@ pub fn Report.new(id: MoveId, stored: [(MoveId, Signed)]) -> Report {
     decisions: standing(ledger.decisions).map(decision => entry_view(decision.entry)),
     work: assessed.map(work_view),
     rulings: ledger.rulings.map(ruling => entry_view(ruling.entry)),
+    corrections: ledger.corrections.map(correction => entry_view(correction.entry)),
     is_finished: assessed.any(item => item.work.is_finished and item.cover is not :declined),
     spending: totals(assessed, history.held),
     void: ledger.voids.map(void => VoidView { move: entry_view(void.entry), reason: void.flaw }),

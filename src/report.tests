@@ -2,7 +2,8 @@ import random
 import ./model
 import ./spending { Doubt, Lapse }
 import ./story {
-  chief, decline, random_story, ratify, Story, story_of_clashes, technician, work_on,
+  chief, decline, random_story, ratify, Story, story_of_clashes, story_of_corrections, technician,
+  work_on,
 }
 
 // The model has no opinion on the order of moves that crossed.
@@ -13,6 +14,7 @@ fn Report.in_id_order(self) -> Report {
     decisions: @decisions.sorted_by(move => move.id),
     work: @work.sorted_by(work => work.move.id),
     rulings: @rulings.sorted_by(move => move.id),
+    corrections: @corrections.sorted_by(move => move.id),
     void: @void.sorted_by(void => void.move.id),
     latest: @latest.sorted(),
   }
@@ -46,11 +48,13 @@ test "declined work doesn't finish a repair" {
 
 test "cases agree with a plain model, and the stories reach every kind of ending" {
   var rng = random.new(1), reached = Set<Text>()
-  for round in 0..2000 {
+  for round in 0..3500 {
     story = if round < 1500 {
       random_story(edit rng, length: 3 + round % 22)
-    } else {
+    } else if round < 2000 {
       story_of_clashes(edit rng, decisions: round % 12)
+    } else {
+      story_of_corrections(edit rng, length: 2 + round % 18)
     }
 
     late = if rng.chance(0.2) { rng.sample(story.moves, 1).map(((id, _)) => id) } else { [] }

@@ -3,7 +3,7 @@ import json
 import random
 import ./moves {
   Act, Approval, Estimate, Kwacha, Move, MoveId, Reason, Request, Resolution, Signed, UnixSeconds,
-  WorkDone, WorkReview,
+  WorkCorrection, WorkDone, WorkReview,
 }
 import ./people { Name, Person }
 import ./report { Report }
@@ -31,6 +31,10 @@ pub fn work_on(quote: MoveId?, spent: Kwacha, is_finished: Bool = true) -> Act {
 pub fn ratify(work: MoveId) -> Act { :ratify(WorkReview { work, note: "It was needed" }) }
 
 pub fn decline(work: MoveId) -> Act { :decline(WorkReview { work, note: "No receipt" }) }
+
+pub fn correct(work: MoveId, spent: Kwacha, is_finished: Bool = false) -> Act {
+  :correct(WorkCorrection { work, spent, is_finished, note: "I mistyped it" })
+}
 
 // A move with just this many bytes of JSON. It names its case over and over, and its note has the
 // rest.
@@ -123,6 +127,35 @@ pub fn random_story(edit rng: random.Rng, length: Int) -> Story {
     }
 
     story.add(by, act, seen)
+  }
+
+  story
+}
+
+// Makes up a case whose estimate of 90,000 is approved, and whose further moves are mostly work,
+// corrections and rulings.
+pub fn story_of_corrections(edit rng: random.Rng, length: Int) -> Story {
+  var story = Story()
+  (quote, approval) = story.add_approved_estimate()
+  for _ in 0..length {
+    records = story.moves.filter(((_, signed)) => signed.move.act is :work(_))
+    (done, record) = rng.choice(records) else story.moves[0]
+    spent = [0, 0, 10_000, 30_000, 45_000, 60_000, 90_000, 120_000][rng.below(8)]
+    is_finished = rng.chance(0.4)
+    (usual_author, act) = match if records.is_empty() { 0 } else { rng.below(24) } {
+      0..=2 => (technician, work_on(quote, spent, is_finished))
+      3..=5 => (other_technician, work_on(quote, spent, is_finished))
+      6..=13 => (record.by, correct(done, spent, is_finished))
+      14..=16 => (chief, correct(done, spent, is_finished))
+      17..=19 => (chief, ratify(done))
+      20..=22 => (chief, decline(done))
+      else => (officer, [cancel, reject, approve(quote)][rng.below(3)])
+    }
+
+    by = if rng.chance(0.1) { cast[rng.below(cast.size)] } else { usual_author }
+    sees_all = rng.chance(0.5)
+    known = story.moves.filter(_ => sees_all or rng.chance(0.25))
+    story.add(by, act, [approval] + known.map(((id, _)) => id))
   }
 
   story
