@@ -1,7 +1,10 @@
 import ./ledger { Flaw }
 import ./moves { MoveId }
 import ./people { Person }
-import ./story { chief, correct, nurse, officer, other_technician, Story, technician, work_on }
+import ./story {
+  cancel, chief, decline, ratify, correct, nurse, officer, other_technician, Story, technician,
+  work_on,
+}
 
 fn Story.record(edit self, by: Person, quote: MoveId, spent: Kwacha) -> MoveId {
   @then(by, work_on(quote, spent, is_finished: false))
@@ -40,4 +43,85 @@ test "a record's author or a district officer may correct it, but not correct a 
   second = story.then(each(technician, chief), correct(done, 85_000))
   expect story.flaw(story.then(technician, correct(second, 0))) == :work_not_seen
   expect story.report().corrections.map(move => move.id) == [first, second]
+}
+
+// A record's standing, its present amount and any reason.
+fn Story.shown(self, id: MoveId) -> Text {
+  work = @report().work.first_where(item => item.move.id == id) else panic("the work is gone")
+  "{work.standing} at {work.spent}" + if work.reason is some(reason) { " as {reason}" } else { "" }
+}
+
+test "the lowest correction counts, and a technician's doesn't replace a district officer's" {
+  var story = Story()
+  (quote, _) = story.add_approved_estimate()
+  done = story.record(technician, quote, 80_000)
+  story.add(technician, correct(done, 60_000), [done])
+  story.add(chief, correct(done, 50_000), [done])
+  expect story.shown(done) == "covered at 50000"
+  story.then(technician, correct(done, 70_000))
+  expect story.shown(done) == "covered at 50000"
+  story.then(chief, correct(done, 75_000))
+  expect story.shown(done) == "covered at 75000"
+  expect story.report().spending.corrected == 5_000 and story.report().corrections.size == 4
+
+  // A technician can still own up to less.
+  story.then(technician, correct(done, 1_000))
+  expect story.shown(done) == "covered at 1000"
+}
+
+test "a record is finished only if every correction that stands says so" {
+  var story = Story()
+  (quote, _) = story.add_approved_estimate()
+  done = story.then(technician, work_on(quote, 80_000, is_finished: each(true, false)))
+  (ours, theirs) = (each(true, false), each(true, false))
+  story.add(technician, correct(done, 60_000, is_finished: ours), [done])
+  story.add(chief, correct(done, 50_000, is_finished: theirs), [done])
+  shown = story.report()
+  expect shown.work[0].is_finished == (ours and theirs) and shown.is_finished == (ours and theirs)
+}
+
+test "work in good faith needs ratification when a correction takes its room back" {
+  var story = Story()
+  (quote, _) = story.add_approved_estimate()
+  first = story.record(technician, quote, 85_000)
+  story.then(technician, correct(first, 8_500))
+  second = story.record(other_technician, quote, 70_000)
+  expect story.shown(second) == "covered at 70000"
+
+  story.then(technician, correct(first, 85_000))
+  expect story.shown(first) == "covered at 85000"
+  expect story.shown(second) == "needs_ratification at 70000 as crossed_other_spending"
+  expect story.report().spending.covered == 85_000 and story.report().spending.corrected == 0
+}
+
+test "a correction doesn't put work in good faith, but can withdraw it" {
+  var story = Story()
+  (quote, _) = story.add_approved_estimate()
+  story.then(nurse, cancel)
+  done = story.record(technician, quote, 40_000)
+  expect story.shown(done) == "unauthorized at 40000 as saw_cancellation"
+  story.then(technician, correct(done, 4_000))
+  expect story.shown(done) == "unauthorized at 4000 as saw_cancellation"
+  story.then(technician, correct(done, 0, is_finished: true))
+  expect story.report().needs == [:ratification]
+  story.then(technician, correct(done, 0))
+  expect story.shown(done) == "withdrawn at 0" and story.report().needs.is_empty()
+}
+
+test "only a correction withdraws a record, and it does so whatever was ruled" {
+  var story = Story()
+  done = story.then(technician, work_on(none, 0, is_finished: false))
+  expect story.shown(done) == "unauthorized at 0 as no_approval_seen"
+  story.then(chief, each(ratify(done), decline(done)))
+  story.add(technician, correct(done, 0), [done])
+  expect story.shown(done) == "withdrawn at 0"
+}
+
+test "a decision that crossed only a correction changes nothing" {
+  var story = Story()
+  (quote, _) = story.add_approved_estimate()
+  done = story.record(technician, quote, 85_000)
+  story.add(nurse, cancel, [done])
+  story.add(technician, correct(done, 8_500), [done])
+  expect story.report().status is :cancelled and story.shown(done) == "covered at 8500"
 }

@@ -2,7 +2,7 @@
 // that arrives later can't turn a valid one void, or a void one valid.
 part proofs/ledger
 
-import ./corrections { Correction }
+import ./corrections { corrected_work, Correction }
 import ./decisions {
   are_in_order, Decision, Force, is_estimate_overruled, is_replaced, losing_estimates, Outcome,
   outcome_of_resolution, Quote, settled_positions, standing, verdict,
@@ -305,8 +305,12 @@ fn Ledger.decisions_seen_by(self, entry: Entry) -> List<Decision> {
   @decisions.filter(decision => entry.saw(decision.entry))
 }
 
+// The records have the figures that the entry's author could see.
 fn Ledger.work_seen_by(self, entry: Entry) -> List<Work> {
-  @work.filter(work => entry.saw(work.entry))
+  corrected_work(
+    @work.filter(work => entry.saw(work.entry)),
+    @corrections.filter(correction => entry.saw(correction.entry)),
+  )
 }
 
 fn Ledger.rulings_seen_by(self, entry: Entry) -> List<Ruling> {
@@ -407,7 +411,7 @@ fn Ledger.add_correction(edit self, entry: Entry, figures: WorkCorrection) {
 }
 
 pub fn Ledger.assessed(self) -> List<Assessed> {
-  claim result.map(item => item.work) == @work
+  claim result.map(item => item.work) == corrected_work(@work, @corrections)
 
-  assess(@work, @decisions, @rulings)
+  assess(corrected_work(@work, @corrections), @decisions, @rulings)
 }

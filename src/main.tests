@@ -239,6 +239,40 @@ test "a correction that's void is accepted, and changes no record" with scenario
   })
 }
 
+test "a duplicate is withdrawn, in the list of cases too and after a restart" with scenarios {
+  with_server(() => {
+    var story = Story()
+    (quote, approval) = story.add_approved_estimate()
+    twins =
+      List.filled_by(2, _ => story.add(stories.technician, work_on(quote, 85_000), [approval]))
+    clients = admit_cast()
+    (mercy, path) = (clients["mercy"], "/cases/{story.case}")
+    upload_each(clients, story.moves)
+    expect mercy.get(path).int_at("spending.needs_ratification") == 170_000
+
+    story.then(stories.technician, correct(twins[1], 0))
+    upload_each(clients, story.moves.last_items(1))
+    for is_restarted in [false, true] {
+      if is_restarted {
+        kill()
+        start([])
+      }
+
+      shown = mercy.get(path)
+      for i in 0..2 {
+        is_first = shown.text_at("work.{i}.move.id") == twins[0]
+        expect shown.text_at("work.{i}.standing") == if is_first { "covered" } else { "withdrawn" }
+      }
+
+      for (reply, at) in [(shown, ""), (mercy.get("/cases"), "cases.0.")] {
+        expect reply.json_at("{at}is_finished") == "true" and reply.json_at("{at}needs") == "[]"
+        expect ["recorded", "covered", "corrected"].map(name => reply.int_at("{at}spending.{name}"))
+          == [170_000, 85_000, 85_000]
+      }
+    }
+  })
+}
+
 fn admit_cast() -> Map<Name, TestClient> {
   admin = log_in("admin")
   for person in cast { expect add_person(admin, person).status() == 201 }

@@ -51,9 +51,7 @@ pub fn report_of(case: MoveId, made: [(MoveId, Signed)]) -> Report {
     work,
     rulings: valid.filter(fact => fact.act is :ratify(_) | :decline(_)).map(fact => fact.view()),
     corrections: valid.filter(fact => fact.act is :correct(_)).map(fact => fact.view()),
-    is_finished: work
-      .filter(item => item.standing != "declined")
-      .any(item => item.move.act is :work(done) and done.is_finished),
+    is_finished: work.filter(item => item.standing != "declined").any(item => item.is_finished),
     spending: totals(work, held),
     void: facts.filter_map(fact => fact.flaw.map(reason => VoidView { move: fact.view(), reason })),
     held: held.map(((id, signed)) => view(id, signed)),
@@ -70,19 +68,18 @@ fn Fact.view(self) -> MoveView { view(@id, @signed) }
 
 fn totals(work: [WorkView], held: [(MoveId, Signed)]) -> Totals {
   var by_standing = Map<Text, Int>()
-  for item in work {
-    by_standing.get_or_insert(item.standing, 0) += cost(item.move.act)
-  }
+  for item in work { by_standing.get_or_insert(item.standing, 0) += item.spent }
 
   held_work = held.filter(((_, signed)) => is_entitled(signed.by, signed.move.act))
   Totals {
-    recorded: by_standing.values().sum(),
+    recorded: work.sum(item => cost(item.move.act)),
     covered: by_standing.get("covered") else 0,
     needs_ratification: by_standing.get("needs_ratification") else 0,
     unauthorized: by_standing.get("unauthorized") else 0,
     ratified: by_standing.get("ratified") else 0,
     declined: by_standing.get("declined") else 0,
     disputed: by_standing.get("disputed") else 0,
+    corrected: work.sum(item => cost(item.move.act) - item.spent),
     held: held_work.sum(((_, signed)) => cost(signed.move.act)),
   }
 }
@@ -261,26 +258,57 @@ fn ruling_on(work: Fact, facts: [Fact]) -> Text? {
   }
 }
 
+// A record's present figures, to someone who knows these facts.
+data Figures { spent: Int, is_finished: Bool, is_corrected: Bool }
+
+fn figures_of(work: Fact, facts: [Fact]) -> Figures {
+  :work(done) = work.act else panic("it isn't work")
+  var present = Figures { spent: done.spent, is_finished: done.is_finished, is_corrected: false }
+  corrections = facts.filter(fact => fact.act is :correct(said) and said.work == work.id)
+  for fact in corrections {
+    later = corrections.filter(other => other.past.has(fact.id))
+    if later.any(other => other.is_by_chief() or not fact.is_by_chief()) { continue }
+
+    :correct(said) = fact.act else panic("it isn't a correction")
+    if not present.is_corrected {
+      present = Figures { spent: said.spent, is_finished: true, is_corrected: true }
+    }
+
+    present.spent = min(present.spent, said.spent)
+    if not said.is_finished { present.is_finished = false }
+  }
+
+  present
+}
+
 fn is_affordable(work: Fact, facts: [Fact]) -> Bool {
   :work(done) = work.act else panic("it isn't work")
   var left = price(done.estimate else "", facts) else panic("it has no estimate")
   for fact in facts {
-    if fact.act is :work(other)
+    if fact.act is :work(_)
         and not fact.past.has(work.id)
         and ruling_on(fact, facts) != "declined" {
-      left -= other.spent
+      left -= figures_of(fact, facts).spent
     }
   }
 
-  done.spent == 0 or left >= 0
+  figures_of(work, facts).spent == 0 or left >= 0
 }
 
 fn fate(work: Fact, facts: [Fact]) -> WorkView {
-  move = work.view()
-  if ruling_on(work, facts) is some(standing) { return WorkView { move, standing, reason: none } }
-  if work.lapse is some(reason) { return WorkView { move, standing: "unauthorized", reason } }
-  reason = doubt_about(work, facts)
-  WorkView { move, standing: if reason is none { "covered" } else { "needs_ratification" }, reason }
+  Figures { spent, is_finished, is_corrected } = figures_of(work, facts)
+  shown = WorkView { move: work.view(), spent, is_finished, standing: "covered", reason: none }
+  if is_corrected and spent == 0 and not is_finished {
+    return WorkView { ..shown, standing: "withdrawn" }
+  }
+
+  if ruling_on(work, facts) is some(standing) { return WorkView { ..shown, standing } }
+  if work.lapse is some(reason) {
+    return WorkView { ..shown, standing: "unauthorized", reason }
+  }
+
+  reason = doubt_about(work, facts) else return shown
+  WorkView { ..shown, standing: "needs_ratification", reason }
 }
 
 fn doubt_about(work: Fact, facts: [Fact]) -> Text? {

@@ -13,7 +13,7 @@ import ./promises {
   shows_standing_decisions, status_fits_decisions, totals_fit, voids_no_sound_decision,
   was_approved,
 }
-import ./spending { Assessed, Cover }
+import ./spending { Assessed, Cover, Work }
 
 pub type Status = awaiting_request | undecided | approved | rejected | cancelled | clash
 
@@ -23,9 +23,18 @@ pub type Need = resolution | ratification | missing_moves
 pub data MoveView { id: MoveId, author: Name, signed_at: UnixSeconds, act: Act }
 pub data ApprovedView { estimate: MoveId, amount: Kwacha }
 pub data VoidView { move: MoveView, reason: Flaw }
-pub data WorkView { move: MoveView, standing: Text, reason: Text? }
 
-// `recorded` is the sum of the six standings. `held` is further spending, in moves that are held.
+// `move` is the record as it was made. `spent` and `is_finished` are its present figures.
+pub data WorkView {
+  move: MoveView,
+  spent: Kwacha,
+  is_finished: Bool,
+  standing: Text,
+  reason: Text?,
+}
+
+// `recorded` is what records first said. It's the sum of the six standings, at present amounts, and
+// of what was `corrected` away. `held` is further spending, in moves that are held.
 pub data Totals {
   recorded: Int,
   covered: Int,
@@ -34,6 +43,7 @@ pub data Totals {
   ratified: Int,
   declined: Int,
   disputed: Int,
+  corrected: Int,
   held: Int,
 }
 
@@ -118,7 +128,7 @@ pub fn Report.new(id: MoveId, stored: [(MoveId, Signed)]) -> Report {
     rulings: ledger.rulings.map(ruling => entry_view(ruling.entry)),
     corrections: ledger.corrections.map(correction => entry_view(correction.entry)),
     is_finished: assessed.any(item => item.work.is_finished and item.cover is not :declined),
-    spending: totals(assessed, history.held),
+    spending: totals(ledger.work, assessed, history.held),
     void: ledger.voids.map(void => VoidView { move: entry_view(void.entry), reason: void.flaw }),
     held: history.held.map(((held_id, signed)) => move_view(held_id, signed)),
     missing: history.missing,
@@ -166,7 +176,8 @@ table status_of(decided: Verdict) -> Status {
 fn has_need(need: Need, decided: Verdict, assessed: [Assessed], history: History) -> Bool {
   match need {
     :resolution => decided is :clash
-    :ratification => assessed.any(item => item.cover is not (:covered | :ratified | :declined))
+    :ratification =>
+      assessed.any(item => item.cover is not (:covered | :ratified | :declined | :withdrawn))
     :missing_moves => not history.held.is_empty()
   }
 }
@@ -180,22 +191,25 @@ fn work_view(item: Assessed) -> WorkView {
     is_view_of(result, item)
   }
 
-  move = entry_view(item.work.entry)
-  match item.cover {
-    :covered => WorkView { move, standing: "covered", reason: none }
-    :needs_ratification(doubt) => WorkView {
-      move,
-      standing: "needs_ratification",
-      reason: doubt.name,
-    }
-    :unauthorized(lapse) => WorkView { move, standing: "unauthorized", reason: lapse.name }
-    :ratified => WorkView { move, standing: "ratified", reason: none }
-    :declined => WorkView { move, standing: "declined", reason: none }
-    :disputed => WorkView { move, standing: "disputed", reason: none }
+  (name, reason) = words_for(item.cover)
+  Work { entry, spent, is_finished, .. } = item.work
+  WorkView { move: entry_view(entry), spent, is_finished, standing: name, reason }
+}
+
+// Returns a standing, and its reason.
+fn words_for(cover: Cover) -> (Text, Text?) {
+  match cover {
+    :covered => ("covered", none)
+    :needs_ratification(doubt) => ("needs_ratification", doubt.name)
+    :unauthorized(lapse) => ("unauthorized", lapse.name)
+    :ratified => ("ratified", none)
+    :declined => ("declined", none)
+    :disputed => ("disputed", none)
+    :withdrawn => ("withdrawn", none)
   }
 }
 
-fn totals(assessed: [Assessed], held: [(MoveId, Signed)]) -> Totals {
+fn totals(as_made: [Work], assessed: [Assessed], held: [(MoveId, Signed)]) -> Totals {
   claim result.recorded
     == result.covered
       + result.needs_ratification
@@ -203,15 +217,18 @@ fn totals(assessed: [Assessed], held: [(MoveId, Signed)]) -> Totals {
       + result.ratified
       + result.declined
       + result.disputed
+      + result.corrected
 
+  recorded = as_made.sum(work => work.spent)
   Totals {
-    recorded: assessed.sum(item => item.work.spent),
+    recorded,
     covered: spent_where(assessed, cover => cover is :covered),
     needs_ratification: spent_where(assessed, cover => cover is :needs_ratification(_)),
     unauthorized: spent_where(assessed, cover => cover is :unauthorized(_)),
     ratified: spent_where(assessed, cover => cover is :ratified),
     declined: spent_where(assessed, cover => cover is :declined),
     disputed: spent_where(assessed, cover => cover is :disputed),
+    corrected: recorded - assessed.sum(item => item.work.spent),
     held: held.sum(((_, signed)) => {
       if signed.move.act is :work(done) and signed.by.role is :technician { done.spent } else { 0 }
     }),

@@ -70,19 +70,25 @@ test "cases agree with a plain model, and the stories reach every kind of ending
     + Flaw.all.map(flaw => flaw.name)
     + Lapse.all.map(lapse => lapse.name)
     + Doubt.all.map(doubt => doubt.name)
-    + ["covered", "ratified", "declined", "disputed"]
+    + ["covered", "ratified", "declined", "disputed", "withdrawn"]
   expect endings.filter(ending => not reached.has(ending)).is_empty()
 }
 
 test "as moves arrive in any order, no work is erased and no money is lost" (seed: u32) {
   var rng = random.new(seed)
-  story = random_story(edit rng, length: 20)
+  for story in [random_story(edit rng, length: 20), story_of_corrections(edit rng, length: 16)] {
+    check_each_arrival(story, edit rng)
+  }
+}
+
+fn check_each_arrival(story: Story, edit rng: random.Rng) {
   var late = story.moves.map(((id, _)) => id), before = Report(story.case, [])
   rng.shuffle(edit late)
   while late.pop() is not none {
     after = checked_report(story, late)
     expect before.work.all(work => after.work.any(kept => kept.move == work.move))
     expect before.void.all(void => after.void.has(void))
+    expect after.work.all(work => work.move.act is :work(done) and work.spent <= done.spent)
     expect after.spending.recorded + after.spending.held == spent_in(story.stored(late))
 
     Totals {
@@ -93,10 +99,12 @@ test "as moves arrive in any order, no work is erased and no money is lost" (see
       ratified,
       declined,
       disputed,
+      corrected,
       held: _,
     } = after.spending
 
-    expect recorded == covered + needs_ratification + unauthorized + ratified + declined + disputed
+    expect recorded
+      == covered + needs_ratification + unauthorized + ratified + declined + disputed + corrected
     expect covered <= largest_approved(story.stored(late))
     for quote in after.estimates {
       expect quote.act is :estimate(estimate) and spent_under(quote.id, after) <= estimate.amount
@@ -115,7 +123,7 @@ fn spent_in(stored: [(MoveId, Signed)]) -> Int {
 
 fn spent_under(estimate: MoveId, report: Report) -> Int {
   report.work.filter(work => work.standing == "covered").sum(work => {
-    if work.move.act is :work(done) and done.estimate == estimate { done.spent } else { 0 }
+    if work.move.act is :work(done) and done.estimate == estimate { work.spent } else { 0 }
   })
 }
 

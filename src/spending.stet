@@ -18,7 +18,15 @@ pub type Lapse =
   | over_estimate
 
 pub type Basis = good_faith(Quote) | unauthorized(Lapse)
-pub data Work { entry: Entry, spent: Kwacha, is_finished: Bool, basis: Basis }
+
+// A ledger keeps a record's figures as they were first given. It's judged at its present ones.
+pub data Work {
+  entry: Entry,
+  spent: Kwacha,
+  is_finished: Bool,
+  basis: Basis,
+  is_withdrawn: Bool = false,
+}
 
 // `decided` and `charged` are the case as the work's author had seen it.
 pub fn basis_of(done: WorkDone, decided: Verdict, charged: [Work]) -> Basis {
@@ -52,6 +60,7 @@ pub type Cover =
   | ratified
   | declined
   | disputed
+  | withdrawn
 
 pub data Assessed { work: Work, cover: Cover }
 
@@ -72,9 +81,12 @@ pub fn assess(all_work: [Work], decisions: [Decision], rulings: [Ruling]) -> Lis
     }
   }
 
-  // Until a district officer rules on it, work in good faith is covered or goes to ratification.
+  claim every item in result { (item.cover is :withdrawn) == item.work.is_withdrawn }
+
+  // Until it's ruled on or withdrawn, work in good faith is covered or goes to ratification.
   claim every item in result {
-    if not rulings.any(ruling => ruling.work.position() == item.work.entry.position()) {
+    if not item.work.is_withdrawn
+        and not rulings.any(ruling => ruling.work.position() == item.work.entry.position()) {
       if item.work.basis is :good_faith(_) {
         item.cover is :covered | :needs_ratification(_)
       } else {
@@ -90,6 +102,7 @@ pub fn assess(all_work: [Work], decisions: [Decision], rulings: [Ruling]) -> Lis
   in_force = prevailing(decisions)
   charged = charged_work(all_work, rulings)
   assessed = all_work.map(work => {
+    if work.is_withdrawn { return Assessed { work, cover: :withdrawn } }
     Assessed { work, cover: ruled_cover(work, rulings) else cover_of(work, charged, in_force) }
   })
 
