@@ -125,3 +125,56 @@ test "a decision that crossed only a correction changes nothing" {
   story.add(technician, correct(done, 8_500), [done])
   expect story.report().status is :cancelled and story.shown(done) == "covered at 8500"
 }
+
+test "work that's corrected to fit is judged by what its author saw when making it" {
+  var story = Story()
+  (quote, approval) = story.add_approved_estimate()
+  done = story.record(technician, quote, 850_000)
+  (seen, expected) = each(
+    (done, "covered at 85000"),
+    (approval, "needs_ratification at 85000 as crossed_a_decision"),
+  )
+  story.add(nurse, cancel, [seen])
+  story.then(technician, correct(done, 85_000))
+  expect story.report().status is :cancelled and story.shown(done) == expected
+}
+
+test "over_estimate is lifted just while the records that put it over fit" {
+  var story = Story()
+  (quote, _) = story.add_approved_estimate()
+  first = story.record(technician, quote, 85_000)
+  second = story.record(other_technician, quote, 20_000)
+  story.then(technician, correct(first, 70_000))
+  expect story.shown(second) == "covered at 20000"
+  expect story.flaw(story.then(chief, decline(second))) == :already_covered
+
+  story.then(technician, correct(first, 70_001))
+  expect story.shown(second) == "unauthorized at 20000 as over_estimate"
+  story.then(chief, decline(second))
+  expect story.shown(second) == "declined at 20000"
+}
+
+test "a record that's declined afterwards has still put the work over" {
+  var story = Story()
+  (quote, _) = story.add_approved_estimate()
+  first = story.record(technician, quote, 100_000)
+  second = story.record(other_technician, quote, 20_000)
+  story.then(chief, decline(first))
+  expect story.shown(second) == "unauthorized at 20000 as over_estimate"
+  story.then(other_technician, correct(second, 0, is_finished: true))
+  expect story.shown(second) == "unauthorized at 0 as over_estimate"
+}
+
+test "a record that its author saw declined or withdrawn didn't put the work over" {
+  var story = Story()
+  (quote, _) = story.add_approved_estimate()
+  first = story.record(technician, quote, 100_000)
+  (setting_aside, bringing_back) =
+    each((decline(first), ratify(first)), (correct(first, 0), correct(first, 100_000)))
+  story.then(chief, setting_aside)
+  second = story.record(other_technician, quote, 200_000)
+  story.then(other_technician, correct(second, 20_000))
+  expect story.shown(second) == "covered at 20000"
+  story.then(chief, bringing_back)
+  expect story.shown(second) == "needs_ratification at 20000 as crossed_other_spending"
+}

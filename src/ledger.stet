@@ -11,7 +11,7 @@ import ./history { Entry }
 import ./moves { Act, MoveId, WorkCorrection, WorkDone }
 import ./people { Person, Role }
 import ./promises { is_entitled_decision, is_estimate, is_ruling_on, is_sound_decision, is_work }
-import ./spending { assess, Assessed, basis_of, charged_work, Ruling, Work }
+import ./spending { assess, Assessed, basis_of, Ruling, with_excess_lifted, Work }
 
 // Why a move has no effect.
 pub type Flaw =
@@ -377,8 +377,8 @@ fn Ledger.resolve(edit self, entry: Entry, uphold: MoveId) {
 fn Ledger.add_work(edit self, entry: Entry, done: WorkDone) {
   proved require entry.signed.move.act == :work(done)
 
-  charged = charged_work(@work_seen_by(entry), @rulings_seen_by(entry))
-  basis = basis_of(done, verdict(@decisions_seen_by(entry)), charged)
+  decided = verdict(@decisions_seen_by(entry))
+  basis = basis_of(done, decided, @work_seen_by(entry), @rulings_seen_by(entry))
   @work.push(Work { entry, spent: done.spent, is_finished: done.is_finished, basis })
 }
 
@@ -389,7 +389,8 @@ fn Ledger.add_ruling(edit self, entry: Entry, work_id: MoveId, is_ratified: Bool
     and review.work == work_id
   proved require is_ratified == (entry.signed.move.act is :ratify(_))
 
-  seen = assess(@work_seen_by(entry), @decisions_seen_by(entry), @rulings_seen_by(entry))
+  present = with_excess_lifted(@work_seen_by(entry))
+  seen = assess(present, @decisions_seen_by(entry), @rulings_seen_by(entry))
   item = seen.first_where(other => other.work.entry.id == work_id) else fail Flaw.work_not_seen
   if item.cover is :covered { fail Flaw.already_covered }
   @rulings.push(Ruling { entry, work: item.work.entry, is_ratified })
@@ -411,7 +412,7 @@ fn Ledger.add_correction(edit self, entry: Entry, figures: WorkCorrection) {
 }
 
 pub fn Ledger.assessed(self) -> List<Assessed> {
-  claim result.map(item => item.work) == corrected_work(@work, @corrections)
+  claim result.map(item => item.work) == with_excess_lifted(corrected_work(@work, @corrections))
 
-  assess(corrected_work(@work, @corrections), @decisions, @rulings)
+  assess(with_excess_lifted(corrected_work(@work, @corrections)), @decisions, @rulings)
 }

@@ -239,6 +239,41 @@ test "a correction that's void is accepted, and changes no record" with scenario
   })
 }
 
+test "a mistyped record is put right, even if the correction arrives first" with scenarios {
+  with_server(() => {
+    var story = Story()
+    (quote, _) = story.add_approved_estimate()
+    mistyped = story.then(stories.technician, work_on(quote, 85_000))
+    story.then(stories.other_technician, work_on(quote, 20_000, is_finished: false))
+    correction = story.then(stories.technician, correct(mistyped, 8_500))
+    (records, corrections) = (story.moves[3..5], story.moves[5..])
+
+    clients = admit_cast()
+    (mercy, path) = (clients["mercy"], "/cases/{story.case}")
+    upload_each(clients, story.moves[..3])
+    if each(true, false) {
+      upload_each(clients, records)
+      expect mercy.get(path).text_at("work.1.standing") == "unauthorized"
+      expect mercy.get(path).text_at("work.1.reason") == "over_estimate"
+      upload_each(clients, corrections)
+    } else {
+      upload_each(clients, corrections)
+      expect mercy.get(path).text_at("held.0.id") == correction
+      expect mercy.get(path).int_at("spending.held") == 0
+      upload_each(clients, records)
+    }
+
+    shown = mercy.get(path)
+    expect [0, 1].all(i => shown.text_at("work.{i}.standing") == "covered")
+    expect shown.json_at("needs") == "[]" and shown.json_at("is_finished") == "false"
+    expect ["recorded", "covered", "corrected"].map(name => shown.int_at("spending.{name}"))
+      == [105_000, 28_500, 76_500]
+    expect shown.int_at("work.0.spent") == 8_500 and shown.int_at("work.0.move.act.spent") == 85_000
+    expect shown.json_at("work.0.is_finished") == "false"
+    expect shown.text_at("corrections.0.id") == correction
+  })
+}
+
 test "a duplicate is withdrawn, in the list of cases too and after a restart" with scenarios {
   with_server(() => {
     var story = Story()

@@ -295,6 +295,20 @@ fn is_affordable(work: Fact, facts: [Fact]) -> Bool {
   figures_of(work, facts).spent == 0 or left >= 0
 }
 
+fn is_lifted(work: Fact, facts: [Fact]) -> Bool {
+  if work.lapse != "over_estimate" { return false }
+  :work(done) = work.act else panic("it isn't work")
+  then = facts.filter(fact => work.past.has(fact.id))
+  culprits = then.filter(fact => {
+    fact.act is :work(_)
+      and figures_of(fact, then).spent > 0
+      and ruling_on(fact, then) != "declined"
+  })
+
+  limit = price(done.estimate else "", facts) else panic("it has no estimate")
+  (culprits + [work]).sum(fact => figures_of(fact, facts).spent) <= limit
+}
+
 fn fate(work: Fact, facts: [Fact]) -> WorkView {
   Figures { spent, is_finished, is_corrected } = figures_of(work, facts)
   shown = WorkView { move: work.view(), spent, is_finished, standing: "covered", reason: none }
@@ -303,7 +317,7 @@ fn fate(work: Fact, facts: [Fact]) -> WorkView {
   }
 
   if ruling_on(work, facts) is some(standing) { return WorkView { ..shown, standing } }
-  if work.lapse is some(reason) {
+  if work.lapse is some(reason) and not is_lifted(work, facts) {
     return WorkView { ..shown, standing: "unauthorized", reason }
   }
 

@@ -17,7 +17,11 @@ pub type Lapse =
   | saw_clash
   | over_estimate
 
-pub type Basis = good_faith(Quote) | unauthorized(Lapse)
+// A record was put over its estimate by itself and the records that its author had seen, except for
+// those at the `uncounted` positions, which were taking nothing from it.
+pub data Excess { quote: Quote, uncounted: Frozen<Set<Size>> }
+
+pub type Basis = good_faith(Quote) | over_estimate(Excess) | unauthorized(Lapse)
 
 // A ledger keeps a record's figures as they were first given. It's judged at its present ones.
 pub data Work {
@@ -28,19 +32,47 @@ pub data Work {
   is_withdrawn: Bool = false,
 }
 
-// `decided` and `charged` are the case as the work's author had seen it.
-pub fn basis_of(done: WorkDone, decided: Verdict, charged: [Work]) -> Basis {
+// `decided`, `seen` and `rulings` are the case as the work's author had seen it.
+pub fn basis_of(done: WorkDone, decided: Verdict, seen: [Work], rulings: [Ruling]) -> Basis {
   match decided {
     :undecided => :unauthorized(:no_approval_seen)
     :rejected => :unauthorized(:saw_rejection)
     :cancelled => :unauthorized(:saw_cancellation)
     :clash => :unauthorized(:saw_clash)
     :approved(quote) if done.estimate != quote.entry.id => :unauthorized(:other_estimate)
-    :approved(quote)
-      if overspends(done.spent, done.spent + charged.sum(work => work.spent), quote) =>
-        :unauthorized(:over_estimate)
-    :approved(quote) => :good_faith(quote)
+    :approved(quote) => {
+      total = done.spent + charged_work(seen, rulings).sum(work => work.spent)
+      if not overspends(done.spent, total, quote) { return :good_faith(quote) }
+      uncounted = seen.filter(work => work.spent == 0 or not is_charged(work, rulings))
+      :over_estimate(Excess {
+        quote,
+        uncounted: Frozen.of(Set.of(uncounted.map(work => work.entry.position()))),
+      })
+    }
   }
+}
+
+// Work that was over its estimate is in good faith while the records that put it over fit.
+pub fn with_excess_lifted(all_work: [Work]) -> List<Work> {
+  all_work.map(work => {
+    if work.basis is :over_estimate(excess) and fits_now(work, excess, all_work) {
+      Work { ..work, basis: :good_faith(excess.quote) }
+    } else {
+      work
+    }
+  })
+}
+
+fn fits_now(work: Work, excess: Excess, all_work: [Work]) -> Bool {
+  var total: Int = work.spent
+  for other in all_work {
+    if total > excess.quote.amount { break }
+    if work.entry.saw(other.entry) and not excess.uncounted.has(other.entry.position()) {
+      total += other.spent
+    }
+  }
+
+  total <= excess.quote.amount
 }
 
 // An estimate prices the whole repair, so all spending on the case counts against it. A record that
@@ -187,8 +219,10 @@ pub spec fn covered_amount(item: Assessed) -> Int {
 }
 
 // Declined spending isn't paid from the estimate, so a mistaken record can't use it up.
-pub fn charged_work(all_work: [Work], rulings: [Ruling]) -> List<Work> {
-  all_work.filter(work => ruled_cover(work, rulings) != :declined)
+fn is_charged(work: Work, rulings: [Ruling]) -> Bool { ruled_cover(work, rulings) != :declined }
+
+fn charged_work(all_work: [Work], rulings: [Ruling]) -> List<Work> {
+  all_work.filter(work => is_charged(work, rulings))
 }
 
 // Like a decision, a ruling replaces those that its signer had seen.
@@ -207,6 +241,7 @@ fn ruled_cover(work: Work, rulings: [Ruling]) -> Cover? {
 fn cover_of(work: Work, charged: [Work], in_force: [Decision]) -> Cover {
   match work.basis {
     :unauthorized(lapse) => :unauthorized(lapse)
+    :over_estimate(_) => :unauthorized(:over_estimate)
     :good_faith(quote) => if doubt_about(work, quote, charged, in_force) is some(doubt) {
       :needs_ratification(doubt)
     } else {
