@@ -178,3 +178,59 @@ test "a record that its author saw declined or withdrawn didn't put the work ove
   story.then(chief, bringing_back)
   expect story.shown(second) == "needs_ratification at 20000 as crossed_other_spending"
 }
+
+test "a ruling is about the amount that its signer could see" {
+  var story = Story()
+  (quote, _) = story.add_approved_estimate()
+  done = story.record(technician, quote, 850_000)
+  story.then(chief, decline(done))
+  story.add(technician, correct(done, 85_000), [done])
+  expect story.shown(done) == "disputed at 85000 as amount_changed"
+  expect story.report().needs == [:ratification]
+
+  story.then(chief, ratify(done))
+  expect story.report().spending.ratified == 85_000
+  story.then(technician, correct(done, 80_000))
+  expect story.shown(done) == "ratified at 80000"
+  story.then(technician, correct(done, 85_001))
+  expect story.shown(done) == "disputed at 85001 as amount_changed"
+  expect story.report().spending.ratified == 0
+}
+
+test "of rulings that crossed and agree, one that saw enough keeps the work as they ruled" {
+  var story = Story()
+  done = story.then(technician, work_on(none, 100))
+  high = story.then(technician, correct(done, 80))
+  low = story.then(technician, correct(done, 40))
+  (act, spent, expected) = each(
+    (ratify(done), 80, "ratified at 80"),
+    (ratify(done), 81, "disputed at 81 as amount_changed"),
+    (decline(done), 100, "declined at 100"),
+    (decline(done), 40, "declined at 40"),
+    (decline(done), 39, "disputed at 39 as amount_changed"),
+  )
+  story.add(chief, act, [high])
+  story.add(chief, act, [low])
+  story.then(technician, correct(done, spent))
+  expect story.shown(done) == expected
+}
+
+test "a declined record counts against the estimate again once its amount has changed" {
+  var story = Story()
+  (quote, _) = story.add_approved_estimate()
+  first = story.record(technician, quote, 850_000)
+  story.then(chief, decline(first))
+  second = story.record(other_technician, quote, 20_000)
+  story.then(technician, correct(first, 85_000))
+  expect story.shown(second) == "needs_ratification at 20000 as crossed_other_spending"
+  expect story.shown(story.record(technician, quote, 1)) == "unauthorized at 1 as over_estimate"
+}
+
+test "ratifying a withdrawn record ratifies no money" {
+  var story = Story()
+  done = story.then(technician, work_on(none, 100))
+  story.then(technician, correct(done, 0))
+  story.then(chief, ratify(done))
+  story.then(technician, correct(done, 100))
+  expect story.shown(done) == "disputed at 100 as amount_changed"
+}

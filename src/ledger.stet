@@ -393,7 +393,7 @@ fn Ledger.add_ruling(edit self, entry: Entry, work_id: MoveId, is_ratified: Bool
   seen = assess(present, @decisions_seen_by(entry), @rulings_seen_by(entry))
   item = seen.first_where(other => other.work.entry.id == work_id) else fail Flaw.work_not_seen
   if item.cover is :covered { fail Flaw.already_covered }
-  @rulings.push(Ruling { entry, work: item.work.entry, is_ratified })
+  @rulings.push(Ruling { entry, work: item.work.entry, amount: item.work.spent, is_ratified })
 }
 
 // Further spending is new work, so a correction can't go above what the record first said.

@@ -246,14 +246,18 @@ fn was_at_stake(fact: Fact, resolution: Fact, facts: [Fact]) -> Bool {
     and winners.all(side => not side.past.has(fact.id))
 }
 
+// This is "amount_changed" for work that's disputed for that reason.
 fn ruling_on(work: Fact, facts: [Fact]) -> Text? {
   rulings =
     facts.filter(fact => fact.act is :ratify(review) | :decline(review) and review.work == work.id)
   last = rulings.filter(ruling => rulings.all(other => not other.past.has(ruling.id)))
+  now = figures_of(work, facts).spent
+  amounts =
+    last.map(ruling => figures_of(work, facts.filter(fact => ruling.past.has(fact.id))).spent)
   match (last.any(fact => fact.act is :ratify(_)), last.any(fact => fact.act is :decline(_))) {
     (true, true) => "disputed"
-    (true, false) => "ratified"
-    (false, true) => "declined"
+    (true, false) => if amounts.all(amount => now > amount) { "amount_changed" } else { "ratified" }
+    (false, true) => if amounts.all(amount => now < amount) { "amount_changed" } else { "declined" }
     (false, false) => none
   }
 }
@@ -314,6 +318,10 @@ fn fate(work: Fact, facts: [Fact]) -> WorkView {
   shown = WorkView { move: work.view(), spent, is_finished, standing: "covered", reason: none }
   if is_corrected and spent == 0 and not is_finished {
     return WorkView { ..shown, standing: "withdrawn" }
+  }
+
+  if ruling_on(work, facts) == "amount_changed" {
+    return WorkView { ..shown, standing: "disputed", reason: "amount_changed" }
   }
 
   if ruling_on(work, facts) is some(standing) { return WorkView { ..shown, standing } }

@@ -204,7 +204,8 @@ fn words_for(cover: Cover) -> (Text, Text?) {
     :unauthorized(lapse) => ("unauthorized", lapse.name)
     :ratified => ("ratified", none)
     :declined => ("declined", none)
-    :disputed => ("disputed", none)
+    :disputed(:rulings_disagree) => ("disputed", none)
+    :disputed(:amount_changed) => ("disputed", "amount_changed")
     :withdrawn => ("withdrawn", none)
   }
 }
@@ -227,7 +228,7 @@ fn totals(as_made: [Work], assessed: [Assessed], held: [(MoveId, Signed)]) -> To
     unauthorized: spent_where(assessed, cover => cover is :unauthorized(_)),
     ratified: spent_where(assessed, cover => cover is :ratified),
     declined: spent_where(assessed, cover => cover is :declined),
-    disputed: spent_where(assessed, cover => cover is :disputed),
+    disputed: spent_where(assessed, cover => cover is :disputed(_)),
     corrected: recorded - assessed.sum(item => item.work.spent),
     held: held.sum(((_, signed)) => {
       if signed.move.act is :work(done) and signed.by.role is :technician { done.spent } else { 0 }

@@ -70,7 +70,7 @@ test "cases agree with a plain model, and the stories reach every kind of ending
     + Flaw.all.map(flaw => flaw.name)
     + Lapse.all.map(lapse => lapse.name)
     + Doubt.all.map(doubt => doubt.name)
-    + ["covered", "ratified", "declined", "disputed", "withdrawn"]
+    + ["covered", "ratified", "declined", "disputed", "amount_changed", "withdrawn"]
   expect endings.filter(ending => not reached.has(ending)).is_empty()
 }
 

@@ -84,20 +84,22 @@ fn overspends(spent: Kwacha, total: Int, quote: Quote) -> Bool {
 // Why work that was done in good faith isn't covered.
 pub type Doubt = crossed_a_decision | approval_overruled | crossed_other_spending
 
-// Work is `disputed` when rulings on it crossed and disagree.
+// Why the rulings on a record don't settle it.
+pub type Dispute = rulings_disagree | amount_changed
+
 pub type Cover =
   | covered
   | needs_ratification(Doubt)
   | unauthorized(Lapse)
   | ratified
   | declined
-  | disputed
+  | disputed(Dispute)
   | withdrawn
 
 pub data Assessed { work: Work, cover: Cover }
 
-// A district officer's answer to work that wasn't covered.
-pub data Ruling { entry: Entry, work: Entry, is_ratified: Bool }
+// A district officer's answer to work that wasn't covered, at the amount that they could see.
+pub data Ruling { entry: Entry, work: Entry, amount: Kwacha, is_ratified: Bool }
 
 pub fn assess(all_work: [Work], decisions: [Decision], rulings: [Ruling]) -> List<Assessed> {
   proved require are_in_order(decisions)
@@ -183,16 +185,25 @@ spec fn is_opposed(work: Work, decisions: [Decision]) -> Bool {
 }
 
 pub spec fn fits_rulings(cover: Cover, work: Work, rulings: [Ruling]) -> Bool {
-  (if cover is :ratified | :disputed {
-    any ruling in rulings {
-      ruling.work.position() == work.entry.position() and ruling.is_ratified
+  match cover {
+    :ratified => any ruling in rulings {
+      rules_on(ruling, work) and ruling.is_ratified and work.spent <= ruling.amount
     }
-  })
-    and if cover is :declined | :disputed {
-      any ruling in rulings {
-        ruling.work.position() == work.entry.position() and not ruling.is_ratified
-      }
+    :declined => any ruling in rulings {
+      rules_on(ruling, work) and not ruling.is_ratified and work.spent >= ruling.amount
     }
+    :disputed(:rulings_disagree) => (any ruling in rulings {
+      rules_on(ruling, work) and ruling.is_ratified
+    }) and any ruling in rulings { rules_on(ruling, work) and not ruling.is_ratified }
+    :disputed(:amount_changed) => any ruling in rulings {
+      rules_on(ruling, work) and work.spent != ruling.amount
+    }
+    else => true
+  }
+}
+
+spec fn rules_on(ruling: Ruling, work: Work) -> Bool {
+  ruling.work.position() == work.entry.position()
 }
 
 // However records crossed, no more is covered under an estimate than it named.
@@ -228,14 +239,22 @@ fn charged_work(all_work: [Work], rulings: [Ruling]) -> List<Work> {
 // Like a decision, a ruling replaces those that its signer had seen.
 fn ruled_cover(work: Work, rulings: [Ruling]) -> Cover? {
   claim if result is some(cover) {
-    cover is :ratified | :declined | :disputed and fits_rulings(cover, work, rulings)
+    cover is :ratified | :declined | :disputed(_) and fits_rulings(cover, work, rulings)
   }
 
   on_work = rulings.filter(ruling => ruling.work.position() == work.entry.position())
   current = on_work.filter(ruling => not on_work.any(other => other.entry.saw(ruling.entry)))
   first = try current.first()
-  if current.any(other => other.is_ratified != first.is_ratified) { return :disputed }
-  if first.is_ratified { :ratified } else { :declined }
+  if current.any(other => other.is_ratified != first.is_ratified) {
+    return :disputed(:rulings_disagree)
+  }
+
+  if first.is_ratified and current.any(ruling => work.spent <= ruling.amount) { return :ratified }
+  if not first.is_ratified and current.any(ruling => work.spent >= ruling.amount) {
+    return :declined
+  }
+
+  :disputed(:amount_changed)
 }
 
 fn cover_of(work: Work, charged: [Work], in_force: [Decision]) -> Cover {

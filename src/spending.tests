@@ -174,7 +174,7 @@ test "a district officer ratifies or declines work, and rulings that cross can b
   ratified = story.add(chief, ratify(done), [done])
   expect story.cover(done) is :ratified
   declined = story.add(chief, decline(done), [done])
-  expect story.cover(done) is :disputed
+  expect story.cover(done) is :disputed(:rulings_disagree)
   story.add(chief, decline(done), [ratified, declined])
   expect story.cover(done) is :declined
 }

@@ -293,7 +293,7 @@ spec fn is_view_of(view: WorkView, item: Assessed) -> Bool {
     and (view.standing == "unauthorized") == (item.cover is :unauthorized(_))
     and (view.standing == "ratified") == (item.cover is :ratified)
     and (view.standing == "declined") == (item.cover is :declined)
-    and (view.standing == "disputed") == (item.cover is :disputed)
+    and (view.standing == "disputed") == (item.cover is :disputed(_))
 }
 
 spec fn are_views_of(views: [WorkView], assessed: [Assessed]) -> Bool {
@@ -314,7 +314,7 @@ proof fn totals_are_as_shown(views: [WorkView], assessed: [Assessed]) {
   claim total_of("declined", views)
     == assessed.sum(item => if item.cover is :declined { item.work.spent } else { 0 })
   claim total_of("disputed", views)
-    == assessed.sum(item => if item.cover is :disputed { item.work.spent } else { 0 })
+    == assessed.sum(item => if item.cover is :disputed(_) { item.work.spent } else { 0 })
 }
 
 proof fn covered_work_has_backing(
