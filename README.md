@@ -42,8 +42,8 @@ paid=$(move chifundo $settled '{"type":"ratify","work":'$work',"note":"Done in g
 show  # ["cancelled",[],"ratified"]
 ```
 
-Moves are kept in memory, and never removed. An account that fills its quota takes up to about 35
-MB, and the store should stay under half of the server's memory. So **allow 70 MB for each
+Moves are kept in memory, and never removed. An account that fills its quota takes up to about 45
+MB, and the store should stay under half of the server's memory. So **allow 90 MB for each
 account**, in `STET_MEMORY` or the container's limit. One that passed the quota before there was one
 needs up to seven times the size of its moves' JSON. When memory is full, new moves get 507.
 
@@ -110,7 +110,8 @@ Arrival (src/arrival_order.stet, src/uploads.stet and src/state.stet)
   unless the store is full or fails.
 - Whatever others have uploaded, only a person's own quotas can refuse to save their first ten moves
   on a case.
-- A new move is saved only if it and the store's total for its author fit in 10,000,000 bytes.
+- A new move is saved only if it and its author's total fit in 10,000,000 bytes. That this total is
+  the size of their moves is only tested.
 - An accepted batch is all saved, and saving a move again changes nothing.
 - No route changes or removes a saved move or a post. None saves a move except for its author, under
   their district and its own id, or gives out a post except for an admin.
@@ -156,13 +157,11 @@ What a resolution does (src/ledger.stet, src/decisions.stet and src/spending.ste
 
 Districts (src/privacy.stet)
 - Another district's moves make no difference to a case, a list, a download, a receipt or a refusal
-  of any of those, and an upload changes nothing for another district.
+  of any of those, and an upload changes nothing for another district. That includes the quotas.
 - Moves are read only for someone with a post in their district, or by the store's own rules.
 
 **Where the proofs stop**
 - They trust the store, sign-in, and the library's JSON and hashes.
-- They can't see how the store totals a person's bytes. That this total is the size of that person's
-  moves, and depends on no other district's, is assumed and only tested.
 - Those on order, cases and districts are about the functions that the handlers call. That a handler
   passes them the real caller and the right case, and sends back their answer, is only tested.
 - They're about calls that return, and say nothing of time or memory. Districts share a server, so

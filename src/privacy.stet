@@ -5,7 +5,7 @@ import ./access { Viewer }
 import ./cases { Page, Wanted }
 import ./moves { Move, MoveId }
 import ./people { Person }
-import ./state { State, total_follows_rows }
+import ./state { State }
 import ./uploads { Receipts, StoredMoves }
 
 pub type Outcome<T> = replied(T) | refused(error.Error)
@@ -59,7 +59,7 @@ pub fn uploads_alike(
   batch: [Move],
 ) -> ProofOnly<Bool> fails nothing {
   proved require first.people.row(member_id) == by and second.people.row(member_id) == by
-  proved require first.looks_like(second, by.district) and total_follows_rows(by)
+  proved require first.looks_like(second, by.district)
   claim result
 
   ours = after_upload(first, member_id, batch)

@@ -1,5 +1,7 @@
 // The stored data, and the rules that it follows. Rows are kept in memory, and each change is
 // synced to a log on disk before its response is sent.
+part proofs/state
+
 import server/private_rows { Private }
 import server/saved_state { Tx }
 import server/store
@@ -19,17 +21,32 @@ pub fn key_of(signed: Signed) -> MoveKey {
   (signed.by.district, signed.move.case_id(), signed.move.id())
 }
 
+// A move's size is indexed as up to three digits in this base. The largest has about 38,000 bytes.
+const base = 40
+type MoveSize = Int where 0 <= it < base * base * base
+
 // Each key begins with the district, so that no quota can count another district's moves.
 pub data MoveIndexes {
   author: store.Index<(Text, Text)>,
   author_in_case: store.Index<(Text, Text, Text)>,
+  size_digit: store.Index<(Text, Text, Int, Int)>,  // a district, an author, a place and its digit
 }
 
 MoveIndexes is store.Indexes<MoveKey, Private<Signed>> {
   fn add_keys(edit self, key: MoveKey, stored: Private<Signed>) {
     move = stored.read_for_index(@author).move
-    @author.add_amount((key.0, move.author), move.byte_count())
+    @author.add((key.0, move.author))
     @author_in_case.add((key.0, move.author, key.1))
+
+    size: MoveSize = move.byte_count()
+    @size_digit.add((key.0, move.author, 1, size % base))
+    if size >= base {
+      @size_digit.add((key.0, move.author, base, size / base % base))
+    }
+
+    if size >= base * base {
+      @size_digit.add((key.0, move.author, base * base, size / (base * base)))
+    }
   }
 }
 
@@ -42,8 +59,24 @@ pub type State {
 pub State is store.Tables
 
 // The total for all of this person's moves, including those that are void or held.
-pub fn State.bytes_saved_by(self, author: Person) -> Size {
-  @moves.sum_by(it => it.author, (author.district, author.name))
+// It's added up as in a column sum, from how many have each digit in each place of their size. That
+// reads no move. An index could keep the total itself, but a proof can only see into its counts.
+pub fn State.bytes_saved_by(self, author: Person) -> Int {
+  @column_total(author, 1) + @column_total(author, base) + @column_total(author, base * base)
+}
+
+fn State.column_total(self, author: Person, place: Int) -> Int {
+  claim result == place * @digit_sum(author, place, below: base)
+
+  var total = 0
+  for digit in 1..base {
+    invariant total == @digit_sum(author, place, below: digit)
+
+    total += digit
+      * @moves.count_by(it => it.size_digit, (author.district, author.name, place, digit))
+  }
+
+  place * total
 }
 
 pub spec fn State.has_same_moves(self, other: State, district: Str) -> Bool {
@@ -56,17 +89,6 @@ pub spec fn State.has_same_moves(self, other: State, district: Str) -> Bool {
 pub spec fn State.looks_like(self, other: State, district: Str) -> Bool {
   @has_same_moves(other, district) and every case: Text {
     @moves.count_in(:under((district, case))) == other.moves.count_in(:under((district, case)))
-  }
-}
-
-// The prover can't see into an index's totals, so a proof that needs this takes the store's word.
-pub spec fn total_follows_rows(author: Person) -> Bool {
-  every first: State {
-    every second: State {
-      if first.has_same_moves(second, author.district) {
-        first.bytes_saved_by(author) == second.bytes_saved_by(author)
-      }
-    }
   }
 }
 
@@ -102,12 +124,11 @@ pub State is saved_state.Stored {
       tx.keeps_rule("a move is saved by its author, under their district and its own id", by_signer)
     proved require kept_by_signer
 
-    // This is only checked, since the prover can't follow an index's total. It looks at new moves
-    // alone, because older data may be past the quota.
-    within_quota = moves.all_changes(before.moves, (_, _, _) => {
-      people.get(tx.user_id) is some(author) and after.bytes_saved_by(author) <= max_bytes_by_author
-    })
-
+    // This is only checked. It applies when moves are added, because older data may be past the
+    // quota.
+    within_quota = moves.size() == before.moves.size()
+      or (people.get(tx.user_id) is some(author)
+        and after.bytes_saved_by(author) <= max_bytes_by_author)
     tx.guard_rule("no move takes its author past their quota of bytes", within_quota)
   }
 }

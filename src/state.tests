@@ -76,7 +76,6 @@ test "no move takes its author past their quota of bytes" {
     == if excess == 0 { none } else { some("no move takes its author past their quota of bytes") }
 }
 
-// The proofs take the store's word for this.
 test "a person's total is that of their own moves, and of no other district's" (
   notes: List<(Note, u8)>,
 ) {
@@ -89,4 +88,37 @@ test "a person's total is that of their own moves, and of no other district's" (
     totals[which] += json.encode(move).size
     for at, author in authors { expect state.bytes_saved_by(author) == totals[at] }
   }
+}
+
+test "a total counts every digit of every size" {
+  var state = State {}, total = 0
+  case = request("No water").move.id()
+  for signed_at, size in List.filled_by(1_400, i => 300 + i)
+      + List.filled_by(340, i => 1_700 + 99 * i) {
+    put(edit state, Signed {
+      move: cancellation_of_size(size, "mercy", case, signed_at),
+      by: mercy,
+    })
+
+    total += size
+    expect state.bytes_saved_by(mercy) == total
+  }
+}
+
+test "the largest move of each kind can be saved, and counts in full" (act: Act) {
+  id = request("No water").move.id()
+  var padded = json.decode<json.Tree>(json.encode(act))
+  if act is not :approve(_) { expect padded.put_at(["note"], :text("\n".repeat(2_000))) }
+  by = Person { ..mercy, name: "m".repeat(64), district: "d".repeat(64) }
+  move = Move {
+    author: by.name,
+    case: if act is :request(_) { none } else { id },
+    seen: List.filled(if act is :request(_) { 0 } else { 500 }, id),
+    signed_at: 253_402_300_799,
+    act: json.decode<Act>(padded.json()),
+  }
+
+  var state = State {}
+  put(edit state, Signed { move, by })
+  expect state.bytes_saved_by(by) == json.encode(move).size
 }

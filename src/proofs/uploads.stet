@@ -2,15 +2,7 @@
 part of uploads
 
 import ../privacy { Accepted, after_upload, end_alike, Outcome }
-import ../state { total_follows_rows }
-
-proof fn same_size(
-  ours: SpecMap<MoveKey, Private<Signed>>,
-  theirs: SpecMap<MoveKey, Private<Signed>>,
-) {
-  require every key: MoveKey { ours.has(key) == theirs.has(key) }
-  claim ours.size() == theirs.size()
-}
+import ../state { same_size, same_total }
 
 // The quotas on one person count the same on both.
 proof fn same_own_counts(first: State, second: State, by: Person, case: Text) {
@@ -36,12 +28,12 @@ fn refusal_of(state: State, signed: Signed) -> error.Error? {
 
 proof fn same_refusal(first: State, second: State, signed: Signed) {
   require first.looks_like(second, signed.by.district), key_of(signed) returns _
-  require total_follows_rows(signed.by)
   claim if refusal_of(first, signed) returns ours {
     if refusal_of(second, signed) returns theirs { identical(ours, theirs) }
   }
 
   same_own_counts(first, second, signed.by, key_of(signed).1)
+  same_total(first, second, signed.by)
 }
 
 // After `n` moves of a batch, both have given the same answers, and still look alike.
@@ -69,7 +61,6 @@ fn after_batch(before: State, arrivals: [Signed]) -> Outcome<Accepted> {
 proof fn same_batch(first: State, second: State, arrivals: [Signed], by: Person) {
   require first.looks_like(second, by.district)
   require every signed in arrivals { signed.by == by }
-  require total_follows_rows(by)
   require after_batch(first, arrivals) returns _, after_batch(second, arrivals) returns _
   claim end_alike(after_batch(first, arrivals), after_batch(second, arrivals), by.district)
 
@@ -97,7 +88,6 @@ proof fn same_batch(first: State, second: State, arrivals: [Signed], by: Person)
 pub proof fn same_uploads(first: State, second: State, member_id: Str, by: Person, batch: [Move]) {
   require first.people.row(member_id) == by, second.people.row(member_id) == by
   require first.looks_like(second, by.district)
-  require total_follows_rows(by)
   require after_upload(first, member_id, batch) returns _,
     after_upload(second, member_id, batch) returns _
   claim end_alike(

@@ -1,0 +1,53 @@
+// Shows that a person's total of bytes follows from their district's moves.
+part of state
+
+spec fn State.rows_with_digit(
+  self,
+  author: Person,
+  place: Int,
+  digit: Int,
+) -> SpecMap<MoveKey, Private<Signed>> {
+  @moves.rows_with(it => it.size_digit, (author.district, author.name, place, digit))
+}
+
+// The sum of the smaller digits in one place of this person's moves' sizes. The store counts only
+// up to 2^50 rows.
+spec fn State.digit_sum(self, author: Person, place: Int, below: Size) -> Int {
+  decreases below
+
+  if below <= 1 { return 0 }
+  digit = below - 1
+  @digit_sum(author, place, digit)
+    + digit * min(@rows_with_digit(author, place, digit).size(), 1 << 50)
+}
+
+pub proof fn same_size(
+  ours: SpecMap<MoveKey, Private<Signed>>,
+  theirs: SpecMap<MoveKey, Private<Signed>>,
+) {
+  require every key: MoveKey { ours.has(key) == theirs.has(key) }
+  claim ours.size() == theirs.size()
+}
+
+proof fn same_digit_sum(first: State, second: State, author: Person, place: Int, below: Size) {
+  require first.has_same_moves(second, author.district)
+  decreases below
+  claim first.digit_sum(author, place, below) == second.digit_sum(author, place, below)
+
+  if below > 1 {
+    same_digit_sum(first, second, author, place, below - 1)
+    same_size(
+      first.rows_with_digit(author, place, below - 1),
+      second.rows_with_digit(author, place, below - 1),
+    )
+  }
+}
+
+pub proof fn same_total(first: State, second: State, author: Person) {
+  require first.has_same_moves(second, author.district)
+  claim first.bytes_saved_by(author) == second.bytes_saved_by(author)
+
+  same_digit_sum(first, second, author, 1, base)
+  same_digit_sum(first, second, author, base, base)
+  same_digit_sum(first, second, author, base * base, base)
+}
