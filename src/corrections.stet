@@ -12,12 +12,8 @@ fn Correction.replaces(self, other: Correction) -> Bool {
     and (@entry.signed.by.role is :district_officer or other.entry.signed.by.role is :technician)
 }
 
-// The records, with their present figures.
-pub fn corrected_work(all_work: [Work], corrections: [Correction]) -> List<Work> {
-  all_work.map(work => corrected(work, corrections))
-}
-
-fn corrected(work: Work, corrections: [Correction]) -> Work {
+// The record, with its present figures.
+pub fn corrected(work: Work, corrections: [Correction]) -> Work {
   current = standing_on(work.entry, corrections)
   lowest = current.min_by(correction => correction.spent) else return work
   is_finished = current.all(correction => correction.is_finished)

@@ -2,16 +2,16 @@
 // that arrives later can't turn a valid one void, or a void one valid.
 part proofs/ledger
 
-import ./corrections { corrected_work, Correction }
+import ./corrections { corrected, Correction }
 import ./decisions {
   are_in_order, Decision, Force, is_estimate_overruled, is_replaced, losing_estimates, Outcome,
-  outcome_of_resolution, Quote, settled_positions, standing, verdict,
+  outcome_of_resolution, prevailing, Quote, settled_positions, standing, verdict,
 }
 import ./history { Entry }
 import ./moves { Act, MoveId, WorkCorrection, WorkDone }
 import ./people { Person, Role }
 import ./promises { is_entitled_decision, is_estimate, is_ruling_on, is_sound_decision, is_work }
-import ./spending { assess, Assessed, basis_of, Ruling, with_excess_lifted, Work }
+import ./spending { assess, Assessed, basis_of, charged_work, cover_of, lifted, Ruling, Work }
 
 // Why a move has no effect.
 pub type Flaw =
@@ -307,10 +307,8 @@ fn Ledger.decisions_seen_by(self, entry: Entry) -> List<Decision> {
 
 // The records have the figures that the entry's author could see.
 fn Ledger.work_seen_by(self, entry: Entry) -> List<Work> {
-  corrected_work(
-    @work.filter(work => entry.saw(work.entry)),
-    @corrections.filter(correction => entry.saw(correction.entry)),
-  )
+  known = @corrections.filter(correction => entry.saw(correction.entry))
+  @work.filter_map(work => if entry.saw(work.entry) { corrected(work, known) } else { none })
 }
 
 fn Ledger.rulings_seen_by(self, entry: Entry) -> List<Ruling> {
@@ -377,8 +375,8 @@ fn Ledger.resolve(edit self, entry: Entry, uphold: MoveId) {
 fn Ledger.add_work(edit self, entry: Entry, done: WorkDone) {
   proved require entry.signed.move.act == :work(done)
 
-  decided = verdict(@decisions_seen_by(entry))
-  basis = basis_of(done, decided, @work_seen_by(entry), @rulings_seen_by(entry))
+  charged = charged_work(@work_seen_by(entry), @rulings_seen_by(entry))
+  basis = basis_of(entry, done, verdict(@decisions_seen_by(entry)), charged)
   @work.push(Work { entry, spent: done.spent, is_finished: done.is_finished, basis })
 }
 
@@ -389,11 +387,14 @@ fn Ledger.add_ruling(edit self, entry: Entry, work_id: MoveId, is_ratified: Bool
     and review.work == work_id
   proved require is_ratified == (entry.signed.move.act is :ratify(_))
 
-  present = with_excess_lifted(@work_seen_by(entry))
-  seen = assess(present, @decisions_seen_by(entry), @rulings_seen_by(entry))
-  item = seen.first_where(other => other.work.entry.id == work_id) else fail Flaw.work_not_seen
-  if item.cover is :covered { fail Flaw.already_covered }
-  @rulings.push(Ruling { entry, work: item.work.entry, amount: item.work.spent, is_ratified })
+  (seen, earlier) = (@work_seen_by(entry), @rulings_seen_by(entry))
+  work = seen.first_where(other => other.entry.id == work_id) else fail Flaw.work_not_seen
+  in_force = prevailing(@decisions_seen_by(entry))
+  if cover_of(lifted(work, seen), charged_work(seen, earlier), in_force, earlier) is :covered {
+    fail Flaw.already_covered
+  }
+
+  @rulings.push(Ruling { entry, work: work.entry, amount: work.spent, is_ratified })
 }
 
 // Further spending is new work, so a correction can't go above what the record first said.
@@ -412,7 +413,8 @@ fn Ledger.add_correction(edit self, entry: Entry, figures: WorkCorrection) {
 }
 
 pub fn Ledger.assessed(self) -> List<Assessed> {
-  claim result.map(item => item.work) == with_excess_lifted(corrected_work(@work, @corrections))
+  claim result.map(item => item.work.entry) == @work.map(work => work.entry)
 
-  assess(with_excess_lifted(corrected_work(@work, @corrections)), @decisions, @rulings)
+  present = @work.map(work => corrected(work, @corrections))
+  assess(present.map(work => lifted(work, present)), @decisions, @rulings)
 }

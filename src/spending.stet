@@ -17,9 +17,9 @@ pub type Lapse =
   | saw_clash
   | over_estimate
 
-// A record was put over its estimate by itself and the records that its author had seen, except for
-// those at the `uncounted` positions, which were taking nothing from it.
-pub data Excess { quote: Quote, uncounted: Frozen<Set<Size>> }
+// `counted` has a flag for each move before a record that was over its estimate. Those that are set
+// are the other records that put it over.
+pub data Excess { quote: Quote, counted: Frozen<List<Bool>> }
 
 pub type Basis = good_faith(Quote) | over_estimate(Excess) | unauthorized(Lapse)
 
@@ -32,47 +32,44 @@ pub data Work {
   is_withdrawn: Bool = false,
 }
 
-// `decided`, `seen` and `rulings` are the case as the work's author had seen it.
-pub fn basis_of(done: WorkDone, decided: Verdict, seen: [Work], rulings: [Ruling]) -> Basis {
+// `decided` and `charged` are the case as the work's author had seen it.
+pub fn basis_of(entry: Entry, done: WorkDone, decided: Verdict, charged: [Work]) -> Basis {
   match decided {
     :undecided => :unauthorized(:no_approval_seen)
     :rejected => :unauthorized(:saw_rejection)
     :cancelled => :unauthorized(:saw_cancellation)
     :clash => :unauthorized(:saw_clash)
     :approved(quote) if done.estimate != quote.entry.id => :unauthorized(:other_estimate)
-    :approved(quote) => {
-      total = done.spent + charged_work(seen, rulings).sum(work => work.spent)
-      if not overspends(done.spent, total, quote) { return :good_faith(quote) }
-      uncounted = seen.filter(work => work.spent == 0 or not is_charged(work, rulings))
-      :over_estimate(Excess {
-        quote,
-        uncounted: Frozen.of(Set.of(uncounted.map(work => work.entry.position()))),
-      })
-    }
+    :approved(quote)
+      if overspends(done.spent, done.spent + charged.sum(work => work.spent), quote) =>
+        :over_estimate(excess_of(entry, quote, charged))
+    :approved(quote) => :good_faith(quote)
   }
+}
+
+fn excess_of(entry: Entry, quote: Quote, charged: [Work]) -> Excess {
+  var counted = List.filled(entry.position(), false)
+  for work in charged { counted[work.entry.position()] = work.spent > 0 }
+  Excess { quote, counted: Frozen.of(counted) }
 }
 
 // Work that was over its estimate is in good faith while the records that put it over fit.
-pub fn with_excess_lifted(all_work: [Work]) -> List<Work> {
-  all_work.map(work => {
-    if work.basis is :over_estimate(excess) and fits_now(work, excess, all_work) {
-      Work { ..work, basis: :good_faith(excess.quote) }
-    } else {
-      work
-    }
-  })
+pub fn lifted(work: Work, all_work: [Work]) -> Work {
+  if work.basis is :over_estimate(excess) and fits_now(work, excess, all_work) {
+    Work { ..work, basis: :good_faith(excess.quote) }
+  } else {
+    work
+  }
 }
 
 fn fits_now(work: Work, excess: Excess, all_work: [Work]) -> Bool {
-  var total: Int = work.spent
-  for other in all_work {
-    if total > excess.quote.amount { break }
-    if work.entry.saw(other.entry) and not excess.uncounted.has(other.entry.position()) {
-      total += other.spent
-    }
-  }
+  others = all_work.sum(other => if excess.counted.get(other.entry.position()) == true {
+    other.spent
+  } else {
+    0
+  })
 
-  total <= excess.quote.amount
+  work.spent + others <= excess.quote.amount
 }
 
 // An estimate prices the whole repair, so all spending on the case counts against it. A record that
@@ -135,10 +132,8 @@ pub fn assess(all_work: [Work], decisions: [Decision], rulings: [Ruling]) -> Lis
 
   in_force = prevailing(decisions)
   charged = charged_work(all_work, rulings)
-  assessed = all_work.map(work => {
-    if work.is_withdrawn { return Assessed { work, cover: :withdrawn } }
-    Assessed { work, cover: ruled_cover(work, rulings) else cover_of(work, charged, in_force) }
-  })
+  assessed =
+    all_work.map(work => Assessed { work, cover: cover_of(work, charged, in_force, rulings) })
 
   // Each covered record was tested against all the spending that didn't come after it.
   prove every item in assessed {
@@ -230,10 +225,8 @@ pub spec fn covered_amount(item: Assessed) -> Int {
 }
 
 // Declined spending isn't paid from the estimate, so a mistaken record can't use it up.
-fn is_charged(work: Work, rulings: [Ruling]) -> Bool { ruled_cover(work, rulings) != :declined }
-
-fn charged_work(all_work: [Work], rulings: [Ruling]) -> List<Work> {
-  all_work.filter(work => is_charged(work, rulings))
+pub fn charged_work(all_work: [Work], rulings: [Ruling]) -> List<Work> {
+  all_work.filter(work => ruled_cover(work, rulings) != :declined)
 }
 
 // Like a decision, a ruling replaces those that its signer had seen.
@@ -257,7 +250,9 @@ fn ruled_cover(work: Work, rulings: [Ruling]) -> Cover? {
   :disputed(:amount_changed)
 }
 
-fn cover_of(work: Work, charged: [Work], in_force: [Decision]) -> Cover {
+pub fn cover_of(work: Work, charged: [Work], in_force: [Decision], rulings: [Ruling]) -> Cover {
+  if work.is_withdrawn { return :withdrawn }
+  if ruled_cover(work, rulings) is some(ruled) { return ruled }
   match work.basis {
     :unauthorized(lapse) => :unauthorized(lapse)
     :over_estimate(_) => :unauthorized(:over_estimate)
