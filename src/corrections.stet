@@ -14,6 +14,8 @@ fn Correction.replaces(self, other: Correction) -> Bool {
 
 // The record, with its present figures.
 pub fn corrected(work: Work, corrections: [Correction]) -> Work {
+  claim is_present(result, work) and result.basis == work.basis
+
   current = standing_on(work.entry, corrections)
   lowest = current.min_by(correction => correction.spent) else return work
   is_finished = current.all(correction => correction.is_finished)
@@ -28,4 +30,11 @@ pub fn corrected(work: Work, corrections: [Correction]) -> Work {
 fn standing_on(work: Entry, corrections: [Correction]) -> List<Correction> {
   on_work = corrections.filter(correction => correction.work.position() == work.position())
   on_work.filter(correction => on_work.find_last_where(other => other.replaces(correction)) is none)
+}
+
+// Whether `present` is this record at some later figures.
+pub spec fn is_present(present: Work, made: Work) -> Bool {
+  present.entry == made.entry
+    and present.basis.quote() == made.basis.quote()
+    and if present.is_withdrawn { present.spent == 0 or made.is_withdrawn }
 }

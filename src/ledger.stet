@@ -2,7 +2,7 @@
 // that arrives later can't turn a valid one void, or a void one valid.
 part proofs/ledger
 
-import ./corrections { corrected, Correction }
+import ./corrections { corrected, Correction, is_present }
 import ./decisions {
   are_in_order, Decision, Force, is_estimate_overruled, is_replaced, losing_estimates, Outcome,
   outcome_of_resolution, prevailing, Quote, settled_positions, standing, verdict,
@@ -11,7 +11,10 @@ import ./history { Entry }
 import ./moves { Act, MoveId, WorkCorrection, WorkDone }
 import ./people { Person, Role }
 import ./promises { is_entitled_decision, is_estimate, is_ruling_on, is_sound_decision, is_work }
-import ./spending { assess, Assessed, basis_of, charged_work, cover_of, lifted, Ruling, Work }
+import ./spending {
+  assess, Assessed, basis_of, charged_work, cover_of, fits_rulings, is_within_an_estimate,
+  is_within_each_estimate, lifted, Ruling, Work,
+}
 
 // Why a move has no effect.
 pub type Flaw =
@@ -87,13 +90,14 @@ pub type Ledger {
     work.entry.signed.move.act is :work(done)
       and work.spent == done.spent
       and work.is_finished == done.is_finished
-      and if work.basis is :good_faith(quote) {
+      and not work.is_withdrawn
+      and if work.basis.quote() is some(quote) {
         done.estimate == quote.entry.id and is_as_quoted(quote)
       }
   }
 
   claim every work in @work {
-    if work.basis is :good_faith(quote) {
+    if work.basis.quote() is some(quote) {
       @quotes.has(quote) and any origin in @decisions { is_approval_of(origin.entry, quote) }
     }
   }
@@ -412,8 +416,15 @@ fn Ledger.add_correction(edit self, entry: Entry, figures: WorkCorrection) {
   })
 }
 
+// Each record is there, with its present figures.
+pub spec fn Ledger.is_assessed_by(self, assessed: [Assessed]) -> Bool {
+  assessed.size == @work.size and every at, item in assessed { is_present(item.work, @work[at]) }
+}
+
 pub fn Ledger.assessed(self) -> List<Assessed> {
-  claim result.map(item => item.work.entry) == @work.map(work => work.entry)
+  claim @is_assessed_by(result)
+  claim every item in result { fits_rulings(item.cover, item.work, @rulings) }
+  claim is_within_each_estimate(result) and is_within_an_estimate(result)
 
   present = @work.map(work => corrected(work, @corrections))
   assess(present.map(work => lifted(work, present)), @decisions, @rulings)

@@ -215,22 +215,22 @@ pub spec fn needs_fit(report: Report) -> Bool {
     }
 }
 
-// A repair is finished just when a record that wasn't declined says so.
+// A repair is finished just when a record that wasn't declined is, at present.
 pub spec fn is_finished_fits(report: Report) -> Bool {
-  report.is_finished == any work in report.work {
-    work.move.act is :work(done) and done.is_finished and work.standing != "declined"
-  }
+  report.is_finished == any work in report.work { work.is_finished and work.standing != "declined" }
 }
 
+// What the record first said.
 pub spec fn cost_of(work: WorkView) -> Int {
   if work.move.act is :work(done) { done.spent } else { 0 }
 }
 
 pub spec fn total_of(standing: Str, records: [WorkView]) -> Int {
-  records.sum(work => if work.standing == standing { cost_of(work) } else { 0 })
+  records.sum(work => if work.standing == standing { work.spent } else { 0 })
 }
 
-// Each total is that of the records which are shown with that standing.
+// Each standing's total is that of the records which are shown with it, at their present amounts.
+// With what was corrected away, those add up to what the records first said.
 pub spec fn totals_fit(report: Report) -> Bool {
   spending = report.spending
   spending.recorded == report.work.sum(work => cost_of(work))
@@ -240,6 +240,15 @@ pub spec fn totals_fit(report: Report) -> Bool {
     and spending.ratified == total_of("ratified", report.work)
     and spending.declined == total_of("declined", report.work)
     and spending.disputed == total_of("disputed", report.work)
+    and spending.corrected == spending.recorded - report.work.sum(work => work.spent)
+    and spending.recorded
+      == spending.covered
+        + spending.needs_ratification
+        + spending.unauthorized
+        + spending.ratified
+        + spending.declined
+        + spending.disputed
+        + spending.corrected
 }
 
 pub spec fn is_work(entry: Entry) -> Bool {
@@ -325,7 +334,7 @@ pub spec fn has_room(id: MoveId, total: Int, entries: [Entry]) -> Bool {
 
 pub spec fn covered_under(estimate: MoveId, records: [WorkView]) -> Int {
   records.sum(work => if work.standing == "covered" and estimate_of(work) == estimate {
-    cost_of(work)
+    work.spent
   } else {
     0
   })
@@ -347,14 +356,20 @@ pub spec fn covers_no_more_than_approved(report: Report, entries: [Entry]) -> Bo
     })
 }
 
-// Only a district officer who had seen a record can ratify or decline it.
+// Only a district officer who had seen a record can ratify or decline it. It's disputed only if
+// rulings disagree, or else for a reason, after a ruling.
 pub spec fn shows_only_real_rulings(report: Report, entries: [Entry]) -> Bool {
   every work in report.work {
-    (if work.standing == "ratified" or work.standing == "disputed" {
-      has_ruling(work.move.id, entries, is_ratified: true)
-    })
-      and if work.standing == "declined" or work.standing == "disputed" {
-        has_ruling(work.move.id, entries, is_ratified: false)
+    was_ratified = has_ruling(work.move.id, entries, is_ratified: true)
+    was_declined = has_ruling(work.move.id, entries, is_ratified: false)
+    (if work.standing == "ratified" { was_ratified })
+      and (if work.standing == "declined" { was_declined })
+      and if work.standing == "disputed" {
+        if work.reason is none {
+          was_ratified and was_declined
+        } else {
+          was_ratified or was_declined
+        }
       }
   }
 }

@@ -138,7 +138,8 @@ pub fn Report.new(id: MoveId, stored: [(MoveId, Signed)]) -> Report {
   proof seeing_is_transitive(entries)
   prove are_views_of(report.work, assessed)
   proof totals_are_as_shown(report.work, assessed)
-  prove every item in assessed { ledger.work.has(item.work) and entries.has(item.work.entry) }
+  proof first_amounts_are_shown(report.work, assessed, ledger)
+  prove every item in assessed { is_from(item, ledger) and entries.has(item.work.entry) }
   proof all_work_is_shown(report, stored, entries, held)
   proof covered_work_is_approved(report, assessed, ledger, entries)
   proof covered_work_fits(report, assessed, ledger, entries)
@@ -187,9 +188,7 @@ fn approved_view(quote: Quote) -> ApprovedView {
 }
 
 fn work_view(item: Assessed) -> WorkView {
-  claim if item.work.entry.signed.move.act is :work(done) and done.spent == item.work.spent {
-    is_view_of(result, item)
-  }
+  claim is_view_of(result, item)
 
   (name, reason) = words_for(item.cover)
   Work { entry, spent, is_finished, .. } = item.work
@@ -211,6 +210,10 @@ fn words_for(cover: Cover) -> (Text, Text?) {
 }
 
 fn totals(as_made: [Work], assessed: [Assessed], held: [(MoveId, Signed)]) -> Totals {
+  proved require every item in assessed {
+    if item.cover is :withdrawn { item.work.spent == 0 }
+  }
+
   claim result.recorded
     == result.covered
       + result.needs_ratification

@@ -23,6 +23,15 @@ pub data Excess { quote: Quote, counted: Frozen<List<Bool>> }
 
 pub type Basis = good_faith(Quote) | over_estimate(Excess) | unauthorized(Lapse)
 
+// The approved estimate that the work was done under.
+pub spec fn Basis.quote(self) -> Quote? {
+  match self {
+    :good_faith(quote) => quote
+    :over_estimate(excess) => excess.quote
+    :unauthorized(_) => none
+  }
+}
+
 // A ledger keeps a record's figures as they were first given. It's judged at its present ones.
 pub data Work {
   entry: Entry,
@@ -34,6 +43,10 @@ pub data Work {
 
 // `decided` and `charged` are the case as the work's author had seen it.
 pub fn basis_of(entry: Entry, done: WorkDone, decided: Verdict, charged: [Work]) -> Basis {
+  claim if result.quote() is some(quote) {
+    decided == :approved(quote) and done.estimate == quote.entry.id
+  }
+
   match decided {
     :undecided => :unauthorized(:no_approval_seen)
     :rejected => :unauthorized(:saw_rejection)
@@ -55,6 +68,9 @@ fn excess_of(entry: Entry, quote: Quote, charged: [Work]) -> Excess {
 
 // Work that was over its estimate is in good faith while the records that put it over fit.
 pub fn lifted(work: Work, all_work: [Work]) -> Work {
+  claim result == Work { ..work, basis: result.basis }
+    and result.basis.quote() == work.basis.quote()
+
   if work.basis is :over_estimate(excess) and fits_now(work, excess, all_work) {
     Work { ..work, basis: :good_faith(excess.quote) }
   } else {

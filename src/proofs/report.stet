@@ -1,6 +1,7 @@
 // Lemmas that carry what's proved of a ledger over to the report that shows it.
 part of report
 
+import ../corrections { is_present }
 import ../decisions { Decision, is_replaced, is_resolved_against, is_verdict_on }
 import ../history { is_transitive, seeing_is_transitive }
 import ../ledger { is_bound }
@@ -287,13 +288,18 @@ proof fn bound_defies(entry: Entry, report: Report, ledger: Ledger, entries: [En
 
 spec fn is_view_of(view: WorkView, item: Assessed) -> Bool {
   shows(view.move, item.work.entry)
-    and cost_of(view) == item.work.spent
+    and view.spent == item.work.spent
+    and view.is_finished == item.work.is_finished
     and (view.standing == "covered") == (item.cover is :covered)
     and (view.standing == "needs_ratification") == (item.cover is :needs_ratification(_))
     and (view.standing == "unauthorized") == (item.cover is :unauthorized(_))
     and (view.standing == "ratified") == (item.cover is :ratified)
     and (view.standing == "declined") == (item.cover is :declined)
     and (view.standing == "disputed") == (item.cover is :disputed(_))
+    and (view.standing == "withdrawn") == (item.cover is :withdrawn)
+    and if item.cover is :disputed(dispute) {
+      (view.reason is none) == (dispute is :rulings_disagree)
+    }
 }
 
 spec fn are_views_of(views: [WorkView], assessed: [Assessed]) -> Bool {
@@ -302,7 +308,7 @@ spec fn are_views_of(views: [WorkView], assessed: [Assessed]) -> Bool {
 
 proof fn totals_are_as_shown(views: [WorkView], assessed: [Assessed]) {
   require are_views_of(views, assessed)
-  claim views.sum(work => cost_of(work)) == assessed.sum(item => item.work.spent)
+  claim views.sum(work => work.spent) == assessed.sum(item => item.work.spent)
   claim total_of("covered", views)
     == assessed.sum(item => if item.cover is :covered { item.work.spent } else { 0 })
   claim total_of("needs_ratification", views)
@@ -315,6 +321,17 @@ proof fn totals_are_as_shown(views: [WorkView], assessed: [Assessed]) {
     == assessed.sum(item => if item.cover is :declined { item.work.spent } else { 0 })
   claim total_of("disputed", views)
     == assessed.sum(item => if item.cover is :disputed(_) { item.work.spent } else { 0 })
+}
+
+proof fn first_amounts_are_shown(views: [WorkView], assessed: [Assessed], ledger: Ledger) {
+  require are_views_of(views, assessed), ledger.is_assessed_by(assessed)
+  claim views.sum(work => cost_of(work)) == ledger.work.sum(work => work.spent)
+
+  prove every at, work in ledger.work { cost_of(views[at]) == work.spent }
+}
+
+spec fn is_from(item: Assessed, ledger: Ledger) -> Bool {
+  any made in ledger.work { is_present(item.work, made) }
 }
 
 proof fn covered_work_has_backing(
@@ -355,7 +372,7 @@ proof fn covered_work_is_approved(
   require every at, entry in entries { entry.position() == at }
   require report.decisions == standing(ledger.decisions).map(decision => entry_view(decision.entry))
   require are_views_of(report.work, assessed)
-  require every item in assessed { ledger.work.has(item.work) and entries.has(item.work.entry) }
+  require every item in assessed { is_from(item, ledger) and entries.has(item.work.entry) }
   require every item in assessed {
     if item.cover is :covered { is_backed(item.work, ledger.decisions) }
   }
@@ -388,7 +405,7 @@ spec fn is_on_approved_quote(view: WorkView, item: Assessed, entries: [Entry]) -
 proof fn covered_work_fits(report: Report, assessed: [Assessed], ledger: Ledger, entries: [Entry]) {
   require is_made_from(ledger, entries), are_views_of(report.work, assessed)
   require every item in assessed {
-    ledger.work.has(item.work) and if item.cover is :covered { item.work.basis is :good_faith(_) }
+    is_from(item, ledger) and if item.cover is :covered { item.work.basis is :good_faith(_) }
   }
 
   require is_within_each_estimate(assessed), is_within_an_estimate(assessed)
