@@ -14,7 +14,7 @@ fn Correction.replaces(self, other: Correction) -> Bool {
 
 // The record, with its present figures.
 pub fn corrected(work: Work, corrections: [Correction]) -> Work {
-  claim is_present(result, work) and result.basis == work.basis
+  claim is_present(result, work, corrections) and result.basis == work.basis
 
   current = standing_on(work.entry, corrections)
   lowest = current.min_by(correction => correction.spent) else return work
@@ -28,13 +28,56 @@ pub fn corrected(work: Work, corrections: [Correction]) -> Work {
 }
 
 fn standing_on(work: Entry, corrections: [Correction]) -> List<Correction> {
+  claim every correction in result { corrections.has(correction) }
+  claim every correction in corrections {
+    result.has(correction) == correction.stands_on(work, corrections)
+  }
+
   on_work = corrections.filter(correction => correction.work.position() == work.position())
   on_work.filter(correction => on_work.find_last_where(other => other.replaces(correction)) is none)
 }
 
-// Whether `present` is this record at some later figures.
-pub spec fn is_present(present: Work, made: Work) -> Bool {
-  present.entry == made.entry
+pub spec fn Correction.is_on(self, work: Entry) -> Bool { @work.position() == work.position() }
+
+pub spec fn Correction.stands_on(self, work: Entry, corrections: [Correction]) -> Bool {
+  @is_on(work) and every later in corrections { not (later.is_on(work) and later.replaces(self)) }
+}
+
+// Whether `present` is this record, with the figures that the corrections give it.
+pub spec fn is_present(present: Work, made: Work, corrections: [Correction]) -> Bool {
+  work = made.entry
+  present.entry == work
     and present.basis.quote() == made.basis.quote()
-    and if present.is_withdrawn { present.spent == 0 or made.is_withdrawn }
+    and if any correction in corrections { correction.stands_on(work, corrections) } {
+      (any correction in corrections {
+        correction.stands_on(work, corrections) and present.spent == correction.spent
+      })
+        and (every correction in corrections {
+          if correction.stands_on(work, corrections) { present.spent <= correction.spent }
+        })
+        and present.is_finished == (every correction in corrections {
+          if correction.stands_on(work, corrections) { correction.is_finished }
+        })
+        and present.is_withdrawn == (present.spent == 0 and not present.is_finished)
+    } else {
+      present.spent == made.spent
+        and present.is_finished == made.is_finished
+        and present.is_withdrawn == made.is_withdrawn
+    }
+}
+
+// Whether each correction that stood for this viewer left the record at this much or more.
+pub spec fn left_at_least(
+  viewer: Entry,
+  work: Entry,
+  amount: Int,
+  corrections: [Correction],
+) -> Bool {
+  every correction in corrections {
+    if viewer.saw(correction.entry) and correction.is_on(work) and correction.spent < amount {
+      any later in corrections {
+        viewer.saw(later.entry) and later.is_on(work) and later.replaces(correction)
+      }
+    }
+  }
 }

@@ -2,7 +2,7 @@
 // that arrives later can't turn a valid one void, or a void one valid.
 part proofs/ledger
 
-import ./corrections { corrected, Correction, is_present }
+import ./corrections { corrected, Correction, is_present, left_at_least }
 import ./decisions {
   are_in_order, Decision, Force, is_estimate_overruled, is_replaced, losing_estimates, Outcome,
   outcome_of_resolution, prevailing, Quote, settled_positions, standing, verdict,
@@ -10,7 +10,10 @@ import ./decisions {
 import ./history { Entry }
 import ./moves { Act, MoveId, WorkCorrection, WorkDone }
 import ./people { Person, Role }
-import ./promises { is_entitled_decision, is_estimate, is_ruling_on, is_sound_decision, is_work }
+import ./promises {
+  corrected_amount, is_correction_of, says_finished, is_entitled_decision, is_estimate,
+  is_ruling_on, is_sound_decision, is_work,
+}
 import ./spending {
   assess, Assessed, basis_of, charged_work, cover_of, fits_rulings, is_within_an_estimate,
   is_within_each_estimate, lifted, Ruling, Work,
@@ -106,6 +109,22 @@ pub type Ledger {
     is_ruling_on(ruling.entry, ruling.work, ruling.is_ratified)
       and any work in @work { work.entry == ruling.work }
   }
+
+  claim every ruling in @rulings {
+    left_at_least(ruling.entry, ruling.work, ruling.amount, @corrections)
+  }
+
+  claim every correction in @corrections {
+    is_correction_of(correction.entry, correction.work)
+      and correction.spent == corrected_amount(correction.entry)
+      and correction.is_finished == says_finished(correction.entry)
+  }
+
+  claim every correction in @corrections {
+    any work in @work { work.entry == correction.work }
+  }
+
+  claim every work in @work { is_work(work.entry) }
 
 spec fn is_as_quoted(quote: Quote) -> Bool {
   quote.entry.signed.by.role is :technician
@@ -209,7 +228,31 @@ spec fn Ledger.draws_on(self, entries: [Entry]) -> Bool {
   (every quote in @quotes { entries.has(quote.entry) })
     and (every decision in @decisions { entries.has(decision.entry) })
     and (every ruling in @rulings { entries.has(ruling.entry) and entries.has(ruling.work) })
+    and (every correction in @corrections {
+      entries.has(correction.entry) and entries.has(correction.work)
+    })
     and every void in @voids { entries.has(void.entry) }
+}
+
+// The ledger drops no correction by someone who may make it.
+pub spec fn Ledger.has_corrections_in(self, entries: [Entry]) -> Bool {
+  every entry in entries {
+    every work in entries {
+      if is_correction_of(entry, work) { @has_correction(entry, work) }
+    }
+  }
+}
+
+pub spec fn Ledger.has_correction(self, entry: Entry, work: Entry) -> Bool {
+  any correction in @corrections { correction.entry == entry and correction.work == work }
+}
+
+spec fn Ledger.has_distinct_work(self) -> Bool {
+  every ours in @work {
+    every theirs in @work {
+      if ours.entry.id == theirs.entry.id { ours.entry == theirs.entry }
+    }
+  }
 }
 
 spec fn Ledger.has_request_of(self, entries: [Entry]) -> Bool {
@@ -228,25 +271,30 @@ spec fn is_approval_of(entry: Entry, quote: Quote) -> Bool {
 }
 
 spec fn Ledger.precedes(self, position: Int) -> Bool {
-  every decision in @decisions { decision.entry.position() < position }
+  (every decision in @decisions { decision.entry.position() < position })
+    and every ruling in @rulings { ruling.entry.position() < position }
 }
 
 pub fn Ledger.new(entries: [Entry]) -> Ledger {
   proved require every at, entry in entries { entry.position() == at }
   proved require if entries.first() is some(first) { first.signed.move.act is :request(_) }
+  proved require entries.all_distinct(entry => entry.id)
 
   // No decision, however late, takes away any work.
   claim result.work.map(work => work.entry) == entries.filter(entry => is_work(entry))
   claim result.is_record_of(entries)
+  claim result.has_corrections_in(entries)
 
   var ledger = Ledger {}
   for at, entry in entries {
     invariant ledger.work.map(work => work.entry) == entries[..at].filter(other => is_work(other))
     invariant ledger.draws_on(entries[..at])
+    invariant ledger.has_corrections_in(entries[..at])
 
     spec before = ledger
     ledger.record(entry) catch flaw { ledger.voids.push(Void { entry, flaw }) }
     proof accounts_for_one_more(before, ledger, entries, at)
+    proof corrects_one_more(before, ledger, entries, at)
   }
 
   ledger
@@ -276,6 +324,7 @@ fn Ledger.record(edit self, entry: Entry) {
     == (old @work).map(work => work.entry) + if is_work(entry) { [entry] } else { [] }
   claim @follows(old self, entry)
   claim every ruling in @rulings { (old @rulings).has(ruling) or ruling.entry == entry }
+  claim @gains_corrections(old self, entry)
   claim @has_decision(entry) == (succeeds and (old self).may_decide(entry))
   claim if fails and (old self).is_sound(entry) { @bars(entry) }
   claim if old @request is some(was) {
@@ -311,6 +360,12 @@ fn Ledger.decisions_seen_by(self, entry: Entry) -> List<Decision> {
 
 // The records have the figures that the entry's author could see.
 fn Ledger.work_seen_by(self, entry: Entry) -> List<Work> {
+  claim every work in result {
+    entry.saw(work.entry) and any made in @work { made.entry == work.entry }
+  }
+
+  claim every work in result { left_at_least(entry, work.entry, work.spent, @corrections) }
+
   known = @corrections.filter(correction => entry.saw(correction.entry))
   @work.filter_map(work => if entry.saw(work.entry) { corrected(work, known) } else { none })
 }
@@ -377,7 +432,7 @@ fn Ledger.resolve(edit self, entry: Entry, uphold: MoveId) {
 
 // This can't fail, since work that has been done is recorded whatever was decided.
 fn Ledger.add_work(edit self, entry: Entry, done: WorkDone) {
-  proved require entry.signed.move.act == :work(done)
+  proved require entry.signed.move.act == :work(done) and entry.signed.by.role is :technician
 
   charged = charged_work(@work_seen_by(entry), @rulings_seen_by(entry))
   basis = basis_of(entry, done, verdict(@decisions_seen_by(entry)), charged)
@@ -403,6 +458,10 @@ fn Ledger.add_ruling(edit self, entry: Entry, work_id: MoveId, is_ratified: Bool
 
 // Further spending is new work, so a correction can't go above what the record first said.
 fn Ledger.add_correction(edit self, entry: Entry, figures: WorkCorrection) {
+  proved require @precedes(entry.position()) and entry.signed.move.act == :correct(figures)
+  proved require entry.signed.by.role is :technician | :district_officer
+  claim @gains_corrections(old self, entry)
+
   work = @work.first_where(other => other.entry.id == figures.work and entry.saw(other.entry))
     else fail Flaw.work_not_seen
   by = entry.signed.by
@@ -418,7 +477,8 @@ fn Ledger.add_correction(edit self, entry: Entry, figures: WorkCorrection) {
 
 // Each record is there, with its present figures.
 pub spec fn Ledger.is_assessed_by(self, assessed: [Assessed]) -> Bool {
-  assessed.size == @work.size and every at, item in assessed { is_present(item.work, @work[at]) }
+  assessed.size == @work.size
+    and every at, item in assessed { is_present(item.work, @work[at], @corrections) }
 }
 
 pub fn Ledger.assessed(self) -> List<Assessed> {

@@ -387,3 +387,98 @@ pub spec fn is_ruling_on(entry: Entry, work: Entry, is_ratified: Bool) -> Bool {
     else => false
   }
 }
+
+pub spec fn first_amount(work: Entry) -> Int {
+  if work.signed.move.act is :work(done) { done.spent } else { 0 }
+}
+
+// Whether the record's own author, or a district officer, corrects it by this move. They had seen
+// it, and give no more than it first said.
+pub spec fn is_correction_of(entry: Entry, work: Entry) -> Bool {
+  by = entry.signed.by
+  is_work(work)
+    and (by.role is :district_officer
+      or (by.role is :technician and by.name == work.signed.by.name))
+    and entry.saw(work)
+    and entry.signed.move.act is :correct(figures)
+    and figures.work == work.id
+    and figures.spent <= first_amount(work)
+}
+
+pub spec fn corrected_amount(entry: Entry) -> Int {
+  if entry.signed.move.act is :correct(figures) { figures.spent } else { 0 }
+}
+
+pub spec fn says_finished(entry: Entry) -> Bool {
+  entry.signed.move.act is :correct(figures) and figures.is_finished
+}
+
+pub spec fn supersedes(later: Entry, earlier: Entry) -> Bool {
+  later.saw(earlier)
+    and not (later.signed.by.role is :technician and earlier.signed.by.role is :district_officer)
+}
+
+pub spec fn is_standing_correction(entry: Entry, work: Entry, entries: [Entry]) -> Bool {
+  is_correction_of(entry, work) and every later in entries {
+    not (is_correction_of(later, work) and supersedes(later, entry))
+  }
+}
+
+// Each record is shown with the figures that its standing corrections give it.
+pub spec fn shows_present_figures(report: Report, entries: [Entry]) -> Bool {
+  every work in report.work {
+    any entry in entries {
+      shows(work.move, entry) and has_present_figures(work, entry, entries)
+    }
+  }
+}
+
+pub spec fn has_present_figures(view: WorkView, work: Entry, entries: [Entry]) -> Bool {
+  if any entry in entries { is_standing_correction(entry, work, entries) } {
+    (any entry in entries {
+      is_standing_correction(entry, work, entries) and view.spent == corrected_amount(entry)
+    })
+      and (every entry in entries {
+        if is_standing_correction(entry, work, entries) { view.spent <= corrected_amount(entry) }
+      })
+      and view.is_finished == (every entry in entries {
+        if is_standing_correction(entry, work, entries) { says_finished(entry) }
+      })
+      and (view.standing == "withdrawn") == (view.spent == 0 and not view.is_finished)
+  } else {
+    work.signed.move.act is :work(done)
+      and view.spent == done.spent
+      and view.is_finished == done.is_finished
+      and view.standing != "withdrawn"
+  }
+}
+
+pub spec fn counts_no_more_than_first_said(report: Report) -> Bool {
+  every work in report.work { 0 <= work.spent <= cost_of(work) }
+}
+
+// Ratified work is at no more than a district officer could see when ratifying it.
+pub spec fn ratifies_no_more_than_seen(report: Report, entries: [Entry]) -> Bool {
+  every work in report.work {
+    if work.standing == "ratified" {
+      any record in entries {
+        shows(work.move, record) and any ruling in entries {
+          is_ruling_on(ruling, record, is_ratified: true)
+            and saw_at_least(ruling, record, work.spent, entries)
+        }
+      }
+    }
+  }
+}
+
+// Whether the record, and each correction of it that stood for this viewer, said at least this
+// much.
+pub spec fn saw_at_least(viewer: Entry, work: Entry, amount: Int, entries: [Entry]) -> Bool {
+  amount <= first_amount(work) and every entry in entries {
+    if viewer.saw(entry) and is_correction_of(entry, work) and corrected_amount(entry) < amount {
+      any later in entries {
+        viewer.saw(later) and is_correction_of(later, work) and supersedes(later, entry)
+      }
+    }
+  }
+}

@@ -1,5 +1,5 @@
 // A case as callers see it. It's made from the case's moves alone.
-part proofs/report
+part proofs/report, proofs/corrections
 
 import json { Json }
 import ./decisions { Quote, standing, verdict, Verdict }
@@ -8,8 +8,9 @@ import ./ledger { Flaw, goes_against, Ledger }
 import ./moves { Act, Kwacha, MoveId, Signed, UnixSeconds }
 import ./people { Name }
 import ./promises {
-  answers, covers_no_more_than_approved, covers_only_approved_work, is_finished_fits,
-  keeps_cancellations, needs_fit, shows_all_work, shows_each_record_once, shows_only_real_rulings,
+  answers, counts_no_more_than_first_said, ratifies_no_more_than_seen, shows_present_figures,
+  covers_no_more_than_approved, covers_only_approved_work, is_finished_fits, keeps_cancellations,
+  needs_fit, shows_all_work, shows_each_record_once, shows_only_real_rulings,
   shows_standing_decisions, status_fits_decisions, totals_fit, voids_no_sound_decision,
   was_approved,
 }
@@ -100,6 +101,12 @@ pub fn Report.new(id: MoveId, stored: [(MoveId, Signed)]) -> Report {
   claim covers_only_approved_work(result, History(stored).entries)
   claim covers_no_more_than_approved(result, History(stored).entries)
 
+  // Only its author or a district officer can change a record's figures, and never upward. Nor can
+  // they stretch a ratification.
+  claim shows_present_figures(result, History(stored).entries)
+  claim counts_no_more_than_first_said(result)
+  claim ratifies_no_more_than_seen(result, History(stored).entries)
+
   // The rest of what's shown agrees with the moves, and with how they were judged.
   claim shows_each_record_once(result, History(stored).entries)
   claim are_views_of(result.work, Ledger(History(stored).entries).assessed())
@@ -137,6 +144,7 @@ pub fn Report.new(id: MoveId, stored: [(MoveId, Signed)]) -> Report {
 
   proof seeing_is_transitive(entries)
   prove are_views_of(report.work, assessed)
+  proof needs_are_as_shown(report.work, assessed)
   proof totals_are_as_shown(report.work, assessed)
   proof first_amounts_are_shown(report.work, assessed, ledger)
   prove every item in assessed { is_from(item, ledger) and entries.has(item.work.entry) }
@@ -144,6 +152,7 @@ pub fn Report.new(id: MoveId, stored: [(MoveId, Signed)]) -> Report {
   proof covered_work_is_approved(report, assessed, ledger, entries)
   proof covered_work_fits(report, assessed, ledger, entries)
   proof rulings_are_real(report, assessed, ledger, entries)
+  proof corrections_are_shown(report, assessed, ledger, entries)
   proof if decided is :approved(quote) { approved_quote_was_approved(quote, ledger, entries) }
   proof decisions_are_shown(report, ledger, entries)
   proof sound_decisions_count(report, ledger, entries)

@@ -85,3 +85,32 @@ proof fn sides_stood(entry: Entry, decisions: [Decision], seen: [Decision], side
     if decision.stood_for(entry, decisions) { sides.has(decision) }
   }
 }
+
+// The ledger has kept its corrections, and has gained this entry if it corrects any of its records.
+spec fn Ledger.gains_corrections(self, before: Ledger, entry: Entry) -> Bool {
+  before.corrections.is_prefix_of(@corrections)
+    and (every correction in @corrections {
+      before.corrections.has(correction) or correction.entry == entry
+    })
+    and if before.has_distinct_work() {
+      every work in before.work {
+        if is_correction_of(entry, work.entry) { @has_correction(entry, work.entry) }
+      }
+    }
+}
+
+proof fn corrects_one_more(before: Ledger, after: Ledger, entries: [Entry], at: Int) {
+  require 0 <= at < entries.size, every i, entry in entries { entry.position() == i }
+  require entries.all_distinct(entry => entry.id)
+  require before.work.map(work => work.entry) == entries[..at].filter(entry => is_work(entry))
+  require before.has_corrections_in(entries[..at]), after.gains_corrections(before, entries[at])
+  claim after.has_corrections_in(entries[..at + 1])
+
+  prove every work in before.work { entries[..at].has(work.entry) }
+  prove before.has_distinct_work()
+  prove every entry in entries[..at] {
+    if is_work(entry) {
+      any work in before.work { work.entry == entry }
+    }
+  }
+}

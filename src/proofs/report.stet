@@ -306,6 +306,16 @@ spec fn are_views_of(views: [WorkView], assessed: [Assessed]) -> Bool {
   views.size == assessed.size and every at, item in assessed { is_view_of(views[at], item) }
 }
 
+proof fn needs_are_as_shown(views: [WorkView], assessed: [Assessed]) {
+  require are_views_of(views, assessed)
+  claim assessed.any(item => item.cover is not (:covered | :ratified | :declined | :withdrawn))
+    == any work in views {
+      work.standing == "needs_ratification"
+        or work.standing == "unauthorized"
+        or work.standing == "disputed"
+    }
+}
+
 proof fn totals_are_as_shown(views: [WorkView], assessed: [Assessed]) {
   require are_views_of(views, assessed)
   claim views.sum(work => work.spent) == assessed.sum(item => item.work.spent)
@@ -331,7 +341,7 @@ proof fn first_amounts_are_shown(views: [WorkView], assessed: [Assessed], ledger
 }
 
 spec fn is_from(item: Assessed, ledger: Ledger) -> Bool {
-  any made in ledger.work { is_present(item.work, made) }
+  any made in ledger.work { is_present(item.work, made, ledger.corrections) }
 }
 
 proof fn covered_work_has_backing(
