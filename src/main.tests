@@ -12,7 +12,7 @@ import ./report { Report }
 import ./story as stories
 import ./story {
   approve, cancel, cancellation_of_size, cast, correct, estimate, other_nurse, random_story, ratify,
-  resolve, Story, work_on,
+  resolve, Story, story_of_corrections, work_on,
 }
 
 const admin_settings: List<Text> = ["ADMIN_NAME=admin", "ADMIN_PASSWORD=admin password"]
@@ -544,7 +544,12 @@ test "whatever fails, an acknowledged move is kept and a retry doesn't save it t
 test "the same moves give the same case, in any order, with repeats and a restart" (seed: u32)
     with scenarios {
   var rng = random.new(seed)
-  story = random_story(edit rng, length: 12)
+  story = if each(true, false) {
+    random_story(edit rng, length: 12)
+  } else {
+    story_of_corrections(edit rng, length: 10)
+  }
+
   var arrivals = story.moves + rng.sample(story.moves, 4)
   rng.shuffle(edit arrivals)
   with_server(() => {

@@ -102,17 +102,50 @@ def check_full_case():
     return path, case
 
 
+def check_corrected_case():
+    """500 of the largest moves: records of the largest amount, each corrected twice and ratified."""
+    moves = [request("mercy", 1)]
+    ids = [id_of(moves[0])]
+
+    def add(author, **act):
+        moves.append(dict(author=author, case=ids[0], seen=ids[:], signed_at=len(ids), act=act))
+        ids.append(id_of(moves[-1]))
+        return ids[-1]
+
+    note = "n" * 2000
+    quote = add("technician-0", type="estimate", amount=0, note=note)
+    add("officer-0", type="approve", estimate=quote)
+    for i in range(124):
+        technician, chief = f"technician-{2 + i % 3}", f"chief-{2 + i % 3}"
+        work = add(technician, type="work", estimate=quote, spent=10**12, is_finished=True, note=note)
+        add(chief, type="correct", work=work, spent=7, is_finished=False, note=note)
+        add(chief, type="ratify", work=work, note=note)
+        add(technician, type="correct", work=work, spent=10**12, is_finished=True, note=note)
+    add("chief-2", type="correct", work=work, spent=8, is_finished=False, note=note)
+
+    timed("uploading a case of corrections backward", lambda: upload(moves[::-1], 50))
+    path = "/cases/" + ids[0]
+    case = timed("showing it", lambda: call("mercy", path))
+    assert len(case["corrections"]) == 249 and not case["is_finished"]
+    assert case["work"][-1]["reason"] == "amount_changed"
+    totals = [case["spending"][name] for name in ["recorded", "ratified", "disputed", "corrected"]]
+    assert totals == [124 * 10**12, 123 * 7, 8, 124 * 10**12 - 123 * 7 - 8]
+    return path, case
+
+
 def check_many_cases():
-    timed("uploading 20,000 requests", lambda: upload([request("tadala", n) for n in range(20_000)], 200))
+    requests = [request("tadala", n) for n in range(20_000)]
+    timed("uploading 19,800 requests", lambda: upload(requests[:-200], 200))
+    timed("the last 200 that fit", lambda: upload(requests[-200:], 200))
     refusal = call("tadala", "/moves", {"moves": [request("tadala", 20_000)]}, 409)
     assert refusal["error"] == "too_many_moves"
     call("mercy", "/moves", {"moves": [request("mercy", n) for n in range(201)]}, 400)
 
-    # Only one case matches, so pages end early, and have to be followed to the end.
+    # Only two cases match, so pages end early, and have to be followed to the end.
     pages = [timed("the first page of a search", lambda: call("chief-0", "/cases?status=approved"))]
     while pages[-1]["next"]:
         pages.append(call("chief-0", "/cases?status=approved&after=" + pages[-1]["next"]))
-    assert len(pages) > 1 and sum(len(page["cases"]) for page in pages) == 1
+    assert len(pages) > 1 and sum(len(page["cases"]) for page in pages) == 2
 
 
 def check_flood():
@@ -134,7 +167,7 @@ def hire_everyone():
     log_in("admin")
     hire("mercy", "clinic", clinic="mua")
     hire("tadala", "clinic", clinic="golomoti")
-    for i in range(2):
+    for i in range(5):
         hire(f"technician-{i}", "technician")
         hire(f"officer-{i}", "officer")
         hire(f"chief-{i}", "district_officer")
@@ -144,14 +177,15 @@ def main():
     server = start()
     try:
         hire_everyone()
-        path, case = check_full_case()
+        shown = [check_full_case(), check_corrected_case()]
         check_many_cases()
         refused = check_flood()
 
         server.kill()
         server.wait()
         server = timed("restarting", start)
-        assert call("mercy", path) == case, "the case changed across a kill"
+        for path, case in shown:
+            assert call("mercy", path) == case, "a case changed across a kill"
         assert call("flooder", "/moves", {"moves": [refused]}, 409)["error"] == "too_many_bytes"
 
         server.terminate()
