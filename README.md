@@ -49,7 +49,10 @@ needs up to seven times the size of its moves' JSON. When memory is full, new mo
 
 A full case still takes ten moves from each account in its district, and is rebuilt on each read.
 With 2,500 moves, that took under a second if most were void, and up to five if most were decisions,
-work or rulings. The worst case grows with the cube of their number, and a request has 30 seconds.
+work, rulings or corrections. The worst case grows with the cube of their number, and a request has
+30 seconds.
+
+Once a correction has been saved, a release from before corrections can't open the data.
 
 ## Moves
 
@@ -58,10 +61,11 @@ case's id. `seen` lists moves of the same case. Naming a move also stands for al
 had seen, so a case's `latest` is enough. `signed_at` is in Unix seconds, and decides nothing.
 
 `seen` takes at most 500 ids, and a crowded case's `latest` can have more. A device then names the
-case's `decisions` and the estimate or work that its act is about, then its `work` and `rulings`,
-and as much of `latest` as still fits. After those, it loses nothing by leaving out void moves. A
-move that `seen` doesn't lead to counts as unseen. So if those that matter don't fit either, the
-next move names this one and the rest, as when a very large clash is resolved in two steps.
+case's `decisions` and the estimate or work that its act is about, then its `work`, `rulings` and
+`corrections`, and as much of `latest` as still fits. After those, it loses nothing by leaving out
+void moves. A move that `seen` doesn't lead to counts as unseen. So if those that matter don't fit
+either, the next move names this one and the rest, as when a very large clash is resolved in two
+steps.
 
 A move's id is the SHA-256 of its canonical JSON (RFC 8785) in lower-case hex, with unset fields
 left out. A null is refused. So a device can work it out offline, as `jq -cjS . | sha256sum` does.
@@ -77,13 +81,14 @@ To send a move again, send exactly the same values. Amounts are whole kwacha.
 | `work` | `estimate` (if there is one), `spent`, `is_finished`, `note` | `technician` |
 | `resolve` | `uphold` (one of the clashing decisions), `note` | `district_officer` |
 | `ratify`, `decline` | `work`, `note` | `district_officer` |
+| `correct` | `work`, that record's true `spent` and `is_finished`, `note` | the record's author, or `district_officer` |
 
 ## Routes
 
 | Route | What it does |
 |-|-|
 | `POST /moves` | Saves `{moves}`, all or none. Each gets a receipt with `id`, `case`, `is_new` and `is_held` |
-| `GET /cases/:id` | Shows the case, with its standing `decisions`, `work`, `spending`, and `void`, `held` and `missing` moves |
+| `GET /cases/:id` | Shows the case, with its standing `decisions`, `work`, `rulings`, `corrections`, `spending`, and `void`, `held` and `missing` moves |
 | `GET /cases/:id/moves` | Gives a device all of the case's moves |
 | `GET /cases` | Lists the district's cases, by `status`, `needs` or `clinic`, up to `limit`. Pass `next` as `after` until it's null, even after an empty page |
 | `POST /login`, `POST /logout` | Trades `{name, password}` for a bearer `token`, or ends it |
@@ -97,8 +102,14 @@ To send a move again, send exactly the same values. Amounts are whole kwacha.
 - A resolution binds the officers. Their approval of an estimate that lost is void, as
   `estimate_overruled`, if they had seen it lose, and no district officer approve or uphold it
   since.
-- Work's `standing` is `covered`, `needs_ratification`, `unauthorized`, `ratified`, `declined` or
-  `disputed`. The second and third come with a `reason`.
+- Work's `standing` is `covered`, `needs_ratification`, `unauthorized`, `ratified`, `declined`,
+  `disputed` or `withdrawn`. The second and third come with a `reason`. So does work that's disputed
+  because it was corrected past what a ruling's signer saw (`amount_changed`).
+- A record's `move` stays as it was made, and its `spent` and `is_finished` are its present figures.
+  A correction can't go above what the record first said. To withdraw a record, correct it to 0 and
+  not finished.
+- `spending.recorded` is what records first said. The totals by standing use present amounts, and
+  add up to `recorded` along with `corrected`.
 
 ## How it's checked
 
@@ -140,12 +151,19 @@ What a case shows (the claims on `Report.new`, worded in src/promises.stet)
 - Work is `covered` only if its author had seen an approval of the estimate that it names. Any
   decision that crossed the work and goes against it no longer stands, and has *lost*: a district
   officer who had seen it upheld a side that disagrees with it.
-- The covered records that name an estimate total no more than it named. All of a case's covered
-  spending also fits within the estimate of one covered record.
+- At their present amounts, the covered records that name an estimate total no more than it named.
+  All of a case's covered spending also fits within the estimate of one covered record.
 - Work is `ratified`, `declined` or `disputed` only by rulings of district officers who had seen it.
-  Until it's ruled on, work that was judged to be in good faith is covered or needs ratification.
-- Every record of work by a technician is shown, as work or as held. `needs`, `is_finished`, the
-  `recorded` total and the total for each standing agree with what's shown.
+  Until it's ruled on or withdrawn, work that's judged to be in good faith is covered or needs
+  ratification.
+- Every record of work by a technician is shown as it was made, as work or as held. `recorded` is
+  what those under `work` first said. `needs`, `is_finished`, `corrected` and the total for each
+  standing agree with what's shown.
+- A record's present figures are just what its standing corrections give it, or its own if there are
+  none. A correction counts just if it's by the record's author or a district officer, who had seen
+  the record, and gives no more than it first said. So a record never counts for more than that.
+- A record is `withdrawn` just when its corrections leave it at 0 and not finished.
+- A record is never `ratified` at more than a district officer could see when ratifying it.
 
 What a resolution does (src/ledger.stet, src/decisions.stet and src/spending.stet)
 - One that upholds a rejection counts as a cancellation just when a side of its clash does.
@@ -172,15 +190,16 @@ Districts (src/privacy.stet)
   author's quota of bytes, is only checked.
 
 **Only tested**
-- What counts as good faith, that work which fits its estimate does get covered, which resolutions
-  and rulings are void, and which ruling holds.
+- What counts as good faith, when `over_estimate` is lifted, that work which fits its estimate does
+  get covered, which resolutions and rulings are void, which ruling holds, and the rest of when work
+  is disputed as `amount_changed`.
 - That a decision made in sight of a clash replaces none of its sides. The proofs about a
   resolution's sides take that from the code.
 - That a resolution spares decisions from before its clash, and that only a resolution changes
   what's overruled.
-- Which `reason` work or a void move gets, `missing`, `latest`, `spending.held` and the rest of a
-  report. Every field of it is compared with a plain model on random cases, as are the rules in the
-  lines above.
+- Which `reason` work or a void move gets, `corrections`, `missing`, `latest`, `spending.held` and
+  the rest of a report. Every field of it is compared with a plain model on random cases, as are the
+  rules in the lines above.
 - Simultaneous uploads, restarts, crashes and disk faults.
 - That an outsider is sent the same bytes whether or not another district has uploaded a case.
 - A move's id and its size in bytes, which 409 it gets, a receipt's `is_held`, which cases a list
