@@ -11,8 +11,8 @@ import ./history { Entry }
 import ./moves { Act, MoveId, WorkCorrection, WorkDone }
 import ./people { Person, Role }
 import ./promises {
-  corrected_amount, is_correction_of, says_finished, is_entitled_decision, is_estimate,
-  is_ruling_on, is_sound_decision, is_work,
+  corrected_amount, is_correction_of, is_entitled_decision, is_estimate, is_ruling_on,
+  is_sound_decision, is_work, says_finished,
 }
 import ./spending {
   assess, Assessed, basis_of, charged_work, cover_of, fits_rulings, is_within_an_estimate,
@@ -289,7 +289,6 @@ pub fn Ledger.new(entries: [Entry]) -> Ledger {
   for at, entry in entries {
     invariant ledger.work.map(work => work.entry) == entries[..at].filter(other => is_work(other))
     invariant ledger.draws_on(entries[..at])
-    invariant ledger.has_corrections_in(entries[..at])
 
     spec before = ledger
     ledger.record(entry) catch flaw { ledger.voids.push(Void { entry, flaw }) }
@@ -483,6 +482,7 @@ pub spec fn Ledger.is_assessed_by(self, assessed: [Assessed]) -> Bool {
 
 pub fn Ledger.assessed(self) -> List<Assessed> {
   claim @is_assessed_by(result)
+  claim every item in result { (item.cover is :withdrawn) == item.work.is_withdrawn }
   claim every item in result { fits_rulings(item.cover, item.work, @rulings) }
   claim is_within_each_estimate(result) and is_within_an_estimate(result)
 

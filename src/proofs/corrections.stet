@@ -30,10 +30,6 @@ proof fn same_corrections_stand(work: Entry, ledger: Ledger, entries: [Entry]) {
       }
     }
   }
-
-  prove every correction in ledger.corrections {
-    if correction.is_on(work) { correction.work == work }
-  }
 }
 
 proof fn figures_are_present(
@@ -62,10 +58,6 @@ proof fn ruling_saw_enough(
   require has_just_corrections_in(ledger, entries), entries.has(work), amount <= first_amount(work)
   require left_at_least(ruling, work, amount, ledger.corrections)
   claim saw_at_least(ruling, work, amount, entries)
-
-  prove every correction in ledger.corrections {
-    if correction.is_on(work) { correction.work == work }
-  }
 }
 
 proof fn ratified_as_seen(item: Assessed, ledger: Ledger, entries: [Entry]) {
@@ -105,7 +97,6 @@ proof fn corrections_are_shown(
   claim counts_no_more_than_first_said(report)
   claim ratifies_no_more_than_seen(report, entries)
 
-  prove has_just_corrections_in(ledger, entries)
   prove every at, item in assessed {
     has_present_figures(report.work[at], item.work.entry, entries)
       and 0 <= item.work.spent <= first_amount(item.work.entry)

@@ -107,10 +107,4 @@ proof fn corrects_one_more(before: Ledger, after: Ledger, entries: [Entry], at: 
   claim after.has_corrections_in(entries[..at + 1])
 
   prove every work in before.work { entries[..at].has(work.entry) }
-  prove before.has_distinct_work()
-  prove every entry in entries[..at] {
-    if is_work(entry) {
-      any work in before.work { work.entry == entry }
-    }
-  }
 }

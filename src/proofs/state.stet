@@ -47,6 +47,7 @@ pub proof fn same_total(first: State, second: State, author: Person) {
   require first.has_same_moves(second, author.district)
   claim first.bytes_saved_by(author) == second.bytes_saved_by(author)
 
+  // Each of the three columns adds up alike.
   same_digit_sum(first, second, author, 1, base)
   same_digit_sum(first, second, author, base, base)
   same_digit_sum(first, second, author, base * base, base)
