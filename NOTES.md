@@ -1,16 +1,14 @@
 # Notes
 
 ## Open questions about the spec
-1. **Which records "put it over", when `over_estimate` may be lifted?** Here they're the record
-   itself, and those that its author saw counting against the estimate for more than 0. One that was
-   declined only afterwards is still among them, or a case with no corrections would change. One
-   that they saw declined or at 0 isn't, even if it counts again later.
-2. **Is `over_estimate` lifted from a record that's corrected to 0 and finished, if the others are
-   over the estimate without it?** Here it isn't, since those records don't fit. A record that said
-   0 from the start is still never over the estimate.
-3. **May a withdrawn record be ruled on?** Here it may, since only a ruling on covered work is void.
-   The ruling is about 0. So if the record is then corrected upward, a ratification leaves it
-   disputed, and a decline leaves it declined.
+1. **Does an approval cover urgent work that costs more than its estimate?** The ticket gives no
+   limit, but rule 3 below does, and outranks it. So here it doesn't. The record stays
+   `unauthorized` as `no_approval_seen`, in full, until it fits or a district officer rules on it.
+2. **Which other spending leaves urgent work less room?** Here it's only what approvals would cover
+   too, since that's all that rule 3 needs. Unauthorized or ratified spending takes no room from
+   urgent work, though it does from work that was approved beforehand.
+3. **Does a resolution that crossed an approval stop it from covering urgent work?** Here it does if
+   it upheld a rejection, a cancellation or another estimate, and wasn't overruled itself.
 
 ## Rules that must always hold
 1. The same moves give the same case, whatever order they arrive in.
@@ -29,6 +27,8 @@
     district officer saw when ratifying it.
 11. Only I or a district officer can correct my record, and what I first recorded is always shown
     and counted in `recorded`.
+12. Urgent work is covered only by an approval whose signer had seen that work.
+13. An approval never undoes a district officer's ruling on urgent work.
 
 ## Other rules
 
@@ -78,20 +78,25 @@ Decisions
 Work
 - Work is in good faith if, as far as its author could see, its estimate was the approved one and
   had room for the cost that they first gave. The corrections that they had seen count, and what a
-  corrector had seen doesn't. An approval that they hadn't seen doesn't cover it.
+  corrector had seen doesn't. An approval that they hadn't seen covers it only if it's urgent.
 - `over_estimate` is lifted while the records that put it over, itself included, fit at their
-  present amounts. The work is then in good faith.
-- Such work needs ratification if a rejection, a cancellation or another estimate's approval crossed
-  it and wasn't overruled, or if its own approval was overruled. Otherwise, a decision whose signer
-  had seen the work leaves it covered.
-- Work that isn't in good faith is kept, counted and marked `unauthorized`. A district officer can
-  still ratify or decline it.
-- An estimate prices the whole repair. All spending on the case counts against it at present
-  amounts, unless it's declined. If records that crossed overspend together, each needs
-  ratification, in full. So does work in good faith that no longer fits after a correction.
-- A ruling on work that its signer could see was covered is void. Any other stands whatever arrives
-  later, until a ruling that has seen it replaces it. Rulings that cross and disagree leave the
-  work disputed, with no `reason`.
+  present amounts. The work is then in good faith. That goes for a record that's corrected to 0 and
+  finished too, but one that said 0 from the start is never over the estimate.
+- The other records that put it over are those that its author saw counting against the estimate for
+  more than 0. One that was declined only afterwards is still among them. One that they saw declined
+  or at 0 isn't, even if it counts again later.
+- Work in good faith needs ratification if a rejection, a cancellation or another estimate's
+  approval crossed it and wasn't overruled, or if its own approval was overruled. Otherwise, a
+  decision whose signer had seen the work leaves it covered.
+- Work that isn't in good faith is kept, counted and marked `unauthorized`, unless it's urgent and
+  is approved afterwards. A district officer can still ratify or decline it.
+- An estimate prices the whole repair. For work that was approved beforehand, all spending on the
+  case counts against it at present amounts, unless it's declined. If records that crossed overspend
+  together, each needs ratification, in full. So does work in good faith that no longer fits after a
+  correction.
+- A ruling on work that its signer could see was covered is void, unless the work is urgent. Any
+  other stands whatever arrives later, until a ruling that has seen it replaces it. Rulings that
+  cross and disagree leave the work disputed, with no `reason`.
 - A ruling is about the amount that its signer could see. Ratified work is `disputed`, as
   `amount_changed`, while its present amount is above what every standing ratification's signer
   could see. So is declined work, while it's below what every standing decline's signer could see.
@@ -103,6 +108,19 @@ Work
 - A case `is_finished` only if a record that's finished at present has a standing other than
   `declined`.
 
+Urgent work
+- A record is urgent if its author had seen no decision that counts. Until it's approved, ruled on
+  or withdrawn, it's `unauthorized` as `no_approval_seen`.
+- It's `covered` once someone who had seen it approves the estimate that it names, by an `approve`
+  move. That approval mustn't be void or overruled, made in sight of a clash, or crossed by a
+  rejection, a cancellation or another estimate's approval that wasn't overruled. One is enough.
+- A decision whose signer had seen that approval leaves the record covered, unless it overrules it.
+- The record also has to fit its estimate at present amounts, together with the other records that
+  approvals would cover if they had room, under any estimate. Those whose authors had seen it don't
+  count. So if urgent records that crossed overspend together, neither is covered. A record that's
+  at 0 always fits.
+- A ruling sets its standing, whether that came before an approval or after.
+
 Corrections
 - A correction is void unless its signer is a technician or a district officer (`not_allowed`), had
   seen the record (`work_not_seen`), is its author if they're a technician (`not_own_work`), and
@@ -113,6 +131,8 @@ Corrections
   if they all say so. With none, it keeps its own figures.
 - A record whose corrections leave it at 0 and not finished is `withdrawn`, whatever else applies.
   It has no `reason`, and needs no ratification. A later correction can bring it back.
+- A withdrawn record may be ruled on, and the ruling is about 0. So if the record is then corrected
+  upward, a ratification leaves it disputed, and a decline leaves it declined.
 - A correction is no decision, and a decision that crossed only the correction changes nothing.
 - `spending.recorded` and `spending.held` total what records first said. The totals by standing use
   present amounts, and with `corrected` they add up to `recorded`.
