@@ -114,11 +114,11 @@ Urgent work
 - It's `covered` once someone who had seen it approves the estimate that it names, by an `approve`
   move. That approval mustn't be void or overruled, made in sight of a clash, or crossed by a
   rejection, a cancellation or another estimate's approval that wasn't overruled. One is enough.
-- A decision whose signer had seen that approval leaves the record covered, unless it overrules it.
+  Otherwise, a decision whose signer had seen the approval leaves the record covered.
 - The record also has to fit its estimate at present amounts, together with the other records that
   approvals would cover if they had room, under any estimate. Those whose authors had seen it don't
-  count. So if urgent records that crossed overspend together, neither is covered. A record that's
-  at 0 always fits.
+  count. So if urgent records that crossed overspend together, neither is covered once both are
+  approved, even if one was approved first. A record that's at 0 always fits.
 - A ruling sets its standing, whether that came before an approval or after.
 
 Corrections

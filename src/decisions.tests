@@ -3,7 +3,7 @@
 import random
 import ./history { History }
 import ./moves { MoveId }
-import ./report { Report }
+import ./report { Report, WorkView }
 import ./story { Story, story_of_clashes }
 
 test "once everyone has seen a case with no clash, no later decision changes its work" (seed: u32) {
@@ -13,10 +13,18 @@ test "once everyone has seen a case with no clash, no later decision changes its
 
   for _ in 0..12 {
     story.add_decision(edit rng, known: settled.latest)
-    expect story.report().work.all(work => settled.work.has(work))
+    expect story.report().work.all(work => {
+      settled.work.any(was => work == was or is_covered_afterwards(was, work))
+    })
   }
 }
 
+// Urgent work is the one kind that a later approval can cover.
+fn is_covered_afterwards(was: WorkView, now: WorkView) -> Bool {
+  was.reason == "no_approval_seen" and now == WorkView { ..was, standing: "covered", reason: none }
+}
+
+// For urgent work, it's the approval that has to be crossed, and an approval may also cover it.
 test "a decision that resolves nothing only affects work that it crossed and opposes" (seed: u32) {
   var rng = random.new(seed), story = story_of_clashes(edit rng, decisions: 0)
   for _ in 0..12 {
@@ -27,10 +35,20 @@ test "a decision that resolves nothing only affects work that it crossed and opp
     if late.signed.move.act is :resolve(_) { continue }
 
     for work in story.report().work.filter(item => not before.work.has(item)) {
-      expect work.reason == "crossed_a_decision"
-      expect entries.any(entry => entry.id == work.move.id and entry.crossed(late))
-      if late.signed.move.act is :approve(approval) {
-        expect work.move.act is :work(done) and done.estimate != approval.estimate
+      record = entries.first_where(entry => entry.id == work.move.id) else panic("it's shown")
+      :work(done) = work.move.act else panic("it isn't work")
+      is_in_favor =
+        late.signed.move.act is :approve(approval) and done.estimate == approval.estimate
+      if work.standing == "covered" {
+        expect is_in_favor and late.saw(record)
+        expect before.work.any(was => is_covered_afterwards(was, work))
+      } else if work.reason == "no_approval_seen" {
+        expect not is_in_favor and before.work.any(was => is_covered_afterwards(work, was))
+        expect entries.any(entry => {
+          entry.signed.move.act is :approve(_) and entry.saw(record) and entry.crossed(late)
+        })
+      } else {
+        expect work.reason == "crossed_a_decision" and not is_in_favor and record.crossed(late)
       }
     }
   }

@@ -438,7 +438,7 @@ fn Ledger.add_work(edit self, entry: Entry, done: WorkDone) {
   @work.push(Work { entry, spent: done.spent, is_finished: done.is_finished, basis })
 }
 
-// Nobody can decline work that they could see was covered.
+// Nobody can decline work that they could see was covered, unless it's urgent.
 fn Ledger.add_ruling(edit self, entry: Entry, work_id: MoveId, is_ratified: Bool) {
   proved require entry.signed.by.role is :district_officer
   proved require entry.signed.move.act is :ratify(review) | :decline(review)

@@ -155,7 +155,10 @@ fn judge(fact: Fact, known: [Fact]) -> Fact {
     :work(done) => Fact { ..fact, lapse: lapse_in(fact, done.estimate, known) }
     :ratify(review) | :decline(review) => {
       work = record_named(review.work, known)
-      if fate(work, known).standing == "covered" { fail Flaw.already_covered }
+      if not work.is_urgent() and fate(work, known).standing == "covered" {
+        fail Flaw.already_covered
+      }
+
       fact
     }
     :correct(figures) => {
@@ -172,6 +175,8 @@ fn record_named(id: MoveId, known: [Fact]) -> Fact {
 }
 
 fn Fact.is_by_chief(self) -> Bool { @signed.by.role is :district_officer }
+
+fn Fact.is_urgent(self) -> Bool { @lapse == "no_approval_seen" }
 
 fn lapse_in(work: Fact, estimate: MoveId?, known: [Fact]) -> Text? {
   match status(known) {
@@ -313,7 +318,39 @@ fn is_lifted(work: Fact, facts: [Fact]) -> Bool {
   (culprits + [work]).sum(fact => figures_of(fact, facts).spent) <= limit
 }
 
+fn is_approved_afterwards(work: Fact, facts: [Fact]) -> Bool {
+  :work(done) = work.act else panic("it isn't work")
+  decisions = facts.filter(fact => fact.choice != "" and not is_overruled(fact, facts))
+  for approval in decisions.filter(fact => fact.act is :approve(_) and fact.past.has(work.id)) {
+    if done.estimate != approval.choice { continue }
+    if status(facts.filter(fact => approval.past.has(fact.id))) == "clash" { continue }
+
+    rivals = decisions.filter(fact => fact.choice != approval.choice)
+    if rivals.all(rival => rival.past.has(approval.id) or approval.past.has(rival.id)) {
+      return true
+    }
+  }
+
+  false
+}
+
+// Urgent work is covered only as far as the estimate goes.
 fn fate(work: Fact, facts: [Fact]) -> WorkView {
+  shown = fate_given_room(work, facts)
+  if not work.is_urgent() or shown.standing != "covered" or shown.spent == 0 { return shown }
+
+  :work(done) = work.act else panic("it isn't work")
+  var left = price(done.estimate else "", facts) else panic("it has no estimate")
+  for fact in facts.filter(other => other.act is :work(_) and not other.past.has(work.id)) {
+    rival = fate_given_room(fact, facts)
+    if rival.standing == "covered" { left -= rival.spent }
+  }
+
+  if left >= 0 { return shown }
+  WorkView { ..shown, standing: "unauthorized", reason: "no_approval_seen" }
+}
+
+fn fate_given_room(work: Fact, facts: [Fact]) -> WorkView {
   Figures { spent, is_finished, is_corrected } = figures_of(work, facts)
   shown = WorkView { move: work.view(), spent, is_finished, standing: "covered", reason: none }
   if is_corrected and spent == 0 and not is_finished {
@@ -325,6 +362,7 @@ fn fate(work: Fact, facts: [Fact]) -> WorkView {
   }
 
   if ruling_on(work, facts) is some(standing) { return WorkView { ..shown, standing } }
+  if work.is_urgent() and is_approved_afterwards(work, facts) { return shown }
   if work.lapse is some(reason) and not is_lifted(work, facts) {
     return WorkView { ..shown, standing: "unauthorized", reason }
   }

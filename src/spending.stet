@@ -24,7 +24,7 @@ pub data Excess { quote: Quote, counted: Frozen<List<Bool>> }
 pub type Basis = good_faith(Quote) | over_estimate(Excess) | unauthorized(Lapse)
 
 // The approved estimate that the work was done under.
-pub spec fn Basis.quote(self) -> Quote? {
+pub fn Basis.quote(self) -> Quote? {
   match self {
     :good_faith(quote) => quote
     :over_estimate(excess) => excess.quote
@@ -40,6 +40,9 @@ pub data Work {
   basis: Basis,
   is_withdrawn: Bool = false,
 }
+
+// Whether its author went ahead without having seen any decision.
+pub fn Work.is_urgent(self) -> Bool { @basis is :unauthorized(:no_approval_seen) }
 
 // `decided` and `charged` are the case as the work's author had seen it.
 pub fn basis_of(entry: Entry, done: WorkDone, decided: Verdict, charged: [Work]) -> Basis {
@@ -109,7 +112,8 @@ pub type Cover =
   | disputed(Dispute)
   | withdrawn
 
-pub data Assessed { work: Work, cover: Cover }
+// `quote` is the approved estimate that the work was done under, or that was approved afterwards.
+pub data Assessed { work: Work, cover: Cover, quote: Quote? }
 
 // A district officer's answer to work that wasn't covered, at the amount that they could see.
 pub data Ruling { entry: Entry, work: Entry, amount: Kwacha, is_ratified: Bool }
@@ -148,8 +152,18 @@ pub fn assess(all_work: [Work], decisions: [Decision], rulings: [Ruling]) -> Lis
 
   in_force = prevailing(decisions)
   charged = charged_work(all_work, rulings)
-  assessed =
-    all_work.map(work => Assessed { work, cover: cover_of(work, charged, in_force, rulings) })
+  approvals = undisputed_approvals(in_force)
+  proposed = all_work.map(work => {
+    cover = cover_of(work, charged, in_force, rulings)
+    if cover is :unauthorized(:no_approval_seen)
+        and approved_afterwards(work, approvals) is some(quote) {
+      Assessed { work, cover: :covered, quote }
+    } else {
+      Assessed { work, cover, quote: work.basis.quote() }
+    }
+  })
+
+  assessed = proposed.map(item => within_estimate(item, proposed))
 
   // Each covered record was tested against all the spending that didn't come after it.
   prove every item in assessed {
@@ -165,6 +179,47 @@ pub fn assess(all_work: [Work], decisions: [Decision], rulings: [Ruling]) -> Lis
 
   proof last_record_bounds_total(assessed)
   assessed
+}
+
+// The approvals that can cover urgent work. A resolution isn't one, and nor is a side that was
+// taken in sight of a clash.
+fn undisputed_approvals(in_force: [Decision]) -> List<Decision> {
+  in_force.filter(decision => {
+    decision.force is :replaces
+      and decision.outcome is :approved(quote)
+      and not was_crossed(decision.entry, quote, in_force)
+  })
+}
+
+// The estimate that the work names, if someone who had seen the work approved it.
+fn approved_afterwards(work: Work, approvals: [Decision]) -> Quote? {
+  :work(done) = work.entry.signed.move.act else panic("a record is made by a move of work")
+  for approval in approvals {
+    if approval.entry.saw(work.entry)
+        and approval.outcome is :approved(quote)
+        and done.estimate == quote.entry.id {
+      return quote
+    }
+  }
+
+  none
+}
+
+// An approval covers no more than its estimate named, even when it comes afterwards. Other covered
+// work has already been tested against its estimate.
+fn within_estimate(item: Assessed, proposed: [Assessed]) -> Assessed {
+  if item.work.is_urgent() and item.cover is :covered and item.quote is some(quote) {
+    total = proposed.sum(other => covered_unless_later(other, item.work))
+    if overspends(item.work.spent, total, quote) {
+      return Assessed { ..item, cover: :unauthorized(:no_approval_seen) }
+    }
+  }
+
+  item
+}
+
+fn covered_unless_later(item: Assessed, work: Work) -> Int {
+  if item.cover is :covered { spent_unless_later(item.work, work) } else { 0 }
 }
 
 // Its author had seen an approval of its estimate that wasn't overruled. Any decision that went
@@ -266,6 +321,7 @@ fn ruled_cover(work: Work, rulings: [Ruling]) -> Cover? {
   :disputed(:amount_changed)
 }
 
+// This leaves out approvals that came afterwards, so urgent work is never covered here.
 pub fn cover_of(work: Work, charged: [Work], in_force: [Decision], rulings: [Ruling]) -> Cover {
   if work.is_withdrawn { return :withdrawn }
   if ruled_cover(work, rulings) is some(ruled) { return ruled }
@@ -281,10 +337,7 @@ pub fn cover_of(work: Work, charged: [Work], in_force: [Decision], rulings: [Rul
 }
 
 fn doubt_about(work: Work, quote: Quote, charged: [Work], in_force: [Decision]) -> Doubt? {
-  if in_force.any(decision => decision.entry.crossed(work.entry) and not decision.approves(quote)) {
-    return :crossed_a_decision
-  }
-
+  if was_crossed(work.entry, quote, in_force) { return :crossed_a_decision }
   if not in_force.any(decision => work.entry.saw(decision.entry) and decision.approves(quote)) {
     return :approval_overruled
   }
@@ -292,6 +345,11 @@ fn doubt_about(work: Work, quote: Quote, charged: [Work], in_force: [Decision]) 
   // Records that crossed each count against the other, since neither came first.
   total = charged.sum(other => spent_unless_later(other, work))
   if overspends(work.spent, total, quote) { :crossed_other_spending } else { none }
+}
+
+// Whether a decision that goes against the estimate crossed this move.
+fn was_crossed(entry: Entry, quote: Quote, in_force: [Decision]) -> Bool {
+  in_force.any(decision => decision.entry.crossed(entry) and not decision.approves(quote))
 }
 
 fn spent_unless_later(other: Work, work: Work) -> Int {

@@ -2,10 +2,6 @@
 // last, so that one was tested against all the rest.
 part of spending
 
-spec fn covered_unless_later(item: Assessed, work: Work) -> Int {
-  if item.work.entry.saw(work.entry) { 0 } else { covered_amount(item) }
-}
-
 spec fn each_record_fits(assessed: [Assessed]) -> Bool {
   every item in assessed {
     if covered_amount(item) > 0 {
