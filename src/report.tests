@@ -2,8 +2,8 @@ import random
 import ./model
 import ./spending { Doubt, Lapse }
 import ./story {
-  chief, decline, random_story, ratify, Story, story_of_clashes, story_of_corrections, technician,
-  work_on,
+  chief, decline, random_story, ratify, Story, story_of_clashes, story_of_corrections,
+  story_of_urgent_work, technician, work_on,
 }
 
 // The model has no opinion on the order of moves that crossed.
@@ -48,13 +48,15 @@ test "declined work doesn't finish a repair" {
 
 test "cases agree with a plain model, and the stories reach every kind of ending" {
   var rng = random.new(1), reached = Set<Text>()
-  for round in 0..3500 {
+  for round in 0..5000 {
     story = if round < 1500 {
       random_story(edit rng, length: 3 + round % 22)
     } else if round < 2000 {
       story_of_clashes(edit rng, decisions: round % 12)
-    } else {
+    } else if round < 3500 {
       story_of_corrections(edit rng, length: 2 + round % 18)
+    } else {
+      story_of_urgent_work(edit rng, length: 2 + round % 14)
     }
 
     late = if rng.chance(0.2) { rng.sample(story.moves, 1).map(((id, _)) => id) } else { [] }
@@ -76,7 +78,11 @@ test "cases agree with a plain model, and the stories reach every kind of ending
 
 test "as moves arrive in any order, no work is erased and no money is lost" (seed: u32) {
   var rng = random.new(seed)
-  for story in [random_story(edit rng, length: 20), story_of_corrections(edit rng, length: 16)] {
+  for story in [
+    random_story(edit rng, length: 20),
+    story_of_corrections(edit rng, length: 16),
+    story_of_urgent_work(edit rng, length: 12),
+  ] {
     check_each_arrival(story, edit rng)
   }
 }

@@ -161,6 +161,37 @@ pub fn story_of_corrections(edit rng: random.Rng, length: Int) -> Story {
   story
 }
 
+// Makes up a case with two estimates and some work that was done before any decision. Its further
+// moves are mostly approvals, with more work, rulings, corrections and clashes.
+pub fn story_of_urgent_work(edit rng: random.Rng, length: Int) -> Story {
+  var story = Story()
+  quotes = [90_000, 60_000].map(amount => story.add(technician, estimate(amount), []))
+  urgent_records = 1 + rng.below(3)
+  for at in 0..length {
+    quote = quotes[if rng.chance(0.8) { 0 } else { 1 }]
+    spent = [0, 10_000, 30_000, 45_000, 60_000, 90_000, 120_000][rng.below(7)]
+    done = story.recent(edit rng, act => act is :work(_))
+    side = story.recent(edit rng, act => act is :approve(_) | :reject(_) | :cancel(_) | :resolve(_))
+    (by, act) = match if at < urgent_records { 0 } else { rng.below(20) } {
+      0 | 1 => (technician, work_on(if rng.chance(0.1) { none } else { quote }, spent))
+      2..=8 => (officer, approve(quote))
+      9 => (chief, approve(quote))
+      10 | 11 => (other_officer, reject)
+      12 => (nurse, cancel)
+      13..=15 => (chief, resolve(side))
+      16 => (chief, ratify(done))
+      17 => (chief, decline(done))
+      else => (technician, correct(done, spent, is_finished: rng.chance(0.4)))
+    }
+
+    sees_all = rng.chance(0.55)
+    known = story.moves.filter(_ => sees_all or rng.chance(0.3))
+    story.add(by, act, quotes + known.map(((id, _)) => id))
+  }
+
+  story
+}
+
 // One of the last two moves of some kind, or the request if there are none.
 fn Story.recent(self, edit rng: random.Rng, is_wanted: fn(Act) -> Bool) -> MoveId {
   wanted = @moves.filter(((_, signed)) => is_wanted(signed.move.act))

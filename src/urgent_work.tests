@@ -1,8 +1,10 @@
 // Work that was done before any decision, and approved afterwards.
+import random
+import ./history { History }
 import ./moves { Kwacha, MoveId }
 import ./story {
   approve, cancel, chief, correct, decline, estimate, nurse, officer, other_officer,
-  other_technician, ratify, reject, resolve, Story, technician, work_on,
+  other_technician, ratify, reject, resolve, Story, story_of_urgent_work, technician, work_on,
 }
 
 const waiting = "unauthorized as no_approval_seen"
@@ -101,4 +103,116 @@ test "an approval afterwards covers no more than its estimate named" {
   (quote, done) = story.add_urgent_work(spent)
   story.then(officer, approve(quote))
   expect story.standing(done) == expected
+}
+
+test "urgent work that's over its estimate is covered just while it's corrected to fit" {
+  var story = Story()
+  (quote, done) = story.add_urgent_work(spent: 850_000)
+  story.then(officer, approve(quote))
+  expect story.report().needs == [:ratification]
+  story.then(technician, correct(done, 85_000))
+  expect story.standing(done) == "covered"
+  story.then(technician, correct(done, 90_001))
+  expect story.standing(done) == waiting
+  story.then(technician, correct(done, 0))
+  expect story.standing(done) == "withdrawn"
+}
+
+test "urgent records share an estimate's room, and estimates don't add up" {
+  var story = Story()
+  (quote, first) = story.add_urgent_work()
+  named = each(quote, story.then(other_technician, estimate(90_000)))
+  (spent, expected) = each((30_000, "covered"), (30_001, waiting))
+  second = story.then(other_technician, work_on(named, spent))
+  story.then(officer, approve(quote))
+  story.then(officer, approve(named))
+  expect story.standing(first) == "covered" and story.standing(second) == expected
+
+  story.then(chief, decline(first))
+  expect story.standing(second) == "covered"
+}
+
+test "urgent records that crossed and overspend together aren't covered once both are approved" {
+  var story = Story()
+  (quote, ours) = story.add_urgent_work()
+  theirs = story.add(other_technician, work_on(quote, 60_000), [quote])
+  story.add(officer, approve(quote), [ours])
+  expect story.standing(ours) == "covered" and story.standing(theirs) == waiting
+  story.then(officer, approve(quote))
+  expect story.standing(ours) == waiting and story.standing(theirs) == waiting
+}
+
+test "urgent work takes room from work that follows the approval" {
+  var story = Story()
+  (quote, urgent) = story.add_urgent_work()
+  story.then(officer, approve(quote))
+  later = story.then(technician, work_on(quote, 30_001))
+  expect story.standing(urgent) == "covered"
+  expect story.standing(later) == "unauthorized as over_estimate"
+}
+
+test "spending that no approval covers takes no room from urgent work" {
+  var story = Story()
+  unnamed = story.then(other_technician, work_on(none, 80_000))
+  if each(true, false) { story.then(chief, ratify(unnamed)) }
+  (quote, done) = story.add_urgent_work()
+  story.then(officer, approve(quote))
+  expect story.standing(done) == "covered" and story.report().spending.covered == 60_000
+}
+
+test "an approval of another estimate doesn't cover urgent work, or take its cover away" {
+  var story = Story()
+  (quote, done) = story.add_urgent_work()
+  revised = story.then(technician, estimate(200_000))
+  story.then(officer, approve(revised))
+  expect story.standing(done) == waiting
+  story.then(chief, approve(quote))
+  story.then(officer, each(approve(revised), reject))
+  expect story.standing(done) == "covered"
+}
+
+test "a void approval doesn't cover urgent work" {
+  var story = Story()
+  (quote, done) = story.add_urgent_work()
+  if each(true, false) {
+    story.then(other_technician, approve(quote))
+  } else {
+    story.then(nurse, cancel)
+    story.then(officer, approve(quote))
+  }
+
+  expect story.report().void.size == 1 and story.standing(done) == waiting
+}
+
+test "a resolution that crossed the approval counts as the side that it upheld" {
+  var story = Story()
+  (quote, done) = story.add_urgent_work()
+  first = story.add(officer, approve(quote), [quote])
+  rejection = story.add(other_officer, reject, [quote])
+  story.add(other_officer, approve(quote), [rejection, done])
+  expect story.standing(done) == "covered"
+
+  (upheld, expected) = each((first, "covered"), (rejection, waiting))
+  story.add(chief, resolve(upheld), [first, rejection])
+  expect story.standing(done) == expected
+}
+
+// This doesn't use the model, which could share a mistake.
+test "urgent work is covered only by those who saw it, and never once it's ruled on" (seed: u32) {
+  var rng = random.new(seed)
+  story = story_of_urgent_work(edit rng, length: 12)
+  (shown, entries) = (story.report(), History(story.stored()).entries)
+  for work in shown.work {
+    record = entries.first_where(entry => entry.id == work.move.id) else panic("it's shown")
+    :work(done) = work.move.act else panic("it isn't work")
+    decisions =
+      entries.filter(entry => entry.signed.move.act is :approve(_) | :reject(_) | :cancel(_))
+    if decisions.any(decision => record.saw(decision)) { continue }
+
+    informed = entries.filter(entry => entry.saw(record)).map(entry => entry.signed.move.act)
+    is_approved = done.estimate is some(quote) and informed.has(approve(quote))
+    is_ruled_on = informed.has(ratify(record.id)) or informed.has(decline(record.id))
+    expect is_approved or work.standing != "covered"
+    expect not is_ruled_on or ["ratified", "declined", "disputed", "withdrawn"].has(work.standing)
+  }
 }
