@@ -308,6 +308,47 @@ test "a duplicate is withdrawn, in the list of cases too and after a restart" wi
   })
 }
 
+test "urgent work is covered by an approval that arrives before or after it, and after a restart"
+    with scenarios {
+  with_server(() => {
+    var story = Story()
+    quote = story.then(stories.technician, estimate(90_000))
+    story.then(stories.technician, work_on(quote, 60_000))
+    approval = story.then(stories.officer, approve(quote))
+    (records, approvals) = (story.moves[2..3], story.moves[3..])
+
+    clients = admit_cast()
+    (mercy, path) = (clients["mercy"], "/cases/{story.case}")
+    upload_each(clients, story.moves[..2])
+    if each(true, false) {
+      upload_each(clients, records)
+      expect mercy.get(path).text_at("work.0.standing") == "unauthorized"
+      expect mercy.get(path).text_at("work.0.reason") == "no_approval_seen"
+      upload_each(clients, approvals)
+    } else {
+      upload_each(clients, approvals)
+      expect mercy.get(path).text_at("held.0.id") == approval
+      upload_each(clients, records)
+    }
+
+    for is_restarted in [false, true] {
+      if is_restarted {
+        kill()
+        start([])
+      }
+
+      shown = mercy.get(path)
+      expect shown.text_at("work.0.standing") == "covered" and not shown.contains("reason")
+      for (reply, at) in [(shown, ""), (mercy.get("/cases"), "cases.0.")] {
+        expect reply.text_at("{at}status") == "approved"
+        expect reply.json_at("{at}is_finished") == "true" and reply.json_at("{at}needs") == "[]"
+        expect reply.int_at("{at}spending.covered") == 60_000
+        expect reply.int_at("{at}spending.unauthorized") == 0
+      }
+    }
+  })
+}
+
 fn admit_cast() -> Map<Name, TestClient> {
   admin = log_in("admin")
   for person in cast { expect add_person(admin, person).status() == 201 }

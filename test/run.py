@@ -133,6 +133,32 @@ def check_corrected_case():
     return path, case
 
 
+def check_urgent_case():
+    """500 of the largest moves: urgent records, one more than fits, and approvals that all cross."""
+    moves = [request("mercy", 2)]
+    ids = [id_of(moves[0])]
+
+    def add(author, seen, **act):
+        moves.append(dict(author=author, case=ids[0], seen=seen, signed_at=len(ids), act=act))
+        ids.append(id_of(moves[-1]))
+        return ids[-1]
+
+    note = "n" * 2000
+    quote = add("technician-0", [], type="estimate", amount=10**12, note=note)
+    for i in range(251):
+        add(f"technician-{i % 5}", ids[:], type="work", estimate=quote, spent=4 * 10**9, is_finished=True, note=note)
+    known = ids[:]
+    for i in range(247):
+        add(f"officer-{i % 5}", known, type="approve", estimate=quote)
+
+    timed("uploading a case of urgent work backward", lambda: upload(moves[::-1], 50))
+    path = "/cases/" + ids[0]
+    case = timed("showing it", lambda: call("mercy", path))
+    assert case["status"] == "approved" and case["work"][-1]["reason"] == "no_approval_seen"
+    assert (case["spending"]["covered"], case["spending"]["unauthorized"]) == (10**12, 4 * 10**9)
+    return path, case
+
+
 def check_many_cases():
     requests = [request("tadala", n) for n in range(20_000)]
     timed("uploading 19,800 requests", lambda: upload(requests[:-200], 200))
@@ -141,11 +167,11 @@ def check_many_cases():
     assert refusal["error"] == "too_many_moves"
     call("mercy", "/moves", {"moves": [request("mercy", n) for n in range(201)]}, 400)
 
-    # Only two cases match, so pages end early, and have to be followed to the end.
+    # Only three cases match, so pages end early, and have to be followed to the end.
     pages = [timed("the first page of a search", lambda: call("chief-0", "/cases?status=approved"))]
     while pages[-1]["next"]:
         pages.append(call("chief-0", "/cases?status=approved&after=" + pages[-1]["next"]))
-    assert len(pages) > 1 and sum(len(page["cases"]) for page in pages) == 2
+    assert len(pages) > 1 and sum(len(page["cases"]) for page in pages) == 3
 
 
 def check_flood():
@@ -177,7 +203,7 @@ def main():
     server = start()
     try:
         hire_everyone()
-        shown = [check_full_case(), check_corrected_case()]
+        shown = [check_full_case(), check_corrected_case(), check_urgent_case()]
         check_many_cases()
         refused = check_flood()
 
