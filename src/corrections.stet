@@ -48,6 +48,7 @@ pub spec fn is_present(present: Work, made: Work, corrections: [Correction]) -> 
   work = made.entry
   present.entry == work
     and present.basis.quote() == made.basis.quote()
+    and present.is_urgent() == made.is_urgent()
     and if any correction in corrections { correction.stands_on(work, corrections) } {
       (any correction in corrections {
         correction.stands_on(work, corrections) and present.spent == correction.spent

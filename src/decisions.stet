@@ -243,6 +243,12 @@ pub fn verdict(decisions: [Decision]) -> Verdict {
   }
 
   claim is_verdict_on(result, standing(decisions))
+  claim (result is :undecided) == decisions.is_empty()
+
+  // Nobody has replaced the last decision.
+  prove if decisions.max_by(decision => decision.entry.position()) is some(last) {
+    not is_replaced(last, decisions)
+  }
 
   current = standing(decisions)
   first = current.first() else return :undecided

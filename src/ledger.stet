@@ -105,6 +105,11 @@ pub type Ledger {
     }
   }
 
+  // Work is urgent just if its author had seen no decision.
+  claim every work in @work {
+    work.is_urgent() == every decision in @decisions { not work.entry.saw(decision.entry) }
+  }
+
   claim every ruling in @rulings {
     is_ruling_on(ruling.entry, ruling.work, ruling.is_ratified)
       and any work in @work { work.entry == ruling.work }
@@ -272,6 +277,7 @@ spec fn is_approval_of(entry: Entry, quote: Quote) -> Bool {
 
 spec fn Ledger.precedes(self, position: Int) -> Bool {
   (every decision in @decisions { decision.entry.position() < position })
+    and (every work in @work { work.entry.position() < position })
     and every ruling in @rulings { ruling.entry.position() < position }
 }
 

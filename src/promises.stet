@@ -275,9 +275,8 @@ pub spec fn estimate_of(work: WorkView) -> MoveId? {
   if work.move.act is :work(done) { done.estimate } else { none }
 }
 
-// The author of covered work had seen an approval of the estimate that it names. Any other
-// decision that crossed the work approves that estimate too, or lost in a resolution and no longer
-// stands.
+// Covered work has an approval of the estimate that it names. Its author had seen that approval, or
+// else the work is urgent, and the approval's signer had seen it.
 pub spec fn covers_only_approved_work(report: Report, entries: [Entry]) -> Bool {
   every work in report.work {
     if work.standing == "covered" {
@@ -289,19 +288,41 @@ pub spec fn covers_only_approved_work(report: Report, entries: [Entry]) -> Bool 
 }
 
 pub spec fn has_backing(work: Entry, estimate: MoveId, report: Report, entries: [Entry]) -> Bool {
-  (any entry in entries {
-    counts_as_decision(entry, report, entries)
-      and work.saw(entry)
-      and is_choice_to_approve(entry, estimate, entries)
-  })
-    and every side in listed(report.decisions, entries) {
-      side.id == work.id
-        or work.saw(side)
-        or side.saw(work)
-        or is_choice_to_approve(side, estimate, entries)
+  if is_urgent(work, report, entries) {
+    any entry in entries {
+      counts_as_decision(entry, report, entries)
+        and entry.saw(work)
+        and entry.signed.move.act is :approve(approval)
+        and approval.estimate == estimate
+        and is_unopposed(entry, estimate, report, entries)
     }
+  } else {
+    (any entry in entries {
+      counts_as_decision(entry, report, entries)
+        and work.saw(entry)
+        and is_choice_to_approve(entry, estimate, entries)
+    }) and is_unopposed(work, estimate, report, entries)
+  }
+}
+
+// Whether the record's author had seen no decision that counts.
+pub spec fn is_urgent(work: Entry, report: Report, entries: [Entry]) -> Bool {
+  every entry in entries {
+    not (counts_as_decision(entry, report, entries) and work.saw(entry))
+  }
+}
+
+// Any decision that crossed this move approves the estimate, or lost in a resolution and no longer
+// stands.
+pub spec fn is_unopposed(move: Entry, estimate: MoveId, report: Report, entries: [Entry]) -> Bool {
+  (every side in listed(report.decisions, entries) {
+    side.id == move.id
+      or move.saw(side)
+      or side.saw(move)
+      or is_choice_to_approve(side, estimate, entries)
+  })
     and every entry in entries {
-      if counts_as_decision(entry, report, entries) and entry.crossed(work) {
+      if counts_as_decision(entry, report, entries) and entry.crossed(move) {
         is_choice_to_approve(entry, estimate, entries) or has_lost(entry, report, entries)
       }
     }

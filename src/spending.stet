@@ -73,6 +73,7 @@ fn excess_of(entry: Entry, quote: Quote, charged: [Work]) -> Excess {
 pub fn lifted(work: Work, all_work: [Work]) -> Work {
   claim result == Work { ..work, basis: result.basis }
     and result.basis.quote() == work.basis.quote()
+    and result.is_urgent() == work.is_urgent()
 
   if work.basis is :over_estimate(excess) and fits_now(work, excess, all_work) {
     Work { ..work, basis: :good_faith(excess.quote) }
@@ -122,7 +123,7 @@ pub fn assess(all_work: [Work], decisions: [Decision], rulings: [Ruling]) -> Lis
   proved require are_in_order(decisions)
   claim result.map(item => item.work) == all_work
   claim every item in result {
-    if item.cover is :covered { is_backed(item.work, decisions) }
+    if item.cover is :covered { is_backed(item, decisions) }
   }
 
   // Work in good faith is never questioned for a decision unless there's one to blame.
@@ -141,7 +142,7 @@ pub fn assess(all_work: [Work], decisions: [Decision], rulings: [Ruling]) -> Lis
       if item.work.basis is :good_faith(_) {
         item.cover is :covered | :needs_ratification(_)
       } else {
-        item.cover is :unauthorized(_)
+        item.cover is :unauthorized(_) or (item.work.is_urgent() and item.cover is :covered)
       }
     }
   }
@@ -163,18 +164,43 @@ pub fn assess(all_work: [Work], decisions: [Decision], rulings: [Ruling]) -> Lis
     }
   })
 
-  assessed = proposed.map(item => within_estimate(item, proposed))
+  prove every approval in approvals {
+    decisions.has(approval)
+      and approval.force is :replaces
+      and prevails(approval, decisions)
+      and approval.outcome is :approved(quote)
+      and outlasts_rivals(approval.entry, quote, decisions)
+  }
 
-  // Each covered record was tested against all the spending that didn't come after it.
+  prove every item in proposed {
+    if item.cover is :covered { is_backed(item, decisions) }
+  }
+
+  prove every item in proposed {
+    if item.cover is :needs_ratification(:crossed_a_decision | :approval_overruled) {
+      is_opposed(item.work, decisions)
+    }
+  }
+
+  assessed = proposed.map(item => within_estimate(item, proposed))
+  prove every item in assessed { proposed.has(item) or item.cover is :unauthorized(_) }
+
+  // Each covered record was tested against all the covered spending that didn't come after it.
   prove every item in assessed {
     assessed.sum(other => covered_unless_later(other, item.work))
-      <= charged.sum(other => spent_unless_later(other, item.work))
+      <= proposed.sum(other => covered_unless_later(other, item.work))
   }
 
   prove every item in assessed {
-    if item.work.basis is :good_faith(quote) { covered_on(quote, assessed) <= quote.amount }
+    proposed.sum(other => covered_unless_later(other, item.work))
+      <= charged.sum(other => spent_unless_later(other, item.work))
+  }
+
+  prove each_record_fits(assessed)
+  prove every item in assessed {
+    if item.quote is some(quote) { covered_on(quote, assessed) <= quote.amount }
   } by {
-    if item.work.basis is :good_faith(quote) { last_record_bounds_estimate(assessed, quote) }
+    if item.quote is some(quote) { last_record_bounds_estimate(assessed, quote) }
   }
 
   proof last_record_bounds_total(assessed)
@@ -193,6 +219,12 @@ fn undisputed_approvals(in_force: [Decision]) -> List<Decision> {
 
 // The estimate that the work names, if someone who had seen the work approved it.
 fn approved_afterwards(work: Work, approvals: [Decision]) -> Quote? {
+  claim if result is some(quote) {
+    work.names(quote) and any approval in approvals {
+      approval.entry.saw(work.entry) and approval.outcome == :approved(quote)
+    }
+  }
+
   :work(done) = work.entry.signed.move.act else panic("a record is made by a move of work")
   for approval in approvals {
     if approval.entry.saw(work.entry)
@@ -222,18 +254,46 @@ fn covered_unless_later(item: Assessed, work: Work) -> Int {
   if item.cover is :covered { spent_unless_later(item.work, work) } else { 0 }
 }
 
-// Its author had seen an approval of its estimate that wasn't overruled. Any decision that went
-// against that without knowing of the work lost in a resolution.
-pub spec fn is_backed(work: Work, decisions: [Decision]) -> Bool {
-  work.basis is :good_faith(quote)
+pub spec fn is_backed(item: Assessed, decisions: [Decision]) -> Bool {
+  item.quote is some(quote)
+    and if item.work.is_urgent() {
+      is_backed_afterwards(item.work, quote, decisions)
+    } else {
+      is_backed_beforehand(item.work, quote, decisions)
+    }
+}
+
+// Its author had seen an approval of its estimate that wasn't overruled.
+pub spec fn is_backed_beforehand(work: Work, quote: Quote, decisions: [Decision]) -> Bool {
+  work.basis == :good_faith(quote)
     and (any decision in decisions {
       work.entry.saw(decision.entry) and decision.approves(quote) and prevails(decision, decisions)
     })
-    and every decision in decisions {
-      (is_replaced(decision, decisions) and is_resolved_against(decision, decisions))
-        or not decision.entry.crossed(work.entry)
-        or decision.approves(quote)
-    }
+    and outlasts_rivals(work.entry, quote, decisions)
+}
+
+// Someone who had seen it, and no clash, approved its estimate, and wasn't overruled.
+pub spec fn is_backed_afterwards(work: Work, quote: Quote, decisions: [Decision]) -> Bool {
+  work.names(quote) and any decision in decisions {
+    decision.entry.saw(work.entry)
+      and decision.force is :replaces
+      and decision.outcome == :approved(quote)
+      and prevails(decision, decisions)
+      and outlasts_rivals(decision.entry, quote, decisions)
+  }
+}
+
+spec fn Work.names(self, quote: Quote) -> Bool {
+  @entry.signed.move.act is :work(done) and done.estimate == quote.entry.id
+}
+
+// Any decision that crossed this move, and went against the estimate, lost in a resolution.
+pub spec fn outlasts_rivals(entry: Entry, quote: Quote, decisions: [Decision]) -> Bool {
+  every decision in decisions {
+    (is_replaced(decision, decisions) and is_resolved_against(decision, decisions))
+      or not decision.entry.crossed(entry)
+      or decision.approves(quote)
+  }
 }
 
 // A decision went against the work without knowing of it, or each approval that its author had
@@ -275,19 +335,19 @@ spec fn rules_on(ruling: Ruling, work: Work) -> Bool {
 // However records crossed, no more is covered under an estimate than it named.
 pub spec fn is_within_each_estimate(assessed: [Assessed]) -> Bool {
   every item in assessed {
-    if item.work.basis is :good_faith(quote) { covered_on(quote, assessed) <= quote.amount }
+    if item.quote is some(quote) { covered_on(quote, assessed) <= quote.amount }
   }
 }
 
 pub spec fn covered_on(quote: Quote, assessed: [Assessed]) -> Int {
-  assessed.sum(item => if item.work.basis == :good_faith(quote) { covered_amount(item) } else { 0 })
+  assessed.sum(item => if item.quote == quote { covered_amount(item) } else { 0 })
 }
 
 // Nor do estimates add up. All that's covered fits the estimate of one record that's covered.
 pub spec fn is_within_an_estimate(assessed: [Assessed]) -> Bool {
   total = assessed.sum(item => covered_amount(item))
   total == 0 or any item in assessed {
-    item.cover is :covered and item.work.basis is :good_faith(quote) and total <= quote.amount
+    item.cover is :covered and item.quote is some(quote) and total <= quote.amount
   }
 }
 

@@ -8,11 +8,11 @@ import ../ledger { is_bound }
 import ../promises {
   chose_against, defies_resolution, is_cancellation, may_cancel, saw_cancellation, choice_of,
   cost_of, counts_as_decision, covered_under, estimate_of, has_backing, has_lost, has_room,
-  is_choice_to_approve, is_listed, is_shown_void, listed, shows, total_of,
+  is_choice_to_approve, is_listed, is_shown_void, is_unopposed, is_urgent, listed, shows, total_of,
 }
 import ../spending {
   covered_amount, covered_on, fits_rulings, is_backed, is_within_an_estimate,
-  is_within_each_estimate,
+  is_within_each_estimate, outlasts_rivals,
 }
 
 spec fn is_made_from(ledger: Ledger, entries: [Entry]) -> Bool {
@@ -342,9 +342,21 @@ spec fn is_from(item: Assessed, ledger: Ledger) -> Bool {
   any made in ledger.work { is_present(item.work, made, ledger.corrections) }
 }
 
-proof fn covered_work_has_backing(
+proof fn urgent_work_saw_no_decision(
   report: Report,
   item: Assessed,
+  ledger: Ledger,
+  entries: [Entry],
+) {
+  require is_made_from(ledger, entries), shows_voids(report, ledger), is_from(item, ledger)
+  claim item.work.is_urgent() == is_urgent(item.work.entry, report, entries)
+
+  decisions_are_those_that_count(report, ledger, entries)
+}
+
+proof fn rivals_have_lost(
+  report: Report,
+  move: Entry,
   quote: Quote,
   ledger: Ledger,
   entries: [Entry],
@@ -352,10 +364,8 @@ proof fn covered_work_has_backing(
   require is_made_from(ledger, entries), shows_voids(report, ledger)
   require every at, entry in entries { entry.position() == at }
   require report.decisions == standing(ledger.decisions).map(decision => entry_view(decision.entry))
-  require entries.has(item.work.entry),
-    item.work.basis == :good_faith(quote),
-    is_backed(item.work, ledger.decisions)
-  claim has_backing(item.work.entry, quote.entry.id, report, entries)
+  require entries.has(move), outlasts_rivals(move, quote, ledger.decisions)
+  claim is_unopposed(move, quote.entry.id, report, entries)
 
   decisions_are_those_that_count(report, ledger, entries)
   prove every decision in ledger.decisions { is_choice_of(decision, entries) } by {
@@ -370,6 +380,43 @@ proof fn covered_work_has_backing(
   listing_finds_decisions(report.decisions, standing(ledger.decisions), entries)
 }
 
+proof fn covered_work_has_backing(
+  report: Report,
+  item: Assessed,
+  quote: Quote,
+  ledger: Ledger,
+  entries: [Entry],
+) {
+  require is_made_from(ledger, entries), shows_voids(report, ledger)
+  require every at, entry in entries { entry.position() == at }
+  require report.decisions == standing(ledger.decisions).map(decision => entry_view(decision.entry))
+  require is_from(item, ledger), entries.has(item.work.entry)
+  require item.quote == quote, is_backed(item, ledger.decisions)
+  claim has_backing(item.work.entry, quote.entry.id, report, entries)
+
+  urgent_work_saw_no_decision(report, item, ledger, entries)
+  decisions_are_those_that_count(report, ledger, entries)
+  prove every decision in ledger.decisions {
+    entries.has(decision.entry) and counts_as_decision(decision.entry, report, entries)
+  }
+
+  if item.work.is_urgent() {
+    prove every decision in ledger.decisions {
+      if outlasts_rivals(decision.entry, quote, ledger.decisions) {
+        is_unopposed(decision.entry, quote.entry.id, report, entries)
+      }
+    } by {
+      rivals_have_lost(report, decision.entry, quote, ledger, entries)
+    }
+  } else {
+    prove every decision in ledger.decisions { is_choice_of(decision, entries) } by {
+      outcome_is_choice(decision, ledger, entries)
+    }
+
+    rivals_have_lost(report, item.work.entry, quote, ledger, entries)
+  }
+}
+
 proof fn covered_work_is_approved(
   report: Report,
   assessed: [Assessed],
@@ -382,27 +429,27 @@ proof fn covered_work_is_approved(
   require are_views_of(report.work, assessed)
   require every item in assessed { is_from(item, ledger) and entries.has(item.work.entry) }
   require every item in assessed {
-    if item.cover is :covered { is_backed(item.work, ledger.decisions) }
+    if item.cover is :covered { is_backed(item, ledger.decisions) }
   }
 
   claim covers_only_approved_work(report, entries)
 
   prove every at, item in assessed {
     if item.cover is :covered {
-      item.work.basis is :good_faith(quote)
+      item.quote is some(quote)
         and estimate_of(report.work[at]) == quote.entry.id
         and has_backing(item.work.entry, quote.entry.id, report, entries)
     }
   } by {
-    if item.work.basis is :good_faith(quote) {
+    if item.quote is some(quote) {
       covered_work_has_backing(report, item, quote, ledger, entries)
     }
   }
 }
 
-// Covered work is in good faith, on the approved estimate that its view names.
+// Covered work is on the approved estimate that its view names.
 spec fn is_on_approved_quote(view: WorkView, item: Assessed, entries: [Entry]) -> Bool {
-  item.work.basis is :good_faith(quote)
+  item.quote is some(quote)
     and estimate_of(view) == quote.entry.id
     and entries.has(quote.entry)
     and quote.entry.signed.move.act is :estimate(estimate)
@@ -413,7 +460,7 @@ spec fn is_on_approved_quote(view: WorkView, item: Assessed, entries: [Entry]) -
 proof fn covered_work_fits(report: Report, assessed: [Assessed], ledger: Ledger, entries: [Entry]) {
   require is_made_from(ledger, entries), are_views_of(report.work, assessed)
   require every item in assessed {
-    is_from(item, ledger) and if item.cover is :covered { item.work.basis is :good_faith(_) }
+    is_from(item, ledger) and if item.cover is :covered { is_backed(item, ledger.decisions) }
   }
 
   require is_within_each_estimate(assessed), is_within_an_estimate(assessed)
@@ -423,20 +470,18 @@ proof fn covered_work_fits(report: Report, assessed: [Assessed], ledger: Ledger,
   prove every at, item in assessed {
     if item.cover is :covered { is_on_approved_quote(report.work[at], item, entries) }
   } by {
-    if item.work.basis is :good_faith(quote) {
+    if item.quote is some(quote) {
       prove ledger.quotes.has(quote) and entries.has(quote.entry)
       prove was_approved(quote.entry.id, quote.amount, entries)
     }
   }
 
   prove every item in assessed {
-    if item.cover is :covered and item.work.basis is :good_faith(quote) {
+    if item.cover is :covered and item.quote is some(quote) {
       has_room(quote.entry.id, covered_under(quote.entry.id, report.work), entries)
     }
   } by {
-    if item.work.basis is :good_faith(quote) {
-      covered_under_is_covered_on(quote, report.work, assessed)
-    }
+    if item.quote is some(quote) { covered_under_is_covered_on(quote, report.work, assessed) }
   }
 }
 
@@ -444,7 +489,7 @@ proof fn covered_under_is_covered_on(quote: Quote, views: [WorkView], assessed: 
   require are_views_of(views, assessed)
   require every at, item in assessed {
     if item.cover is :covered {
-      (estimate_of(views[at]) == quote.entry.id) == (item.work.basis == :good_faith(quote))
+      (estimate_of(views[at]) == quote.entry.id) == (item.quote == quote)
     }
   }
 

@@ -5,7 +5,7 @@ part of spending
 spec fn each_record_fits(assessed: [Assessed]) -> Bool {
   every item in assessed {
     if covered_amount(item) > 0 {
-      item.work.basis is :good_faith(quote)
+      item.quote is some(quote)
         and assessed.sum(other => covered_unless_later(other, item.work)) <= quote.amount
     }
   }
@@ -15,11 +15,10 @@ proof fn last_record_bounds_estimate(assessed: [Assessed], quote: Quote) {
   require each_record_fits(assessed)
   claim covered_on(quote, assessed) <= quote.amount
 
-  on_quote =
-    assessed.filter(item => covered_amount(item) > 0 and item.work.basis == :good_faith(quote))
+  on_quote = assessed.filter(item => covered_amount(item) > 0 and item.quote == quote)
   if on_quote.max_by(item => item.work.entry.position()) is some(last) {
     prove every item in assessed {
-      if item.work.basis == :good_faith(quote) {
+      if item.quote == quote {
         covered_unless_later(item, last.work) == covered_amount(item)
       }
     }
