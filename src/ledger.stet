@@ -11,12 +11,12 @@ import ./history { Entry }
 import ./moves { Act, MoveId, WorkCorrection, WorkDone }
 import ./people { Person, Role }
 import ./promises {
-  corrected_amount, is_correction_of, is_entitled_decision, is_estimate, is_ruling_on,
-  is_sound_decision, is_work, says_finished,
+  corrected_amount, is_any_ruling_on, is_correction_of, is_entitled_decision, is_estimate,
+  is_ruling_on, is_sound_decision, is_work, says_finished,
 }
 import ./spending {
-  assess, Assessed, basis_of, charged_work, cover_of, fits_rulings, is_within_an_estimate,
-  is_within_each_estimate, lifted, Ruling, Work,
+  assess, Assessed, basis_of, charged_work, cover_of, fits_rulings, heeds_rulings,
+  is_within_an_estimate, is_within_each_estimate, lifted, Ruling, Work,
 }
 
 // Why a move has no effect.
@@ -252,6 +252,20 @@ pub spec fn Ledger.has_correction(self, entry: Entry, work: Entry) -> Bool {
   any correction in @corrections { correction.entry == entry and correction.work == work }
 }
 
+// The ledger drops no ruling on urgent work by someone who may make it.
+pub spec fn Ledger.has_urgent_rulings_in(self, entries: [Entry]) -> Bool {
+  every entry in entries { @has_urgent_ruling(entry, @work) }
+}
+
+// If this move rules on an urgent one of these records, the ledger has that ruling.
+spec fn Ledger.has_urgent_ruling(self, entry: Entry, records: [Work]) -> Bool {
+  every work in records {
+    if work.is_urgent() and is_any_ruling_on(entry, work.entry) {
+      any ruling in @rulings { ruling.entry == entry and ruling.work == work.entry }
+    }
+  }
+}
+
 spec fn Ledger.has_distinct_work(self) -> Bool {
   every ours in @work {
     every theirs in @work {
@@ -290,16 +304,19 @@ pub fn Ledger.new(entries: [Entry]) -> Ledger {
   claim result.work.map(work => work.entry) == entries.filter(entry => is_work(entry))
   claim result.is_record_of(entries)
   claim result.has_corrections_in(entries)
+  claim result.has_urgent_rulings_in(entries)
 
   var ledger = Ledger {}
   for at, entry in entries {
     invariant ledger.work.map(work => work.entry) == entries[..at].filter(other => is_work(other))
     invariant ledger.draws_on(entries[..at])
+    invariant ledger.has_urgent_rulings_in(entries[..at])
 
     spec before = ledger
     ledger.record(entry) catch flaw { ledger.voids.push(Void { entry, flaw }) }
     proof accounts_for_one_more(before, ledger, entries, at)
     proof corrects_one_more(before, ledger, entries, at)
+    proof rules_on_one_more(before, ledger, entries, at)
   }
 
   ledger
@@ -330,6 +347,7 @@ fn Ledger.record(edit self, entry: Entry) {
   claim @follows(old self, entry)
   claim every ruling in @rulings { (old @rulings).has(ruling) or ruling.entry == entry }
   claim @gains_corrections(old self, entry)
+  claim @gains_rulings(old self, entry)
   claim @has_decision(entry) == (succeeds and (old self).may_decide(entry))
   claim if fails and (old self).is_sound(entry) { @bars(entry) }
   claim if old @request is some(was) {
@@ -366,7 +384,15 @@ fn Ledger.decisions_seen_by(self, entry: Entry) -> List<Decision> {
 // The records have the figures that the entry's author could see.
 fn Ledger.work_seen_by(self, entry: Entry) -> List<Work> {
   claim every work in result {
-    entry.saw(work.entry) and any made in @work { made.entry == work.entry }
+    entry.saw(work.entry) and any made in @work {
+      made.entry == work.entry and made.is_urgent() == work.is_urgent()
+    }
+  }
+
+  claim every made in @work {
+    if entry.saw(made.entry) {
+      any work in result { work.entry == made.entry }
+    }
   }
 
   claim every work in result { left_at_least(entry, work.entry, work.spent, @corrections) }
@@ -450,6 +476,7 @@ fn Ledger.add_ruling(edit self, entry: Entry, work_id: MoveId, is_ratified: Bool
   proved require entry.signed.move.act is :ratify(review) | :decline(review)
     and review.work == work_id
   proved require is_ratified == (entry.signed.move.act is :ratify(_))
+  claim @gains_rulings(old self, entry)
 
   (seen, earlier) = (@work_seen_by(entry), @rulings_seen_by(entry))
   work = seen.first_where(other => other.entry.id == work_id) else fail Flaw.work_not_seen
@@ -490,6 +517,7 @@ pub fn Ledger.assessed(self) -> List<Assessed> {
   claim @is_assessed_by(result)
   claim every item in result { (item.cover is :withdrawn) == item.work.is_withdrawn }
   claim every item in result { fits_rulings(item.cover, item.work, @rulings) }
+  claim every item in result { heeds_rulings(item, @rulings) }
   claim is_within_each_estimate(result) and is_within_an_estimate(result)
 
   present = @work.map(work => corrected(work, @corrections))

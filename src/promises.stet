@@ -395,6 +395,27 @@ pub spec fn shows_only_real_rulings(report: Report, entries: [Entry]) -> Bool {
   }
 }
 
+// Once a district officer who had seen urgent work has ruled on it, no approval brings it back to
+// covered or unauthorized.
+pub spec fn keeps_rulings_on_urgent_work(report: Report, entries: [Entry]) -> Bool {
+  every work in report.work {
+    every record in entries {
+      if shows(work.move, record)
+          and is_urgent(record, report, entries)
+          and any entry in entries { is_any_ruling_on(entry, record) } {
+        work.standing == "ratified"
+          or work.standing == "declined"
+          or work.standing == "disputed"
+          or work.standing == "withdrawn"
+      }
+    }
+  }
+}
+
+pub spec fn is_any_ruling_on(entry: Entry, work: Entry) -> Bool {
+  is_ruling_on(entry, work, is_ratified: true) or is_ruling_on(entry, work, is_ratified: false)
+}
+
 pub spec fn has_ruling(id: MoveId, entries: [Entry], is_ratified: Bool) -> Bool {
   any work in entries {
     work.id == id and any entry in entries { is_ruling_on(entry, work, is_ratified) }

@@ -10,9 +10,9 @@ import ./people { Name }
 import ./promises {
   answers, counts_no_more_than_first_said, ratifies_no_more_than_seen, shows_present_figures,
   covers_no_more_than_approved, covers_only_approved_work, is_finished_fits, keeps_cancellations,
-  needs_fit, shows_all_work, shows_each_record_once, shows_only_real_rulings,
-  shows_standing_decisions, status_fits_decisions, totals_fit, voids_no_sound_decision,
-  was_approved,
+  keeps_rulings_on_urgent_work, needs_fit, shows_all_work, shows_each_record_once,
+  shows_only_real_rulings, shows_standing_decisions, status_fits_decisions, totals_fit,
+  voids_no_sound_decision, was_approved,
 }
 import ./spending { Assessed, Cover, Work }
 
@@ -101,6 +101,9 @@ pub fn Report.new(id: MoveId, stored: [(MoveId, Signed)]) -> Report {
   claim covers_only_approved_work(result, History(stored).entries)
   claim covers_no_more_than_approved(result, History(stored).entries)
 
+  // An approval never undoes a ruling on urgent work.
+  claim keeps_rulings_on_urgent_work(result, History(stored).entries)
+
   // Only its author or a district officer can change a record's figures, and never upward. Nor can
   // they stretch a ratification.
   claim shows_present_figures(result, History(stored).entries)
@@ -152,6 +155,7 @@ pub fn Report.new(id: MoveId, stored: [(MoveId, Signed)]) -> Report {
   proof covered_work_is_approved(report, assessed, ledger, entries)
   proof covered_work_fits(report, assessed, ledger, entries)
   proof rulings_are_real(report, assessed, ledger, entries)
+  proof urgent_rulings_are_kept(report, assessed, ledger, entries)
   proof corrections_are_shown(report, assessed, ledger, entries)
   proof if decided is :approved(quote) { approved_quote_was_approved(quote, ledger, entries) }
   proof decisions_are_shown(report, ledger, entries)

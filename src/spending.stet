@@ -148,6 +148,7 @@ pub fn assess(all_work: [Work], decisions: [Decision], rulings: [Ruling]) -> Lis
   }
 
   claim every item in result { fits_rulings(item.cover, item.work, rulings) }
+  claim every item in result { heeds_rulings(item, rulings) }
   claim is_within_each_estimate(result)
   claim is_within_an_estimate(result)
 
@@ -328,6 +329,13 @@ pub spec fn fits_rulings(cover: Cover, work: Work, rulings: [Ruling]) -> Bool {
   }
 }
 
+// Rulings decide a record's standing if there are any, unless it's withdrawn.
+pub spec fn heeds_rulings(item: Assessed, rulings: [Ruling]) -> Bool {
+  if any ruling in rulings { rules_on(ruling, item.work) } {
+    item.cover is :ratified | :declined | :disputed(_) | :withdrawn
+  }
+}
+
 spec fn rules_on(ruling: Ruling, work: Work) -> Bool {
   ruling.work.position() == work.entry.position()
 }
@@ -366,8 +374,13 @@ fn ruled_cover(work: Work, rulings: [Ruling]) -> Cover? {
     cover is :ratified | :declined | :disputed(_) and fits_rulings(cover, work, rulings)
   }
 
+  claim (result is not none) == any ruling in rulings { rules_on(ruling, work) }
+
   on_work = rulings.filter(ruling => ruling.work.position() == work.entry.position())
   current = on_work.filter(ruling => not on_work.any(other => other.entry.saw(ruling.entry)))
+
+  // Nobody has replaced the last ruling.
+  prove if on_work.max_by(ruling => ruling.entry.position()) is some(last) { current.has(last) }
   first = try current.first()
   if current.any(other => other.is_ratified != first.is_ratified) {
     return :disputed(:rulings_disagree)

@@ -108,3 +108,21 @@ proof fn corrects_one_more(before: Ledger, after: Ledger, entries: [Entry], at: 
 
   prove every work in before.work { entries[..at].has(work.entry) }
 }
+
+// The ledger has kept its rulings and records, and has gained this entry if it rules on urgent
+// work.
+spec fn Ledger.gains_rulings(self, before: Ledger, entry: Entry) -> Bool {
+  before.rulings.is_prefix_of(@rulings)
+    and (every work in @work { before.work.has(work) or work.entry == entry })
+    and if before.has_distinct_work() { @has_urgent_ruling(entry, before.work) }
+}
+
+proof fn rules_on_one_more(before: Ledger, after: Ledger, entries: [Entry], at: Int) {
+  require 0 <= at < entries.size, every i, entry in entries { entry.position() == i }
+  require entries.all_distinct(entry => entry.id)
+  require before.work.map(work => work.entry) == entries[..at].filter(entry => is_work(entry))
+  require before.has_urgent_rulings_in(entries[..at]), after.gains_rulings(before, entries[at])
+  claim after.has_urgent_rulings_in(entries[..at + 1])
+
+  prove every work in before.work { entries[..at].has(work.entry) }
+}

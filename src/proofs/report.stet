@@ -11,7 +11,7 @@ import ../promises {
   is_choice_to_approve, is_listed, is_shown_void, is_unopposed, is_urgent, listed, shows, total_of,
 }
 import ../spending {
-  covered_amount, covered_on, fits_rulings, is_backed, is_within_an_estimate,
+  covered_amount, covered_on, fits_rulings, heeds_rulings, is_backed, is_within_an_estimate,
   is_within_each_estimate, outlasts_rivals,
 }
 
@@ -504,6 +504,27 @@ proof fn rulings_are_real(report: Report, assessed: [Assessed], ledger: Ledger, 
   }
 
   claim shows_only_real_rulings(report, entries)
+}
+
+proof fn urgent_rulings_are_kept(
+  report: Report,
+  assessed: [Assessed],
+  ledger: Ledger,
+  entries: [Entry],
+) {
+  require is_made_from(ledger, entries), shows_voids(report, ledger)
+  require ledger.has_urgent_rulings_in(entries), are_views_of(report.work, assessed)
+  require every item in assessed {
+    is_from(item, ledger) and entries.has(item.work.entry) and heeds_rulings(item, ledger.rulings)
+  }
+
+  claim keeps_rulings_on_urgent_work(report, entries)
+
+  prove every item in assessed {
+    item.work.is_urgent() == is_urgent(item.work.entry, report, entries)
+  } by {
+    urgent_work_saw_no_decision(report, item, ledger, entries)
+  }
 }
 
 proof fn all_work_is_shown(
