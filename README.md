@@ -105,6 +105,11 @@ To send a move again, send exactly the same values. Amounts are whole kwacha.
 - Work's `standing` is `covered`, `needs_ratification`, `unauthorized`, `ratified`, `declined`,
   `disputed` or `withdrawn`. The second and third come with a `reason`. So does work that's disputed
   because it was corrected past what a ruling's signer saw (`amount_changed`).
+- Work is *urgent* if its author had seen no decision. It's `unauthorized` as `no_approval_seen`
+  until an officer who has seen it approves the estimate that it names, and is then `covered`, so
+  long as it fits that estimate. An approval doesn't do that if it's void or overruled, was made in
+  sight of a clash, or crossed a decision against it that wasn't overruled. A district officer can
+  ratify or decline urgent work even when it's covered.
 - A record's `move` stays as it was made, and its `spent` and `is_finished` are its present figures.
   A correction can't go above what the record first said. To withdraw a record, correct it to 0 and
   not finished.
@@ -148,11 +153,17 @@ What a case shows (the claims on `Report.new`, worded in src/promises.stet)
   had seen that cancellation upheld an approval.
 - Once a resolution has gone against an estimate, the case is approved on it only if a district
   officer who had seen that resolution approved or upheld it.
-- Work is `covered` only if its author had seen an approval of the estimate that it names. Any
-  decision that crossed the work and goes against it no longer stands, and has *lost*: a district
-  officer who had seen it upheld a side that disagrees with it.
+- Unless it's urgent, work is `covered` only if its author had seen an approval of the estimate that
+  it names. Any decision that crossed the work and goes against it no longer stands, and has *lost*:
+  a district officer who had seen it upheld a side that disagrees with it.
+- Urgent work is `covered` only if someone who had seen it approved the estimate that it names, by
+  an `approve` move that counts. Any decision that crossed that approval and goes against it no
+  longer stands, and has lost.
 - At their present amounts, the covered records that name an estimate total no more than it named.
-  All of a case's covered spending also fits within the estimate of one covered record.
+  All of a case's covered spending also fits within the estimate of one covered record. Both include
+  urgent work.
+- Once a district officer who had seen urgent work has ruled on it, it's `ratified`, `declined`,
+  `disputed` or `withdrawn`, whatever is approved before or after.
 - Work is `ratified`, `declined` or `disputed` only by rulings of district officers who had seen it.
   Until it's ruled on or withdrawn, work that's judged to be in good faith is covered or needs
   ratification.
@@ -193,6 +204,8 @@ Districts (src/privacy.stet)
 - What counts as good faith, when `over_estimate` is lifted, that work which fits its estimate does
   get covered, which resolutions and rulings are void, which ruling holds, and the rest of when work
   is disputed as `amount_changed`.
+- That an approval afterwards does cover urgent work that fits, and that one which is overruled or
+  was made in sight of a clash doesn't.
 - That a decision made in sight of a clash replaces none of its sides. The proofs about a
   resolution's sides take that from the code.
 - That a resolution spares decisions from before its clash, and that only a resolution changes
