@@ -310,6 +310,8 @@ pub fn Ledger.new(entries: [Entry]) -> Ledger {
   for at, entry in entries {
     invariant ledger.work.map(work => work.entry) == entries[..at].filter(other => is_work(other))
     invariant ledger.draws_on(entries[..at])
+
+    // A ruling follows its record, so a later record can't be one that it was about.
     invariant ledger.has_urgent_rulings_in(entries[..at])
 
     spec before = ledger
@@ -424,9 +426,18 @@ fn Ledger.decide(edit self, entry: Entry, take outcome: Outcome) {
     fail Flaw.estimate_overruled
   }
 
+  // This replaces no cancellation that hadn't been replaced already.
+  prove every decision in @decisions {
+    if decision.outcome is :cancelled and force is :replaces and entry.saw(decision.entry) {
+      is_replaced(decision, @decisions)
+    }
+  }
+
   prove not is_bound(entry, @decisions)
   spec before = @decisions
   @decisions.push(Decision { entry, outcome, force })
+
+  // No earlier signer had seen this decision, so they're all judged as they were.
   proof past_is_fixed(before, @decisions)
 }
 

@@ -405,8 +405,6 @@ proof fn covered_work_has_backing(
       if outlasts_rivals(decision.entry, quote, ledger.decisions) {
         is_unopposed(decision.entry, quote.entry.id, report, entries)
       }
-    } by {
-      rivals_have_lost(report, decision.entry, quote, ledger, entries)
     }
   } else {
     prove every decision in ledger.decisions { is_choice_of(decision, entries) } by {
