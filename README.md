@@ -120,15 +120,19 @@ To send a move again, send exactly the same values. Amounts are whole kwacha.
 
 **Proved**
 
+Two moves *crossed* if neither author had seen the other's. A decision *counts* if it's neither held
+nor void. It has *lost* if a district officer who had seen it upheld a side that disagrees with it,
+even if that resolution was later overruled.
+
 Arrival (src/arrival_order.stet, src/uploads.stet and src/state.stet)
 - The same moves give the same case, in any order and with any repeats. That's so if every one is
-  accepted, and no two share a SHA-256 id. A new move is refused just at the limits in NOTES.md,
-  unless the store is full or fails.
-- Whatever others have uploaded, only a person's own quotas can refuse to save their first ten moves
-  on a case.
-- A new move is saved only if it and its author's total fit in 10,000,000 bytes. That this total is
-  the size of their moves is only tested.
+  accepted, and no two share a SHA-256 id.
 - An accepted batch is all saved, and saving a move again changes nothing.
+- A new move is refused for lack of room just when it would pass a quota in NOTES.md, on a case's
+  moves or on a person's moves or bytes. Whatever others have uploaded, only a person's own quotas
+  can deny room to their first ten moves on a case. Both rules assume that the store isn't full or
+  failing, and are about the step that saves one move. That a good upload gets as far as that step,
+  and that its author's moves and bytes are counted correctly, is only tested.
 - No route changes or removes a saved move or a post. None saves a move except for its author, under
   their district and its own id, or gives out a post except for an admin.
 
@@ -140,22 +144,21 @@ What was seen (src/history.stet)
 
 What a case shows (the claims on `Report.new`, worded in src/promises.stet)
 - `approved` is an estimate that an officer approved having seen it, at the amount that it named.
-- `status` follows from the standing `decisions`, where a resolution counts as the side that it
-  upholds, or as a cancellation only if its signer had seen one. So an approval and a cancellation
-  that both stand are a `clash`.
-- A decision counts only if its signer may make it, and it isn't void. Such a signer's cancellation,
-  rejection or approval of a seen estimate is void only if they had seen a cancellation. An
-  `officer`'s approval may also be, if they had seen a resolution choose something over an approval
-  of that estimate, and no district officer choose the estimate since.
-- A decision that counts stands until the signer of another has seen it. For a cancellation, that
-  other has to be a district officer's resolution.
+- `status` follows from the standing `decisions`, so an approval and a cancellation that both stand
+  are a `clash`. A resolution is read as the side that it upholds. If that's a rejection, it may be
+  read as a cancellation, but only if its signer had seen one.
+- A decision counts only if its signer may make it.
+- A cancellation, a rejection or an approval of a seen estimate, by someone who may make it, is void
+  in only two situations. Either its signer had seen a cancellation, or it's an `officer`'s approval
+  of an estimate that they had seen lose, and hadn't seen a district officer bring back.
+- A decision that counts stops standing only if the signer of another had seen it. For a
+  cancellation, that other has to be a district officer's resolution.
 - A case with a cancellation that counts is `cancelled` or a `clash`, unless a district officer who
   had seen that cancellation upheld an approval.
 - Once a resolution has gone against an estimate, the case is approved on it only if a district
   officer who had seen that resolution approved or upheld it.
 - Unless it's urgent, work is `covered` only if its author had seen an approval of the estimate that
-  it names. Any decision that crossed the work and goes against it no longer stands, and has *lost*:
-  a district officer who had seen it upheld a side that disagrees with it.
+  it names. Any decision that crossed the work and goes against it no longer stands, and has lost.
 - Urgent work is `covered` only if someone who had seen it approved the estimate that it names, by
   an `approve` move that counts. Any decision that crossed that approval and goes against it no
   longer stands, and has lost.
@@ -171,15 +174,16 @@ What a case shows (the claims on `Report.new`, worded in src/promises.stet)
   what those under `work` first said. `needs`, `is_finished`, `corrected` and the total for each
   standing agree with what's shown.
 - A record's present figures are just what its standing corrections give it, or its own if there are
-  none. A correction counts just if it's by the record's author or a district officer, who had seen
-  the record, and gives no more than it first said. So a record never counts for more than that.
+  none. NOTES.md says which corrections stand.
+- A correction applies just if it's by the record's author or a district officer, who had seen the
+  record, and gives no more than it first said. So a record's amount is never above its first one.
 - A record is `withdrawn` just when its corrections leave it at 0 and not finished.
 - A record is never `ratified` at more than a district officer could see when ratifying it.
 
 What a resolution does (src/ledger.stet, src/decisions.stet and src/spending.stet)
 - One that upholds a rejection counts as a cancellation just when a side of its clash does.
-- An `officer`'s approval never counts if they had seen a resolution go against its estimate, and no
-  district officer who knew of that approve or uphold it.
+- Once an `officer` has seen a resolution go against an estimate, their approval of it doesn't
+  count, unless they had also seen a district officer who knew of that approve or uphold it.
 - A decision is overruled only if it has lost.
 - Work is marked `crossed_a_decision` or `approval_overruled` only if a decision against it crossed
   it, or every approval of its estimate that its author had seen has lost.
@@ -205,9 +209,10 @@ Districts (src/privacy.stet)
   get covered, which resolutions and rulings are void, which ruling holds, and the rest of when work
   is disputed as `amount_changed`.
 - That an approval afterwards does cover urgent work that fits, and that one which is overruled or
-  was made in sight of a clash doesn't.
-- That a decision made in sight of a clash replaces none of its sides. The proofs about a
-  resolution's sides take that from the code.
+  was made in sight of a clash doesn't. Which other records take room from urgent work is only
+  tested too, and REVIEWS.md has two bugs in that.
+- That a decision replaces those that its signer had seen, but replaces none if it's made in sight
+  of a clash and isn't a resolution. The proofs about a clash's sides take that from the code.
 - That a resolution spares decisions from before its clash, and that only a resolution changes
   what's overruled.
 - Which `reason` work or a void move gets, `corrections`, `missing`, `latest`, `spending.held` and
@@ -215,7 +220,7 @@ Districts (src/privacy.stet)
   rules in the lines above.
 - Simultaneous uploads, restarts, crashes and disk faults.
 - That an outsider is sent the same bytes whether or not another district has uploaded a case.
-- A move's id and its size in bytes, which 409 it gets, a receipt's `is_held`, which cases a list
-  shows, and accounts.
+- A move's id, which malformed or oversized uploads are refused, which 409 a move gets, a receipt's
+  `is_held`, which cases a list shows, and accounts.
 - The largest sizes, on the built server. slow/crowd.py, which the gate doesn't run, takes a case to
   2,500 of the largest moves.
