@@ -74,3 +74,55 @@ The program does each of these as NOTES.md or README.md says, but each could hur
 7. **A few very large cases can stop a district's list.** With 300 accounts, four cases of 2,500
    moves took 3 to 6 s each to show, and `GET /cases` took 17 s. Twelve such lists at once all got
    504, on four cores. At 500 moves, the same kinds of case took under 0.1 s.
+
+## 2027-01-09, a second review, at 3864890
+
+This looked where the review above didn't, and found one more bug. The code hasn't changed, so that
+review's three are still open. The people and the start of each case are as above, and Mercy is of
+the clinic.
+
+### What I tried, on the built server
+- Data written by four earlier releases, some of it past today's quota. Every move, session and
+  `recorded` total survived. Going back after a correction is refused, and loses nothing.
+- 6,000 random cases, with no model. A download sent to a second server gave the same case, and
+  paged lists by `status` and `needs` agreed with the cases. A district officer could always bring
+  a case to need nothing. In 20,000 further moves, cover was lost only as NOTES.md says.
+- Being shut out, reset or logged out halfway through sending a batch, which saved nothing. Racing
+  for one name, similar names, a reused idempotency key, and a second admin.
+- Data reached through a link, replaced or removed while in use, with a bit flipped, and in a file
+  that can't grow. No move was acknowledged that wasn't saved, and damaged data didn't open.
+- README.md's figure for memory, with four shapes of full quota. The worst took 38 MB an account.
+- Up to 400 readers at once, while another district uploaded and always got 200. A case of 2,500
+  moves with 1.25 million `missing` ids was shown in 1.3 s.
+
+### Bugs
+1. **Nobody can shut out an admin, or take back a stolen admin account.**
+   - Input: start as README.md says, and add Grace. Someone who has learned the admin's password
+     changes it, by `PUT /me/password`. The owner restarts with a new `ADMIN_PASSWORD`, and then
+     with a new `ADMIN_NAME` too. That second admin sends `PUT /people/admin/access` with
+     `{"is_allowed":false}`, and `PUT /people/admin/password`.
+   - Right answer: one of those takes the first admin's access away. README.md gives both routes to
+     an admin, with no exception. An admin can sign in as anyone, so rule 7 depends on being able
+     to remove one who has left or been robbed.
+   - What it did: the new `ADMIN_PASSWORD` was ignored, with no warning, and both calls got 403
+     `outranked`. The thief signed in, reset Grace's password and approved an estimate in her name,
+     and the case was `approved`. An admin who tries to shut out their own account gets 403 too.
+
+### For the owner to decide
+The program does each of these as NOTES.md or README.md says, but each could hurt someone.
+
+1. **Urgent work can be covered for money that its approver saw withdrawn.** Thoko records 90,000
+   and withdraws it. Grace approves, and Mercy cancels, both seeing nothing spent. Thoko corrects
+   the record back to 90,000. It's `covered`, and the cancelled case needs nothing. After a
+   ratification, that same correction would leave it disputed.
+2. **An officer can undo a district officer's decision in full sight of it.** Chifundo rejects,
+   Grace approves, and work is then `covered`, with no clash. Or Chifundo upholds an approval over
+   Blessings's rejection, Blessings rejects again, and the case is `rejected`.
+3. **Whoever lost a resolution can reopen it, even after the repair.** Grace approves, and Thoko
+   finishes for 85,000. Chifundo upholds the approval over a cancellation that crossed both. Mercy
+   cancels again with an empty `seen`. The case is a `clash` once more, and the 85,000 goes from
+   `covered` to `needs_ratification`.
+4. **90 MB an account leaves too little for reading cases that name many missing moves.** On 450 MB
+   and four cores, five accounts filled two cases with moves that each named 500 made-up ids. Two
+   `GET /cases` at once worked, but four at once all got 500, 503 or 507, three times running. With
+   900 MB, or with real ids, eight at once worked.
