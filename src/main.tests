@@ -103,6 +103,56 @@ test "someone who is shut out can't upload, and their earlier moves stand" with 
   })
 }
 
+fn restart_with_admin(name: Str) {
+  kill()
+  start(["ADMIN_NAME={name}", "ADMIN_PASSWORD={name} password"])
+}
+
+fn set_access(client: TestClient, name: Str, is_allowed: Bool) -> Reply {
+  body = json.object().put("is_allowed", is_allowed).finish()
+  client.put("/people/{name.percent_encode()}/access", body)
+}
+
+fn set_password(client: TestClient, name: Str, password: Str) -> Reply {
+  body = json.object().put("password", password).finish()
+  client.put("/people/{name.percent_encode()}/password", body)
+}
+
+fn is_forbidden(reply: Reply, code: Str) -> Bool {
+  reply.status() == 403 and reply.text_at("error") == code
+}
+
+test "a new admin takes back a stolen admin account" with scenarios {
+  with_server(() => {
+    theft = `{"old_password":"admin password","password":"thief password"}`
+    thief = as_user("thief").with_login(log_in("admin").put("/me/password", theft))
+
+    restart_with_admin("second")
+    expect is_forbidden(set_access(thief, "second", false), "outranked")
+    expect is_forbidden(set_password(thief, "second", "thief password"), "outranked")
+    second = log_in("second")
+    expect set_access(second, "admin", false).status() == 204
+    expect thief.get("/me").status() == 401
+    expect is_forbidden(try_log_in("admin", "thief password"), "shut_out")
+
+    restart_with_admin("admin")
+    expect is_forbidden(try_log_in("admin", "thief password"), "shut_out")
+    expect set_password(second, "admin", "owner password").status() == 204
+    expect set_access(second, "admin", true).status() == 204
+    expect try_log_in("admin", "thief password").status() == 401
+    expect try_log_in("admin", "admin password").status() == 401
+    owner = as_user("owner").with_login(try_log_in("admin", "owner password"))
+    expect add_person(owner, stories.officer).status() == 201
+    expect is_forbidden(set_access(owner, "second", false), "outranked")
+    expect is_forbidden(set_access(second, "second", false), "outranked")
+
+    restart_with_admin("third")
+    third = log_in("third")
+    for name in ["admin", "second"] { expect set_access(third, name, false).status() == 204 }
+    expect owner.get("/me").status() == 401 and second.get("/me").status() == 401
+  })
+}
+
 fn request_by(author: Name) -> Move {
   act: Act = :request(Request { equipment: :pump, note: "No water for {author}" })
   Move { author, seen: [], signed_at: 0, act }
