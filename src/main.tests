@@ -153,6 +153,52 @@ test "a new admin takes back a stolen admin account" with scenarios {
   })
 }
 
+// An admin's name comes from a setting, so it needn't be one that a person could have.
+const admin_names: List<Text> = [
+  "admin",
+  "second",
+  "Root_1",
+  "Ŵatipa Phiri",
+  "owner@example.com",
+  "it/desk@example.com",
+]
+
+test "an admin can manage just those who were added before, however the server is restarted" (
+  seed: u32,
+) with scenarios {
+  var rng = random.new(seed)
+  with_server(() => {
+    grace = hire("grace", :officer)
+    var added: List<Text> = ["admin"]
+    for _ in 0..5 {
+      name = rng.choice(admin_names + ["grace"]) else panic("there are names")
+      restart_with_admin(name)
+      if name != "grace" { added.push_unique(name) }
+      expect set_access(grace, "admin", false).status() == 403
+
+      (ours, theirs) = (rng.below(added.size), rng.below(added.size))
+      expect_rank(added[ours], added[theirs], is_above: ours > theirs)
+    }
+
+    restart_with_admin("last")
+    for name in added { expect_rank("last", name, is_above: true) }
+  })
+}
+
+// Tries each route by which one admin manages another, and leaves the other's account as it was.
+fn expect_rank(name: Str, other: Str, is_above: Bool) {
+  (admin, target) = (log_in(name), log_in(other))
+  for reply in [
+    set_access(admin, other, false),
+    set_password(admin, other, "{other} password"),
+    set_access(admin, other, true),
+  ] {
+    expect if is_above { reply.status() == 204 } else { is_forbidden(reply, "outranked") }
+  }
+
+  expect (target.get("/me").status() == 401) == is_above
+}
+
 fn request_by(author: Name) -> Move {
   act: Act = :request(Request { equipment: :pump, note: "No water for {author}" })
   Move { author, seen: [], signed_at: 0, act }
