@@ -29,6 +29,7 @@
     and counted in `recorded`.
 12. Urgent work is covered only by an approval whose signer had seen that work.
 13. An approval never undoes a district officer's ruling on urgent work.
+14. No admin can shut out, or set the password of, an admin who was added later.
 
 ## Other rules
 
@@ -142,6 +143,11 @@ People
 - A post never changes, and an account is never removed. Someone who changes job gets a new account.
 - Someone who is shut out can't upload, and the moves that they had uploaded stand.
 - An admin has no post, but sets passwords, and so could sign in as anyone.
+- An admin can shut out, let back in and reset any person, and any admin who was added earlier. On
+  themselves or a later admin, those routes give 403 `outranked`. Admins whom an older release
+  added, before admins had ranks, are equals, so it takes a new admin to manage one of them.
+- An admin's name is any that `ADMIN_NAME` can take: up to 64 bytes, with no slash or invisible
+  character. Capitals make no difference to it, so `Grace` is taken if `grace` is.
 - Names of people, districts and clinics have 1 to 64 lower-case letters, digits or hyphens.
 
 Sizes

@@ -54,6 +54,25 @@ work, rulings or corrections. The worst case grows with the cube of their number
 
 Once a correction has been saved, a release from before corrections can't open the data.
 
+## Take back an admin account
+
+Starting with an `ADMIN_NAME` that no account has adds an admin who outranks all the earlier ones.
+A name that's taken changes nothing, whatever `ADMIN_PASSWORD` is. So if `admin` is stolen or lost:
+
+1. Restart with a new name and password, such as `ADMIN_NAME=second`, and sign in with them. If you
+   can't, the name was taken (a thief can add accounts) or the log says why, so try another.
+2. Shut the account out, by `PUT /people/admin/access` with `{"is_allowed":false}`. That ends its
+   sessions. Do the same for any still earlier admin, whose password the thief could have set.
+3. To use the account again, first `PUT /people/admin/password`, and then let it back in.
+
+That undoes nothing that the thief did:
+- People whose passwords they set keep those passwords and their sessions, until you reset them. If
+  you can't tell whose, reset everyone's.
+- Accounts that they added still work until you shut them out, and their names stay taken. No route
+  lists accounts, so look for unknown authors in the cases, and for `POST /people` in the log.
+- People whom they shut out or let back in stay that way.
+- Moves that they uploaded in other people's names stand, and can only be answered by further moves.
+
 ## Moves
 
 A move is `{author, case, seen, signed_at, act}`. A request has no `case`, and its id becomes the
@@ -94,7 +113,7 @@ To send a move again, send exactly the same values. Amounts are whole kwacha.
 | `POST /login`, `POST /logout` | Trades `{name, password}` for a bearer `token`, or ends it |
 | `GET /me`, `PUT /me/password` | Shows your post, or takes `{old_password, password}` |
 | `POST /people` | Admin: adds `{person: {name, district, role, clinic}, password}` |
-| `PUT /people/:name/password`, `PUT /people/:name/access` | Admin: takes `{password}`, or `{is_allowed}` |
+| `PUT /people/:name/password`, `PUT /people/:name/access` | Admin, on a person or an earlier admin: takes `{password}`, or `{is_allowed}` |
 | `GET /healthz` | Says that the server is up |
 
 - A case's `status` is `awaiting_request`, `undecided`, `approved`, `rejected`, `cancelled` or `clash`.

@@ -7,8 +7,8 @@ import server/members
 import server/saved_state { Tx }
 import server/verbs { Verbs }
 import ./access
-import ./people { Name, Person }
-import ./state { database }
+import ./people { Person }
+import ./state { admin_role, database }
 
 pub fn add_routes(edit router: http.Router<Text>) {
   router.read("GET /me", show_me)
@@ -24,6 +24,14 @@ pub fn add_routes(edit router: http.Router<Text>) {
     // allow(mass-assignment): An admin is meant to set every part of a post.
     group.write("POST /people", add_person)
   })
+}
+
+// An admin can manage only those with a lower role, so each new admin goes above all the rest.
+pub fn next_admin_role(everyone: [members.Member]) -> Int {
+  claim result >= admin_role and every member in everyone { member.role < result }
+
+  highest = everyone.map(member => member.role).max() else return admin_role
+  max(highest + 1, admin_role)
 }
 
 fn show_me(caller: SignedIn<Text>) -> Person { access.person(database.state(), caller.id) }
@@ -64,7 +72,7 @@ fn add_person(admin: Staff<Text>, request: Request, new: NewPerson) -> Response 
 data NewPassword is Json { password: Text }
 
 // Only its own account can upload a device's moves, so a forgotten password needs a cure.
-fn reset_password(admin: Staff<Text>, request: Request, name: Name, new: NewPassword) -> Response {
+fn reset_password(admin: Staff<Text>, request: Request, name: Str, new: NewPassword) -> Response {
   password = members.hash_password(new.password, database)
   database.write(request, admin, (_, tx) => {
     members.set_password(edit tx, member_id(tx, name), password, members.as_staff(admin), database)
@@ -75,7 +83,7 @@ fn reset_password(admin: Staff<Text>, request: Request, name: Name, new: NewPass
 data Access is Json { is_allowed: Bool }
 
 // Accounts are shut out and never removed, so a name on a move always means the same person.
-fn set_access(admin: Staff<Text>, request: Request, name: Name, wanted: Access) -> Response {
+fn set_access(admin: Staff<Text>, request: Request, name: Str, wanted: Access) -> Response {
   database.write(request, admin, (_, tx) => {
     id = member_id(tx, name)
     if wanted.is_allowed {
@@ -88,4 +96,9 @@ fn set_access(admin: Staff<Text>, request: Request, name: Name, wanted: Access) 
   })
 }
 
-fn member_id(tx: Tx, name: Name) -> Text { error.found(tx.members.by_name(name)).id }
+// A person's name has one spelling. An admin's is whatever ADMIN_NAME was, with any capitals.
+fn member_id(tx: Tx, name: Str) -> Text {
+  member = error.found(tx.members.by_name(name))
+  if member.role < admin_role and member.name != name { fail error.not_found() }
+  member.id
+}

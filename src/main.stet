@@ -21,6 +21,10 @@ import ./uploads
 // A saved move can only be read for someone who holds a post in its district, or to check a rule.
 claim never uses private_rows.read_as except [access.viewer_for, state.State.rules]
 
+// A role is never changed, and no route gets round the rule that a lower one can't manage a higher.
+claim never uses members.set_role
+claim never uses members.allowed_by_app
+
 fn add_routes(edit router: http.Router<Text>) {
   accounts.add_routes(edit router)
 
@@ -47,7 +51,8 @@ fn main() {
   // Check the settings first, since opening the data may upgrade it, and that can't be undone.
   http_config.validate(host)
   with saved_state.Store = database.open() {
-    members.add_admin_from_env("ADMIN_NAME", "ADMIN_PASSWORD", database, role: admin_role)
+    role = accounts.next_admin_role(database.members().list().items)
+    members.add_admin_from_env("ADMIN_NAME", "ADMIN_PASSWORD", database, role)
     cores.each(config.core_count(port), _ => {
       http.serve(
         host,

@@ -83,6 +83,7 @@ test "people change their own passwords, and an admin resets a forgotten one" wi
 
     reset = `{"password":"grace password"}`
     expect renewed.put("/people/grace/password", reset).status() == 403
+    expect log_in("admin").put("/people/Grace/password", reset).status() == 404
     expect log_in("admin").put("/people/grace/password", reset).status() == 204
     expect renewed.get("/me").status() == 401 and log_in("grace").get("/me").status() == 200
   })
@@ -160,7 +161,7 @@ const admin_names: List<Text> = [
   "Root_1",
   "Ŵatipa Phiri",
   "owner@example.com",
-  "it/desk@example.com",
+  "it;desk?%2F#",
 ]
 
 test "an admin can manage just those who were added before, however the server is restarted" (

@@ -8,7 +8,7 @@ import server/store
 import ./moves { Signed }
 import ./people { Person }
 
-// The members' role that may manage accounts. It gives no say in any case.
+// The lowest of the members' roles that may manage accounts. None gives any say in a case.
 pub const admin_role = 1
 
 // Moves are kept in memory and never removed, so this bounds what one account can take of it.
