@@ -118,6 +118,41 @@ test "urgent work that's over its estimate is covered just while it's corrected 
   expect story.standing(done) == "withdrawn"
 }
 
+test "urgent work that was withdrawn when it was approved isn't covered when it's brought back" {
+  var story = Story()
+  (quote, done) = story.add_urgent_work(spent: 90_000)
+  story.then(technician, correct(done, 0))
+  story.then(officer, approve(quote))
+  story.then(nurse, cancel)
+  story.then(technician, correct(done, 90_000))
+  shown = story.report()
+  expect story.standing(done) == waiting and shown.spending.covered == 0
+  expect shown.status is :cancelled and shown.needs == [:ratification]
+
+  story.then(chief, ratify(done))
+  expect story.standing(done) == "ratified" and story.report().needs.is_empty()
+}
+
+test "an approval covers urgent work up to the amount that its signer could see" {
+  var story = Story()
+  (quote, done) = story.add_urgent_work(spent: 80_000)
+  story.then(technician, correct(done, 50_000))
+  story.then(officer, approve(quote))
+  expect story.standing(done) == "covered"
+  for spent in [40_000, 50_000] {
+    story.then(technician, correct(done, spent))
+    expect story.standing(done) == "covered"
+  }
+
+  before_rise = story.report().latest
+  story.then(technician, correct(done, 50_001))
+  expect story.standing(done) == waiting
+  story.add(other_officer, approve(quote), before_rise)
+  expect story.standing(done) == waiting
+  story.then(officer, approve(quote))
+  expect story.standing(done) == "covered" and story.report().spending.covered == 50_001
+}
+
 test "urgent records share an estimate's room, and estimates don't add up" {
   var story = Story()
   (quote, first) = story.add_urgent_work()
