@@ -323,7 +323,10 @@ fn is_approved_afterwards(work: Fact, facts: [Fact]) -> Bool {
   decisions = facts.filter(fact => fact.choice != "" and not is_overruled(fact, facts))
   for approval in decisions.filter(fact => fact.act is :approve(_) and fact.past.has(work.id)) {
     if done.estimate != approval.choice { continue }
-    if status(facts.filter(fact => approval.past.has(fact.id))) == "clash" { continue }
+
+    then = facts.filter(fact => approval.past.has(fact.id))
+    if status(then) == "clash" { continue }
+    if figures_of(work, facts).spent > figures_of(work, then).spent { continue }
 
     rivals = decisions.filter(fact => fact.choice != approval.choice)
     if rivals.all(rival => rival.past.has(approval.id) or approval.past.has(rival.id)) {

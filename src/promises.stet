@@ -276,22 +276,23 @@ pub spec fn estimate_of(work: WorkView) -> MoveId? {
 }
 
 // Covered work has an approval of the estimate that it names. Its author had seen that approval, or
-// else the work is urgent, and the approval's signer had seen it.
+// else the work is urgent, and the approval's signer had seen it, at its present amount or more.
 pub spec fn covers_only_approved_work(report: Report, entries: [Entry]) -> Bool {
   every work in report.work {
     if work.standing == "covered" {
       estimate_of(work) is some(estimate) and any entry in entries {
-        shows(work.move, entry) and has_backing(entry, estimate, report, entries)
+        shows(work.move, entry) and has_backing(entry, work.spent, estimate, report, entries)
       }
     }
   }
 }
 
-pub spec fn has_backing(work: Entry, estimate: MoveId, report: Report, entries: [Entry]) -> Bool {
+pub spec fn has_backing(work: Entry, spent: Int, estimate: MoveId, report: Report, entries: [Entry]) -> Bool {
   if is_urgent(work, report, entries) {
     any entry in entries {
       counts_as_decision(entry, report, entries)
         and entry.saw(work)
+        and saw_at_least(entry, work, spent, entries)
         and entry.signed.move.act is :approve(approval)
         and approval.estimate == estimate
         and is_unopposed(entry, estimate, report, entries)

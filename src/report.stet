@@ -98,6 +98,7 @@ pub fn Report.new(id: MoveId, stored: [(MoveId, Signed)]) -> Report {
   )
 
   // An approval covers only the estimate that its signer had seen, and no more than that named.
+  // It covers urgent work for no more than they could see of it.
   claim covers_only_approved_work(result, History(stored).entries)
   claim covers_no_more_than_approved(result, History(stored).entries)
 

@@ -392,7 +392,7 @@ proof fn covered_work_has_backing(
   require report.decisions == standing(ledger.decisions).map(decision => entry_view(decision.entry))
   require is_from(item, ledger), entries.has(item.work.entry)
   require item.quote == quote, is_backed(item, ledger.decisions)
-  claim has_backing(item.work.entry, quote.entry.id, report, entries)
+  claim has_backing(item.work.entry, item.work.spent, quote.entry.id, report, entries)
 
   urgent_work_saw_no_decision(report, item, ledger, entries)
   decisions_are_those_that_count(report, ledger, entries)
@@ -436,7 +436,7 @@ proof fn covered_work_is_approved(
     if item.cover is :covered {
       item.quote is some(quote)
         and estimate_of(report.work[at]) == quote.entry.id
-        and has_backing(item.work.entry, quote.entry.id, report, entries)
+        and has_backing(item.work.entry, item.work.spent, quote.entry.id, report, entries)
     }
   } by {
     if item.quote is some(quote) {
