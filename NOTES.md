@@ -30,6 +30,7 @@
 12. Urgent work is covered only by an approval whose signer had seen that work.
 13. An approval never undoes a district officer's ruling on urgent work.
 14. No admin can shut out, or set the password of, an admin who was added later.
+15. Urgent work is never covered for more than an officer saw when approving it.
 
 ## Other rules
 
@@ -114,8 +115,10 @@ Urgent work
   or withdrawn, it's `unauthorized` as `no_approval_seen`.
 - It's `covered` once someone who had seen it approves the estimate that it names, by an `approve`
   move. That approval mustn't be void or overruled, made in sight of a clash, or crossed by a
-  rejection, a cancellation or another estimate's approval that wasn't overruled. One is enough.
-  Otherwise, a decision whose signer had seen the approval leaves the record covered.
+  rejection, a cancellation or another estimate's approval that wasn't overruled. Otherwise, a
+  decision whose signer had seen the approval leaves the record covered.
+- That approval covers it only while its present amount is no more than the signer could see,
+  counting the corrections that they had seen. One approval that passes all of this is enough.
 - The record also has to fit its estimate at present amounts, together with the other records that
   approvals would cover if they had room, under any estimate. Those whose authors had seen it don't
   count. So if urgent records that crossed overspend together, neither is covered once both are

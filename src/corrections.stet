@@ -12,6 +12,10 @@ fn Correction.replaces(self, other: Correction) -> Bool {
     and (@entry.signed.by.role is :district_officer or other.entry.signed.by.role is :technician)
 }
 
+fn Correction.is_replaced_in(self, on_work: [Correction]) -> Bool {
+  on_work.find_last_where(other => other.replaces(self)) is not none
+}
+
 // The record, with its present figures.
 pub fn corrected(work: Work, corrections: [Correction]) -> Work {
   claim is_present(result, work, corrections) and result.basis == work.basis
@@ -27,14 +31,29 @@ pub fn corrected(work: Work, corrections: [Correction]) -> Work {
   }
 }
 
+// Whether the viewer could see this record at its present amount or more. It's never above what it
+// first said, so only a correction can have shown them less.
+pub fn saw_in_full(viewer: Entry, work: Work, on_work: [Correction]) -> Bool {
+  proved require every correction in on_work { correction.is_on(work.entry) }
+  claim result == left_at_least(viewer, work.entry, work.spent, on_work)
+
+  // This runs for each approval, so it stops at the first lower correction that stood.
+  known = on_work.filter(correction => viewer.saw(correction.entry))
+  known.all(correction => correction.spent >= work.spent or correction.is_replaced_in(known))
+}
+
+pub fn corrections_on(work: Entry, corrections: [Correction]) -> List<Correction> {
+  corrections.filter(correction => correction.work.position() == work.position())
+}
+
 fn standing_on(work: Entry, corrections: [Correction]) -> List<Correction> {
   claim every correction in result { corrections.has(correction) }
   claim every correction in corrections {
     result.has(correction) == correction.stands_on(work, corrections)
   }
 
-  on_work = corrections.filter(correction => correction.work.position() == work.position())
-  on_work.filter(correction => on_work.find_last_where(other => other.replaces(correction)) is none)
+  on_work = corrections_on(work, corrections)
+  on_work.filter(correction => not correction.is_replaced_in(on_work))
 }
 
 pub spec fn Correction.is_on(self, work: Entry) -> Bool { @work.position() == work.position() }

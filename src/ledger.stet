@@ -532,5 +532,5 @@ pub fn Ledger.assessed(self) -> List<Assessed> {
   claim is_within_each_estimate(result) and is_within_an_estimate(result)
 
   present = @work.map(work => corrected(work, @corrections))
-  assess(present.map(work => lifted(work, present)), @decisions, @rulings)
+  assess(present.map(work => lifted(work, present)), @decisions, @rulings, @corrections)
 }

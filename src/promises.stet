@@ -287,7 +287,13 @@ pub spec fn covers_only_approved_work(report: Report, entries: [Entry]) -> Bool 
   }
 }
 
-pub spec fn has_backing(work: Entry, spent: Int, estimate: MoveId, report: Report, entries: [Entry]) -> Bool {
+pub spec fn has_backing(
+  work: Entry,
+  spent: Int,
+  estimate: MoveId,
+  report: Report,
+  entries: [Entry],
+) -> Bool {
   if is_urgent(work, report, entries) {
     any entry in entries {
       counts_as_decision(entry, report, entries)

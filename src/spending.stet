@@ -2,6 +2,7 @@
 // an approval covers it also depends on what they hadn't.
 part proofs/spending
 
+import ./corrections { Correction, corrections_on, left_at_least, saw_in_full }
 import ./decisions {
   are_in_order, Decision, is_replaced, is_resolved_against, prevailing, prevails, Quote, Verdict,
 }
@@ -119,11 +120,16 @@ pub data Assessed { work: Work, cover: Cover, quote: Quote? }
 // A district officer's answer to work that wasn't covered, at the amount that they could see.
 pub data Ruling { entry: Entry, work: Entry, amount: Kwacha, is_ratified: Bool }
 
-pub fn assess(all_work: [Work], decisions: [Decision], rulings: [Ruling]) -> List<Assessed> {
+pub fn assess(
+  all_work: [Work],
+  decisions: [Decision],
+  rulings: [Ruling],
+  corrections: [Correction],
+) -> List<Assessed> {
   proved require are_in_order(decisions)
   claim result.map(item => item.work) == all_work
   claim every item in result {
-    if item.cover is :covered { is_backed(item, decisions) }
+    if item.cover is :covered { is_backed(item, decisions, corrections) }
   }
 
   // Work in good faith is never questioned for a decision unless there's one to blame.
@@ -158,7 +164,7 @@ pub fn assess(all_work: [Work], decisions: [Decision], rulings: [Ruling]) -> Lis
   proposed = all_work.map(work => {
     cover = cover_of(work, charged, in_force, rulings)
     if cover is :unauthorized(:no_approval_seen)
-        and approved_afterwards(work, approvals) is some(quote) {
+        and approved_afterwards(work, approvals, corrections) is some(quote) {
       Assessed { work, cover: :covered, quote }
     } else {
       Assessed { work, cover, quote: work.basis.quote() }
@@ -174,7 +180,7 @@ pub fn assess(all_work: [Work], decisions: [Decision], rulings: [Ruling]) -> Lis
   }
 
   prove every item in proposed {
-    if item.cover is :covered { is_backed(item, decisions) }
+    if item.cover is :covered { is_backed(item, decisions, corrections) }
   }
 
   prove every item in proposed {
@@ -218,19 +224,24 @@ fn undisputed_approvals(in_force: [Decision]) -> List<Decision> {
   })
 }
 
-// The estimate that the work names, if someone who had seen the work approved it.
-fn approved_afterwards(work: Work, approvals: [Decision]) -> Quote? {
+// The estimate that the work names, if someone who had seen the work, and all that it now costs,
+// approved it.
+fn approved_afterwards(work: Work, approvals: [Decision], corrections: [Correction]) -> Quote? {
   claim if result is some(quote) {
     work.names(quote) and any approval in approvals {
-      approval.entry.saw(work.entry) and approval.outcome == :approved(quote)
+      approval.entry.saw(work.entry)
+        and approval.outcome == :approved(quote)
+        and left_at_least(approval.entry, work.entry, work.spent, corrections)
     }
   }
 
   :work(done) = work.entry.signed.move.act else panic("a record is made by a move of work")
+  on_work = corrections_on(work.entry, corrections)
   for approval in approvals {
     if approval.entry.saw(work.entry)
         and approval.outcome is :approved(quote)
-        and done.estimate == quote.entry.id {
+        and done.estimate == quote.entry.id
+        and saw_in_full(approval.entry, work, on_work) {
       return quote
     }
   }
@@ -255,10 +266,10 @@ fn covered_unless_later(item: Assessed, work: Work) -> Int {
   if item.cover is :covered { spent_unless_later(item.work, work) } else { 0 }
 }
 
-pub spec fn is_backed(item: Assessed, decisions: [Decision]) -> Bool {
+pub spec fn is_backed(item: Assessed, decisions: [Decision], corrections: [Correction]) -> Bool {
   item.quote is some(quote)
     and if item.work.is_urgent() {
-      is_backed_afterwards(item.work, quote, decisions)
+      is_backed_afterwards(item.work, quote, decisions, corrections)
     } else {
       is_backed_beforehand(item.work, quote, decisions)
     }
@@ -273,10 +284,16 @@ pub spec fn is_backed_beforehand(work: Work, quote: Quote, decisions: [Decision]
     and outlasts_rivals(work.entry, quote, decisions)
 }
 
-// Someone who had seen it, and no clash, approved its estimate, and wasn't overruled.
-pub spec fn is_backed_afterwards(work: Work, quote: Quote, decisions: [Decision]) -> Bool {
+// Someone who had seen it in full, and no clash, approved its estimate, and wasn't overruled.
+pub spec fn is_backed_afterwards(
+  work: Work,
+  quote: Quote,
+  decisions: [Decision],
+  corrections: [Correction],
+) -> Bool {
   work.names(quote) and any decision in decisions {
     decision.entry.saw(work.entry)
+      and left_at_least(decision.entry, work.entry, work.spent, corrections)
       and decision.force is :replaces
       and decision.outcome == :approved(quote)
       and prevails(decision, decisions)

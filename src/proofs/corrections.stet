@@ -48,16 +48,16 @@ proof fn figures_are_present(
   same_corrections_stand(made.entry, ledger, entries)
 }
 
-proof fn ruling_saw_enough(
-  ruling: Entry,
+proof fn signer_saw_enough(
+  signer: Entry,
   work: Entry,
   amount: Int,
   ledger: Ledger,
   entries: [Entry],
 ) {
   require has_just_corrections_in(ledger, entries), entries.has(work), amount <= first_amount(work)
-  require left_at_least(ruling, work, amount, ledger.corrections)
-  claim saw_at_least(ruling, work, amount, entries)
+  require left_at_least(signer, work, amount, ledger.corrections)
+  claim saw_at_least(signer, work, amount, entries)
 }
 
 proof fn ratified_as_seen(item: Assessed, ledger: Ledger, entries: [Entry]) {
@@ -74,7 +74,7 @@ proof fn ratified_as_seen(item: Assessed, ledger: Ledger, entries: [Entry]) {
       saw_at_least(ruling.entry, item.work.entry, item.work.spent, entries)
     }
   } by {
-    ruling_saw_enough(ruling.entry, item.work.entry, item.work.spent, ledger, entries)
+    signer_saw_enough(ruling.entry, item.work.entry, item.work.spent, ledger, entries)
   }
 }
 

@@ -391,7 +391,8 @@ proof fn covered_work_has_backing(
   require every at, entry in entries { entry.position() == at }
   require report.decisions == standing(ledger.decisions).map(decision => entry_view(decision.entry))
   require is_from(item, ledger), entries.has(item.work.entry)
-  require item.quote == quote, is_backed(item, ledger.decisions)
+  require ledger.has_corrections_in(entries)
+  require item.quote == quote, is_backed(item, ledger.decisions, ledger.corrections)
   claim has_backing(item.work.entry, item.work.spent, quote.entry.id, report, entries)
 
   urgent_work_saw_no_decision(report, item, ledger, entries)
@@ -405,6 +406,14 @@ proof fn covered_work_has_backing(
       if outlasts_rivals(decision.entry, quote, ledger.decisions) {
         is_unopposed(decision.entry, quote.entry.id, report, entries)
       }
+    }
+
+    prove every decision in ledger.decisions {
+      if left_at_least(decision.entry, item.work.entry, item.work.spent, ledger.corrections) {
+        saw_at_least(decision.entry, item.work.entry, item.work.spent, entries)
+      }
+    } by {
+      signer_saw_enough(decision.entry, item.work.entry, item.work.spent, ledger, entries)
     }
   } else {
     prove every decision in ledger.decisions { is_choice_of(decision, entries) } by {
@@ -424,10 +433,10 @@ proof fn covered_work_is_approved(
   require is_made_from(ledger, entries), shows_voids(report, ledger)
   require every at, entry in entries { entry.position() == at }
   require report.decisions == standing(ledger.decisions).map(decision => entry_view(decision.entry))
-  require are_views_of(report.work, assessed)
+  require are_views_of(report.work, assessed), ledger.has_corrections_in(entries)
   require every item in assessed { is_from(item, ledger) and entries.has(item.work.entry) }
   require every item in assessed {
-    if item.cover is :covered { is_backed(item, ledger.decisions) }
+    if item.cover is :covered { is_backed(item, ledger.decisions, ledger.corrections) }
   }
 
   claim covers_only_approved_work(report, entries)
@@ -458,7 +467,8 @@ spec fn is_on_approved_quote(view: WorkView, item: Assessed, entries: [Entry]) -
 proof fn covered_work_fits(report: Report, assessed: [Assessed], ledger: Ledger, entries: [Entry]) {
   require is_made_from(ledger, entries), are_views_of(report.work, assessed)
   require every item in assessed {
-    is_from(item, ledger) and if item.cover is :covered { is_backed(item, ledger.decisions) }
+    is_from(item, ledger)
+      and if item.cover is :covered { is_backed(item, ledger.decisions, ledger.corrections) }
   }
 
   require is_within_each_estimate(assessed), is_within_an_estimate(assessed)
