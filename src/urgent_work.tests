@@ -177,6 +177,60 @@ test "urgent records that crossed and overspend together aren't covered once bot
   expect story.standing(ours) == waiting and story.standing(theirs) == waiting
 }
 
+test "urgent work has to fit beside approved work that crossed it" {
+  var story = Story()
+  (quote, urgent) = story.add_urgent_work()
+  approval = story.add(officer, approve(quote), [quote])
+  approved = story.add(other_technician, work_on(quote, 60_000), [approval])
+  story.then(other_officer, approve(quote))
+  expect story.standing(urgent) == waiting and story.report().spending.covered == 0
+  expect story.standing(approved) == "needs_ratification as crossed_other_spending"
+
+  story.then(technician, correct(urgent, 30_000))
+  expect story.standing(urgent) == "covered" and story.standing(approved) == "covered"
+  expect story.report().spending.covered == 90_000 and story.report().needs.is_empty()
+}
+
+test "declining one urgent record makes room for another, and ratifying it doesn't" {
+  var story = Story()
+  (quote, ours) = story.add_urgent_work()
+  theirs = story.add(other_technician, work_on(quote, 60_000), [quote])
+  story.then(officer, approve(quote))
+  story.then(chief, ratify(ours))
+  expect story.standing(theirs) == waiting and story.report().needs == [:ratification]
+  story.then(chief, decline(ours))
+  expect story.standing(theirs) == "covered" and story.report().needs.is_empty()
+}
+
+test "a mistyped record takes room from later urgent work, whatever it names, even if ratified" {
+  var story = Story()
+  quote = story.then(technician, estimate(90_000))
+  mistyped = story.then(technician, work_on(each(some(quote), none), 850_000))
+  later = story.then(other_technician, work_on(quote, 30_000))
+  story.then(officer, approve(quote))
+  expect story.standing(mistyped) == waiting and story.standing(later) == waiting
+  story.then(chief, ratify(mistyped))
+  expect story.standing(mistyped) == "ratified" and story.standing(later) == waiting
+}
+
+test "correcting a mistyped record makes room for later urgent work" {
+  var story = Story()
+  (quote, mistyped) = story.add_urgent_work(spent: 850_000)
+  later = story.then(other_technician, work_on(quote, 30_000))
+  story.then(officer, approve(quote))
+  story.then(technician, correct(mistyped, 60_000))
+  expect story.standing(mistyped) == "covered" and story.standing(later) == "covered"
+}
+
+test "urgent work needs no room if it cost nothing, and loses none to those who had seen it" {
+  var story = Story()
+  (quote, first) = story.add_urgent_work(spent: 30_000)
+  mistyped = story.then(other_technician, work_on(quote, 850_000))
+  free = story.then(technician, work_on(quote, 0))
+  story.then(officer, approve(quote))
+  expect [first, mistyped, free].map(id => story.standing(id)) == ["covered", waiting, "covered"]
+}
+
 test "urgent work takes room from work that follows the approval" {
   var story = Story()
   (quote, urgent) = story.add_urgent_work()
