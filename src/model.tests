@@ -337,23 +337,7 @@ fn is_approved_afterwards(work: Fact, facts: [Fact]) -> Bool {
   false
 }
 
-// Urgent work is covered only as far as the estimate goes.
 fn fate(work: Fact, facts: [Fact]) -> WorkView {
-  shown = fate_given_room(work, facts)
-  if not work.is_urgent() or shown.standing != "covered" or shown.spent == 0 { return shown }
-
-  :work(done) = work.act else panic("it isn't work")
-  var left = price(done.estimate else "", facts) else panic("it has no estimate")
-  for fact in facts.filter(other => other.act is :work(_) and not other.past.has(work.id)) {
-    rival = fate_given_room(fact, facts)
-    if rival.standing == "covered" { left -= rival.spent }
-  }
-
-  if left >= 0 { return shown }
-  WorkView { ..shown, standing: "unauthorized", reason: "no_approval_seen" }
-}
-
-fn fate_given_room(work: Fact, facts: [Fact]) -> WorkView {
   Figures { spent, is_finished, is_corrected } = figures_of(work, facts)
   shown = WorkView { move: work.view(), spent, is_finished, standing: "covered", reason: none }
   if is_corrected and spent == 0 and not is_finished {
@@ -365,7 +349,10 @@ fn fate_given_room(work: Fact, facts: [Fact]) -> WorkView {
   }
 
   if ruling_on(work, facts) is some(standing) { return WorkView { ..shown, standing } }
-  if work.is_urgent() and is_approved_afterwards(work, facts) { return shown }
+  if work.is_urgent() and is_approved_afterwards(work, facts) and is_affordable(work, facts) {
+    return shown
+  }
+
   if work.lapse is some(reason) and not is_lifted(work, facts) {
     return WorkView { ..shown, standing: "unauthorized", reason }
   }

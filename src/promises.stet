@@ -384,6 +384,32 @@ pub spec fn covers_no_more_than_approved(report: Report, entries: [Entry]) -> Bo
     })
 }
 
+// A record that costs anything is covered only if its estimate has room for it, and for all the
+// other spending that isn't declined and wasn't recorded in sight of it.
+pub spec fn covers_only_what_fits(report: Report, entries: [Entry]) -> Bool {
+  every work in report.work {
+    every record in entries {
+      if work.standing == "covered" and work.spent > 0 and shows(work.move, record) {
+        estimate_of(work) is some(estimate)
+          and has_room(estimate, spent_with(record, report.work, entries), entries)
+      }
+    }
+  }
+}
+
+// Nobody had seen their own record, so this includes it.
+pub spec fn spent_with(record: Entry, records: [WorkView], entries: [Entry]) -> Int {
+  records.sum(other => if other.standing == "declined" or saw(other.move, record, entries) {
+    0
+  } else {
+    other.spent
+  })
+}
+
+pub spec fn saw(view: MoveView, earlier: Entry, entries: [Entry]) -> Bool {
+  any entry in entries { entry.id == view.id and entry.saw(earlier) }
+}
+
 // Only a district officer who had seen a record can ratify or decline it. It's disputed only if
 // rulings disagree, or else for a reason, after a ruling.
 pub spec fn shows_only_real_rulings(report: Report, entries: [Entry]) -> Bool {

@@ -9,10 +9,10 @@ import ./moves { Act, Kwacha, MoveId, Signed, UnixSeconds }
 import ./people { Name }
 import ./promises {
   answers, counts_no_more_than_first_said, ratifies_no_more_than_seen, shows_present_figures,
-  covers_no_more_than_approved, covers_only_approved_work, is_finished_fits, keeps_cancellations,
-  keeps_rulings_on_urgent_work, needs_fit, shows_all_work, shows_each_record_once,
-  shows_only_real_rulings, shows_standing_decisions, status_fits_decisions, totals_fit,
-  voids_no_sound_decision, was_approved,
+  covers_no_more_than_approved, covers_only_approved_work, covers_only_what_fits, is_finished_fits,
+  keeps_cancellations, keeps_rulings_on_urgent_work, needs_fit, shows_all_work,
+  shows_each_record_once, shows_only_real_rulings, shows_standing_decisions, status_fits_decisions,
+  totals_fit, voids_no_sound_decision, was_approved,
 }
 import ./spending { Assessed, Cover, Work }
 
@@ -101,6 +101,9 @@ pub fn Report.new(id: MoveId, stored: [(MoveId, Signed)]) -> Report {
   // It covers urgent work for no more than they could see of it.
   claim covers_only_approved_work(result, History(stored).entries)
   claim covers_no_more_than_approved(result, History(stored).entries)
+
+  // Nor does it cover work on a repair that had overspent, whether or not that work was urgent.
+  claim covers_only_what_fits(result, History(stored).entries)
 
   // An approval never undoes a ruling on urgent work.
   claim keeps_rulings_on_urgent_work(result, History(stored).entries)
