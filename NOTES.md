@@ -1,14 +1,7 @@
 # Notes
 
 ## Open questions about the spec
-1. **Does an approval cover urgent work that costs more than its estimate?** The ticket gives no
-   limit, but rule 3 below does, and outranks it. So here it doesn't. The record stays
-   `unauthorized` as `no_approval_seen`, in full, until it fits or a district officer rules on it.
-2. **Which other spending leaves urgent work less room?** Here it's only what approvals would cover
-   too, since that's all that rule 3 needs. Unauthorized or ratified spending takes no room from
-   urgent work, though it does from work that was approved beforehand.
-3. **Does a resolution that crossed an approval stop it from covering urgent work?** Here it does if
-   it upheld a rejection, a cancellation or another estimate, and wasn't overruled itself.
+None.
 
 ## Rules that must always hold
 1. The same moves give the same case, whatever order they arrive in.
@@ -31,6 +24,8 @@
 13. An approval never undoes a district officer's ruling on urgent work.
 14. No admin can shut out, or set the password of, an admin who was added later.
 15. Urgent work is never covered for more than an officer saw when approving it.
+16. A record that costs anything is covered only if it fits its estimate together with all the other
+    spending that isn't declined and wasn't recorded in sight of it.
 
 ## Other rules
 
@@ -92,10 +87,9 @@ Work
   decision whose signer had seen the work leaves it covered.
 - Work that isn't in good faith is kept, counted and marked `unauthorized`, unless it's urgent and
   is approved afterwards. A district officer can still ratify or decline it.
-- An estimate prices the whole repair. For work that was approved beforehand, all spending on the
-  case counts against it at present amounts, unless it's declined. If records that crossed overspend
-  together, each needs ratification, in full. So does work in good faith that no longer fits after a
-  correction.
+- An estimate prices the whole repair. All spending on the case counts against it at present
+  amounts, unless it's declined. If records in good faith crossed and overspend together, each needs
+  ratification, in full. So does work in good faith that no longer fits after a correction.
 - A ruling on work that its signer could see was covered is void, unless the work is urgent. Any
   other stands whatever arrives later, until a ruling that has seen it replaces it. Rulings that
   cross and disagree leave the work disputed, with no `reason`.
@@ -119,10 +113,15 @@ Urgent work
   decision whose signer had seen the approval leaves the record covered.
 - That approval covers it only while its present amount is no more than the signer could see,
   counting the corrections that they had seen. One approval that passes all of this is enough.
-- The record also has to fit its estimate at present amounts, together with the other records that
-  approvals would cover if they had room, under any estimate. Those whose authors had seen it don't
-  count. So if urgent records that crossed overspend together, neither is covered once both are
-  approved, even if one was approved first. A record that's at 0 always fits.
+- A resolution that crossed the approval stops it from covering the record if it upheld a rejection,
+  a cancellation or another estimate, and wasn't overruled itself.
+- The record has just the room that work approved beforehand has. It has to fit its estimate
+  together with every other record on the case, at present amounts, whatever estimate that names, if
+  any. Only records that are `declined`, or whose authors had seen it, are left out, so unauthorized
+  and ratified ones take room. A record that's at 0 always fits.
+- A record that doesn't fit, or that no approval covers, stays `unauthorized` as `no_approval_seen`,
+  in full, until that changes or a district officer rules on it. So an approval never covers urgent
+  work that costs more than its estimate.
 - A ruling sets its standing, whether that came before an approval or after.
 
 Corrections

@@ -15,8 +15,8 @@ import ./promises {
   is_ruling_on, is_sound_decision, is_work, says_finished,
 }
 import ./spending {
-  assess, Assessed, basis_of, charged_work, cover_of, fits_rulings, heeds_rulings,
-  is_within_an_estimate, is_within_each_estimate, lifted, Ruling, Work,
+  assess, Assessed, basis_of, charged_work, cover_of, each_record_fits, fits_rulings, heeds_rulings,
+  is_backed, is_within_an_estimate, is_within_each_estimate, lifted, Ruling, Work,
 }
 
 // Why a move has no effect.
@@ -529,6 +529,11 @@ pub fn Ledger.assessed(self) -> List<Assessed> {
   claim every item in result { (item.cover is :withdrawn) == item.work.is_withdrawn }
   claim every item in result { fits_rulings(item.cover, item.work, @rulings) }
   claim every item in result { heeds_rulings(item, @rulings) }
+  claim every item in result {
+    if item.cover is :covered { is_backed(item, @decisions, @corrections) }
+  }
+
+  claim each_record_fits(result)
   claim is_within_each_estimate(result) and is_within_an_estimate(result)
 
   present = @work.map(work => corrected(work, @corrections))

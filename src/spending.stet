@@ -155,16 +155,18 @@ pub fn assess(
 
   claim every item in result { fits_rulings(item.cover, item.work, rulings) }
   claim every item in result { heeds_rulings(item, rulings) }
+  claim each_record_fits(result)
   claim is_within_each_estimate(result)
   claim is_within_an_estimate(result)
 
   in_force = prevailing(decisions)
   charged = charged_work(all_work, rulings)
   approvals = undisputed_approvals(in_force)
-  proposed = all_work.map(work => {
+  assessed = all_work.map(work => {
     cover = cover_of(work, charged, in_force, rulings)
     if cover is :unauthorized(:no_approval_seen)
-        and approved_afterwards(work, approvals, corrections) is some(quote) {
+        and approved_afterwards(work, approvals, corrections) is some(quote)
+        and fits_estimate(work, quote, charged) {
       Assessed { work, cover: :covered, quote }
     } else {
       Assessed { work, cover, quote: work.basis.quote() }
@@ -179,27 +181,18 @@ pub fn assess(
       and outlasts_rivals(approval.entry, quote, decisions)
   }
 
-  prove every item in proposed {
+  prove every item in assessed {
     if item.cover is :covered { is_backed(item, decisions, corrections) }
   }
 
-  prove every item in proposed {
+  prove every item in assessed {
     if item.cover is :needs_ratification(:crossed_a_decision | :approval_overruled) {
       is_opposed(item.work, decisions)
     }
   }
 
-  assessed = proposed.map(item => within_estimate(item, proposed))
-  prove every item in assessed { proposed.has(item) or item.cover is :unauthorized(_) }
-
-  // Each covered record was tested against all the covered spending that didn't come after it.
   prove every item in assessed {
-    assessed.sum(other => covered_unless_later(other, item.work))
-      <= proposed.sum(other => covered_unless_later(other, item.work))
-  }
-
-  prove every item in assessed {
-    proposed.sum(other => covered_unless_later(other, item.work))
+    assessed.sum(other => charged_unless_later(other, item.work))
       <= charged.sum(other => spent_unless_later(other, item.work))
   }
 
@@ -247,23 +240,6 @@ fn approved_afterwards(work: Work, approvals: [Decision], corrections: [Correcti
   }
 
   none
-}
-
-// An approval covers no more than its estimate named, even when it comes afterwards. Other covered
-// work has already been tested against its estimate.
-fn within_estimate(item: Assessed, proposed: [Assessed]) -> Assessed {
-  if item.work.is_urgent() and item.cover is :covered and item.quote is some(quote) {
-    total = proposed.sum(other => covered_unless_later(other, item.work))
-    if overspends(item.work.spent, total, quote) {
-      return Assessed { ..item, cover: :unauthorized(:no_approval_seen) }
-    }
-  }
-
-  item
-}
-
-fn covered_unless_later(item: Assessed, work: Work) -> Int {
-  if item.cover is :covered { spent_unless_later(item.work, work) } else { 0 }
 }
 
 pub spec fn is_backed(item: Assessed, decisions: [Decision], corrections: [Correction]) -> Bool {
@@ -357,6 +333,24 @@ spec fn rules_on(ruling: Ruling, work: Work) -> Bool {
   ruling.work.position() == work.entry.position()
 }
 
+// A covered record fits its estimate, along with all the other spending that counts against it.
+pub spec fn each_record_fits(assessed: [Assessed]) -> Bool {
+  every item in assessed {
+    if covered_amount(item) > 0 {
+      item.quote is some(quote)
+        and assessed.sum(other => charged_unless_later(other, item.work)) <= quote.amount
+    }
+  }
+}
+
+pub spec fn charged_unless_later(item: Assessed, work: Work) -> Int {
+  if item.cover is :declined | :withdrawn or item.work.entry.saw(work.entry) {
+    0
+  } else {
+    item.work.spent
+  }
+}
+
 // However records crossed, no more is covered under an estimate than it named.
 pub spec fn is_within_each_estimate(assessed: [Assessed]) -> Bool {
   every item in assessed {
@@ -432,9 +426,13 @@ fn doubt_about(work: Work, quote: Quote, charged: [Work], in_force: [Decision]) 
     return :approval_overruled
   }
 
-  // Records that crossed each count against the other, since neither came first.
-  total = charged.sum(other => spent_unless_later(other, work))
-  if overspends(work.spent, total, quote) { :crossed_other_spending } else { none }
+  if fits_estimate(work, quote, charged) { none } else { :crossed_other_spending }
+}
+
+// Work has the same room whether it was approved beforehand or afterwards. Records that crossed
+// each count against the other, since neither came first.
+fn fits_estimate(work: Work, quote: Quote, charged: [Work]) -> Bool {
+  not overspends(work.spent, charged.sum(other => spent_unless_later(other, work)), quote)
 }
 
 // Whether a decision that goes against the estimate crossed this move.

@@ -167,12 +167,12 @@ test "urgent records share an estimate's room, and estimates don't add up" {
   expect story.standing(second) == "covered"
 }
 
-test "urgent records that crossed and overspend together aren't covered once both are approved" {
+test "urgent records that crossed and overspend together aren't covered, whichever is approved" {
   var story = Story()
   (quote, ours) = story.add_urgent_work()
   theirs = story.add(other_technician, work_on(quote, 60_000), [quote])
   story.add(officer, approve(quote), [ours])
-  expect story.standing(ours) == "covered" and story.standing(theirs) == waiting
+  expect story.standing(ours) == waiting and story.standing(theirs) == waiting
   story.then(officer, approve(quote))
   expect story.standing(ours) == waiting and story.standing(theirs) == waiting
 }
@@ -240,13 +240,14 @@ test "urgent work takes room from work that follows the approval" {
   expect story.standing(later) == "unauthorized as over_estimate"
 }
 
-test "spending that no approval covers takes no room from urgent work" {
+test "spending that no approval covers takes room from urgent work" {
   var story = Story()
   unnamed = story.then(other_technician, work_on(none, 80_000))
   if each(true, false) { story.then(chief, ratify(unnamed)) }
-  (quote, done) = story.add_urgent_work()
+  (spent, expected, covered) = each((10_000, "covered", 10_000), (10_001, waiting, 0))
+  (quote, done) = story.add_urgent_work(spent)
   story.then(officer, approve(quote))
-  expect story.standing(done) == "covered" and story.report().spending.covered == 60_000
+  expect story.standing(done) == expected and story.report().spending.covered == covered
 }
 
 test "an approval of another estimate doesn't cover urgent work, or take its cover away" {

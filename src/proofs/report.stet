@@ -8,11 +8,12 @@ import ../ledger { is_bound }
 import ../promises {
   chose_against, defies_resolution, is_cancellation, may_cancel, saw_cancellation, choice_of,
   cost_of, counts_as_decision, covered_under, estimate_of, has_backing, has_lost, has_room,
-  is_choice_to_approve, is_listed, is_shown_void, is_unopposed, is_urgent, listed, shows, total_of,
+  is_choice_to_approve, is_listed, is_shown_void, is_unopposed, is_urgent, listed, shows,
+  spent_with, total_of,
 }
 import ../spending {
-  covered_amount, covered_on, fits_rulings, heeds_rulings, is_backed, is_within_an_estimate,
-  is_within_each_estimate, outlasts_rivals,
+  charged_unless_later, covered_amount, covered_on, each_record_fits, fits_rulings, heeds_rulings,
+  is_backed, is_within_an_estimate, is_within_each_estimate, outlasts_rivals,
 }
 
 spec fn is_made_from(ledger: Ledger, entries: [Entry]) -> Bool {
@@ -471,9 +472,16 @@ proof fn covered_work_fits(report: Report, assessed: [Assessed], ledger: Ledger,
       and if item.cover is :covered { is_backed(item, ledger.decisions, ledger.corrections) }
   }
 
-  require is_within_each_estimate(assessed), is_within_an_estimate(assessed)
+  require every item in assessed {
+    entries.has(item.work.entry) and if item.cover is :withdrawn { item.work.spent == 0 }
+  }
+
+  require each_record_fits(assessed),
+    is_within_each_estimate(assessed),
+    is_within_an_estimate(assessed)
   require report.spending.covered == assessed.sum(item => covered_amount(item))
   claim covers_no_more_than_approved(report, entries)
+  claim covers_only_what_fits(report, entries)
 
   prove every at, item in assessed {
     if item.cover is :covered { is_on_approved_quote(report.work[at], item, entries) }
@@ -491,6 +499,28 @@ proof fn covered_work_fits(report: Report, assessed: [Assessed], ledger: Ledger,
   } by {
     if item.quote is some(quote) { covered_under_is_covered_on(quote, report.work, assessed) }
   }
+
+  prove every item in assessed {
+    spent_with(item.work.entry, report.work, entries)
+      == assessed.sum(other => charged_unless_later(other, item.work))
+  } by {
+    spent_with_is_charged(item.work, report.work, assessed, entries)
+  }
+}
+
+proof fn spent_with_is_charged(
+  work: Work,
+  views: [WorkView],
+  assessed: [Assessed],
+  entries: [Entry],
+) {
+  require are_views_of(views, assessed), entries.all_distinct(entry => entry.id)
+  require every item in assessed {
+    entries.has(item.work.entry) and if item.cover is :withdrawn { item.work.spent == 0 }
+  }
+
+  claim spent_with(work.entry, views, entries)
+    == assessed.sum(other => charged_unless_later(other, work))
 }
 
 proof fn covered_under_is_covered_on(quote: Quote, views: [WorkView], assessed: [Assessed]) {

@@ -2,15 +2,6 @@
 // last, so that one was tested against all the rest.
 part of spending
 
-spec fn each_record_fits(assessed: [Assessed]) -> Bool {
-  every item in assessed {
-    if covered_amount(item) > 0 {
-      item.quote is some(quote)
-        and assessed.sum(other => covered_unless_later(other, item.work)) <= quote.amount
-    }
-  }
-}
-
 proof fn last_record_bounds_estimate(assessed: [Assessed], quote: Quote) {
   require each_record_fits(assessed)
   claim covered_on(quote, assessed) <= quote.amount
@@ -19,7 +10,7 @@ proof fn last_record_bounds_estimate(assessed: [Assessed], quote: Quote) {
   if on_quote.max_by(item => item.work.entry.position()) is some(last) {
     prove every item in assessed {
       if item.quote == quote {
-        covered_unless_later(item, last.work) == covered_amount(item)
+        covered_amount(item) <= charged_unless_later(item, last.work)
       }
     }
   }
@@ -32,7 +23,7 @@ proof fn last_record_bounds_total(assessed: [Assessed]) {
   if assessed.filter(item => covered_amount(item) > 0).max_by(item => item.work.entry.position())
       is some(last) {
     prove every item in assessed {
-      covered_unless_later(item, last.work) == covered_amount(item)
+      covered_amount(item) <= charged_unless_later(item, last.work)
     }
   }
 }
