@@ -486,6 +486,27 @@ test "a batch with a move that its sender can't sign saves nothing" with scenari
   })
 }
 
+// It's sent as text, since a Move can't hold every note that a device might send.
+fn upload_requests(client: TestClient, author: Name, notes: [Text]) -> Reply {
+  plain = json.encode(request_by(author))
+  moves = notes.map(note => plain.replace(json.quote("No water for {author}"), json.quote(note)))
+  client.post("/moves", "\{\"moves\":[{moves.join(",")}]}")
+}
+
+test "a batch with a control character in a new note saves nothing" with scenarios {
+  with_server(() => {
+    mercy = hire("mercy", :clinic)
+    good: Text = "\u{a0}\nŵ"
+    for code in 0x80..=0x9f {
+      refused = upload_requests(mercy, "mercy", [good, "a{Char(u8(code))}"])
+      expect refused.status() == 400 and refused.text_at("field") == "moves[1].act.note"
+    }
+
+    expect mercy.get("/cases").int_at("cases.size") == 0
+    expect upload_requests(mercy, "mercy", [good]).json_at("moves.0.is_new") == "true"
+  })
+}
+
 test "another district can't read or add to a case" with scenarios {
   with_server(() => {
     (mercy, stranger) = (hire("mercy", :clinic), hire("stranger", :technician, "zomba"))
