@@ -53,6 +53,25 @@ pub type Act =
 
 pub Act is Json { tag = :member("type") }
 
+fn Act.note(self) -> Str? {
+  match self {
+    :request(request) => request.note
+    :estimate(estimate) => estimate.note
+    :approve(_) => none
+    :reject(reason) | :cancel(reason) => reason.note
+    :resolve(resolution) => resolution.note
+    :work(done) => done.note
+    :ratify(review) | :decline(review) => review.note
+    :correct(figures) => figures.note
+  }
+}
+
+// Whether its note, if it has one, is free of control characters other than newlines.
+pub fn Act.has_plain_note(self) -> Bool {
+  note = @note() else return true
+  note.chars.all(c => c is '\n' | ' '..='~' or Int(c) >= 0xa0)
+}
+
 // A request opens a case, and its id is the case's id. Every other move names that in `case`.
 // `seen` has moves of the same case, and stands for all that their authors had seen too.
 // `signed_at` comes from a device's clock, so it's only there for people to read.

@@ -124,6 +124,14 @@ pub State is saved_state.Stored {
       tx.keeps_rule("a move is saved by its author, under their district and its own id", by_signer)
     proved require kept_by_signer
 
+    // Moves that were saved before this rule may break it.
+    plain_notes = moves.all_changes(before.moves, (key, _, row) => {
+      row is some(stored) and has_plain_note(key, stored)
+    })
+
+    kept_plain_notes = tx.keeps_rule("a new note has no control character but newline", plain_notes)
+    proved require kept_plain_notes
+
     // This is only checked. It applies when moves are added, because older data may be past the
     // quota.
     within_quota = moves.size() == before.moves.size()
@@ -138,4 +146,8 @@ pub fn is_move_by(author: Person, key: MoveKey, stored: Private<Signed>) -> Bool
   stored.read(private_rows.read_as(key.0)) is some(signed)
     and signed.by == author
     and key == key_of(signed)
+}
+
+pub fn has_plain_note(key: MoveKey, stored: Private<Signed>) -> Bool {
+  stored.read(private_rows.read_as(key.0)) is some(signed) and signed.move.act.has_plain_note()
 }

@@ -61,6 +61,11 @@ test "a move is saved by its author, under their district and its own id" {
   expect broken_rule("mercy-id", state => state.moves.put(key, Private(owner, leak))) == rule
 }
 
+test "a new note has no control character but newline" {
+  expect broken_rule("mercy-id", state => put(edit state, request("a\u{85}")))
+    == "a new note has no control character but newline"
+}
+
 test "no move takes its author past their quota of bytes" {
   first = request("No water").move
   excess = each(0, 1)

@@ -1,4 +1,6 @@
+import json
 import random
+import ./moves { Act }
 import ./people { Name }
 import ./story { cancel, cancellation_of_size, other_nurse, Story }
 
@@ -31,6 +33,24 @@ test "however others crowd a case, everyone's first ten moves on it get in" (see
     refused = try_upload(edit state, author, batch)
     if made[who] + count <= 10 { expect refused is none }
     if refused is none { made[who] += count }
+  }
+}
+
+test "a new move of any kind is refused just if its note has a control character but newline" (
+  drawn: Act,
+  other: Char,
+) {
+  if drawn is :approve(_) { return }
+  case: MoveId? = if drawn is :request(_) { none } else { Story().case }
+  var fields = json.decode<json.Tree>(json.encode(drawn))
+  for character in List.filled_by(256, code => Char(u8(code))) + [other] {
+    expect fields.put_at(["note"], :text("a{character}b"))
+    var state = State {}
+    is_accepted = json.try_decode<Act>(fields.json()) is some(act)
+      and try_upload(edit state, "tadala", [
+        Move { author: "tadala", case, seen: [], signed_at: 0, act },
+      ]) is none
+    expect is_accepted == (Int(character) is not (0..=9 | 11..=0x1f | 0x7f..=0x9f))
   }
 }
 
