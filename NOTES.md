@@ -155,6 +155,8 @@ People
 Sizes
 - A batch has at most 200 moves and 2 MB. A note has 1 to 2,000 bytes, with no control characters
   but newlines. An amount is at most 10^12 kwacha.
+- A new move whose note has any of U+0080 to U+009F gets 400, ahead of any 403 or 409 for a move of
+  its batch. One that the sender's district has already saved still counts, and can be sent again.
 - A case with 500 moves or more is full. It refuses a new move, with 409 `case_full`, only if its
   author already has ten or more in it. Void and held moves count.
 - A person has at most 100 moves in one case and 20,000 in all, and then gets 409 `too_many_moves`.

@@ -14,6 +14,7 @@ fn is_id(text: Str) -> Bool { text.size == 64 and text.skip(0, hex_digits) == 64
 pub type Kwacha = Int where 0 <= it <= 1_000_000_000_000
 
 // JSON writers disagree about how to escape control characters, which would change a move's id.
+// Saved notes may have those from U+0080 to U+009F, so only `has_plain_note` rules those out.
 pub type Note = Text where is_note(it), "must be 1 to 2,000 bytes, with no control but newline"
 
 fn is_note(text: Str) -> Bool {

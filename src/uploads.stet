@@ -10,7 +10,7 @@ import ./access { Viewer }
 import ./history { History }
 import ./moves { Move, MoveId, Signed }
 import ./people { Person }
-import ./state { database, is_move_by, key_of, max_bytes_by_author, MoveKey, State }
+import ./state { database, has_plain_note, is_move_by, key_of, max_bytes_by_author, MoveKey, State }
 
 const max_moves_in_batch = 200
 const max_moves_by_author = 20_000
@@ -68,14 +68,15 @@ fn list_receipts(batch: [Move], are_new: [Bool], held: Set<MoveId>) -> Receipts 
 
 // Returns whether each move is new.
 pub fn accept(edit state: State, member_id: Str, batch: [Move]) -> List<Bool> {
-  // It only adds moves, and only the caller's own.
+  // It only adds moves, and only the caller's own, with plain notes.
   claim identical(state.people, old state.people)
   claim every key: MoveKey {
     identical(state.moves.row(key), (old state).moves.row(key))
       or ((old state).moves.row(key) is none
         and state.moves.row(key) is some(stored)
         and state.people.row(member_id) is some(author)
-        and is_move_by(author, key, stored))
+        and is_move_by(author, key, stored)
+        and has_plain_note(key, stored))
   }
 
   // A batch that's accepted is all there.
@@ -91,7 +92,26 @@ pub fn accept(edit state: State, member_id: Str, batch: [Move]) -> List<Bool> {
   }
 
   by = access.person(state, member_id)
+  if first_bad_note(state, by, batch) is some(at) {
+    fail error.with_field(
+      error.bad_request("must have no control but newline", code: "bad_request"),
+      "moves[{at}].act.note",
+    )
+  }
+
   save_all(edit state, sign_all(batch, by))
+}
+
+fn first_bad_note(state: State, by: Person, batch: [Move]) -> Int? {
+  claim if result is some(at) { 0 <= at < batch.size and has_bad_note(state, by, batch[at]) }
+  claim every at in 0..(result else batch.size) { not has_bad_note(state, by, batch[at]) }
+
+  batch.find_where(move => has_bad_note(state, by, move))
+}
+
+// A move that's already saved can always be sent again, whatever its note has.
+fn has_bad_note(state: State, by: Person, move: Move) -> Bool {
+  not move.act.has_plain_note() and not state.moves.has((by.district, move.case_id(), move.id()))
 }
 
 fn sign_all(batch: [Move], by: Person) -> List<Signed> {

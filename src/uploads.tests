@@ -1,8 +1,11 @@
 import json
 import random
-import ./moves { Act }
+import ./moves { Act, Reason }
 import ./people { Name }
-import ./story { cancel, cancellation_of_size, other_nurse, Story }
+import ./story {
+  cancel, cancellation_of_size, correct, decline, estimate, other_nurse, ratify, reject, resolve,
+  Story, work_on,
+}
 
 // Returns the code of the batch's refusal, if there's one. The store would then discard its edits.
 fn try_upload(edit state: State, name: Name, batch: [Move]) -> Text? {
@@ -37,12 +40,22 @@ test "however others crowd a case, everyone's first ten moves on it get in" (see
 }
 
 test "a new move of any kind is refused just if its note has a control character but newline" (
-  drawn: Act,
   other: Char,
 ) {
-  if drawn is :approve(_) { return }
-  case: MoveId? = if drawn is :request(_) { none } else { Story().case }
-  var fields = json.decode<json.Tree>(json.encode(drawn))
+  (id, request) = copy Story().moves[0]
+  kind = each(
+    request.move.act,
+    estimate(1),
+    reject,
+    cancel,
+    resolve(id),
+    work_on(id, 1),
+    ratify(id),
+    decline(id),
+    correct(id, 1),
+  )
+  case: MoveId? = if kind is :request(_) { none } else { id }
+  var fields = json.decode<json.Tree>(json.encode(kind))
   for character in List.filled_by(256, code => Char(u8(code))) + [other] {
     expect fields.put_at(["note"], :text("a{character}b"))
     var state = State {}
@@ -61,6 +74,26 @@ fn put_moves(edit state: State, name: Name, case: MoveId, count: Int, bytes: Int
     signed = Signed { move, by: Person { ..other_nurse, name } }
     state.moves.insert(key_of(signed), Private(signed.by.district, signed))
   }
+}
+
+test "a saved move with a control character can be sent again, but only in its own district" {
+  act: Act = :cancel(Reason { note: "a\u{85}\u{9b}" })
+  move = Move { author: "tadala", case: Story().case, seen: [], signed_at: 0, act }
+  (district, code) = each(("dedza", none), ("zomba", some("bad_request")))
+  signed = Signed { move, by: Person { ..other_nurse, district } }
+  var state = State {}
+  state.moves.insert(key_of(signed), Private(district, signed))
+  expect try_upload(edit state, "tadala", [move, Move { ..move, act: cancel }]) == code
+  expect try_upload(edit state, "tadala", [move, Move { ..move, signed_at: 1 }]) == "bad_request"
+}
+
+test "a control character is refused before a move in another's name, or one that doesn't fit" {
+  var state = State {}
+  case = Story().case
+  put_moves(edit state, "tadala", case, count: 100, bytes: 300)
+  first = Move { author: each("tadala", "mercy"), case, seen: [], signed_at: 0, act: cancel }
+  second = Move { ..first, author: "tadala", act: :cancel(Reason { note: "\u{9f}" }) }
+  expect try_upload(edit state, "tadala", [first, second]) == "bad_request"
 }
 
 test "someone who is past their bytes gets the first limit that applies, and can still repeat" {

@@ -96,7 +96,11 @@ pub proof fn same_uploads(first: State, second: State, member_id: Str, by: Perso
     by.district,
   )
 
-  if sign_all(batch, by) returns arrivals { same_batch(first, second, arrivals, by) }
+  prove first_bad_note(first, by, batch) == first_bad_note(second, by, batch)
+
+  if first_bad_note(first, by, batch) is none and sign_all(batch, by) returns arrivals {
+    same_batch(first, second, arrivals, by)
+  }
 }
 
 pub proof fn same_receipts(
