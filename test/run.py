@@ -5,23 +5,23 @@ import hashlib, json, os, subprocess, time, urllib.error, urllib.request
 tokens = {}
 
 
-def start(memory="512M"):
-    settings = dict(os.environ, ADMIN_NAME="admin", ADMIN_PASSWORD="admin password", STET_MEMORY=memory)
+def start(memory="512M", admin="admin"):
+    settings = dict(os.environ, ADMIN_NAME=admin, ADMIN_PASSWORD=admin + " password", STET_MEMORY=memory)
     server = subprocess.Popen([os.environ["PROGRAM"]], env=settings, stdout=subprocess.PIPE)
     assert server.stdout.readline(), "the server didn't start"
     return server
 
 
-def call(name, path, body=None, status=200):
+def call(name, path, body=None, status=200, method=None):
     headers = {"content-type": "application/json"}
     if name:
         headers["authorization"] = "Bearer " + tokens[name]
     sent = None if body is None else json.dumps(body).encode()
     try:
-        reply = urllib.request.urlopen(urllib.request.Request(os.environ["URL"] + path, sent, headers))
+        reply = urllib.request.urlopen(urllib.request.Request(os.environ["URL"] + path, sent, headers, method=method))
     except urllib.error.HTTPError as refusal:
         reply = refusal
-    answer = json.load(reply)
+    answer = None if reply.status == 204 else json.load(reply)
     assert reply.status == status, (path, reply.status, answer)
     return answer
 
