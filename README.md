@@ -69,7 +69,8 @@ That undoes nothing that the thief did:
 - People whose passwords they set keep those passwords and their sessions, until you reset them. If
   you can't tell whose, reset everyone's.
 - Accounts that they added still work until you shut them out, and their names stay taken. No route
-  lists accounts, so look for unknown authors in the cases, and for `POST /people` in the log.
+  lists accounts, and the log has each `POST /people` but not the name, so watch the cases for
+  authors whom you don't know.
 - People whom they shut out or let back in stay that way.
 - Moves that they uploaded in other people's names stand, and can only be answered by further moves.
 
@@ -125,10 +126,12 @@ To send a move again, send exactly the same values. Amounts are whole kwacha.
   `disputed` or `withdrawn`. The second and third come with a `reason`. So does work that's disputed
   because it was corrected past what a ruling's signer saw (`amount_changed`).
 - Work is *urgent* if its author had seen no decision. It's `unauthorized` as `no_approval_seen`
-  until an officer who has seen it approves the estimate that it names, and is then `covered`, so
-  long as it fits that estimate. An approval doesn't do that if it's void or overruled, was made in
-  sight of a clash, or crossed a decision against it that wasn't overruled. A district officer can
-  ratify or decline urgent work even when it's covered.
+  until an officer who has seen it approves the estimate that it names, and is then `covered`. An
+  approval doesn't do that if it's void or overruled, was made in sight of a clash, or crossed a
+  decision against it that wasn't overruled. Nor does it while the record is above the amount that
+  its signer could see. A district officer can ratify or decline urgent work even when it's covered.
+- Urgent or not, a record that costs anything is `covered` only while it fits its estimate together
+  with all the other records, but for those that are `declined` or whose authors had seen it.
 - A record's `move` stays as it was made, and its `spent` and `is_finished` are its present figures.
   A correction can't go above what the record first said. To withdraw a record, correct it to 0 and
   not finished.
@@ -154,6 +157,13 @@ Arrival (src/arrival_order.stet, src/uploads.stet and src/state.stet)
   and that its author's moves and bytes are counted correctly, is only tested.
 - No route changes or removes a saved move or a post. None saves a move except for its author, under
   their district and its own id, or gives out a post except for an admin.
+- No route saves a new move whose note fails the test for control characters. That this test catches
+  just the right characters, in every kind of move, is only tested.
+
+Admins (src/accounts.stet and src/main.stet)
+- The rank that's worked out for a new admin is above that of every account it's given. No code
+  changes a rank, or opts out of the library's rule that staff manage only lower ranks. That it's
+  given every account, and so that no admin can manage a later one, is only tested.
 
 What was seen (src/history.stet)
 - An author had seen the moves that they name, the request, what those moves' authors had seen, and
@@ -178,9 +188,12 @@ What a case shows (the claims on `Report.new`, worded in src/promises.stet)
   officer who had seen that resolution approved or upheld it.
 - Unless it's urgent, work is `covered` only if its author had seen an approval of the estimate that
   it names. Any decision that crossed the work and goes against it no longer stands, and has lost.
-- Urgent work is `covered` only if someone who had seen it approved the estimate that it names, by
-  an `approve` move that counts. Any decision that crossed that approval and goes against it no
-  longer stands, and has lost.
+- Urgent work is `covered` only if someone who could see it at its present amount or more approved
+  the estimate that it names, by an `approve` move that counts. Any decision that crossed that
+  approval and goes against it no longer stands, and has lost.
+- A record that costs anything is `covered` only if it fits its estimate together with every other
+  record under `work`, at present amounts, but for those that are `declined` or whose authors had
+  seen it.
 - At their present amounts, the covered records that name an estimate total no more than it named.
   All of a case's covered spending also fits within the estimate of one covered record. Both include
   urgent work.
@@ -228,8 +241,7 @@ Districts (src/privacy.stet)
   get covered, which resolutions and rulings are void, which ruling holds, and the rest of when work
   is disputed as `amount_changed`.
 - That an approval afterwards does cover urgent work that fits, and that one which is overruled or
-  was made in sight of a clash doesn't. Which other records take room from urgent work is only
-  tested too, and REVIEWS.md has two bugs in that.
+  was made in sight of a clash doesn't.
 - That a decision replaces those that its signer had seen, but replaces none if it's made in sight
   of a clash and isn't a resolution. The proofs about a clash's sides take that from the code.
 - That a resolution spares decisions from before its clash, and that only a resolution changes
@@ -237,7 +249,8 @@ Districts (src/privacy.stet)
 - Which `reason` work or a void move gets, `corrections`, `missing`, `latest`, `spending.held` and
   the rest of a report. Every field of it is compared with a plain model on random cases, as are the
   rules in the lines above.
-- Simultaneous uploads, restarts, crashes and disk faults.
+- Simultaneous uploads, restarts, crashes and disk faults, and data that the release before admins
+  had ranks wrote (test/upgrade.py).
 - That an outsider is sent the same bytes whether or not another district has uploaded a case.
 - A move's id, which malformed or oversized uploads are refused, which 409 a move gets, a receipt's
   `is_held`, which cases a list shows, and accounts.

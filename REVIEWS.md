@@ -1,5 +1,8 @@
 # Reviews
 
+These describe the program as it was. Their four bugs have since been settled, and so has the first
+question of each. NOTES.md has today's rules.
+
 ## 2027-01-09, at 67d1d99
 
 Three bugs, none of which loses data or covers more than an estimate named. Below, Thoko and
