@@ -2,8 +2,8 @@ import ./ledger { Flaw }
 import ./moves { MoveId }
 import ./people { Person }
 import ./story {
-  cancel, chief, decline, ratify, correct, nurse, officer, other_technician, Story, technician,
-  work_on,
+  approve, estimate, other_chief, other_officer, cancel, chief, decline, ratify, correct, nurse,
+  officer, other_technician, Story, technician, work_on,
 }
 
 fn Story.record(edit self, by: Person, quote: MoveId, spent: Kwacha) -> MoveId {
@@ -67,6 +67,18 @@ test "the lowest correction counts, and a technician's doesn't replace a distric
   // A technician can still own up to less.
   story.then(technician, correct(done, 1_000))
   expect story.shown(done) == "covered at 1000"
+}
+
+test "a district officer's correction replaces another's, once they have seen it" {
+  var story = Story()
+  (quote, _) = story.add_approved_estimate()
+  done = story.record(technician, quote, 80_000)
+  story.add(chief, correct(done, 50_000), [done])
+  story.add(other_chief, correct(done, 60_000), [done])
+  expect story.shown(done) == "covered at 50000"
+  story.then(other_chief, correct(done, 70_000))
+  expect story.shown(done) == "covered at 70000"
+  expect story.report().spending.corrected == 10_000 and story.report().corrections.size == 3
 }
 
 test "a record is finished only if every correction that stands says so" {
@@ -233,4 +245,34 @@ test "ratifying a withdrawn record ratifies no money" {
   story.then(chief, ratify(done))
   story.then(technician, correct(done, 100))
   expect story.shown(done) == "disputed at 100 as amount_changed"
+}
+
+test "a record that was declined while withdrawn comes back declined, and takes no room" {
+  var story = Story()
+  quote = story.then(technician, estimate(90_000))
+  done = story.record(technician, quote, 60_000)
+  story.then(technician, correct(done, 0))
+  story.then(chief, decline(done))
+  expect story.shown(done) == "withdrawn at 0"
+
+  story.then(technician, correct(done, 60_000))
+  story.then(officer, approve(quote))
+  expect story.shown(done) == "declined at 60000"
+  later = story.record(other_technician, quote, 90_000)
+  expect story.shown(later) == "covered at 90000" and story.report().needs.is_empty()
+}
+
+test "an approval whose signer saw a record before its corrections covers all that it first said" {
+  var story = Story()
+  quote = story.then(technician, estimate(90_000))
+  done = story.record(technician, quote, 80_000)
+  story.then(chief, correct(done, 50_000))
+  story.then(officer, approve(quote))
+  story.then(technician, correct(done, 80_000))
+  expect story.shown(done) == "covered at 50000"
+  story.then(chief, correct(done, 80_000))
+  expect story.shown(done) == "unauthorized at 80000 as no_approval_seen"
+
+  story.add(other_officer, approve(quote), [done])
+  expect story.shown(done) == "covered at 80000" and story.report().needs.is_empty()
 }

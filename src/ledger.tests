@@ -1,8 +1,8 @@
 import ./decisions { standing, Verdict }
 import ./history { History }
 import ./story {
-  approve, cancel, chief, decline, ratify, work_on, estimate, nurse, officer, other_officer, reject,
-  resolve, Story, technician,
+  approve, cancel, chief, decline, ratify, work_on, estimate, nurse, officer, other_nurse,
+  other_officer, reject, resolve, Story, technician,
 }
 
 fn Story.ledger(self) -> Ledger { Ledger(History(@stored()).entries) }
@@ -95,6 +95,16 @@ test "a move outside its author's post has no effect, and holds nothing up" {
 
   story.add(officer, approve(quote), [void])
   expect story.approved_amount() == 100
+}
+
+test "anyone of the case's own clinic can cancel it, and nobody of another can" {
+  var story = Story()
+  _ = story.add_approved_estimate()
+  outsider = story.then(other_nurse, cancel)
+  expect story.flaw(outsider) == :not_allowed and story.report().status is :approved
+
+  story.then(Person { ..nurse, name: "alinafe" }, cancel)
+  expect story.report().status is :cancelled and story.report().needs.is_empty()
 }
 
 // Adds an approval and a cancellation that crossed, and returns their ids.

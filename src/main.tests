@@ -89,6 +89,18 @@ test "people change their own passwords, and an admin resets a forgotten one" wi
   })
 }
 
+test "logging out ends just that session, and a restart doesn't bring it back" with scenarios {
+  with_server(() => {
+    (first, second) = (hire("grace", :officer), log_in("grace"))
+    expect first.post("/logout", "").status() == 204
+    expect first.get("/me").status() == 401 and second.get("/me").status() == 200
+
+    kill()
+    start([])
+    expect first.get("/me").status() == 401 and second.get("/me").status() == 200
+  })
+}
+
 test "someone who is shut out can't upload, and their earlier moves stand" with scenarios {
   with_server(() => {
     (mercy, grace, admin) = (hire("mercy", :clinic), hire("grace", :officer), log_in("admin"))
@@ -151,6 +163,17 @@ test "a new admin takes back a stolen admin account" with scenarios {
     third = log_in("third")
     for name in ["admin", "second"] { expect set_access(third, name, false).status() == 204 }
     expect owner.get("/me").status() == 401 and second.get("/me").status() == 401
+  })
+}
+
+test "an ADMIN_NAME that a person has, in any capitals, changes nothing" with scenarios {
+  with_server(() => {
+    _ = (hire("grace", :officer), hire("mercy", :clinic))
+    restart_with_admin("Grace")
+    for name in ["Grace", "grace"] { expect try_log_in(name, "Grace password").status() == 401 }
+    expect log_in("grace").get("/me").text_at("role") == "officer"
+    expect set_access(log_in("grace"), "mercy", false).status() == 403
+    for path in ["/me", "/cases"] { expect is_forbidden(log_in("admin").get(path), "no_post") }
   })
 }
 
@@ -277,6 +300,31 @@ test "an approval that arrives first is held until the estimate that it saw is i
     clash = grace.get(path)
     expect clash.text_at("status") == "clash" and clash.json_at("approved") == "null"
     expect clash.int_at("decisions.size") == 2
+  })
+}
+
+test "a move that names another case's move is held, and so isn't void either" with scenarios {
+  with_server(() => {
+    var story = Story()
+    elsewhere = request_by("mercy")
+    (quote, approval) = story.add_approved_estimate()
+    records = [
+      story.add(stories.technician, work_on(quote, 40_000, is_finished: false), [
+        approval,
+        elsewhere.id(),
+      ]),
+      story.then(stories.officer, work_on(quote, 5_000, is_finished: false)),
+    ]
+
+    clients = admit_cast()
+    expect upload(clients["mercy"], [elsewhere]).status() == 200
+    upload_each(clients, story.moves)
+    shown = clients["mercy"].get("/cases/{story.case}")
+    expect [0, 1].map(i => shown.text_at("held.{i}.id")) == records.sorted()
+    expect shown.json_at("void") == "[]"
+      and shown.json_at("missing") == json.encode([elsewhere.id()])
+    expect shown.int_at("spending.held") == 40_000 and shown.int_at("spending.recorded") == 0
+    expect shown.text_at("status") == "approved" and shown.json_at("needs") == `["missing_moves"]`
   })
 }
 
@@ -471,6 +519,30 @@ test "pages show each case once" with scenarios {
     shown = [first.text_at("cases.0.id"), first.text_at("cases.1.id"), second.text_at("cases.0.id")]
     expect shown == requests.map(request => request.id()).sorted()
     expect second.int_at("cases.size") == 1 and second.json_at("next") == "null"
+  })
+}
+
+test "a page has 50 cases, unless it asks for 1 to 200" with scenarios {
+  with_server(() => {
+    tadala = admit(other_nurse)
+    requests = List.filled_by(51, signed_at => Move { ..request_by("tadala"), signed_at })
+    expect upload(tadala, requests).status() == 200
+
+    path = "/cases?clinic=golomoti"
+    first = tadala.get(path)
+    expect first.int_at("cases.size") == 50
+      and first.text_at("next") == first.text_at("cases.49.id")
+    second = tadala.get("{path}&after={first.text_at("next")}")
+    expect second.int_at("cases.size") == 1 and second.json_at("next") == "null"
+    expect tadala.get("{path}&limit=200").int_at("cases.size") == 51
+    for limit in [0, 201] { expect tadala.get("{path}&limit={limit}").status() == 400 }
+  })
+}
+
+test "a batch with no moves is accepted" with scenarios {
+  with_server(() => {
+    reply = upload(admit(other_nurse), [])
+    expect reply.status() == 200 and reply.body == `{"moves":[]}`
   })
 }
 

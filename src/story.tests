@@ -14,6 +14,7 @@ pub const other_technician = Person { name: "yamikani", district: "dedza", role:
 pub const officer = Person { name: "grace", district: "dedza", role: :officer }
 pub const other_officer = Person { name: "blessings", district: "dedza", role: :officer }
 pub const chief = Person { name: "chifundo", district: "dedza", role: :district_officer }
+pub const other_chief = Person { name: "dalitso", district: "dedza", role: :district_officer }
 
 pub const reject: Act = :reject(Reason { note: "Too dear" })
 pub const cancel: Act = :cancel(Reason { note: "It works again" })
