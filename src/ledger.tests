@@ -13,10 +13,6 @@ fn Story.approved_amount(self) -> Int? {
   if @verdict() is :approved(quote) { quote.amount } else { none }
 }
 
-fn Story.flaw(self, id: MoveId) -> Flaw? {
-  @ledger().voids.first_where(void => void.entry.id == id)?.flaw
-}
-
 test "an approval doesn't stretch to an estimate that its signer hadn't seen" {
   var story = Story()
   first = story.add(technician, estimate(100), [])

@@ -1,6 +1,7 @@
 // Helpers for writing a case as a story, in which each move names those that its author had seen.
 import json
 import random
+import ./ledger { Flaw }
 import ./moves {
   Act, Approval, Estimate, Kwacha, Move, MoveId, Reason, Request, Resolution, Signed, UnixSeconds,
   WorkCorrection, WorkDone, WorkReview,
@@ -70,15 +71,30 @@ pub fn Story.then(edit self, by: Person, act: Act) -> ignorable MoveId {
   @add(by, act, @moves.map(((id, _)) => id))
 }
 
-// Adds an estimate of 90,000 and Grace's approval of it, and returns their ids.
-pub fn Story.add_approved_estimate(edit self) -> (MoveId, MoveId) {
-  quote = @then(technician, estimate(90_000))
+// Adds an estimate and Grace's approval of it, and returns their ids.
+pub fn Story.add_approved_estimate(edit self, amount: Kwacha = 90_000) -> (MoveId, MoveId) {
+  quote = @then(technician, estimate(amount))
   (quote, @then(officer, approve(quote)))
 }
 
 // The moves as the store has them, when all but `late` have been uploaded.
 pub fn Story.stored(self, late: List<MoveId> = []) -> List<(MoveId, Signed)> {
   @moves.filter(((id, _)) => not late.has(id)).sorted_by(((id, _)) => id)
+}
+
+pub fn Story.report(self) -> Report { Report(@case, @stored()) }
+
+// Why a move is void, if it is.
+pub fn Story.flaw(self, id: MoveId) -> Flaw? {
+  @report().void.first_where(void => void.move.id == id)?.reason
+}
+
+// A record's standing and any reason, as in "unauthorized as over_estimate".
+pub fn Story.standing(self, id: MoveId) -> Text { @standing_and_amount(id).0 }
+
+pub fn Story.standing_and_amount(self, id: MoveId) -> (Text, Kwacha) {
+  work = @report().work.first_where(item => item.move.id == id) else panic("the work is gone")
+  (work.standing + if work.reason is some(reason) { " as {reason}" } else { "" }, work.spent)
 }
 
 pub const other_nurse = Person {
@@ -198,8 +214,6 @@ fn Story.recent(self, edit rng: random.Rng, is_wanted: fn(Act) -> Bool) -> MoveI
   wanted = @moves.filter(((_, signed)) => is_wanted(signed.move.act))
   rng.choice(wanted.last_items(2))?.0 else @case
 }
-
-pub fn Story.report(self) -> Report { Report(@case, @stored()) }
 
 // Makes up a case with three estimates, a few decisions that each lead to work, and then this many
 // more decisions.

@@ -9,12 +9,6 @@ import ./story {
 
 const waiting = "unauthorized as no_approval_seen"
 
-// A record's standing, and any reason.
-fn Story.standing(self, id: MoveId) -> Text {
-  work = @report().work.first_where(item => item.move.id == id) else panic("the work is gone")
-  work.standing + if work.reason is some(reason) { " as {reason}" } else { "" }
-}
-
 // Adds an estimate of 90,000 and a record that names it, and returns their ids.
 fn Story.add_urgent_work(edit self, spent: Kwacha = 60_000) -> (MoveId, MoveId) {
   quote = @then(technician, estimate(90_000))
