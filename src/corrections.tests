@@ -1,10 +1,8 @@
+import ./cast { chief, nurse, officer, other_chief, other_officer, other_technician, technician }
 import ./ledger { Flaw }
 import ./moves { MoveId }
 import ./people { Person }
-import ./story {
-  approve, estimate, other_chief, other_officer, cancel, chief, decline, ratify, correct, nurse,
-  officer, other_technician, Story, technician, work_on,
-}
+import ./story { approve, cancel, correct, decline, estimate, ratify, Story, work_on }
 
 fn Story.record(edit self, by: Person, quote: MoveId, spent: Kwacha) -> MoveId {
   @then(by, work_on(quote, spent, is_finished: false))

@@ -3,8 +3,9 @@
 import random
 import ./history { History }
 import ./moves { MoveId }
+import ./random_stories { add_decision, story_of_clashes }
 import ./report { Report, WorkView }
-import ./story { Story, story_of_clashes }
+import ./story { Story }
 
 test "once everyone has seen a case with no clash, no later decision changes its work" (seed: u32) {
   var rng = random.new(seed), story = story_of_clashes(edit rng, decisions: 0)
@@ -12,7 +13,7 @@ test "once everyone has seen a case with no clash, no later decision changes its
   if settled.status is :clash { return }
 
   for _ in 0..12 {
-    story.add_decision(edit rng, known: settled.latest)
+    add_decision(edit story, edit rng, known: settled.latest)
     expect story.report().work.all(work => {
       settled.work.any(was => work == was or is_covered_afterwards(was, work))
     })
@@ -29,7 +30,7 @@ test "a decision that resolves nothing only affects work that it crossed and opp
   var rng = random.new(seed), story = story_of_clashes(edit rng, decisions: 0)
   for _ in 0..12 {
     before = story.report()
-    id = story.add_decision(edit rng, known: before.estimates.map(quote => quote.id))
+    id = add_decision(edit story, edit rng, known: before.estimates.map(quote => quote.id))
     entries = History(story.stored()).entries
     late = entries.first_where(entry => entry.id == id) else panic("it was just added")
     if late.signed.move.act is :resolve(_) { continue }
@@ -57,7 +58,7 @@ test "a decision that resolves nothing only affects work that it crossed and opp
 test "a cancellation holds until a district officer upholds an approval" (seed: u32) {
   var rng = random.new(seed), story = story_of_clashes(edit rng, decisions: 0)
   for _ in 0..16 {
-    story.add_decision(edit rng, known: story.report().estimates.map(quote => quote.id))
+    add_decision(edit story, edit rng, known: story.report().estimates.map(quote => quote.id))
     shown = story.report()
     if shown.status is :cancelled | :clash { continue }
 
@@ -76,7 +77,7 @@ test "an estimate that lost a clash is approved again only with a district offic
   var rng = random.new(seed), story = story_of_clashes(edit rng, decisions: 0)
   var losses = List<(MoveId, MoveId)>()
   for _ in 0..16 {
-    id = story.add_decision(edit rng, known: story.report().estimates.map(quote => quote.id))
+    id = add_decision(edit story, edit rng, known: story.report().estimates.map(quote => quote.id))
     counted = counted_moves(story)
     if counted.first_where(entry => entry.id == id) is some(added)
         and added.signed.move.act is :resolve(_) {

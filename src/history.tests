@@ -1,4 +1,5 @@
-import ./story { estimate, Story, technician }
+import ./cast { technician }
+import ./story { estimate, Story }
 
 fn History.entry(self, id: MoveId) -> Entry {
   @entries.first_where(entry => entry.id == id) else panic("it isn't placed")

@@ -1,9 +1,7 @@
+import ./cast { chief, nurse, officer, other_nurse, other_officer, technician }
 import ./decisions { standing, Verdict }
 import ./history { History }
-import ./story {
-  approve, cancel, chief, decline, ratify, work_on, estimate, nurse, officer, other_nurse,
-  other_officer, reject, resolve, Story, technician,
-}
+import ./story { approve, cancel, decline, estimate, ratify, reject, resolve, Story, work_on }
 
 fn Story.ledger(self) -> Ledger { Ledger(History(@stored()).entries) }
 

@@ -6,13 +6,13 @@ import server/access_test { Customer }
 import server/request_search
 import server/scenarios { Reply, TestClient, anonymous, as_user, kill, start, wait }
 import server/two_worlds
+import ./cast { everyone, other_nurse }
 import ./moves { Act, Move, MoveId, Request, Signed }
 import ./people { Name, Person, Role }
+import ./random_stories { random_story, story_of_corrections }
 import ./report { Report }
-import ./story as stories
 import ./story {
-  approve, cancel, cancellation_of_size, cast, correct, estimate, other_nurse, random_story, ratify,
-  resolve, Story, story_of_corrections, work_on,
+  approve, cancel, cancellation_of_size, correct, estimate, ratify, resolve, Story, work_on,
 }
 
 const admin_settings: List<Text> = ["ADMIN_NAME=admin", "ADMIN_PASSWORD=admin password"]
@@ -155,7 +155,7 @@ test "a new admin takes back a stolen admin account" with scenarios {
     expect try_log_in("admin", "thief password").status() == 401
     expect try_log_in("admin", "admin password").status() == 401
     owner = as_user("owner").with_login(try_log_in("admin", "owner password"))
-    expect add_person(owner, stories.officer).status() == 201
+    expect add_person(owner, cast.officer).status() == 201
     expect is_forbidden(set_access(owner, "second", false), "outranked")
     expect is_forbidden(set_access(second, "second", false), "outranked")
 
@@ -309,11 +309,11 @@ test "a move that names another case's move is held, and so isn't void either" w
     elsewhere = request_by("mercy")
     (quote, approval) = story.add_approved_estimate()
     records = [
-      story.add(stories.technician, work_on(quote, 40_000, is_finished: false), [
+      story.add(cast.technician, work_on(quote, 40_000, is_finished: false), [
         approval,
         elsewhere.id(),
       ]),
-      story.then(stories.officer, work_on(quote, 5_000, is_finished: false)),
+      story.then(cast.officer, work_on(quote, 5_000, is_finished: false)),
     ]
 
     clients = admit_cast()
@@ -369,11 +369,11 @@ test "a correction that's void is accepted, and changes no record" with scenario
   with_server(() => {
     var story = Story()
     (quote, approval) = story.add_approved_estimate()
-    done = story.then(stories.technician, work_on(quote, 85_000, is_finished: false))
-    story.then(stories.officer, correct(done, 8_500))
-    story.add(stories.chief, correct(done, 8_500), [approval])
-    story.then(stories.other_technician, correct(done, 90_000))
-    story.then(stories.technician, correct(done, 85_001))
+    done = story.then(cast.technician, work_on(quote, 85_000, is_finished: false))
+    story.then(cast.officer, correct(done, 8_500))
+    story.add(cast.chief, correct(done, 8_500), [approval])
+    story.then(cast.other_technician, correct(done, 90_000))
+    story.then(cast.technician, correct(done, 85_001))
 
     clients = admit_cast()
     upload_each(clients, story.moves)
@@ -388,9 +388,9 @@ test "a mistyped record is put right, even if the correction arrives first" with
   with_server(() => {
     var story = Story()
     (quote, _) = story.add_approved_estimate()
-    mistyped = story.then(stories.technician, work_on(quote, 85_000))
-    story.then(stories.other_technician, work_on(quote, 20_000, is_finished: false))
-    correction = story.then(stories.technician, correct(mistyped, 8_500))
+    mistyped = story.then(cast.technician, work_on(quote, 85_000))
+    story.then(cast.other_technician, work_on(quote, 20_000, is_finished: false))
+    correction = story.then(cast.technician, correct(mistyped, 8_500))
     (records, corrections) = (story.moves[3..5], story.moves[5..])
 
     clients = admit_cast()
@@ -423,14 +423,13 @@ test "a duplicate is withdrawn, in the list of cases too and after a restart" wi
   with_server(() => {
     var story = Story()
     (quote, approval) = story.add_approved_estimate()
-    twins =
-      List.filled_by(2, _ => story.add(stories.technician, work_on(quote, 85_000), [approval]))
+    twins = List.filled_by(2, _ => story.add(cast.technician, work_on(quote, 85_000), [approval]))
     clients = admit_cast()
     (mercy, path) = (clients["mercy"], "/cases/{story.case}")
     upload_each(clients, story.moves)
     expect mercy.get(path).int_at("spending.needs_ratification") == 170_000
 
-    story.then(stories.technician, correct(twins[1], 0))
+    story.then(cast.technician, correct(twins[1], 0))
     upload_each(clients, story.moves.last_items(1))
     for is_restarted in [false, true] {
       if is_restarted {
@@ -457,9 +456,9 @@ test "urgent work is covered by an approval that arrives before or after it, and
     with scenarios {
   with_server(() => {
     var story = Story()
-    quote = story.then(stories.technician, estimate(90_000))
-    story.then(stories.technician, work_on(quote, 60_000))
-    approval = story.then(stories.officer, approve(quote))
+    quote = story.then(cast.technician, estimate(90_000))
+    story.then(cast.technician, work_on(quote, 60_000))
+    approval = story.then(cast.officer, approve(quote))
     (records, approvals) = (story.moves[2..3], story.moves[3..])
 
     clients = admit_cast()
@@ -496,8 +495,8 @@ test "urgent work is covered by an approval that arrives before or after it, and
 
 fn admit_cast() -> Map<Name, TestClient> {
   admin = log_in("admin")
-  for person in cast { expect add_person(admin, person).status() == 201 }
-  Map.of(cast, person => (person.name, log_in(person.name)))
+  for person in everyone { expect add_person(admin, person).status() == 201 }
+  Map.of(everyone, person => (person.name, log_in(person.name)))
 }
 
 fn upload_each(clients: Map<Name, TestClient>, arrivals: [(MoveId, Signed)]) {

@@ -1,10 +1,11 @@
 import random
+import ./cast { chief, technician }
 import ./model
-import ./spending { Doubt, Lapse }
-import ./story {
-  chief, decline, random_story, ratify, Story, story_of_clashes, story_of_corrections,
-  story_of_urgent_work, technician, work_on,
+import ./random_stories {
+  random_story, story_of_clashes, story_of_corrections, story_of_urgent_work,
 }
+import ./spending { Doubt, Lapse }
+import ./story { decline, ratify, Story, work_on }
 
 // The model has no opinion on the order of moves that crossed.
 fn Report.in_id_order(self) -> Report {

@@ -1,7 +1,5 @@
-import ./story {
-  approve, cancel, chief, decline, ratify, estimate, nurse, officer, other_officer,
-  other_technician, reject, resolve, Story, technician, work_on,
-}
+import ./cast { chief, nurse, officer, other_officer, other_technician, technician }
+import ./story { approve, cancel, decline, estimate, ratify, reject, resolve, Story, work_on }
 
 test "work is covered up to the approved amount, and no further" {
   var story = Story()

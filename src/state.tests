@@ -1,16 +1,13 @@
 // These tests break each rule in `State.rules` on purpose. The routes never do, so nothing else
 // would notice if a rule were weakened or removed.
 import json
+import ./cast { nurse, officer }
 import ./moves { Act, Move, Note, Request }
 import ./story { cancellation_of_size }
 
-const grace = Person { name: "grace", district: "dedza", role: :officer }
-
-const mercy = Person { name: "mercy", district: "dedza", role: :clinic, clinic: "mua" }
-
 fn request(note: Note) -> Signed {
   act: Act = :request(Request { equipment: :pump, note })
-  Signed { move: Move { author: "mercy", seen: [], signed_at: 0, act }, by: mercy }
+  Signed { move: Move { author: "mercy", seen: [], signed_at: 0, act }, by: nurse }
 }
 
 fn put(edit state: State, signed: Signed) {
@@ -20,8 +17,8 @@ fn put(edit state: State, signed: Signed) {
 // Returns the name of the rule that `user_id` would break by this edit.
 fn broken_rule(user_id: Str, make_edit: fn(edit State)) -> Text? {
   var before = State {}
-  before.people.put("grace-id", grace)
-  before.people.put("mercy-id", mercy)
+  before.people.put("grace-id", officer)
+  before.people.put("mercy-id", nurse)
   put(edit before, request("No water"))
   var after = copy before, tx = saved_state.fake_tx(user_id, Moment.epoch())
   make_edit(edit after)
@@ -31,13 +28,13 @@ fn broken_rule(user_id: Str, make_edit: fn(edit State)) -> Text? {
 
 test "a post is never changed or removed" {
   rule = "a post is never changed or removed"
-  promoted = Person { ..grace, role: :district_officer }
+  promoted = Person { ..officer, role: :district_officer }
   expect broken_rule("grace-id", state => state.people.put("grace-id", promoted)) == rule
   expect broken_rule("grace-id", state => state.people.remove("grace-id")) == rule
 }
 
 test "only an admin gives someone a post" {
-  expect broken_rule("grace-id", state => state.people.put("other-id", grace))
+  expect broken_rule("grace-id", state => state.people.put("other-id", officer))
     == "only an admin gives someone a post"
 }
 
@@ -55,7 +52,7 @@ test "a move is saved by its author, under their district and its own id" {
   expect broken_rule("mercy-id", state => put(edit state, leak)) is none
   expect broken_rule("grace-id", state => put(edit state, leak)) == rule
 
-  abroad = Signed { ..leak, by: Person { ..mercy, district: "zomba" } }
+  abroad = Signed { ..leak, by: Person { ..nurse, district: "zomba" } }
   expect broken_rule("mercy-id", state => put(edit state, abroad)) == rule
   (key, owner) = each((key_of(request("A crack")), "dedza"), (key_of(leak), "zomba"))
   expect broken_rule("mercy-id", state => state.moves.put(key, Private(owner, leak))) == rule
@@ -73,7 +70,7 @@ test "no move takes its author past their quota of bytes" {
     sizes = List.filled(299, 33_400) + [13_400 - first.byte_count() + excess]
     for signed_at, size in sizes {
       move = cancellation_of_size(size, "mercy", first.id(), signed_at)
-      put(edit state, Signed { move, by: mercy })
+      put(edit state, Signed { move, by: nurse })
     }
   })
 
@@ -84,7 +81,7 @@ test "no move takes its author past their quota of bytes" {
 test "a person's total is that of their own moves, and of no other district's" (
   notes: List<(Note, u8)>,
 ) {
-  authors = [mercy, Person { ..mercy, name: "mercy-2" }, Person { ..mercy, district: "zomba" }]
+  authors = [nurse, Person { ..nurse, name: "mercy-2" }, Person { ..nurse, district: "zomba" }]
   var state = State {}, totals = [0, 0, 0]
   for signed_at, (note, drawn) in notes {
     which = Int(drawn) % 3
@@ -102,11 +99,11 @@ test "a total counts every digit of every size" {
       + List.filled_by(340, i => 1_700 + 99 * i) {
     put(edit state, Signed {
       move: cancellation_of_size(size, "mercy", case, signed_at),
-      by: mercy,
+      by: nurse,
     })
 
     total += size
-    expect state.bytes_saved_by(mercy) == total
+    expect state.bytes_saved_by(nurse) == total
   }
 }
 
@@ -114,7 +111,7 @@ test "the largest move of each kind can be saved, and counts in full" (act: Act)
   id = request("No water").move.id()
   var padded = json.decode<json.Tree>(json.encode(act))
   if act is not :approve(_) { expect padded.put_at(["note"], :text("\n".repeat(2_000))) }
-  by = Person { ..mercy, name: "m".repeat(64), district: "d".repeat(64) }
+  by = Person { ..nurse, name: "m".repeat(64), district: "d".repeat(64) }
   move = Move {
     author: by.name,
     case: if act is :request(_) { none } else { id },

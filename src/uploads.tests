@@ -1,10 +1,10 @@
 import json
 import random
+import ./cast { other_nurse }
 import ./moves { Act, Reason }
 import ./people { Name }
 import ./story {
-  cancel, cancellation_of_size, correct, decline, estimate, other_nurse, ratify, reject, resolve,
-  Story, work_on,
+  cancel, cancellation_of_size, correct, decline, estimate, ratify, reject, resolve, Story, work_on,
 }
 
 // Returns the code of the batch's refusal, if there's one. The store would then discard its edits.

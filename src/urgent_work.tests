@@ -1,10 +1,11 @@
 // Work that was done before any decision, and approved afterwards.
 import random
+import ./cast { chief, nurse, officer, other_officer, other_technician, technician }
 import ./history { History }
 import ./moves { Kwacha, MoveId }
+import ./random_stories { story_of_urgent_work }
 import ./story {
-  approve, cancel, chief, correct, decline, estimate, nurse, officer, other_officer,
-  other_technician, ratify, reject, resolve, Story, story_of_urgent_work, technician, work_on,
+  approve, cancel, correct, decline, estimate, ratify, reject, resolve, Story, work_on,
 }
 
 const waiting = "unauthorized as no_approval_seen"
