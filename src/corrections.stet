@@ -2,7 +2,7 @@
 // out from the corrections that stand.
 import ./history { Entry }
 import ./moves { Kwacha }
-import ./spending { Work }
+import ./records { Record, Work }
 
 pub data Correction { entry: Entry, work: Entry, spent: Kwacha, is_finished: Bool }
 
@@ -17,14 +17,20 @@ fn Correction.is_replaced_in(self, on_work: [Correction]) -> Bool {
 }
 
 // The record, with its present figures.
-pub fn corrected(work: Work, corrections: [Correction]) -> Work {
-  claim is_present(result, work, corrections) and result.basis == work.basis
+pub fn corrected(record: Record, corrections: [Correction]) -> Work {
+  claim is_present(result, record, corrections)
 
-  current = standing_on(work.entry, corrections)
-  lowest = current.min_by(correction => correction.spent) else return work
+  current = standing_on(record.entry, corrections)
+  lowest = current.min_by(correction => correction.spent) else return Work {
+    record,
+    spent: record.spent,
+    is_finished: record.is_finished,
+    is_withdrawn: false,
+  }
+
   is_finished = current.all(correction => correction.is_finished)
   Work {
-    ..work,
+    record,
     spent: lowest.spent,
     is_finished,
     is_withdrawn: lowest.spent == 0 and not is_finished,
@@ -34,8 +40,8 @@ pub fn corrected(work: Work, corrections: [Correction]) -> Work {
 // Whether the viewer could see this record at its present amount or more. It's never above what it
 // first said, so only a correction can have shown them less.
 pub fn saw_in_full(viewer: Entry, work: Work, on_work: [Correction]) -> Bool {
-  proved require every correction in on_work { correction.is_on(work.entry) }
-  claim result == left_at_least(viewer, work.entry, work.spent, on_work)
+  proved require every correction in on_work { correction.is_on(work.record.entry) }
+  claim result == left_at_least(viewer, work.record.entry, work.spent, on_work)
 
   // This runs for each approval, so it stops at the first lower correction that stood.
   known = on_work.filter(correction => viewer.saw(correction.entry))
@@ -63,11 +69,9 @@ pub spec fn Correction.stands_on(self, work: Entry, corrections: [Correction]) -
 }
 
 // Whether `present` is this record, with the figures that the corrections give it.
-pub spec fn is_present(present: Work, made: Work, corrections: [Correction]) -> Bool {
+pub spec fn is_present(present: Work, made: Record, corrections: [Correction]) -> Bool {
   work = made.entry
-  present.entry == work
-    and present.basis.quote() == made.basis.quote()
-    and present.is_urgent() == made.is_urgent()
+  present.record == made
     and if any correction in corrections { correction.stands_on(work, corrections) } {
       (any correction in corrections {
         correction.stands_on(work, corrections) and present.spent == correction.spent
@@ -82,7 +86,7 @@ pub spec fn is_present(present: Work, made: Work, corrections: [Correction]) -> 
     } else {
       present.spent == made.spent
         and present.is_finished == made.is_finished
-        and present.is_withdrawn == made.is_withdrawn
+        and not present.is_withdrawn
     }
 }
 

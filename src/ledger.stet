@@ -14,9 +14,10 @@ import ./promises {
   corrected_amount, is_any_ruling_on, is_correction_of, is_entitled_decision, is_estimate,
   is_ruling_on, is_sound_decision, is_work, says_finished,
 }
+import ./records { Record, Work }
 import ./spending {
-  assess, Assessed, basis_of, charged_work, cover_of, each_record_fits, fits_rulings, heeds_rulings,
-  is_backed, is_within_an_estimate, is_within_each_estimate, lifted, Ruling, Work,
+  assess, Assessed, charged_work, cover_of, each_record_fits, fits_rulings, heeds_rulings,
+  is_backed, is_within_an_estimate, is_within_each_estimate, Ruling,
 }
 
 // Why a move has no effect.
@@ -38,7 +39,7 @@ pub type Ledger {
   pub readonly request: Entry? = none,
   pub readonly quotes: List<Quote> = [],
   pub readonly decisions: List<Decision> = [],
-  pub readonly work: List<Work> = [],
+  pub readonly records: List<Record> = [],
   pub readonly rulings: List<Ruling> = [],
   pub readonly corrections: List<Correction> = [],
   pub readonly voids: List<Void> = [],
@@ -88,31 +89,28 @@ pub type Ledger {
     }
   }
 
-  // Work is in good faith only on the estimate that it names.
-  claim every work in @work {
-    work.entry.signed.move.act is :work(done)
-      and work.spent == done.spent
-      and work.is_finished == done.is_finished
-      and not work.is_withdrawn
-      and if work.basis.quote() is some(quote) {
-        done.estimate == quote.entry.id and is_as_quoted(quote)
-      }
+  claim every record in @records {
+    record.entry.signed.move.act is :work(done)
+      and record.spent == done.spent
+      and record.is_finished == done.is_finished
   }
 
-  claim every work in @work {
-    if work.basis.quote() is some(quote) {
-      @quotes.has(quote) and any origin in @decisions { is_approval_of(origin.entry, quote) }
+  claim every record in @records {
+    if record.verdict_seen is :approved(quote) {
+      is_as_quoted(quote)
+        and @quotes.has(quote)
+        and any origin in @decisions { is_approval_of(origin.entry, quote) }
     }
   }
 
   // Work is urgent just if its author had seen no decision.
-  claim every work in @work {
-    work.is_urgent() == every decision in @decisions { not work.entry.saw(decision.entry) }
+  claim every record in @records {
+    record.is_urgent() == every decision in @decisions { not record.entry.saw(decision.entry) }
   }
 
   claim every ruling in @rulings {
     is_ruling_on(ruling.entry, ruling.work, ruling.is_ratified)
-      and any work in @work { work.entry == ruling.work }
+      and any record in @records { record.entry == ruling.work }
   }
 
   claim every ruling in @rulings {
@@ -126,10 +124,10 @@ pub type Ledger {
   }
 
   claim every correction in @corrections {
-    any work in @work { work.entry == correction.work }
+    any record in @records { record.entry == correction.work }
   }
 
-  claim every work in @work { is_work(work.entry) }
+  claim every record in @records { is_work(record.entry) }
 
 spec fn is_as_quoted(quote: Quote) -> Bool {
   quote.entry.signed.by.role is :technician
@@ -254,21 +252,21 @@ pub spec fn Ledger.has_correction(self, entry: Entry, work: Entry) -> Bool {
 
 // The ledger drops no ruling on urgent work by someone who may make it.
 pub spec fn Ledger.has_urgent_rulings_in(self, entries: [Entry]) -> Bool {
-  every entry in entries { @has_urgent_ruling(entry, @work) }
+  every entry in entries { @has_urgent_ruling(entry, @records) }
 }
 
 // If this move rules on an urgent one of these records, the ledger has that ruling.
-spec fn Ledger.has_urgent_ruling(self, entry: Entry, records: [Work]) -> Bool {
-  every work in records {
-    if work.is_urgent() and is_any_ruling_on(entry, work.entry) {
-      any ruling in @rulings { ruling.entry == entry and ruling.work == work.entry }
+spec fn Ledger.has_urgent_ruling(self, entry: Entry, records: [Record]) -> Bool {
+  every record in records {
+    if record.is_urgent() and is_any_ruling_on(entry, record.entry) {
+      any ruling in @rulings { ruling.entry == entry and ruling.work == record.entry }
     }
   }
 }
 
-spec fn Ledger.has_distinct_work(self) -> Bool {
-  every ours in @work {
-    every theirs in @work {
+spec fn Ledger.has_distinct_records(self) -> Bool {
+  every ours in @records {
+    every theirs in @records {
       if ours.entry.id == theirs.entry.id { ours.entry == theirs.entry }
     }
   }
@@ -291,7 +289,7 @@ spec fn is_approval_of(entry: Entry, quote: Quote) -> Bool {
 
 spec fn Ledger.precedes(self, position: Int) -> Bool {
   (every decision in @decisions { decision.entry.position() < position })
-    and (every work in @work { work.entry.position() < position })
+    and (every record in @records { record.entry.position() < position })
     and every ruling in @rulings { ruling.entry.position() < position }
 }
 
@@ -301,14 +299,15 @@ pub fn Ledger.new(entries: [Entry]) -> Ledger {
   proved require entries.all_distinct(entry => entry.id)
 
   // No decision, however late, takes away any work.
-  claim result.work.map(work => work.entry) == entries.filter(entry => is_work(entry))
+  claim result.records.map(record => record.entry) == entries.filter(entry => is_work(entry))
   claim result.is_record_of(entries)
   claim result.has_corrections_in(entries)
   claim result.has_urgent_rulings_in(entries)
 
   var ledger = Ledger {}
   for at, entry in entries {
-    invariant ledger.work.map(work => work.entry) == entries[..at].filter(other => is_work(other))
+    invariant ledger.records.map(record => record.entry)
+      == entries[..at].filter(other => is_work(other))
     invariant ledger.draws_on(entries[..at])
 
     // A ruling follows its record, so a later record can't be one that it was about.
@@ -344,8 +343,8 @@ fn Ledger.record(edit self, entry: Entry) {
   proved require @precedes(entry.position())
   claim @voids == old @voids
   claim if fails { identical(self, old self) }
-  claim @work.map(work => work.entry)
-    == (old @work).map(work => work.entry) + if is_work(entry) { [entry] } else { [] }
+  claim @records.map(record => record.entry)
+    == (old @records).map(record => record.entry) + if is_work(entry) { [entry] } else { [] }
   claim @follows(old self, entry)
   claim every ruling in @rulings { (old @rulings).has(ruling) or ruling.entry == entry }
   claim @gains_corrections(old self, entry)
@@ -385,22 +384,24 @@ fn Ledger.decisions_seen_by(self, entry: Entry) -> List<Decision> {
 
 // The records have the figures that the entry's author could see.
 fn Ledger.work_seen_by(self, entry: Entry) -> List<Work> {
-  claim every work in result {
-    entry.saw(work.entry) and any made in @work {
-      made.entry == work.entry and made.is_urgent() == work.is_urgent()
-    }
-  }
+  claim every work in result { entry.saw(work.record.entry) and @records.has(work.record) }
 
-  claim every made in @work {
+  claim every made in @records {
     if entry.saw(made.entry) {
-      any work in result { work.entry == made.entry }
+      any work in result { work.record == made }
     }
   }
 
-  claim every work in result { left_at_least(entry, work.entry, work.spent, @corrections) }
+  claim every work in result {
+    left_at_least(entry, work.record.entry, work.spent, @corrections)
+  }
 
   known = @corrections.filter(correction => entry.saw(correction.entry))
-  @work.filter_map(work => if entry.saw(work.entry) { corrected(work, known) } else { none })
+  @records.filter_map(record => if entry.saw(record.entry) {
+    corrected(record, known)
+  } else {
+    none
+  })
 }
 
 fn Ledger.rulings_seen_by(self, entry: Entry) -> List<Ruling> {
@@ -477,8 +478,7 @@ fn Ledger.add_work(edit self, entry: Entry, done: WorkDone) {
   proved require entry.signed.move.act == :work(done) and entry.signed.by.role is :technician
 
   charged = charged_work(@work_seen_by(entry), @rulings_seen_by(entry))
-  basis = basis_of(entry, done, verdict(@decisions_seen_by(entry)), charged)
-  @work.push(Work { entry, spent: done.spent, is_finished: done.is_finished, basis })
+  @records.push(Record(entry, done, verdict(@decisions_seen_by(entry)), charged))
 }
 
 // Nobody can decline work that they could see was covered, unless it's urgent.
@@ -490,13 +490,13 @@ fn Ledger.add_ruling(edit self, entry: Entry, work_id: MoveId, is_ratified: Bool
   claim @gains_rulings(old self, entry)
 
   (seen, earlier) = (@work_seen_by(entry), @rulings_seen_by(entry))
-  work = seen.first_where(other => other.entry.id == work_id) else fail Flaw.work_not_seen
+  work = seen.first_where(other => other.record.entry.id == work_id) else fail Flaw.work_not_seen
   in_force = prevailing(@decisions_seen_by(entry))
-  if cover_of(lifted(work, seen), charged_work(seen, earlier), in_force, earlier) is :covered {
+  if cover_of(work, seen, charged_work(seen, earlier), in_force, earlier) is :covered(_) {
     fail Flaw.already_covered
   }
 
-  @rulings.push(Ruling { entry, work: work.entry, amount: work.spent, is_ratified })
+  @rulings.push(Ruling { entry, work: work.record.entry, amount: work.spent, is_ratified })
 }
 
 // Further spending is new work, so a correction can't go above what the record first said.
@@ -505,14 +505,14 @@ fn Ledger.add_correction(edit self, entry: Entry, figures: WorkCorrection) {
   proved require entry.signed.by.role is :technician | :district_officer
   claim @gains_corrections(old self, entry)
 
-  work = @work.first_where(other => other.entry.id == figures.work and entry.saw(other.entry))
+  record = @records.first_where(other => other.entry.id == figures.work and entry.saw(other.entry))
     else fail Flaw.work_not_seen
   by = entry.signed.by
-  if by.role is :technician and by.name != work.entry.signed.by.name { fail Flaw.not_own_work }
-  if figures.spent > work.spent { fail Flaw.above_record }
+  if by.role is :technician and by.name != record.entry.signed.by.name { fail Flaw.not_own_work }
+  if figures.spent > record.spent { fail Flaw.above_record }
   @corrections.push(Correction {
     entry,
-    work: work.entry,
+    work: record.entry,
     spent: figures.spent,
     is_finished: figures.is_finished,
   })
@@ -520,8 +520,8 @@ fn Ledger.add_correction(edit self, entry: Entry, figures: WorkCorrection) {
 
 // Each record is there, with its present figures.
 pub spec fn Ledger.is_assessed_by(self, assessed: [Assessed]) -> Bool {
-  assessed.size == @work.size
-    and every at, item in assessed { is_present(item.work, @work[at], @corrections) }
+  assessed.size == @records.size
+    and every at, item in assessed { is_present(item.work, @records[at], @corrections) }
 }
 
 pub fn Ledger.assessed(self) -> List<Assessed> {
@@ -530,12 +530,12 @@ pub fn Ledger.assessed(self) -> List<Assessed> {
   claim every item in result { fits_rulings(item.cover, item.work, @rulings) }
   claim every item in result { heeds_rulings(item, @rulings) }
   claim every item in result {
-    if item.cover is :covered { is_backed(item, @decisions, @corrections) }
+    if item.cover is :covered(_) { is_backed(item, @decisions, @corrections) }
   }
 
   claim each_record_fits(result)
   claim is_within_each_estimate(result) and is_within_an_estimate(result)
 
-  present = @work.map(work => corrected(work, @corrections))
-  assess(present.map(work => lifted(work, present)), @decisions, @rulings, @corrections)
+  present = @records.map(record => corrected(record, @corrections))
+  assess(present, @decisions, @rulings, @corrections)
 }

@@ -14,7 +14,8 @@ import ./promises {
   shows_each_record_once, shows_only_real_rulings, shows_standing_decisions, status_fits_decisions,
   totals_fit, voids_no_sound_decision, was_approved,
 }
-import ./spending { Assessed, Cover, Work }
+import ./records { Record, Work }
+import ./spending { Assessed, Cover }
 
 pub type Status = awaiting_request | undecided | approved | rejected | cancelled | clash
 
@@ -142,7 +143,7 @@ pub fn Report.new(id: MoveId, stored: [(MoveId, Signed)]) -> Report {
     rulings: ledger.rulings.map(ruling => entry_view(ruling.entry)),
     corrections: ledger.corrections.map(correction => entry_view(correction.entry)),
     is_finished: assessed.any(item => item.work.is_finished and item.cover is not :declined),
-    spending: totals(ledger.work, assessed, history.held),
+    spending: totals(ledger.records, assessed, history.held),
     void: ledger.voids.map(void => VoidView { move: entry_view(void.entry), reason: void.flaw }),
     held: history.held.map(((held_id, signed)) => move_view(held_id, signed)),
     missing: history.missing,
@@ -154,7 +155,10 @@ pub fn Report.new(id: MoveId, stored: [(MoveId, Signed)]) -> Report {
   proof needs_are_as_shown(report.work, assessed)
   proof totals_are_as_shown(report.work, assessed)
   proof first_amounts_are_shown(report.work, assessed, ledger)
-  prove every item in assessed { is_from(item, ledger) and entries.has(item.work.entry) }
+  prove every item in assessed {
+    is_from(item, ledger) and entries.has(item.work.record.entry)
+  }
+
   proof all_work_is_shown(report, stored, entries, held)
   proof covered_work_is_approved(report, assessed, ledger, entries)
   proof covered_work_fits(report, assessed, ledger, entries)
@@ -195,7 +199,7 @@ fn has_need(need: Need, decided: Verdict, assessed: [Assessed], history: History
   match need {
     :resolution => decided is :clash
     :ratification =>
-      assessed.any(item => item.cover is not (:covered | :ratified | :declined | :withdrawn))
+      assessed.any(item => item.cover is not (:covered(_) | :ratified | :declined | :withdrawn))
     :missing_moves => not history.held.is_empty()
   }
 }
@@ -208,14 +212,14 @@ fn work_view(item: Assessed) -> WorkView {
   claim is_view_of(result, item)
 
   (name, reason) = words_for(item.cover)
-  Work { entry, spent, is_finished, .. } = item.work
-  WorkView { move: entry_view(entry), spent, is_finished, standing: name, reason }
+  Work { record, spent, is_finished, .. } = item.work
+  WorkView { move: entry_view(record.entry), spent, is_finished, standing: name, reason }
 }
 
 // Returns a standing, and its reason.
 fn words_for(cover: Cover) -> (Text, Text?) {
   match cover {
-    :covered => ("covered", none)
+    :covered(_) => ("covered", none)
     :needs_ratification(doubt) => ("needs_ratification", doubt.name)
     :unauthorized(lapse) => ("unauthorized", lapse.name)
     :ratified => ("ratified", none)
@@ -226,7 +230,7 @@ fn words_for(cover: Cover) -> (Text, Text?) {
   }
 }
 
-fn totals(as_made: [Work], assessed: [Assessed], held: [(MoveId, Signed)]) -> Totals {
+fn totals(records: [Record], assessed: [Assessed], held: [(MoveId, Signed)]) -> Totals {
   proved require every item in assessed {
     if item.cover is :withdrawn { item.work.spent == 0 }
   }
@@ -240,10 +244,10 @@ fn totals(as_made: [Work], assessed: [Assessed], held: [(MoveId, Signed)]) -> To
       + result.disputed
       + result.corrected
 
-  recorded = as_made.sum(work => work.spent)
+  recorded = records.sum(record => record.spent)
   Totals {
     recorded,
-    covered: spent_where(assessed, cover => cover is :covered),
+    covered: spent_where(assessed, cover => cover is :covered(_)),
     needs_ratification: spent_where(assessed, cover => cover is :needs_ratification(_)),
     unauthorized: spent_where(assessed, cover => cover is :unauthorized(_)),
     ratified: spent_where(assessed, cover => cover is :ratified),

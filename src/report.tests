@@ -4,7 +4,8 @@ import ./model
 import ./random_stories {
   random_story, story_of_clashes, story_of_corrections, story_of_urgent_work,
 }
-import ./spending { Doubt, Lapse }
+import ./records { Lapse }
+import ./spending { Doubt }
 import ./story { decline, ratify, Story, work_on }
 
 // The model has no opinion on the order of moves that crossed.

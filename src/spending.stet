@@ -1,103 +1,13 @@
-// Work and its cost. Whether it was done in good faith depends on what its author had seen. Whether
-// an approval covers it also depends on what they hadn't.
+// Whether work is covered. Unlike good faith, that also depends on what its author hadn't seen.
 part proofs/spending
 
 import ./corrections { Correction, corrections_on, left_at_least, saw_in_full }
 import ./decisions {
-  are_in_order, Decision, is_replaced, is_resolved_against, prevailing, prevails, Quote, Verdict,
+  are_in_order, Decision, is_replaced, is_resolved_against, prevailing, prevails, Quote,
 }
 import ./history { Entry }
-import ./moves { Kwacha, WorkDone }
-
-// What an author could see was wrong with their work.
-pub type Lapse =
-  | no_approval_seen
-  | other_estimate
-  | saw_rejection
-  | saw_cancellation
-  | saw_clash
-  | over_estimate
-
-// `counted` has a flag for each move before a record that was over its estimate. Those that are set
-// are the other records that put it over.
-pub data Excess { quote: Quote, counted: Frozen<List<Bool>> }
-
-pub type Basis = good_faith(Quote) | over_estimate(Excess) | unauthorized(Lapse)
-
-// The approved estimate that the work was done under.
-pub fn Basis.quote(self) -> Quote? {
-  match self {
-    :good_faith(quote) => quote
-    :over_estimate(excess) => excess.quote
-    :unauthorized(_) => none
-  }
-}
-
-// A ledger keeps a record's figures as they were first given. It's judged at its present ones.
-pub data Work {
-  entry: Entry,
-  spent: Kwacha,
-  is_finished: Bool,
-  basis: Basis,
-  is_withdrawn: Bool = false,
-}
-
-// Whether its author went ahead without having seen any decision.
-pub fn Work.is_urgent(self) -> Bool { @basis is :unauthorized(:no_approval_seen) }
-
-// `decided` and `charged` are the case as the work's author had seen it.
-pub fn basis_of(entry: Entry, done: WorkDone, decided: Verdict, charged: [Work]) -> Basis {
-  claim if result.quote() is some(quote) {
-    decided == :approved(quote) and done.estimate == quote.entry.id
-  }
-
-  match decided {
-    :undecided => :unauthorized(:no_approval_seen)
-    :rejected => :unauthorized(:saw_rejection)
-    :cancelled => :unauthorized(:saw_cancellation)
-    :clash => :unauthorized(:saw_clash)
-    :approved(quote) if done.estimate != quote.entry.id => :unauthorized(:other_estimate)
-    :approved(quote)
-      if overspends(done.spent, done.spent + charged.sum(work => work.spent), quote) =>
-        :over_estimate(excess_of(entry, quote, charged))
-    :approved(quote) => :good_faith(quote)
-  }
-}
-
-fn excess_of(entry: Entry, quote: Quote, charged: [Work]) -> Excess {
-  var counted = List.filled(entry.position(), false)
-  for work in charged { counted[work.entry.position()] = work.spent > 0 }
-  Excess { quote, counted: Frozen.of(counted) }
-}
-
-// Work that was over its estimate is in good faith while the records that put it over fit.
-pub fn lifted(work: Work, all_work: [Work]) -> Work {
-  claim result == Work { ..work, basis: result.basis }
-    and result.basis.quote() == work.basis.quote()
-    and result.is_urgent() == work.is_urgent()
-
-  if work.basis is :over_estimate(excess) and fits_now(work, excess, all_work) {
-    Work { ..work, basis: :good_faith(excess.quote) }
-  } else {
-    work
-  }
-}
-
-fn fits_now(work: Work, excess: Excess, all_work: [Work]) -> Bool {
-  others = all_work.sum(other => if excess.counted.get(other.entry.position()) == true {
-    other.spent
-  } else {
-    0
-  })
-
-  work.spent + others <= excess.quote.amount
-}
-
-// An estimate prices the whole repair, so all spending on the case counts against it. A record that
-// cost nothing takes nothing from it.
-fn overspends(spent: Kwacha, total: Int, quote: Quote) -> Bool {
-  spent > 0 and total > quote.amount
-}
+import ./moves { Kwacha }
+import ./records { basis_of, Lapse, overspends, Work }
 
 // Why work that was done in good faith isn't covered.
 pub type Doubt = crossed_a_decision | approval_overruled | crossed_other_spending
@@ -106,7 +16,7 @@ pub type Doubt = crossed_a_decision | approval_overruled | crossed_other_spendin
 pub type Dispute = rulings_disagree | amount_changed
 
 pub type Cover =
-  | covered
+  | covered(Quote)
   | needs_ratification(Doubt)
   | unauthorized(Lapse)
   | ratified
@@ -114,8 +24,7 @@ pub type Cover =
   | disputed(Dispute)
   | withdrawn
 
-// `quote` is the approved estimate that the work was done under, or that was approved afterwards.
-pub data Assessed { work: Work, cover: Cover, quote: Quote? }
+pub data Assessed { work: Work, cover: Cover }
 
 // A district officer's answer to work that wasn't covered, at the amount that they could see.
 pub data Ruling { entry: Entry, work: Entry, amount: Kwacha, is_ratified: Bool }
@@ -129,7 +38,7 @@ pub fn assess(
   proved require are_in_order(decisions)
   claim result.map(item => item.work) == all_work
   claim every item in result {
-    if item.cover is :covered { is_backed(item, decisions, corrections) }
+    if item.cover is :covered(_) { is_backed(item, decisions, corrections) }
   }
 
   // Work in good faith is never questioned for a decision unless there's one to blame.
@@ -144,11 +53,12 @@ pub fn assess(
   // Until it's ruled on or withdrawn, work in good faith is covered or goes to ratification.
   claim every item in result {
     if not item.work.is_withdrawn
-        and not rulings.any(ruling => ruling.work.position() == item.work.entry.position()) {
-      if item.work.basis is :good_faith(_) {
-        item.cover is :covered | :needs_ratification(_)
+        and not rulings.any(ruling => ruling.work.position() == item.work.record.entry.position()) {
+      if basis_of(item.work, all_work) is :good_faith(_) {
+        item.cover is :covered(_) | :needs_ratification(_)
       } else {
-        item.cover is :unauthorized(_) or (item.work.is_urgent() and item.cover is :covered)
+        item.cover is :unauthorized(_)
+          or (item.work.record.is_urgent() and item.cover is :covered(_))
       }
     }
   }
@@ -163,13 +73,13 @@ pub fn assess(
   charged = charged_work(all_work, rulings)
   approvals = undisputed_approvals(in_force)
   assessed = all_work.map(work => {
-    cover = cover_of(work, charged, in_force, rulings)
+    cover = cover_of(work, all_work, charged, in_force, rulings)
     if cover is :unauthorized(:no_approval_seen)
         and approved_afterwards(work, approvals, corrections) is some(quote)
         and fits_estimate(work, quote, charged) {
-      Assessed { work, cover: :covered, quote }
+      Assessed { work, cover: :covered(quote) }
     } else {
-      Assessed { work, cover, quote: work.basis.quote() }
+      Assessed { work, cover }
     }
   })
 
@@ -182,7 +92,7 @@ pub fn assess(
   }
 
   prove every item in assessed {
-    if item.cover is :covered { is_backed(item, decisions, corrections) }
+    if item.cover is :covered(_) { is_backed(item, decisions, corrections) }
   }
 
   prove every item in assessed {
@@ -198,9 +108,9 @@ pub fn assess(
 
   prove each_record_fits(assessed)
   prove every item in assessed {
-    if item.quote is some(quote) { covered_on(quote, assessed) <= quote.amount }
+    if item.cover is :covered(quote) { covered_on(quote, assessed) <= quote.amount }
   } by {
-    if item.quote is some(quote) { last_record_bounds_estimate(assessed, quote) }
+    if item.cover is :covered(quote) { last_record_bounds_estimate(assessed, quote) }
   }
 
   proof last_record_bounds_total(assessed)
@@ -221,19 +131,18 @@ fn undisputed_approvals(in_force: [Decision]) -> List<Decision> {
 // approved it.
 fn approved_afterwards(work: Work, approvals: [Decision], corrections: [Correction]) -> Quote? {
   claim if result is some(quote) {
-    work.names(quote) and any approval in approvals {
-      approval.entry.saw(work.entry)
+    work.record.is_on(quote) and any approval in approvals {
+      approval.entry.saw(work.record.entry)
         and approval.outcome == :approved(quote)
-        and left_at_least(approval.entry, work.entry, work.spent, corrections)
+        and left_at_least(approval.entry, work.record.entry, work.spent, corrections)
     }
   }
 
-  :work(done) = work.entry.signed.move.act else panic("a record is made by a move of work")
-  on_work = corrections_on(work.entry, corrections)
+  on_work = corrections_on(work.record.entry, corrections)
   for approval in approvals {
-    if approval.entry.saw(work.entry)
+    if approval.entry.saw(work.record.entry)
         and approval.outcome is :approved(quote)
-        and done.estimate == quote.entry.id
+        and work.record.names(quote)
         and saw_in_full(approval.entry, work, on_work) {
       return quote
     }
@@ -243,8 +152,8 @@ fn approved_afterwards(work: Work, approvals: [Decision], corrections: [Correcti
 }
 
 pub spec fn is_backed(item: Assessed, decisions: [Decision], corrections: [Correction]) -> Bool {
-  item.quote is some(quote)
-    and if item.work.is_urgent() {
+  item.cover is :covered(quote)
+    and if item.work.record.is_urgent() {
       is_backed_afterwards(item.work, quote, decisions, corrections)
     } else {
       is_backed_beforehand(item.work, quote, decisions)
@@ -253,11 +162,13 @@ pub spec fn is_backed(item: Assessed, decisions: [Decision], corrections: [Corre
 
 // Its author had seen an approval of its estimate that wasn't overruled.
 pub spec fn is_backed_beforehand(work: Work, quote: Quote, decisions: [Decision]) -> Bool {
-  work.basis == :good_faith(quote)
+  work.record.was_made_under(quote)
     and (any decision in decisions {
-      work.entry.saw(decision.entry) and decision.approves(quote) and prevails(decision, decisions)
+      work.record.entry.saw(decision.entry)
+        and decision.approves(quote)
+        and prevails(decision, decisions)
     })
-    and outlasts_rivals(work.entry, quote, decisions)
+    and outlasts_rivals(work.record.entry, quote, decisions)
 }
 
 // Someone who had seen it in full, and no clash, approved its estimate, and wasn't overruled.
@@ -267,18 +178,14 @@ pub spec fn is_backed_afterwards(
   decisions: [Decision],
   corrections: [Correction],
 ) -> Bool {
-  work.names(quote) and any decision in decisions {
-    decision.entry.saw(work.entry)
-      and left_at_least(decision.entry, work.entry, work.spent, corrections)
+  work.record.is_on(quote) and any decision in decisions {
+    decision.entry.saw(work.record.entry)
+      and left_at_least(decision.entry, work.record.entry, work.spent, corrections)
       and decision.force is :replaces
       and decision.outcome == :approved(quote)
       and prevails(decision, decisions)
       and outlasts_rivals(decision.entry, quote, decisions)
   }
-}
-
-spec fn Work.names(self, quote: Quote) -> Bool {
-  @entry.signed.move.act is :work(done) and done.estimate == quote.entry.id
 }
 
 // Any decision that crossed this move, and went against the estimate, lost in a resolution.
@@ -293,12 +200,12 @@ pub spec fn outlasts_rivals(entry: Entry, quote: Quote, decisions: [Decision]) -
 // A decision went against the work without knowing of it, or each approval that its author had
 // seen lost in a resolution.
 spec fn is_opposed(work: Work, decisions: [Decision]) -> Bool {
-  :good_faith(quote) = work.basis else return false
+  :approved(quote) = work.record.verdict_seen else return false
   (any decision in decisions {
-    decision.entry.crossed(work.entry) and not decision.approves(quote)
+    decision.entry.crossed(work.record.entry) and not decision.approves(quote)
   })
     or every decision in decisions {
-      if work.entry.saw(decision.entry) and decision.approves(quote) {
+      if work.record.entry.saw(decision.entry) and decision.approves(quote) {
         is_resolved_against(decision, decisions)
       }
     }
@@ -330,21 +237,21 @@ pub spec fn heeds_rulings(item: Assessed, rulings: [Ruling]) -> Bool {
 }
 
 spec fn rules_on(ruling: Ruling, work: Work) -> Bool {
-  ruling.work.position() == work.entry.position()
+  ruling.work.position() == work.record.entry.position()
 }
 
 // A covered record fits its estimate, along with all the other spending that counts against it.
 pub spec fn each_record_fits(assessed: [Assessed]) -> Bool {
   every item in assessed {
     if covered_amount(item) > 0 {
-      item.quote is some(quote)
+      item.cover is :covered(quote)
         and assessed.sum(other => charged_unless_later(other, item.work)) <= quote.amount
     }
   }
 }
 
 pub spec fn charged_unless_later(item: Assessed, work: Work) -> Int {
-  if item.cover is :declined | :withdrawn or item.work.entry.saw(work.entry) {
+  if item.cover is :declined | :withdrawn or item.work.record.entry.saw(work.record.entry) {
     0
   } else {
     item.work.spent
@@ -354,24 +261,22 @@ pub spec fn charged_unless_later(item: Assessed, work: Work) -> Int {
 // However records crossed, no more is covered under an estimate than it named.
 pub spec fn is_within_each_estimate(assessed: [Assessed]) -> Bool {
   every item in assessed {
-    if item.quote is some(quote) { covered_on(quote, assessed) <= quote.amount }
+    if item.cover is :covered(quote) { covered_on(quote, assessed) <= quote.amount }
   }
 }
 
 pub spec fn covered_on(quote: Quote, assessed: [Assessed]) -> Int {
-  assessed.sum(item => if item.quote == quote { covered_amount(item) } else { 0 })
+  assessed.sum(item => if item.cover == :covered(quote) { covered_amount(item) } else { 0 })
 }
 
 // Nor do estimates add up. All that's covered fits the estimate of one record that's covered.
 pub spec fn is_within_an_estimate(assessed: [Assessed]) -> Bool {
   total = assessed.sum(item => covered_amount(item))
-  total == 0 or any item in assessed {
-    item.cover is :covered and item.quote is some(quote) and total <= quote.amount
-  }
+  total == 0 or any item in assessed { item.cover is :covered(quote) and total <= quote.amount }
 }
 
 pub spec fn covered_amount(item: Assessed) -> Int {
-  if item.cover is :covered { item.work.spent } else { 0 }
+  if item.cover is :covered(_) { item.work.spent } else { 0 }
 }
 
 // Declined spending isn't paid from the estimate, so a mistaken record can't use it up.
@@ -387,7 +292,7 @@ fn ruled_cover(work: Work, rulings: [Ruling]) -> Cover? {
 
   claim (result is not none) == any ruling in rulings { rules_on(ruling, work) }
 
-  on_work = rulings.filter(ruling => ruling.work.position() == work.entry.position())
+  on_work = rulings.filter(ruling => ruling.work.position() == work.record.entry.position())
   current = on_work.filter(ruling => not on_work.any(other => other.entry.saw(ruling.entry)))
 
   // Nobody has replaced the last ruling.
@@ -406,23 +311,30 @@ fn ruled_cover(work: Work, rulings: [Ruling]) -> Cover? {
 }
 
 // This leaves out approvals that came afterwards, so urgent work is never covered here.
-pub fn cover_of(work: Work, charged: [Work], in_force: [Decision], rulings: [Ruling]) -> Cover {
+pub fn cover_of(
+  work: Work,
+  all_work: [Work],
+  charged: [Work],
+  in_force: [Decision],
+  rulings: [Ruling],
+) -> Cover {
   if work.is_withdrawn { return :withdrawn }
   if ruled_cover(work, rulings) is some(ruled) { return ruled }
-  match work.basis {
+  match basis_of(work, all_work) {
     :unauthorized(lapse) => :unauthorized(lapse)
-    :over_estimate(_) => :unauthorized(:over_estimate)
     :good_faith(quote) => if doubt_about(work, quote, charged, in_force) is some(doubt) {
       :needs_ratification(doubt)
     } else {
-      :covered
+      :covered(quote)
     }
   }
 }
 
 fn doubt_about(work: Work, quote: Quote, charged: [Work], in_force: [Decision]) -> Doubt? {
-  if was_crossed(work.entry, quote, in_force) { return :crossed_a_decision }
-  if not in_force.any(decision => work.entry.saw(decision.entry) and decision.approves(quote)) {
+  if was_crossed(work.record.entry, quote, in_force) { return :crossed_a_decision }
+  if not in_force.any(
+    decision => work.record.entry.saw(decision.entry) and decision.approves(quote)
+  ) {
     return :approval_overruled
   }
 
@@ -441,5 +353,5 @@ fn was_crossed(entry: Entry, quote: Quote, in_force: [Decision]) -> Bool {
 }
 
 fn spent_unless_later(other: Work, work: Work) -> Int {
-  if other.entry.saw(work.entry) { 0 } else { other.spent }
+  if other.record.entry.saw(work.record.entry) { 0 } else { other.spent }
 }

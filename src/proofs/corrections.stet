@@ -35,11 +35,13 @@ proof fn same_corrections_stand(work: Entry, ledger: Ledger, entries: [Entry]) {
 proof fn figures_are_present(
   view: WorkView,
   item: Assessed,
-  made: Work,
+  made: Record,
   ledger: Ledger,
   entries: [Entry],
 ) {
-  require has_just_corrections_in(ledger, entries), entries.has(made.entry), ledger.work.has(made)
+  require has_just_corrections_in(ledger, entries),
+    entries.has(made.entry),
+    ledger.records.has(made)
   require is_view_of(view, item), is_present(item.work, made, ledger.corrections)
   require (item.cover is :withdrawn) == item.work.is_withdrawn
   claim has_present_figures(view, made.entry, entries)
@@ -62,19 +64,20 @@ proof fn signer_saw_enough(
 
 proof fn ratified_as_seen(item: Assessed, ledger: Ledger, entries: [Entry]) {
   require has_just_corrections_in(ledger, entries), ledger.is_record_of(entries)
-  require entries.has(item.work.entry), item.work.spent <= first_amount(item.work.entry)
+  require entries.has(item.work.record.entry),
+    item.work.spent <= first_amount(item.work.record.entry)
   require fits_rulings(:ratified, item.work, ledger.rulings)
   claim any ruling in entries {
-    is_ruling_on(ruling, item.work.entry, is_ratified: true)
-      and saw_at_least(ruling, item.work.entry, item.work.spent, entries)
+    is_ruling_on(ruling, item.work.record.entry, is_ratified: true)
+      and saw_at_least(ruling, item.work.record.entry, item.work.spent, entries)
   }
 
   prove every ruling in ledger.rulings {
-    if ruling.work == item.work.entry and item.work.spent <= ruling.amount {
-      saw_at_least(ruling.entry, item.work.entry, item.work.spent, entries)
+    if ruling.work == item.work.record.entry and item.work.spent <= ruling.amount {
+      saw_at_least(ruling.entry, item.work.record.entry, item.work.spent, entries)
     }
   } by {
-    signer_saw_enough(ruling.entry, item.work.entry, item.work.spent, ledger, entries)
+    signer_saw_enough(ruling.entry, item.work.record.entry, item.work.spent, ledger, entries)
   }
 }
 
@@ -88,7 +91,7 @@ proof fn corrections_are_shown(
   require ledger.is_record_of(entries), ledger.has_corrections_in(entries)
   require are_views_of(report.work, assessed), ledger.is_assessed_by(assessed)
   require every item in assessed {
-    entries.has(item.work.entry)
+    entries.has(item.work.record.entry)
       and fits_rulings(item.cover, item.work, ledger.rulings)
       and (item.cover is :withdrawn) == item.work.is_withdrawn
   }
@@ -98,17 +101,17 @@ proof fn corrections_are_shown(
   claim ratifies_no_more_than_seen(report, entries)
 
   prove every at, item in assessed {
-    has_present_figures(report.work[at], item.work.entry, entries)
-      and 0 <= item.work.spent <= first_amount(item.work.entry)
+    has_present_figures(report.work[at], item.work.record.entry, entries)
+      and 0 <= item.work.spent <= first_amount(item.work.record.entry)
   } by {
-    figures_are_present(report.work[at], item, ledger.work[at], ledger, entries)
+    figures_are_present(report.work[at], item, ledger.records[at], ledger, entries)
   }
 
   prove every item in assessed {
     if item.cover is :ratified {
       any ruling in entries {
-        is_ruling_on(ruling, item.work.entry, is_ratified: true)
-          and saw_at_least(ruling, item.work.entry, item.work.spent, entries)
+        is_ruling_on(ruling, item.work.record.entry, is_ratified: true)
+          and saw_at_least(ruling, item.work.record.entry, item.work.spent, entries)
       }
     }
   } by {

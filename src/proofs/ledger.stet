@@ -92,9 +92,9 @@ spec fn Ledger.gains_corrections(self, before: Ledger, entry: Entry) -> Bool {
     and (every correction in @corrections {
       before.corrections.has(correction) or correction.entry == entry
     })
-    and if before.has_distinct_work() {
-      every work in before.work {
-        if is_correction_of(entry, work.entry) { @has_correction(entry, work.entry) }
+    and if before.has_distinct_records() {
+      every record in before.records {
+        if is_correction_of(entry, record.entry) { @has_correction(entry, record.entry) }
       }
     }
 }
@@ -102,27 +102,29 @@ spec fn Ledger.gains_corrections(self, before: Ledger, entry: Entry) -> Bool {
 proof fn corrects_one_more(before: Ledger, after: Ledger, entries: [Entry], at: Int) {
   require 0 <= at < entries.size, every i, entry in entries { entry.position() == i }
   require entries.all_distinct(entry => entry.id)
-  require before.work.map(work => work.entry) == entries[..at].filter(entry => is_work(entry))
+  require before.records.map(record => record.entry)
+    == entries[..at].filter(entry => is_work(entry))
   require before.has_corrections_in(entries[..at]), after.gains_corrections(before, entries[at])
   claim after.has_corrections_in(entries[..at + 1])
 
-  prove every work in before.work { entries[..at].has(work.entry) }
+  prove every record in before.records { entries[..at].has(record.entry) }
 }
 
 // The ledger has kept its rulings and records, and has gained this entry if it rules on urgent
 // work.
 spec fn Ledger.gains_rulings(self, before: Ledger, entry: Entry) -> Bool {
   before.rulings.is_prefix_of(@rulings)
-    and (every work in @work { before.work.has(work) or work.entry == entry })
-    and if before.has_distinct_work() { @has_urgent_ruling(entry, before.work) }
+    and (every record in @records { before.records.has(record) or record.entry == entry })
+    and if before.has_distinct_records() { @has_urgent_ruling(entry, before.records) }
 }
 
 proof fn rules_on_one_more(before: Ledger, after: Ledger, entries: [Entry], at: Int) {
   require 0 <= at < entries.size, every i, entry in entries { entry.position() == i }
   require entries.all_distinct(entry => entry.id)
-  require before.work.map(work => work.entry) == entries[..at].filter(entry => is_work(entry))
+  require before.records.map(record => record.entry)
+    == entries[..at].filter(entry => is_work(entry))
   require before.has_urgent_rulings_in(entries[..at]), after.gains_rulings(before, entries[at])
   claim after.has_urgent_rulings_in(entries[..at + 1])
 
-  prove every work in before.work { entries[..at].has(work.entry) }
+  prove every record in before.records { entries[..at].has(record.entry) }
 }

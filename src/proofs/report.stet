@@ -288,10 +288,10 @@ proof fn bound_defies(entry: Entry, report: Report, ledger: Ledger, entries: [En
 }
 
 spec fn is_view_of(view: WorkView, item: Assessed) -> Bool {
-  shows(view.move, item.work.entry)
+  shows(view.move, item.work.record.entry)
     and view.spent == item.work.spent
     and view.is_finished == item.work.is_finished
-    and (view.standing == "covered") == (item.cover is :covered)
+    and (view.standing == "covered") == (item.cover is :covered(_))
     and (view.standing == "needs_ratification") == (item.cover is :needs_ratification(_))
     and (view.standing == "unauthorized") == (item.cover is :unauthorized(_))
     and (view.standing == "ratified") == (item.cover is :ratified)
@@ -309,7 +309,7 @@ spec fn are_views_of(views: [WorkView], assessed: [Assessed]) -> Bool {
 
 proof fn needs_are_as_shown(views: [WorkView], assessed: [Assessed]) {
   require are_views_of(views, assessed)
-  claim assessed.any(item => item.cover is not (:covered | :ratified | :declined | :withdrawn))
+  claim assessed.any(item => item.cover is not (:covered(_) | :ratified | :declined | :withdrawn))
     == any work in views {
       work.standing == "needs_ratification"
         or work.standing == "unauthorized"
@@ -321,7 +321,7 @@ proof fn totals_are_as_shown(views: [WorkView], assessed: [Assessed]) {
   require are_views_of(views, assessed)
   claim views.sum(work => work.spent) == assessed.sum(item => item.work.spent)
   claim total_of("covered", views)
-    == assessed.sum(item => if item.cover is :covered { item.work.spent } else { 0 })
+    == assessed.sum(item => if item.cover is :covered(_) { item.work.spent } else { 0 })
   claim total_of("needs_ratification", views)
     == assessed.sum(item => if item.cover is :needs_ratification(_) { item.work.spent } else { 0 })
   claim total_of("unauthorized", views)
@@ -336,11 +336,11 @@ proof fn totals_are_as_shown(views: [WorkView], assessed: [Assessed]) {
 
 proof fn first_amounts_are_shown(views: [WorkView], assessed: [Assessed], ledger: Ledger) {
   require are_views_of(views, assessed), ledger.is_assessed_by(assessed)
-  claim views.sum(work => cost_of(work)) == ledger.work.sum(work => work.spent)
+  claim views.sum(work => cost_of(work)) == ledger.records.sum(record => record.spent)
 }
 
 spec fn is_from(item: Assessed, ledger: Ledger) -> Bool {
-  any made in ledger.work { is_present(item.work, made, ledger.corrections) }
+  any made in ledger.records { is_present(item.work, made, ledger.corrections) }
 }
 
 proof fn urgent_work_saw_no_decision(
@@ -350,7 +350,7 @@ proof fn urgent_work_saw_no_decision(
   entries: [Entry],
 ) {
   require is_made_from(ledger, entries), shows_voids(report, ledger), is_from(item, ledger)
-  claim item.work.is_urgent() == is_urgent(item.work.entry, report, entries)
+  claim item.work.record.is_urgent() == is_urgent(item.work.record.entry, report, entries)
 
   decisions_are_those_that_count(report, ledger, entries)
 }
@@ -391,10 +391,10 @@ proof fn covered_work_has_backing(
   require is_made_from(ledger, entries), shows_voids(report, ledger)
   require every at, entry in entries { entry.position() == at }
   require report.decisions == standing(ledger.decisions).map(decision => entry_view(decision.entry))
-  require is_from(item, ledger), entries.has(item.work.entry)
+  require is_from(item, ledger), entries.has(item.work.record.entry)
   require ledger.has_corrections_in(entries)
-  require item.quote == quote, is_backed(item, ledger.decisions, ledger.corrections)
-  claim has_backing(item.work.entry, item.work.spent, quote.entry.id, report, entries)
+  require item.cover == :covered(quote), is_backed(item, ledger.decisions, ledger.corrections)
+  claim has_backing(item.work.record.entry, item.work.spent, quote.entry.id, report, entries)
 
   urgent_work_saw_no_decision(report, item, ledger, entries)
   decisions_are_those_that_count(report, ledger, entries)
@@ -402,7 +402,7 @@ proof fn covered_work_has_backing(
     entries.has(decision.entry) and counts_as_decision(decision.entry, report, entries)
   }
 
-  if item.work.is_urgent() {
+  if item.work.record.is_urgent() {
     prove every decision in ledger.decisions {
       if outlasts_rivals(decision.entry, quote, ledger.decisions) {
         is_unopposed(decision.entry, quote.entry.id, report, entries)
@@ -410,18 +410,20 @@ proof fn covered_work_has_backing(
     }
 
     prove every decision in ledger.decisions {
-      if left_at_least(decision.entry, item.work.entry, item.work.spent, ledger.corrections) {
-        saw_at_least(decision.entry, item.work.entry, item.work.spent, entries)
+      if left_at_least(
+        decision.entry, item.work.record.entry, item.work.spent, ledger.corrections,
+      ) {
+        saw_at_least(decision.entry, item.work.record.entry, item.work.spent, entries)
       }
     } by {
-      signer_saw_enough(decision.entry, item.work.entry, item.work.spent, ledger, entries)
+      signer_saw_enough(decision.entry, item.work.record.entry, item.work.spent, ledger, entries)
     }
   } else {
     prove every decision in ledger.decisions { is_choice_of(decision, entries) } by {
       outcome_is_choice(decision, ledger, entries)
     }
 
-    rivals_have_lost(report, item.work.entry, quote, ledger, entries)
+    rivals_have_lost(report, item.work.record.entry, quote, ledger, entries)
   }
 }
 
@@ -435,21 +437,24 @@ proof fn covered_work_is_approved(
   require every at, entry in entries { entry.position() == at }
   require report.decisions == standing(ledger.decisions).map(decision => entry_view(decision.entry))
   require are_views_of(report.work, assessed), ledger.has_corrections_in(entries)
-  require every item in assessed { is_from(item, ledger) and entries.has(item.work.entry) }
   require every item in assessed {
-    if item.cover is :covered { is_backed(item, ledger.decisions, ledger.corrections) }
+    is_from(item, ledger) and entries.has(item.work.record.entry)
+  }
+
+  require every item in assessed {
+    if item.cover is :covered(_) { is_backed(item, ledger.decisions, ledger.corrections) }
   }
 
   claim covers_only_approved_work(report, entries)
 
   prove every at, item in assessed {
-    if item.cover is :covered {
-      item.quote is some(quote)
+    if item.cover is :covered(_) {
+      item.cover is :covered(quote)
         and estimate_of(report.work[at]) == quote.entry.id
-        and has_backing(item.work.entry, item.work.spent, quote.entry.id, report, entries)
+        and has_backing(item.work.record.entry, item.work.spent, quote.entry.id, report, entries)
     }
   } by {
-    if item.quote is some(quote) {
+    if item.cover is :covered(quote) {
       covered_work_has_backing(report, item, quote, ledger, entries)
     }
   }
@@ -457,7 +462,7 @@ proof fn covered_work_is_approved(
 
 // Covered work is on the approved estimate that its view names.
 spec fn is_on_approved_quote(view: WorkView, item: Assessed, entries: [Entry]) -> Bool {
-  item.quote is some(quote)
+  item.cover is :covered(quote)
     and estimate_of(view) == quote.entry.id
     and entries.has(quote.entry)
     and quote.entry.signed.move.act is :estimate(estimate)
@@ -469,11 +474,11 @@ proof fn covered_work_fits(report: Report, assessed: [Assessed], ledger: Ledger,
   require is_made_from(ledger, entries), are_views_of(report.work, assessed)
   require every item in assessed {
     is_from(item, ledger)
-      and if item.cover is :covered { is_backed(item, ledger.decisions, ledger.corrections) }
+      and if item.cover is :covered(_) { is_backed(item, ledger.decisions, ledger.corrections) }
   }
 
   require every item in assessed {
-    entries.has(item.work.entry) and if item.cover is :withdrawn { item.work.spent == 0 }
+    entries.has(item.work.record.entry) and if item.cover is :withdrawn { item.work.spent == 0 }
   }
 
   require each_record_fits(assessed),
@@ -484,24 +489,24 @@ proof fn covered_work_fits(report: Report, assessed: [Assessed], ledger: Ledger,
   claim covers_only_what_fits(report, entries)
 
   prove every at, item in assessed {
-    if item.cover is :covered { is_on_approved_quote(report.work[at], item, entries) }
+    if item.cover is :covered(_) { is_on_approved_quote(report.work[at], item, entries) }
   } by {
-    if item.quote is some(quote) {
+    if item.cover is :covered(quote) {
       prove ledger.quotes.has(quote) and entries.has(quote.entry)
       prove was_approved(quote.entry.id, quote.amount, entries)
     }
   }
 
   prove every item in assessed {
-    if item.cover is :covered and item.quote is some(quote) {
+    if item.cover is :covered(quote) {
       has_room(quote.entry.id, covered_under(quote.entry.id, report.work), entries)
     }
   } by {
-    if item.quote is some(quote) { covered_under_is_covered_on(quote, report.work, assessed) }
+    if item.cover is :covered(quote) { covered_under_is_covered_on(quote, report.work, assessed) }
   }
 
   prove every item in assessed {
-    spent_with(item.work.entry, report.work, entries)
+    spent_with(item.work.record.entry, report.work, entries)
       == assessed.sum(other => charged_unless_later(other, item.work))
   } by {
     spent_with_is_charged(item.work, report.work, assessed, entries)
@@ -516,18 +521,18 @@ proof fn spent_with_is_charged(
 ) {
   require are_views_of(views, assessed), entries.all_distinct(entry => entry.id)
   require every item in assessed {
-    entries.has(item.work.entry) and if item.cover is :withdrawn { item.work.spent == 0 }
+    entries.has(item.work.record.entry) and if item.cover is :withdrawn { item.work.spent == 0 }
   }
 
-  claim spent_with(work.entry, views, entries)
+  claim spent_with(work.record.entry, views, entries)
     == assessed.sum(other => charged_unless_later(other, work))
 }
 
 proof fn covered_under_is_covered_on(quote: Quote, views: [WorkView], assessed: [Assessed]) {
   require are_views_of(views, assessed)
   require every at, item in assessed {
-    if item.cover is :covered {
-      (estimate_of(views[at]) == quote.entry.id) == (item.quote == quote)
+    if item.cover is :covered(_) {
+      (estimate_of(views[at]) == quote.entry.id) == (item.cover == :covered(quote))
     }
   }
 
@@ -538,7 +543,7 @@ proof fn rulings_are_real(report: Report, assessed: [Assessed], ledger: Ledger, 
   require ledger.is_record_of(entries), are_views_of(report.work, assessed)
   require every at, entry in entries { entry.position() == at }
   require every item in assessed {
-    entries.has(item.work.entry) and fits_rulings(item.cover, item.work, ledger.rulings)
+    entries.has(item.work.record.entry) and fits_rulings(item.cover, item.work, ledger.rulings)
   }
 
   claim shows_only_real_rulings(report, entries)
@@ -553,13 +558,15 @@ proof fn urgent_rulings_are_kept(
   require is_made_from(ledger, entries), shows_voids(report, ledger)
   require ledger.has_urgent_rulings_in(entries), are_views_of(report.work, assessed)
   require every item in assessed {
-    is_from(item, ledger) and entries.has(item.work.entry) and heeds_rulings(item, ledger.rulings)
+    is_from(item, ledger)
+      and entries.has(item.work.record.entry)
+      and heeds_rulings(item, ledger.rulings)
   }
 
   claim keeps_rulings_on_urgent_work(report, entries)
 
   prove every item in assessed {
-    item.work.is_urgent() == is_urgent(item.work.entry, report, entries)
+    item.work.record.is_urgent() == is_urgent(item.work.record.entry, report, entries)
   } by {
     urgent_work_saw_no_decision(report, item, ledger, entries)
   }
