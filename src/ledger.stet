@@ -5,7 +5,7 @@ part proofs/ledger
 import ./corrections { corrected, Correction, is_present, left_at_least }
 import ./decisions {
   are_in_order, Decision, Force, is_estimate_overruled, is_replaced, losing_estimates, Outcome,
-  outcome_of_resolution, prevailing, Quote, settled_positions, standing, verdict,
+  outcome_of_resolution, Quote, settled_positions, standing, verdict,
 }
 import ./history { Entry }
 import ./moves { Act, MoveId, WorkCorrection, WorkDone }
@@ -16,8 +16,8 @@ import ./promises {
 }
 import ./records { Record, Work }
 import ./spending {
-  assess, Assessed, charged_work, cover_of, each_record_fits, fits_rulings, heeds_rulings,
-  is_backed, is_within_an_estimate, is_within_each_estimate, Ruling,
+  assess, Assessed, charged_work, each_record_fits, heeds_rulings, is_backed,
+  is_justified_by_rulings, is_within_an_estimate, is_within_each_estimate, may_be_ruled_on, Ruling,
 }
 
 // Why a move has no effect.
@@ -481,7 +481,6 @@ fn Ledger.add_work(edit self, entry: Entry, done: WorkDone) {
   @records.push(Record(entry, done, verdict(@decisions_seen_by(entry)), charged))
 }
 
-// Nobody can decline work that they could see was covered, unless it's urgent.
 fn Ledger.add_ruling(edit self, entry: Entry, work_id: MoveId, is_ratified: Bool) {
   proved require entry.signed.by.role is :district_officer
   proved require entry.signed.move.act is :ratify(review) | :decline(review)
@@ -489,10 +488,9 @@ fn Ledger.add_ruling(edit self, entry: Entry, work_id: MoveId, is_ratified: Bool
   proved require is_ratified == (entry.signed.move.act is :ratify(_))
   claim @gains_rulings(old self, entry)
 
-  (seen, earlier) = (@work_seen_by(entry), @rulings_seen_by(entry))
+  seen = @work_seen_by(entry)
   work = seen.first_where(other => other.record.entry.id == work_id) else fail Flaw.work_not_seen
-  in_force = prevailing(@decisions_seen_by(entry))
-  if cover_of(work, seen, charged_work(seen, earlier), in_force, earlier) is :covered(_) {
+  if not may_be_ruled_on(work, seen, @decisions_seen_by(entry), @rulings_seen_by(entry)) {
     fail Flaw.already_covered
   }
 
@@ -527,7 +525,7 @@ pub spec fn Ledger.is_assessed_by(self, assessed: [Assessed]) -> Bool {
 pub fn Ledger.assessed(self) -> List<Assessed> {
   claim @is_assessed_by(result)
   claim every item in result { (item.cover is :withdrawn) == item.work.is_withdrawn }
-  claim every item in result { fits_rulings(item.cover, item.work, @rulings) }
+  claim every item in result { is_justified_by_rulings(item.cover, item.work, @rulings) }
   claim every item in result { heeds_rulings(item, @rulings) }
   claim every item in result {
     if item.cover is :covered(_) { is_backed(item, @decisions, @corrections) }

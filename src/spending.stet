@@ -1,5 +1,5 @@
 // Whether work is covered. Unlike good faith, that also depends on what its author hadn't seen.
-part proofs/spending
+part terms/spending, proofs/spending
 
 import ./corrections { Correction, corrections_on, left_at_least, saw_in_full }
 import ./decisions {
@@ -15,6 +15,7 @@ pub type Doubt = crossed_a_decision | approval_overruled | crossed_other_spendin
 // Why the rulings on a record don't settle it.
 pub type Dispute = rulings_disagree | amount_changed
 
+// A record's standing.
 pub type Cover =
   | covered(Quote)
   | needs_ratification(Doubt)
@@ -26,9 +27,10 @@ pub type Cover =
 
 pub data Assessed { work: Work, cover: Cover }
 
-// A district officer's answer to work that wasn't covered, at the amount that they could see.
+// A district officer's ratification or decline of a record, at the amount that they could see.
 pub data Ruling { entry: Entry, work: Entry, amount: Kwacha, is_ratified: Bool }
 
+// Gives each record its standing.
 pub fn assess(
   all_work: [Work],
   decisions: [Decision],
@@ -37,6 +39,8 @@ pub fn assess(
 ) -> List<Assessed> {
   proved require are_in_order(decisions)
   claim result.map(item => item.work) == all_work
+
+  // Work is covered only by an approval of its estimate that hasn't lost.
   claim every item in result {
     if item.cover is :covered(_) { is_backed(item, decisions, corrections) }
   }
@@ -63,8 +67,11 @@ pub fn assess(
     }
   }
 
-  claim every item in result { fits_rulings(item.cover, item.work, rulings) }
+  // Rulings decide the standing of a record that isn't withdrawn, and nothing else passes for one.
+  claim every item in result { is_justified_by_rulings(item.cover, item.work, rulings) }
   claim every item in result { heeds_rulings(item, rulings) }
+
+  // No more is covered than was approved.
   claim each_record_fits(result)
   claim is_within_each_estimate(result)
   claim is_within_an_estimate(result)
@@ -73,14 +80,13 @@ pub fn assess(
   charged = charged_work(all_work, rulings)
   approvals = undisputed_approvals(in_force)
   assessed = all_work.map(work => {
-    cover = cover_of(work, all_work, charged, in_force, rulings)
-    if cover is :unauthorized(:no_approval_seen)
-        and approved_afterwards(work, approvals, corrections) is some(quote)
-        and fits_estimate(work, quote, charged) {
-      Assessed { work, cover: :covered(quote) }
+    cover = if work.record.is_urgent() {
+      cover_of_urgent_work(work, charged, approvals, rulings, corrections)
     } else {
-      Assessed { work, cover }
+      cover_of_ordinary_work(work, all_work, charged, in_force, rulings)
     }
+
+    Assessed { work, cover }
   })
 
   prove every approval in approvals {
@@ -117,6 +123,77 @@ pub fn assess(
   assessed
 }
 
+// Nobody can rule on work that they could see was covered, unless it's urgent. The lists are of
+// what the ruling's signer had seen.
+pub fn may_be_ruled_on(
+  work: Work,
+  all_work: [Work],
+  decisions: [Decision],
+  rulings: [Ruling],
+) -> Bool {
+  proved require are_in_order(decisions)
+
+  if work.record.is_urgent() { return true }
+  charged = charged_work(all_work, rulings)
+  cover_of_ordinary_work(work, all_work, charged, prevailing(decisions), rulings) is not :covered(_)
+}
+
+// Work whose author had seen a decision can be covered only by an approval that they had seen.
+fn cover_of_ordinary_work(
+  work: Work,
+  all_work: [Work],
+  charged: [Work],
+  in_force: [Decision],
+  rulings: [Ruling],
+) -> Cover {
+  proved require not work.record.is_urgent()
+
+  if overriding_cover(work, rulings) is some(cover) { return cover }
+  match basis_of(work, all_work) {
+    :unauthorized(lapse) => :unauthorized(lapse)
+    :good_faith(quote) => if doubt_about(work, quote, charged, in_force) is some(doubt) {
+      :needs_ratification(doubt)
+    } else {
+      :covered(quote)
+    }
+  }
+}
+
+// Urgent work can be covered only by an approval whose signer had seen it.
+fn cover_of_urgent_work(
+  work: Work,
+  charged: [Work],
+  approvals: [Decision],
+  rulings: [Ruling],
+  corrections: [Correction],
+) -> Cover {
+  proved require work.record.is_urgent()
+
+  if overriding_cover(work, rulings) is some(cover) { return cover }
+  if approved_afterwards(work, approvals, corrections) is some(quote)
+      and fits_estimate(work, quote, charged) {
+    :covered(quote)
+  } else {
+    :unauthorized(:no_approval_seen)
+  }
+}
+
+// A withdrawal, or else a ruling, sets a record's standing whatever was approved.
+fn overriding_cover(work: Work, rulings: [Ruling]) -> Cover? {
+  if work.is_withdrawn { :withdrawn } else { ruled_cover(work, rulings) }
+}
+
+fn doubt_about(work: Work, quote: Quote, charged: [Work], in_force: [Decision]) -> Doubt? {
+  if was_crossed(work.record.entry, quote, in_force) { return :crossed_a_decision }
+  if not in_force.any(
+    decision => work.record.entry.saw(decision.entry) and decision.approves(quote)
+  ) {
+    return :approval_overruled
+  }
+
+  if fits_estimate(work, quote, charged) { none } else { :crossed_other_spending }
+}
+
 // The approvals that can cover urgent work. A resolution isn't one, and nor is a side that was
 // taken in sight of a clash.
 fn undisputed_approvals(in_force: [Decision]) -> List<Decision> {
@@ -151,132 +228,19 @@ fn approved_afterwards(work: Work, approvals: [Decision], corrections: [Correcti
   none
 }
 
-pub spec fn is_backed(item: Assessed, decisions: [Decision], corrections: [Correction]) -> Bool {
-  item.cover is :covered(quote)
-    and if item.work.record.is_urgent() {
-      is_backed_afterwards(item.work, quote, decisions, corrections)
-    } else {
-      is_backed_beforehand(item.work, quote, decisions)
-    }
+// Whether a decision that goes against the estimate crossed this move.
+fn was_crossed(entry: Entry, quote: Quote, in_force: [Decision]) -> Bool {
+  in_force.any(decision => decision.entry.crossed(entry) and not decision.approves(quote))
 }
 
-// Its author had seen an approval of its estimate that wasn't overruled.
-pub spec fn is_backed_beforehand(work: Work, quote: Quote, decisions: [Decision]) -> Bool {
-  work.record.was_made_under(quote)
-    and (any decision in decisions {
-      work.record.entry.saw(decision.entry)
-        and decision.approves(quote)
-        and prevails(decision, decisions)
-    })
-    and outlasts_rivals(work.record.entry, quote, decisions)
+// Work has the same room whether it was approved beforehand or afterwards. Records that crossed
+// each count against the other, since neither came first.
+fn fits_estimate(work: Work, quote: Quote, charged: [Work]) -> Bool {
+  not overspends(work.spent, charged.sum(other => spent_unless_later(other, work)), quote)
 }
 
-// Someone who had seen it in full, and no clash, approved its estimate, and wasn't overruled.
-pub spec fn is_backed_afterwards(
-  work: Work,
-  quote: Quote,
-  decisions: [Decision],
-  corrections: [Correction],
-) -> Bool {
-  work.record.is_on(quote) and any decision in decisions {
-    decision.entry.saw(work.record.entry)
-      and left_at_least(decision.entry, work.record.entry, work.spent, corrections)
-      and decision.force is :replaces
-      and decision.outcome == :approved(quote)
-      and prevails(decision, decisions)
-      and outlasts_rivals(decision.entry, quote, decisions)
-  }
-}
-
-// Any decision that crossed this move, and went against the estimate, lost in a resolution.
-pub spec fn outlasts_rivals(entry: Entry, quote: Quote, decisions: [Decision]) -> Bool {
-  every decision in decisions {
-    (is_replaced(decision, decisions) and is_resolved_against(decision, decisions))
-      or not decision.entry.crossed(entry)
-      or decision.approves(quote)
-  }
-}
-
-// A decision went against the work without knowing of it, or each approval that its author had
-// seen lost in a resolution.
-spec fn is_opposed(work: Work, decisions: [Decision]) -> Bool {
-  :approved(quote) = work.record.verdict_seen else return false
-  (any decision in decisions {
-    decision.entry.crossed(work.record.entry) and not decision.approves(quote)
-  })
-    or every decision in decisions {
-      if work.record.entry.saw(decision.entry) and decision.approves(quote) {
-        is_resolved_against(decision, decisions)
-      }
-    }
-}
-
-pub spec fn fits_rulings(cover: Cover, work: Work, rulings: [Ruling]) -> Bool {
-  match cover {
-    :ratified => any ruling in rulings {
-      rules_on(ruling, work) and ruling.is_ratified and work.spent <= ruling.amount
-    }
-    :declined => any ruling in rulings {
-      rules_on(ruling, work) and not ruling.is_ratified and work.spent >= ruling.amount
-    }
-    :disputed(:rulings_disagree) => (any ruling in rulings {
-      rules_on(ruling, work) and ruling.is_ratified
-    }) and any ruling in rulings { rules_on(ruling, work) and not ruling.is_ratified }
-    :disputed(:amount_changed) => any ruling in rulings {
-      rules_on(ruling, work) and work.spent != ruling.amount
-    }
-    else => true
-  }
-}
-
-// Rulings decide a record's standing if there are any, unless it's withdrawn.
-pub spec fn heeds_rulings(item: Assessed, rulings: [Ruling]) -> Bool {
-  if any ruling in rulings { rules_on(ruling, item.work) } {
-    item.cover is :ratified | :declined | :disputed(_) | :withdrawn
-  }
-}
-
-spec fn rules_on(ruling: Ruling, work: Work) -> Bool {
-  ruling.work.position() == work.record.entry.position()
-}
-
-// A covered record fits its estimate, along with all the other spending that counts against it.
-pub spec fn each_record_fits(assessed: [Assessed]) -> Bool {
-  every item in assessed {
-    if covered_amount(item) > 0 {
-      item.cover is :covered(quote)
-        and assessed.sum(other => charged_unless_later(other, item.work)) <= quote.amount
-    }
-  }
-}
-
-pub spec fn charged_unless_later(item: Assessed, work: Work) -> Int {
-  if item.cover is :declined | :withdrawn or item.work.record.entry.saw(work.record.entry) {
-    0
-  } else {
-    item.work.spent
-  }
-}
-
-// However records crossed, no more is covered under an estimate than it named.
-pub spec fn is_within_each_estimate(assessed: [Assessed]) -> Bool {
-  every item in assessed {
-    if item.cover is :covered(quote) { covered_on(quote, assessed) <= quote.amount }
-  }
-}
-
-pub spec fn covered_on(quote: Quote, assessed: [Assessed]) -> Int {
-  assessed.sum(item => if item.cover == :covered(quote) { covered_amount(item) } else { 0 })
-}
-
-// Nor do estimates add up. All that's covered fits the estimate of one record that's covered.
-pub spec fn is_within_an_estimate(assessed: [Assessed]) -> Bool {
-  total = assessed.sum(item => covered_amount(item))
-  total == 0 or any item in assessed { item.cover is :covered(quote) and total <= quote.amount }
-}
-
-pub spec fn covered_amount(item: Assessed) -> Int {
-  if item.cover is :covered(_) { item.work.spent } else { 0 }
+fn spent_unless_later(other: Work, work: Work) -> Int {
+  if other.record.entry.saw(work.record.entry) { 0 } else { other.spent }
 }
 
 // Declined spending isn't paid from the estimate, so a mistaken record can't use it up.
@@ -287,7 +251,7 @@ pub fn charged_work(all_work: [Work], rulings: [Ruling]) -> List<Work> {
 // Like a decision, a ruling replaces those that its signer had seen.
 fn ruled_cover(work: Work, rulings: [Ruling]) -> Cover? {
   claim if result is some(cover) {
-    cover is :ratified | :declined | :disputed(_) and fits_rulings(cover, work, rulings)
+    cover is :ratified | :declined | :disputed(_) and is_justified_by_rulings(cover, work, rulings)
   }
 
   claim (result is not none) == any ruling in rulings { rules_on(ruling, work) }
@@ -308,50 +272,4 @@ fn ruled_cover(work: Work, rulings: [Ruling]) -> Cover? {
   }
 
   :disputed(:amount_changed)
-}
-
-// This leaves out approvals that came afterwards, so urgent work is never covered here.
-pub fn cover_of(
-  work: Work,
-  all_work: [Work],
-  charged: [Work],
-  in_force: [Decision],
-  rulings: [Ruling],
-) -> Cover {
-  if work.is_withdrawn { return :withdrawn }
-  if ruled_cover(work, rulings) is some(ruled) { return ruled }
-  match basis_of(work, all_work) {
-    :unauthorized(lapse) => :unauthorized(lapse)
-    :good_faith(quote) => if doubt_about(work, quote, charged, in_force) is some(doubt) {
-      :needs_ratification(doubt)
-    } else {
-      :covered(quote)
-    }
-  }
-}
-
-fn doubt_about(work: Work, quote: Quote, charged: [Work], in_force: [Decision]) -> Doubt? {
-  if was_crossed(work.record.entry, quote, in_force) { return :crossed_a_decision }
-  if not in_force.any(
-    decision => work.record.entry.saw(decision.entry) and decision.approves(quote)
-  ) {
-    return :approval_overruled
-  }
-
-  if fits_estimate(work, quote, charged) { none } else { :crossed_other_spending }
-}
-
-// Work has the same room whether it was approved beforehand or afterwards. Records that crossed
-// each count against the other, since neither came first.
-fn fits_estimate(work: Work, quote: Quote, charged: [Work]) -> Bool {
-  not overspends(work.spent, charged.sum(other => spent_unless_later(other, work)), quote)
-}
-
-// Whether a decision that goes against the estimate crossed this move.
-fn was_crossed(entry: Entry, quote: Quote, in_force: [Decision]) -> Bool {
-  in_force.any(decision => decision.entry.crossed(entry) and not decision.approves(quote))
-}
-
-fn spent_unless_later(other: Work, work: Work) -> Int {
-  if other.record.entry.saw(work.record.entry) { 0 } else { other.spent }
 }

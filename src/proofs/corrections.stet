@@ -66,7 +66,7 @@ proof fn ratified_as_seen(item: Assessed, ledger: Ledger, entries: [Entry]) {
   require has_just_corrections_in(ledger, entries), ledger.is_record_of(entries)
   require entries.has(item.work.record.entry),
     item.work.spent <= first_amount(item.work.record.entry)
-  require fits_rulings(:ratified, item.work, ledger.rulings)
+  require is_justified_by_rulings(:ratified, item.work, ledger.rulings)
   claim any ruling in entries {
     is_ruling_on(ruling, item.work.record.entry, is_ratified: true)
       and saw_at_least(ruling, item.work.record.entry, item.work.spent, entries)
@@ -92,7 +92,7 @@ proof fn corrections_are_shown(
   require are_views_of(report.work, assessed), ledger.is_assessed_by(assessed)
   require every item in assessed {
     entries.has(item.work.record.entry)
-      and fits_rulings(item.cover, item.work, ledger.rulings)
+      and is_justified_by_rulings(item.cover, item.work, ledger.rulings)
       and (item.cover is :withdrawn) == item.work.is_withdrawn
   }
 

@@ -12,8 +12,8 @@ import ../promises {
   spent_with, total_of,
 }
 import ../spending {
-  charged_unless_later, covered_amount, covered_on, each_record_fits, fits_rulings, heeds_rulings,
-  is_backed, is_within_an_estimate, is_within_each_estimate, outlasts_rivals,
+  charged_unless_later, covered_amount, covered_on, each_record_fits, is_justified_by_rulings,
+  heeds_rulings, is_backed, is_within_an_estimate, is_within_each_estimate, outlasts_rivals,
 }
 
 spec fn is_made_from(ledger: Ledger, entries: [Entry]) -> Bool {
@@ -543,7 +543,8 @@ proof fn rulings_are_real(report: Report, assessed: [Assessed], ledger: Ledger, 
   require ledger.is_record_of(entries), are_views_of(report.work, assessed)
   require every at, entry in entries { entry.position() == at }
   require every item in assessed {
-    entries.has(item.work.record.entry) and fits_rulings(item.cover, item.work, ledger.rulings)
+    entries.has(item.work.record.entry)
+      and is_justified_by_rulings(item.cover, item.work, ledger.rulings)
   }
 
   claim shows_only_real_rulings(report, entries)
