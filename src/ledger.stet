@@ -1,6 +1,6 @@
 // Rebuilds a case. Each move is judged by what its author had seen, and by nothing else, so a move
 // that arrives later can't turn a valid one void, or a void one valid.
-part proofs/ledger
+part terms/ledger, proofs/ledger
 
 import ./corrections { corrected, Correction, is_present, left_at_least }
 import ./decisions {
@@ -35,6 +35,7 @@ pub type Flaw =
 
 pub data Void { entry: Entry, flaw: Flaw }
 
+// A case's moves that aren't held, sorted by what each came to.
 pub type Ledger {
   pub readonly request: Entry? = none,
   pub readonly quotes: List<Quote> = [],
@@ -44,254 +45,52 @@ pub type Ledger {
   pub readonly corrections: List<Correction> = [],
   pub readonly voids: List<Void> = [],
 }
+  // Each estimate is a technician's, at the amount that they gave.
   claim every quote in @quotes { is_as_quoted(quote) }
 
+  // Decisions are in the order of their moves, and each has the outcome that its move gives it.
   claim are_in_order(@decisions)
-
   claim every decision in @decisions { is_as_decided(decision, @decisions) }
 
   // Whatever is approved, even by a resolution, an officer approved that estimate having seen it.
   claim every decision in @decisions {
-    if decision.outcome is :approved(quote) {
-      is_as_quoted(quote)
-        and @quotes.has(quote)
-        and any origin in @decisions { is_approval_of(origin.entry, quote) }
-    }
+    if decision.outcome is :approved(quote) { has_approval(quote, @quotes, @decisions) }
   }
 
-  claim every decision in @decisions {
-    if decision.force is :resolves { decision.entry.signed.by.role is :district_officer }
-  }
+  // Only a resolution that had seen a cancellation can replace it, and never with a rejection.
+  claim every decision in @decisions { yields_only_to_resolution(decision, @decisions) }
 
-  // A resolution judges every side of its clash, so it overrules those that disagree with it.
-  claim every decision in @decisions {
-    every position in decision.settled { was_replaced(position, decision.entry, @decisions) }
-  }
-
-  // A resolution goes against the estimates of the sides that lost, and nothing else does.
-  claim every decision in @decisions {
-    every id: MoveId {
-      decision.against.has(id) == goes_against(decision, id, @decisions)
-    }
-  }
+  // A resolution is a district officer's. It judges every side of its clash, and goes against just
+  // the estimates of those that lost.
+  claim every decision in @decisions { resolves_only_with_authority(decision) }
+  claim every decision in @decisions { spares_no_side(decision, @decisions) }
+  claim every decision in @decisions { is_against_just_the_losers(decision, @decisions) }
 
   // No officer's approval counts if they knew that its estimate was overruled.
   claim every decision in @decisions { not is_bound(decision.entry, @decisions) }
 
-  // Only a resolution that had seen a cancellation can replace it, and never with a rejection.
-  claim every decision in @decisions {
-    if decision.outcome is :cancelled and is_replaced(decision, @decisions) {
-      any other in @decisions {
-        other.force is :resolves
-          and other.entry.saw(decision.entry)
-          and other.outcome is not :rejected
-      }
-    }
-  }
+  // Each record is a technician's, with the figures that they first gave.
+  claim every record in @records { is_as_recorded(record) }
 
+  // An estimate that a record's author saw as approved really was.
   claim every record in @records {
-    record.entry.signed.move.act is :work(done)
-      and record.spent == done.spent
-      and record.is_finished == done.is_finished
+    if record.verdict_seen is :approved(quote) { has_approval(quote, @quotes, @decisions) }
   }
 
+  // A record is urgent just if its author had seen no decision.
   claim every record in @records {
-    if record.verdict_seen is :approved(quote) {
-      is_as_quoted(quote)
-        and @quotes.has(quote)
-        and any origin in @decisions { is_approval_of(origin.entry, quote) }
-    }
+    record.is_urgent() == saw_no_decision(record.entry, @decisions)
   }
 
-  // Work is urgent just if its author had seen no decision.
-  claim every record in @records {
-    record.is_urgent() == every decision in @decisions { not record.entry.saw(decision.entry) }
-  }
-
-  claim every ruling in @rulings {
-    is_ruling_on(ruling.entry, ruling.work, ruling.is_ratified)
-      and any record in @records { record.entry == ruling.work }
-  }
-
+  // Each ruling is a district officer's, on a record that they had seen, and is about no more than
+  // the corrections that they had seen left of it.
+  claim every ruling in @rulings { is_as_ruled(ruling, @records) }
   claim every ruling in @rulings {
     left_at_least(ruling.entry, ruling.work, ruling.amount, @corrections)
   }
 
-  claim every correction in @corrections {
-    is_correction_of(correction.entry, correction.work)
-      and correction.spent == corrected_amount(correction.entry)
-      and correction.is_finished == says_finished(correction.entry)
-  }
-
-  claim every correction in @corrections {
-    any record in @records { record.entry == correction.work }
-  }
-
-  claim every record in @records { is_work(record.entry) }
-
-spec fn is_as_quoted(quote: Quote) -> Bool {
-  quote.entry.signed.by.role is :technician
-    and quote.entry.signed.move.act is :estimate(estimate)
-    and estimate.amount == quote.amount
-}
-
-// A decision's outcome is what its move says, or that of the side which it upholds. But a rejection
-// that's upheld in a clash with a cancellation comes to a cancellation.
-spec fn is_as_decided(decision: Decision, decisions: [Decision]) -> Bool {
-  if decision.entry.signed.move.act is :resolve(resolution) {
-    decision.force is :resolves and any side in decisions {
-      side.entry.id == resolution.uphold
-        and decision.entry.saw(side.entry)
-        and if side.outcome is :rejected and has_cancelled_side(decision.entry, decisions) {
-          decision.outcome is :cancelled
-        } else {
-          side.outcome == decision.outcome
-        }
-    }
-  } else {
-    decision.force is not :resolves and is_outcome_of(decision.entry, decision.outcome)
-  }
-}
-
-spec fn has_cancelled_side(resolution: Entry, decisions: [Decision]) -> Bool {
-  any side in decisions {
-    side.outcome is :cancelled and side.stood_for(resolution, decisions)
-  }
-}
-
-// Whether a side of this resolution's clash approved or upheld the estimate, and lost.
-pub spec fn goes_against(resolution: Decision, estimate: MoveId, decisions: [Decision]) -> Bool {
-  resolution.force is :resolves and not resolution.approves_id(estimate) and any side in decisions {
-    side.approves_id(estimate) and side.stood_for(resolution.entry, decisions)
-  }
-}
-
-// Whether this is an officer's approval, made in sight of a resolution against its estimate, and of
-// no district officer's answer to that.
-pub spec fn is_bound(entry: Entry, decisions: [Decision]) -> Bool {
-  entry.signed.by.role is :officer
-    and entry.signed.move.act is :approve(approval)
-    and any resolution in decisions {
-      entry.saw(resolution.entry)
-        and resolution.against.has(approval.estimate)
-        and every later in decisions {
-          not (entry.saw(later.entry) and later.restores(approval.estimate, resolution))
-        }
-    }
-}
-
-// Whether the decision at this position had been replaced, as far as the entry's author could see.
-spec fn was_replaced(position: Size, entry: Entry, decisions: [Decision]) -> Bool {
-  any earlier in decisions {
-    earlier.entry.position() == position and any later in decisions {
-      entry.saw(later.entry) and later.force is not :takes_side and later.entry.saw(earlier.entry)
-    }
-  }
-}
-
-spec fn is_outcome_of(entry: Entry, outcome: Outcome) -> Bool {
-  match outcome {
-    :approved(quote) => is_as_quoted(quote) and is_approval_of(entry, quote)
-    :rejected => entry.signed.move.act is :reject(_)
-    :cancelled => entry.signed.move.act is :cancel(_)
-  }
-}
-
-pub spec fn Ledger.is_record_of(self, entries: [Entry]) -> Bool {
-  @draws_on(entries)
-    and @has_request_of(entries)
-    and every entry in entries { @accounts_for(entry, entries) }
-}
-
-pub spec fn Ledger.has_void(self, entry: Entry) -> Bool {
-  any void in @voids { void.entry == entry }
-}
-
-pub spec fn Ledger.has_decision(self, entry: Entry) -> Bool {
-  any decision in @decisions { decision.entry == entry }
-}
-
-// Whether this move's author had seen a cancellation, or was bound by a resolution.
-spec fn Ledger.bars(self, entry: Entry) -> Bool {
-  is_bound(entry, @decisions)
-    or any decision in @decisions { entry.saw(decision.entry) and decision.outcome is :cancelled }
-}
-
-// The ledger drops no estimate or decision, unless it's void.
-spec fn Ledger.accounts_for(self, entry: Entry, entries: [Entry]) -> Bool {
-  (if is_estimate(entry) {
-    any quote in @quotes { quote.entry == entry }
-  })
-    and @has_decision(entry) == (is_entitled_decision(entry, entries) and not @has_void(entry))
-    and if is_sound_decision(entry, entries) and @has_void(entry) { @bars(entry) }
-}
-
-// The ledger makes up no move.
-spec fn Ledger.draws_on(self, entries: [Entry]) -> Bool {
-  (every quote in @quotes { entries.has(quote.entry) })
-    and (every decision in @decisions { entries.has(decision.entry) })
-    and (every ruling in @rulings { entries.has(ruling.entry) and entries.has(ruling.work) })
-    and (every correction in @corrections {
-      entries.has(correction.entry) and entries.has(correction.work)
-    })
-    and every void in @voids { entries.has(void.entry) }
-}
-
-// The ledger drops no correction by someone who may make it.
-pub spec fn Ledger.has_corrections_in(self, entries: [Entry]) -> Bool {
-  every entry in entries {
-    every work in entries {
-      if is_correction_of(entry, work) { @has_correction(entry, work) }
-    }
-  }
-}
-
-pub spec fn Ledger.has_correction(self, entry: Entry, work: Entry) -> Bool {
-  any correction in @corrections { correction.entry == entry and correction.work == work }
-}
-
-// The ledger drops no ruling on urgent work by someone who may make it.
-pub spec fn Ledger.has_urgent_rulings_in(self, entries: [Entry]) -> Bool {
-  every entry in entries { @has_urgent_ruling(entry, @records) }
-}
-
-// If this move rules on an urgent one of these records, the ledger has that ruling.
-spec fn Ledger.has_urgent_ruling(self, entry: Entry, records: [Record]) -> Bool {
-  every record in records {
-    if record.is_urgent() and is_any_ruling_on(entry, record.entry) {
-      any ruling in @rulings { ruling.entry == entry and ruling.work == record.entry }
-    }
-  }
-}
-
-spec fn Ledger.has_distinct_records(self) -> Bool {
-  every ours in @records {
-    every theirs in @records {
-      if ours.entry.id == theirs.entry.id { ours.entry == theirs.entry }
-    }
-  }
-}
-
-spec fn Ledger.has_request_of(self, entries: [Entry]) -> Bool {
-  if entries.first() is some(first) {
-    @request is some(request) and request.signed.by.clinic == first.signed.by.clinic
-  } else {
-    @request is none
-  }
-}
-
-spec fn is_approval_of(entry: Entry, quote: Quote) -> Bool {
-  entry.signed.by.role is :officer | :district_officer
-    and entry.signed.move.act is :approve(approval)
-    and approval.estimate == quote.entry.id
-    and entry.saw(quote.entry)
-}
-
-spec fn Ledger.precedes(self, position: Int) -> Bool {
-  (every decision in @decisions { decision.entry.position() < position })
-    and (every record in @records { record.entry.position() < position })
-    and every ruling in @rulings { ruling.entry.position() < position }
-}
+  // Each correction is of a record, by someone who may correct it, with the figures that they gave.
+  claim every correction in @corrections { is_as_corrected(correction, @records) }
 
 pub fn Ledger.new(entries: [Entry]) -> Ledger {
   proved require every at, entry in entries { entry.position() == at }
@@ -300,7 +99,9 @@ pub fn Ledger.new(entries: [Entry]) -> Ledger {
 
   // No decision, however late, takes away any work.
   claim result.records.map(record => record.entry) == entries.filter(entry => is_work(entry))
-  claim result.is_record_of(entries)
+
+  // It makes up no move, and drops no estimate, decision, correction or ruling on urgent work.
+  claim result.is_true_to(entries)
   claim result.has_corrections_in(entries)
   claim result.has_urgent_rulings_in(entries)
 
@@ -314,7 +115,7 @@ pub fn Ledger.new(entries: [Entry]) -> Ledger {
     invariant ledger.has_urgent_rulings_in(entries[..at])
 
     spec before = ledger
-    ledger.record(entry) catch flaw { ledger.voids.push(Void { entry, flaw }) }
+    ledger.judge(entry) catch flaw { ledger.voids.push(Void { entry, flaw }) }
     proof accounts_for_one_more(before, ledger, entries, at)
     proof corrects_one_more(before, ledger, entries, at)
     proof rules_on_one_more(before, ledger, entries, at)
@@ -323,39 +124,24 @@ pub fn Ledger.new(entries: [Entry]) -> Ledger {
   ledger
 }
 
-table may_make(role: Role, act: Act) -> Bool {
-  :clinic                          | :request(_) or :cancel(_)                => true
-  :technician                      | :estimate(_) or :work(_)                 => true
-  :officer or :district_officer    | :approve(_) or :reject(_) or :cancel(_)  => true
-  :district_officer                | :resolve(_) or :ratify(_) or :decline(_) => true
-  :technician or :district_officer | :correct(_)                              => true
-  _                                | _                                        => false
-}
-
-// A clinic has a say only in its own cases.
-fn Ledger.allows(self, by: Person, act: Act) -> Bool {
-  is_other_clinic =
-    by.role is :clinic and @request is some(request) and request.signed.by.clinic != by.clinic
-  may_make(by.role, act) and not is_other_clinic
-}
-
-fn Ledger.record(edit self, entry: Entry) {
+// Enters one move in the ledger, or fails with the reason that it's void.
+fn Ledger.judge(edit self, entry: Entry) {
   proved require @precedes(entry.position())
   claim @voids == old @voids
   claim if fails { identical(self, old self) }
+
+  // It gains what this move makes, and nothing else.
+  claim @keeps_request(old self, entry)
+  claim @follows(old self, entry)
   claim @records.map(record => record.entry)
     == (old @records).map(record => record.entry) + if is_work(entry) { [entry] } else { [] }
-  claim @follows(old self, entry)
   claim every ruling in @rulings { (old @rulings).has(ruling) or ruling.entry == entry }
-  claim @gains_corrections(old self, entry)
   claim @gains_rulings(old self, entry)
+  claim @gains_corrections(old self, entry)
+
+  // A decision counts unless it's void, and only a cancellation or a resolution voids a sound one.
   claim @has_decision(entry) == (succeeds and (old self).may_decide(entry))
   claim if fails and (old self).is_sound(entry) { @bars(entry) }
-  claim if old @request is some(was) {
-    @request is some(now) and now.signed.by.clinic == was.signed.by.clinic
-  } else if entry.signed.move.act is :request(_) {
-    @request == entry
-  }
 
   act = entry.signed.move.act
   if not @allows(entry.signed.by, act) { fail Flaw.not_allowed }
@@ -373,39 +159,20 @@ fn Ledger.record(edit self, entry: Entry) {
   }
 }
 
-fn Ledger.quote_seen_by(self, entry: Entry, id: MoveId) -> Quote {
-  @quotes.first_where(quote => quote.entry.id == id and entry.saw(quote.entry))
-    else fail Flaw.estimate_not_seen
+// A clinic has a say only in its own cases.
+fn Ledger.allows(self, by: Person, act: Act) -> Bool {
+  is_other_clinic =
+    by.role is :clinic and @request is some(request) and request.signed.by.clinic != by.clinic
+  may_make(by.role, act) and not is_other_clinic
 }
 
-fn Ledger.decisions_seen_by(self, entry: Entry) -> List<Decision> {
-  @decisions.filter(decision => entry.saw(decision.entry))
-}
-
-// The records have the figures that the entry's author could see.
-fn Ledger.work_seen_by(self, entry: Entry) -> List<Work> {
-  claim every work in result { entry.saw(work.record.entry) and @records.has(work.record) }
-
-  claim every made in @records {
-    if entry.saw(made.entry) {
-      any work in result { work.record == made }
-    }
-  }
-
-  claim every work in result {
-    left_at_least(entry, work.record.entry, work.spent, @corrections)
-  }
-
-  known = @corrections.filter(correction => entry.saw(correction.entry))
-  @records.filter_map(record => if entry.saw(record.entry) {
-    corrected(record, known)
-  } else {
-    none
-  })
-}
-
-fn Ledger.rulings_seen_by(self, entry: Entry) -> List<Ruling> {
-  @rulings.filter(ruling => entry.saw(ruling.entry))
+table may_make(role: Role, act: Act) -> Bool {
+  :clinic                          | :request(_) or :cancel(_)                => true
+  :technician                      | :estimate(_) or :work(_)                 => true
+  :officer or :district_officer    | :approve(_) or :reject(_) or :cancel(_)  => true
+  :district_officer                | :resolve(_) or :ratify(_) or :decline(_) => true
+  :technician or :district_officer | :correct(_)                              => true
+  _                                | _                                        => false
 }
 
 fn Ledger.decide(edit self, entry: Entry, take outcome: Outcome) {
@@ -516,12 +283,42 @@ fn Ledger.add_correction(edit self, entry: Entry, figures: WorkCorrection) {
   })
 }
 
-// Each record is there, with its present figures.
-pub spec fn Ledger.is_assessed_by(self, assessed: [Assessed]) -> Bool {
-  assessed.size == @records.size
-    and every at, item in assessed { is_present(item.work, @records[at], @corrections) }
+fn Ledger.quote_seen_by(self, entry: Entry, id: MoveId) -> Quote {
+  @quotes.first_where(quote => quote.entry.id == id and entry.saw(quote.entry))
+    else fail Flaw.estimate_not_seen
 }
 
+fn Ledger.decisions_seen_by(self, entry: Entry) -> List<Decision> {
+  @decisions.filter(decision => entry.saw(decision.entry))
+}
+
+// The records have the figures that the entry's author could see.
+fn Ledger.work_seen_by(self, entry: Entry) -> List<Work> {
+  claim every work in result { entry.saw(work.record.entry) and @records.has(work.record) }
+
+  claim every made in @records {
+    if entry.saw(made.entry) {
+      any work in result { work.record == made }
+    }
+  }
+
+  claim every work in result {
+    left_at_least(entry, work.record.entry, work.spent, @corrections)
+  }
+
+  known = @corrections.filter(correction => entry.saw(correction.entry))
+  @records.filter_map(record => if entry.saw(record.entry) {
+    corrected(record, known)
+  } else {
+    none
+  })
+}
+
+fn Ledger.rulings_seen_by(self, entry: Entry) -> List<Ruling> {
+  @rulings.filter(ruling => entry.saw(ruling.entry))
+}
+
+// Each record, with its present figures and its standing in the whole case.
 pub fn Ledger.assessed(self) -> List<Assessed> {
   claim @is_assessed_by(result)
   claim every item in result { (item.cover is :withdrawn) == item.work.is_withdrawn }

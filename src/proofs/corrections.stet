@@ -63,7 +63,7 @@ proof fn signer_saw_enough(
 }
 
 proof fn ratified_as_seen(item: Assessed, ledger: Ledger, entries: [Entry]) {
-  require has_just_corrections_in(ledger, entries), ledger.is_record_of(entries)
+  require has_just_corrections_in(ledger, entries), ledger.is_true_to(entries)
   require entries.has(item.work.record.entry),
     item.work.spent <= first_amount(item.work.record.entry)
   require is_justified_by_rulings(:ratified, item.work, ledger.rulings)
@@ -88,7 +88,7 @@ proof fn corrections_are_shown(
   entries: [Entry],
 ) {
   require every at, entry in entries { entry.position() == at }
-  require ledger.is_record_of(entries), ledger.has_corrections_in(entries)
+  require ledger.is_true_to(entries), ledger.has_corrections_in(entries)
   require are_views_of(report.work, assessed), ledger.is_assessed_by(assessed)
   require every item in assessed {
     entries.has(item.work.record.entry)

@@ -1,31 +1,5 @@
-// What recording one more move does to a ledger.
+// Lemmas that carry a ledger's claims past one more move.
 part of ledger
-
-// The ledger has gained nothing but this entry, and has lost nothing.
-spec fn Ledger.follows(self, before: Ledger, entry: Entry) -> Bool {
-  before.quotes.is_prefix_of(@quotes)
-    and before.decisions.is_prefix_of(@decisions)
-    and (every quote in @quotes { before.quotes.has(quote) or quote.entry == entry })
-    and (every decision in @decisions { before.decisions.has(decision) or decision.entry == entry })
-    and if is_estimate(entry) {
-      any quote in @quotes { quote.entry == entry }
-    }
-}
-
-spec fn Ledger.may_decide(self, entry: Entry) -> Bool {
-  entry.signed.move.act is :approve(_) | :reject(_) | :cancel(_) | :resolve(_)
-    and @allows(entry.signed.by, entry.signed.move.act)
-}
-
-spec fn Ledger.is_sound(self, entry: Entry) -> Bool {
-  @may_decide(entry)
-    and entry.signed.move.act is not :resolve(_)
-    and if entry.signed.move.act is :approve(approval) {
-      any quote in @quotes {
-        quote.entry.id == approval.estimate and entry.saw(quote.entry)
-      }
-    }
-}
 
 proof fn accounts_for_one_more(before: Ledger, after: Ledger, entries: [Entry], at: Int) {
   require 0 <= at < entries.size, every i, entry in entries { entry.position() == i }
@@ -86,19 +60,6 @@ proof fn sides_stood(entry: Entry, decisions: [Decision], seen: [Decision], side
   }
 }
 
-// The ledger has kept its corrections, and has gained this entry if it corrects any of its records.
-spec fn Ledger.gains_corrections(self, before: Ledger, entry: Entry) -> Bool {
-  before.corrections.is_prefix_of(@corrections)
-    and (every correction in @corrections {
-      before.corrections.has(correction) or correction.entry == entry
-    })
-    and if before.has_distinct_records() {
-      every record in before.records {
-        if is_correction_of(entry, record.entry) { @has_correction(entry, record.entry) }
-      }
-    }
-}
-
 proof fn corrects_one_more(before: Ledger, after: Ledger, entries: [Entry], at: Int) {
   require 0 <= at < entries.size, every i, entry in entries { entry.position() == i }
   require entries.all_distinct(entry => entry.id)
@@ -108,14 +69,6 @@ proof fn corrects_one_more(before: Ledger, after: Ledger, entries: [Entry], at: 
   claim after.has_corrections_in(entries[..at + 1])
 
   prove every record in before.records { entries[..at].has(record.entry) }
-}
-
-// The ledger has kept its rulings and records, and has gained this entry if it rules on urgent
-// work.
-spec fn Ledger.gains_rulings(self, before: Ledger, entry: Entry) -> Bool {
-  before.rulings.is_prefix_of(@rulings)
-    and (every record in @records { before.records.has(record) or record.entry == entry })
-    and if before.has_distinct_records() { @has_urgent_ruling(entry, before.records) }
 }
 
 proof fn rules_on_one_more(before: Ledger, after: Ledger, entries: [Entry], at: Int) {

@@ -17,7 +17,7 @@ import ../spending {
 }
 
 spec fn is_made_from(ledger: Ledger, entries: [Entry]) -> Bool {
-  entries.all_distinct(entry => entry.id) and ledger.is_record_of(entries)
+  entries.all_distinct(entry => entry.id) and ledger.is_true_to(entries)
 }
 
 spec fn is_choice_of(decision: Decision, entries: [Entry]) -> Bool {
@@ -70,7 +70,7 @@ spec fn has_origin(decision: Decision, report: Report, entries: [Entry]) -> Bool
 
 // Some resolution that had seen this cancellation approves, or else a cancellation still stands.
 proof fn cancelling_lasts(decision: Decision, ledger: Ledger, entries: [Entry]) {
-  require ledger.is_record_of(entries), is_transitive(entries)
+  require ledger.is_true_to(entries), is_transitive(entries)
   require ledger.decisions.has(decision), decision.outcome is :cancelled
   require every other in ledger.decisions {
     if other.outcome is :cancelled { is_replaced(other, ledger.decisions) }
@@ -85,6 +85,10 @@ proof fn cancelling_lasts(decision: Decision, ledger: Ledger, entries: [Entry]) 
     }
   } by {
     cancelling_lasts(later, ledger, entries)
+  }
+
+  prove any later in ledger.decisions {
+    later.force is :resolves and later.entry.saw(decision.entry) and later.outcome is not :rejected
   }
 }
 
@@ -122,7 +126,7 @@ proof fn losers_have_lost(report: Report, ledger: Ledger, entries: [Entry]) {
 
 // Whatever is replaced was seen by a decision that stands.
 proof fn is_seen_by_standing(decision: Decision, ledger: Ledger, entries: [Entry]) {
-  require ledger.is_record_of(entries), is_transitive(entries), ledger.decisions.has(decision)
+  require ledger.is_true_to(entries), is_transitive(entries), ledger.decisions.has(decision)
   decreases (1 << 56) - decision.entry.position()
   claim stands_or_is_seen(decision, ledger.decisions)
 
@@ -219,7 +223,7 @@ proof fn listing_finds_decisions(views: [MoveView], current: [Decision], entries
 }
 
 proof fn approved_quote_was_approved(quote: Quote, ledger: Ledger, entries: [Entry]) {
-  require ledger.is_record_of(entries)
+  require ledger.is_true_to(entries)
   require any decision in ledger.decisions { decision.outcome == :approved(quote) }
   claim was_approved(quote.entry.id, quote.amount, entries)
 }
@@ -540,7 +544,7 @@ proof fn covered_under_is_covered_on(quote: Quote, views: [WorkView], assessed: 
 }
 
 proof fn rulings_are_real(report: Report, assessed: [Assessed], ledger: Ledger, entries: [Entry]) {
-  require ledger.is_record_of(entries), are_views_of(report.work, assessed)
+  require ledger.is_true_to(entries), are_views_of(report.work, assessed)
   require every at, entry in entries { entry.position() == at }
   require every item in assessed {
     entries.has(item.work.record.entry)
