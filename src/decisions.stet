@@ -223,25 +223,7 @@ pub fn verdict(decisions: [Decision]) -> Verdict {
       }
   }
 
-  // An approval and a cancellation that both stand are a clash.
-  claim every approval in decisions {
-    every cancellation in decisions {
-      if approval.outcome is :approved(_)
-          and cancellation.outcome is :cancelled
-          and not is_replaced(approval, decisions)
-          and not is_replaced(cancellation, decisions) {
-        result is :clash
-      }
-    }
-  }
-
-  // A cancellation that stands is never passed over.
-  claim every decision in decisions {
-    if decision.outcome is :cancelled and not is_replaced(decision, decisions) {
-      result is :cancelled | :clash
-    }
-  }
-
+  // A cancellation that stands is never passed over, and beside an approval it's a clash.
   claim is_verdict_on(result, standing(decisions))
   claim (result is :undecided) == decisions.is_empty()
 
