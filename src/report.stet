@@ -151,17 +151,16 @@ pub fn Report.new(id: MoveId, stored: [(MoveId, Signed)]) -> Report {
   }
 
   proof seeing_is_transitive(entries)
+  prove shows_ledger(report, ledger, entries)
   prove are_views_of(report.work, assessed)
+  prove shows_work(report, assessed, ledger, entries)
   proof needs_are_as_shown(report.work, assessed)
   proof totals_are_as_shown(report.work, assessed)
   proof first_amounts_are_shown(report.work, assessed, ledger)
-  prove every item in assessed {
-    is_from(item, ledger) and entries.has(item.work.record.entry)
-  }
-
   proof all_work_is_shown(report, stored, entries, held)
   proof covered_work_is_approved(report, assessed, ledger, entries)
-  proof covered_work_fits(report, assessed, ledger, entries)
+  proof covered_totals_fit(report, assessed, ledger, entries)
+  proof covered_records_fit(report, assessed, ledger, entries)
   proof rulings_are_real(report, assessed, ledger, entries)
   proof urgent_rulings_are_kept(report, assessed, ledger, entries)
   proof corrections_are_shown(report, assessed, ledger, entries)

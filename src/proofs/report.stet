@@ -16,8 +16,69 @@ import ../spending {
   heeds_rulings, is_backed, is_within_an_estimate, is_within_each_estimate, outlasts_rivals,
 }
 
+// What the lemmas know of a report: its ledger was made from these entries, and it shows that
+// ledger's decisions.
+spec fn shows_ledger(report: Report, ledger: Ledger, entries: [Entry]) -> Bool {
+  is_made_from(ledger, entries)
+    and report.void.size == ledger.voids.size
+    and (every at, void in ledger.voids { report.void[at].move.id == void.entry.id })
+    and report.decisions == standing(ledger.decisions).map(decision => entry_view(decision.entry))
+    and report.status
+      == (if ledger.request is none {
+        :awaiting_request
+      } else {
+        status_of(verdict(ledger.decisions))
+      })
+    and report.approved
+      == if verdict(ledger.decisions) is :approved(quote) {
+        some(approved_view(quote))
+      } else {
+        none
+      }
+}
+
 spec fn is_made_from(ledger: Ledger, entries: [Entry]) -> Bool {
-  entries.all_distinct(entry => entry.id) and ledger.is_true_to(entries)
+  (every at, entry in entries { entry.position() == at })
+    and entries.all_distinct(entry => entry.id)
+    and is_transitive(entries)
+    and ledger.is_true_to(entries)
+    and ledger.has_corrections_in(entries)
+    and ledger.has_urgent_rulings_in(entries)
+}
+
+// What the lemmas on work know besides: it shows the ledger's work as that was assessed.
+spec fn shows_work(report: Report, assessed: [Assessed], ledger: Ledger, entries: [Entry]) -> Bool {
+  shows_ledger(report, ledger, entries)
+    and are_views_of(report.work, assessed)
+    and ledger.is_assessed_by(assessed)
+    and every item in assessed { is_judged_in(item, ledger, entries) }
+}
+
+spec fn is_judged_in(item: Assessed, ledger: Ledger, entries: [Entry]) -> Bool {
+  ledger.records.has(item.work.record)
+    and entries.has(item.work.record.entry)
+    and is_present(item.work, item.work.record, ledger.corrections)
+    and (item.cover is :withdrawn) == item.work.is_withdrawn
+    and is_justified_by_rulings(item.cover, item.work, ledger.rulings)
+    and heeds_rulings(item, ledger.rulings)
+    and if item.cover is :covered(_) { is_backed(item, ledger.decisions, ledger.corrections) }
+}
+
+// The ledger's decisions are the moves that count as decisions, and each has its move's choice.
+proof fn decisions_match_moves(report: Report, ledger: Ledger, entries: [Entry]) {
+  require shows_ledger(report, ledger, entries)
+  claim every entry in entries { is_shown_void(entry, report) == ledger.has_void(entry) }
+  claim every entry in entries {
+    counts_as_decision(entry, report, entries) == ledger.has_decision(entry)
+  }
+
+  claim every decision in ledger.decisions {
+    entries.has(decision.entry) and counts_as_decision(decision.entry, report, entries)
+  }
+
+  claim every decision in ledger.decisions { is_choice_of(decision, entries) } by {
+    outcome_is_choice(decision, ledger, entries)
+  }
 }
 
 spec fn is_choice_of(decision: Decision, entries: [Entry]) -> Bool {
@@ -47,12 +108,11 @@ proof fn cancelling_has_origin(
   ledger: Ledger,
   entries: [Entry],
 ) {
-  require is_made_from(ledger, entries), shows_voids(report, ledger), is_transitive(entries)
-  require ledger.decisions.has(decision)
+  require shows_ledger(report, ledger, entries), ledger.decisions.has(decision)
   decreases decision.entry.position()
   claim has_origin(decision, report, entries)
 
-  decisions_are_those_that_count(report, ledger, entries)
+  decisions_match_moves(report, ledger, entries)
   prove every side in ledger.decisions {
     if side.entry.position() < decision.entry.position() { has_origin(side, report, entries) }
   } by {
@@ -70,7 +130,7 @@ spec fn has_origin(decision: Decision, report: Report, entries: [Entry]) -> Bool
 
 // Some resolution that had seen this cancellation approves, or else a cancellation still stands.
 proof fn cancelling_lasts(decision: Decision, ledger: Ledger, entries: [Entry]) {
-  require ledger.is_true_to(entries), is_transitive(entries)
+  require is_made_from(ledger, entries)
   require ledger.decisions.has(decision), decision.outcome is :cancelled
   require every other in ledger.decisions {
     if other.outcome is :cancelled { is_replaced(other, ledger.decisions) }
@@ -93,12 +153,10 @@ proof fn cancelling_lasts(decision: Decision, ledger: Ledger, entries: [Entry]) 
 }
 
 proof fn cancellations_are_kept(report: Report, ledger: Ledger, entries: [Entry]) {
-  require is_made_from(ledger, entries), shows_voids(report, ledger), is_transitive(entries)
-  require report.status
-    == if ledger.request is none { :awaiting_request } else { status_of(verdict(ledger.decisions)) }
+  require shows_ledger(report, ledger, entries)
   claim keeps_cancellations(report, entries)
 
-  decisions_are_those_that_count(report, ledger, entries)
+  decisions_match_moves(report, ledger, entries)
   losers_have_lost(report, ledger, entries)
   if report.status is not (:cancelled | :clash) {
     prove every decision in ledger.decisions {
@@ -110,23 +168,17 @@ proof fn cancellations_are_kept(report: Report, ledger: Ledger, entries: [Entry]
 }
 
 proof fn losers_have_lost(report: Report, ledger: Ledger, entries: [Entry]) {
-  require is_made_from(ledger, entries), shows_voids(report, ledger)
+  require shows_ledger(report, ledger, entries)
   claim every decision in ledger.decisions {
     if is_resolved_against(decision, ledger.decisions) { has_lost(decision.entry, report, entries) }
   }
 
-  prove every decision in ledger.decisions { is_choice_of(decision, entries) } by {
-    outcome_is_choice(decision, ledger, entries)
-  }
-
-  prove every decision in ledger.decisions {
-    entries.has(decision.entry) and counts_as_decision(decision.entry, report, entries)
-  }
+  decisions_match_moves(report, ledger, entries)
 }
 
 // Whatever is replaced was seen by a decision that stands.
 proof fn is_seen_by_standing(decision: Decision, ledger: Ledger, entries: [Entry]) {
-  require ledger.is_true_to(entries), is_transitive(entries), ledger.decisions.has(decision)
+  require is_made_from(ledger, entries), ledger.decisions.has(decision)
   decreases (1 << 56) - decision.entry.position()
   claim stands_or_is_seen(decision, ledger.decisions)
 
@@ -144,16 +196,10 @@ spec fn stands_or_is_seen(decision: Decision, decisions: [Decision]) -> Bool {
 }
 
 proof fn resolutions_are_kept(report: Report, ledger: Ledger, entries: [Entry]) {
-  require is_made_from(ledger, entries), shows_voids(report, ledger), is_transitive(entries)
-  require report.approved
-    == if verdict(ledger.decisions) is :approved(quote) { some(approved_view(quote)) } else { none }
+  require shows_ledger(report, ledger, entries)
   claim keeps_resolutions(report, ledger.decisions, entries)
 
-  decisions_are_those_that_count(report, ledger, entries)
-  prove every decision in ledger.decisions { is_choice_of(decision, entries) } by {
-    outcome_is_choice(decision, ledger, entries)
-  }
-
+  decisions_match_moves(report, ledger, entries)
   if verdict(ledger.decisions) is :approved(quote) {
     prove every resolution in ledger.decisions {
       if goes_against(resolution, quote.entry.id, ledger.decisions) {
@@ -166,20 +212,10 @@ proof fn resolutions_are_kept(report: Report, ledger: Ledger, entries: [Entry]) 
 }
 
 proof fn status_is_as_decided(report: Report, ledger: Ledger, entries: [Entry]) {
-  require is_made_from(ledger, entries), shows_voids(report, ledger), is_transitive(entries)
-  require report.decisions == standing(ledger.decisions).map(decision => entry_view(decision.entry))
-  require report.status
-    == if ledger.request is none { :awaiting_request } else { status_of(verdict(ledger.decisions)) }
-  require if verdict(ledger.decisions) is :approved(quote) {
-    report.approved == approved_view(quote)
-  }
-
+  require shows_ledger(report, ledger, entries)
   claim status_fits_decisions(report, entries)
 
-  prove every decision in ledger.decisions { is_choice_of(decision, entries) } by {
-    outcome_is_choice(decision, ledger, entries)
-  }
-
+  decisions_match_moves(report, ledger, entries)
   prove every decision in ledger.decisions { has_origin(decision, report, entries) } by {
     cancelling_has_origin(decision, report, ledger, entries)
   }
@@ -228,33 +264,11 @@ proof fn approved_quote_was_approved(quote: Quote, ledger: Ledger, entries: [Ent
   claim was_approved(quote.entry.id, quote.amount, entries)
 }
 
-spec fn shows_voids(report: Report, ledger: Ledger) -> Bool {
-  report.void.size == ledger.voids.size
-    and every at, void in ledger.voids { report.void[at].move.id == void.entry.id }
-}
-
-proof fn decisions_are_those_that_count(report: Report, ledger: Ledger, entries: [Entry]) {
-  require is_made_from(ledger, entries), shows_voids(report, ledger)
-  claim every entry in entries { is_shown_void(entry, report) == ledger.has_void(entry) }
-  claim every entry in entries {
-    counts_as_decision(entry, report, entries) == ledger.has_decision(entry)
-  }
-}
-
 proof fn decisions_are_shown(report: Report, ledger: Ledger, entries: [Entry]) {
-  require is_made_from(ledger, entries), shows_voids(report, ledger)
-  require report.decisions == standing(ledger.decisions).map(decision => entry_view(decision.entry))
+  require shows_ledger(report, ledger, entries)
   claim shows_standing_decisions(report, entries)
 
-  decisions_are_those_that_count(report, ledger, entries)
-  prove every decision in ledger.decisions { is_choice_of(decision, entries) } by {
-    outcome_is_choice(decision, ledger, entries)
-  }
-
-  prove every decision in ledger.decisions {
-    entries.has(decision.entry) and counts_as_decision(decision.entry, report, entries)
-  }
-
+  decisions_match_moves(report, ledger, entries)
   prove every view in report.decisions {
     any decision in ledger.decisions { shows(view, decision.entry) }
   }
@@ -265,7 +279,7 @@ proof fn decisions_are_shown(report: Report, ledger: Ledger, entries: [Entry]) {
 }
 
 proof fn sound_decisions_count(report: Report, ledger: Ledger, entries: [Entry]) {
-  require is_made_from(ledger, entries), shows_voids(report, ledger), is_transitive(entries)
+  require shows_ledger(report, ledger, entries)
   claim voids_no_sound_decision(report, entries)
 
   prove every decision in ledger.decisions { has_origin(decision, report, entries) } by {
@@ -280,15 +294,10 @@ proof fn sound_decisions_count(report: Report, ledger: Ledger, entries: [Entry])
 }
 
 proof fn bound_defies(entry: Entry, report: Report, ledger: Ledger, entries: [Entry]) {
-  require is_made_from(ledger, entries),
-    shows_voids(report, ledger),
-    is_bound(entry, ledger.decisions)
+  require shows_ledger(report, ledger, entries), is_bound(entry, ledger.decisions)
   claim defies_resolution(entry, report, entries)
 
-  decisions_are_those_that_count(report, ledger, entries)
-  prove every decision in ledger.decisions { is_choice_of(decision, entries) } by {
-    outcome_is_choice(decision, ledger, entries)
-  }
+  decisions_match_moves(report, ledger, entries)
 }
 
 spec fn is_view_of(view: WorkView, item: Assessed) -> Bool {
@@ -343,20 +352,16 @@ proof fn first_amounts_are_shown(views: [WorkView], assessed: [Assessed], ledger
   claim views.sum(work => cost_of(work)) == ledger.records.sum(record => record.spent)
 }
 
-spec fn is_from(item: Assessed, ledger: Ledger) -> Bool {
-  any made in ledger.records { is_present(item.work, made, ledger.corrections) }
-}
-
 proof fn urgent_work_saw_no_decision(
   report: Report,
   item: Assessed,
   ledger: Ledger,
   entries: [Entry],
 ) {
-  require is_made_from(ledger, entries), shows_voids(report, ledger), is_from(item, ledger)
+  require shows_ledger(report, ledger, entries), is_judged_in(item, ledger, entries)
   claim item.work.record.is_urgent() == is_urgent(item.work.record.entry, report, entries)
 
-  decisions_are_those_that_count(report, ledger, entries)
+  decisions_match_moves(report, ledger, entries)
 }
 
 proof fn rivals_have_lost(
@@ -366,21 +371,11 @@ proof fn rivals_have_lost(
   ledger: Ledger,
   entries: [Entry],
 ) {
-  require is_made_from(ledger, entries), shows_voids(report, ledger)
-  require every at, entry in entries { entry.position() == at }
-  require report.decisions == standing(ledger.decisions).map(decision => entry_view(decision.entry))
+  require shows_ledger(report, ledger, entries)
   require entries.has(move), outlasts_rivals(move, quote, ledger.decisions)
   claim is_unopposed(move, quote.entry.id, report, entries)
 
-  decisions_are_those_that_count(report, ledger, entries)
-  prove every decision in ledger.decisions { is_choice_of(decision, entries) } by {
-    outcome_is_choice(decision, ledger, entries)
-  }
-
-  prove every decision in ledger.decisions {
-    entries.has(decision.entry) and counts_as_decision(decision.entry, report, entries)
-  }
-
+  decisions_match_moves(report, ledger, entries)
   losers_have_lost(report, ledger, entries)
   listing_finds_decisions(report.decisions, standing(ledger.decisions), entries)
 }
@@ -392,20 +387,12 @@ proof fn covered_work_has_backing(
   ledger: Ledger,
   entries: [Entry],
 ) {
-  require is_made_from(ledger, entries), shows_voids(report, ledger)
-  require every at, entry in entries { entry.position() == at }
-  require report.decisions == standing(ledger.decisions).map(decision => entry_view(decision.entry))
-  require is_from(item, ledger), entries.has(item.work.record.entry)
-  require ledger.has_corrections_in(entries)
-  require item.cover == :covered(quote), is_backed(item, ledger.decisions, ledger.corrections)
+  require shows_ledger(report, ledger, entries), is_judged_in(item, ledger, entries)
+  require item.cover == :covered(quote)
   claim has_backing(item.work.record.entry, item.work.spent, quote.entry.id, report, entries)
 
   urgent_work_saw_no_decision(report, item, ledger, entries)
-  decisions_are_those_that_count(report, ledger, entries)
-  prove every decision in ledger.decisions {
-    entries.has(decision.entry) and counts_as_decision(decision.entry, report, entries)
-  }
-
+  decisions_match_moves(report, ledger, entries)
   if item.work.record.is_urgent() {
     prove every decision in ledger.decisions {
       if outlasts_rivals(decision.entry, quote, ledger.decisions) {
@@ -423,10 +410,6 @@ proof fn covered_work_has_backing(
       signer_saw_enough(decision.entry, item.work.record.entry, item.work.spent, ledger, entries)
     }
   } else {
-    prove every decision in ledger.decisions { is_choice_of(decision, entries) } by {
-      outcome_is_choice(decision, ledger, entries)
-    }
-
     rivals_have_lost(report, item.work.record.entry, quote, ledger, entries)
   }
 }
@@ -437,18 +420,7 @@ proof fn covered_work_is_approved(
   ledger: Ledger,
   entries: [Entry],
 ) {
-  require is_made_from(ledger, entries), shows_voids(report, ledger)
-  require every at, entry in entries { entry.position() == at }
-  require report.decisions == standing(ledger.decisions).map(decision => entry_view(decision.entry))
-  require are_views_of(report.work, assessed), ledger.has_corrections_in(entries)
-  require every item in assessed {
-    is_from(item, ledger) and entries.has(item.work.record.entry)
-  }
-
-  require every item in assessed {
-    if item.cover is :covered(_) { is_backed(item, ledger.decisions, ledger.corrections) }
-  }
-
+  require shows_work(report, assessed, ledger, entries)
   claim covers_only_approved_work(report, entries)
 
   prove every at, item in assessed {
@@ -474,33 +446,48 @@ spec fn is_on_approved_quote(view: WorkView, item: Assessed, entries: [Entry]) -
     and was_approved(quote.entry.id, quote.amount, entries)
 }
 
-proof fn covered_work_fits(report: Report, assessed: [Assessed], ledger: Ledger, entries: [Entry]) {
-  require is_made_from(ledger, entries), are_views_of(report.work, assessed)
-  require every item in assessed {
-    is_from(item, ledger)
-      and if item.cover is :covered(_) { is_backed(item, ledger.decisions, ledger.corrections) }
+proof fn cover_is_from_approved_quote(
+  view: WorkView,
+  item: Assessed,
+  ledger: Ledger,
+  entries: [Entry],
+) {
+  require ledger.is_true_to(entries), is_judged_in(item, ledger, entries), is_view_of(view, item)
+  require item.cover is :covered(_)
+  claim is_on_approved_quote(view, item, entries)
+
+  if item.cover is :covered(quote) {
+    prove ledger.quotes.has(quote) and entries.has(quote.entry)
+    prove was_approved(quote.entry.id, quote.amount, entries)
   }
+}
 
-  require every item in assessed {
-    entries.has(item.work.record.entry) and if item.cover is :withdrawn { item.work.spent == 0 }
-  }
-
-  require each_record_fits(assessed),
-    is_within_each_estimate(assessed),
-    is_within_an_estimate(assessed)
-  require report.spending.covered == assessed.sum(item => covered_amount(item))
-  claim covers_no_more_than_approved(report, entries)
-  claim covers_only_what_fits(report, entries)
-
-  prove every at, item in assessed {
+proof fn covered_work_is_on_approved_quotes(
+  report: Report,
+  assessed: [Assessed],
+  ledger: Ledger,
+  entries: [Entry],
+) {
+  require shows_work(report, assessed, ledger, entries)
+  claim every at, item in assessed {
     if item.cover is :covered(_) { is_on_approved_quote(report.work[at], item, entries) }
   } by {
-    if item.cover is :covered(quote) {
-      prove ledger.quotes.has(quote) and entries.has(quote.entry)
-      prove was_approved(quote.entry.id, quote.amount, entries)
-    }
+    cover_is_from_approved_quote(report.work[at], item, ledger, entries)
   }
+}
 
+proof fn covered_totals_fit(
+  report: Report,
+  assessed: [Assessed],
+  ledger: Ledger,
+  entries: [Entry],
+) {
+  require shows_work(report, assessed, ledger, entries)
+  require is_within_each_estimate(assessed), is_within_an_estimate(assessed)
+  require report.spending.covered == assessed.sum(item => covered_amount(item))
+  claim covers_no_more_than_approved(report, entries)
+
+  covered_work_is_on_approved_quotes(report, assessed, ledger, entries)
   prove every item in assessed {
     if item.cover is :covered(quote) {
       has_room(quote.entry.id, covered_under(quote.entry.id, report.work), entries)
@@ -508,12 +495,29 @@ proof fn covered_work_fits(report: Report, assessed: [Assessed], ledger: Ledger,
   } by {
     if item.cover is :covered(quote) { covered_under_is_covered_on(quote, report.work, assessed) }
   }
+}
 
+proof fn covered_records_fit(
+  report: Report,
+  assessed: [Assessed],
+  ledger: Ledger,
+  entries: [Entry],
+) {
+  require shows_work(report, assessed, ledger, entries), each_record_fits(assessed)
+  claim covers_only_what_fits(report, entries)
+
+  covered_work_is_on_approved_quotes(report, assessed, ledger, entries)
   prove every item in assessed {
     spent_with(item.work.record.entry, report.work, entries)
       == assessed.sum(other => charged_unless_later(other, item.work))
   } by {
     spent_with_is_charged(item.work, report.work, assessed, entries)
+  }
+
+  prove every item in assessed {
+    if item.cover is :covered(quote) and item.work.spent > 0 {
+      has_room(quote.entry.id, spent_with(item.work.record.entry, report.work, entries), entries)
+    }
   }
 }
 
@@ -544,13 +548,7 @@ proof fn covered_under_is_covered_on(quote: Quote, views: [WorkView], assessed: 
 }
 
 proof fn rulings_are_real(report: Report, assessed: [Assessed], ledger: Ledger, entries: [Entry]) {
-  require ledger.is_true_to(entries), are_views_of(report.work, assessed)
-  require every at, entry in entries { entry.position() == at }
-  require every item in assessed {
-    entries.has(item.work.record.entry)
-      and is_justified_by_rulings(item.cover, item.work, ledger.rulings)
-  }
-
+  require shows_work(report, assessed, ledger, entries)
   claim shows_only_real_rulings(report, entries)
 }
 
@@ -560,14 +558,7 @@ proof fn urgent_rulings_are_kept(
   ledger: Ledger,
   entries: [Entry],
 ) {
-  require is_made_from(ledger, entries), shows_voids(report, ledger)
-  require ledger.has_urgent_rulings_in(entries), are_views_of(report.work, assessed)
-  require every item in assessed {
-    is_from(item, ledger)
-      and entries.has(item.work.record.entry)
-      and heeds_rulings(item, ledger.rulings)
-  }
-
+  require shows_work(report, assessed, ledger, entries)
   claim keeps_rulings_on_urgent_work(report, entries)
 
   prove every item in assessed {
