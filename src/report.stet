@@ -1,17 +1,18 @@
 // A case as callers see it. It's made from the case's moves alone.
-part proofs/report, proofs/corrections
+part terms/report, proofs/report
+part proofs/report/cover, proofs/report/decisions, proofs/report/records, proofs/report/rulings
 
 import json { Json }
-import ./decisions { Quote, standing, verdict, Verdict }
+import ./decisions { Quote, standing, Verdict, verdict }
 import ./history { Entry, has_distinct_ids, History }
 import ./ledger { Flaw, goes_against, Ledger }
 import ./moves { Act, Kwacha, MoveId, Signed, UnixSeconds }
 import ./people { Name }
 import ./promises {
-  answers, counts_no_more_than_first_said, ratifies_no_more_than_seen, shows_present_figures,
-  covers_no_more_than_approved, covers_only_approved_work, covers_only_what_fits, is_finished_fits,
-  keeps_cancellations, keeps_rulings_on_urgent_work, needs_fit, shows_all_work,
-  shows_each_record_once, shows_only_real_rulings, shows_standing_decisions, status_fits_decisions,
+  answers, counts_no_more_than_first_said, covers_no_more_than_approved, covers_only_approved_work,
+  covers_only_what_fits, is_finished_fits, keeps_cancellations, keeps_rulings_on_urgent_work,
+  needs_fit, ratifies_no_more_than_seen, shows_all_work, shows_each_record_once,
+  shows_only_real_rulings, shows_present_figures, shows_standing_decisions, status_fits_decisions,
   totals_fit, voids_no_sound_decision, was_approved,
 }
 import ./records { Record, Work }
@@ -150,40 +151,37 @@ pub fn Report.new(id: MoveId, stored: [(MoveId, Signed)]) -> Report {
     latest: history.latest(),
   }
 
+  // The lemmas' premises
   proof seeing_is_transitive(entries)
   prove shows_ledger(report, ledger, entries)
   prove are_views_of(report.work, assessed)
   prove shows_work(report, assessed, ledger, entries)
-  proof needs_are_as_shown(report.work, assessed)
-  proof totals_are_as_shown(report.work, assessed)
-  proof first_amounts_are_shown(report.work, assessed, ledger)
-  proof all_work_is_shown(report, stored, entries, held)
+
+  // Decisions
+  proof if decided is :approved(quote) { approved_quote_was_approved(quote, ledger, entries) }
+  proof status_is_as_decided(report, ledger, entries)
+  proof decisions_are_shown(report, ledger, entries)
+  proof sound_decisions_count(report, ledger, entries)
+  proof cancellations_are_kept(report, ledger, entries)
+  proof resolutions_are_kept(report, ledger, entries)
+
+  // Cover
   proof covered_work_is_approved(report, assessed, ledger, entries)
   proof covered_totals_fit(report, assessed, ledger, entries)
   proof covered_records_fit(report, assessed, ledger, entries)
+
+  // Rulings
   proof rulings_are_real(report, assessed, ledger, entries)
   proof urgent_rulings_are_kept(report, assessed, ledger, entries)
-  proof corrections_are_shown(report, assessed, ledger, entries)
-  proof if decided is :approved(quote) { approved_quote_was_approved(quote, ledger, entries) }
-  proof decisions_are_shown(report, ledger, entries)
-  proof sound_decisions_count(report, ledger, entries)
-  proof status_is_as_decided(report, ledger, entries)
-  proof cancellations_are_kept(report, ledger, entries)
-  proof resolutions_are_kept(report, ledger, entries)
-  report
-}
+  proof ratifications_are_as_seen(report, assessed, ledger, entries)
 
-// This takes a clash's sides from the ledger, since they can't be told without judging the moves.
-spec fn keeps_resolutions(report: Report, decisions: [Decision], entries: [Entry]) -> Bool {
-  if report.approved is some(approved) {
-    every resolution in decisions {
-      if goes_against(resolution, approved.estimate, decisions) {
-        any entry in entries {
-          answers(entry, resolution.entry, approved.estimate, report, entries)
-        }
-      }
-    }
-  }
+  // Records
+  proof all_work_is_shown(report, stored, entries, held)
+  proof corrections_are_shown(report, assessed, ledger, entries)
+  proof needs_are_as_shown(report.work, assessed)
+  proof totals_are_as_shown(report.work, assessed)
+  proof first_amounts_are_shown(report.work, assessed, ledger)
+  report
 }
 
 table status_of(decided: Verdict) -> Status {
