@@ -1,18 +1,16 @@
 // The stored data, and the rules that it follows. Rows are kept in memory, and each change is
 // synced to a log on disk before its response is sent.
-part proofs/state
 
 import server/private_rows { Private }
 import server/saved_state { Tx }
 import server/store
+import ./byte_totals { add_size, bytes_saved_by, SizeDigit }
 import ./moves { Signed }
 import ./people { Person }
+import ./quotas { max_bytes_by_author }
 
 // The lowest of the members' roles that may manage accounts. None gives any say in a case.
 pub const admin_role = 1
-
-// Moves are kept in memory and never removed, so this bounds what one account can take of it.
-pub const max_bytes_by_author = 10_000_000
 
 // A district, a case and a move's id. Nothing records when a move arrived.
 pub type MoveKey = (Text, Text, Text)
@@ -21,15 +19,11 @@ pub fn key_of(signed: Signed) -> MoveKey {
   (signed.by.district, signed.move.case_id(), signed.move.id())
 }
 
-// A move's size is indexed as up to three digits in this base. The largest has about 38,000 bytes.
-const base = 40
-type MoveSize = Int where 0 <= it < base * base * base
-
 // Each key begins with the district, so that no quota can count another district's moves.
 pub data MoveIndexes {
   author: store.Index<(Text, Text)>,
   author_in_case: store.Index<(Text, Text, Text)>,
-  size_digit: store.Index<(Text, Text, Int, Int)>,  // a district, an author, a place and its digit
+  size_digit: store.Index<SizeDigit>,
 }
 
 MoveIndexes is store.Indexes<MoveKey, Private<Signed>> {
@@ -37,16 +31,7 @@ MoveIndexes is store.Indexes<MoveKey, Private<Signed>> {
     move = stored.read_for_index(@author).move
     @author.add((key.0, move.author))
     @author_in_case.add((key.0, move.author, key.1))
-
-    size: MoveSize = move.byte_count()
-    @size_digit.add((key.0, move.author, 1, size % base))
-    if size >= base {
-      @size_digit.add((key.0, move.author, base, size / base % base))
-    }
-
-    if size >= base * base {
-      @size_digit.add((key.0, move.author, base * base, size / (base * base)))
-    }
+    add_size(edit @size_digit, key.0, move.author, move.byte_count())
   }
 }
 
@@ -57,27 +42,6 @@ pub type State {
 }
 
 pub State is store.Tables
-
-// The total for all of this person's moves, including those that are void or held.
-// It's added up as in a column sum, from how many have each digit in each place of their size. That
-// reads no move. An index could keep the total itself, but a proof can only see into its counts.
-pub fn State.bytes_saved_by(self, author: Person) -> Int {
-  @column_total(author, 1) + @column_total(author, base) + @column_total(author, base * base)
-}
-
-fn State.column_total(self, author: Person, place: Int) -> Int {
-  claim result == place * @digit_sum(author, place, below: base)
-
-  var total = 0
-  for digit in 1..base {
-    invariant total == @digit_sum(author, place, below: digit)
-
-    total += digit
-      * @moves.count_by(it => it.size_digit, (author.district, author.name, place, digit))
-  }
-
-  place * total
-}
 
 pub spec fn State.has_same_moves(self, other: State, district: Str) -> Bool {
   every key: MoveKey {
@@ -136,7 +100,7 @@ pub State is saved_state.Stored {
     // quota.
     within_quota = moves.size() == before.moves.size()
       or (people.get(tx.user_id) is some(author)
-        and after.bytes_saved_by(author) <= max_bytes_by_author)
+        and bytes_saved_by(after, author) <= max_bytes_by_author)
     tx.guard_rule("no move takes its author past their quota of bytes", within_quota)
   }
 }

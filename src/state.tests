@@ -1,16 +1,13 @@
 // These tests break each rule in `State.rules` on purpose. The routes never do, so nothing else
 // would notice if a rule were weakened or removed.
-import json
 import ./cast { nurse, officer }
-import ./moves { Act, Move, Note, Request }
-import ./story { cancellation_of_size }
+import ./moves { Note }
+import ./story { cancellation_of_size, request_by }
 
-fn request(note: Note) -> Signed {
-  act: Act = :request(Request { equipment: :pump, note })
-  Signed { move: Move { author: "mercy", seen: [], signed_at: 0, act }, by: nurse }
-}
+fn request(note: Note) -> Signed { Signed { move: request_by("mercy", note: note), by: nurse } }
 
-fn put(edit state: State, signed: Signed) {
+// Saves a move whatever the rules and the quotas say, as an older release might have.
+pub fn put(edit state: State, signed: Signed) {
   state.moves.put(key_of(signed), Private(signed.by.district, signed))
 }
 
@@ -76,51 +73,4 @@ test "no move takes its author past their quota of bytes" {
 
   expect broken
     == if excess == 0 { none } else { some("no move takes its author past their quota of bytes") }
-}
-
-test "a person's total is that of their own moves, and of no other district's" (
-  notes: List<(Note, u8)>,
-) {
-  authors = [nurse, Person { ..nurse, name: "mercy-2" }, Person { ..nurse, district: "zomba" }]
-  var state = State {}, totals = [0, 0, 0]
-  for signed_at, (note, drawn) in notes {
-    which = Int(drawn) % 3
-    move = Move { ..request(note).move, author: authors[which].name, signed_at }
-    put(edit state, Signed { move, by: authors[which] })
-    totals[which] += json.encode(move).size
-    for at, author in authors { expect state.bytes_saved_by(author) == totals[at] }
-  }
-}
-
-test "a total counts every digit of every size" {
-  var state = State {}, total = 0
-  case = request("No water").move.id()
-  for signed_at, size in List.filled_by(1_400, i => 300 + i)
-      + List.filled_by(340, i => 1_700 + 99 * i) {
-    put(edit state, Signed {
-      move: cancellation_of_size(size, "mercy", case, signed_at),
-      by: nurse,
-    })
-
-    total += size
-    expect state.bytes_saved_by(nurse) == total
-  }
-}
-
-test "the largest move of each kind can be saved, and counts in full" (act: Act) {
-  id = request("No water").move.id()
-  var padded = json.decode<json.Tree>(json.encode(act))
-  if act is not :approve(_) { expect padded.put_at(["note"], :text("\n".repeat(2_000))) }
-  by = Person { ..nurse, name: "m".repeat(64), district: "d".repeat(64) }
-  move = Move {
-    author: by.name,
-    case: if act is :request(_) { none } else { id },
-    seen: List.filled(if act is :request(_) { 0 } else { 500 }, id),
-    signed_at: 253_402_300_799,
-    act: json.decode<Act>(padded.json()),
-  }
-
-  var state = State {}
-  put(edit state, Signed { move, by })
-  expect state.bytes_saved_by(by) == json.encode(move).size
 }

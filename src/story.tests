@@ -3,8 +3,8 @@ import json
 import ./cast { nurse, officer, technician }
 import ./ledger { Flaw }
 import ./moves {
-  Act, Approval, Estimate, Kwacha, Move, MoveId, Reason, Request, Resolution, Signed, UnixSeconds,
-  WorkCorrection, WorkDone, WorkReview,
+  Act, Approval, Estimate, Kwacha, Move, MoveId, Note, Reason, Request, Resolution, Signed,
+  UnixSeconds, WorkCorrection, WorkDone, WorkReview,
 }
 import ./people { Name, Person }
 import ./report { Report }
@@ -30,6 +30,10 @@ pub fn correct(work: MoveId, spent: Kwacha, is_finished: Bool = false) -> Act {
   :correct(WorkCorrection { work, spent, is_finished, note: "I mistyped it" })
 }
 
+pub fn request_by(author: Name, signed_at: UnixSeconds = 0, note: Note = "No water") -> Move {
+  Move { author, seen: [], signed_at, act: :request(Request { equipment: :pump, note }) }
+}
+
 // A move with just this many bytes of JSON. It names its case over and over, and its note has the
 // rest.
 pub fn cancellation_of_size(
@@ -47,8 +51,7 @@ pub fn cancellation_of_size(
 pub data Story { case: MoveId, moves: List<(MoveId, Signed)> }
 
 pub fn Story.new() -> Story {
-  act: Act = :request(Request { equipment: :pump, note: "No water" })
-  move = Move { author: nurse.name, seen: [], signed_at: 0, act }
+  move = request_by(nurse.name)
   Story { case: move.id(), moves: [(move.id(), Signed { move, by: nurse })] }
 }
 

@@ -10,15 +10,10 @@ import ./access { Viewer }
 import ./history { History }
 import ./moves { Move, MoveId, Signed }
 import ./people { Person }
-import ./state { database, has_plain_note, is_move_by, key_of, max_bytes_by_author, MoveKey, State }
+import ./quotas { bytes_with, check_room, is_at_limit, own_rows, own_rows_in_case }
+import ./state { database, has_plain_note, is_move_by, key_of, MoveKey, State }
 
 const max_moves_in_batch = 200
-const max_moves_by_author = 20_000
-const max_moves_by_author_in_case = 100
-
-// A full case still takes each person's first few moves, so that others can't freeze it.
-const moves_in_full_case = 500
-const moves_reserved_for_author = 10
 
 pub fn add_routes(edit router: http.Router<Text>) {
   router.with(http.Options { max_body: 2_000_000 }, group => group.write("POST /moves", upload))
@@ -207,56 +202,6 @@ fn save(edit state: State, signed: Signed) -> Bool {
   check_room(state, signed, case: key.1)
   state.moves.insert(key, Private(signed.by.district, signed))
   true
-}
-
-spec fn is_at_limit(state: State, signed: Signed) -> Bool {
-  case = key_of(signed).1
-  own_in_case = own_rows_in_case(state, signed.by, case).size()
-  (case_size(state, signed.by, case) >= 500 and own_in_case >= 10)
-    or own_in_case >= 100
-    or own_rows(state, signed.by).size() >= 20_000
-    or bytes_with(state, signed) > 10_000_000
-}
-
-spec fn case_size(state: State, by: Person, case: Text) -> Int {
-  state.moves.count_in(:under((by.district, case)))
-}
-
-spec fn own_rows_in_case(
-  state: State,
-  by: Person,
-  case: Text,
-) -> SpecMap<MoveKey, Private<Signed>> {
-  state.moves.rows_with(it => it.author_in_case, (by.district, by.name, case))
-}
-
-spec fn own_rows(state: State, by: Person) -> SpecMap<MoveKey, Private<Signed>> {
-  state.moves.rows_with(it => it.author, (by.district, by.name))
-}
-
-spec fn bytes_with(state: State, signed: Signed) -> Int {
-  state.bytes_saved_by(signed.by) + signed.move.byte_count()
-}
-
-fn check_room(state: State, signed: Signed, case: Text) {
-  by = signed.by
-  in_case = state.moves.count_by(it => it.author_in_case, (by.district, by.name, case))
-  is_full = state.moves.count_under((by.district, case)) >= moves_in_full_case
-  if is_full and in_case >= moves_reserved_for_author {
-    fail error.conflict("This case is full, and you have had your share of it.", code: "case_full")
-  }
-
-  in_all = state.moves.count_by(it => it.author, (by.district, by.name))
-  if in_case >= max_moves_by_author_in_case or in_all >= max_moves_by_author {
-    fail error.conflict("You have made as many moves as one person may.", code: "too_many_moves")
-  }
-
-  if signed.move.byte_count() > max_bytes_by_author - state.bytes_saved_by(by) {
-    fail error.conflict(
-      "Your moves would take more room than one person may.",
-      code: "too_many_bytes",
-    )
-  }
 }
 
 pub data StoredMove { id: MoveId, move: Move, by: Person }

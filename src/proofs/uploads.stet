@@ -2,17 +2,7 @@
 part of uploads
 
 import ../privacy { Accepted, after_upload, end_alike, Outcome }
-import ../state { same_size, same_total }
-
-// The quotas on one person count the same on both.
-proof fn same_own_counts(first: State, second: State, by: Person, case: Text) {
-  require first.has_same_moves(second, by.district)
-  claim own_rows(first, by).size() == own_rows(second, by).size()
-  claim own_rows_in_case(first, by, case).size() == own_rows_in_case(second, by, case).size()
-
-  same_size(own_rows(first, by), own_rows(second, by))
-  same_size(own_rows_in_case(first, by, case), own_rows_in_case(second, by, case))
-}
+import ../quotas { same_counts }
 
 fn refusal_of(state: State, signed: Signed) -> error.Error? {
   claim (result is not none)
@@ -32,8 +22,7 @@ proof fn same_refusal(first: State, second: State, signed: Signed) {
     if refusal_of(second, signed) returns theirs { identical(ours, theirs) }
   }
 
-  same_own_counts(first, second, signed.by, key_of(signed).1)
-  same_total(first, second, signed.by)
+  same_counts(first, second, signed.by, key_of(signed).1)
 }
 
 // After `n` moves of a batch, both have given the same answers, and still look alike.

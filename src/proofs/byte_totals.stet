@@ -1,24 +1,28 @@
 // Shows that a person's total of bytes follows from their district's moves.
-part of state
+part of byte_totals
 
-spec fn State.rows_with_digit(
-  self,
+import server/private_rows { Private }
+import ../moves { Signed }
+import ../state { MoveKey }
+
+spec fn rows_with_digit(
+  state: State,
   author: Person,
   place: Int,
   digit: Int,
 ) -> SpecMap<MoveKey, Private<Signed>> {
-  @moves.rows_with(it => it.size_digit, (author.district, author.name, place, digit))
+  state.moves.rows_with(it => it.size_digit, (author.district, author.name, place, digit))
 }
 
 // The sum of the smaller digits in one place of this person's moves' sizes. The store counts only
 // up to 2^50 rows.
-spec fn State.digit_sum(self, author: Person, place: Int, below: Size) -> Int {
+spec fn digit_sum(state: State, author: Person, place: Int, below: Size) -> Int {
   decreases below
 
   if below <= 1 { return 0 }
   digit = below - 1
-  @digit_sum(author, place, digit)
-    + digit * min(@rows_with_digit(author, place, digit).size(), 1 << 50)
+  digit_sum(state, author, place, digit)
+    + digit * min(rows_with_digit(state, author, place, digit).size(), 1 << 50)
 }
 
 pub proof fn same_size(
@@ -32,20 +36,20 @@ pub proof fn same_size(
 proof fn same_digit_sum(first: State, second: State, author: Person, place: Int, below: Size) {
   require first.has_same_moves(second, author.district)
   decreases below
-  claim first.digit_sum(author, place, below) == second.digit_sum(author, place, below)
+  claim digit_sum(first, author, place, below) == digit_sum(second, author, place, below)
 
   if below > 1 {
     same_digit_sum(first, second, author, place, below - 1)
     same_size(
-      first.rows_with_digit(author, place, below - 1),
-      second.rows_with_digit(author, place, below - 1),
+      rows_with_digit(first, author, place, below - 1),
+      rows_with_digit(second, author, place, below - 1),
     )
   }
 }
 
 pub proof fn same_total(first: State, second: State, author: Person) {
   require first.has_same_moves(second, author.district)
-  claim first.bytes_saved_by(author) == second.bytes_saved_by(author)
+  claim bytes_saved_by(first, author) == bytes_saved_by(second, author)
 
   // Each of the three columns adds up alike.
   same_digit_sum(first, second, author, 1, base)
