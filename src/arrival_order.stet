@@ -4,8 +4,8 @@ import ./access { Viewer }
 import ./cases
 import ./moves { MoveId, Signed }
 import ./report { Report }
+import ./saving { save_all }
 import ./state { key_of, State }
-import ./uploads { save_all }
 
 // Two servers start alike, and are sent the same moves, in any order and with any repeats. If both
 // accept them all, they show anyone the same case.

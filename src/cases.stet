@@ -1,19 +1,20 @@
-// The routes that show cases.
+// The routes that show cases, and give devices their moves.
 part proofs/cases
 
 import error
 import json { Json }
-import server/http { Request, SignedIn }
+import server/http { Request, Response, SignedIn }
 import server/verbs { Verbs }
 import ./access { Viewer }
-import ./moves { MoveId }
-import ./people { Name }
+import ./moves { Move, MoveId }
+import ./people { Name, Person }
 import ./report { MoveView, Need, Report, Status, Totals }
 import ./state { database, State }
 
 pub fn add_routes(edit router: http.Router<Text>) {
   router.read("GET /cases", list)
   router.read("GET /cases/:id", show)
+  router.read("GET /cases/:id/moves", download)
 }
 
 fn show(caller: SignedIn<Text>, request: Request, id: MoveId) -> Report {
@@ -24,6 +25,28 @@ pub fn report_for(state: State, viewer: Viewer, id: MoveId) -> Report {
   stored = viewer.moves_of(state, id)
   if stored.is_empty() { fail error.not_found() }
   Report(id, stored)
+}
+
+pub data StoredMove { id: MoveId, move: Move, by: Person }
+pub data StoredMoves is Json { moves: List<StoredMove> }
+
+// The JSON is written inside the read, where a very large case can go past the limit on CPU time.
+fn download(caller: SignedIn<Text>, request: Request, id: MoveId) -> Response {
+  database.read(request, state => {
+    http.json_of(200, moves_for(state, access.viewer_for(state, caller), id))
+  })
+}
+
+pub fn moves_for(state: State, viewer: Viewer, id: MoveId) -> StoredMoves {
+  stored = viewer.moves_of(state, id)
+  if stored.is_empty() { fail error.not_found() }
+  StoredMoves {
+    moves: stored.map(((move_id, signed)) => StoredMove {
+      id: move_id,
+      move: signed.move,
+      by: signed.by,
+    }),
+  }
 }
 
 pub type PageSize = Int where 1 <= it <= 200

@@ -2,11 +2,12 @@
 // this. Each function runs a route's code on two servers that agree only on the caller's district.
 import error
 import ./access { Viewer }
-import ./cases { Page, Wanted }
+import ./cases { Page, StoredMoves, Wanted }
 import ./moves { Move, MoveId }
 import ./people { Person }
+import ./saving
 import ./state { State }
-import ./uploads { Receipts, StoredMoves }
+import ./uploads { Receipts }
 
 pub type Outcome<T> = replied(T) | refused(error.Error)
 
@@ -32,8 +33,8 @@ pub fn downloads_alike(first: State, second: State, viewer: Viewer, id: MoveId) 
   proved require first.has_same_moves(second, viewer.district())
   claim result
 
-  ours = outcome(() => uploads.moves_for(first, viewer, id))
-  theirs = outcome(() => uploads.moves_for(second, viewer, id))
+  ours = outcome(() => cases.moves_for(first, viewer, id))
+  theirs = outcome(() => cases.moves_for(second, viewer, id))
   proof viewer.reads_alike(first, second, id)
   proof_only(identical(ours, theirs))
 }
@@ -64,7 +65,7 @@ pub fn uploads_alike(
 
   ours = after_upload(first, member_id, batch)
   theirs = after_upload(second, member_id, batch)
-  proof uploads.same_uploads(first, second, member_id, by, batch)
+  proof saving.same_uploads(first, second, member_id, by, batch)
   proof_only(end_alike(ours, theirs, by.district))
 }
 
@@ -73,7 +74,7 @@ pub data Accepted { state: State, are_new: List<Bool> }
 // The store discards the edits of a batch that's refused.
 pub fn after_upload(before: State, member_id: Str, batch: [Move]) -> Outcome<Accepted> {
   var state = copy before
-  are_new = uploads.accept(edit state, member_id, batch) catch refusal { return :refused(refusal) }
+  are_new = saving.accept(edit state, member_id, batch) catch refusal { return :refused(refusal) }
   :replied(Accepted { state, are_new })
 }
 

@@ -1,7 +1,7 @@
 import json
 import random
 import ./cast { other_nurse }
-import ./moves { Act, Reason }
+import ./moves { Act, MoveId, Reason }
 import ./people { Name }
 import ./story {
   cancel, cancellation_of_size, correct, decline, estimate, ratify, reject, resolve, Story, work_on,
