@@ -1,6 +1,7 @@
 import json
 import ./cast { nurse }
-import ./moves { Act, Move, Note }
+import ./moves { Act, Move }
+import ./notes { Note }
 import ./state { put }
 import ./story { cancellation_of_size, request_by }
 

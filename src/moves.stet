@@ -2,6 +2,7 @@
 import codec
 import json { Json }
 import sha256
+import ./notes { Note }
 import ./people { Name, Person }
 
 pub type MoveId = Text where is_id(it), "must be 64 lower-case hex digits"
@@ -12,14 +13,6 @@ fn is_id(text: Str) -> Bool { text.size == 64 and text.skip(0, hex_digits) == 64
 
 // The limit keeps a whole case's total exact in any JSON reader.
 pub type Kwacha = Int where 0 <= it <= 1_000_000_000_000
-
-// JSON writers disagree about how to escape control characters, which would change a move's id.
-// Saved notes may have those from U+0080 to U+009F, so only `has_plain_note` rules those out.
-pub type Note = Text where is_note(it), "must be 1 to 2,000 bytes, with no control but newline"
-
-fn is_note(text: Str) -> Bool {
-  1 <= text.size <= 2_000 and text.bytes.all(b => b == '\n' or (b >= ' ' and b != 0x7f))
-}
 
 pub type UnixSeconds = Int where 0 <= it <= 253_402_300_799  // to the end of the year 9999
 pub type SeenIds = List<MoveId> where it.size <= 500
@@ -54,7 +47,7 @@ pub type Act =
 
 pub Act is Json { tag = :member("type") }
 
-fn Act.note(self) -> Str? {
+pub fn Act.note(self) -> Str? {
   match self {
     :request(request) => request.note
     :estimate(estimate) => estimate.note
@@ -65,12 +58,6 @@ fn Act.note(self) -> Str? {
     :ratify(review) | :decline(review) => review.note
     :correct(figures) => figures.note
   }
-}
-
-// Whether its note, if it has one, is free of control characters other than newlines.
-pub fn Act.has_plain_note(self) -> Bool {
-  note = @note() else return true
-  note.chars.all(c => c is '\n' | ' '..='~' or Int(c) >= 0xa0)
 }
 
 // A request opens a case, and its id is the case's id. Every other move names that in `case`.

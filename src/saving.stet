@@ -5,9 +5,10 @@ import error
 import server/private_rows { Private }
 import ./access
 import ./moves { Move, Signed }
+import ./notes { has_plain_note }
 import ./people { Person }
 import ./quotas { bytes_with, check_room, is_at_limit, own_rows, own_rows_in_case }
-import ./state { has_plain_note, is_move_by, key_of, MoveKey, State }
+import ./state { is_move_by, key_of, MoveKey, State }
 
 // Returns whether each move is new.
 pub fn accept(edit state: State, member_id: Str, batch: [Move]) -> List<Bool> {
@@ -19,7 +20,8 @@ pub fn accept(edit state: State, member_id: Str, batch: [Move]) -> List<Bool> {
         and state.moves.row(key) is some(stored)
         and state.people.row(member_id) is some(author)
         and is_move_by(author, key, stored)
-        and has_plain_note(key, stored))
+        and stored.read(private_rows.read_as(key.0)) is some(signed)
+        and has_plain_note(signed.move))
   }
 
   // A batch that's accepted is all there.
@@ -45,16 +47,21 @@ pub fn accept(edit state: State, member_id: Str, batch: [Move]) -> List<Bool> {
   save_all(edit state, sign_all(batch, by))
 }
 
+// A move that's already saved can always be sent again, whatever its note has.
 fn first_bad_note(state: State, by: Person, batch: [Move]) -> Int? {
-  claim if result is some(at) { 0 <= at < batch.size and has_bad_note(state, by, batch[at]) }
-  claim every at in 0..(result else batch.size) { not has_bad_note(state, by, batch[at]) }
+  claim if result is some(at) {
+    0 <= at < batch.size and not has_plain_note(batch[at]) and not is_saved(state, by, batch[at])
+  }
 
-  batch.find_where(move => has_bad_note(state, by, move))
+  claim every at in 0..(result else batch.size) {
+    has_plain_note(batch[at]) or is_saved(state, by, batch[at])
+  }
+
+  batch.find_where(move => not has_plain_note(move) and not is_saved(state, by, move))
 }
 
-// A move that's already saved can always be sent again, whatever its note has.
-fn has_bad_note(state: State, by: Person, move: Move) -> Bool {
-  not move.act.has_plain_note() and not state.moves.has((by.district, move.case_id(), move.id()))
+fn is_saved(state: State, by: Person, move: Move) -> Bool {
+  state.moves.has((by.district, move.case_id(), move.id()))
 }
 
 fn sign_all(batch: [Move], by: Person) -> List<Signed> {

@@ -6,6 +6,7 @@ import server/saved_state { Tx }
 import server/store
 import ./byte_totals { add_size, bytes_saved_by, SizeDigit }
 import ./moves { Signed }
+import ./notes { has_plain_note }
 import ./people { Person }
 import ./quotas { max_bytes_by_author }
 
@@ -90,7 +91,9 @@ pub State is saved_state.Stored {
 
     // Moves that were saved before this rule may break it.
     plain_notes = moves.all_changes(before.moves, (key, _, row) => {
-      row is some(stored) and has_plain_note(key, stored)
+      row is some(stored)
+        and stored.read(private_rows.read_as(key.0)) is some(signed)
+        and has_plain_note(signed.move)
     })
 
     kept_plain_notes = tx.keeps_rule("a new note has no control character but newline", plain_notes)
@@ -110,8 +113,4 @@ pub fn is_move_by(author: Person, key: MoveKey, stored: Private<Signed>) -> Bool
   stored.read(private_rows.read_as(key.0)) is some(signed)
     and signed.by == author
     and key == key_of(signed)
-}
-
-pub fn has_plain_note(key: MoveKey, stored: Private<Signed>) -> Bool {
-  stored.read(private_rows.read_as(key.0)) is some(signed) and signed.move.act.has_plain_note()
 }

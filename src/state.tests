@@ -1,7 +1,7 @@
 // These tests break each rule in `State.rules` on purpose. The routes never do, so nothing else
 // would notice if a rule were weakened or removed.
 import ./cast { nurse, officer }
-import ./moves { Note }
+import ./notes { Note }
 import ./story { cancellation_of_size, request_by }
 
 fn request(note: Note) -> Signed { Signed { move: request_by("mercy", note: note), by: nurse } }

@@ -3,9 +3,10 @@ import json
 import ./cast { nurse, officer, technician }
 import ./ledger { Flaw }
 import ./moves {
-  Act, Approval, Estimate, Kwacha, Move, MoveId, Note, Reason, Request, Resolution, Signed,
-  UnixSeconds, WorkCorrection, WorkDone, WorkReview,
+  Act, Approval, Estimate, Kwacha, Move, MoveId, Reason, Request, Resolution, Signed, UnixSeconds,
+  WorkCorrection, WorkDone, WorkReview,
 }
+import ./notes { Note }
 import ./people { Name, Person }
 import ./report { Report }
 
