@@ -1,4 +1,4 @@
-// The people in the tests, who are all of the district of Dedza.
+// The people in the tests.
 import ./people { Person }
 
 pub const nurse = Person { name: "mercy", district: "dedza", role: :clinic, clinic: "mua" }
@@ -16,6 +16,10 @@ pub const officer = Person { name: "grace", district: "dedza", role: :officer }
 pub const other_officer = Person { name: "blessings", district: "dedza", role: :officer }
 pub const chief = Person { name: "chifundo", district: "dedza", role: :district_officer }
 pub const other_chief = Person { name: "dalitso", district: "dedza", role: :district_officer }
+
+// These two are of another district.
+pub const outside_nurse = Person { ..nurse, name: "chisomo", district: "zomba" }
+pub const outside_technician = Person { ..technician, name: "kondwani", district: "zomba" }
 
 // Those who appear in random stories.
 pub const everyone: List<Person> = [

@@ -3,8 +3,10 @@
 import server/access_test { Customer }
 import server/request_search
 import server/scenarios
-import ./story { estimate }
-import ./scenes/helpers { after, hire, log_in, request_by, upload }
+import ./cast { chief, nurse, other_chief, technician }
+import ./people { Person }
+import ./scenes/helpers { hire, log_in, upload }
+import ./story { estimate, Story }
 
 const admin_settings: List<Text> = ["ADMIN_NAME=admin", "ADMIN_PASSWORD=admin password"]
 
@@ -12,23 +14,25 @@ pub fn with_server(scene: fn()) { scenarios.run(main, settings: admin_settings, 
 
 // Each district is a customer. The next two tests find every route by themselves.
 fn set_up_district(district: Str) -> Customer {
-  chief = hire("{district}-chief", :district_officer, district)
-  (admin, spare) = (log_in("admin"), hire("{district}-spare", :district_officer, district))
-  expect admin.put("/people/{district}-spare/access", `{"is_allowed":true}`).status() == 204
-  nurse = hire("{district}-nurse", :clinic, district)
-  technician = hire("{district}-technician", :technician, district)
-  request = request_by("{district}-nurse")
-  quote = after([request], "{district}-technician", estimate(100))
-  expect upload(nurse, [request]).status() == 200
-  expect upload(technician, [quote]).status() == 200
+  chifundo = hire(posted_to(district, chief))
+  (admin, spare) = (log_in("admin"), posted_to(district, other_chief))
+  (leaver, access) = (hire(spare), "/people/{spare.name}/access")
+  expect admin.put(access, `{"is_allowed":true}`).status() == 204
+  (mercy, thoko) = (hire(posted_to(district, nurse)), hire(posted_to(district, technician)))
+  var story = Story(posted_to(district, nurse), note: "No water in {district}")
+  quote = story.then(posted_to(district, technician), estimate(100))
+  expect upload(mercy, story.batch([story.case])).status() == 200
+  expect upload(thoko, story.batch([quote])).status() == 200
   Customer {
-    people: [chief, nurse, technician],
+    people: [chifundo, mercy, thoko],
     staff: [admin],
     staff_only: ["/people/*"],
-    leavers: [
-      (spare, admin.new_request("PUT", "/people/{district}-spare/access", `{"is_allowed":false}`)),
-    ],
+    leavers: [(leaver, admin.new_request("PUT", access, `{"is_allowed":false}`))],
   }
+}
+
+fn posted_to(district: Str, person: Person) -> Person {
+  Person { ..person, name: "{district}-{person.name}", district }
 }
 
 test "each route keeps districts apart" with scenarios {

@@ -51,9 +51,9 @@ pub fn cancellation_of_size(
 // `case` is the id of the request that begins the story.
 pub data Story { case: MoveId, moves: List<(MoveId, Signed)> }
 
-pub fn Story.new() -> Story {
-  move = request_by(nurse.name)
-  Story { case: move.id(), moves: [(move.id(), Signed { move, by: nurse })] }
+pub fn Story.new(by: Person = nurse, note: Note = "No water") -> Story {
+  move = request_by(by.name, note: note)
+  Story { case: move.id(), moves: [(move.id(), Signed { move, by })] }
 }
 
 pub fn Story.add(edit self, by: Person, act: Act, seen: List<MoveId>) -> ignorable MoveId {
@@ -71,6 +71,11 @@ pub fn Story.then(edit self, by: Person, act: Act) -> ignorable MoveId {
 pub fn Story.add_approved_estimate(edit self, amount: Kwacha = 90_000) -> (MoveId, MoveId) {
   quote = @then(technician, estimate(amount))
   (quote, @then(officer, approve(quote)))
+}
+
+// The moves with these ids, as a device would upload them.
+pub fn Story.batch(self, ids: [MoveId]) -> List<Move> {
+  ids.map(id => @moves.first_where(((other, _)) => other == id)?.1.move else panic("it's no move"))
 }
 
 // The moves as the store has them, when all but `late` have been uploaded.

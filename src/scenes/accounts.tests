@@ -2,11 +2,11 @@
 import json
 import random
 import server/scenarios { anonymous, as_user, kill, Reply, start, TestClient }
-import ../cast
+import ../cast { chief, nurse, officer }
 import ../main { with_server }
 import ../people { Person }
-import ../story { cancel }
-import ./helpers { add_person, after, hire, log_in, request_by, try_log_in, upload }
+import ../story { cancel, Story }
+import ./helpers { add_person, hire, log_in, try_log_in, upload }
 
 with scenarios
 
@@ -31,15 +31,15 @@ fn is_forbidden(reply: Reply, code: Str) -> Bool {
 
 test "only an admin adds people, and their accounts survive a crash" {
   with_server(() => {
-    chief = hire("chief", :district_officer)
+    chifundo = hire(chief)
     friend = Person { name: "friend", district: "dedza", role: :officer }
-    expect add_person(chief, friend).status() == 403
+    expect add_person(chifundo, friend).status() == 403
     expect add_person(anonymous(), friend).status() == 401
 
     kill()
     start([])
-    expect log_in("chief").get("/me").text_at("role") == "district_officer"
-    expect add_person(log_in("admin"), Person { ..friend, name: "chief" }).status() == 409
+    expect log_in("chifundo").get("/me").text_at("role") == "district_officer"
+    expect add_person(log_in("admin"), Person { ..friend, name: "chifundo" }).status() == 409
   })
 }
 
@@ -60,7 +60,7 @@ test "a post has to make sense" {
 
 test "people change their own passwords, and an admin resets a forgotten one" {
   with_server(() => {
-    grace = hire("grace", :officer)
+    grace = hire(officer)
     wrong = `{"old_password":"a wild guess","password":"a new password"}`
     expect grace.put("/me/password", wrong).status() == 403
     expect grace.put("/me/password", wrong.replace("a wild guess", "grace password")).status()
@@ -78,7 +78,7 @@ test "people change their own passwords, and an admin resets a forgotten one" {
 
 test "logging out ends just that session, and a restart doesn't bring it back" {
   with_server(() => {
-    (first, second) = (hire("grace", :officer), log_in("grace"))
+    (first, second) = (hire(officer), log_in("grace"))
     expect first.post("/logout", "").status() == 204
     expect first.get("/me").status() == 401 and second.get("/me").status() == 200
 
@@ -90,16 +90,17 @@ test "logging out ends just that session, and a restart doesn't bring it back" {
 
 test "someone who is shut out can't upload, and their earlier moves stand" {
   with_server(() => {
-    (mercy, grace, admin) = (hire("mercy", :clinic), hire("grace", :officer), log_in("admin"))
-    request = request_by("mercy")
-    expect upload(mercy, [request]).status() == 200
+    (mercy, grace, admin) = (hire(nurse), hire(officer), log_in("admin"))
+    var story = Story()
+    cancellation = story.then(nurse, cancel)
+    expect upload(mercy, story.batch([story.case])).status() == 200
     expect admin.put("/people/mercy/access", `{"is_allowed":false}`).status() == 204
-    expect upload(mercy, [after([request], "mercy", cancel)]).status() == 401
+    expect upload(mercy, story.batch([cancellation])).status() == 401
     expect try_log_in("mercy", "mercy password").status() == 403
-    expect grace.get("/cases/{request.id()}").text_at("status") == "undecided"
+    expect grace.get("/cases/{story.case}").text_at("status") == "undecided"
 
     expect admin.put("/people/mercy/access", `{"is_allowed":true}`).status() == 204
-    expect upload(log_in("mercy"), [after([request], "mercy", cancel)]).status() == 200
+    expect upload(log_in("mercy"), story.batch([cancellation])).status() == 200
   })
 }
 
@@ -123,7 +124,7 @@ test "a new admin takes back a stolen admin account" {
     expect try_log_in("admin", "thief password").status() == 401
     expect try_log_in("admin", "admin password").status() == 401
     owner = as_user("owner").with_login(try_log_in("admin", "owner password"))
-    expect add_person(owner, cast.officer).status() == 201
+    expect add_person(owner, officer).status() == 201
     expect is_forbidden(set_access(owner, "second", false), "outranked")
     expect is_forbidden(set_access(second, "second", false), "outranked")
 
@@ -136,7 +137,7 @@ test "a new admin takes back a stolen admin account" {
 
 test "an ADMIN_NAME that a person has, in any capitals, changes nothing" {
   with_server(() => {
-    _ = (hire("grace", :officer), hire("mercy", :clinic))
+    _ = (hire(officer), hire(nurse))
     restart_with_admin("Grace")
     for name in ["Grace", "grace"] { expect try_log_in(name, "Grace password").status() == 401 }
     expect log_in("grace").get("/me").text_at("role") == "officer"
@@ -160,7 +161,7 @@ test "an admin can manage just those who were added before, however the server i
 ) {
   var rng = random.new(seed)
   with_server(() => {
-    grace = hire("grace", :officer)
+    grace = hire(officer)
     var added: List<Text> = ["admin"]
     for _ in 0..5 {
       name = rng.choice(admin_names + ["grace"]) else panic("there are names")

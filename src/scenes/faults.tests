@@ -3,28 +3,31 @@ import json
 import random
 import tasks
 import server/scenarios { kill, start }
+import ../cast { technician }
 import ../main { with_server }
 import ../random_stories { random_story, story_of_corrections }
 import ../report { Report }
-import ../story { estimate }
-import ./helpers { admit_cast, after, hire, move_count, request_by, upload }
+import ../story { estimate, Story }
+import ./helpers { hire, hire_everyone, move_count, upload }
 
 with scenarios
 
 test "whatever fails, an acknowledged move is kept and a retry doesn't save it twice" {
   with_server(() => {
-    thoko = hire("thoko", :technician)
-    request = request_by("mercy")
-    quotes = [100, 100, 200].map(amount => after([request], "thoko", estimate(amount)))
+    thoko = hire(technician)
+    var story = Story()
+    repeated = story.add(technician, estimate(100), [])
+    other = story.add(technician, estimate(200), [])
+    quotes = story.batch([repeated, repeated, other])
     replies = simulate(() => tasks.map_index(3, i => upload(thoko, [quotes[i]])))
 
-    saved = thoko.get("/cases/{request.id()}/moves")
+    saved = thoko.get("/cases/{story.case}/moves")
     for i, reply in replies {
       if reply.end is :status(200) { expect saved.contains(quotes[i].id()) }
     }
 
     expect upload(thoko, quotes).status() == 200
-    expect move_count(thoko, request.id()) == 2
+    expect move_count(thoko, story.case) == 2
   })
 }
 
@@ -39,7 +42,7 @@ test "the same moves give the same case, in any order, with repeats and a restar
   var arrivals = story.moves + rng.sample(story.moves, 4)
   rng.shuffle(edit arrivals)
   with_server(() => {
-    clients = admit_cast()
+    clients = hire_everyone()
 
     // Devices come into signal four at a time.
     for wave in arrivals.chunks(4) {

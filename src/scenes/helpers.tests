@@ -2,8 +2,9 @@
 import json
 import server/scenarios { anonymous, as_user, Reply, TestClient }
 import ../cast { everyone }
-import ../moves { Act, Move, MoveId, Request, Signed }
-import ../people { Name, Person, Role }
+import ../moves { Move, MoveId, Signed }
+import ../people { Name, Person }
+import ../story { estimate, Story }
 
 pub fn try_log_in(name: Str, password: Str) -> Reply {
   anonymous().post("/login", json.object().put("name", name).put("password", password).finish())
@@ -19,41 +20,22 @@ pub fn add_person(client: TestClient, person: Person) -> Reply {
 }
 
 // Gives someone an account, and logs them in.
-pub fn hire(name: Str, role: Role, district: Str = "dedza") -> TestClient {
-  admit(Person { name, district, role, clinic: if role is :clinic { "mua" } else { none } })
-}
-
-pub fn admit(person: Person) -> TestClient {
+pub fn hire(person: Person) -> TestClient {
   expect add_person(log_in("admin"), person).status() == 201
   log_in(person.name)
 }
 
-pub fn admit_cast() -> Map<Name, TestClient> {
+pub fn hire_everyone() -> Map<Name, TestClient> {
   admin = log_in("admin")
   for person in everyone { expect add_person(admin, person).status() == 201 }
   Map.of(everyone, person => (person.name, log_in(person.name)))
-}
-
-pub fn request_by(author: Name) -> Move {
-  act: Act = :request(Request { equipment: :pump, note: "No water for {author}" })
-  Move { author, seen: [], signed_at: 0, act }
-}
-
-// A move by someone whose device had seen `earlier`.
-pub fn after(earlier: [Move], author: Name, act: Act) -> Move {
-  Move {
-    author,
-    case: earlier[0].case_id(),
-    seen: earlier.map(move => move.id()),
-    signed_at: 0,
-    act,
-  }
 }
 
 pub fn upload(client: TestClient, batch: [Move]) -> Reply {
   client.post("/moves", json.object().put("moves", copy batch).finish())
 }
 
+// Uploads each move by itself, as its author.
 pub fn upload_each(clients: Map<Name, TestClient>, arrivals: [(MoveId, Signed)]) {
   for (_, signed) in arrivals {
     expect upload(clients[signed.by.name], [signed.move]).status() == 200
@@ -64,7 +46,14 @@ pub fn move_count(client: TestClient, case: MoveId) -> Int {
   client.get("/cases/{case}/moves").int_at("moves.size")
 }
 
+// The code of a 409.
 pub fn refusal(reply: Reply) -> Text {
   expect reply.status() == 409
   reply.text_at("error")
+}
+
+// Adds this many estimates that had seen only the request, and returns them as a batch.
+pub fn add_estimates(edit story: Story, by: Person, count: Int) -> List<Move> {
+  ids = List.filled_by(count, amount => story.add(by, estimate(amount), []))
+  story.batch(ids)
 }
