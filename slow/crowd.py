@@ -7,21 +7,20 @@ import os, sys, tempfile
 
 sys.dont_write_bytecode = True
 sys.path.insert(0, "test")
-from run import call, hire, id_of, log_in, request, start, timed, upload
+from devices import Case, call, hire, log_in, request, start, timed, upload
 
-first = request("mercy", 0)
-case = id_of(first)
+case = Case(request("mercy", 0))
 
 
-def add(author, seen, count=1, **act):
-    moves = [dict(author=author, case=case, seen=seen, signed_at=n, act=act) for n in range(count)]
-    upload(moves, 50)
-    return [id_of(move) for move in moves]
+def send(author, seen, count=1, **act):
+    ids = [case.add(author, seen, n, **act) for n in range(count)]
+    upload(case.moves[-count:], 50)
+    return ids
 
 
 def crowd(number, seen, count):
     hire(f"crowd-{number}", "clinic", clinic="golomoti")
-    return add(f"crowd-{number}", seen, count, type="cancel", note="n" * 2000)
+    return send(f"crowd-{number}", seen, count, type="cancel", note="n" * 2000)
 
 
 def check_crowded_case():
@@ -29,22 +28,22 @@ def check_crowded_case():
     hire("mercy", "clinic", clinic="mua")
     hire("thoko", "technician")
     hire("chifundo", "district_officer")
-    upload([first], 1)
-    named = [case] + [id for n in range(5) for id in crowd(n, [], 99 if n == 0 else 100)]
+    upload(case.moves, 1)
+    named = [case.id] + [id for n in range(5) for id in crowd(n, [], 99 if n == 0 else 100)]
     for n in range(5, 205):
         crowd(n, named, 10)
 
-    [quote] = timed("one more upload", lambda: add("thoko", [], type="estimate", amount=90, note="A seal"))
-    approval = add("chifundo", [quote], type="approve", estimate=quote)
-    add("thoko", approval, type="work", estimate=quote, spent=85, is_finished=True, note="Fitted")
+    [quote] = timed("one more upload", lambda: send("thoko", [], type="estimate", amount=90, note="A seal"))
+    approval = send("chifundo", [quote], type="approve", estimate=quote)
+    send("thoko", approval, type="work", estimate=quote, spent=85, is_finished=True, note="Fitted")
 
-    shown = timed("showing it", lambda: call("mercy", "/cases/" + case))
+    shown = timed("showing it", lambda: call("mercy", case.path))
     assert shown["status"] == "approved" and shown["spending"]["covered"] == 85
     assert len(shown["void"]) == 2499 and len(shown["latest"]) == 2001
     assert timed("listing it", lambda: call("mercy", "/cases"))["cases"][0]["latest"] == shown["latest"]
-    assert len(timed("fetching its moves", lambda: call("mercy", f"/cases/{case}/moves"))["moves"]) == 2503
+    assert len(timed("fetching its moves", lambda: call("mercy", case.path + "/moves"))["moves"]) == 2503
 
-    too_many = dict(author="mercy", case=case, seen=shown["latest"][:501], signed_at=0)
+    too_many = dict(author="mercy", case=case.id, seen=shown["latest"][:501], signed_at=0)
     call("mercy", "/moves", {"moves": [dict(too_many, act={"type": "cancel", "note": "No"})]}, 400)
 
 

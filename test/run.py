@@ -1,162 +1,74 @@
 #!/usr/bin/env python3
 """Drives the built server as devices would, at its largest sizes, and across a kill."""
-import hashlib, json, os, subprocess, time, urllib.error, urllib.request
+import sys
 
-tokens = {}
+sys.dont_write_bytecode = True
+from devices import Case, call, canonical, hire, log_in, request, start, timed, upload
 
-
-def start(memory="512M", admin="admin"):
-    settings = dict(os.environ, ADMIN_NAME=admin, ADMIN_PASSWORD=admin + " password", STET_MEMORY=memory)
-    server = subprocess.Popen([os.environ["PROGRAM"]], env=settings, stdout=subprocess.PIPE)
-    assert server.stdout.readline(), "the server didn't start"
-    return server
-
-
-def call(name, path, body=None, status=200, method=None):
-    headers = {"content-type": "application/json"}
-    if name:
-        headers["authorization"] = "Bearer " + tokens[name]
-    sent = None if body is None else json.dumps(body).encode()
-    try:
-        reply = urllib.request.urlopen(urllib.request.Request(os.environ["URL"] + path, sent, headers, method=method))
-    except urllib.error.HTTPError as refusal:
-        reply = refusal
-    answer = None if reply.status == 204 else json.load(reply)
-    assert reply.status == status, (path, reply.status, answer)
-    return answer
-
-
-def log_in(name):
-    tokens[name] = call(None, "/login", {"name": name, "password": name + " password"})["token"]
-
-
-def hire(name, role, district="dedza", **rest):
-    person = dict(name=name, district=district, role=role, **rest)
-    call("admin", "/people", {"person": person, "password": name + " password"}, 201)
-    log_in(name)
-
-
-def canonical(move):
-    return json.dumps(move, sort_keys=True, separators=(",", ":"), ensure_ascii=False).encode()
-
-
-def id_of(move):
-    return hashlib.sha256(canonical(move)).hexdigest()
-
-
-def upload(moves, batch_size):
-    for author in {move["author"] for move in moves}:
-        own = [move for move in moves if move["author"] == author]
-        for at in range(0, len(own), batch_size):
-            batch = own[at:at + batch_size]
-            receipts = call(author, "/moves", {"moves": batch})["moves"]
-            assert [receipt["id"] for receipt in receipts] == [id_of(move) for move in batch]
-
-
-def request(author, number):
-    act = {"type": "request", "equipment": "refrigerator", "note": 'Ŵarm: 12°C\n"urgent" \\ 🔧'}
-    return {"author": author, "seen": [], "signed_at": number, "act": act}
-
-
-def full_case(number):
-    """500 moves with the longest notes, each naming every earlier one that it had seen."""
-    moves = [request("mercy", number)]
-    ids = [id_of(moves[0])]
-
-    def add(author, seen, **act):
-        moves.append(dict(author=author, case=ids[0], seen=seen, signed_at=len(ids), act=act))
-        ids.append(id_of(moves[-1]))
-        return ids[-1]
-
-    note = "n" * 2000
-    quote = add("technician-0", [], type="estimate", amount=10**12, note=note)
-    for i in range(148):
-        add(f"officer-{i % 2}", [quote], type="approve", estimate=quote)
-    work = [
-        add(f"technician-{i % 2}", ids[:], type="work", estimate=quote, spent=10**12, is_finished=True, note=note)
-        for i in range(170)
-    ]
-    for i in range(180):
-        add(f"chief-{i % 2}", ids[:], type="ratify", work=work[1 + i % 169], note=note)
-    return moves
-
-
-def timed(what, action):
-    began = time.monotonic()
-    result = action()
-    print(f"{what}: {time.monotonic() - began:.2f} s")
-    return result
+note = "n" * 2000
 
 
 def check_full_case():
-    moves = full_case(0)
-    timed("uploading a full case backward", lambda: upload(moves[::-1], 50))
-    path = "/cases/" + id_of(moves[0])
-    case = timed("showing it", lambda: call("mercy", path))
-    assert case["status"] == "approved" and case["needs"] == []
-    assert (case["spending"]["covered"], case["spending"]["ratified"]) == (10**12, 169 * 10**12)
-    assert len(timed("fetching its moves", lambda: call("mercy", path + "/moves"))["moves"]) == 500
+    """500 moves with the longest notes, each naming every earlier one that it had seen."""
+    case = Case(request("mercy", 0))
+    quote = case.add("technician-0", [], type="estimate", amount=10**12, note=note)
+    for i in range(148):
+        case.add(f"officer-{i % 2}", [quote], type="approve", estimate=quote)
+    work = [
+        case.add(f"technician-{i % 2}", type="work", estimate=quote, spent=10**12, is_finished=True, note=note)
+        for i in range(170)
+    ]
+    for i in range(180):
+        case.add(f"chief-{i % 2}", type="ratify", work=work[1 + i % 169], note=note)
 
-    one_more = dict(moves[-1], signed_at=0)
+    timed("uploading a full case backward", lambda: upload(case.moves[::-1], 50))
+    shown = timed("showing it", lambda: call("mercy", case.path))
+    assert shown["status"] == "approved" and shown["needs"] == []
+    assert (shown["spending"]["covered"], shown["spending"]["ratified"]) == (10**12, 169 * 10**12)
+    assert len(timed("fetching its moves", lambda: call("mercy", case.path + "/moves"))["moves"]) == 500
+
+    one_more = dict(case.moves[-1], signed_at=0)
     assert call(one_more["author"], "/moves", {"moves": [one_more]}, 409)["error"] == "case_full"
-    return path, case
+    return case.path, shown
 
 
 def check_corrected_case():
     """500 of the largest moves: records of the largest amount, each corrected twice and ratified."""
-    moves = [request("mercy", 1)]
-    ids = [id_of(moves[0])]
-
-    def add(author, **act):
-        moves.append(dict(author=author, case=ids[0], seen=ids[:], signed_at=len(ids), act=act))
-        ids.append(id_of(moves[-1]))
-        return ids[-1]
-
-    note = "n" * 2000
-    quote = add("technician-0", type="estimate", amount=0, note=note)
-    add("officer-0", type="approve", estimate=quote)
+    case = Case(request("mercy", 1))
+    quote = case.add("technician-0", type="estimate", amount=0, note=note)
+    case.add("officer-0", type="approve", estimate=quote)
     for i in range(124):
         technician, chief = f"technician-{2 + i % 3}", f"chief-{2 + i % 3}"
-        work = add(technician, type="work", estimate=quote, spent=10**12, is_finished=True, note=note)
-        add(chief, type="correct", work=work, spent=7, is_finished=False, note=note)
-        add(chief, type="ratify", work=work, note=note)
-        add(technician, type="correct", work=work, spent=10**12, is_finished=True, note=note)
-    add("chief-2", type="correct", work=work, spent=8, is_finished=False, note=note)
+        work = case.add(technician, type="work", estimate=quote, spent=10**12, is_finished=True, note=note)
+        case.add(chief, type="correct", work=work, spent=7, is_finished=False, note=note)
+        case.add(chief, type="ratify", work=work, note=note)
+        case.add(technician, type="correct", work=work, spent=10**12, is_finished=True, note=note)
+    case.add("chief-2", type="correct", work=work, spent=8, is_finished=False, note=note)
 
-    timed("uploading a case of corrections backward", lambda: upload(moves[::-1], 50))
-    path = "/cases/" + ids[0]
-    case = timed("showing it", lambda: call("mercy", path))
-    assert len(case["corrections"]) == 249 and not case["is_finished"]
-    assert case["work"][-1]["reason"] == "amount_changed"
-    totals = [case["spending"][name] for name in ["recorded", "ratified", "disputed", "corrected"]]
+    timed("uploading a case of corrections backward", lambda: upload(case.moves[::-1], 50))
+    shown = timed("showing it", lambda: call("mercy", case.path))
+    assert len(shown["corrections"]) == 249 and not shown["is_finished"]
+    assert shown["work"][-1]["reason"] == "amount_changed"
+    totals = [shown["spending"][name] for name in ["recorded", "ratified", "disputed", "corrected"]]
     assert totals == [124 * 10**12, 123 * 7, 8, 124 * 10**12 - 123 * 7 - 8]
-    return path, case
+    return case.path, shown
 
 
 def check_urgent_case():
     """500 of the largest moves: urgent records, one more than fits, and approvals that all cross."""
-    moves = [request("mercy", 2)]
-    ids = [id_of(moves[0])]
-
-    def add(author, seen, **act):
-        moves.append(dict(author=author, case=ids[0], seen=seen, signed_at=len(ids), act=act))
-        ids.append(id_of(moves[-1]))
-        return ids[-1]
-
-    note = "n" * 2000
-    quote = add("technician-0", [], type="estimate", amount=10**12, note=note)
+    case = Case(request("mercy", 2))
+    quote = case.add("technician-0", [], type="estimate", amount=10**12, note=note)
     for i in range(251):
-        add(f"technician-{i % 5}", ids[:], type="work", estimate=quote, spent=4 * 10**9, is_finished=True, note=note)
-    known = ids[:]
+        case.add(f"technician-{i % 5}", type="work", estimate=quote, spent=4 * 10**9, is_finished=True, note=note)
+    known = case.ids[:]
     for i in range(247):
-        add(f"officer-{i % 5}", known, type="approve", estimate=quote)
+        case.add(f"officer-{i % 5}", known, type="approve", estimate=quote)
 
-    timed("uploading a case of urgent work backward", lambda: upload(moves[::-1], 50))
-    path = "/cases/" + ids[0]
-    case = timed("showing it", lambda: call("mercy", path))
-    assert case["status"] == "approved" and case["work"][-1]["reason"] == "no_approval_seen"
-    assert (case["spending"]["covered"], case["spending"]["unauthorized"]) == (10**12, 4 * 10**9)
-    return path, case
+    timed("uploading a case of urgent work backward", lambda: upload(case.moves[::-1], 50))
+    shown = timed("showing it", lambda: call("mercy", case.path))
+    assert shown["status"] == "approved" and shown["work"][-1]["reason"] == "no_approval_seen"
+    assert (shown["spending"]["covered"], shown["spending"]["unauthorized"]) == (10**12, 4 * 10**9)
+    return case.path, shown
 
 
 def check_many_cases():

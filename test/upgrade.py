@@ -6,22 +6,16 @@ old_data.tar.gz has the admins `admin` and `second`, Mercy, Thoko and Grace, and
 import os, sys, tarfile
 
 sys.dont_write_bytecode = True
-from run import call, id_of, log_in, start
+from devices import Case, call, log_in, start
 
 act = {"type": "request", "equipment": "pump", "note": "a\u0085\u009b"}
-moves = [{"author": "mercy", "seen": [], "signed_at": 0, "act": act}]
-
-
-def then(author, **act):
-    moves.append(dict(author=author, case=id_of(moves[0]), seen=[id_of(moves[-1])], signed_at=0, act=act))
-    return id_of(moves[-1])
-
-
-quote = then("thoko", type="estimate", amount=90_000, note="A seal")
-work = then("thoko", type="work", estimate=quote, spent=90_000, is_finished=True, note="Fitted")
-then("thoko", type="correct", work=work, spent=0, is_finished=False, note="Withdrawn")
-then("grace", type="approve", estimate=quote)
-then("thoko", type="correct", work=work, spent=90_000, is_finished=True, note="Brought back")
+first = {"author": "mercy", "seen": [], "signed_at": 0, "act": act}
+old = Case(first)
+quote = old.add("thoko", [old.id], 0, type="estimate", amount=90_000, note="A seal")
+work = old.add("thoko", [quote], 0, type="work", estimate=quote, spent=90_000, is_finished=True, note="Fitted")
+withdrawal = old.add("thoko", [work], 0, type="correct", work=work, spent=0, is_finished=False, note="Withdrawn")
+approval = old.add("grace", [withdrawal], 0, type="approve", estimate=quote)
+old.add("thoko", [approval], 0, type="correct", work=work, spent=90_000, is_finished=True, note="Brought back")
 
 
 def shut_out(caller, name, status):
@@ -37,13 +31,14 @@ def check_taken_name():
 
 
 def check_old_moves():
-    case = call("grace", "/cases/" + id_of(moves[0]))
+    assert [move["id"] for move in call("grace", old.path + "/moves")["moves"]] == sorted(old.ids)
+    case = call("grace", old.path)
     assert case["request"]["act"] == act and case["status"] == "approved"
     assert case["work"][0]["reason"] == "no_approval_seen", "that release showed it as covered"
-    assert not call("mercy", "/moves", {"moves": moves[:1]})["moves"][0]["is_new"]
+    assert not call("mercy", "/moves", {"moves": [first]})["moves"][0]["is_new"]
 
     # The largest batch, whose very last character is a control.
-    batch = [dict(moves[0], signed_at=n, act=dict(act, note="ŵ" * 1000)) for n in range(200)]
+    batch = [dict(first, signed_at=n, act=dict(act, note="ŵ" * 1000)) for n in range(200)]
     batch[-1]["act"]["note"] = "ŵ" * 999 + "\u009f"
     assert call("mercy", "/moves", {"moves": batch}, 400)["field"] == "moves[199].act.note"
     assert len(call("mercy", "/cases")["cases"]) == 1
