@@ -244,8 +244,10 @@ fn spent_unless_later(other: Work, work: Work) -> Int {
 }
 
 // Declined spending isn't paid from the estimate, so a mistaken record can't use it up.
-pub fn charged_work(all_work: [Work], rulings: [Ruling]) -> List<Work> {
-  all_work.filter(work => ruled_cover(work, rulings) != :declined)
+pub fn charged_work(take all_work: List<Work>, rulings: [Ruling]) -> List<Work> {
+  // This runs for each record, so it filters in place.
+  all_work.retain(work => ruled_cover(work, rulings) != :declined)
+  all_work
 }
 
 // Like a decision, a ruling replaces those that its signer had seen.
