@@ -1,9 +1,15 @@
 # Approvals That Arrive Late
 
-An HTTP service for clinic repairs that are decided out of signal. Devices upload *moves*, each of
-which names the earlier moves that its author had seen. The service holds a move until those have
-arrived, rebuilds the case, shows clashes to a district officer, and sends work that was done in
-good faith to ratification. NOTES.md has the finer rules and the open questions.
+This HTTP service keeps track of repairs at rural clinics, where officers often decide while they're
+out of signal for days. It works out which approvals hold, shows a district officer those that
+clash, and sends spending that no approval covers to them for ratification.
+
+Each repair is a *case*, and each thing that someone does in it is a *move*, such as a request, an
+estimate, an approval or a record of work. A device uploads its moves when it can, and each names
+the earlier moves that its author had seen. A move is *held* until those have arrived, and is *void*
+if its author had no right to make it, given what they had seen. Two moves *crossed* if neither
+author had seen the other's. The same moves always give the same case, whatever order they arrive
+in.
 
 ## Run it
 
@@ -11,7 +17,7 @@ good faith to ratification. NOTES.md has the finer rules and the open questions.
     ADMIN_NAME=admin ADMIN_PASSWORD='admin password' tmp/main
 
 It listens on `HOST` and `PORT` (127.0.0.1:8080), and keeps its data in `DATA` (data/). In another
-shell, with curl and jq, make a cancellation cross an approval:
+shell, with curl and jq, this example makes a cancellation cross an approval, and then settles it:
 
 ```sh
 api=http://127.0.0.1:8080
@@ -42,54 +48,39 @@ paid=$(move chifundo $settled '{"type":"ratify","work":'$work',"note":"Done in g
 show  # ["cancelled",[],"ratified"]
 ```
 
-Moves are kept in memory, and never removed. An account that fills its quota takes up to about 45
-MB, and the store should stay under half of the server's memory. So **allow 90 MB for each
-account**, in `STET_MEMORY` or the container's limit. One that passed the quota before there was one
-needs up to seven times the size of its moves' JSON. When memory is full, new moves get 507.
+## How a case is judged
 
-A full case still takes ten moves from each account in its district, and is rebuilt on each read.
-With 2,500 moves, that took under a second if most were void, and up to five if most were decisions,
-work, rulings or corrections. The worst case grows with the cube of their number, and a request has
-30 seconds.
+These are the main rules, and NOTES.md has the finer ones.
 
-Once a correction has been saved, a release from before corrections can't open the data.
+An approval, a rejection or a cancellation is a *decision*, and replaces those that its signer had
+seen. Decisions that crossed *clash* if one approves an estimate and the other does anything else. A
+district officer ends a clash with a *resolution*, which is a decision that upholds one side. A
+case's `status` is `awaiting_request`, `undecided`, `approved`, `rejected`, `cancelled` or `clash`.
 
-## Take back an admin account
+Work is in *good faith* if its author could see that its estimate was the approved one, and had room
+for it. It's *urgent* if they had seen no decision at all, and then an officer who has seen it can
+approve its estimate afterwards. Each record of work has one of these standings:
 
-Starting with an `ADMIN_NAME` that no account has adds an admin who outranks all the earlier ones.
-A name that's taken changes nothing, whatever `ADMIN_PASSWORD` is. So if `admin` is stolen or lost:
+| `standing` | What it means |
+|-|-|
+| `covered` | It's in good faith, or is urgent and was approved afterwards, and it fits its estimate. |
+| `needs_ratification` | It's in good faith, but a decision went against it or it no longer fits. |
+| `unauthorized` | It isn't in good faith, and no approval covers it. It's still kept and counted. |
+| `ratified`, `declined` | A district officer has made a *ruling* on it, which accepts or refuses it. |
+| `disputed` | Rulings that crossed disagree, or it was corrected past what their signers saw. |
+| `withdrawn` | It was corrected to 0 and not finished. |
 
-1. Restart with a new name and password, such as `ADMIN_NAME=second`, and sign in with them. If you
-   can't, the name was taken (a thief can add accounts) or the log says why, so try another.
-2. Shut the account out, by `PUT /people/admin/access` with `{"is_allowed":false}`. That ends its
-   sessions. Do the same for any still earlier admin, whose password the thief could have set.
-3. To use the account again, first `PUT /people/admin/password`, and then let it back in.
+A record's author or a district officer can correct its figures. Its `move` stays as it was made,
+and its `spent` and `is_finished` are the present figures. `spending.recorded` is what records first
+said. The totals by standing use present amounts, and with `corrected` they add up to `recorded`.
 
-That undoes nothing that the thief did:
-- People whose passwords they set keep those passwords and their sessions, until you reset them. If
-  you can't tell whose, reset everyone's.
-- Accounts that they added still work until you shut them out, and their names stay taken. No route
-  lists accounts, and the log has each `POST /people` but not the name, so watch the cases for
-  authors whom you don't know.
-- People whom they shut out or let back in stay that way.
-- Moves that they uploaded in other people's names stand, and can only be answered by further moves.
+A case `needs` `resolution` while it's a clash, `missing_moves` while a move is held, and
+`ratification` while any work is `needs_ratification`, `unauthorized` or `disputed`.
 
-## Moves
+## Making a move
 
 A move is `{author, case, seen, signed_at, act}`. A request has no `case`, and its id becomes the
-case's id. `seen` lists moves of the same case. Naming a move also stands for all that its author
-had seen, so a case's `latest` is enough. `signed_at` is in Unix seconds, and decides nothing.
-
-`seen` takes at most 500 ids, and a crowded case's `latest` can have more. A device then names the
-case's `decisions` and the estimate or work that its act is about, then its `work`, `rulings` and
-`corrections`, and as much of `latest` as still fits. After those, it loses nothing by leaving out
-void moves. A move that `seen` doesn't lead to counts as unseen. So if those that matter don't fit
-either, the next move names this one and the rest, as when a very large clash is resolved in two
-steps.
-
-A move's id is the SHA-256 of its canonical JSON (RFC 8785) in lower-case hex, with unset fields
-left out. A null is refused. So a device can work it out offline, as `jq -cjS . | sha256sum` does.
-To send a move again, send exactly the same values. Amounts are whole kwacha.
+case's id. `signed_at` is in Unix seconds, and decides nothing. Amounts are whole kwacha.
 
 | `act.type` | Other fields | Made by |
 |-|-|-|
@@ -102,6 +93,15 @@ To send a move again, send exactly the same values. Amounts are whole kwacha.
 | `resolve` | `uphold` (one of the clashing decisions), `note` | `district_officer` |
 | `ratify`, `decline` | `work`, `note` | `district_officer` |
 | `correct` | `work`, that record's true `spent` and `is_finished`, `note` | the record's author, or `district_officer` |
+
+A move's id is the SHA-256 of its canonical JSON (RFC 8785) in lower-case hex, so a device can work
+it out offline, as `jq -cjS . | sha256sum` does. Leave out unset fields, since a null is refused. To
+send a move again, send exactly the same values.
+
+`seen` lists up to 500 moves of the same case. Naming a move also stands for all that its author had
+seen, so a case's `latest` is enough. If that's too long, name the case's `decisions` and whatever
+the act is about, then its `work`, `rulings` and `corrections`, and then what fits of `latest`. If
+even those don't fit, make a second move that names the first one and the rest.
 
 ## Routes
 
@@ -117,142 +117,87 @@ To send a move again, send exactly the same values. Amounts are whole kwacha.
 | `PUT /people/:name/password`, `PUT /people/:name/access` | Admin, on a person or an earlier admin: takes `{password}`, or `{is_allowed}` |
 | `GET /healthz` | Says that the server is up |
 
-- A case's `status` is `awaiting_request`, `undecided`, `approved`, `rejected`, `cancelled` or `clash`.
-- It `needs` any of `resolution`, `ratification` and `missing_moves`.
-- A resolution binds the officers. Their approval of an estimate that lost is void, as
-  `estimate_overruled`, if they had seen it lose, and no district officer approve or uphold it
-  since.
-- Work's `standing` is `covered`, `needs_ratification`, `unauthorized`, `ratified`, `declined`,
-  `disputed` or `withdrawn`. The second and third come with a `reason`. So does work that's disputed
-  because it was corrected past what a ruling's signer saw (`amount_changed`).
-- Work is *urgent* if its author had seen no decision. It's `unauthorized` as `no_approval_seen`
-  until an officer who has seen it approves the estimate that it names, and is then `covered`. An
-  approval doesn't do that if it's void or overruled, was made in sight of a clash, or crossed a
-  decision against it that wasn't overruled. Nor does it while the record is above the amount that
-  its signer could see. A district officer can ratify or decline urgent work even when it's covered.
-- Urgent or not, a record that costs anything is `covered` only while it fits its estimate together
-  with all the other records, but for those that are `declined` or whose authors had seen it.
-- A record's `move` stays as it was made, and its `spent` and `is_finished` are its present figures.
-  A correction can't go above what the record first said. To withdraw a record, correct it to 0 and
-  not finished.
-- `spending.recorded` is what records first said. The totals by standing use present amounts, and
-  add up to `recorded` along with `corrected`.
+## Limits
 
-## How it's checked
+NOTES.md gives the quotas. These limits are worth knowing before you deploy it:
 
-**Proved**
+- **Allow at least 90 MB for each account,** in `STET_MEMORY` or the container's limit. Moves stay
+  in memory for ever, a full quota takes up to 45 MB, and the store should stay under half of the
+  memory. An account from before the quota needs up to seven times the size of its moves' JSON. When
+  memory is full, new moves get 507.
+- **That's too little for reading cases that name very many missing moves.** On 450 MB, with two
+  such cases, four lists at once all failed. On 900 MB, eight worked.
+- **A few very large cases slow their district's whole list.** A case is rebuilt on each read, and
+  even a full one takes ten moves from each account. One of 2,500 moves took up to five seconds to
+  show, and with four of them the list took 17. The worst case grows with the cube of the number of
+  moves, and a request has 30 seconds.
+- **Other people's void moves can fill a case.** A district officer's eleventh ruling on it then
+  gets `case_full`, and it takes another district officer's account to finish.
+- **Once a correction is saved,** a release from before corrections can't open the data.
 
-Two moves *crossed* if neither author had seen the other's. A decision *counts* if it's neither held
-nor void. It has *lost* if a district officer who had seen it upheld a side that disagrees with it,
-even if that resolution was later overruled.
+## Take back an admin account
 
-Arrival (src/arrival_order.stet, src/uploads.stet and src/state.stet)
-- The same moves give the same case, in any order and with any repeats. That's so if every one is
-  accepted, and no two share a SHA-256 id.
-- An accepted batch is all saved, and saving a move again changes nothing.
-- A new move is refused for lack of room just when it would pass a quota in NOTES.md, on a case's
-  moves or on a person's moves or bytes. Whatever others have uploaded, only a person's own quotas
-  can deny room to their first ten moves on a case. Both rules assume that the store isn't full or
-  failing, and are about the step that saves one move. That a good upload gets as far as that step,
-  and that its author's moves and bytes are counted correctly, is only tested.
-- No route changes or removes a saved move or a post. None saves a move except for its author, under
-  their district and its own id, or gives out a post except for an admin.
-- No route saves a new move whose note fails the test for control characters. That this test catches
-  just the right characters, in every kind of move, is only tested.
+Starting with an `ADMIN_NAME` that no account has adds an admin who outranks all the earlier ones.
+A name that's taken changes nothing, whatever `ADMIN_PASSWORD` is. So if `admin` is stolen or lost:
 
-Admins (src/accounts.stet and src/main.stet)
-- The rank that's worked out for a new admin is above that of every account it's given. No code
-  changes a rank, or opts out of the library's rule that staff manage only lower ranks. That it's
-  given every account, and so that no admin can manage a later one, is only tested.
+1. Restart with a new name and password, such as `ADMIN_NAME=second`, and sign in with them. If you
+   can't, the name was taken or the log says why, so try another.
+2. Shut the account out, by `PUT /people/admin/access` with `{"is_allowed":false}`. That ends its
+   sessions. Do the same for any still earlier admin, whose password the thief could have set.
+3. To use the account again, first `PUT /people/admin/password`, and then let it back in.
 
-What was seen (src/history.stet)
-- An author had seen the moves that they name, the request, what those moves' authors had seen, and
-  nothing else.
-- A move is held just while a move that it names is missing or held. A held move is shown as held,
-  and is behind no status, approval or standing.
+That undoes nothing that the thief did. Reset any password that they may have set, which ends its
+sessions, and check whom they shut out or let back in. Shut out any account that they added. No
+route or log names those, so watch the cases for authors whom you don't know. Moves that they
+uploaded in other people's names stand, and can only be answered by further moves.
 
-What a case shows (the claims on `Report.new`, worded in src/promises.stet)
-- `approved` is an estimate that an officer approved having seen it, at the amount that it named.
-- `status` follows from the standing `decisions`, so an approval and a cancellation that both stand
-  are a `clash`. A resolution is read as the side that it upholds. If that's a rejection, it may be
-  read as a cancellation, but only if its signer had seen one.
-- A decision counts only if its signer may make it.
-- A cancellation, a rejection or an approval of a seen estimate, by someone who may make it, is void
-  in only two situations. Either its signer had seen a cancellation, or it's an `officer`'s approval
-  of an estimate that they had seen lose, and hadn't seen a district officer bring back.
-- A decision that counts stops standing only if the signer of another had seen it. For a
-  cancellation, that other has to be a district officer's resolution.
-- A case with a cancellation that counts is `cancelled` or a `clash`, unless a district officer who
-  had seen that cancellation upheld an approval.
-- Once a resolution has gone against an estimate, the case is approved on it only if a district
-  officer who had seen that resolution approved or upheld it.
-- Unless it's urgent, work is `covered` only if its author had seen an approval of the estimate that
-  it names. Any decision that crossed the work and goes against it no longer stands, and has lost.
-- Urgent work is `covered` only if someone who could see it at its present amount or more approved
-  the estimate that it names, by an `approve` move that counts. Any decision that crossed that
-  approval and goes against it no longer stands, and has lost.
-- A record that costs anything is `covered` only if it fits its estimate together with every other
-  record under `work`, at present amounts, but for those that are `declined` or whose authors had
-  seen it.
-- At their present amounts, the covered records that name an estimate total no more than it named.
-  All of a case's covered spending also fits within the estimate of one covered record. Both include
-  urgent work.
-- Once a district officer who had seen urgent work has ruled on it, it's `ratified`, `declined`,
-  `disputed` or `withdrawn`, whatever is approved before or after.
-- Work is `ratified`, `declined` or `disputed` only by rulings of district officers who had seen it.
-  Until it's ruled on or withdrawn, work that's judged to be in good faith is covered or needs
-  ratification.
-- Every record of work by a technician is shown as it was made, as work or as held. `recorded` is
-  what those under `work` first said. `needs`, `is_finished`, `corrected` and the total for each
-  standing agree with what's shown.
-- A record's present figures are just what its standing corrections give it, or its own if there are
-  none. NOTES.md says which corrections stand.
-- A correction applies just if it's by the record's author or a district officer, who had seen the
-  record, and gives no more than it first said. So a record's amount is never above its first one.
-- A record is `withdrawn` just when its corrections leave it at 0 and not finished.
-- A record is never `ratified` at more than a district officer could see when ratifying it.
+## What's proved, and what's only tested
 
-What a resolution does (src/ledger.stet, src/decisions.stet and src/spending.stet)
-- One that upholds a rejection counts as a cancellation just when a side of its clash does.
-- Once an `officer` has seen a resolution go against an estimate, their approval of it doesn't
-  count, unless they had also seen a district officer who knew of that approve or uphold it.
-- A decision is overruled only if it has lost.
-- Work is marked `crossed_a_decision` or `approval_overruled` only if a decision against it crossed
-  it, or every approval of its estimate that its author had seen has lost.
+`stet prove --thorough` checks the proofs, and `stet test --thorough --scripts` runs the tests.
+These things are proved, and src/promises.stet has the exact words for what a case shows.
 
-Districts (src/privacy.stet)
-- Another district's moves make no difference to a case, a list, a download, a receipt or a refusal
-  of any of those, and an upload changes nothing for another district. That includes the quotas.
-- Moves are read only for someone with a post in their district, or by the store's own rules.
+- **Order doesn't matter.** The same moves give the same case, in any order and with any repeats, if
+  all are accepted and no two share a SHA-256 id. A move is held just while one that it names is
+  missing or held, and it affects no status or standing meanwhile.
+- **Saved moves are safe.** An accepted batch is all saved, and a repeat changes nothing. No route
+  changes or removes a move or a post, saves a move in another's name, or gives out a post except
+  for an admin.
+- **Districts are kept apart.** Another district's moves make no difference to a case, a list, a
+  download, a receipt or a quota.
+- **The status is sound.** An approved estimate is one that an officer approved having seen it. An
+  approval and a cancellation that both stand are a clash. A cancellation by someone who may make
+  it, if it's neither held nor void, leaves its case cancelled or a clash, unless a district officer
+  who had seen it upheld an approval. A case is approved on an estimate that lost a resolution only
+  if a district officer who knew of that approved or upheld it.
+- **Covered work was approved.** Its author had seen an approval of the estimate that it names. Or
+  else it's urgent, and that approval's signer could see it at its present amount or more.
+- **No more is covered than was approved.** The covered records that name an estimate total no more
+  than it named, and each that costs anything fits it beside the case's other spending, as NOTES.md
+  defines that.
+- **Work is never erased.** Every technician's record is shown as it was made. Only its author or a
+  district officer can correct it, and never above what it first said. The totals by standing and
+  `needs` agree with what's shown.
+- **Rulings are a district officer's.** Work is never ratified for more than they could see, and no
+  approval undoes their ruling on urgent work.
+- **Others can't crowd you out.** The step that saves a move refuses it just at the quotas, and only
+  your own quotas can refuse your first ten moves on a case. That assumes that the store isn't full
+  or failing.
 
-**Where the proofs stop**
-- They trust the store, sign-in, and the library's JSON and hashes.
-- Those on order, cases and districts are about the functions that the handlers call. That a handler
-  passes them the real caller and the right case, and sends back their answer, is only tested.
-- They're about calls that return, and say nothing of time or memory. Districts share a server, so
-  one can slow another down, and enough accounts together can fill one with too little memory.
+The proofs trust the store, sign-in, and the library's JSON and hashes. They're about calls that
+return, and say nothing of time or memory, so one district can still slow another down. The rule
+that no route takes an author past their quota of bytes is checked on every write, and isn't proved.
 
-**Checked at run time**
-- The store's rules are also checked on every write. One more, that no route saves a move past its
-  author's quota of bytes, is only checked.
+These things are only tested:
 
-**Only tested**
-- What counts as good faith, when `over_estimate` is lifted, that work which fits its estimate does
-  get covered, which resolutions and rulings are void, which ruling holds, and the rest of when work
-  is disputed as `amount_changed`.
-- That an approval afterwards does cover urgent work that fits, and that one which is overruled or
-  was made in sight of a clash doesn't.
-- That a decision replaces those that its signer had seen, but replaces none if it's made in sight
-  of a clash and isn't a resolution. The proofs about a clash's sides take that from the code.
-- That a resolution spares decisions from before its clash, and that only a resolution changes
-  what's overruled.
-- Which `reason` work or a void move gets, `corrections`, `missing`, `latest`, `spending.held` and
-  the rest of a report. Every field of it is compared with a plain model on random cases, as are the
-  rules in the lines above.
-- Simultaneous uploads, restarts, crashes and disk faults, and data that the release before admins
-  had ranks wrote (test/upgrade.py).
-- That an outsider is sent the same bytes whether or not another district has uploaded a case.
-- A move's id, which malformed or oversized uploads are refused, which 409 a move gets, a receipt's
-  `is_held`, which cases a list shows, and accounts.
-- The largest sizes, on the built server. slow/crowd.py, which the gate doesn't run, takes a case to
-  2,500 of the largest moves.
+- Every field of a case is compared with a plain model, on random cases. That's the check on what
+  counts as good faith, that work which should be covered is, which decision replaces or overrules
+  which, which ruling holds, which resolutions and rulings are void, and each `reason`. The proofs
+  take a clash's sides from that code.
+- The real server is run on a simulated network and disk. That's the check that each handler passes
+  on the real caller and the right case, and on accounts, lists, receipts, simultaneous uploads,
+  crashes and disk faults. It's also the check that no admin can manage a later one, of which only
+  the arithmetic of the rank is proved.
+- Tests cover a move's id, which uploads and characters are refused and with which code, and that a
+  person's moves and bytes are counted correctly.
+- Scripts run the built server at its largest sizes, and on an older release's data. slow/crowd.py,
+  which you run by hand, takes a case to 2,500 of the largest moves.
