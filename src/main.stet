@@ -1,5 +1,5 @@
 // A service that reconciles clinic repair approvals which were made offline. NOTES.md lists the
-// rules that must always hold, and README.md says how each is checked.
+// rules that must always hold, and README.md says what's proved and what's only tested.
 
 import cores
 import settings
