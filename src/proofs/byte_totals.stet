@@ -51,8 +51,7 @@ pub proof fn same_total(first: State, second: State, author: Person) {
   require first.has_same_moves(second, author.district)
   claim bytes_saved_by(first, author) == bytes_saved_by(second, author)
 
-  // Each of the three columns adds up alike.
-  same_digit_sum(first, second, author, 1, base)
-  same_digit_sum(first, second, author, base, base)
-  same_digit_sum(first, second, author, base * base, base)
+  same_digit_sum(first, second, author, 1, base)            // the units
+  same_digit_sum(first, second, author, base, base)         // the middle column
+  same_digit_sum(first, second, author, base * base, base)  // the highest
 }

@@ -39,6 +39,7 @@ proof fn covered_work_has_backing(
   urgent_work_saw_no_decision(report, item, ledger, entries)
   decisions_match_moves(report, ledger, entries)
   if item.work.record.is_urgent() {
+    // Its approval has to be unopposed, and its signer has to have seen all that it now costs.
     prove every decision in ledger.decisions {
       if outlasts_rivals(decision.entry, quote, ledger.decisions) {
         is_unopposed(decision.entry, quote.entry.id, report, entries)
@@ -130,6 +131,7 @@ proof fn covered_records_fit(
     spent_with_is_charged(item.work, report.work, assessed, entries)
   }
 
+  // So the room that each was assessed to have is the room that's shown.
   prove every item in assessed {
     if item.cover is :covered(quote) and item.work.spent > 0 {
       has_room(quote.entry.id, spent_with(item.work.record.entry, report.work, entries), entries)
