@@ -7,7 +7,7 @@ import ./decisions {
 }
 import ./history { Entry }
 import ./moves { Kwacha }
-import ./records { basis_of, Lapse, overspends, Work }
+import ./records { Basis, basis_of, Lapse, overspends, Work }
 
 // Why work that was done in good faith isn't covered.
 pub type Doubt = crossed_a_decision | approval_overruled | crossed_other_spending
@@ -83,7 +83,7 @@ pub fn assess(
     cover = if work.record.is_urgent() {
       cover_of_urgent_work(work, charged, approvals, rulings, corrections)
     } else {
-      cover_of_ordinary_work(work, all_work, charged, in_force, rulings)
+      cover_of_ordinary_work(work, basis_of(work, all_work), charged, in_force, rulings)
     }
 
     Assessed { work, cover }
@@ -127,21 +127,22 @@ pub fn assess(
 // what the ruling's signer had seen.
 pub fn may_be_ruled_on(
   work: Work,
-  all_work: [Work],
+  take all_work: List<Work>,
   decisions: [Decision],
   rulings: [Ruling],
 ) -> Bool {
   proved require are_in_order(decisions)
 
   if work.record.is_urgent() { return true }
+  basis = basis_of(work, all_work)
   charged = charged_work(all_work, rulings)
-  cover_of_ordinary_work(work, all_work, charged, prevailing(decisions), rulings) is not :covered(_)
+  cover_of_ordinary_work(work, basis, charged, prevailing(decisions), rulings) is not :covered(_)
 }
 
 // Work whose author had seen a decision can be covered only by an approval that they had seen.
 fn cover_of_ordinary_work(
   work: Work,
-  all_work: [Work],
+  basis: Basis,
   charged: [Work],
   in_force: [Decision],
   rulings: [Ruling],
@@ -149,7 +150,7 @@ fn cover_of_ordinary_work(
   proved require not work.record.is_urgent()
 
   if overriding_cover(work, rulings) is some(cover) { return cover }
-  match basis_of(work, all_work) {
+  match basis {
     :unauthorized(lapse) => :unauthorized(lapse)
     :good_faith(quote) => if doubt_about(work, quote, charged, in_force) is some(doubt) {
       :needs_ratification(doubt)
