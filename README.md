@@ -128,9 +128,9 @@ NOTES.md gives the quotas. These limits are worth knowing before you deploy it:
 - **That's too little for reading cases that name very many missing moves.** On 450 MB, with two
   such cases, four lists at once all failed. On 900 MB, eight worked.
 - **A few very large cases slow their district's whole list.** A case is rebuilt on each read, and
-  even a full one takes ten moves from each account. One of 2,500 moves took up to five seconds to
-  show, and with four of them the list took 17. The worst case grows with the cube of the number of
-  moves, and a request has 30 seconds.
+  even a full one takes ten moves from each account. One of 2,500 moves took up to six seconds to
+  show, and with four of them the list took 17 seconds. The worst case grows with the cube of the
+  number of moves, and a request has 30 seconds.
 - **Other people's void moves can fill a case.** A district officer's eleventh ruling on it then
   gets `case_full`, and it takes another district officer's account to finish.
 - **Once a correction is saved,** a release from before corrections can't open the data.
